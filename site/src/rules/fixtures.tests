@@ -1,0 +1,24 @@
+import time { YearMonth }
+import ./budget { Budget, Paycheck }
+import ./category { Bill, Category }
+
+// April 2027 has 30 days, and begins on a Thursday.
+pub const april = YearMonth { year: 2027, month: 4 }
+
+// Of $2,000 in pay, $50 is unassigned. Fun can spare $80, and Food $150.
+pub fn small_budget() -> Budget {
+  rent = Bill { id: 1, name: "Rent", amount: 120_000, day: 10 }
+  Budget {
+    month: april,
+    opening: 10_000,
+    paychecks: [Paycheck { id: 1, name: "Job", amount: 100_000, schedule: :twice_monthly(5, 20) }],
+    categories: [
+      Category { id: 1, name: "Fun", flexible: 10_000, flexible_floor: 2000, pace: :once(25) },
+      Category { id: 2, name: "Savings", flexible: 20_000, pace: :on_paydays, is_locked: true },
+      Category { id: 3, name: "Food", flexible: 45_000, flexible_floor: 30_000 },
+      Category { id: 4, name: "Home", bills: [rent] },
+    ],
+  }
+}
+
+pub fn amounts(budget: Budget) -> List<Int> { budget.categories.map(category => category.amount()) }
