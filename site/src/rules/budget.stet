@@ -82,3 +82,64 @@ pub fn Budget.with_flexible(self, at: Size, wanted: Cents) -> Budget {
   categories[at].flexible += from_unassigned + from_others
   Budget { ..self, categories }
 }
+
+pub fn Budget.position_of(self, id: Int) -> Size? {
+  @categories.find_where(category => category.id == id)
+}
+
+// Replaces the category that has this one's id, or else adds it last, and returns its position. If
+// it now costs more, the others give way as they do to a slider. A bill is owed whether or not it
+// can be afforded, so what they can't cover leaves the plan over its income.
+pub fn Budget.put_category(edit self, category: Category) -> ignorable Size {
+  spec before = old @categories
+  spec padded = if result < before.size { before } else { before + [category] }
+  claim identical(@categories[result], category)
+  claim gave_in_order(padded, @categories, result)
+
+  // Nobody gives while there's unassigned money, and the plan only goes further over its income
+  // when the others have nothing left to give.
+  claim if unassigned_of(self) > 0 {
+    every at in 0..before.size { at == result or identical(@categories[at], before[at]) }
+  }
+
+  claim if unassigned_of(self) < min(unassigned_of(old self), 0) {
+    spare_of(@categories, result) == 0
+  }
+
+  was_over = @overrun()
+  at = @position_of(category.id) else @categories.size
+  if at < @categories.size { @categories[at] = category } else { @categories.push(category) }
+  need = max(@overrun() - was_over, 0)
+  giving.drain(edit @categories, need, at)
+  at
+}
+
+// How much more the plan costs than the month's pay.
+pub fn Budget.overrun(self) -> Int { max(-@unassigned(), 0) }
+
+pub fn Budget.spare(self) -> Int { @categories.sum(category => category.spare()) }
+
+// Brings a plan that's over its income back within it, or as near as the floors and padlocks allow.
+pub fn Budget.cover_overrun(edit self) {
+  spec over = max(-unassigned_of(old self), 0)
+  claim gave_in_order(old @categories, @categories, none)
+  claim unassigned_of(self) == unassigned_of(old self) + min(over, spare_of(old @categories, none))
+
+  need = @overrun()
+  giving.drain(edit @categories, need, none)
+}
+
+pub fn Budget.toggle_lock(edit self, id: Int) {
+  at = @position_of(id) else return
+  @categories[at].is_locked = not @categories[at].is_locked
+}
+
+// A change of pay drains nothing, so that correcting a paycheck doesn't wreck the plan.
+pub fn Budget.put_paycheck(edit self, paycheck: Paycheck) {
+  claim identical(@categories, old @categories)
+
+  match @paychecks.find_where(other => other.id == paycheck.id) {
+    some(at) => @paychecks[at] = paycheck
+    none => @paychecks.push(paycheck)
+  }
+}

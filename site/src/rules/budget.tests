@@ -30,3 +30,48 @@ test "a slider stops at its own floor, and when the others are at theirs" {
 test "a padlocked slider doesn't move" {
   expect small_budget().with_flexible(1, each(0, 25_000)) == small_budget()
 }
+
+fn with_rent(amount: Cents) -> Budget {
+  var budget = small_budget()
+  var home = copy budget.categories[3]
+  home.bills[0].amount = amount
+  budget.put_category(home)
+  budget
+}
+
+test "a dearer bill drains the others in order, and a cheaper one frees money" {
+  expect amounts(with_rent(135_000)) == [2000, 20_000, 43_000, 135_000]
+  expect amounts(with_rent(100_000)) == [10_000, 20_000, 45_000, 100_000]
+  expect with_rent(100_000).unassigned() == 25_000
+}
+
+test "a bill that can't be afforded is kept whole, and the plan is over its income" {
+  expect amounts(with_rent(150_000)) == [2000, 20_000, 30_000, 150_000]
+  expect with_rent(150_000).overrun() == 2000
+}
+
+test "a new category goes last, and is paid for like any other raise" {
+  var budget = small_budget()
+  budget.put_category(Category { id: 9, name: "Pets", flexible: 6000 })
+  expect amounts(budget) == [9000, 20_000, 45_000, 120_000, 6000]
+}
+
+test "a pay cut drains nothing until it's covered" {
+  var budget = small_budget()
+  budget.put_paycheck(Paycheck { ..budget.paychecks[0], amount: 90_000 })
+  expect amounts(budget) == amounts(small_budget()) and budget.overrun() == 15_000
+  budget.cover_overrun()
+  expect amounts(budget) == [2000, 20_000, 38_000, 120_000] and budget.unassigned() == 0
+}
+
+test "renaming a category drains nothing, even in a plan that's over its income" {
+  var budget = Budget { ..small_budget(), paychecks: [] }
+  budget.put_category(Category { ..budget.categories[3], name: "House" })
+  expect amounts(budget) == amounts(small_budget())
+}
+
+test "an unlocked category takes its turn again" {
+  var budget = small_budget()
+  budget.toggle_lock(2)
+  expect amounts(budget.with_flexible(3, 14_000)) == [2000, 19_000, 45_000, 134_000]
+}

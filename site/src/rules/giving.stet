@@ -44,7 +44,7 @@ pub fn drain(edit categories: List<Category>, need: Int, raised: Int?) -> ignora
   require need >= 0
   claim gave_in_order(old categories, categories, raised)
   claim every at in 0..categories.size {
-    if raised == at { identical(categories[at], old categories[at]) }
+    if raised == at or need == 0 { identical(categories[at], old categories[at]) }
   }
 
   claim result >= 0 and result == min(need, spare_of(old categories, raised))
@@ -54,7 +54,7 @@ pub fn drain(edit categories: List<Category>, need: Int, raised: Int?) -> ignora
   for at in 0..categories.size {
     invariant gave_in_order(old categories, categories, raised)
     invariant every other in 0..categories.size {
-      if other >= at or raised == other {
+      if other >= at or raised == other or need == 0 {
         identical(categories[other], old categories[other])
       } else {
         taken == need or categories[other].spare() == 0
