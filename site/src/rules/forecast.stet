@@ -1,0 +1,114 @@
+// The account's balance on each day of the month. Within a day, pay arrives first, then the bills
+// are taken, and then the flexible money is spent.
+import time { Date, Day, YearMonth }
+import ./budget { Budget, unassigned_of }
+import ./calendar
+import ./entries { Entry }
+
+// `balances` has what's left at the end of each day, beginning with the 1st.
+pub type Forecast {
+  pub readonly month: YearMonth,
+  pub readonly opening: Int,
+  pub readonly entries: List<Entry>,
+  pub readonly balances: List<Int>,
+}
+  claim 28 <= @balances.size <= 31
+
+pub data Low { day: Day, balance: Int }
+
+// The days from one payday up to the next. The month's first may begin without one.
+pub data Stretch { key first: Day, last: Day, pay: Int, bills: Int, low: Low, unpaid: List<Text> }
+
+pub fn Forecast.of(budget: Budget) -> Forecast {
+  claim result.balances.size == calendar.length(budget.month)
+  claim every at, balance in result.balances {
+    balance == budget.opening + change_through(result.entries, at + 1)
+  }
+
+  // The strip and the sliders agree to the cent.
+  claim result.balances.last() == budget.opening + unassigned_of(budget)
+
+  dated = entries.of(budget)
+  balances = List.filled_by(calendar.length(budget.month), at => {
+    budget.opening + dated.sum(entry => if entry.day <= at + 1 { entry.change } else { 0 })
+  })
+
+  Forecast { month: budget.month, opening: budget.opening, entries: dated, balances }
+}
+
+spec fn change_through(dated: [Entry], day: Int) -> Int {
+  dated.sum(entry => if entry.day <= day { entry.change } else { 0 })
+}
+
+pub fn Forecast.days(self) -> List<Day> { calendar.all_days(@month) }
+
+pub fn Forecast.date(self, day: Day) -> Date { calendar.date_in(@month, day) }
+
+pub fn Forecast.balance_after(self, day: Day) -> Int { @balances[day - 1] }
+
+pub fn Forecast.balance_before(self, day: Day) -> Int {
+  if day == 1 { @opening } else { @balances[day - 2] }
+}
+
+pub fn Forecast.closing(self) -> Int { @balances[@balances.size - 1] }
+
+pub fn Forecast.days_overdrawn(self) -> Int { @balances.count(balance => balance < 0) }
+
+// The day that ends with the least in the account, or the first of them if several tie.
+pub fn Forecast.tightest(self) -> Low {
+  claim result.day <= @balances.size and result.balance == @balances[result.day - 1]
+  claim every balance in @balances { balance >= result.balance }
+  claim every at in 0..result.day - 1 { @balances[at] > result.balance }
+
+  @lowest_between(1, @balances.size)
+}
+
+fn Forecast.lowest_between(self, first: Day, last: Day) -> Low {
+  require first <= last <= @balances.size
+
+  var lowest: Day = first
+  for day in first..=last {
+    if @balance_after(day) < @balance_after(lowest) { lowest = day }
+  }
+
+  Low { day: lowest, balance: @balance_after(lowest) }
+}
+
+pub fn Forecast.pay_on(self, day: Day) -> List<Entry> {
+  @entries.filter(entry => entry.day == day and entry.kind is :pay)
+}
+
+pub fn Forecast.bills_on(self, day: Day) -> List<Entry> {
+  @entries.filter(entry => entry.day == day and entry.kind is :bill(_))
+}
+
+pub fn Forecast.spending_on(self, day: Day) -> List<Entry> {
+  @entries.filter(entry => entry.day == day and entry.kind is :spending(_))
+}
+
+// A bank may take a day's bills in any order, so they clear only if there's enough for them all.
+pub fn Forecast.bills_clear_on(self, day: Day) -> Bool {
+  bills = @bills_on(day)
+  bills.is_empty() or @balance_before(day) + net(@pay_on(day)) + net(bills) >= 0
+}
+
+pub fn Forecast.stretches(self) -> List<Stretch> {
+  starts = @days().filter(day => day == 1 or not @pay_on(day).is_empty())
+  List.filled_by(starts.size, at => {
+    @stretch(starts[at], if at + 1 < starts.size { starts[at + 1] - 1 } else { @balances.size })
+  })
+}
+
+fn Forecast.stretch(self, first: Day, last: Day) -> Stretch {
+  bills = @days().filter(day => first <= day <= last).flat_map(day => @bills_on(day))
+  Stretch {
+    first,
+    last,
+    pay: net(@pay_on(first)),
+    bills: -net(bills),
+    low: @lowest_between(first, last),
+    unpaid: bills.filter(bill => not @bills_clear_on(bill.day)).map(bill => bill.name),
+  }
+}
+
+pub fn net(dated: [Entry]) -> Int { dated.sum(entry => entry.change) }

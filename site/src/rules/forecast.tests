@@ -1,0 +1,50 @@
+import ./category { Bill, Category }
+import ./fixtures { april, small_budget }
+import ./money { Cents }
+
+// Food takes $15 a day, and Savings $100 on each payday.
+test "the balance follows the pay, the bills and the spending" {
+  forecast = Forecast.of(small_budget())
+  days: List<Day> = [1, 4, 5, 9, 10, 19, 20, 24, 25, 30]
+  expect days.map(day => forecast.balance_after(day) / 100)
+    == [85, 40, 925, 865, -350, -485, 400, 340, 225, 150]
+  expect forecast.tightest() == Low { day: 19, balance: -48_500 }
+  expect forecast.days_overdrawn() == 10
+}
+
+test "the month is cut at each payday" {
+  stretches = Forecast.of(small_budget()).stretches()
+  expect stretches.map(it => (Int(it.first), Int(it.last), it.pay, it.bills, it.low.balance))
+    == [(1, 4, 0, 0, 4000), (5, 19, 100_000, 120_000, -48_500), (20, 30, 100_000, 0, 15_000)]
+  expect stretches.map(it => it.unpaid.join(",")) == ["", "Rent", ""]
+}
+
+test "a bill clears with that day's pay, before that day's spending, but not a cent short" {
+  var budget = small_budget()
+  budget.categories[3].bills[0] = Bill { id: 1, name: "Rent", amount: 104_000, day: 5 }
+  expect Forecast.of(budget).bills_clear_on(5) and Forecast.of(budget).balance_after(5) < 0
+  budget.opening -= 1
+  expect not Forecast.of(budget).bills_clear_on(5)
+}
+
+test "the earliest days take the odd cents" {
+  food = Category { id: 1, name: "Food", flexible: 1003, pace: :weekly(5) }
+  forecast = Forecast.of(Budget { month: april, categories: [food] })
+  expect forecast.entries.map(entry => (Int(entry.day), entry.change))
+    == [(2, -201), (9, -201), (16, -201), (23, -200), (30, -200)]
+}
+
+test "daily spending is even to within a cent" (month: YearMonth, flexible: Cents) {
+  food = Category { id: 1, name: "Food", flexible }
+  forecast = Forecast.of(Budget { month, categories: [food] })
+  for day in forecast.days() {
+    spent = forecast.balance_before(day) - forecast.balance_after(day)
+    expect 0 <= spent - flexible / calendar.length(month) <= 1
+  }
+}
+
+test "an empty budget is one flat stretch, which is tightest on the 1st" {
+  forecast = Forecast.of(Budget { month: april, opening: 700 })
+  expect forecast.tightest() == Low { day: 1, balance: 700 }
+  expect forecast.stretches().map(it => Int(it.last)) == [30]
+}
