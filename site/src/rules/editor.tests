@@ -1,0 +1,57 @@
+import ./fixtures { amounts, small_budget }
+
+type Position = Int where 0 <= it <= 3
+type Stop = Int where 0 <= it <= 80_000
+
+fn small_editor() -> Editor { Editor(Household { budget: small_budget() }) }
+
+test "a slider that comes part of the way back refills the last to give first" {
+  var editor = small_editor()
+  editor.slide_to(3, 28_000)
+  editor.slide_to(3, 12_000)
+  expect amounts(editor.household.budget) == [3000, 20_000, 45_000, 132_000]
+}
+
+test "after any moves, a slider can go away and come back to where it is now" (
+  earlier: List<(Position, Stop)>,
+  at: Position,
+  stops: List<Stop>,
+) {
+  var editor = small_editor()
+  for (position, stop) in earlier { editor.slide_to(position, stop) }
+  before = copy editor.household.budget
+  for stop in stops { editor.slide_to(at, stop) }
+  editor.slide_to(at, before.categories[at].flexible)
+  expect editor.household.budget == before
+}
+
+test "a change between two moves of a slider isn't lost" {
+  var editor = small_editor()
+  editor.slide_to(3, 6000)
+  editor.change(household => household.budget.toggle_lock(1))
+  editor.slide_to(3, 7000)
+  expect amounts(editor.household.budget) == [9000, 20_000, 44_000, 127_000]
+}
+
+test "each slider's run is one step for Undo and Redo" {
+  var editor = small_editor()
+  editor.slide_to(3, 1000)
+  editor.slide_to(3, 2000)
+  editor.slide_to(0, 5000)
+  editor.undo()
+  expect amounts(editor.household.budget) == [10_000, 20_000, 45_000, 122_000]
+  editor.undo()
+  expect editor.household.budget == small_budget() and not editor.can_undo()
+  editor.redo()
+  expect amounts(editor.household.budget) == [10_000, 20_000, 45_000, 122_000]
+  editor.slide_to(2, 40_000)
+  expect not editor.can_redo()
+}
+
+test "a slider that came back, or a change that changed nothing, leaves nothing to undo" {
+  var editor = small_editor()
+  editor.slide_to(3, 20_000)
+  editor.slide_to(3, 0)
+  editor.change(household => household.budget.cover_overrun())
+  expect not editor.can_undo()
+}
