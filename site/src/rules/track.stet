@@ -36,7 +36,7 @@ pub fn Track.percent(self, amount: Int) -> F64 { 100.0 * F64(amount) / F64(@step
 data Mark { amount: Int, is_left_behind: Bool = false }
 
 // A hold on a slider. The keys move by whole notches, and so need no pull.
-pub type Grip { marks: List<Mark>, is_pointer: Bool }
+pub type Grip { marks: List<Mark>, pub readonly is_pointer: Bool }
 
 pub fn Grip.new(amounts: [Int], is_pointer: Bool = false) -> Grip {
   Grip { marks: amounts.map(amount => Mark { amount }), is_pointer }

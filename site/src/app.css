@@ -1,0 +1,27 @@
+.page {
+  display: grid;
+  grid-template-columns: minmax(0, 1fr);
+  gap: 0.875rem;
+  max-width: 92rem;
+  margin: 0 auto;
+  padding: 0.875rem clamp(0.5rem, 2vw, 1.75rem) 2rem;
+}
+
+.masthead { display: flex; flex-wrap: wrap; align-items: center; gap: 0.5rem 1.5rem }
+
+h1 { display: flex; align-items: center; gap: 0.6rem; margin: 0; font-size: 1.5rem }
+
+h1 :global(svg) {
+  width: 2rem;
+  height: 2rem;
+  padding: 0.4rem;
+  border-radius: 9px;
+  background: var(--primary);
+  color: var(--primary-foreground);
+}
+
+main, .plan { display: grid; grid-template-columns: minmax(0, 1fr); align-items: start; gap: 1rem }
+
+@media (min-width: 64rem) {
+  main { grid-template-columns: minmax(0, 5fr) minmax(0, 6fr) }
+}

@@ -1,0 +1,27 @@
+// Helpers for the page tests.
+import json
+import test_tabs { BrowserTab, css, open_blank_tab }
+import ./rules/budget { Budget }
+import ./rules/fixtures { small_budget }
+import ./rules/household { Household }
+
+pub fn open_with(budget: Budget) -> BrowserTab {
+  tab = open_blank_tab()
+  tab.store(:local, "household", json.encode(Household { budget }))
+  tab.visit("/")
+  tab
+}
+
+pub fn open_small() -> BrowserTab { open_with(small_budget()) }
+
+pub fn amounts(tab: BrowserTab) -> Text {
+  names = tab.texts(css(".category h3"))
+  names.map(name => tab.attribute(slider(name), "aria-valuetext") else "none").join(" ")
+}
+
+pub fn slider(name: Str) -> Text { css("input[type=range][aria-label='{name}']") }
+
+// The small budget's sliders have a notch for each $5.
+pub fn slide(tab: BrowserTab, name: Str, dollars: Int) { tab.type(slider(name), "{dollars / 5}") }
+
+pub fn text_of(tab: BrowserTab, selector: Str) -> Text { tab.texts(css(selector)).join(" | ") }

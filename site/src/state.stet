@@ -1,0 +1,45 @@
+// The page's household. Every change goes through the editor, and is saved at once.
+import locale
+import storage
+import time
+import ./rules/category { Category }
+import ./rules/editor { Editor }
+import ./rules/example
+import ./rules/money { max_cents }
+import ./rules/track { Track }
+
+pub var today = locale.local_date(Clock.now()) else time.date(Clock.now())
+
+live saved = storage.slot(
+  "household",
+  example.household_in(@today.year_month()),
+  on.outside_change: follow_other_tab(),
+)
+
+var editor = Editor(@saved.value)
+
+pub live budget = @editor.household.budget
+pub live sliding_id = @editor.slide.map(slide => slide.origin.categories[slide.at].id)
+
+// The budget as it was before the latest slider was moved.
+pub live origin = @editor.slide?.origin else @budget
+
+// Going by the origin keeps the track from changing its scale under the pointer.
+pub live track = Track.of(@origin)
+
+pub fn amount_at_origin(category: Category) -> Int {
+  (@origin.categories.first_where(other => other.id == category.id) else category).amount()
+}
+
+// The history is dropped, or Undo would erase the other tab's work.
+fn follow_other_tab() { @editor = Editor(@saved.value) }
+
+fn save() { @saved.set(@editor.household) }
+
+// `amount` is for the whole category, including its bills.
+pub fn slide_to(id: Int, amount: Int) {
+  at = @budget.position_of(id) else return
+  if amount == @budget.categories[at].amount() { return }
+  @editor.slide_to(at, (amount - @budget.categories[at].billed()).clamp(0, max_cents))
+  save()
+}

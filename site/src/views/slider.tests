@@ -1,0 +1,56 @@
+import test_tabs { BrowserTab }
+import ../driving { amounts, open_small, open_with, slide, slider }
+import ../rules/fixtures { small_budget }
+
+with test_tabs
+
+const odd_amounts = "$100 $200 $451.37 $1,200"
+
+fn open_odd() -> BrowserTab {
+  var budget = small_budget()
+  budget.categories[2].flexible = 45_137
+  open_with(budget)
+}
+
+test "raising a slider drains the others from the top, and stops when they're at their floors" {
+  tab = open_small()
+  slide(tab, "Home", 1300)
+  expect amounts(tab) == "$50 $200 $450 $1,300"
+  slide(tab, "Home", 1400)
+  expect amounts(tab) == "$20 $200 $380 $1,400"
+  slide(tab, "Fun", 1000)
+  expect amounts(tab) == "$300 $200 $300 $1,200"
+  expect tab.value(slider("Fun")) == "60"
+}
+
+test "dragging away, letting go and dragging back to about the same place restores every cent" {
+  tab = open_odd()
+  width = tab.bounding_box(slider("Food")).width
+  home = 6.0 + (width - 12.0) * 451.37 / 1480.0
+  tab.point_at(slider("Food"), home, 12.0)
+  tab.pointer_down()
+  tab.point_at(slider("Food"), width - 10.0, 12.0)
+  tab.pointer_up()
+  expect amounts(tab) == "$20 $200 $580 $1,200"
+  tab.pointer_down()
+  tab.point_at(slider("Food"), home + 4.0, 12.0)
+  tab.pointer_up()
+  expect amounts(tab) == odd_amounts
+}
+
+test "the arrow keys go away and back too" {
+  tab = open_odd()
+  for _ in 0..12 { tab.press_in(slider("Food"), "right") }
+  expect amounts(tab) == "$90 $200 $510 $1,200"
+  for _ in 0..12 { tab.press("left") }
+  expect amounts(tab) == odd_amounts
+}
+
+test "a touch that turns into a scroll changes nothing" {
+  tab = open_odd()
+  tab.fire_event(slider("Food"), "pointerdown")
+  slide(tab, "Food", 550)
+  expect amounts(tab) == "$50 $200 $550 $1,200"
+  tab.fire_event(slider("Food"), "pointercancel")
+  expect amounts(tab) == odd_amounts
+}
