@@ -10,7 +10,7 @@
   --short: light-dark(#c2362b, #ff8a7d);
 }
 
-body {
+html, body {
   background: var(--paper);
   font-variant-numeric: tabular-nums lining-nums;
 }
@@ -33,7 +33,7 @@ body {
 }
 
 .panel > header button { flex: none }
-.panel h2 { margin: 0; font-size: 1.3rem }
+.panel h2 { margin: 0; font: 700 1.35rem / 1.25 var(--font-heading) }
 .panel p { margin: 0 }
 .panel hgroup p { font-size: 0.85rem }
 

@@ -25,3 +25,5 @@ main, .plan { display: grid; grid-template-columns: minmax(0, 1fr); align-items:
 @media (min-width: 64rem) {
   main { grid-template-columns: minmax(0, 5fr) minmax(0, 6fr) }
 }
+
+.tools { display: flex; gap: 0.125rem; margin-inline-start: auto }

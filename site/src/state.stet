@@ -2,9 +2,11 @@
 import locale
 import storage
 import time
+import ./rules/budget { Budget }
 import ./rules/category { Category }
 import ./rules/editor { Editor }
 import ./rules/example
+import ./rules/household { Household }
 import ./rules/money { max_cents }
 import ./rules/track { Track }
 
@@ -19,6 +21,8 @@ live saved = storage.slot(
 var editor = Editor(@saved.value)
 
 pub live budget = @editor.household.budget
+pub live can_undo = @editor.can_undo()
+pub live can_redo = @editor.can_redo()
 pub live sliding_id = @editor.slide.map(slide => slide.origin.categories[slide.at].id)
 
 // The budget as it was before the latest slider was moved.
@@ -41,5 +45,26 @@ pub fn slide_to(id: Int, amount: Int) {
   at = @budget.position_of(id) else return
   if amount == @budget.categories[at].amount() { return }
   @editor.slide_to(at, (amount - @budget.categories[at].billed()).clamp(0, max_cents))
+  save()
+}
+
+pub fn change(make_change: fn(edit Household)) {
+  var changed = @editor.household
+  make_change(edit changed)
+  @editor.change_to(changed)
+  save()
+}
+
+pub fn change_budget(make_change: fn(edit Budget)) {
+  change(household => make_change(edit household.budget))
+}
+
+pub fn undo() {
+  @editor.undo()
+  save()
+}
+
+pub fn redo() {
+  @editor.redo()
   save()
 }

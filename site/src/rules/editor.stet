@@ -58,9 +58,7 @@ pub fn away_and_back(take editor: Editor, at: Size, stops: [Cents]) -> ProofOnly
 }
 
 // Makes any change other than a slider's, as one step for Undo.
-pub fn Editor.change(edit self, make_change: fn(edit Household)) {
-  var changed = @household
-  make_change(edit changed)
+pub fn Editor.change_to(edit self, take changed: Household) {
   if changed == @household { return }
   @finish_slide()
   @history.record(replace(edit @household, changed))

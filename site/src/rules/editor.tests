@@ -28,7 +28,9 @@ test "after any moves, a slider can go away and come back to where it is now" (
 test "a change between two moves of a slider isn't lost" {
   var editor = small_editor()
   editor.slide_to(3, 6000)
-  editor.change(household => household.budget.toggle_lock(1))
+  var changed = editor.household
+  changed.budget.toggle_lock(1)
+  editor.change_to(changed)
   editor.slide_to(3, 7000)
   expect amounts(editor.household.budget) == [9000, 20_000, 44_000, 127_000]
 }
@@ -52,6 +54,6 @@ test "a slider that came back, or a change that changed nothing, leaves nothing 
   var editor = small_editor()
   editor.slide_to(3, 20_000)
   editor.slide_to(3, 0)
-  editor.change(household => household.budget.cover_overrun())
+  editor.change_to(Household { budget: small_budget() })
   expect not editor.can_undo()
 }

@@ -1,15 +1,59 @@
+import icons
+import widgets/toasts
 import ../rules/category { Category }
 import ../rules/money { dollars }
+import ../state
+import ./controls { IconButton }
 import ./emblem { EmblemIcon }
 import ./slider { Slider }
+import ./words
 
 pub view CategoryRow(category: Category) {
+  change = category.amount() - state.amount_at_origin(category)
+
   <div class="category emblem-{category.emblem.name}">
     <div class="heading">
       <EmblemIcon emblem={category.emblem}/>
-      <h3>{category.name}</h3>
-      <output aria-label="{category.name} amount">{dollars(category.amount())}</output>
+      <div class="title">
+        <h3>{category.name}</h3>
+        <span class="standing">{words.standing(state.budget.categories, category)}</span>
+      </div>
+      if change != 0 { <span class="change">{money.signed(change)}</span> }
+      <AmountField category={category}/>
+      <IconButton
+        label="Padlock {category.name}"
+        icon={if category.is_locked { icons.lock } else { icons.lock_open }}
+        aria-pressed={category.is_locked}
+        on.click={state.change_budget(budget => budget.toggle_lock(category.id))}
+      />
     </div>
     <Slider category={category}/>
+    <p class="details">
+      <span class="contents">{words.contents(category)}</span>
+      <span class="floor">"Floor {dollars(category.floor())}"</span>
+    </p>
   </div>
+}
+
+view AmountField(category: Category) {
+  <input
+    class="amount"
+    aria-label="{category.name} amount"
+    inputmode="decimal"
+    autocomplete="off"
+    value={dollars(category.amount())}
+    disabled={category.is_locked}
+    on.change={enter_amount(category.id, value)}
+  />
+}
+
+// A typed amount moves the slider. If that can't go all the way, the person is told why.
+fn enter_amount(id: Int, typed: Str) {
+  wanted = money.parse(typed) else return toasts.show("Enter an amount such as 125.50.")
+
+  state.slide_to(id, wanted)
+  category = state.budget.categories.first_where(it => it.id == id) else return
+  stop = "{category.name} stops at {dollars(category.amount())}"
+  if category.amount() > wanted { toasts.show("{stop}, which is its floor.") }
+  if category.amount() < wanted { toasts.show("{stop}, since nothing else can give.") }
 }

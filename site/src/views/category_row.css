@@ -1,0 +1,58 @@
+.category { flex: 1; min-width: 0 }
+.heading { display: flex; align-items: center; gap: 0.125rem; padding-inline-start: 6px }
+
+.title {
+  display: flex;
+  flex: 1;
+  align-items: baseline;
+  gap: 0 0.6rem;
+  min-width: 0;
+  padding-inline: 0.45rem 0.25rem;
+}
+
+h3, .contents { overflow: hidden; text-overflow: ellipsis; white-space: nowrap }
+h3 { max-width: 100%; margin: 0; font: 600 0.95rem var(--font-sans) }
+.standing { color: var(--muted-foreground); font-size: 0.75rem; white-space: nowrap }
+
+.change {
+  margin-inline-end: 0.25rem;
+  padding: 0.05rem 0.45rem;
+  border-radius: 1rem;
+  background: color-mix(in srgb, var(--tone) 20%, transparent);
+  font-size: 0.75rem;
+  font-weight: 600;
+  white-space: nowrap;
+}
+
+.amount {
+  flex: none;
+  width: 6.25rem;
+  height: 2rem;
+  min-height: 0;
+  padding: 0 0.5rem;
+  border-color: var(--border);
+  font-weight: 600;
+  text-align: end;
+}
+
+.amount:disabled { border-color: transparent; background: none; color: inherit; opacity: 1 }
+.heading :global(button) { width: 2rem; min-width: 0; height: 2rem; min-height: 0; flex: none }
+.heading :global(button:not([aria-pressed="true"])) { color: var(--muted-foreground) }
+
+.details {
+  display: flex;
+  justify-content: space-between;
+  gap: 1rem;
+  padding-inline: 6px;
+  color: var(--muted-foreground);
+  font-size: 0.75rem;
+}
+
+.floor { flex: none }
+
+@media (max-width: 30rem) {
+  .title { flex-direction: column }
+  .standing { line-height: 1.1 }
+  .amount { width: 5.75rem }
+  .change { display: none }
+}

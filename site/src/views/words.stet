@@ -1,0 +1,42 @@
+// The phrases that the views share.
+import locale
+import ../rules/category { Category, Pace }
+import ../rules/money { dollars }
+
+pub fn ordinal(number: Int) -> Text { "{number}{suffix(number / 10 % 10, number % 10)}" }
+
+table suffix(tens: Int, ones: Int) -> Str {
+  1 | _ => "th"
+  _ | 1 => "st"
+  _ | 2 => "nd"
+  _ | 3 => "rd"
+  _ | _ => "th"
+}
+
+expect [1, 2, 3, 4, 11, 13, 22, 31].map(ordinal).join(" ") == "1st 2nd 3rd 4th 11th 13th 22nd 31st"
+
+// Says where a category stands in the line of those that can still give.
+pub fn standing(categories: [Category], category: Category) -> Text {
+  if category.is_locked { return "Padlocked" }
+  givers = categories.filter(other => other.spare() > 0)
+  place = givers.find_where(other => other.id == category.id) else return "At its floor"
+  "Gives {ordinal(place + 1)}"
+}
+
+pub fn contents(category: Category) -> Text {
+  var parts = category.bills.map(bill => "{bill.name} {dollars(bill.amount)}")
+  if category.flexible > 0 or parts.is_empty() {
+    parts.push("{dollars(category.flexible)} {pace(category.pace)}")
+  }
+
+  parts.join(" · ")
+}
+
+fn pace(spent: Pace) -> Text {
+  match spent {
+    :daily => "day by day"
+    :weekly(weekday) => "over the {locale.weekday_name(weekday)}s"
+    :on_paydays => "over the paydays"
+    :once(day) => "on the {ordinal(day)}"
+  }
+}
