@@ -5,6 +5,7 @@ import widgets/tooltips
 import ./state
 import ./views/categories { Categories }
 import ./views/controls { IconButton }
+import ./views/income { Income }
 
 type Shortcut = undo | redo
 
@@ -25,7 +26,7 @@ view Page() {
   >
     <Masthead/>
     <main>
-      <div class="plan"><Categories/></div>
+      <div class="plan"><Income/><Categories/></div>
     </main>
     <toasts.ToastList/>
     <tooltips.Tooltips/>

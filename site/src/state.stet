@@ -28,6 +28,10 @@ pub live sliding_id = @editor.slide.map(slide => slide.origin.categories[slide.a
 // The budget as it was before the latest slider was moved.
 pub live origin = @editor.slide?.origin else @budget
 
+// The category whose slider is away from where it began.
+pub live slid_category =
+  @budget.categories.first_where(it => @sliding_id == it.id and @editor.has_slid())
+
 // Going by the origin keeps the track from changing its scale under the pointer.
 pub live track = Track.of(@origin)
 

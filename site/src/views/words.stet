@@ -1,5 +1,6 @@
 // The phrases that the views share.
 import locale
+import ../rules/budget { Budget }
 import ../rules/category { Category, Pace }
 import ../rules/money { dollars }
 
@@ -39,4 +40,17 @@ fn pace(spent: Pace) -> Text {
     :on_paydays => "over the paydays"
     :once(day) => "on the {ordinal(day)}"
   }
+}
+
+// Lists who paid for a raise of the category that has this id. It's empty if nobody did.
+pub fn sources(before: Budget, after: Budget, raised_id: Int) -> Text {
+  var parts = List<Text>()
+  unassigned = max(before.unassigned(), 0) - max(after.unassigned(), 0)
+  if unassigned > 0 { parts.push("{dollars(unassigned)} of unassigned money") }
+  for at, was in before.categories {
+    given = was.amount() - after.categories[at].amount()
+    if was.id != raised_id and given > 0 { parts.push("{dollars(given)} from {was.name}") }
+  }
+
+  locale.list(parts)
 }
