@@ -24,6 +24,9 @@ main, .plan { display: grid; grid-template-columns: minmax(0, 1fr); align-items:
 
 @media (min-width: 64rem) {
   main { grid-template-columns: minmax(0, 5fr) minmax(0, 6fr) }
+
+  /* The strip stays in sight, whichever slider is being dragged. */
+  .month { position: sticky; top: 0.75rem }
 }
 
 .tools { display: flex; gap: 0.125rem; margin-inline-start: auto }

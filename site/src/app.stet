@@ -6,6 +6,7 @@ import ./state
 import ./views/categories { Categories }
 import ./views/controls { IconButton }
 import ./views/income { Income }
+import ./views/outlook { Outlook }
 
 type Shortcut = undo | redo
 
@@ -27,6 +28,7 @@ view Page() {
     <Masthead/>
     <main>
       <div class="plan"><Income/><Categories/></div>
+      <div class="month"><Outlook/></div>
     </main>
     <toasts.ToastList/>
     <tooltips.Tooltips/>

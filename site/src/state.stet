@@ -6,6 +6,7 @@ import ./rules/budget { Budget }
 import ./rules/category { Category }
 import ./rules/editor { Editor }
 import ./rules/example
+import ./rules/forecast { Forecast }
 import ./rules/household { Household }
 import ./rules/money { max_cents }
 import ./rules/track { Track }
@@ -21,6 +22,7 @@ live saved = storage.slot(
 var editor = Editor(@saved.value)
 
 pub live budget = @editor.household.budget
+pub live forecast = Forecast.of(@budget)
 pub live can_undo = @editor.can_undo()
 pub live can_redo = @editor.can_redo()
 pub live sliding_id = @editor.slide.map(slide => slide.origin.categories[slide.at].id)

@@ -62,11 +62,11 @@ const categories: List<Category> = [
     name: "Home",
     emblem: :home,
     is_locked: true,
-    bills: [Bill { id: 1, name: "Rent", amount: 125_000, day: 3 }],
+    bills: [Bill { id: 1, name: "Rent", amount: 125_000, day: 1 }],
   },
 ]
 
 pub fn household_in(month: YearMonth) -> Household {
-  budget = Budget { month, opening: 74_000, paychecks, categories }
+  budget = Budget { month, opening: 68_000, paychecks, categories }
   Household { budget, is_example: true }
 }

@@ -1,7 +1,9 @@
 // The phrases that the views share.
 import locale
+import time { Day }
 import ../rules/budget { Budget }
 import ../rules/category { Category, Pace }
+import ../rules/forecast { Forecast }
 import ../rules/money { dollars }
 
 pub fn ordinal(number: Int) -> Text { "{number}{suffix(number / 10 % 10, number % 10)}" }
@@ -53,4 +55,8 @@ pub fn sources(before: Budget, after: Budget, raised_id: Int) -> Text {
   }
 
   locale.list(parts)
+}
+
+pub fn date(forecast: Forecast, day: Day) -> Text {
+  locale.date(forecast.date(day), :month_and_day)
 }

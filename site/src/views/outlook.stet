@@ -1,0 +1,39 @@
+import locale
+import time { Day }
+import ../rules/calendar
+import ../rules/forecast { Forecast }
+import ../rules/money { dollars }
+import ../state
+import ./strip { Strip }
+import ./words
+
+pub view Outlook() {
+  var picked: Day? = none
+
+  live forecast = state.forecast
+  live day = calendar.day_in(@forecast.month, @picked else @forecast.tightest().day)
+
+  <section class="panel" id="outlook" aria-label="The month, day by day">
+    <header><Verdict forecast={@forecast}/></header>
+    <Strip forecast={@forecast} picked={@day} on.pick={@picked = value}/>
+  </section>
+}
+
+view Verdict(forecast: Forecast) {
+  low = forecast.tightest()
+  date = words.date(forecast, low.day)
+  unpaid = forecast.stretches().flat_map(stretch => stretch.unpaid)
+
+  <hgroup class="verdict">
+    if low.balance < 0 {
+      <h2 class="short">"You’re {dollars(-low.balance)} short on {date}"</h2>
+      <p>
+        if not unpaid.is_empty() { "There isn’t enough for {locale.list(unpaid)}. " }
+        "The account is overdrawn for {forecast.days_overdrawn().with_noun("day", "days")}."
+      </p>
+    } else {
+      <h2 class="clear">"Every bill clears"</h2>
+      <p>"The tightest day is {date}, with {dollars(low.balance)} left."</p>
+    }
+  </hgroup>
+}

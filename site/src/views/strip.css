@@ -1,0 +1,112 @@
+.strip {
+  --plot-height: clamp(9rem, 26vh, 18rem);
+  --gutter: 2.9rem;
+  --headroom: 1.75rem;
+  position: relative;
+  container-type: inline-size;
+  padding-left: var(--gutter);
+}
+
+.backdrop {
+  position: absolute;
+  inset: var(--headroom) 0 auto var(--gutter);
+  height: var(--plot-height);
+  pointer-events: none;
+}
+
+.tick { position: absolute; inset-inline: 0; border-top: 1px solid var(--border) }
+.tick.zero { border-color: var(--foreground) }
+
+.tick span {
+  position: absolute;
+  right: calc(100% + 0.35rem);
+  translate: 0 -50%;
+  color: var(--muted-foreground);
+  font-size: 0.7rem;
+  white-space: nowrap;
+}
+
+.days { display: flex; gap: 0 }
+
+.day {
+  position: relative;
+  display: flex;
+  flex: 1;
+  flex-direction: column;
+  align-items: center;
+  gap: 0;
+  min-width: 0;
+  margin: 0;
+  padding: var(--headroom) 0 0.2rem;
+  border-radius: 5px;
+}
+
+.day:hover, .day:has(:checked) { background: color-mix(in srgb, var(--foreground) 8%, transparent) }
+.day:has(:focus-visible) { outline: 2px solid var(--ring) }
+
+.day input {
+  position: absolute;
+  inset: 0;
+  z-index: 1;
+  width: 100%;
+  height: 100%;
+  margin: 0;
+  opacity: 0;
+  cursor: pointer;
+}
+
+.plot { position: relative; width: 100%; height: var(--plot-height) }
+
+.bar {
+  position: absolute;
+  inset-inline: 9%;
+  border-radius: 3px 3px 0 0;
+  background: color-mix(in srgb, var(--clear) 42%, var(--card));
+}
+
+.payday .bar { background: var(--clear) }
+.bar.overdrawn { border-radius: 0 0 3px 3px; background: var(--short); min-height: 2px }
+
+.date { margin-block: 0.35rem 0.2rem; color: var(--muted-foreground); font-size: 0.7rem; white-space: nowrap }
+.today .date { color: var(--foreground); font-weight: 700; box-shadow: 0 2px var(--foreground) }
+
+.events { --emblem-size: 100%; display: grid; gap: 2px; width: min(92%, 1.5rem) }
+.bill, .pay { display: flex; min-width: 0; border-radius: 28% }
+.bill.unpaid { outline: 2px solid var(--short) }
+
+.pay {
+  align-items: center;
+  justify-content: center;
+  aspect-ratio: 1;
+  border-radius: 50%;
+  background: var(--clear);
+  color: var(--card);
+}
+
+.pay :global(svg) { width: 65%; height: auto }
+
+.flag {
+  --flag: var(--foreground);
+  position: absolute;
+  height: 0.5rem;
+  border-left: 2px solid var(--flag);
+  translate: -1px -100%;
+}
+
+.flag.overdrawn { --flag: var(--short) }
+
+.flag span {
+  position: absolute;
+  bottom: 100%;
+  padding: 0.1rem 0.45rem;
+  border-radius: 5px;
+  background: var(--flag);
+  color: var(--card);
+  font-size: 0.75rem;
+  white-space: nowrap;
+}
+
+/* A phone has room to number only one day in three. */
+@container (max-width: 28rem) {
+  .day:not(:nth-child(3n + 1)) .date { visibility: hidden }
+}

@@ -1,0 +1,84 @@
+// The strip of days, with a bar for the balance that each one ends on.
+import icons { Icon }
+import time { Day }
+import ../rules/axis { Axis }
+import ../rules/forecast { Forecast }
+import ../rules/money { dollars }
+import ../state
+import ./emblem { EmblemIcon }
+import ./words
+
+pub view Strip(forecast: Forecast, picked: Day, on.pick: Day) {
+  live axis = Axis.around(forecast.balances)
+
+  <div class="strip">
+    <div class="backdrop" aria-hidden="true">
+      for tick in @axis.ticks() {
+        <div class="tick" class.zero={tick == 0} style.top="{@axis.depth(tick)}%">
+          <span>{dollars(tick)}</span>
+        </div>
+      }
+    </div>
+    <div class="days" role="radiogroup" aria-label="Days of the month">
+      for day in forecast.days() {
+        <Column
+          forecast={forecast}
+          axis={@axis}
+          day={day}
+          is_picked={day == picked}
+          on.pick={on.pick(day)}
+        />
+      }
+    </div>
+    <div class="backdrop" aria-hidden="true"><Flag forecast={forecast} axis={@axis}/></div>
+  </div>
+}
+
+view Column(forecast: Forecast, axis: Axis, day: Day, is_picked: Bool, on.pick) {
+  balance = forecast.balance_after(day)
+  is_payday = not forecast.pay_on(day).is_empty()
+
+  <label class="day" class.payday={is_payday} class.today={forecast.date(day) == state.today}>
+    <input
+      type="radio"
+      name="day"
+      aria-label="{words.date(forecast, day)}: {dollars(balance)}"
+      data-tip="{words.date(forecast, day)}: {dollars(balance)}"
+      checked={is_picked}
+      on.change={on.pick()}
+    />
+    <span class="plot">
+      <span
+        class="bar"
+        class.overdrawn={balance < 0}
+        style.top="{axis.depth(max(balance, 0))}%"
+        style.bottom="{100.0 - axis.depth(min(balance, 0))}%"
+      ></span>
+    </span>
+    <span class="date">"{day}"</span>
+    <span class="events">
+      if is_payday { <span class="pay"><Icon name={icons.dollar_sign}/></span> }
+      for at, bill in forecast.bills_on(day) key at {
+        :bill(emblem) = bill.kind else continue
+        <span class="bill" class.unpaid={not forecast.bills_clear_on(day)}>
+          <EmblemIcon emblem={emblem}/>
+        </span>
+      }
+    </span>
+  </label>
+}
+
+// The flag hangs further to the left as the month goes on, which keeps it inside the strip.
+view Flag(forecast: Forecast, axis: Axis) {
+  low = forecast.tightest()
+  across = 100.0 * (F64(low.day) - 0.5) / F64(forecast.balances.size)
+
+  <div
+    class="flag"
+    class.overdrawn={low.balance < 0}
+    style.left="{across}%"
+    style.top="{axis.depth(max(low.balance, 0))}%"
+  >
+    <span style.translate="{-across}%">"Tightest " <b>{dollars(low.balance)}</b></span>
+  </div>
+}
