@@ -6,6 +6,7 @@ import ./state
 import ./views/categories { Categories }
 import ./views/controls { IconButton }
 import ./views/income { Income }
+import ./views/month_picker { MonthPicker }
 import ./views/outlook { Outlook }
 
 type Shortcut = undo | redo
@@ -38,6 +39,7 @@ view Page() {
 view Masthead() {
   <header class="masthead">
     <h1><Icon name={icons.sliders_horizontal}/>"Paycheck Budget Sliders"</h1>
+    <MonthPicker/>
     <div class="tools">
       <IconButton
         label="Undo"

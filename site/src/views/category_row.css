@@ -24,18 +24,6 @@ h3 { max-width: 100%; margin: 0; font: 600 0.95rem var(--font-sans) }
   white-space: nowrap;
 }
 
-.amount {
-  flex: none;
-  width: 6.25rem;
-  height: 2rem;
-  min-height: 0;
-  padding: 0 0.5rem;
-  border-color: var(--border);
-  font-weight: 600;
-  text-align: end;
-}
-
-.amount:disabled { border-color: transparent; background: none; color: inherit; opacity: 1 }
 .heading :global(button) { width: 2rem; min-width: 0; height: 2rem; min-height: 0; flex: none }
 .heading :global(button:not([aria-pressed="true"])) { color: var(--muted-foreground) }
 
@@ -53,6 +41,5 @@ h3 { max-width: 100%; margin: 0; font: 600 0.95rem var(--font-sans) }
 @media (max-width: 30rem) {
   .title { flex-direction: column }
   .standing { line-height: 1.1 }
-  .amount { width: 5.75rem }
   .change { display: none }
 }

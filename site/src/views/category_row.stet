@@ -3,7 +3,7 @@ import widgets/toasts
 import ../rules/category { Category }
 import ../rules/money { dollars }
 import ../state
-import ./controls { IconButton }
+import ./controls { IconButton, MoneyInput }
 import ./emblem { EmblemIcon }
 import ./slider { Slider }
 import ./words
@@ -19,7 +19,13 @@ pub view CategoryRow(category: Category) {
         <span class="standing">{words.standing(state.budget.categories, category)}</span>
       </div>
       if change != 0 { <span class="change">{money.signed(change)}</span> }
-      <AmountField category={category}/>
+      <MoneyInput
+        aria-label="{category.name} amount"
+        inputmode="decimal"
+        cents={category.amount()}
+        disabled={category.is_locked}
+        on.enter={enter_amount(category.id, value)}
+      />
       <IconButton
         label="Padlock {category.name}"
         icon={if category.is_locked { icons.lock } else { icons.lock_open }}
@@ -35,22 +41,8 @@ pub view CategoryRow(category: Category) {
   </div>
 }
 
-view AmountField(category: Category) {
-  <input
-    class="amount"
-    aria-label="{category.name} amount"
-    inputmode="decimal"
-    autocomplete="off"
-    value={dollars(category.amount())}
-    disabled={category.is_locked}
-    on.change={enter_amount(category.id, value)}
-  />
-}
-
 // A typed amount moves the slider. If that can't go all the way, the person is told why.
-fn enter_amount(id: Int, typed: Str) {
-  wanted = money.parse(typed) else return toasts.show("Enter an amount such as 125.50.")
-
+fn enter_amount(id: Int, wanted: Int) {
   state.slide_to(id, wanted)
   category = state.budget.categories.first_where(it => it.id == id) else return
   stop = "{category.name} stops at {dollars(category.amount())}"

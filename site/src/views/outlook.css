@@ -2,3 +2,18 @@
 .panel .verdict p { font-size: 0.9rem }
 .short { color: var(--short) }
 .clear { color: var(--clear) }
+.verdict { min-width: 0; overflow-wrap: anywhere }
+
+.opening {
+  flex: none;
+  justify-items: end;
+  gap: 0.15rem;
+  color: var(--muted-foreground);
+  font-size: 0.75rem;
+  font-weight: 400;
+}
+
+@media (max-width: 36rem) {
+  .panel > header { flex-direction: column; gap: 0.5rem }
+  .opening { display: flex; align-items: center; gap: 0.5rem }
+}

@@ -4,6 +4,9 @@ import ../rules/calendar
 import ../rules/forecast { Forecast }
 import ../rules/money { dollars }
 import ../state
+import ./controls { MoneyInput }
+import ./day_detail { DayDetail }
+import ./stretches { Stretches }
 import ./strip { Strip }
 import ./words
 
@@ -14,8 +17,20 @@ pub view Outlook() {
   live day = calendar.day_in(@forecast.month, @picked else @forecast.tightest().day)
 
   <section class="panel" id="outlook" aria-label="The month, day by day">
-    <header><Verdict forecast={@forecast}/></header>
+    <header>
+      <Verdict forecast={@forecast}/>
+      <label class="opening">
+        "Starting balance"
+        <MoneyInput
+          cents={@forecast.opening}
+          data-tip="What’s in the account as the month begins"
+          on.enter={state.change_budget(budget => budget.opening = value)}
+        />
+      </label>
+    </header>
     <Strip forecast={@forecast} picked={@day} on.pick={@picked = value}/>
+    <Stretches forecast={@forecast}/>
+    <DayDetail forecast={@forecast} day={@day}/>
   </section>
 }
 

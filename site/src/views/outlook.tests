@@ -1,4 +1,5 @@
 import test_tabs { css }
+import time { Date }
 import ../driving { open_small, open_with, slide, text_of }
 import ../rules/budget { Budget }
 import ../rules/fixtures { small_budget }
@@ -33,4 +34,49 @@ test "bars rise and fall from zero, over the days that have pay and bills" {
   expect text_of(tab, ".day:has(.pay) .date") == "5 | 20"
   expect text_of(tab, ".day:has(.bill.unpaid) .date") == "10"
   expect tab.is_checked("Apr 19: −$352.50")
+}
+
+test "each stretch between paydays has its pay, its bills and its low" {
+  tab = open_small()
+  expect text_of(tab, ".span > *")
+    == "Apr 1–4 | No pay yet | Apr 5–19 | $1,000 pay | Apr 20–30 | $1,000 pay"
+  expect text_of(tab, ".figures")
+    == "Bills $0 · Low $40 | Bills $1,200 · Low −$485 | Bills $0 · Low $150"
+  expect text_of(tab, ".outcome") == "No bills due | Short for Rent | No bills due"
+}
+
+test "the starting balance decides whether the rent clears, and whether the money lasts" {
+  tab = open_small()
+  for (opening, outcomes) in [
+    ("585", "No bills due | Bills clear | No bills due"),
+    ("435", "No bills due | Overdrawn | No bills due"),
+    ("434.99", "No bills due | Short for Rent | No bills due"),
+    ("-20", "Overdrawn | Short for Rent | No bills due"),
+  ] {
+    tab.type("Starting balance", opening)
+    tab.press("enter")
+    expect text_of(tab, ".outcome") == outcomes
+  }
+}
+
+test "picking a day lists what goes in and out" {
+  tab = open_small()
+  tab.click("Apr 5: $925")
+  expect text_of(tab, ".day-detail .heading > *") == "Monday, April 5, 2027 | From $40 to $925"
+  expect text_of(tab, ".day-detail li") == "Job +$1,000 | Savings −$100 | Food −$15"
+  tab.click("Apr 10: −$350")
+  expect text_of(tab, ".day-detail li") == "Rent −$1,200 | Food −$15"
+}
+
+test "another month has its own paydays, and a picked day that it lacks moves to its last" {
+  var budget = small_budget()
+  budget.paychecks[0].schedule = :every_two_weeks(Date { year: 2027, month: 4, day: 2 })
+  tab = open_with(budget)
+  expect text_of(tab, ".equation dd") == "$3,000 | $1,950 | $1,050"
+  tab.click("Apr 30: $1,150")
+  tab.click("Previous month")
+  tab.click("Previous month")
+  expect text_of(tab, ".equation dd") == "$2,000 | $1,950 | $50"
+  expect text_of(tab, ".span b") == "Feb 1–4 | Feb 5–18 | Feb 19–28"
+  expect text_of(tab, ".day-detail h3") == "Sunday, February 28, 2027"
 }

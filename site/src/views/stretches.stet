@@ -1,0 +1,37 @@
+import icons { Icon }
+import locale
+import ../rules/forecast { Forecast, Stretch }
+import ../rules/money { dollars }
+import ./words
+
+pub view Stretches(forecast: Forecast) {
+  <ol class="stretches" aria-label="Between paydays">
+    for stretch in forecast.stretches() {
+      is_short = stretch.low.balance < 0
+      <li class.short={is_short}>
+        <p class="span">
+          <b>{span(forecast, stretch)}</b>
+          <span>
+            if stretch.pay > 0 { "{dollars(stretch.pay)} pay" } else { "No pay yet" }
+          </span>
+        </p>
+        <p class="outcome">
+          <Icon name={if is_short { icons.triangle_alert } else { icons.circle_check }}/>
+          {outcome(stretch)}
+        </p>
+        <p class="figures">"Bills {dollars(stretch.bills)} · Low {dollars(stretch.low.balance)}"</p>
+      </li>
+    }
+  </ol>
+}
+
+fn span(forecast: Forecast, stretch: Stretch) -> Text {
+  first = words.date(forecast, stretch.first)
+  if stretch.first == stretch.last { first } else { "{first}–{stretch.last}" }
+}
+
+fn outcome(stretch: Stretch) -> Text {
+  if not stretch.unpaid.is_empty() { return "Short for {locale.list(stretch.unpaid)}" }
+  if stretch.low.balance < 0 { return "Overdrawn" }
+  if stretch.bills == 0 { "No bills due" } else { "Bills clear" }
+}
