@@ -37,6 +37,15 @@ html, body {
 .panel p { margin: 0 }
 .panel hgroup p { font-size: 0.85rem }
 
+dialog h2 { font: 700 1.35rem var(--font-heading) }
+
+.field-row {
+  display: grid;
+  grid-template-columns: repeat(auto-fit, minmax(8rem, 1fr));
+  align-items: start;
+  gap: 0.75rem;
+}
+
 /* Each category's drawings take their color from its emblem. */
 .emblem-bag { --tone: light-dark(#6b7280, #a3aab8) }
 .emblem-home { --tone: light-dark(#8a6447, #c49c7c) }

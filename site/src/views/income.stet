@@ -2,12 +2,14 @@ import locale
 import ../rules/budget { Budget }
 import ../rules/money { dollars }
 import ../state
+import ./paychecks { Paychecks }
 import ./words
 
 pub view Income() {
   budget = state.budget
 
   <section class="panel" aria-label="Income">
+    <Paychecks/>
     <dl class="equation">
       <div>
         <dt>"{locale.month_name(budget.month.month)} pay"</dt><dd>{dollars(budget.income())}</dd>

@@ -1,0 +1,2 @@
+.form-buttons { display: flex; flex-direction: row; justify-content: end }
+.danger { margin-inline-end: auto }

@@ -1,0 +1,38 @@
+// The parts that the forms share.
+import editing { Draft }
+import time { Day }
+import ../rules/money { Cents }
+import ./words
+
+// An amount as a form holds it, so that the form reads "$1,250" just as the sliders' fields do.
+pub data Amount { cents: Cents }
+
+pub Amount is Shown {
+  fn text(self) -> Text { money.plain(@cents) }
+}
+
+pub Amount is FromText {
+  misfit = "must be an amount such as 125.50"
+
+  fn read(text: Str) -> Amount? { Amount { cents: try Cents.of(try money.parse(text)) } }
+}
+
+pub view DaySelect(edit day: Draft<Day>, ...select) {
+  <select value={edit @day} ...>
+    for choice in 1..=31 {
+      <option value="{choice}">
+        if choice == 31 { "Last" } else { {words.ordinal(choice)} }
+      </option>
+    }
+  </select>
+}
+
+pub view FormButtons(can_delete: Bool, on.delete, on.cancel) {
+  <footer class="form-buttons">
+    if can_delete {
+      <button type="button" class="ghost danger" on.click={on.delete()}>"Delete"</button>
+    }
+    <button type="button" on.click={on.cancel()}>"Cancel"</button>
+    <button class="primary">"Save"</button>
+  </footer>
+}
