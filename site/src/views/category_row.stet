@@ -3,12 +3,15 @@ import widgets/toasts
 import ../rules/category { Category }
 import ../rules/money { dollars }
 import ../state
+import ./category_dialog { CategoryDialog }
 import ./controls { IconButton, MoneyInput }
 import ./emblem { EmblemIcon }
 import ./slider { Slider }
 import ./words
 
 pub view CategoryRow(category: Category) {
+  var is_editing = false
+
   change = category.amount() - state.amount_at_origin(category)
 
   <div class="category emblem-{category.emblem.name}">
@@ -32,6 +35,7 @@ pub view CategoryRow(category: Category) {
         aria-pressed={category.is_locked}
         on.click={state.change_budget(budget => budget.toggle_lock(category.id))}
       />
+      <IconButton label="Edit {category.name}" icon={icons.pencil} on.click={@is_editing = true}/>
     </div>
     <Slider category={category}/>
     <p class="details">
@@ -39,6 +43,9 @@ pub view CategoryRow(category: Category) {
       <span class="floor">"Floor {dollars(category.floor())}"</span>
     </p>
   </div>
+  if @is_editing {
+    <CategoryDialog category={category} on.close={@is_editing = false}/>
+  }
 }
 
 // A typed amount moves the slider. If that can't go all the way, the person is told why.

@@ -1,0 +1,79 @@
+import test_tabs { css, open_tab, role }
+import ../driving { amounts, open_small, slide, text_of }
+
+with test_tabs
+
+test "a new category says who will pay for it, and then they do" {
+  tab = open_small()
+  tab.click("Add category")
+  tab.type("Name", "Dog")
+  tab.click("health")
+  tab.click("Add a bill")
+  expect tab.is_focused("Bill 1 name")
+  tab.type("Bill 1 name", "Vet")
+  tab.type("Bill 1 amount", "40.50")
+  tab.type("Bill 1 day", "3rd")
+  tab.type("Each month", "60")
+  tab.type("Never below", "10")
+  tab.type("Spent", "Once a week")
+  expect text_of(tab, ".preview")
+    == "It comes to $100.50, with a floor of $50.50. "
+      + "That takes $50 of unassigned money and $50.50 from Fun."
+  tab.click("Save")
+  expect amounts(tab) == "$49.50 $200 $450 $1,200 $100.50"
+  expect text_of(tab, ".category.emblem-health h3") == "Dog"
+  tab.click("Apr 3: −$0.50")
+  expect text_of(tab, ".day-detail li") == "Vet −$40.50 | Food −$15 | Dog −$15"
+}
+
+test "a floor above the spending, or a half-filled bill, stops the form" {
+  tab = open_small()
+  tab.click("Edit Food")
+  tab.type("Never below", "450.01")
+  tab.click("Save")
+  expect tab.has_text(css("dialog"), "can’t be more than what’s spent each month")
+  tab.type("Never below", "450")
+  tab.click("Add a bill")
+  tab.click("Save")
+  expect tab.count(css(".bill-fields .field-error")) == 2
+  tab.click("Remove bill 1")
+  tab.click("Save")
+  expect text_of(tab, ".standing") == "Gives 1st | Padlocked | At its floor | At its floor"
+}
+
+test "a bill that can't be afforded is warned of, and Escape drops it" {
+  tab = open_small()
+  tab.click("Edit Home")
+  tab.type("Bill 1 amount", "1,500")
+  expect tab.has_text(css(".preview"), "The plan will be $20 over your pay.")
+  tab.press("escape")
+  expect amounts(tab) == "$100 $200 $450 $1,200"
+  tab.click("Edit Home")
+  expect tab.value("Bill 1 amount") == "1,200"
+}
+
+test "a padlocked category that's edited stays padlocked" {
+  tab = open_small()
+  tab.click("Edit Savings")
+  tab.type("Name", "Rainy day")
+  tab.click("Save")
+  expect tab.is_disabled("Rainy day amount")
+}
+
+test "deleting a category frees its money, and can be undone" {
+  tab = open_small()
+  slide(tab, "Home", 1300)
+  tab.click("Edit Home")
+  tab.click("Delete")
+  expect text_of(tab, ".equation dd") == "$2,000 | $700 | $1,300"
+  tab.click("Undo")
+  expect amounts(tab) == "$50 $200 $450 $1,300"
+}
+
+test "the form closes if another tab deletes its category" {
+  (first, second) = (open_small(), open_tab("/"))
+  for tab in [first, second] { tab.click("Edit Fun") }
+  expect first.is_visible("Edit category")
+  second.click("Delete")
+  expect not first.is_visible("Edit category")
+}
