@@ -2,7 +2,7 @@
 import time { YearMonth }
 import ./budget { Budget, Paycheck }
 import ./category { Bill, Category }
-import ./household { Household }
+import ./household { Household, Version }
 
 const paychecks: List<Paycheck> = [
   Paycheck { id: 1, name: "Paycheck", amount: 148_618, schedule: :twice_monthly(1, 16) },
@@ -68,5 +68,26 @@ const categories: List<Category> = [
 
 pub fn household_in(month: YearMonth) -> Household {
   budget = Budget { month, opening: 68_000, paychecks, categories }
-  Household { budget, is_example: true }
+  versions: List<Version> = [
+    Version.of("Cheaper car", with_cheaper_car(budget)),
+    Version.of("Staying in", staying_in(budget)),
+  ]
+
+  Household { budget, versions, is_example: true }
+}
+
+fn with_cheaper_car(take budget: Budget) -> Budget {
+  for edit category in budget.categories {
+    if category.emblem == :car { category.bills[0].amount = 11_900 }
+  }
+
+  budget
+}
+
+fn staying_in(take budget: Budget) -> Budget {
+  for edit category in budget.categories {
+    if category.emblem is :fun | :dining { category.flexible = category.flexible_floor }
+  }
+
+  budget
 }

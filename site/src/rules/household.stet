@@ -1,7 +1,59 @@
-// All that's saved in the browser.
+// All that's saved in the browser: the budget on screen, and the versions to compare it with.
 import json { Json }
-import ./budget { Budget }
+import ./budget { Budget, Paycheck }
+import ./category { Category, Name }
+import ./forecast { Forecast, Low }
 
-pub data Household { budget: Budget, is_example: Bool = false }
+// A version has no month or starting balance of its own, so that comparisons are fair.
+pub data Version { key name: Name, paychecks: List<Paycheck>, categories: List<Category> }
+
+pub data Household { budget: Budget, versions: List<Version> = [], is_example: Bool = false }
 
 pub Household is Json
+
+pub fn Version.of(name: Name, budget: Budget) -> Version {
+  Version { name, paychecks: budget.paychecks, categories: budget.categories }
+}
+
+// This version's plan, in the month and with the starting balance of `budget`.
+pub fn Version.applied_to(self, budget: Budget) -> Budget {
+  Budget { ..budget, paychecks: @paychecks, categories: @categories }
+}
+
+pub fn Version.matches(self, budget: Budget) -> Bool { @applied_to(budget) == budget }
+
+// Saves the budget on screen, in place of any version that has this name.
+pub fn Household.save_version(edit self, name: Name) {
+  version = Version.of(name, @budget)
+  match @versions.find_where(other => other.name == name) {
+    some(at) => @versions[at] = version
+    none => @versions.push(version)
+  }
+}
+
+// How a plan fares. `version` is none for the one on screen.
+pub type Standing {
+  pub readonly version: Version?,
+  pub readonly forecast: Forecast,
+  pub readonly tightest: Low,
+}
+  claim @forecast.balances.has(@tightest.balance)
+  claim every balance in @forecast.balances { balance >= @tightest.balance }
+
+fn Standing.new(version: Version?, budget: Budget) -> Standing {
+  forecast = Forecast.of(version.map(it => it.applied_to(budget)) else budget)
+  Standing { version, tightest: forecast.tightest(), forecast }
+}
+
+// Ranks the plans by what's left on their tightest day, best first. The one on screen wins a tie.
+pub fn Household.ranking(self) -> List<Standing> {
+  claim result.size == @versions.size + 1
+  claim every at in 1..result.size {
+    result[at - 1].tightest.balance >= result[at].tightest.balance
+  }
+
+  var standings: List<Standing> = [Standing(none, @budget)]
+  for version in @versions { standings.push(Standing(version, @budget)) }
+  standings.sort_with((a, b) => a.tightest.balance > b.tightest.balance)
+  standings
+}

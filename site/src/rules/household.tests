@@ -1,0 +1,32 @@
+import ./fixtures { small_budget }
+
+fn ranked(household: Household) -> List<Text> {
+  household.ranking().map(it => "{it.version?.name else "now"} {it.tightest.balance / 100}")
+}
+
+test "plans are ranked by their tightest day, and not by how the month ends" {
+  var household = Household { budget: small_budget() }
+  household.budget.categories[3].bills[0].amount = 100_000
+  household.save_version("cheaper")
+  household.budget = small_budget()
+  household.budget.categories[3].bills[0].day = 20
+  household.save_version("later")
+  household.budget = small_budget()
+  expect ranked(household) == ["later 40", "cheaper -285", "now -485"]
+}
+
+test "every plan starts from the balance on screen" {
+  var household = Household { budget: small_budget() }
+  household.save_version("saved")
+  household.budget.opening = 0
+  expect ranked(household) == ["now -585", "saved -585"]
+}
+
+test "saving under a name again replaces only that version" {
+  var household = Household { budget: small_budget() }
+  household.save_version("a")
+  household.save_version("b")
+  household.budget.categories.clear()
+  household.save_version("b")
+  expect ranked(household) == ["now 100", "b 100", "a -485"]
+}
