@@ -1,4 +1,5 @@
 import icons { Icon }
+import widgets/dialog
 import widgets/shortcuts { Command }
 import widgets/toasts
 import widgets/tooltips
@@ -8,6 +9,7 @@ import ./views/controls { IconButton }
 import ./views/income { Income }
 import ./views/month_picker { MonthPicker }
 import ./views/outlook { Outlook }
+import ./views/versions { Versions }
 
 type Shortcut = undo | redo
 
@@ -30,7 +32,9 @@ view Page() {
     <main>
       <div class="plan"><Income/><Categories/></div>
       <div class="month"><Outlook/></div>
+      <Versions/>
     </main>
+    <dialog.ConfirmDialog/>
     <toasts.ToastList/>
     <tooltips.Tooltips/>
   </div>

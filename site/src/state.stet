@@ -23,6 +23,8 @@ var editor = Editor(@saved.value)
 
 pub live budget = @editor.household.budget
 pub live forecast = Forecast.of(@budget)
+pub live versions = @editor.household.versions
+pub live ranking = @editor.household.ranking()
 pub live can_undo = @editor.can_undo()
 pub live can_redo = @editor.can_redo()
 pub live sliding_id = @editor.slide.map(slide => slide.origin.categories[slide.at].id)

@@ -40,7 +40,7 @@ pub type Standing {
   claim @forecast.balances.has(@tightest.balance)
   claim every balance in @forecast.balances { balance >= @tightest.balance }
 
-fn Standing.new(version: Version?, budget: Budget) -> Standing {
+fn Standing.new(take version: Version?, budget: Budget) -> Standing {
   forecast = Forecast.of(version.map(it => it.applied_to(budget)) else budget)
   Standing { version, tightest: forecast.tightest(), forecast }
 }

@@ -1,0 +1,142 @@
+import fields
+import icons { Icon }
+import extra/data_table
+import widgets/dialog
+import widgets/toasts
+import ../rules/axis { Axis }
+import ../rules/category { Name }
+import ../rules/household { Standing, Version }
+import ../rules/money { dollars }
+import ../state
+import ./controls { IconButton }
+import ./sparkline { Sparkline }
+import ./words
+
+// The table's rows only point into the ranking, which has already put them in order.
+data Row { name: Text, rank: Int }
+
+pub Row is fields.Fields
+
+pub view Versions() {
+  live columns = [
+    data_table.column("name", "Version", sortable: false, cell_class: "wrap"),
+    data_table.column("shape", "The month", has_data: false),
+    data_table.column("tightest", "Tightest day", numeric: true, has_data: false),
+    data_table.column("gain", "Against now", numeric: true, has_data: false),
+    data_table.column("overdrawn", "Days overdrawn", numeric: true, has_data: false),
+    data_table.column("closing", "Month ends with", numeric: true, has_data: false),
+    data_table.actions_column("Actions", width: 130),
+  ]
+  live rows = List.filled_by(state.ranking.size, rank => Row {
+    name: state.ranking[rank].version?.name else "",
+    rank,
+  })
+
+  live table = data_table.table(@rows, row => row.name, @columns, is_paged: false)
+  live axis = Axis.around(state.ranking.flat_map(standing => standing.forecast.balances))
+
+  <section class="panel versions" aria-labelledby="versions-title" tabindex="-1">
+    <header>
+      <hgroup>
+        <h2 id="versions-title">"Versions, by their tightest day"</h2>
+        <p>
+          "Save the plan, change something, and compare. Each is run through the same month from the same starting balance."
+        </p>
+      </hgroup>
+      <SaveForm/>
+    </header>
+    <data_table.Table table={@table} label="Versions, best first">
+      view cell(row, field) {
+        standing = state.ranking.get(row.rank) else return
+        <Cell standing={standing} field={field} axis={@axis}/>
+      }
+    </data_table.Table>
+  </section>
+}
+
+view Cell(standing: Standing, field: Str, axis: Axis) {
+  low = standing.tightest
+
+  match field {
+    "name" => {
+      <b class="name">{standing.version?.name else "Your plan now"}</b>
+      if standing.version?.matches(state.budget) else true {
+        <span class="badge">"On screen"</span>
+      }
+    }
+    "shape" => <Sparkline forecast={standing.forecast} axis={axis}/>
+    "tightest" => <span class="tightest">
+      <b class.short={low.balance < 0}>{dollars(low.balance)}</b>
+      " on {words.date(standing.forecast, low.day)}"
+    </span>
+    "gain" => <span class="gain">
+      {money.signed(low.balance - state.forecast.tightest().balance)}
+    </span>
+    "overdrawn" => <span class="days-overdrawn">"{standing.forecast.days_overdrawn()}"</span>
+    "closing" => <span class="ends-with">{dollars(standing.forecast.closing())}</span>
+    else => if standing.version is some(version) { <Actions version={version}/> }
+  }
+}
+
+view Actions(version: Version) {
+  <div class="actions">
+    <button
+      class="small"
+      aria-label="Open {version.name}"
+      disabled={version.matches(state.budget)}
+      on.click={open(version)}
+    >
+      "Open"
+    </button>
+    <IconButton
+      label="Delete {version.name}"
+      icon={icons.trash_2}
+      // The second half of a double click would land on the next row's button.
+      on.click={if event.click_count <= 1 { delete(version.name) }}
+    />
+  </div>
+}
+
+view SaveForm() {
+  var typed = ""
+
+  live name = Name.of(@typed.trim())
+
+  fn save() {
+    entered = @name else return
+    state.change(household => household.save_version(entered))
+    @typed = ""
+  }
+
+  <form on.submit={save()}>
+    <input
+      aria-label="Version name"
+      placeholder="Name this version"
+      maxlength="40"
+      value={edit @typed}
+    />
+    <button class="primary" disabled={@name is none}>
+      <Icon name={icons.bookmark_plus}/>
+      if state.versions.any(it => it.name == @name) { "Replace version" } else { "Save version" }
+    </button>
+  </form>
+}
+
+action open(version: Version) {
+  skip if running
+
+  if not state.versions.any(it => it.matches(state.budget)) {
+    detail = "The plan on screen isn’t saved as a version, and will be replaced."
+    if not await dialog.confirm("Open “{version.name}”?", detail: detail, accept: "Replace it") {
+      return
+    }
+  }
+
+  state.change_budget(budget => budget = version.applied_to(budget))
+  toasts.show("Opened “{version.name}”.")
+}
+
+fn delete(name: Str) {
+  state.change(household => household.versions.retain(version => version.name != name))
+  toasts.show("Deleted “{name}”. Undo brings it back.")
+}

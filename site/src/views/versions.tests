@@ -1,0 +1,63 @@
+import test_tabs { BrowserTab, css }
+import ../driving { amounts, open_small, slide, text_of }
+
+with test_tabs
+
+fn save_as(tab: BrowserTab, name: Str) {
+  tab.type("Version name", name)
+  tab.press("enter")
+}
+
+// Saves the plan as it is and with a cheaper rent, and then raises Food by $30.
+fn open_with_versions() -> BrowserTab {
+  tab = open_small()
+  save_as(tab, "As it is")
+  tab.click("Edit Home")
+  tab.type("Bill 1 amount", "700")
+  tab.click("Save")
+  save_as(tab, "Roommate")
+  tab.type("Food amount", "480")
+  tab.press("enter")
+  tab
+}
+
+test "versions are listed best first, with their figures, and outlast a reload" {
+  tab = open_with_versions()
+  tab.reload()
+  expect text_of(tab, ".versions .name") == "Roommate | Your plan now | As it is"
+  expect text_of(tab, ".tightest") == "$15 on Apr 19 | −$4 on Apr 19 | −$485 on Apr 19"
+  expect text_of(tab, ".gain") == "+$19 | $0 | −$481"
+  expect text_of(tab, ".days-overdrawn") == "0 | 1 | 10"
+  expect text_of(tab, ".ends-with") == "$650 | $620 | $150"
+  expect tab.count(css(".versions rect.below")) == 11
+}
+
+test "opening a version asks first only if the plan on screen would be lost" {
+  tab = open_with_versions()
+  tab.click("Open As it is")
+  tab.click("Cancel")
+  expect amounts(tab) == "$100 $200 $480 $700"
+  tab.click("Open As it is")
+  tab.click("Replace it")
+  expect amounts(tab) == "$100 $200 $450 $1,200"
+  tab.click("Open Roommate")
+  expect amounts(tab) == "$100 $200 $450 $700"
+}
+
+test "a blank name can't be saved, and a name that's taken says that it replaces" {
+  tab = open_with_versions()
+  tab.type("Version name", "  ")
+  expect tab.is_disabled("Save version")
+  tab.type("Version name", " Roommate ")
+  tab.click("Replace version")
+  expect text_of(tab, ".ends-with") == "$620 | $620 | $150"
+}
+
+test "a double click deletes one version, and Undo brings it back" {
+  tab = open_small()
+  for name in ["A", "B"] { save_as(tab, name) }
+  tab.double_click("Delete A")
+  expect text_of(tab, ".versions .name") == "Your plan now | B"
+  tab.click("Undo")
+  expect text_of(tab, ".versions .name") == "Your plan now | A | B"
+}
