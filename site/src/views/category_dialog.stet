@@ -1,4 +1,6 @@
+import calls
 import editing { Draft }
+import form_state
 import icons { Icon }
 import locale
 import widgets/dialog
@@ -20,6 +22,9 @@ pub view CategoryDialog(category: Category?, on.close) {
   live id = category?.id else ids.fresh(state.budget.categories.map(it => it.id))
   live is_locked = category?.is_locked else false
 
+  // Taking an Edit makes the form stop and say so if another tab has changed this category.
+  fn save_edit(change: calls.Edit<CategoryForm>) { save(form_state.typed(change)) }
+
   fn save(entered: CategoryForm) {
     saved = entered.category(@id, @is_locked)
     state.change_budget(budget => budget.put_category(saved))
@@ -37,7 +42,11 @@ pub view CategoryDialog(category: Category?, on.close) {
     aria-labelledby="category-title"
     on.close={on.close()}
   >
-    <form edits={edit @draft} key="category" on.submit={save(form)}>
+    <form
+      edits={edit @draft}
+      key="category"
+      on.submit={if category is none { save(form) } else { save_edit(form) }}
+    >
       <h2 id="category-title">
         if category is none { "Add a category" } else { "Edit category" }
       </h2>

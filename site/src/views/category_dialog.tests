@@ -77,3 +77,14 @@ test "the form closes if another tab deletes its category" {
   second.click("Delete")
   expect not first.is_visible("Edit category")
 }
+
+test "a form that was left open doesn't undo another tab's slider" {
+  (first, second) = (open_small(), open_tab("/"))
+  first.click("Edit Food")
+  first.type("Name", "Meals")
+  slide(second, "Food", 400)
+  first.click("Save")
+  expect first.is_visible("Edit category")
+  first.click("Save")
+  expect second.value("Meals amount") == "$400"
+}

@@ -44,7 +44,7 @@ pub view CategoryRow(category: Category) {
     </p>
   </div>
   if @is_editing {
-    <CategoryDialog category={category} on.close={@is_editing = false}/>
+    <CategoryDialog category={copy category} on.close={@is_editing = false}/>
   }
 }
 

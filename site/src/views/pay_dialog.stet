@@ -1,4 +1,6 @@
+import calls
 import editing { Draft }
+import form_state
 import time { Date, Day }
 import widgets/dialog
 import ../rules/budget { Paycheck }
@@ -48,6 +50,9 @@ fn PayForm.schedule(self) -> Schedule? {
 pub view PayDialog(paycheck: Paycheck?, on.close) {
   var draft = Draft.of(paycheck.map(it => PayForm.of(it)))
 
+  // Taking an Edit makes the form stop and say so if another tab has changed this paycheck.
+  fn save_edit(change: calls.Edit<PayForm>) { save(form_state.typed(change)) }
+
   fn save(entered: PayForm) {
     schedule = entered.schedule() else panic("the date's field is required")
     id = paycheck?.id else ids.fresh(state.budget.paychecks.map(it => it.id))
@@ -63,7 +68,11 @@ pub view PayDialog(paycheck: Paycheck?, on.close) {
   }
 
   <dialog.AlertDialog aria-labelledby="pay-title" on.close={on.close()}>
-    <form edits={edit @draft} key="pay" on.submit={save(form)}>
+    <form
+      edits={edit @draft}
+      key="pay"
+      on.submit={if paycheck is none { save(form) } else { save_edit(form) }}
+    >
       <h2 id="pay-title">
         if paycheck is none { "Add pay" } else { "Edit pay" }
       </h2>
