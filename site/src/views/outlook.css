@@ -13,6 +13,20 @@
   font-weight: 400;
 }
 
+.advice {
+  display: flex;
+  align-items: center;
+  gap: 0.6rem;
+  padding: 0.45rem 0.75rem;
+  border-radius: var(--radius);
+  background: var(--warning-soft);
+  font-size: 0.85rem;
+}
+
+.advice p { flex: 1; overflow-wrap: anywhere }
+.advice :global(svg) { flex: none; color: var(--warning) }
+.advice button { background: var(--card) }
+
 @media (max-width: 36rem) {
   .panel > header { flex-direction: column; gap: 0.5rem }
   .opening { display: flex; align-items: center; gap: 0.5rem }

@@ -1,5 +1,7 @@
+import icons { Icon }
 import locale
 import time { Day }
+import ../rules/advice
 import ../rules/calendar
 import ../rules/forecast { Forecast }
 import ../rules/money { dollars }
@@ -30,6 +32,7 @@ pub view Outlook() {
     </header>
     <Strip forecast={@forecast} picked={@day} on.pick={@picked = value}/>
     <Stretches forecast={@forecast}/>
+    <Advice/>
     <DayDetail forecast={@forecast} day={@day}/>
   </section>
 }
@@ -51,4 +54,21 @@ view Verdict(forecast: Forecast) {
       <p>"The tightest day is {date}, with {dollars(low.balance)} left."</p>
     }
   </hgroup>
+}
+
+view Advice() {
+  live postponement = advice.postponement(state.budget)
+
+  found = @postponement else return
+
+  <div class="advice">
+    <Icon name={icons.lightbulb}/>
+    <p>
+      "Ask to move {found.bill.name} from the {words.ordinal(found.bill.day)} "
+      "to the {words.ordinal(found.to)}, and this month clears."
+    </p>
+    <button class="small" on.click={state.change_budget(budget => budget = copy found.budget)}>
+      "Try it"
+    </button>
+  </div>
 }

@@ -80,3 +80,13 @@ test "another month has its own paydays, and a picked day that it lacks moves to
   expect text_of(tab, ".span b") == "Feb 1–4 | Feb 5–18 | Feb 19–28"
   expect text_of(tab, ".day-detail h3") == "Sunday, February 28, 2027"
 }
+
+test "taking the advice does what it says" {
+  tab = open_small()
+  expect text_of(tab, ".advice p")
+    == "Ask to move Rent from the 10th to the 20th, and this month clears."
+  tab.click("Try it")
+  expect text_of(tab, ".verdict > *")
+    == "Every bill clears | The tightest day is Apr 4, with $40 left."
+  expect not tab.is_visible("Try it")
+}
