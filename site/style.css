@@ -7,6 +7,7 @@
   --font-heading: "Iowan Old Style", Charter, Georgia, serif;
   --paper: light-dark(#f6f2ea, #151413);
   --clear: light-dark(#0f766e, #4fd1bf);
+  --compared: light-dark(#4338ca, #b4b0ff);
   --short: light-dark(#c2362b, #ff8a7d);
 }
 

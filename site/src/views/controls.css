@@ -5,6 +5,7 @@
   min-height: 0;
   padding: 0 0.5rem;
   border-color: var(--border);
+  font-size: 1rem;
   font-weight: 600;
   text-align: end;
 }

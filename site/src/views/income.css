@@ -38,7 +38,7 @@ dd { margin: 0; font-size: clamp(1rem, 4.5vw, 1.4rem); font-weight: 650; line-he
   justify-content: space-between;
   gap: 0.75rem;
   height: 2.25rem;
-  margin-block: -0.375rem -0.625rem;
+  margin-block: -0.125rem -0.5rem;
   outline: none;
   font-size: 0.8125rem;
   line-height: 1.3;

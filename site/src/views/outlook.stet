@@ -6,6 +6,7 @@ import ../rules/calendar
 import ../rules/forecast { Forecast }
 import ../rules/money { dollars }
 import ../state
+import ./comparison { Comparison }
 import ./controls { MoneyInput }
 import ./day_detail { DayDetail }
 import ./stretches { Stretches }
@@ -14,8 +15,12 @@ import ./words
 
 pub view Outlook() {
   var picked: Day? = none
+  var compared_name: Text? = none
 
   live forecast = state.forecast
+  live compared = state.ranking.first_where(
+    it => it.version is some(version) and version.name == @compared_name
+  )?.forecast
   live day = calendar.day_in(@forecast.month, @picked else @forecast.tightest().day)
 
   <section class="panel" id="outlook" aria-label="The month, day by day">
@@ -30,7 +35,8 @@ pub view Outlook() {
         />
       </label>
     </header>
-    <Strip forecast={@forecast} picked={@day} on.pick={@picked = value}/>
+    <Strip forecast={@forecast} compared={@compared} picked={@day} on.pick={@picked = value}/>
+    <Comparison chosen={edit @compared_name}/>
     <Stretches forecast={@forecast}/>
     <Advice/>
     <DayDetail forecast={@forecast} day={@day}/>

@@ -1,5 +1,5 @@
 .strip {
-  --plot-height: clamp(9rem, 26vh, 18rem);
+  --plot-height: clamp(10rem, 100vh - 35rem, 22rem);
   --gutter: 2.9rem;
   --headroom: 1.75rem;
   position: relative;
@@ -85,12 +85,23 @@
 
 .pay :global(svg) { width: 65%; height: auto }
 
+.outline { display: block; width: 100%; height: 100%; overflow: visible }
+
+polyline {
+  fill: none;
+  stroke: var(--compared);
+  stroke-dasharray: 5 3;
+  stroke-width: 2;
+  vector-effect: non-scaling-stroke;
+}
+
 .flag {
   --flag: var(--foreground);
   position: absolute;
-  height: 0.5rem;
-  border-left: 2px solid var(--flag);
-  translate: -1px -100%;
+  top: -0.4rem;
+  box-sizing: content-box;
+  padding-top: 0.4rem;
+  border-left: 1px solid var(--flag);
 }
 
 .flag.overdrawn { --flag: var(--short) }
@@ -108,5 +119,6 @@
 
 /* A phone has room to number only one day in three. */
 @container (max-width: 28rem) {
+  .days, .backdrop { --plot-height: 11rem }
   .day:not(:nth-child(3n + 1)) .date { visibility: hidden }
 }

@@ -8,8 +8,8 @@ import ../state
 import ./emblem { EmblemIcon }
 import ./words
 
-pub view Strip(forecast: Forecast, picked: Day, on.pick: Day) {
-  live axis = Axis.around(forecast.balances)
+pub view Strip(forecast: Forecast, compared: Forecast?, picked: Day, on.pick: Day) {
+  live axis = Axis.around(forecast.balances + (compared?.balances else []))
 
   <div class="strip">
     <div class="backdrop" aria-hidden="true">
@@ -30,7 +30,10 @@ pub view Strip(forecast: Forecast, picked: Day, on.pick: Day) {
         />
       }
     </div>
-    <div class="backdrop" aria-hidden="true"><Flag forecast={forecast} axis={@axis}/></div>
+    <div class="backdrop" aria-hidden="true">
+      if compared is some(other) { <Outline forecast={other} axis={@axis}/> }
+      <Flag forecast={forecast} axis={@axis}/>
+    </div>
   </div>
 }
 
@@ -77,8 +80,20 @@ view Flag(forecast: Forecast, axis: Axis) {
     class="flag"
     class.overdrawn={low.balance < 0}
     style.left="{across}%"
-    style.top="{axis.depth(max(low.balance, 0))}%"
+    style.height="{axis.depth(max(low.balance, 0))}%"
   >
     <span style.translate="{-across}%">"Tightest " <b>{dollars(low.balance)}</b></span>
   </div>
+}
+
+// Traces where the tops of another forecast's bars would be.
+view Outline(forecast: Forecast, axis: Axis) {
+  steps = forecast.days().map(day => {
+    depth = axis.depth(forecast.balance_after(day)).to_fixed(1)
+    "{day - 1},{depth} {day},{depth}"
+  })
+
+  <svg class="outline" viewBox="0 0 {steps.size} 100" preserveAspectRatio="none">
+    <polyline points={steps.join(" ")}/>
+  </svg>
 }

@@ -61,3 +61,13 @@ test "a double click deletes one version, and Undo brings it back" {
   tab.click("Undo")
   expect text_of(tab, ".versions .name") == "Your plan now | A | B"
 }
+
+// The saved version runs from $925 on the 5th down to -$485 on the 19th, and so sets the scale.
+test "a version can be drawn over the strip, on the same scale" {
+  tab = open_with_versions()
+  tab.click("As it is low −$485")
+  points = tab.attribute(css("polyline"), "points") else ""
+  expect points.contains(" 4,0.0 5,0.0 ") and points.contains(" 18,100.0 19,100.0 ")
+  tab.click("Delete As it is")
+  expect tab.count(css(".outline")) == 0
+}
