@@ -7,19 +7,6 @@
   padding: 0.875rem clamp(0.5rem, 2vw, 1.75rem) 2rem;
 }
 
-.masthead { display: flex; flex-wrap: wrap; align-items: center; gap: 0.5rem 1.5rem }
-
-h1 { display: flex; align-items: center; gap: 0.6rem; margin: 0; font-size: 1.5rem }
-
-h1 :global(svg) {
-  width: 2rem;
-  height: 2rem;
-  padding: 0.4rem;
-  border-radius: 9px;
-  background: var(--primary);
-  color: var(--primary-foreground);
-}
-
 main, .plan { display: grid; grid-template-columns: minmax(0, 1fr); align-items: start; gap: 1rem }
 
 @media (min-width: 64rem) {
@@ -28,5 +15,3 @@ main, .plan { display: grid; grid-template-columns: minmax(0, 1fr); align-items:
   /* The strip stays in sight, whichever slider is being dragged. */
   .month { position: sticky; top: 0.75rem }
 }
-
-.tools { display: flex; gap: 0.125rem; margin-inline-start: auto }

@@ -1,13 +1,11 @@
-import icons { Icon }
 import widgets/dialog
 import widgets/shortcuts { Command }
 import widgets/toasts
 import widgets/tooltips
 import ./state
 import ./views/categories { Categories }
-import ./views/controls { IconButton }
 import ./views/income { Income }
-import ./views/month_picker { MonthPicker }
+import ./views/masthead { Masthead }
 import ./views/outlook { Outlook }
 import ./views/versions { Versions }
 
@@ -29,6 +27,11 @@ view Page() {
     }}
   >
     <Masthead/>
+    if state.is_unreadable {
+      <p class="alert warning">
+        "What this browser had saved couldn’t be read, so here is the example."
+      </p>
+    }
     <main>
       <div class="plan"><Income/><Categories/></div>
       <div class="month"><Outlook/></div>
@@ -38,25 +41,4 @@ view Page() {
     <toasts.ToastList/>
     <tooltips.Tooltips/>
   </div>
-}
-
-view Masthead() {
-  <header class="masthead">
-    <h1><Icon name={icons.sliders_horizontal}/>"Paycheck Budget Sliders"</h1>
-    <MonthPicker/>
-    <div class="tools">
-      <IconButton
-        label="Undo"
-        icon={icons.undo_2}
-        disabled={not state.can_undo}
-        on.click={state.undo()}
-      />
-      <IconButton
-        label="Redo"
-        icon={icons.redo_2}
-        disabled={not state.can_redo}
-        on.click={state.redo()}
-      />
-    </div>
-  </header>
 }

@@ -13,3 +13,17 @@ test "changes outlast a reload" {
   tab.reload()
   expect amounts(tab) == "$80 $200 $520 $1,200"
 }
+
+test "saved text that can't be read is reported" {
+  tab = open_small()
+  tab.store(:local, "household", "[1, 2")
+  tab.reload()
+  expect tab.is_visible("What this browser had saved couldn’t be read, so here is the example.")
+}
+
+test "the sliders still work when the browser can't save" {
+  tab = open_small()
+  tab.set_storage_full(true)
+  slide(tab, "Food", 520)
+  expect amounts(tab) == "$80 $200 $520 $1,200"
+}

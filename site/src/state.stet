@@ -16,11 +16,14 @@ pub var today = locale.local_date(Clock.now()) else time.date(Clock.now())
 live saved = storage.slot(
   "household",
   example.household_in(@today.year_month()),
+  from_text: household.read,
   on.outside_change: follow_other_tab(),
 )
 
 var editor = Editor(@saved.value)
 
+pub live is_unreadable = @saved.is_unreadable
+pub live everything = @editor.household
 pub live budget = @editor.household.budget
 pub live forecast = Forecast.of(@budget)
 pub live versions = @editor.household.versions
@@ -63,9 +66,7 @@ pub fn change(make_change: fn(edit Household)) {
   save()
 }
 
-pub fn change_budget(make_change: fn(edit Budget)) {
-  change(household => make_change(edit household.budget))
-}
+pub fn change_budget(make_change: fn(edit Budget)) { change(it => make_change(edit it.budget)) }
 
 pub fn undo() {
   @editor.undo()

@@ -57,3 +57,20 @@ pub fn Household.ranking(self) -> List<Standing> {
   standings.sort_with((a, b) => a.tightest.balance > b.tightest.balance)
   standings
 }
+
+// Reads what was saved or backed up. The page tells rows apart by their ids, so none may repeat.
+pub fn read(text: Str) -> Household? {
+  found = try json.try_decode<Household>(text)
+  is_sound = are_distinct(found.versions.map(it => it.name))
+    and has_distinct_ids(found.budget)
+    and found.versions.all(it => has_distinct_ids(it.applied_to(found.budget)))
+  if is_sound { found } else { none }
+}
+
+fn has_distinct_ids(budget: Budget) -> Bool {
+  are_distinct(budget.paychecks.map(it => it.id))
+    and are_distinct(budget.categories.map(it => it.id))
+    and budget.categories.all(category => are_distinct(category.bills.map(it => it.id)))
+}
+
+fn are_distinct<T: Key + Copy + Owned>(keys: [T]) -> Bool { Set.of(keys).size == keys.size }

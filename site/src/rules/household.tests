@@ -30,3 +30,10 @@ test "saving under a name again replaces only that version" {
   household.save_version("b")
   expect ranked(household) == ["now 100", "b 100", "a -485"]
 }
+
+test "saved text is refused if an id repeats, or a category is below its floor" {
+  text = json.encode(Household { budget: small_budget() })
+  expect read(text)?.budget == small_budget()
+  expect read(text.replace(`"id":2`, `"id":1`)) is none
+  expect read(text.replace(`"flexible":45000`, `"flexible":1`)) is none
+}

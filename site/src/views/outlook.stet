@@ -55,6 +55,9 @@ view Verdict(forecast: Forecast) {
         if not unpaid.is_empty() { "There isn’t enough for {locale.list(unpaid)}. " }
         "The account is overdrawn for {forecast.days_overdrawn().with_noun("day", "days")}."
       </p>
+    } else if forecast.entries.all(entry => entry.kind is :pay) {
+      <h2>"Nothing is planned yet"</h2>
+      <p>"Your pay, bills and spending will show here, day by day."</p>
     } else {
       <h2 class="clear">"Every bill clears"</h2>
       <p>"The tightest day is {date}, with {dollars(low.balance)} left."</p>

@@ -1,0 +1,44 @@
+import test_tabs { BrowserTab, open_tab }
+import ../driving { amounts, open_small, text_of }
+
+with test_tabs
+
+fn choose(tab: BrowserTab, item: Str) {
+  tab.click("More")
+  tab.click(item)
+}
+
+fn upload(tab: BrowserTab, text: Str) {
+  tab.add_file("backup.json", "application/json", text.bytes)
+  choose(tab, "Restore a backup…")
+  tab.type("Backup file", "backup.json")
+}
+
+test "the example can be swapped for an empty budget, which says what to do first" {
+  tab = open_tab("/")
+  tab.click("Start my own")
+  expect text_of(tab, ".equation dd") == "$0 | $0 | $0"
+  expect text_of(tab, ".verdict h2") == "Nothing is planned yet"
+  expect text_of(tab, ".versions .name") == "Your plan now"
+  expect not tab.is_visible("Start my own")
+}
+
+test "someone's own budget is only replaced if they agree, and a backup brings it back" {
+  tab = open_small()
+  choose(tab, "Download a backup")
+  choose(tab, "Show the example")
+  tab.click("Cancel")
+  expect amounts(tab) == "$100 $200 $450 $1,200"
+  choose(tab, "Start from nothing")
+  tab.click("Replace it")
+  expect amounts(tab) == ""
+  upload(tab, tab.downloads()[0].text())
+  expect amounts(tab) == "$100 $200 $450 $1,200"
+}
+
+test "a file that isn't a backup changes nothing" {
+  tab = open_small()
+  upload(tab, "Dear diary")
+  expect tab.is_visible("That file isn’t a backup from this page.")
+  expect amounts(tab) == "$100 $200 $450 $1,200"
+}
