@@ -4,6 +4,7 @@ import widgets/toasts
 import widgets/tooltips
 import ./state
 import ./views/categories { Categories }
+import ./views/glance { Glance }
 import ./views/income { Income }
 import ./views/masthead { Masthead }
 import ./views/outlook { Outlook }
@@ -33,7 +34,7 @@ view Page() {
       </p>
     }
     <main>
-      <div class="plan"><Income/><Categories/></div>
+      <div class="plan"><Income/><Categories/><Glance/></div>
       <div class="month"><Outlook/></div>
       <Versions/>
     </main>

@@ -1,4 +1,4 @@
-import test_tabs { open_tab }
+import test_tabs { css, open_tab }
 import ./driving { amounts, open_small, open_with, slide, slider }
 
 with test_tabs
@@ -26,4 +26,14 @@ test "the sliders still work when the browser can't save" {
   tab.set_storage_full(true)
   slide(tab, "Food", 520)
   expect amounts(tab) == "$80 $200 $520 $1,200"
+}
+
+test "on a phone, the page fits, and the tightest day stays in sight of the sliders" {
+  tab = open_small()
+  tab.resize(360, 740)
+  tab.hover(slider("Fun"))
+  slide(tab, "Food", 300)
+  expect not tab.overflows_horizontally(css("html"))
+  expect tab.texts(css(".glance b")) == ["−$390"]
+  expect 0.0 < tab.bounding_box(css(".glance")).y < 700.0
 }

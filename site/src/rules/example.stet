@@ -6,7 +6,7 @@ import ./household { Household, Version }
 
 const paychecks: List<Paycheck> = [
   Paycheck { id: 1, name: "Paycheck", amount: 148_618, schedule: :twice_monthly(1, 16) },
-  Paycheck { id: 2, name: "Weekend shifts", amount: 28_000, schedule: :monthly(24) },
+  Paycheck { id: 2, name: "Side job", amount: 28_000, schedule: :monthly(24) },
 ]
 
 const categories: List<Category> = [

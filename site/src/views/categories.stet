@@ -11,7 +11,7 @@ pub view Categories() {
     <header>
       <hgroup>
         <h2 id="categories-title">"What gives way first"</h2>
-        <p>"Raise one, and the rest drain from the top to their hatched floors."</p>
+        <p>"Raise one, and the others drain from the top down."</p>
       </hgroup>
       <button class="small" on.click={@is_adding = true}>
         <Icon name={icons.plus}/>"Add category"

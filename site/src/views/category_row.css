@@ -1,4 +1,11 @@
-.category { flex: 1; min-width: 0 }
+.category {
+  --hatch: repeating-linear-gradient(
+    135deg, var(--tone) 0 2px, color-mix(in srgb, var(--tone) 25%, var(--card)) 2px 5px
+  );
+  flex: 1;
+  min-width: 0;
+}
+
 .heading { display: flex; align-items: center; gap: 0.125rem; padding-inline-start: 6px }
 
 .title {
@@ -10,8 +17,8 @@
   padding-inline: 0.45rem 0.25rem;
 }
 
-h3, .contents { overflow: hidden; text-overflow: ellipsis; white-space: nowrap }
-h3 { max-width: 100%; margin: 0; font: 600 0.95rem var(--font-sans) }
+h3, .contents { overflow-wrap: anywhere }
+h3 { margin: 0; font: 600 0.95rem var(--font-sans) }
 .standing { color: var(--muted-foreground); font-size: 0.75rem; white-space: nowrap }
 
 .change {
@@ -38,8 +45,20 @@ h3 { max-width: 100%; margin: 0; font: 600 0.95rem var(--font-sans) }
 
 .floor { flex: none }
 
+/* This swatch is the key to the hatched part of the slider. */
+.floor::before {
+  content: "";
+  display: inline-block;
+  width: 0.85rem;
+  height: 0.55rem;
+  margin-inline-end: 0.3rem;
+  border-radius: 2px;
+  background: var(--hatch);
+}
+
 @media (max-width: 30rem) {
   .title { flex-direction: column }
   .standing { line-height: 1.1 }
   .change { display: none }
+  .heading :global(.money) { width: 5.5rem; padding-inline: 0.3rem }
 }

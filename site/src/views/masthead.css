@@ -28,3 +28,8 @@ h1 :global(svg) {
 @media (max-width: 64rem) {
   .example { flex-basis: 100%; justify-content: start; order: 1 }
 }
+
+@media (max-width: 30rem) {
+  .masthead { gap: 0.25rem 0.5rem }
+  h1 { font-size: 1.3rem }
+}

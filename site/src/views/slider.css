@@ -12,13 +12,7 @@
 .groove span { position: absolute; inset: 0 auto 0 0 }
 .ghost { background: color-mix(in srgb, var(--tone) 25%, transparent) }
 .spare { background: var(--tone) }
-
-.floor {
-  background: repeating-linear-gradient(
-    135deg, var(--tone) 0 2px, color-mix(in srgb, var(--tone) 25%, var(--card)) 2px 5px
-  );
-}
-
+.floor { background: var(--hatch) }
 .locked .groove { opacity: 0.5 }
 
 input {

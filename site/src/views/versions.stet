@@ -60,7 +60,7 @@ view Cell(standing: Standing, field: Str, axis: Axis) {
   match field {
     "name" => {
       <b class="name">{standing.version?.name else "Your plan now"}</b>
-      if standing.version?.matches(state.budget) else true {
+      if standing.version?.matches(state.budget) else false {
         <span class="badge">"On screen"</span>
       }
     }
