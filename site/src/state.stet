@@ -37,7 +37,7 @@ pub live origin = @editor.slide?.origin else @budget
 
 // The category whose slider is away from where it began.
 pub live slid_category =
-  @budget.categories.first_where(it => @sliding_id == it.id and @editor.has_slid())
+  @budget.categories.first_where(it => @sliding_id == it.id and @origin != @budget)
 
 // Going by the origin keeps the track from changing its scale under the pointer.
 pub live track = Track.of(@origin)

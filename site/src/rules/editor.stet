@@ -6,7 +6,8 @@ import ./money { Cents }
 
 // A run of moves on one slider. Each move is worked out afresh from `origin`, and never from the
 // move before it, which is why coming back restores everything. Letting go doesn't end the run.
-pub data Slide { at: Size, origin: Budget }
+// `undo_to` differs from `origin` only if a version has been saved or deleted along the way.
+pub data Slide { at: Size, origin: Budget, undo_to: Budget }
 
 pub type Editor {
   pub readonly household: Household,
@@ -26,7 +27,7 @@ pub fn Editor.slide_to(edit self, at: Size, flexible: Cents) {
   claim identical(origin_of(self, at), origin)
 
   if @slide?.at != at { @finish_slide() }
-  slide = @slide else Slide { at, origin: @household.budget }
+  slide = @slide else Slide { at, origin: @household.budget, undo_to: @household.budget }
   @household.budget = slide.origin.with_flexible(at, flexible)
   @slide = slide
 }
@@ -57,14 +58,17 @@ pub fn away_and_back(take editor: Editor, at: Size, stops: [Cents]) -> ProofOnly
   proof_only(identical(editor.household.budget, before))
 }
 
-// Makes any change other than a slider's, as one step for Undo.
+// Makes any change other than a slider's, as one step for Undo. One that leaves the budget alone,
+// such as saving a version, doesn't end a slider's run.
 pub fn Editor.change_to(edit self, take changed: Household) {
   if changed == @household { return }
+  kept = if changed.budget == @household.budget { copy @slide } else { none }
   @finish_slide()
+  @slide = kept.map(slide => Slide { ..slide, undo_to: changed.budget })
   @history.record(replace(edit @household, changed))
 }
 
-pub fn Editor.has_slid(self) -> Bool { @slide is some(slide) and slide.origin != @household.budget }
+fn Editor.has_slid(self) -> Bool { @slide is some(slide) and slide.undo_to != @household.budget }
 
 pub fn Editor.can_undo(self) -> Bool { @has_slid() or @history.can_undo() }
 
@@ -84,7 +88,7 @@ pub fn Editor.redo(edit self) {
 // A whole run is one step for Undo, or none if the slider came back to where it began.
 fn Editor.finish_slide(edit self) {
   slide = @slide.take() else return
-  if slide.origin != @household.budget {
-    @history.record(Household { ..@household, budget: slide.origin })
+  if slide.undo_to != @household.budget {
+    @history.record(Household { ..@household, budget: slide.undo_to })
   }
 }

@@ -57,3 +57,18 @@ test "a slider that came back, or a change that changed nothing, leaves nothing 
   editor.change_to(Household { budget: small_budget() })
   expect not editor.can_undo()
 }
+
+test "saving a version along the way doesn't stop a slider from coming back" {
+  var editor = small_editor()
+  editor.slide_to(3, 20_000)
+  away = copy editor.household
+  var saved = away
+  saved.save_version("Bigger flat")
+  editor.change_to(saved)
+  editor.slide_to(3, 0)
+  expect editor.household == Household { ..saved, budget: small_budget() }
+  for expected in [saved, away, small_editor().household] {
+    editor.undo()
+    expect editor.household == expected
+  }
+}
