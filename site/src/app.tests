@@ -1,5 +1,6 @@
 import test_tabs { css, open_tab }
 import ./driving { amounts, open_small, open_with, slide, slider }
+import ./rules/money
 
 with test_tabs
 
@@ -37,3 +38,15 @@ test "on a phone, the page fits, and the tightest day stays in sight of the slid
   expect tab.texts(css(".glance b")) == ["−$390"]
   expect 0.0 < tab.bounding_box(css(".glance")).y < 700.0
 }
+
+test "random use never breaks the page, and the rows still add up to the pay" {
+  set_time_limit(5m)
+  tab = open_tab("/")
+  for _ in 0..6 {
+    tab.run_random_steps(25)
+    [pay, _, unassigned] = tab.texts(css(".equation dd")) else panic("the sum is missing")
+    expect amounts(tab).words().list().sum(cents_in) + cents_in(unassigned) == cents_in(pay)
+  }
+}
+
+fn cents_in(shown: Str) -> Int { money.parse(shown) else panic("that isn't an amount") }

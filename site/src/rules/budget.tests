@@ -75,3 +75,38 @@ test "an unlocked category takes its turn again" {
   budget.toggle_lock(2)
   expect amounts(budget.with_flexible(3, 14_000)) == [2000, 19_000, 45_000, 134_000]
 }
+
+type Few = Int where 0 <= it <= 40
+
+test "a raise is the same as taking one cent at a time from the first that can give" (
+  rows: List<(Few, Few, Bool)>,
+  unassigned: Few,
+  raise: u8,
+) {
+  var categories: List<Category> = [Category { id: 0, name: "Raised" }]
+  for (floor, above, is_locked) in rows {
+    categories.push(Category {
+      id: categories.size,
+      name: "Other",
+      flexible: floor + above,
+      flexible_floor: floor,
+      is_locked,
+    })
+  }
+
+  amount = categories.sum(it => it.flexible) + unassigned
+  pay = Paycheck { id: 1, name: "Job", amount, schedule: :monthly(1) }
+  budget = Budget { ..small_budget(), paychecks: [pay], categories }
+  for cent in 0..Int(raise) {
+    if cent >= unassigned {
+      giver = categories.find_where(
+        it => it.id != 0 and not it.is_locked and it.flexible > it.flexible_floor
+      ) else break
+      categories[giver].flexible -= 1
+    }
+
+    categories[0].flexible += 1
+  }
+
+  expect budget.with_flexible(0, raise).categories == categories
+}

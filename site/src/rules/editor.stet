@@ -27,7 +27,7 @@ pub fn Editor.slide_to(edit self, at: Size, flexible: Cents) {
   claim identical(origin_of(self, at), origin)
 
   if @slide?.at != at { @finish_slide() }
-  slide = @slide else Slide { at, origin: @household.budget, undo_to: @household.budget }
+  slide = @slide else Slide { at, origin: copy @household.budget, undo_to: @household.budget }
   @household.budget = slide.origin.with_flexible(at, flexible)
   @slide = slide
 }

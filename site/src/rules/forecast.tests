@@ -48,3 +48,17 @@ test "an empty budget is one flat stretch, which is tightest on the 1st" {
   expect forecast.tightest() == Low { day: 1, balance: 700 }
   expect forecast.stretches().map(it => Int(it.last)) == [30]
 }
+
+test "no bill is unpaid in a month that's said to clear, and the stretches leave nothing out" (
+  budget: Budget,
+) {
+  // Starting with exactly the shortfall puts the month on the edge of clearing.
+  shortfall = -Forecast.of(Budget { ..budget, opening: 0 }).tightest().balance
+  forecast =
+    Forecast.of(Budget { ..budget, opening: money.Balance.of(shortfall) else budget.opening })
+  stretches = forecast.stretches()
+  expect forecast.tightest().balance < 0 or stretches.all(it => it.unpaid.is_empty())
+  expect stretches.sum(it => it.pay) == budget.income()
+  expect stretches.sum(it => it.bills) == budget.categories.sum(it => it.billed())
+  expect stretches.map(it => it.low.balance).min() == forecast.tightest().balance
+}
