@@ -17,8 +17,9 @@
   padding-inline: 0.45rem 0.25rem;
 }
 
-h3, .contents { overflow-wrap: anywhere }
-h3 { margin: 0; font: 600 0.95rem var(--font-sans) }
+/* Text that wrapped would change a row's height in the middle of a drag. */
+h3, .contents { overflow: hidden; text-overflow: ellipsis; white-space: nowrap }
+h3 { max-width: 100%; margin: 0; font: 600 0.95rem var(--font-sans) }
 .standing { color: var(--muted-foreground); font-size: 0.75rem; white-space: nowrap }
 
 .change {
@@ -56,9 +57,12 @@ h3 { margin: 0; font: 600 0.95rem var(--font-sans) }
   background: var(--hatch);
 }
 
-@media (max-width: 30rem) {
+@media (max-width: 36rem), (min-width: 64rem) and (max-width: 78rem) {
   .title { flex-direction: column }
   .standing { line-height: 1.1 }
+}
+
+@media (max-width: 30rem) {
   .change { display: none }
   .heading :global(.money) { width: 5.5rem; padding-inline: 0.3rem }
 }

@@ -18,7 +18,7 @@ pub view CategoryRow(category: Category) {
     <div class="heading">
       <EmblemIcon emblem={category.emblem}/>
       <div class="title">
-        <h3>{category.name}</h3>
+        <h3 title={category.name}>{category.name}</h3>
         <span class="standing">{words.standing(state.budget.categories, category)}</span>
       </div>
       if change != 0 { <span class="change">{money.signed(change)}</span> }
@@ -39,7 +39,7 @@ pub view CategoryRow(category: Category) {
     </div>
     <Slider category={category}/>
     <p class="details">
-      <span class="contents">{words.contents(category)}</span>
+      <span class="contents" title={words.contents(category)}>{words.contents(category)}</span>
       <span class="floor">"Floor {dollars(category.floor())}"</span>
     </p>
   </div>

@@ -1,5 +1,4 @@
 import icons { Icon }
-import locale
 import time { Day }
 import ../rules/advice
 import ../rules/calendar
@@ -52,7 +51,7 @@ view Verdict(forecast: Forecast) {
     if low.balance < 0 {
       <h2 class="short">"You’re {dollars(-low.balance)} short on {date}"</h2>
       <p>
-        if not unpaid.is_empty() { "There isn’t enough for {locale.list(unpaid)}. " }
+        if not unpaid.is_empty() { "There isn’t enough for {words.bill_names(unpaid)}. " }
         "The account is overdrawn for {forecast.days_overdrawn().with_noun("day", "days")}."
       </p>
     } else if forecast.entries.all(entry => entry.kind is :pay) {

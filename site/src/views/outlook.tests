@@ -2,6 +2,7 @@ import test_tabs { css }
 import time { Date }
 import ../driving { open_small, open_with, slide, text_of }
 import ../rules/budget { Budget }
+import ../rules/category { Bill }
 import ../rules/fixtures { small_budget }
 
 with test_tabs
@@ -89,4 +90,14 @@ test "taking the advice does what it says" {
   expect text_of(tab, ".verdict > *")
     == "Every bill clears | The tightest day is Apr 4, with $40 left."
   expect not tab.is_visible("Try it")
+}
+
+test "a crowd of bills is counted, and is listed in full only for its day" {
+  var budget = small_budget()
+  budget.categories[3].bills =
+    List.filled_by(5, id => Bill { id, name: "Loan", amount: 24_000, day: 19 })
+  tab = open_with(budget)
+  expect text_of(tab, ".short .outcome") == "Short for Loan, Loan, and 3 more bills"
+  expect tab.count(css(".bill")) == 3 and text_of(tab, ".more") == "+2"
+  expect tab.count(css(".day-detail li", text: "Loan −$240")) == 5
 }

@@ -1,4 +1,4 @@
-import test_tabs { BrowserTab }
+import test_tabs { BrowserTab, open_blank_tab }
 import ../driving { amounts, open_small, open_with, slide, slider }
 import ../rules/fixtures { small_budget }
 
@@ -53,4 +53,18 @@ test "a touch that turns into a scroll changes nothing" {
   expect amounts(tab) == "$50 $200 $550 $1,200"
   tab.fire_event(slider("Food"), "pointercancel")
   expect amounts(tab) == odd_amounts
+}
+
+test "a finger on a phone can drag away and back" {
+  tab = open_blank_tab()
+  tab.add_touch_screen()
+  tab.resize(390, 1000)
+  tab.visit("/")
+  before = amounts(tab)
+  tab.finger_down(slider("Eating out"), 50.0, 12.0)
+  for x in [100.0, 200.0] { tab.finger_move(slider("Eating out"), x, 12.0) }
+  expect amounts(tab) == "$35.49 $558.22 $240 $360 $597.40 $211.25 $1,250"
+  for x in [100.0, 51.0] { tab.finger_move(slider("Eating out"), x, 12.0) }
+  tab.finger_up()
+  expect amounts(tab) == before
 }

@@ -1,5 +1,4 @@
 import icons { Icon }
-import locale
 import ../rules/forecast { Forecast, Stretch }
 import ../rules/money { dollars }
 import ./words
@@ -31,7 +30,7 @@ fn span(forecast: Forecast, stretch: Stretch) -> Text {
 }
 
 fn outcome(stretch: Stretch) -> Text {
-  if not stretch.unpaid.is_empty() { return "Short for {locale.list(stretch.unpaid)}" }
+  if not stretch.unpaid.is_empty() { return "Short for {words.bill_names(stretch.unpaid)}" }
   if stretch.low.balance < 0 { return "Overdrawn" }
   if stretch.bills == 0 { "No bills due" } else { "Bills clear" }
 }

@@ -72,6 +72,7 @@
 
 .events { --emblem-size: 100%; display: grid; gap: 2px; width: min(92%, 1.5rem) }
 .bill, .pay { display: flex; min-width: 0; border-radius: 28% }
+.more { min-width: 0; font-size: 0.65rem; text-align: center; white-space: nowrap }
 .bill.unpaid { outline: 2px solid var(--short) }
 
 .pay {

@@ -8,6 +8,8 @@ import ../state
 import ./emblem { EmblemIcon }
 import ./words
 
+const max_bills_drawn = 3
+
 pub view Strip(forecast: Forecast, compared: Forecast?, picked: Day, on.pick: Day) {
   live axis = Axis.around(forecast.balances + (compared?.balances else []))
 
@@ -39,6 +41,7 @@ pub view Strip(forecast: Forecast, compared: Forecast?, picked: Day, on.pick: Da
 
 view Column(forecast: Forecast, axis: Axis, day: Day, is_picked: Bool, on.pick) {
   balance = forecast.balance_after(day)
+  bills = forecast.bills_on(day)
   is_payday = not forecast.pay_on(day).is_empty()
 
   <label class="day" class.payday={is_payday} class.today={forecast.date(day) == state.today}>
@@ -61,11 +64,14 @@ view Column(forecast: Forecast, axis: Axis, day: Day, is_picked: Bool, on.pick) 
     <span class="date">"{day}"</span>
     <span class="events">
       if is_payday { <span class="pay"><Icon name={icons.dollar_sign}/></span> }
-      for at, bill in forecast.bills_on(day) key at {
+      for at, bill in bills[..min(bills.size, max_bills_drawn)] key at {
         :bill(emblem) = bill.kind else continue
         <span class="bill" class.unpaid={not forecast.bills_clear_on(day)}>
           <EmblemIcon emblem={emblem}/>
         </span>
+      }
+      if bills.size > max_bills_drawn {
+        <span class="more">"+{bills.size - max_bills_drawn}"</span>
       }
     </span>
   </label>

@@ -60,3 +60,8 @@ pub fn sources(before: Budget, after: Budget, raised_id: Int) -> Text {
 pub fn date(forecast: Forecast, day: Day) -> Text {
   locale.date(forecast.date(day), :month_and_day)
 }
+
+pub fn bill_names(names: [Text]) -> Text {
+  if names.size <= 3 { return locale.list(names) }
+  locale.list([names[0], names[1], "{names.size - 2} more bills"])
+}
