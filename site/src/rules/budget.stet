@@ -93,6 +93,7 @@ pub fn Budget.position_of(self, id: Int) -> Size? {
 pub fn Budget.put_category(edit self, category: Category) -> ignorable Size {
   spec before = old @categories
   spec padded = if result < before.size { before } else { before + [category] }
+  claim identical(self, Budget { ..old self, categories: @categories })
   claim identical(@categories[result], category)
   claim gave_in_order(padded, @categories, result)
 

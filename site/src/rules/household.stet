@@ -48,6 +48,11 @@ fn Standing.new(take version: Version?, budget: Budget) -> Standing {
 // Ranks the plans by what's left on their tightest day, best first. The one on screen wins a tie.
 pub fn Household.ranking(self) -> List<Standing> {
   claim result.size == @versions.size + 1
+  claim any standing in result { standing.version is none }
+  claim every version in @versions {
+    any standing in result { standing.version == version }
+  }
+
   claim every at in 1..result.size {
     result[at - 1].tightest.balance >= result[at].tightest.balance
   }
