@@ -49,6 +49,7 @@ pub fn away_and_back(take editor: Editor, at: Size, stops: [Cents]) -> ProofOnly
 
   before = copy editor.household.budget
   for stop in stops {
+    // No stop disturbs the memory of where the slider began.
     invariant identical(origin_of(editor, at), before)
 
     editor.slide_to(at, stop)

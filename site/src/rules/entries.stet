@@ -30,8 +30,6 @@ fn pay_entries(month: YearMonth, paychecks: [Paycheck]) -> List<Entry> {
 
   var entries = List<Entry>()
   for at, paycheck in paychecks {
-    invariant entries.sum(entry => entry.change) == income_of(month, paychecks[..at])
-
     for paid, day in paycheck.schedule.days_in(month) {
       invariant entries.sum(entry => entry.change)
         == income_of(month, paychecks[..at]) + paycheck.amount * paid

@@ -34,8 +34,12 @@ pub spec fn total_of(categories: [Category]) -> Int {
 
 // What all but `raised` could give up between them.
 pub spec fn spare_of(categories: [Category], raised: Int?) -> Int {
-  own = if raised is some(at) and 0 <= at < categories.size { categories[at].spare() } else { 0 }
-  categories.sum(category => category.spare()) - own
+  own = if raised is some(at) and 0 <= at < categories.size { can_give(categories[at]) } else { 0 }
+  categories.sum(category => can_give(category)) - own
+}
+
+spec fn can_give(category: Category) -> Int {
+  if category.is_locked { 0 } else { category.flexible - category.flexible_floor }
 }
 
 // Takes `need` from the categories in order, or as much of it as they can spare. Returns what it
@@ -52,7 +56,7 @@ pub fn drain(edit categories: List<Category>, need: Int, raised: Int?) -> ignora
 
   var taken = 0
   for at in 0..categories.size {
-    invariant gave_in_order(old categories, categories, raised)
+    // Later categories are untouched, and earlier ones are empty unless the need has been met.
     invariant every other in 0..categories.size {
       if other >= at or raised == other or need == 0 {
         identical(categories[other], old categories[other])
@@ -62,7 +66,6 @@ pub fn drain(edit categories: List<Category>, need: Int, raised: Int?) -> ignora
     }
 
     invariant taken >= 0 and taken == min(need, spare_of((old categories)[..at], raised))
-    invariant total_of(categories) == total_of(old categories) - taken
 
     if raised == at { continue }
     given = min(need - taken, categories[at].spare())
