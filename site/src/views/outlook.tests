@@ -1,4 +1,4 @@
-import test_tabs { css }
+import test_tabs { css, open_tab }
 import time { Date }
 import ../driving { open_small, open_with, slide, text_of }
 import ../rules/budget { Budget }
@@ -30,6 +30,7 @@ test "bars rise and fall from zero, over the days that have pay and bills" {
   expect tab.attribute(css(".day:nth-child(5) .bar"), "style") == "top: 0%; bottom: 25%;"
   expect tab.attribute(css(".day:nth-child(19) .bar"), "style") == "top: 75%; bottom: 0%;"
   expect tab.attribute(css(".tick.zero"), "style") == "top: 75%;"
+  expect (tab.attribute(css(".flag"), "style") else "").starts_with("left: 61.66")
   expect text_of(tab, ".tick") == "$0 | $500 | $1,000"
   expect tab.count(css(".day")) == 30 and tab.count(css(".bar.overdrawn")) == 10
   expect text_of(tab, ".day:has(.pay) .date") == "5 | 20"
@@ -100,4 +101,11 @@ test "a crowd of bills is counted, and is listed in full only for its day" {
   expect text_of(tab, ".short .outcome") == "Short for Loan, Loan, and 3 more bills"
   expect tab.count(css(".bill")) == 3 and text_of(tab, ".more") == "+2"
   expect tab.count(css(".day-detail li", text: "Loan −$240")) == 5
+}
+
+test "today is marked only in its own month" {
+  tab = open_tab("/")
+  expect tab.count(css(".day.today")) == 1
+  tab.click("Next month")
+  expect tab.count(css(".day.today")) == 0
 }

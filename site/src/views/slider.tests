@@ -1,4 +1,4 @@
-import test_tabs { BrowserTab, open_blank_tab }
+import test_tabs { BrowserTab, css, open_blank_tab }
 import ../driving { amounts, open_small, open_with, slide, slider }
 import ../rules/fixtures { small_budget }
 
@@ -67,4 +67,16 @@ test "a finger on a phone can drag away and back" {
   for x in [100.0, 51.0] { tab.finger_move(slider("Eating out"), x, 12.0) }
   tab.finger_up()
   expect amounts(tab) == before
+}
+
+// With Home padlocked, the track is as long as its $1,200.
+test "a slider draws its floor, its amount, and what it had before it gave" {
+  tab = open_small()
+  tab.click("Padlock Home")
+  slide(tab, "Fun", 240)
+  widths = ["floor", "spare", "ghost"].map(part => {
+    tab.attribute(css(".slider:has([aria-label=Food]) .{part}"), "style") else ""
+  })
+
+  expect widths.join(" ") == "width: 25%; width: 30%; width: 37.5%;"
 }

@@ -42,6 +42,7 @@ test "opening a version asks first only if the plan on screen would be lost" {
   expect amounts(tab) == "$100 $200 $450 $1,200"
   tab.click("Open Roommate")
   expect amounts(tab) == "$100 $200 $450 $700"
+  expect text_of(tab, "tr:has(.badge) .name") == "Roommate"
 }
 
 test "a blank name can't be saved, and a name that's taken says that it replaces" {
