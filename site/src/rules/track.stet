@@ -17,7 +17,9 @@ pub fn Track.of(budget: Budget) -> Track {
     budget.categories.map(it => if it.is_locked { it.amount() } else { it.floor() + movable })
   longest = reaches.max() else 0
   step = step_for(longest)
-  Track { step, notches: max(longest.ceil_div(step), 1) }
+
+  // Even the shortest track has a notch between its ends, for an amount that's at neither.
+  Track { step, notches: max(longest.ceil_div(step), 2) }
 }
 
 // The steps are $1, $5, $10, $50, $100 and so on.
@@ -27,36 +29,114 @@ fn step_for(longest: Int) -> Int {
   if step * max_notches < longest { step * 5 } else { step }
 }
 
-pub fn Track.notch_of(self, amount: Int) -> Int { (amount + @step / 2) / @step }
-
 pub fn Track.percent(self, amount: Int) -> F64 { 100.0 * F64(amount) / F64(@step * @notches) }
 
-// An exact amount to come back to. It only pulls once the slider has left it behind, so that a
-// small nudge is still possible.
-data Mark { amount: Int, is_left_behind: Bool = false }
-
-// A hold on a slider. The keys move by whole notches, and so need no pull.
-pub type Grip { marks: List<Mark>, pub readonly is_pointer: Bool }
-
-pub fn Grip.new(amounts: [Int], is_pointer: Bool = false) -> Grip {
-  Grip { marks: amounts.map(amount => Mark { amount }), is_pointer }
+// An amount that took the notch at an end would stop the slider from getting to that end.
+fn Track.off_the_ends(self, notch: Int, amount: Int) -> Int {
+  if 0 < amount < @step * @notches { max(min(notch, @notches - 1), 1) } else { notch }
 }
+
+// What one slider's notches stand for. Two exact amounts each have a notch to themselves: `home`,
+// where its run began, and `grabbed`, where it was last taken hold of. A browser says nothing until
+// the notch changes, so there'd be no way back from another amount that was drawn on theirs.
+pub data Scale { track: Track, home: Int, grabbed: Int }
+
+data Mark { amount: Int, notch: Int }
+
+// Moves another amount's notch, if need be, to its own side of this mark.
+fn Mark.beside(self, notch: Int, amount: Int) -> Int {
+  if amount == @amount { return @notch }
+  if amount < @amount { min(notch, @notch - 1) } else { max(notch, @notch + 1) }
+}
+
+fn Scale.home_mark(self) -> Mark {
+  nearest = (@home + @track.step / 2).floor_div(@track.step)
+  Mark { amount: @home, notch: @track.off_the_ends(nearest, @home) }
+}
+
+fn Scale.grabbed_mark(self) -> Mark {
+  notch = @track.off_the_ends(@away_from_home(@grabbed), @grabbed)
+  Mark { amount: @grabbed, notch: @home_mark().beside(notch, @grabbed) }
+}
+
+// A slider that stops between notches is drawn on the one that it was heading for, so the way back
+// takes as many steps as the way out.
+fn Scale.away_from_home(self, amount: Int) -> Int {
+  if amount < @home { amount.floor_div(@track.step) } else { amount.ceil_div(@track.step) }
+}
+
+pub fn Scale.notch_of(self, amount: Int) -> Int {
+  @home_mark().beside(@grabbed_mark().beside(@away_from_home(amount), amount), amount)
+}
+
+pub fn Scale.amount_at(self, notch: Int) -> Int {
+  claim result == @home or result == @grabbed or result == notch * @track.step
+
+  if notch == @home_mark().notch { return @home }
+  if notch == @grabbed_mark().notch { @grabbed } else { notch * @track.step }
+}
+
+pub proof fn home_has_its_own_notch(scale: Scale, other: Int) {
+  claim scale.amount_at(scale.notch_of(scale.home)) == scale.home
+  claim if other != scale.home { scale.notch_of(other) != scale.notch_of(scale.home) }
+}
+
+// The slider has been at both marks, so they lie between its floor and the most that it can reach.
+pub proof fn a_key_is_undone_by_its_opposite(
+  scale: Scale,
+  floor: Int,
+  most: Int,
+  notch: Size,
+  direction: Int,
+) {
+  require floor <= scale.home <= most and floor <= scale.grabbed <= most
+  require direction == 1 or direction == -1
+
+  spec from = scale.amount_at(notch)
+  spec to = scale.amount_at(notch + direction).clamp(floor, most)
+  claim if floor <= from <= most and to != from {
+    scale.amount_at(scale.notch_of(to) - direction) == from
+  }
+}
+
+pub proof fn further_along_is_more_money(scale: Scale, notch: Int, other: Int) {
+  claim if other > notch { scale.amount_at(other) > scale.amount_at(notch) }
+  claim if other < notch { scale.amount_at(other) < scale.amount_at(notch) }
+}
+
+pub proof fn a_slider_stays_where_it_is_put(scale: Scale, notch: Int) {
+  claim scale.notch_of(scale.amount_at(notch)) == notch
+
+  further_along_is_more_money(scale, notch, scale.home_mark().notch)
+  further_along_is_more_money(scale, notch, scale.grabbed_mark().notch)
+}
+
+// A hold on a slider. A mark only pulls a pointer that has left it behind, so that a small nudge is
+// still possible. The keys move by whole notches, and so need no pull.
+pub type Grip {
+  pub readonly is_pointer: Bool,
+  has_left_home: Bool = false,
+  has_left_grabbed: Bool = false,
+}
+
+pub fn Grip.new(is_pointer: Bool = false) -> Grip { Grip { is_pointer } }
 
 pub fn Grip.switch_to_keys(edit self) { @is_pointer = false }
 
 // Returns the amount that the slider stands for, now that it has moved to this notch.
-pub fn Grip.move_to(edit self, track: Track, notch: Int) -> Int {
-  reach = if @is_pointer { track.notches / reach_divisor } else { 0 }
-  var caught = List<(Int, Int)>()
-  for edit mark in @marks {
-    distance = (track.notch_of(mark.amount) - notch).abs()
-    if distance > reach {
-      mark.is_left_behind = true
-    } else if distance == 0 or mark.is_left_behind {
-      caught.push((distance, mark.amount))
-    }
-  }
+pub fn Grip.move_to(edit self, scale: Scale, notch: Int) -> Int {
+  claim if notch == scale.notch_of(scale.home) { result == scale.home }
+  claim if notch == scale.notch_of(scale.grabbed) { result == scale.grabbed }
+  claim (@is_pointer and (result == scale.home or result == scale.grabbed))
+    or result == scale.amount_at(notch)
 
-  (_, amount) = caught.min_by(((distance, _)) => distance) else return notch * track.step
-  amount
+  reach = if @is_pointer { scale.track.notches / reach_divisor } else { 0 }
+  to_home = (scale.notch_of(scale.home) - notch).abs()
+  to_grabbed = (scale.notch_of(scale.grabbed) - notch).abs()
+  if to_home > reach { @has_left_home = true }
+  if to_grabbed > reach { @has_left_grabbed = true }
+  home_pulls = to_home == 0 or (@has_left_home and to_home <= reach)
+  grabbed_pulls = to_grabbed == 0 or (@has_left_grabbed and to_grabbed <= reach)
+  if grabbed_pulls and not (home_pulls and to_home < to_grabbed) { return scale.grabbed }
+  if home_pulls { scale.home } else { scale.amount_at(notch) }
 }

@@ -1,20 +1,23 @@
 import ../rules/category { Category }
 import ../rules/money { dollars }
-import ../rules/track { Grip }
+import ../rules/track { Grip, Scale }
 import ../state
 
 // The browser's own slider lies over a drawing of the bills, the floor and the money that can give.
 pub view Slider(category: Category) {
-  var grip = Grip([category.amount()])
+  var grip = Grip()
   var grabbed_at = category.amount()
 
   live began_at = state.amount_at_origin(category)
+  live scale = Scale {
+    track: state.track,
+    home: if state.sliding_id == category.id { @began_at } else { category.amount() },
+    grabbed: @grabbed_at,
+  }
 
   fn grab(is_pointer: Bool) {
     @grabbed_at = category.amount()
-    is_mid_run = state.sliding_id == category.id
-    @grip =
-      Grip([@grabbed_at, if is_mid_run { @began_at } else { @grabbed_at }], is_pointer: is_pointer)
+    @grip = Grip(is_pointer: is_pointer)
   }
 
   track = state.track
@@ -31,7 +34,7 @@ pub view Slider(category: Category) {
       aria-valuetext={dollars(category.amount())}
       min="0"
       max={track.notches}
-      value={track.notch_of(category.amount())}
+      value={@scale.notch_of(category.amount())}
       disabled={category.is_locked}
       on.pointerdown={grab(true)}
       on.focus={if not @grip.is_pointer { grab(false) }}
@@ -39,7 +42,7 @@ pub view Slider(category: Category) {
         if state.sliding_id == category.id { @grip.switch_to_keys() } else { grab(false) }
       }
       on.blur={@grip.switch_to_keys()}
-      on.input={state.slide_to(category.id, @grip.move_to(state.track, value))}
+      on.input={state.slide_to(category.id, @grip.move_to(@scale, value))}
       // A finger that turns out to be scrolling the page has changed nothing.
       on.pointercancel={state.slide_to(category.id, @grabbed_at)}
     />

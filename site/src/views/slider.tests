@@ -1,6 +1,7 @@
 import test_tabs { BrowserTab, css, open_blank_tab }
 import ../driving { amounts, open_small, open_with, slide, slider }
 import ../rules/fixtures { small_budget }
+import ../rules/money { Cents }
 
 with test_tabs
 
@@ -79,4 +80,60 @@ test "a slider draws its floor, its amount, and what it had before it gave" {
   })
 
   expect widths.join(" ") == "width: 25%; width: 30%; width: 37.5%;"
+}
+
+// Food's floor is $300. With Fun at its own floor, the most that Food can reach is $580.
+fn open_with_food(flexible: Cents) -> BrowserTab {
+  var budget = small_budget()
+  budget.categories[0].flexible = 2000
+  budget.categories[2].flexible = flexible
+  open_with(budget)
+}
+
+// Points at an amount on Food's slider, whose track is `length` dollars long.
+fn point_at_food(tab: BrowserTab, dollars: F64, length: F64 = 1480.0) {
+  width = tab.bounding_box(slider("Food")).width
+  tab.point_at(slider("Food"), 6.0 + (width - 12.0) * dollars / length, 12.0)
+}
+
+test "the keys come back to an amount that's within a notch of its floor, or of its most" {
+  (flexible, away, back, limit) =
+    each((30_137, "left", "right", "$300"), (57_863, "right", "left", "$580"))
+  tab = open_with_food(flexible)
+  before = amounts(tab)
+  tab.press_in(slider("Food"), away)
+  expect tab.value("Food amount") == limit
+  tab.press(back)
+  expect amounts(tab) == before
+}
+
+test "a pointer comes back to such an amount too, whether or not it lets go" {
+  (flexible, away, limit) = each((30_137, 100.0, "$300"), (57_863, 900.0, "$580"))
+  tab = open_with_food(flexible)
+  before = amounts(tab)
+  for lets_go in [true, false] {
+    point_at_food(tab, F64(flexible) / 100.0)
+    tab.pointer_down()
+    point_at_food(tab, away)
+    expect tab.value("Food amount") == limit
+    if lets_go {
+      tab.pointer_up()
+      tab.pointer_down()
+    }
+
+    point_at_food(tab, F64(flexible) / 100.0)
+    tab.pointer_up()
+    expect amounts(tab) == before
+  }
+}
+
+test "an amount that's within a notch of the track's end can still be slid to it, and back" {
+  var budget = small_budget()
+  budget.categories[2].flexible_floor = 0
+  budget.categories[2].flexible = 137
+  tab = open_with(budget)
+  tab.press_in(slider("Food"), "left")
+  expect tab.value("Food amount") == "$0"
+  tab.press("right")
+  expect tab.value("Food amount") == "$1.37"
 }
