@@ -9,7 +9,6 @@ import ./rules/example
 import ./rules/forecast { Forecast }
 import ./rules/household { Household }
 import ./rules/money { max_cents }
-import ./rules/track { Track }
 
 pub var today = locale.local_date(Clock.now()) else time.date(Clock.now())
 
@@ -30,6 +29,7 @@ pub live versions = @editor.household.versions
 pub live ranking = @editor.household.ranking()
 pub live can_undo = @editor.can_undo()
 pub live can_redo = @editor.can_redo()
+pub live track = @editor.track()
 pub live sliding_id = @editor.slide.map(slide => slide.origin.categories[slide.at].id)
 
 // The budget as it was before the latest slider was moved.
@@ -38,9 +38,6 @@ pub live origin = @editor.slide?.origin else @budget
 // The category whose slider is away from where it began.
 pub live slid_category =
   @budget.categories.first_where(it => @sliding_id == it.id and @origin != @budget)
-
-// Going by the origin keeps the track from changing its scale under the pointer.
-pub live track = Track.of(@origin)
 
 pub fn amount_at_origin(category: Category) -> Int {
   (@origin.categories.first_where(other => other.id == category.id) else category).amount()

@@ -3,11 +3,12 @@ import extra/undo
 import ./budget { Budget }
 import ./household { Household }
 import ./money { Cents }
+import ./track { Track }
 
 // A run of moves on one slider. Each move is worked out afresh from `origin`, and never from the
 // move before it, which is why coming back restores everything. Letting go doesn't end the run.
 // `undo_to` differs from `origin` only if a version has been saved or deleted along the way.
-pub data Slide { at: Size, origin: Budget, undo_to: Budget }
+pub data Slide { at: Size, origin: Budget, undo_to: Budget, track: Track }
 
 pub type Editor {
   pub readonly household: Household,
@@ -20,14 +21,21 @@ pub fn Editor.new(household: Household) -> Editor {
   Editor { household, history: undo.History<Household>.new(max_steps: 200) }
 }
 
+// One run hands its track on to the next. In a plan that's over its pay, a new one could be
+// shorter, and the scale would change under the pointer.
+pub fn Editor.track(self) -> Track { @slide?.track else Track.of(@household.budget) }
+
 pub fn Editor.slide_to(edit self, at: Size, flexible: Cents) {
   require at < @household.budget.categories.size
   spec origin = origin_of(old self, at)
   claim identical(@household.budget, origin.with_flexible(at, flexible))
   claim identical(origin_of(self, at), origin)
+  claim identical(@track(), old @track())
 
+  track = @track()
   if @slide?.at != at { @finish_slide() }
-  slide = @slide else Slide { at, origin: copy @household.budget, undo_to: @household.budget }
+  slide = @slide
+    else Slide { at, origin: copy @household.budget, undo_to: @household.budget, track }
   @household.budget = slide.origin.with_flexible(at, flexible)
   @slide = slide
 }

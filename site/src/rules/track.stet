@@ -1,6 +1,7 @@
 // How a slider's position turns into an amount. Positions are round numbers of dollars, so an
 // amount such as $135.49 could never be reached again unless the slider remembered it.
-import ./budget { Budget }
+import ./budget { Budget, unassigned_of }
+import ./giving { spare_of }
 
 const max_notches = 400
 
@@ -12,6 +13,13 @@ pub data Track { step: Int, notches: Int } where step > 0
 
 // All of a budget's sliders share a track, so what one gains is as long as what the others lose.
 pub fn Track.of(budget: Budget) -> Track {
+  // It's long enough for each slider to take all the money that it may.
+  claim every at, category in budget.categories {
+    room = max(unassigned_of(budget), 0) + spare_of(budget.categories, at)
+    amount = category.bills.sum(bill => bill.amount) + category.flexible
+    amount + (if category.is_locked { 0 } else { room }) <= result.step * result.notches
+  }
+
   movable = max(budget.unassigned(), 0) + budget.spare()
   reaches =
     budget.categories.map(it => if it.is_locked { it.amount() } else { it.floor() + movable })

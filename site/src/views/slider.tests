@@ -137,3 +137,18 @@ test "an amount that's within a notch of the track's end can still be slid to it
   tab.press("right")
   expect tab.value("Food amount") == "$1.37"
 }
+
+// What Fun frees goes to the overrun, so a track that was measured afresh would be $80 shorter.
+test "in a plan that's over its pay, a second slider keeps its scale under the pointer" {
+  var budget = small_budget()
+  budget.paychecks[0].amount = 80_000
+  tab = open_with(budget)
+  slide(tab, "Fun", 20)
+  point_at_food(tab, 450.0, length: 1430.0)
+  tab.pointer_down()
+  point_at_food(tab, 100.0, length: 1430.0)
+  expect amounts(tab) == "$20 $200 $300 $1,200"
+  point_at_food(tab, 450.0, length: 1430.0)
+  tab.pointer_up()
+  expect amounts(tab) == "$20 $200 $450 $1,200"
+}
