@@ -8,7 +8,7 @@ import ./rules/editor { Editor }
 import ./rules/example
 import ./rules/forecast { Forecast }
 import ./rules/household { Household }
-import ./rules/money { max_cents }
+import ./rules/track { Scale }
 
 pub var today = locale.local_date(Clock.now()) else time.date(Clock.now())
 
@@ -29,7 +29,6 @@ pub live versions = @editor.household.versions
 pub live ranking = @editor.household.ranking()
 pub live can_undo = @editor.can_undo()
 pub live can_redo = @editor.can_redo()
-pub live track = @editor.track()
 pub live sliding_id = @editor.slide.map(slide => slide.origin.categories[slide.at].id)
 
 // The budget as it was before the latest slider was moved.
@@ -43,6 +42,10 @@ pub fn amount_at_origin(category: Category) -> Int {
   (@origin.categories.first_where(other => other.id == category.id) else category).amount()
 }
 
+pub fn scale_of(id: Int, grabbed: Int) -> Scale? {
+  @editor.scale(try @budget.position_of(id), grabbed)
+}
+
 // The history is dropped, or Undo would erase the other tab's work.
 fn follow_other_tab() { @editor = Editor(@saved.value) }
 
@@ -51,8 +54,7 @@ fn save() { @saved.set(@editor.household) }
 // `amount` is for the whole category, including its bills.
 pub fn slide_to(id: Int, amount: Int) {
   at = @budget.position_of(id) else return
-  if amount == @budget.categories[at].amount() { return }
-  @editor.slide_to(at, (amount - @budget.categories[at].billed()).clamp(0, max_cents))
+  @editor.slide_to_amount(at, amount)
   save()
 }
 

@@ -3,7 +3,7 @@ import json { Json }
 import time { YearMonth }
 import ./calendar { Schedule }
 import ./category { Category, Name }
-import ./giving { gave_in_order, spare_of, total_of }
+import ./giving { gave_in_order, gave_shares, spare_of, total_of }
 import ./money { Balance, Cents, max_cents }
 
 pub data Paycheck { key id: Int, name: Name, amount: Cents, schedule: Schedule }
@@ -47,6 +47,32 @@ pub fn Budget.unassigned(self) -> Int {
   @income() - @assigned()
 }
 
+// Says that `now` is `origin` with one slider moved. Where that slider is decides all the rest.
+pub spec fn is_slid_from(now: Budget, origin: Budget, at: Size) -> Bool {
+  opaque
+
+  if at >= origin.categories.size or at >= now.categories.size { return false }
+  (was, flexible) = (origin.categories[at], now.categories[at].flexible)
+  need = max(flexible - was.flexible - max(unassigned_of(origin), 0), 0)
+  identical(now, Budget { ..origin, categories: now.categories })
+    and (if was.is_locked { flexible == was.flexible } else { flexible >= was.flexible_floor })
+    and need <= spare_of(origin.categories, at)
+    and identical(now.categories[at], Category { ..was, flexible })
+    and gave_in_order(origin.categories, now.categories, at)
+    and gave_shares(origin.categories, now.categories, need, at)
+}
+
+// The nearest to `wanted` that a slider can get. Both amounts include the category's bills.
+pub spec fn within_reach(budget: Budget, at: Size, wanted: Int) -> Int {
+  require at < budget.categories.size
+
+  category = budget.categories[at]
+  billed = category.bills.sum(bill => bill.amount)
+  if category.is_locked { return billed + category.flexible }
+  most = category.flexible + max(unassigned_of(budget), 0) + spare_of(budget.categories, at)
+  billed + max(category.flexible_floor, min(wanted - billed, min(most, max_cents)))
+}
+
 // Moves a category's slider, so that its flexible money is as near to `wanted` as it can be. A
 // raise uses the unassigned money and then drains the others. What a cut frees is unassigned.
 pub fn Budget.with_flexible(self, at: Size, wanted: Cents) -> Budget {
@@ -55,6 +81,7 @@ pub fn Budget.with_flexible(self, at: Size, wanted: Cents) -> Budget {
   spec free = max(unassigned_of(self), 0)
   claim identical(result, Budget { ..self, categories: result.categories })
   claim gave_in_order(@categories, result.categories, at)
+  claim is_slid_from(result, self, at)
   claim if was.is_locked or wanted == was.flexible { identical(result, self) }
   claim identical(result.categories[at], Category {
     ..was,

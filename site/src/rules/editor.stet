@@ -1,9 +1,12 @@
 // The household as it's being edited, with the memory that lets changes be taken back.
 import extra/undo
-import ./budget { Budget }
+import ./budget { Budget, is_slid_from, within_reach }
+import ./giving { amount_of }
 import ./household { Household }
-import ./money { Cents }
-import ./track { Track }
+import ./money { Cents, max_cents }
+import ./track { Grip, Scale, Track }
+
+part proofs/editor
 
 // A run of moves on one slider. Each move is worked out afresh from `origin`, and never from the
 // move before it, which is why coming back restores everything. Letting go doesn't end the run.
@@ -16,6 +19,8 @@ pub type Editor {
   history: undo.History<Household>,
 }
   claim if @slide is some(slide) { slide.at < slide.origin.categories.size }
+  // A run never outlasts another change to the budget, which its next move would wipe out.
+  claim if @slide is some(slide) { is_slid_from(@household.budget, slide.origin, slide.at) }
 
 pub fn Editor.new(household: Household) -> Editor {
   Editor { household, history: undo.History<Household>.new(max_steps: 200) }
@@ -49,22 +54,28 @@ spec fn origin_of(editor: Editor, at: Size) -> Budget {
   }
 }
 
-// Only the prover uses this. Wherever a slider stops on its way, bringing it back to where it began
-// restores the whole budget.
-pub fn away_and_back(take editor: Editor, at: Size, stops: [Cents]) -> ProofOnly<Bool> {
-  require at < editor.household.budget.categories.size and editor.slide?.at != at
-  claim result
+// `amount` is for the whole category, including its bills.
+pub fn Editor.slide_to_amount(edit self, at: Size, amount: Int) {
+  require at < @household.budget.categories.size
+  spec origin = origin_of(old self, at)
+  claim is_slid_from(@household.budget, origin, at)
+  claim amount_of(@household.budget.categories[at]) == within_reach(origin, at, amount)
+  claim identical(origin_of(self, at), origin) and identical(@track(), old @track())
 
-  before = copy editor.household.budget
-  for stop in stops {
-    // No stop disturbs the memory of where the slider began.
-    invariant identical(origin_of(editor, at), before)
+  proof is_within_its_run(self, at)
+  category = @household.budget.categories[at]
+  if amount == category.amount() { return }
+  @slide_to(at, (amount - category.billed()).clamp(0, max_cents))
+}
 
-    editor.slide_to(at, stop)
-  }
+// What the notches stand for on a slider that was last taken hold of at `grabbed`.
+pub fn Editor.scale(self, at: Size, grabbed: Int) -> Scale {
+  require at < @household.budget.categories.size
+  claim identical(result.track, @track()) and result.grabbed == grabbed
+  claim result.home == amount_of(origin_of(self, at).categories[at])
 
-  editor.slide_to(at, before.categories[at].flexible)
-  proof_only(identical(editor.household.budget, before))
+  origin = if @slide is some(slide) and slide.at == at { slide.origin } else { @household.budget }
+  Scale { track: @track(), home: origin.categories[at].amount(), grabbed }
 }
 
 // Makes any change other than a slider's, as one step for Undo. One that leaves the budget alone,

@@ -27,9 +27,13 @@ spec fn gave_in_turn(was: Category, after: [Category], at: Int, raised: Int?) ->
       and identical(now, Category { ..was, flexible: now.flexible }))
 }
 
+pub spec fn amount_of(category: Category) -> Int {
+  category.bills.sum(bill => bill.amount) + category.flexible
+}
+
 // Every cent in these categories. Claims use this, and not the code's own sums.
 pub spec fn total_of(categories: [Category]) -> Int {
-  categories.sum(category => category.bills.sum(bill => bill.amount) + category.flexible)
+  categories.sum(category => amount_of(category))
 }
 
 // What all but `raised` could give up between them.
@@ -42,11 +46,21 @@ spec fn can_give(category: Category) -> Int {
   if category.is_locked { 0 } else { category.flexible - category.flexible_floor }
 }
 
+// Each category but `raised` gave whatever part of `need` those before it couldn't spare, up to
+// what it could spare itself. Unlike `gave_in_order`, this allows only one outcome.
+pub spec fn gave_shares(before: [Category], after: [Category], need: Int, raised: Int?) -> Bool {
+  after.size == before.size and every at in 0..after.size {
+    share = min(max(need - spare_of(before[..at], raised), 0), can_give(before[at]))
+    raised == at or after[at].flexible == before[at].flexible - share
+  }
+}
+
 // Takes `need` from the categories in order, or as much of it as they can spare. Returns what it
 // took.
 pub fn drain(edit categories: List<Category>, need: Int, raised: Int?) -> ignorable Int {
   require need >= 0
   claim gave_in_order(old categories, categories, raised)
+  claim gave_shares(old categories, categories, result, raised)
   claim every at in 0..categories.size {
     if raised == at or need == 0 { identical(categories[at], old categories[at]) }
   }
@@ -66,6 +80,11 @@ pub fn drain(edit categories: List<Category>, need: Int, raised: Int?) -> ignora
     }
 
     invariant taken >= 0 and taken == min(need, spare_of((old categories)[..at], raised))
+    invariant every other in 0..at {
+      earlier = spare_of((old categories)[..other], raised)
+      share = min(max(taken - earlier, 0), can_give(old categories[other]))
+      raised == other or categories[other].flexible == old categories[other].flexible - share
+    }
 
     if raised == at { continue }
     given = min(need - taken, categories[at].spare())

@@ -1,7 +1,7 @@
 // How a slider's position turns into an amount. Positions are round numbers of dollars, so an
 // amount such as $135.49 could never be reached again unless the slider remembered it.
 import ./budget { Budget, unassigned_of }
-import ./giving { spare_of }
+import ./giving { amount_of, spare_of }
 
 const max_notches = 400
 
@@ -16,8 +16,8 @@ pub fn Track.of(budget: Budget) -> Track {
   // It's long enough for each slider to take all the money that it may.
   claim every at, category in budget.categories {
     room = max(unassigned_of(budget), 0) + spare_of(budget.categories, at)
-    amount = category.bills.sum(bill => bill.amount) + category.flexible
-    amount + (if category.is_locked { 0 } else { room }) <= result.step * result.notches
+    amount_of(category) + (if category.is_locked { 0 } else { room })
+      <= result.step * result.notches
   }
 
   movable = max(budget.unassigned(), 0) + budget.spare()
@@ -87,6 +87,14 @@ pub fn Scale.amount_at(self, notch: Int) -> Int {
 pub proof fn home_has_its_own_notch(scale: Scale, other: Int) {
   claim scale.amount_at(scale.notch_of(scale.home)) == scale.home
   claim if other != scale.home { scale.notch_of(other) != scale.notch_of(scale.home) }
+}
+
+// Between the marks, a slider only stops on whole notches.
+pub proof fn grabbed_has_its_own_notch(scale: Scale, other: Int) {
+  spec is_between = scale.home < other < scale.grabbed or scale.grabbed < other < scale.home
+  claim if other != scale.grabbed and not is_between {
+    scale.notch_of(other) != scale.notch_of(scale.grabbed)
+  }
 }
 
 // The slider has been at both marks, so they lie between its floor and the most that it can reach.

@@ -9,18 +9,19 @@ pub view Slider(category: Category) {
   var grabbed_at = category.amount()
 
   live began_at = state.amount_at_origin(category)
-  live scale = Scale {
-    track: state.track,
-    home: if state.sliding_id == category.id { @began_at } else { category.amount() },
-    grabbed: @grabbed_at,
-  }
+  live scale = state.scale_of(category.id, @grabbed_at)
 
   fn grab(is_pointer: Bool) {
     @grabbed_at = category.amount()
     @grip = Grip(is_pointer: is_pointer)
   }
 
-  track = state.track
+  fn move_to(notch: Int) {
+    if @scale is some(scale) { state.slide_to(category.id, @grip.move_to(scale, notch)) }
+  }
+
+  drawn = @scale else return
+  track = drawn.track
 
   <div class="slider" class.locked={category.is_locked}>
     <div class="groove" aria-hidden="true">
@@ -34,7 +35,7 @@ pub view Slider(category: Category) {
       aria-valuetext={dollars(category.amount())}
       min="0"
       max={track.notches}
-      value={@scale.notch_of(category.amount())}
+      value={drawn.notch_of(category.amount())}
       disabled={category.is_locked}
       on.pointerdown={grab(true)}
       on.focus={if not @grip.is_pointer { grab(false) }}
@@ -42,7 +43,7 @@ pub view Slider(category: Category) {
         if state.sliding_id == category.id { @grip.switch_to_keys() } else { grab(false) }
       }
       on.blur={@grip.switch_to_keys()}
-      on.input={state.slide_to(category.id, @grip.move_to(@scale, value))}
+      on.input={move_to(value)}
       // A finger that turns out to be scrolling the page has changed nothing.
       on.pointercancel={state.slide_to(category.id, @grabbed_at)}
     />

@@ -152,3 +152,23 @@ test "in a plan that's over its pay, a second slider keeps its scale under the p
   tab.pointer_up()
   expect amounts(tab) == "$20 $200 $450 $1,200"
 }
+
+test "the keys stop at an amount that was typed along the way, and at the one before it" {
+  tab = open_odd()
+  tab.type("Food amount", "452.10")
+  tab.press("enter")
+  for (key, shown) in [("right", "$460"), ("left", "$452.10"), ("left", "$451.37")] {
+    tab.press_in(slider("Food"), key)
+    expect tab.value("Food amount") == shown
+  }
+}
+
+test "a slider that another has drained comes back to what it was left with" {
+  tab = open_small()
+  tab.type("Home amount", "1,478.63")
+  tab.press("enter")
+  tab.press_in(slider("Food"), "left")
+  expect amounts(tab) == "$20 $200 $300 $1,478.63"
+  tab.press("right")
+  expect amounts(tab) == "$20 $200 $301.37 $1,478.63"
+}
