@@ -3,7 +3,7 @@ import json { Json }
 import time { YearMonth }
 import ./calendar { Schedule }
 import ./category { Category, Name }
-import ./giving { gave_in_order, gave_shares, spare_of, total_of }
+import ./giving { amount_of, gave_in_order, gave_shares, spare_of, total_of }
 import ./money { Balance, Cents, max_cents }
 
 pub data Paycheck { key id: Int, name: Name, amount: Cents, schedule: Schedule }
@@ -124,6 +124,17 @@ pub fn Budget.put_category(edit self, category: Category) -> ignorable Size {
   claim identical(@categories[result], category)
   claim gave_in_order(padded, @categories, result)
 
+  // It never takes another category's place.
+  claim result == before.size or before[result].id == category.id
+  claim every at in 0..result { before[at].id != category.id }
+
+  // The others give what this change costs beyond the unassigned money, or else all that they can.
+  // So they give nothing toward an overrun that was there already.
+  spec cost =
+    amount_of(category) - (if result < before.size { amount_of(before[result]) } else { 0 })
+  spec uncovered = max(cost - max(unassigned_of(old self), 0), 0)
+  claim total_of(before) + cost - total_of(@categories) == min(uncovered, spare_of(before, result))
+
   // Nobody gives while there's unassigned money, and the plan only goes further over its income
   // when the others have nothing left to give.
   claim if unassigned_of(self) > 0 {
@@ -143,13 +154,22 @@ pub fn Budget.put_category(edit self, category: Category) -> ignorable Size {
 }
 
 // How much more the plan costs than the month's pay.
-pub fn Budget.overrun(self) -> Int { max(-@unassigned(), 0) }
+pub fn Budget.overrun(self) -> Int {
+  claim result == max(-unassigned_of(self), 0)
 
-pub fn Budget.spare(self) -> Int { @categories.sum(category => category.spare()) }
+  max(-@unassigned(), 0)
+}
+
+pub fn Budget.spare(self) -> Int {
+  claim result == spare_of(@categories, none)
+
+  @categories.sum(category => category.spare())
+}
 
 // Brings a plan that's over its income back within it, or as near as the floors and padlocks allow.
 pub fn Budget.cover_overrun(edit self) {
   spec over = max(-unassigned_of(old self), 0)
+  claim identical(self, Budget { ..old self, categories: @categories })
   claim gave_in_order(old @categories, @categories, none)
   claim unassigned_of(self) == unassigned_of(old self) + min(over, spare_of(old @categories, none))
 
@@ -164,7 +184,7 @@ pub fn Budget.toggle_lock(edit self, id: Int) {
 
 // A change of pay drains nothing, so that correcting a paycheck doesn't wreck the plan.
 pub fn Budget.put_paycheck(edit self, paycheck: Paycheck) {
-  claim identical(@categories, old @categories)
+  claim identical(self, Budget { ..old self, paychecks: @paychecks })
 
   match @paychecks.find_where(other => other.id == paycheck.id) {
     some(at) => @paychecks[at] = paycheck

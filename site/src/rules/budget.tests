@@ -70,6 +70,14 @@ test "renaming a category drains nothing, even in a plan that's over its income"
   expect amounts(budget) == amounts(small_budget())
 }
 
+test "in a plan that's over its income, the others give only what a dearer bill adds" {
+  var budget = Budget { ..small_budget(), paychecks: [] }
+  var home = copy budget.categories[3]
+  home.bills[0].amount += 1001
+  budget.put_category(home)
+  expect amounts(budget) == [8999, 20_000, 45_000, 121_001]
+}
+
 test "an unlocked category takes its turn again" {
   var budget = small_budget()
   budget.toggle_lock(2)
