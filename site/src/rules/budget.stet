@@ -1,7 +1,7 @@
 // A month's budget, and the changes that move money between its categories.
 import json { Json }
 import time { YearMonth }
-import ./calendar { Schedule }
+import ./calendar { Schedule, last_day, payments_through }
 import ./category { Category, Name }
 import ./giving { amount_of, gave_in_order, gave_shares, spare_of, total_of }
 import ./money { Balance, Cents, max_cents }
@@ -21,7 +21,9 @@ pub Budget is Json
 pub fn Paycheck.total_in(self, month: YearMonth) -> Int { @amount * @schedule.days_in(month).size }
 
 pub spec fn income_of(month: YearMonth, paychecks: [Paycheck]) -> Int {
-  paychecks.sum(paycheck => paycheck.amount * paycheck.schedule.days_in(month).size)
+  paychecks.sum(
+    paycheck => paycheck.amount * payments_through(paycheck.schedule, month, last_day(month))
+  )
 }
 
 pub spec fn unassigned_of(budget: Budget) -> Int {

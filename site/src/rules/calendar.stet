@@ -14,8 +14,35 @@ pub type Schedule =
 
 pub Schedule is Json
 
+// The claims ask of each day in turn whether something falls on it. They share nothing with the
+// code below, which counts forward from the first such day.
+pub spec fn last_day(month: YearMonth) -> Int { time.month_length(month.year, month.month) }
+
+pub spec fn falls_on(month: YearMonth, due: Int, day: Int) -> Bool {
+  if day == last_day(month) { due >= day } else { due == day }
+}
+
+spec fn days_since(known: Date, month: YearMonth, day: Int) -> Int {
+  time.day_number(month.year, month.month, day)
+    - time.day_number(known.year, known.month, known.day)
+}
+
+pub spec fn payments_on(schedule: Schedule, month: YearMonth, day: Int) -> Int {
+  match schedule {
+    :monthly(due) => Int(falls_on(month, due, day))
+    :twice_monthly(first, second) =>
+      Int(falls_on(month, first, day)) + Int(falls_on(month, second, day))
+    :every_two_weeks(known) => Int(days_since(known, month, day).floor_mod(14) == 0)
+    :weekly(known) => Int(days_since(known, month, day).floor_mod(7) == 0)
+  }
+}
+
+pub spec fn payments_through(schedule: Schedule, month: YearMonth, last: Int) -> Int {
+  range_list(1, last + 1).sum(day => payments_on(schedule, month, day))
+}
+
 pub fn length(month: YearMonth) -> Day {
-  claim result >= 28
+  claim result >= 28 and result == last_day(month)
 
   time.days_in_month(month.year, month.month)
 }
@@ -36,6 +63,21 @@ pub fn weekdays_in(month: YearMonth, weekday: Weekday) -> List<Day> {
 // A day is listed twice if both of a month's payments fall on it.
 pub fn Schedule.days_in(self, month: YearMonth) -> List<Day> {
   claim every day in result { day <= length(month) }
+  claim every day in 1..=last_day(month) {
+    result.count(it => it == day) == payments_on(self, month, day)
+  }
+
+  claim result.size == payments_through(self, month, last_day(month)) by {
+    counts_add_up(result, self, month, last_day(month))
+  }
+
+  // No month loses a payment, however short it is.
+  claim match self {
+    :monthly(_) => result.size == 1
+    :twice_monthly(_, _) => result.size == 2
+    :every_two_weeks(_) => 2 <= result.size <= 3
+    :weekly(_) => 4 <= result.size <= 5
+  }
 
   match self {
     :monthly(day) => [day_in(month, day)]
@@ -56,12 +98,37 @@ fn days_in_step(month: YearMonth, known: Date, gap: Day) -> List<Day> {
 fn days_from(month: YearMonth, first: Day, gap: Day) -> List<Day> {
   claim every day in result { day <= length(month) }
   claim result.is_empty() == (first > length(month))
+  claim if first <= length(month) { 0 < first + result.size * gap - length(month) <= gap }
+  claim every other in 1..=last_day(month) {
+    result.count(it => it == other) == Int(other >= first and (other - first).floor_mod(gap) == 0)
+  }
 
   var days = List<Day>(), day: Int = first
   while day <= length(month) {
+    invariant day >= first and (day - first).floor_mod(gap) == 0
+    invariant every other in 1..=last_day(month) {
+      days.count(it => it == other)
+        == Int(first <= other < day and (other - first).floor_mod(gap) == 0)
+    }
+
     days.push(day)
     day += gap
   }
 
   days
+}
+
+proof fn counts_add_up(days: [Day], schedule: Schedule, month: YearMonth, last: Int) {
+  require last >= 0
+  require every day in 1..=last {
+    days.count(it => it == day) == payments_on(schedule, month, day)
+  }
+
+  claim days.count(it => it <= last) == payments_through(schedule, month, last)
+
+  if last > 0 {
+    counts_add_up(days, schedule, month, last - 1)
+    prove days.count(it => it <= last)
+      == days.count(it => it <= last - 1) + days.count(it => it == last)
+  }
 }

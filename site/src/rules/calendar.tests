@@ -24,3 +24,15 @@ test "a weekday's days are those that the calendar gives" (month: YearMonth, wee
   expect weekdays_in(month, weekday)
     == all_days(month).filter(day => date_in(month, day).weekday() == weekday)
 }
+
+type Offset = Int where -400 <= it <= 400
+
+test "over two years, with a leap day, each payday is a whole gap after the last" (offset: Offset) {
+  known = january.first_day().plus_days(offset) else panic("that's within the calendar")
+  for (schedule, gap) in [(Schedule.weekly(known), 7), (Schedule.every_two_weeks(known), 14)] {
+    months = january.through(YearMonth { year: 2028, month: 12 })
+    dates = months.flat_map(month => schedule.days_in(month).map(day => date_in(month, day)))
+    expect dates[0].day <= gap and time.days_between(known, dates[0]) % gap == 0
+    for at in 1..dates.size { expect dates[at - 1].plus_days(gap) == dates[at] }
+  }
+}
