@@ -1,22 +1,68 @@
 // Turns a budget into the dated sums that go into and out of the account.
 import time { Day, YearMonth }
 import ./budget { Budget, Paycheck, income_of, unassigned_of }
-import ./calendar
+import ./calendar { falls_on, last_day, payments_on }
 import ./category { Category, Emblem, Pace }
+import ./ledger
 
 pub type Kind = pay | bill(Emblem) | spending(Emblem)
 
 // `change` is negative for money that goes out.
 pub data Entry { day: Day, kind: Kind, name: Text, change: Int }
 
+pub spec fn paid_on(dated: [Entry], day: Int) -> Int {
+  dated.sum(entry => if entry.day == day and entry.kind is :pay { entry.change } else { 0 })
+}
+
+pub spec fn billed_on(dated: [Entry], day: Int) -> Int {
+  -dated.sum(entry => if entry.day == day and entry.kind is :bill(_) { entry.change } else { 0 })
+}
+
+pub spec fn has_pay_on(dated: [Entry], day: Int) -> Bool {
+  any entry in dated { entry.day == day and entry.kind is :pay }
+}
+
+pub spec fn has_bill_on(dated: [Entry], day: Int) -> Bool {
+  any entry in dated { entry.day == day and entry.kind is :bill(_) }
+}
+
+// Each sum falls on the day that the budget gives it.
+pub spec fn follow_ledger(dated: [Entry], budget: Budget) -> Bool {
+  every day in 1..=last_day(budget.month) {
+    paid_on(dated, day) == ledger.pay_due(budget, day)
+      and billed_on(dated, day) == ledger.bills_due(budget, day)
+      and has_pay_on(dated, day) == ledger.is_payday(budget, day)
+      and has_bill_on(dated, day) == ledger.has_bills_due(budget, day)
+  }
+}
+
 pub fn of(budget: Budget) -> List<Entry> {
   // Every cent of the budget lands on a day of its month.
   claim result.sum(entry => entry.change) == unassigned_of(budget)
   claim every entry in result { entry.day <= calendar.length(budget.month) }
+  claim follow_ledger(result, budget)
 
   var entries = pay_entries(budget.month, budget.paychecks)
   paydays = calendar.all_days(budget.month).filter(day => entries.any(entry => entry.day == day))
-  for category in budget.categories {
+  for at, category in budget.categories {
+    invariant every day in 1..=last_day(budget.month) {
+      paid_on(entries, day) == ledger.pay_due(budget, day)
+    }
+
+    invariant every day in 1..=last_day(budget.month) {
+      has_pay_on(entries, day) == ledger.is_payday(budget, day)
+    }
+
+    invariant every day in 1..=last_day(budget.month) {
+      billed_on(entries, day)
+        == budget.categories[..at].sum(it => ledger.bills_due_in(it, budget.month, day))
+    }
+
+    invariant every day in 1..=last_day(budget.month) {
+      has_bill_on(entries, day)
+        == any it in budget.categories[..at] { ledger.has_bills_due_in(it, budget.month, day) }
+    }
+
     entries.extend(bill_entries(budget.month, category))
     entries.extend(spread(category, spending_days(budget.month, category.pace, paydays)))
   }
@@ -26,23 +72,59 @@ pub fn of(budget: Budget) -> List<Entry> {
 
 fn pay_entries(month: YearMonth, paychecks: [Paycheck]) -> List<Entry> {
   claim result.sum(entry => entry.change) == income_of(month, paychecks)
+  claim every entry in result { entry.kind is :pay }
+  claim every day in 1..=last_day(month) {
+    paid_on(result, day) == paychecks.sum(it => it.amount * payments_on(it.schedule, month, day))
+  }
+
+  claim every day in 1..=last_day(month) {
+    has_pay_on(result, day) == any it in paychecks { payments_on(it.schedule, month, day) > 0 }
+  }
+
   claim every entry in result { entry.day <= calendar.length(month) }
 
   var entries = List<Entry>()
   for at, paycheck in paychecks {
-    for paid, day in paycheck.schedule.days_in(month) {
-      invariant entries.sum(entry => entry.change)
-        == income_of(month, paychecks[..at]) + paycheck.amount * paid
-
-      entries.push(Entry { day, kind: :pay, name: paycheck.name, change: paycheck.amount })
+    invariant every day in 1..=last_day(month) {
+      paid_on(entries, day)
+        == paychecks[..at].sum(it => it.amount * payments_on(it.schedule, month, day))
     }
+
+    invariant every day in 1..=last_day(month) {
+      has_pay_on(entries, day)
+        == any it in paychecks[..at] { payments_on(it.schedule, month, day) > 0 }
+    }
+
+    entries.extend(payments_of(month, paycheck))
   }
 
   entries
 }
 
+fn payments_of(month: YearMonth, paycheck: Paycheck) -> List<Entry> {
+  claim result.sum(entry => entry.change)
+    == paycheck.amount * calendar.payments_through(paycheck.schedule, month, last_day(month))
+  claim every entry in result { entry.kind is :pay and entry.day <= last_day(month) }
+  claim every day in 1..=last_day(month) {
+    paid_on(result, day) == paycheck.amount * payments_on(paycheck.schedule, month, day)
+  }
+
+  claim every day in 1..=last_day(month) {
+    has_pay_on(result, day) == (payments_on(paycheck.schedule, month, day) > 0)
+  }
+
+  days = paycheck.schedule.days_in(month)
+  days.map(day => Entry { day, kind: :pay, name: paycheck.name, change: paycheck.amount })
+}
+
 fn bill_entries(month: YearMonth, category: Category) -> List<Entry> {
   claim result.sum(entry => entry.change) == -category.bills.sum(bill => bill.amount)
+  claim every entry in result { entry.kind is :bill(_) }
+  claim every day in 1..=last_day(month) {
+    billed_on(result, day) == ledger.bills_due_in(category, month, day)
+      and has_bill_on(result, day) == ledger.has_bills_due_in(category, month, day)
+  }
+
   claim every entry in result { entry.day <= calendar.length(month) }
 
   category.bills.map(bill => Entry {
