@@ -27,6 +27,17 @@ spec fn days_since(known: Date, month: YearMonth, day: Int) -> Int {
     - time.day_number(known.year, known.month, known.day)
 }
 
+pub spec fn weekday_on(month: YearMonth, day: Int) -> Int {
+  first = time.weekday_of(Date { year: month.year, month: month.month, day: 1 })
+  (first - 1 + day - 1).floor_mod(7) + 1
+}
+
+pub spec fn are_ascending(days: [Day]) -> Bool {
+  every later in 0..days.size {
+    every earlier in 0..later { days[earlier] < days[later] }
+  }
+}
+
 pub spec fn payments_on(schedule: Schedule, month: YearMonth, day: Int) -> Int {
   match schedule {
     :monthly(due) => Int(falls_on(month, due, day))
@@ -54,7 +65,11 @@ pub fn date_in(month: YearMonth, day: Day) -> Date {
   Date { year: month.year, month: month.month, day: day_in(month, day) }
 }
 
-pub fn all_days(month: YearMonth) -> List<Day> { days_from(month, 1, 1) }
+pub fn all_days(month: YearMonth) -> List<Day> {
+  claim result.size == last_day(month) and every at, day in result { day == at + 1 }
+
+  days_from(month, 1, 1)
+}
 
 pub fn weekdays_in(month: YearMonth, weekday: Weekday) -> List<Day> {
   days_from(month, 1 + (weekday - month.first_day().weekday()).floor_mod(7), 7)
@@ -98,6 +113,8 @@ fn days_in_step(month: YearMonth, known: Date, gap: Day) -> List<Day> {
 fn days_from(month: YearMonth, first: Day, gap: Day) -> List<Day> {
   claim every day in result { day <= length(month) }
   claim result.is_empty() == (first > length(month))
+  claim every at, day in result { day == first + at * gap }
+  claim are_ascending(result)
   claim if first <= length(month) { 0 < first + result.size * gap - length(month) <= gap }
   claim every other in 1..=last_day(month) {
     result.count(it => it == other) == Int(other >= first and (other - first).floor_mod(gap) == 0)

@@ -1,9 +1,11 @@
 // Turns a budget into the dated sums that go into and out of the account.
 import time { Day, YearMonth }
 import ./budget { Budget, Paycheck, income_of, unassigned_of }
-import ./calendar { falls_on, last_day, payments_on }
+import ./calendar { are_ascending, last_day, payments_on }
 import ./category { Category, Emblem, Pace }
 import ./ledger
+
+part proofs/entries
 
 pub type Kind = pay | bill(Emblem) | spending(Emblem)
 
@@ -16,6 +18,14 @@ pub spec fn paid_on(dated: [Entry], day: Int) -> Int {
 
 pub spec fn billed_on(dated: [Entry], day: Int) -> Int {
   -dated.sum(entry => if entry.day == day and entry.kind is :bill(_) { entry.change } else { 0 })
+}
+
+pub spec fn spent_on(dated: [Entry], day: Int) -> Int {
+  -dated.sum(entry => if entry.day == day and entry.kind is :spending(_) {
+    entry.change
+  } else {
+    0
+  })
 }
 
 pub spec fn has_pay_on(dated: [Entry], day: Int) -> Bool {
@@ -31,6 +41,7 @@ pub spec fn follow_ledger(dated: [Entry], budget: Budget) -> Bool {
   every day in 1..=last_day(budget.month) {
     paid_on(dated, day) == ledger.pay_due(budget, day)
       and billed_on(dated, day) == ledger.bills_due(budget, day)
+      and spent_on(dated, day) == ledger.spending_due(budget, day)
       and has_pay_on(dated, day) == ledger.is_payday(budget, day)
       and has_bill_on(dated, day) == ledger.has_bills_due(budget, day)
   }
@@ -63,8 +74,13 @@ pub fn of(budget: Budget) -> List<Entry> {
         == any it in budget.categories[..at] { ledger.has_bills_due_in(it, budget.month, day) }
     }
 
+    invariant every day in 1..=last_day(budget.month) {
+      spent_on(entries, day)
+        == budget.categories[..at].sum(it => ledger.spending_due_in(it, budget, day))
+    }
+
     entries.extend(bill_entries(budget.month, category))
-    entries.extend(spread(category, spending_days(budget.month, category.pace, paydays)))
+    entries.extend(spending_entries(budget, category, paydays))
   }
 
   entries
@@ -135,10 +151,46 @@ fn bill_entries(month: YearMonth, category: Category) -> List<Entry> {
   })
 }
 
-fn spending_days(month: YearMonth, pace: Pace, paydays: [Day]) -> List<Day> {
-  proved require every day in paydays { day <= calendar.length(month) }
-  claim result.size > 0 and every day in result { day <= calendar.length(month) }
+spec fn are_paydays(days: [Day], budget: Budget) -> Bool {
+  last = last_day(budget.month)
+  are_ascending(days)
+    and (every day in days { day <= last })
+    and every day in 1..=last { days.has(day) == ledger.is_payday(budget, day) }
+}
 
+fn spending_entries(budget: Budget, category: Category, paydays: [Day]) -> List<Entry> {
+  proved require are_paydays(paydays, budget)
+  claim result.sum(entry => entry.change) == -category.flexible
+  claim every entry in result {
+    entry.kind is :spending(_) and entry.day <= last_day(budget.month)
+  }
+
+  claim every day in 1..=last_day(budget.month) {
+    spent_on(result, day) == ledger.spending_due_in(category, budget, day)
+  }
+
+  days = spending_days(budget, category.pace, paydays)
+  prove every last in 0..=last_day(budget.month) {
+    days.count(it => it <= last) == ledger.spending_days_through(category.pace, budget, last)
+  } by {
+    counts_agree(days, category.pace, budget, last)
+  }
+
+  prove days.size == ledger.spending_days_through(category.pace, budget, last_day(budget.month))
+
+  spread(category, days)
+}
+
+fn spending_days(budget: Budget, pace: Pace, paydays: [Day]) -> List<Day> {
+  proved require are_paydays(paydays, budget)
+  claim result.size > 0 and every day in result { day <= calendar.length(budget.month) }
+  claim are_ascending(result)
+  claim every day in 1..=last_day(budget.month) {
+    result.has(day) == ledger.is_spending_day(pace, budget, day)
+  }
+
+  prove paydays.is_empty() or ledger.is_payday(budget, paydays[0])
+  month = budget.month
   match pace {
     :daily => calendar.all_days(month)
     :weekly(weekday) => calendar.weekdays_in(month, weekday)
@@ -150,16 +202,29 @@ fn spending_days(month: YearMonth, pace: Pace, paydays: [Day]) -> List<Day> {
 // Shares the flexible money between the days. The earliest days take the odd cents, so that the
 // forecast errs on the tight side.
 fn spread(category: Category, days: [Day]) -> List<Entry> {
-  proved require days.size > 0
+  proved require days.size > 0 and are_ascending(days)
   claim result.sum(entry => entry.change) == -category.flexible
-  claim every entry in result { days.has(entry.day) }
+  claim every entry in result { days.has(entry.day) and entry.kind is :spending(_) }
+  claim every day in 1..=31 {
+    due = ledger.share_of(category.flexible, days.size, days.count(it => it <= day - 1))
+    spent_on(result, day) == if days.has(day) { due } else { 0 }
+  }
 
   var entries = List<Entry>(), left: Int = category.flexible
   for at, day in days {
     invariant entries.sum(entry => entry.change) == left - category.flexible
     invariant left >= 0 and (at < days.size or left == 0)
+    invariant left
+      == (days.size - at) * (category.flexible / days.size)
+        + max(category.flexible % days.size - at, 0)
+    invariant every other in 1..=31 {
+      due = ledger.share_of(category.flexible, days.size, days.count(it => it <= other - 1))
+      spent_on(entries, other) == if days[..at].has(other) { due } else { 0 }
+    }
 
     share = left.ceil_div(days.size - at)
+    prove share == ledger.share_of(category.flexible, days.size, at)
+    proof position_counts_earlier_days(days, at)
     left -= share
     if share > 0 {
       entries.push(Entry {
