@@ -2,17 +2,24 @@
 // are taken, and then the flexible money is spent.
 import time { Date, Day, YearMonth }
 import ./budget { Budget, unassigned_of }
-import ./calendar
-import ./entries { Entry }
+import ./calendar { last_day }
+import ./entries { Entry, billed_on, follow_ledger, paid_on, spent_on }
+import ./ledger
 
 // `balances` has what's left at the end of each day, beginning with the 1st.
 pub type Forecast {
+  pub readonly budget: ProofOnly<Budget>,
   pub readonly month: YearMonth,
   pub readonly opening: Int,
   pub readonly entries: List<Entry>,
   pub readonly balances: List<Int>,
 }
   claim 28 <= @balances.size <= 31
+  claim @month == @budget.month
+    and @opening == @budget.opening
+    and @balances.size == last_day(@month)
+  claim follow_ledger(@entries, @budget)
+  claim every at, balance in @balances { balance == ledger.balance_after(@budget, at + 1) }
 
 pub data Low { day: Day, balance: Int }
 
@@ -20,6 +27,7 @@ pub data Low { day: Day, balance: Int }
 pub data Stretch { key first: Day, last: Day, pay: Int, bills: Int, low: Low, unpaid: List<Text> }
 
 pub fn Forecast.of(budget: Budget) -> Forecast {
+  claim identical(result.budget, budget)
   claim result.balances.size == calendar.length(budget.month)
   claim every at, balance in result.balances {
     balance == budget.opening + change_through(result.entries, at + 1)
@@ -33,20 +41,49 @@ pub fn Forecast.of(budget: Budget) -> Forecast {
     budget.opening + dated.sum(entry => if entry.day <= at + 1 { entry.change } else { 0 })
   })
 
-  Forecast { month: budget.month, opening: budget.opening, entries: dated, balances }
+  prove every day in 1..=last_day(budget.month) {
+    budget.opening + change_through(dated, day) == ledger.balance_after(budget, day)
+  } by {
+    days_add_up(dated, budget, day)
+  }
+
+  Forecast {
+    budget: proof_only(budget),
+    month: budget.month,
+    opening: budget.opening,
+    entries: dated,
+    balances,
+  }
 }
 
 spec fn change_through(dated: [Entry], day: Int) -> Int {
   dated.sum(entry => if entry.day <= day { entry.change } else { 0 })
 }
 
+proof fn days_add_up(dated: [Entry], budget: Budget, day: Int) {
+  require follow_ledger(dated, budget) and 0 <= day <= last_day(budget.month)
+  claim budget.opening + change_through(dated, day) == ledger.balance_after(budget, day)
+
+  if day > 0 {
+    days_add_up(dated, budget, day - 1)
+    prove change_through(dated, day) - change_through(dated, day - 1)
+      == paid_on(dated, day) - billed_on(dated, day) - spent_on(dated, day)
+  }
+}
+
 pub fn Forecast.days(self) -> List<Day> { calendar.all_days(@month) }
 
 pub fn Forecast.date(self, day: Day) -> Date { calendar.date_in(@month, day) }
 
-pub fn Forecast.balance_after(self, day: Day) -> Int { @balances[day - 1] }
+pub fn Forecast.balance_after(self, day: Day) -> Int {
+  claim result == ledger.balance_after(@budget, day)
+
+  @balances[day - 1]
+}
 
 pub fn Forecast.balance_before(self, day: Day) -> Int {
+  claim result == ledger.balance_after(@budget, day - 1)
+
   if day == 1 { @opening } else { @balances[day - 2] }
 }
 
@@ -59,6 +96,13 @@ pub fn Forecast.tightest(self) -> Low {
   claim result.day <= @balances.size and result.balance == @balances[result.day - 1]
   claim every balance in @balances { balance >= result.balance }
   claim every at in 0..result.day - 1 { @balances[at] > result.balance }
+
+  // No bill bounces in a month that's said to clear.
+  claim every day in 1..=last_day(@month) {
+    result.balance < 0 or ledger.bills_clear(@budget, day)
+  } by {
+    ledger.a_day_in_credit_clears(@budget, day)
+  }
 
   @lowest_between(1, @balances.size)
 }
@@ -75,19 +119,33 @@ fn Forecast.lowest_between(self, first: Day, last: Day) -> Low {
 }
 
 pub fn Forecast.pay_on(self, day: Day) -> List<Entry> {
+  claim if day <= last_day(@month) {
+    net_of(result) == ledger.pay_due(@budget, day)
+      and result.is_empty() != ledger.is_payday(@budget, day)
+  }
+
   @entries.filter(entry => entry.day == day and entry.kind is :pay)
 }
 
 pub fn Forecast.bills_on(self, day: Day) -> List<Entry> {
+  claim if day <= last_day(@month) {
+    net_of(result) == -ledger.bills_due(@budget, day)
+      and result.is_empty() != ledger.has_bills_due(@budget, day)
+  }
+
   @entries.filter(entry => entry.day == day and entry.kind is :bill(_))
 }
 
 pub fn Forecast.spending_on(self, day: Day) -> List<Entry> {
+  claim if day <= last_day(@month) { net_of(result) == -ledger.spending_due(@budget, day) }
+
   @entries.filter(entry => entry.day == day and entry.kind is :spending(_))
 }
 
 // A bank may take a day's bills in any order, so they clear only if there's enough for them all.
 pub fn Forecast.bills_clear_on(self, day: Day) -> Bool {
+  claim if day <= last_day(@month) { result == ledger.bills_clear(@budget, day) }
+
   bills = @bills_on(day)
   bills.is_empty() or @balance_before(day) + net(@pay_on(day)) + net(bills) >= 0
 }
@@ -112,3 +170,5 @@ fn Forecast.stretch(self, first: Day, last: Day) -> Stretch {
 }
 
 pub fn net(dated: [Entry]) -> Int { dated.sum(entry => entry.change) }
+
+spec fn net_of(dated: [Entry]) -> Int { dated.sum(entry => entry.change) }

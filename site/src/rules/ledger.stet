@@ -5,6 +5,25 @@ import ./budget { Budget }
 import ./calendar { falls_on, last_day, payments_on, weekday_on }
 import ./category { Category, Pace }
 
+// Day 0 ends as the month begins.
+pub spec fn balance_after(budget: Budget, day: Int) -> Int {
+  if day <= 0 { return budget.opening }
+  after_bills = balance_after(budget, day - 1) + pay_due(budget, day) - bills_due(budget, day)
+  after_bills - spending_due(budget, day)
+}
+
+// A day's bills are paid from what the day before left and that day's pay, ahead of any spending.
+pub spec fn bills_clear(budget: Budget, day: Int) -> Bool {
+  not has_bills_due(budget, day)
+    or bills_due(budget, day) <= balance_after(budget, day - 1) + pay_due(budget, day)
+}
+
+// The verdict "Every bill clears" goes by the balances alone, which this shows to be safe.
+pub proof fn a_day_in_credit_clears(budget: Budget, day: Int) {
+  require day >= 1
+  claim if balance_after(budget, day) >= 0 { bills_clear(budget, day) }
+}
+
 pub spec fn is_payday(budget: Budget, day: Int) -> Bool {
   any paycheck in budget.paychecks { payments_on(paycheck.schedule, budget.month, day) > 0 }
 }
