@@ -109,6 +109,9 @@ pub fn Forecast.tightest(self) -> Low {
 
 fn Forecast.lowest_between(self, first: Day, last: Day) -> Low {
   require first <= last <= @balances.size
+  claim first <= result.day <= last and result.balance == @balances[result.day - 1]
+  claim every at in first - 1..last { @balances[at] >= result.balance }
+  claim every at in first - 1..result.day - 1 { @balances[at] > result.balance }
 
   var lowest: Day = first
   for day in first..=last {
@@ -151,21 +154,66 @@ pub fn Forecast.bills_clear_on(self, day: Day) -> Bool {
 }
 
 pub fn Forecast.stretches(self) -> List<Stretch> {
+  // Every day of the month is in exactly one.
+  claim result.first()?.first == 1 and result.last()?.last == last_day(@month)
+  claim every at in 1..result.size { result[at].first == result[at - 1].last + 1 }
+
+  // The month is cut at each payday, and nowhere else.
+  claim every stretch in result {
+    stretch.first == 1 or ledger.is_payday(@budget, stretch.first)
+  }
+
+  claim every stretch in result {
+    every day in stretch.first + 1..=stretch.last { not ledger.is_payday(@budget, day) }
+  }
+
+  claim every stretch in result { is_true_to(stretch, @budget) }
+
   starts = @days().filter(day => day == 1 or not @pay_on(day).is_empty())
+  prove calendar.are_ascending(starts)
+  prove every day in 1..=last_day(@month) {
+    starts.has(day) == (day == 1 or ledger.is_payday(@budget, day))
+  }
+
   List.filled_by(starts.size, at => {
     @stretch(starts[at], if at + 1 < starts.size { starts[at + 1] - 1 } else { @balances.size })
   })
 }
 
+// A stretch's figures are those of its own days, and it names a bill just if one doesn't clear.
+spec fn is_true_to(stretch: Stretch, budget: Budget) -> Bool {
+  opaque
+
+  (first, last, low) = (stretch.first, stretch.last, stretch.low)
+  first <= low.day <= last
+    and stretch.pay == ledger.pay_due(budget, first)
+    and stretch.bills == range_list(first, last + 1).sum(day => ledger.bills_due(budget, day))
+    and low.balance == ledger.balance_after(budget, low.day)
+    and (every day in first..=last { low.balance <= ledger.balance_after(budget, day) })
+    and stretch.unpaid.is_empty() == every day in first..=last { ledger.bills_clear(budget, day) }
+}
+
 fn Forecast.stretch(self, first: Day, last: Day) -> Stretch {
-  bills = @days().filter(day => first <= day <= last).flat_map(day => @bills_on(day))
+  require first <= last <= @balances.size
+  claim result.first == first and result.last == last and is_true_to(result, @budget)
+
+  var bills = 0, unpaid = List<Text>()
+  for day in Int(first)..last + 1 {
+    invariant bills == range_list(first, day).sum(it => ledger.bills_due(@budget, it))
+    invariant unpaid.is_empty() == every it in Int(first)..day { ledger.bills_clear(@budget, it) }
+
+    due = @bills_on(day)
+    bills -= net(due)
+    if not @bills_clear_on(day) { unpaid.extend(due.map(bill => bill.name)) }
+  }
+
   Stretch {
     first,
     last,
     pay: net(@pay_on(first)),
-    bills: -net(bills),
+    bills,
     low: @lowest_between(first, last),
-    unpaid: bills.filter(bill => not @bills_clear_on(bill.day)).map(bill => bill.name),
+    unpaid,
   }
 }
 

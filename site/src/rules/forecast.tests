@@ -1,3 +1,4 @@
+import ./budget { Paycheck }
 import ./category { Bill, Category }
 import ./fixtures { april, small_budget }
 import ./money { Cents }
@@ -61,4 +62,46 @@ test "no bill is unpaid in a month that's said to clear, and the stretches leave
   expect stretches.sum(it => it.pay) == budget.income()
   expect stretches.sum(it => it.bills) == budget.categories.sum(it => it.billed())
   expect stretches.map(it => it.low.balance).min() == forecast.tightest().balance
+}
+
+// Amounts this small often leave a day exactly at zero, or a cent below it.
+type Few = Int where 0 <= it <= 6
+
+test "the bills that are named as unpaid are those that a walk through the month finds" (
+  opening: Few,
+  pay: List<(Day, Few)>,
+  due: List<(Day, Few)>,
+) {
+  paychecks = List.filled_by(pay.size, id => Paycheck {
+    id,
+    name: "Job",
+    amount: pay[id].1 * 10,
+    schedule: :monthly(pay[id].0),
+  })
+
+  bills = List.filled_by(due.size, id => Bill {
+    id,
+    name: "Bill {id}",
+    amount: due[id].1,
+    day: due[id].0,
+  })
+
+  home = Category { id: 1, name: "Home", bills, flexible: 30 }
+  forecast = Forecast.of(Budget { month: april, opening, paychecks, categories: [home] })
+  var balance: Int = opening, overdrawn = 0, unpaid = List<List<Text>>()
+  for day in 1..=30 {
+    paid = pay.filter(it => min(it.0, 30) == day)
+    if day == 1 or not paid.is_empty() { unpaid.push([]) }
+    owed = bills.filter(it => min(it.day, 30) == day)
+    balance += paid.sum(it => it.1 * 10) - owed.sum(it => it.amount)
+    for bill in owed {
+      if balance < 0 { unpaid[unpaid.size - 1].push(bill.name) }
+    }
+
+    balance -= 1
+    if balance < 0 { overdrawn += 1 }
+  }
+
+  expect forecast.stretches().map(it => it.unpaid) == unpaid
+  expect forecast.days_overdrawn() == overdrawn and forecast.closing() == balance
 }
