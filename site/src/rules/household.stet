@@ -24,6 +24,15 @@ pub fn Version.matches(self, budget: Budget) -> Bool { @applied_to(budget) == bu
 
 // Saves the budget on screen, in place of any version that has this name.
 pub fn Household.save_version(edit self, name: Name) {
+  claim identical(self, Household { ..old self, versions: @versions })
+  claim any saved in @versions {
+    saved.name == name
+      and identical(saved.paychecks, @budget.paychecks)
+      and identical(saved.categories, @budget.categories)
+  }
+
+  claim every at, other in old @versions { other.name == name or @versions.get(at) == other }
+
   version = Version.of(name, @budget)
   match @versions.find_where(other => other.name == name) {
     some(at) => @versions[at] = version
@@ -37,12 +46,22 @@ pub type Standing {
   pub readonly forecast: Forecast,
   pub readonly tightest: Low,
 }
-  claim @forecast.balances.has(@tightest.balance)
+  claim @forecast.balances.get(@tightest.day - 1) == @tightest.balance
   claim every balance in @forecast.balances { balance >= @tightest.balance }
 
 fn Standing.new(take version: Version?, budget: Budget) -> Standing {
   forecast = Forecast.of(version.map(it => it.applied_to(budget)) else budget)
   Standing { version, tightest: forecast.tightest(), forecast }
+}
+
+// The forecast is of that plan's pay and categories, in the month and from the balance on screen.
+spec fn has_its_own_forecast(standing: Standing, on_screen: Budget) -> Bool {
+  run = standing.forecast.budget
+  version = standing.version else return identical(run, on_screen)
+  run.month == on_screen.month
+    and run.opening == on_screen.opening
+    and identical(run.paychecks, version.paychecks)
+    and identical(run.categories, version.categories)
 }
 
 // Ranks the plans by what's left on their tightest day, best first. The one on screen wins a tie.
@@ -53,6 +72,7 @@ pub fn Household.ranking(self) -> List<Standing> {
     any standing in result { standing.version == version }
   }
 
+  claim every standing in result { has_its_own_forecast(standing, @budget) }
   claim every at in 1..result.size {
     result[at - 1].tightest.balance >= result[at].tightest.balance
   }

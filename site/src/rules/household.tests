@@ -22,6 +22,14 @@ test "every plan starts from the balance on screen" {
   expect ranked(household) == ["now -585", "saved -585"]
 }
 
+test "a version keeps its own pay" {
+  var household = Household { budget: small_budget() }
+  household.budget.paychecks[0].amount = 130_000
+  household.save_version("raise")
+  household.budget = small_budget()
+  expect ranked(household) == ["raise -185", "now -485"]
+}
+
 test "saving under a name again replaces only that version" {
   var household = Household { budget: small_budget() }
   household.save_version("a")
