@@ -1,14 +1,39 @@
 // Looks for one bill that would make the whole month clear if it were due on a later payday.
 import time { Day }
 import ./budget { Budget }
-import ./category { Bill }
+import ./calendar { last_day }
+import ./category { Bill, Category }
 import ./forecast { Forecast }
+import ./ledger
 
 // `budget` is the plan with the bill moved.
 pub data Postponement { bill: Bill, to: Day, budget: Budget }
 
+// The bill that it names goes to the later payday that it names, and nothing else changes.
+spec fn moves_one_bill(move: Postponement, before: Budget) -> Bool {
+  opaque
+
+  is_to_a_later_payday =
+    move.bill.day < move.to <= last_day(before.month) and ledger.is_payday(before, move.to)
+  is_to_a_later_payday and any category_at, category in before.categories {
+    any bill_at in 0..category.bills.size { moves_bill_at(move, before, category_at, bill_at) }
+  }
+}
+
+spec fn moves_bill_at(move: Postponement, before: Budget, category_at: Int, bill_at: Int) -> Bool {
+  was = before.categories.get(category_at) else return false
+  now = move.budget.categories.get(category_at) else return false
+  bill = was.bills.get(bill_at) else return false
+  identical(move.bill, bill)
+    and identical(move.budget, Budget { ..before, categories: move.budget.categories })
+    and identical(move.budget.categories, before.categories.with_item_at(category_at, now))
+    and identical(now, Category { ..was, bills: now.bills })
+    and identical(now.bills, was.bills.with_item_at(bill_at, Bill { ..bill, day: move.to }))
+}
+
 // Prefers the smallest bill, and then the shortest delay.
 pub fn postponement(budget: Budget) -> Postponement? {
+  claim if result is some(found) { moves_one_bill(found, budget) }
   claim if result is some(found) and Forecast.of(found.budget) returns forecast {
     every balance in forecast.balances { balance >= 0 }
   }
@@ -22,6 +47,8 @@ pub fn postponement(budget: Budget) -> Postponement? {
 
 // A move can only work if it takes at least the shortfall past the tightest day.
 fn candidates(budget: Budget) -> List<Postponement> {
+  claim every move in result { moves_one_bill(move, budget) }
+
   forecast = Forecast.of(budget)
   low = forecast.tightest()
   if low.balance >= 0 { return [] }
@@ -34,6 +61,7 @@ fn candidates(budget: Budget) -> List<Postponement> {
         var moved = budget
         moved.categories[category_at].bills[bill_at].day = payday
         found.push(Postponement { bill, to: payday, budget: moved })
+        prove moves_bill_at(found[found.size - 1], budget, category_at, bill_at)
       }
     }
   }

@@ -14,3 +14,36 @@ test "there's no advice if the month clears, or if no one move would clear it" {
   expect postponement(Budget { ..small_budget(), opening: 58_500 }) is none
   expect postponement(Budget { ..small_budget(), opening: 0 }) is none
 }
+
+type Hundreds = Int where 0 <= it <= 7
+type Bills = List<(Day, Hundreds)> where it.size <= 4
+
+test "the advice is the best that trying each bill on each later payday finds" (
+  due: Bills,
+  opening: Hundreds,
+) {
+  var budget = Budget { ..small_budget(), opening: opening * 10_000 }
+  bills = List.filled_by(due.size, id => Bill {
+    id,
+    name: "Loan",
+    amount: due[id].1 * 10_000,
+    day: due[id].0,
+  })
+
+  budget.categories[3].bills = bills
+  var working = List<(Int, Int)>()
+  for at, bill in bills {
+    for payday in [5, 20] {
+      var moved = copy budget
+      moved.categories[3].bills[at].day = payday
+      if payday > bill.day and is_short(budget) and not is_short(moved) {
+        working.push((bill.amount, payday - bill.day))
+      }
+    }
+  }
+
+  expect postponement(budget).map(it => (Int(it.bill.amount), it.to - it.bill.day))
+    == working.min_by(it => it)
+}
+
+fn is_short(budget: Budget) -> Bool { Forecast.of(budget).days_overdrawn() > 0 }
