@@ -36,6 +36,7 @@ test "on a phone, the page fits, and the tightest day stays in sight of the slid
   slide(tab, "Food", 300)
   expect not tab.overflows_horizontally(css("html"))
   expect tab.texts(css(".glance b")) == ["−$390"]
+  expect tab.texts(css(".glance small")) == ["Tightest day, Apr 19"]
   expect 0.0 < tab.bounding_box(css(".glance")).y < 700.0
 }
 

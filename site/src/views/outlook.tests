@@ -1,6 +1,6 @@
-import test_tabs { css, open_tab }
+import test_tabs { css, open_tab, wait }
 import time { Date }
-import ../driving { open_small, open_with, slide, text_of }
+import ../driving { amounts, open_small, open_with, slide, text_of }
 import ../rules/budget { Budget }
 import ../rules/category { Bill }
 import ../rules/fixtures { small_budget }
@@ -21,7 +21,22 @@ test "a month that only touches zero clears" {
   tab = open_with(Budget { ..small_budget(), opening: 58_500 })
   expect text_of(tab, ".verdict > *")
     == "Every bill clears | The tightest day is Apr 19, with $0 left."
-  expect tab.count(css(".overdrawn, .unpaid")) == 0
+  expect tab.count(css(".overdrawn, .unpaid, .short")) == 0
+}
+
+test "a month is short if spending overdraws it, though no bill is blamed" {
+  tab = open_with(Budget { ..small_budget(), opening: 43_500 })
+  expect text_of(tab, ".verdict > *")
+    == "You’re $150 short on Apr 19 | The account is overdrawn for 10 days."
+  expect text_of(tab, ".stretches .short b") == "Apr 5–19"
+  expect tab.count(css(".unpaid")) == 0
+}
+
+test "the verdict names the unpaid bills of every stretch" {
+  var budget = small_budget()
+  budget.categories[3].bills.push(Bill { id: 2, name: "Phone", amount: 15_000, day: 2 })
+  expect text_of(open_with(budget), ".verdict p")
+    == "There isn’t enough for Phone and Rent. The account is overdrawn for 13 days."
 }
 
 // The balances run from $1,057.50 down to -$352.50, so zero is three quarters of the way down.
@@ -30,7 +45,8 @@ test "bars rise and fall from zero, over the days that have pay and bills" {
   expect tab.attribute(css(".day:nth-child(5) .bar"), "style") == "top: 0%; bottom: 25%;"
   expect tab.attribute(css(".day:nth-child(19) .bar"), "style") == "top: 75%; bottom: 0%;"
   expect tab.attribute(css(".tick.zero"), "style") == "top: 75%;"
-  expect (tab.attribute(css(".flag"), "style") else "").starts_with("left: 61.66")
+  flag = tab.attribute(css(".flag"), "style") else ""
+  expect flag.starts_with("left: 61.66") and flag.ends_with("height: 75%;")
   expect text_of(tab, ".tick") == "$0 | $500 | $1,000"
   expect tab.count(css(".day")) == 30 and tab.count(css(".bar.overdrawn")) == 10
   expect text_of(tab, ".day:has(.pay) .date") == "5 | 20"
@@ -83,6 +99,16 @@ test "another month has its own paydays, and a picked day that it lacks moves to
   expect text_of(tab, ".day-detail h3") == "Sunday, February 28, 2027"
 }
 
+test "a month with fewer paydays drains nothing by itself" {
+  var budget = small_budget()
+  budget.paychecks[0].amount = 70_000
+  budget.paychecks[0].schedule = :every_two_weeks(Date { year: 2027, month: 4, day: 2 })
+  tab = open_with(budget)
+  tab.click("Next month")
+  expect text_of(tab, ".equation dd") == "$1,400 | $1,950 | −$550"
+  expect amounts(tab) == "$100 $200 $450 $1,200" and tab.value("Starting balance") == "$100"
+}
+
 test "taking the advice does what it says" {
   tab = open_small()
   expect text_of(tab, ".advice p")
@@ -103,9 +129,12 @@ test "a crowd of bills is counted, and is listed in full only for its day" {
   expect tab.count(css(".day-detail li", text: "Loan −$240")) == 5
 }
 
+// A test's clock starts on March 1.
 test "today is marked only in its own month" {
   tab = open_tab("/")
-  expect tab.count(css(".day.today")) == 1
+  wait(24h * 11)
+  tab.reload()
+  expect text_of(tab, ".day.today .date") == "12"
   tab.click("Next month")
   expect tab.count(css(".day.today")) == 0
 }

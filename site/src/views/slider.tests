@@ -37,6 +37,10 @@ test "dragging away, letting go and dragging back to about the same place restor
   tab.point_at(slider("Food"), home + 4.0, 12.0)
   tab.pointer_up()
   expect amounts(tab) == odd_amounts
+
+  // What pulled the pointer in mustn't hold the keys.
+  tab.press("right")
+  expect tab.value("Food amount") == "$455"
 }
 
 test "the arrow keys go away and back too" {
@@ -75,14 +79,20 @@ test "a slider draws its floor, its amount, and what it had before it gave" {
   tab = open_small()
   tab.click("Padlock Home")
   slide(tab, "Fun", 240)
-  widths = ["floor", "spare", "ghost"].map(part => {
-    tab.attribute(css(".slider:has([aria-label=Food]) .{part}"), "style") else ""
-  })
-
-  expect widths.join(" ") == "width: 25%; width: 30%; width: 37.5%;"
+  expect widths(tab, "Food") == "width: 25%; width: 30%; width: 37.5%;"
+  expect widths(tab, "Home") == "width: 100%; width: 100%; width: 100%;"
+  expect tab.value(slider("Home")) == "240" and tab.attribute(slider("Home"), "max") == "240"
 }
 
-// Food's floor is $300. With Fun at its own floor, the most that Food can reach is $580.
+fn widths(tab: BrowserTab, name: Str) -> Text {
+  styles = ["floor", "spare", "ghost"].map(part => {
+    tab.attribute(css(".slider:has([aria-label={name}]) .{part}"), "style") else ""
+  })
+
+  styles.join(" ")
+}
+
+// Food's floor is $300, and the most that it can reach is $580.
 fn open_with_food(flexible: Cents) -> BrowserTab {
   var budget = small_budget()
   budget.categories[0].flexible = 2000
