@@ -1,5 +1,6 @@
 import test_tabs { css, open_tab, role }
-import ../driving { amounts, open_small, slide, text_of }
+import ../driving { amounts, open_small, open_with, slide, text_of }
+import ../rules/fixtures { small_budget }
 
 with test_tabs
 
@@ -50,6 +51,20 @@ test "a bill that can't be afforded is warned of, and Escape drops it" {
   expect amounts(tab) == "$100 $200 $450 $1,200"
   tab.click("Edit Home")
   expect tab.value("Bill 1 amount") == "1,200"
+}
+
+test "in a plan that's over its pay, the others give only for what a change adds" {
+  var budget = small_budget()
+  budget.paychecks[0].amount = 80_000
+  tab = open_with(budget)
+  tab.click("Edit Home")
+  tab.type("Bill 1 amount", "1,500")
+  expect text_of(tab, ".preview")
+    == "It comes to $1,500, with a floor of $1,500. That takes $80 from Fun and $150 from Food. "
+      + "The plan will be $420 over your pay."
+  tab.type("Bill 1 amount", "1,210")
+  tab.click("Save")
+  expect amounts(tab) == "$90 $200 $450 $1,210"
 }
 
 test "a padlocked category that's edited stays padlocked" {

@@ -34,3 +34,13 @@ test "a plan that's over its pay says so, and is drained only as far as it can b
   expect text_of(tab, ".movement")
     == "The plan costs $120 more than your pay. Lower a floor or a bill, or open a padlock."
 }
+
+test "a small overrun is drawn to scale, and no more than that is drained" {
+  var budget = small_budget()
+  budget.paychecks[0].amount = 87_750
+  tab = open_with(budget)
+  expect tab.attribute(css(".shares .overrun"), "style") == "width: 10%;"
+  tab.click("Drain $195 in order")
+  expect amounts(tab) == "$20 $200 $335 $1,200"
+  expect text_of(tab, ".equation dd") == "$1,755 | $1,755 | $0"
+}

@@ -25,6 +25,8 @@ test "the example can be swapped for an empty budget, which says what to do firs
 
 test "someone's own budget is only replaced if they agree, and a backup brings it back" {
   tab = open_small()
+  tab.type("Version name", "Spring")
+  tab.press("enter")
   choose(tab, "Download a backup")
   choose(tab, "Show the example")
   tab.click("Cancel")
@@ -33,6 +35,7 @@ test "someone's own budget is only replaced if they agree, and a backup brings i
   tab.click("Replace it")
   expect amounts(tab) == ""
   upload(tab, tab.downloads()[0].text())
+  expect text_of(tab, ".versions .name") == "Your plan now | Spring"
   expect amounts(tab) == "$100 $200 $450 $1,200"
 }
 

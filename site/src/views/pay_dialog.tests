@@ -1,4 +1,4 @@
-import test_tabs { css }
+import test_tabs { css, open_tab }
 import ../driving { amounts, open_small, text_of }
 
 test "a paycheck comes back from its form as it went in" (paycheck: Paycheck) {
@@ -40,4 +40,11 @@ test "changing or deleting pay leaves the categories alone" with test_tabs {
   tab.click("Delete")
   expect text_of(tab, ".equation dd") == "$0 | $1,950 | −$1,950"
   expect amounts(tab) == "$100 $200 $450 $1,200"
+}
+
+test "deleting one paycheck leaves the other" with test_tabs {
+  tab = open_tab("/")
+  tab.click(css(".paycheck:first-child"))
+  tab.click("Delete")
+  expect text_of(tab, ".paycheck") == "Side job $280 · 24th"
 }

@@ -72,3 +72,38 @@ test "a version can be drawn over the strip, on the same scale" {
   tab.click("Delete As it is")
   expect tab.count(css(".outline")) == 0
 }
+
+// Saves the plan as it is, and then raises each paycheck by $527.50.
+fn open_after_a_raise() -> BrowserTab {
+  tab = open_small()
+  save_as(tab, "Old job")
+  tab.click(css(".paycheck"))
+  tab.type("Take-home each time", "1,527.50")
+  tab.click("Save")
+  tab
+}
+
+// The raise peaks at $1,455 and the old job dips to -$485, so zero is three quarters of the way
+// down.
+test "each version has its own tightest day, and all are drawn on one scale" {
+  tab = open_after_a_raise()
+  expect text_of(tab, ".tightest") == "$40 on Apr 4 | −$485 on Apr 19"
+  expect text_of(tab, ".tightest .short") == "−$485"
+  for (row, day, top, height) in [
+    ("tr:not(:has(.short))", 20, "0", "75"), ("tr:has(.short)", 19, "75", "25"),
+  ] {
+    bar = css(".versions {row} rect:nth-child({day})")
+    expect tab.attribute(bar, "y") == top and tab.attribute(bar, "height") == height
+  }
+}
+
+test "opening a version brings back its pay, and keeps the month and balance on screen" {
+  tab = open_after_a_raise()
+  tab.click("Next month")
+  tab.type("Starting balance", "7")
+  tab.press("enter")
+  tab.click("Open Old job")
+  tab.click("Replace it")
+  expect text_of(tab, ".equation div:first-child > *") == "May pay | $2,000"
+  expect tab.value("Starting balance") == "$7" and tab.is_disabled("Open Old job")
+}
