@@ -61,6 +61,8 @@ fn candidates(budget: Budget) -> List<Postponement> {
         var moved = budget
         moved.categories[category_at].bills[bill_at].day = payday
         found.push(Postponement { bill, to: payday, budget: moved })
+
+        // These are the positions that `moves_one_bill` asks for.
         prove moves_bill_at(found[found.size - 1], budget, category_at, bill_at)
       }
     }

@@ -106,11 +106,6 @@ fn pay_entries(month: YearMonth, paychecks: [Paycheck]) -> List<Entry> {
         == paychecks[..at].sum(it => it.amount * payments_on(it.schedule, month, day))
     }
 
-    invariant every day in 1..=last_day(month) {
-      has_pay_on(entries, day)
-        == any it in paychecks[..at] { payments_on(it.schedule, month, day) > 0 }
-    }
-
     entries.extend(payments_of(month, paycheck))
   }
 
@@ -175,8 +170,6 @@ fn spending_entries(budget: Budget, category: Category, paydays: [Day]) -> List<
   } by {
     counts_agree(days, category.pace, budget, last)
   }
-
-  prove days.size == ledger.spending_days_through(category.pace, budget, last_day(budget.month))
 
   spread(category, days)
 }

@@ -98,11 +98,7 @@ pub fn Forecast.tightest(self) -> Low {
   claim every at in 0..result.day - 1 { @balances[at] > result.balance }
 
   // No bill bounces in a month that's said to clear.
-  claim every day in 1..=last_day(@month) {
-    result.balance < 0 or ledger.bills_clear(@budget, day)
-  } by {
-    ledger.a_day_in_credit_clears(@budget, day)
-  }
+  claim every day in 1..=last_day(@month) { result.balance < 0 or ledger.bills_clear(@budget, day) }
 
   @lowest_between(1, @balances.size)
 }

@@ -18,12 +18,6 @@ pub spec fn bills_clear(budget: Budget, day: Int) -> Bool {
     or bills_due(budget, day) <= balance_after(budget, day - 1) + pay_due(budget, day)
 }
 
-// The verdict "Every bill clears" goes by the balances alone, which this shows to be safe.
-pub proof fn a_day_in_credit_clears(budget: Budget, day: Int) {
-  require day >= 1
-  claim if balance_after(budget, day) >= 0 { bills_clear(budget, day) }
-}
-
 pub spec fn is_payday(budget: Budget, day: Int) -> Bool {
   any paycheck in budget.paychecks { payments_on(paycheck.schedule, budget.month, day) > 0 }
 }

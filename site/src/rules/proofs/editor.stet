@@ -106,6 +106,8 @@ fn Editor.move_thumb(edit self, at: Size, grip: Grip, grabbed: Int, notch: Int) 
   @slide_to_amount(at, held.move_to(scale, notch))
   amount = @household.budget.categories[at].amount()
   prove within_reach(origin, at, scale.home) == scale.home
+
+  // It has stopped either beyond the marks, or on the notch that it was moved to.
   proof track.grabbed_has_its_own_notch(scale, amount)
   proof track.a_slider_stays_where_it_is_put(scale, notch)
   scale.notch_of(amount)

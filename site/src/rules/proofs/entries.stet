@@ -3,9 +3,6 @@ part of entries
 proof fn position_counts_earlier_days(days: [Day], at: Int) {
   require are_ascending(days) and 0 <= at < days.size
   claim days.count(it => it <= days[at] - 1) == at
-
-  prove days[..at].count(it => it <= days[at] - 1) == at
-  prove days[at..].count(it => it <= days[at] - 1) == 0
 }
 
 proof fn counts_agree(days: [Day], pace: Pace, budget: Budget, last: Int) {
@@ -16,7 +13,5 @@ proof fn counts_agree(days: [Day], pace: Pace, budget: Budget, last: Int) {
   if last > 0 {
     counts_agree(days, pace, budget, last - 1)
     prove days.count(it => it == last) == Int(days.has(last))
-    prove days.count(it => it <= last)
-      == days.count(it => it <= last - 1) + days.count(it => it == last)
   }
 }
