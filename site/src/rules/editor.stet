@@ -81,6 +81,11 @@ pub fn Editor.scale(self, at: Size, grabbed: Int) -> Scale {
 // Makes any change other than a slider's, as one step for Undo. One that leaves the budget alone,
 // such as saving a version, doesn't end a slider's run.
 pub fn Editor.change_to(edit self, take changed: Household) {
+  claim @household == old changed
+  claim if old changed.budget == old @household.budget {
+    every at: Size { origin_of(self, at) == origin_of(old self, at) }
+  }
+
   if changed == @household { return }
   kept = if changed.budget == @household.budget { copy @slide } else { none }
   @finish_slide()

@@ -25,6 +25,20 @@ test "after any moves, a slider can go away and come back to where it is now" (
   expect editor.household.budget == before
 }
 
+test "a track that's handed on is long enough, whether or not the plan is over its pay" (
+  pay_cut: Stop,
+  moves: List<(Position, Stop)>,
+) {
+  var budget = small_budget()
+  budget.paychecks[0].amount -= pay_cut
+  var editor = Editor(Household { budget })
+  for (position, stop) in moves {
+    editor.slide_to(position, stop)
+    (kept, fresh) = (editor.track(), Track.of(editor.household.budget))
+    expect kept.step * kept.notches >= fresh.step * fresh.notches
+  }
+}
+
 test "a change between two moves of a slider isn't lost" {
   var editor = small_editor()
   editor.slide_to(3, 6000)

@@ -13,6 +13,8 @@ pub data Track { step: Int, notches: Int } where step > 0
 
 // All of a budget's sliders share a track, so what one gains is as long as what the others lose.
 pub fn Track.of(budget: Budget) -> Track {
+  claim result.notches >= 2
+
   // It's long enough for each slider to take all the money that it may.
   claim every at, category in budget.categories {
     room = max(unassigned_of(budget), 0) + spare_of(budget.categories, at)
@@ -87,6 +89,16 @@ pub fn Scale.amount_at(self, notch: Int) -> Int {
 pub proof fn home_has_its_own_notch(scale: Scale, other: Int) {
   claim scale.amount_at(scale.notch_of(scale.home)) == scale.home
   claim if other != scale.home { scale.notch_of(other) != scale.notch_of(scale.home) }
+}
+
+// A notch that was off the track could never be come back to.
+pub proof fn the_marks_are_on_the_track(scale: Scale) {
+  spec length = scale.track.step * scale.track.notches
+
+  require scale.track.notches >= 2 and 0 <= scale.home <= length and 0 <= scale.grabbed <= length
+
+  claim 0 <= scale.notch_of(scale.home) <= scale.track.notches
+  claim 0 <= scale.notch_of(scale.grabbed) <= scale.track.notches
 }
 
 // Between the marks, a slider only stops on whole notches.
