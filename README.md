@@ -23,7 +23,7 @@ Undo takes back changes until the page is reloaded, or is changed in another tab
 
 - **The categories and the unassigned money add up to the month's pay, to the cent.**
 - **A category gives nothing until those above it are at their floors** or padlocked. Unassigned money goes before any of them.
-- **Dragging a slider away and back restores every amount.** That still works after letting go or saving a version, until the budget is changed in another way or the page is reloaded. Sliders move in round dollars, but snap to the exact amount that they left.
+- **Dragging a slider away and back restores every amount.** That still works after letting go or saving a version, until the budget is changed in another way or the page is reloaded. Sliders move in round dollars, but snap to the exact amount that they left. That amount has a notch to itself, however near it is to its floor or to the most that it can reach, so a thumb may be drawn a notch or two off.
 
 Where the brief is silent, these were chosen:
 
@@ -37,24 +37,47 @@ Where the brief is silent, these were chosen:
 
 ## What's proved
 
-These hold for every budget, whenever the calculation finishes. They're about the code in site/src/rules, and not about what's drawn.
+These hold for every budget, whenever the calculation finishes. They're about the code in site/src/rules. What the views pass to that code, and what they draw from it, is only tested.
 
-- The categories and the unassigned money add up to the pay. Which dates are paydays is only tested.
-- When a slider moves, a category is saved or an overrun is drained, the other categories give in order, never go below their floors, and don't change if they're padlocked.
+**The money**
+
+- The categories and the unassigned money add up to the pay, with every payday counted. The claim finds the paydays for itself, by asking of each day whether the schedule falls on it. Only the lengths of months and the numbering of days are shared, and those come from Stet's library.
+- When a slider moves, a category is saved or an overrun is drained, the other categories give in order, never go below their floors, and don't change if they're padlocked. The pay, the month and the starting balance stay as they were.
 - A slider goes as far toward what was asked as its floor and the others allow. They give exactly what the unassigned money doesn't cover, and a slider's run never leaves the plan further over its pay than it began.
-- Wherever a slider stops on its way, bringing it back to the amount at which its run began restores the whole budget.
-- The month ends with its starting balance plus the unassigned money, so the strip loses no cent. Which day each sum falls on is only tested.
-- The tightest day is the first of those with the lowest balance.
-- The ranking has every version and the plan on screen, in order of their forecasts' lowest balances. That each gets the right forecast is only tested.
+- For a saved category, the others give exactly what the change costs beyond the unassigned money, or else all that they can. They give nothing toward an overrun that was already there.
 
-A suggested due date is checked each time, by running the month with it, before it's offered.
+**Away and back**
+
+- Wherever a slider stops on its way, bringing it back to an amount that it had during that run restores the whole budget as it was then. Saving a version doesn't end the run.
+- The same goes for notches, by pointer or by keys: the one on which the run began, and the one on which the slider was last taken hold of.
+- An arrow key that moves a slider is undone by the opposite one, even if it stopped short at a floor or a limit, so long as the slider isn't taken hold of afresh in between.
+- No slider's move changes the track's scale, and a newly measured track is long enough for every slider. That it's still long enough after other sliders have moved is only tested.
+
+These proofs start from the notch that the browser reports. They follow a copy of the Slider view's few steps, so the view itself, and turning a pointer's position into a notch, are only tested.
+
+**The month**
+
+- Each paycheck, bill and share of flexible money falls on its own day, and each day's balance is the last one's plus those sums. The month ends with its starting balance plus the unassigned money.
+- A day's bills are said to clear exactly when the balance from the day before and that day's pay cover them all. If no day ends overdrawn, every bill clears.
+- The stretches cover each day once, and are cut at every payday and nowhere else. Each has the right pay, bills and lowest balance, and names unpaid bills exactly when one of its days doesn't clear. Which names it gives is only tested.
+- The tightest day is the first of those with the lowest balance.
+- The ranking has every version and the plan on screen, in order of their lowest balances. Each is forecast from its own pay and categories, in the month and from the starting balance on screen. The order of a tie is only tested.
+- Saving a version keeps the pay and categories on screen, and changes no version that has another name.
+- A suggested due date moves the one bill that it names to a later payday, and changes nothing else.
+
+## What's checked as it runs
+
+- That a suggested due date clears the month is checked each time, by running the month with it, before it's offered.
+- What's read from storage or a backup is refused if an id repeats, an amount is out of range, or a category is below its floor.
 
 ## What's only tested
 
-Besides the above: reading and writing amounts, turning a pointer's position into an amount, coming back to a place partway through a run, whether each bill clears, the stretches between paydays, Undo, saving, backups, two tabs at once, the forms, and the figures and drawings on the page. The sliders are also compared with a model that moves one cent at a time.
+Besides the above: reading and writing amounts, the names in a day's list, the count of overdrawn days, Undo, saving, backups, two tabs at once, the forms, and the figures, verdicts and drawings on the page.
+
+Three things are also compared with plain models. A raise is compared with moving one cent at a time, and the unpaid bills with a walk through the month. The suggested due date is compared with trying every bill on every later payday, which is the only check that the best one is found.
 
 ## The code
 
-site/src/rules has the rules, with no vars or views. Start with giving.stet, budget.stet and editor.stet. site/src/state.stet holds and saves the household, and site/src/views draws it. Tests and styles sit beside their files.
+site/src/rules has the rules, with no vars or views. Start with giving.stet, budget.stet and editor.stet. ledger.stet says what each day should come to, for the claims alone, and proofs/ beside it has the longer proofs. site/src/state.stet holds and saves the household, and site/src/views draws it. Tests and styles sit beside their files.
 
 The page uses Stet's look, icons, dialog, menus, toasts, tooltips, shortcuts, extra/sortable, extra/data_table and extra/undo. It leaves out tabs and extra/panes, since the sliders and the strip have to be seen together, and have to stack on a phone. The strip is drawn by hand, since there's no part for charts.
