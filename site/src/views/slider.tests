@@ -1,4 +1,4 @@
-import test_tabs { BrowserTab, css, open_blank_tab }
+import test_tabs { BrowserTab, css, open_blank_tab, open_tab }
 import ../driving { amounts, open_small, open_with, slide, slider }
 import ../rules/fixtures { small_budget }
 import ../rules/money { Cents }
@@ -181,4 +181,39 @@ test "a slider that another has drained comes back to what it was left with" {
   expect amounts(tab) == "$20 $200 $300 $1,478.63"
   tab.press("right")
   expect amounts(tab) == "$20 $200 $301.37 $1,478.63"
+}
+
+test "a finger that scrolls over another slider doesn't stop the first from coming back" {
+  tab = open_blank_tab()
+  tab.add_touch_screen()
+  tab.resize(390, 1000)
+  tab.visit("/")
+  before = amounts(tab)
+  slide(tab, "Eating out", 400)
+  tab.finger_down(slider("Groceries"), 200.0, 12.0)
+  tab.finger_move(slider("Groceries"), 200.0, -150.0)
+  tab.finger_up()
+  expect amounts(tab) == "$35.49 $400 $240 $468.22 $647.40 $211.25 $1,250"
+  slide(tab, "Eating out", 180)
+  expect amounts(tab) == before
+}
+
+test "a slider comes back after a look at next month, from another starting balance" {
+  tab = open_small()
+  slide(tab, "Food", 580)
+  tab.click("Next month")
+  tab.type("Starting balance", "7")
+  tab.press("enter")
+  tab.click("Put back")
+  expect amounts(tab) == "$100 $200 $450 $1,200"
+  expect tab.is_visible("May pay") and tab.value("Starting balance") == "$7"
+}
+
+test "a slider comes back after another tab has saved a version" {
+  (first, second) = (open_small(), open_tab("/"))
+  slide(first, "Food", 580)
+  second.type("Version name", "Feast")
+  second.press("enter")
+  slide(first, "Food", 450)
+  expect amounts(first) == "$100 $200 $450 $1,200" and first.is_visible("Open Feast")
 }
