@@ -1,6 +1,6 @@
 // The household as it's being edited, with the memory that lets changes be taken back.
 import extra/undo
-import ./budget { Budget, is_slid_from, within_reach }
+import ./budget { Budget, income_of, is_slid_from, within_reach }
 import ./giving { amount_of }
 import ./household { Household }
 import ./money { Cents, max_cents }
@@ -36,6 +36,7 @@ pub fn Editor.slide_to(edit self, at: Size, flexible: Cents) {
   claim identical(@household.budget, origin.with_flexible(at, flexible))
   claim identical(origin_of(self, at), origin)
   claim identical(@track(), old @track())
+  claim keeps_the_way_back(old self, self)
 
   track = @track()
   if @slide?.at != at { @finish_slide() }
@@ -52,6 +53,17 @@ spec fn origin_of(editor: Editor, at: Size) -> Budget {
   } else {
     editor.household.budget
   }
+}
+
+// A slider that's away remembers where it began, unless the categories or the month's pay change.
+spec fn keeps_the_way_back(before: Editor, after: Editor) -> Bool {
+  (was, now) = (before.household.budget, after.household.budget)
+  now.categories != was.categories
+    or income_of(now.month, now.paychecks) != income_of(was.month, was.paychecks)
+    or every at: Size {
+      began_with = origin_of(before, at).categories
+      began_with == was.categories or origin_of(after, at).categories == began_with
+    }
 }
 
 // `amount` is for the whole category, including its bills.
@@ -82,6 +94,7 @@ pub fn Editor.scale(self, at: Size, grabbed: Int) -> Scale {
 // such as saving a version, doesn't end a slider's run.
 pub fn Editor.change_to(edit self, take changed: Household) {
   claim @household == old changed
+  claim keeps_the_way_back(old self, self)
   claim if old changed.budget == old @household.budget {
     every at: Size { origin_of(self, at) == origin_of(old self, at) }
   }
@@ -100,11 +113,15 @@ pub fn Editor.can_undo(self) -> Bool { @has_slid() or @history.can_undo() }
 pub fn Editor.can_redo(self) -> Bool { not @has_slid() and @history.can_redo() }
 
 pub fn Editor.undo(edit self) {
+  claim keeps_the_way_back(old self, self)
+
   @finish_slide()
   @history.undo(edit @household)
 }
 
 pub fn Editor.redo(edit self) {
+  claim keeps_the_way_back(old self, self)
+
   if not @can_redo() { return }
   @finish_slide()
   @history.redo(edit @household)

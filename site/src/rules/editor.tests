@@ -86,3 +86,73 @@ test "saving a version along the way doesn't stop a slider from coming back" {
     expect editor.household == expected
   }
 }
+
+// Each of these leaves every amount as it was.
+type Detour =
+  | slide_and_return(Position, Stop)
+  | slide_and_undo(Position, Stop)
+  | padlock_twice(Position)
+  | delete_and_undo(Position)
+  | undo_and_redo
+  | save_version
+  | start_from(Stop)
+  | next_month
+
+fn take_detour(edit editor: Editor, detour: Detour) {
+  before = copy editor.household
+  var changed = copy before
+  match detour {
+    :slide_and_return(at, stop) => {
+      editor.slide_to(at, stop)
+      editor.slide_to(at, before.budget.categories[at].flexible)
+    }
+    :slide_and_undo(at, stop) => {
+      // Saving first makes the move a step of its own, even if it's on the same slider.
+      changed.save_version("Step {before.versions.size}")
+      editor.change_to(changed)
+      editor.slide_to(at, stop)
+      editor.undo()
+    }
+    :padlock_twice(at) => {
+      changed.budget.toggle_lock(before.budget.categories[at].id)
+      editor.change_to(changed)
+      editor.change_to(before)
+    }
+    :delete_and_undo(at) => {
+      _ = changed.budget.categories.remove(at)
+      editor.change_to(changed)
+      editor.undo()
+    }
+    :undo_and_redo => if editor.can_undo() {
+      editor.undo()
+      editor.redo()
+    }
+    :save_version => {
+      changed.save_version("Along the way")
+      editor.change_to(changed)
+    }
+    :start_from(opening) => {
+      changed.budget.opening = opening
+      editor.change_to(changed)
+    }
+    :next_month => {
+      changed.budget.month = before.budget.month.plus_months(1) else panic("it's 2027")
+      editor.change_to(changed)
+    }
+  }
+}
+
+test "a slider comes back after any detours that leave the amounts as they were" (
+  at: Position,
+  legs: List<(Stop, List<Detour>)>,
+) {
+  var editor = small_editor()
+  for (stop, detours) in legs {
+    editor.slide_to(at, stop)
+    for detour in detours { take_detour(edit editor, detour) }
+  }
+
+  expected = Budget { ..editor.household.budget, categories: small_budget().categories }
+  editor.slide_to(at, expected.categories[at].flexible)
+  expect editor.household.budget == expected
+}
