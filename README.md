@@ -23,7 +23,7 @@ Undo takes back changes until the page is reloaded, or is changed in another tab
 
 - **The categories and the unassigned money add up to the month's pay, to the cent.**
 - **A category gives nothing until those above it are at their floors** or padlocked. Unassigned money goes before any of them.
-- **Dragging a slider away and back restores every amount.** That still works after letting go or saving a version, until the budget is changed in another way or the page is reloaded. Sliders move in round dollars, but snap to the exact amount that they left. That amount has a notch to itself, however near it is to its floor or to the most that it can reach, so a thumb may be drawn a notch or two off.
+- **Dragging a slider away and back restores every amount.** That still works after letting go and doing other things, whenever the categories and the month's total pay are as that slider left them. The page remembers the last 200 such runs until it's reloaded, and if two left the same amounts, the later one counts. Sliders move in round dollars, but snap to the exact amount that they left. That amount has a notch to itself, however near it is to its floor or to the most that it can reach, so a thumb may be drawn a notch or two off.
 
 Where the brief is silent, these were chosen:
 
@@ -48,7 +48,7 @@ These hold for every budget, whenever the calculation finishes. They're about th
 
 **Away and back**
 
-- Wherever a slider stops on its way, bringing it back to an amount that it had during that run restores the whole budget as it was then. Saving a version doesn't end the run.
+- Wherever a slider stops on its way, bringing it back to an amount that it had during that run restores the whole budget as it was then. No step that leaves the categories and the month's total pay alone ends the run. That it goes on after several steps that cancel out, such as a change and its Undo, is only tested.
 - The same goes for notches, by pointer or by keys: the one on which the run began, and the one on which the slider was last taken hold of.
 - An arrow key that moves a slider is undone by the opposite one, even if it stopped short at a floor or a limit, so long as the slider isn't taken hold of afresh in between.
 - No slider's move changes the track's scale, and a newly measured track is long enough for every slider. That it's still long enough after other sliders have moved is only tested.

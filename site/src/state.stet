@@ -31,12 +31,17 @@ pub live can_undo = @editor.can_undo()
 pub live can_redo = @editor.can_redo()
 pub live sliding_id = @editor.slide.map(slide => slide.origin.categories[slide.at].id)
 
+live run = @editor.run()
+
 // The budget as it was before the latest slider was moved.
-pub live origin = @editor.slide?.origin else @budget
+pub live origin = @run?.origin else @budget
 
 // The category whose slider is away from where it began.
-pub live slid_category =
-  @budget.categories.first_where(it => @sliding_id == it.id and @origin != @budget)
+pub live slid_category = if @run is some(run) and run.origin != @budget {
+  some(@budget.categories[run.at])
+} else {
+  none
+}
 
 pub fn amount_at_origin(category: Category) -> Int {
   (@origin.categories.first_where(other => other.id == category.id) else category).amount()
@@ -46,8 +51,7 @@ pub fn scale_of(id: Int, grabbed: Int) -> Scale? {
   @editor.scale(try @budget.position_of(id), grabbed)
 }
 
-// The history is dropped, or Undo would erase the other tab's work.
-fn follow_other_tab() { @editor = Editor(@saved.value) }
+fn follow_other_tab() { @editor.follow(@saved.value) }
 
 fn save() { @saved.set(@editor.household) }
 

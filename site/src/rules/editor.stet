@@ -8,27 +8,79 @@ import ./track { Grip, Scale, Track }
 
 part proofs/editor
 
+const max_steps = 200
+
 // A run of moves on one slider. Each move is worked out afresh from `origin`, and never from the
 // move before it, which is why coming back restores everything. Letting go doesn't end the run.
-// `undo_to` differs from `origin` only if a version has been saved or deleted along the way.
+// `undo_to` differs from `origin` only if the run has been paused along the way.
 pub data Slide { at: Size, origin: Budget, undo_to: Budget, track: Track }
+
+// A run that something else interrupted, when it had brought the budget to `left_at`. It goes on
+// whenever the budget has the same money again, however that came about.
+type Paused { slide: Slide, left_at: Budget }
+  claim is_slid_from(@left_at, @slide.origin, @slide.at)
+
+// Nothing else in a budget bears on where a slider's money comes from.
+spec fn have_the_same_money(one: Budget, other: Budget) -> Bool {
+  one.categories == other.categories
+    and income_of(one.month, one.paychecks) == income_of(other.month, other.paychecks)
+}
 
 pub type Editor {
   pub readonly household: Household,
   pub readonly slide: Slide? = none,
+  paused: List<Paused> = [],
   history: undo.History<Household>,
 }
   claim if @slide is some(slide) { slide.at < slide.origin.categories.size }
-  // A run never outlasts another change to the budget, which its next move would wipe out.
+  // A run's next move never wipes out another change to the budget.
   claim if @slide is some(slide) { is_slid_from(@household.budget, slide.origin, slide.at) }
 
 pub fn Editor.new(household: Household) -> Editor {
-  Editor { household, history: undo.History<Household>.new(max_steps: 200) }
+  Editor { household, history: undo.History<Household>.new(max_steps: max_steps) }
 }
+
+// The run that brought the categories to where they are, if one did.
+pub fn Editor.run(self) -> Slide? {
+  claim result == run_of(self)
+
+  now = @household.budget
+  @run_given(
+    @paused.last_where(
+      it => it.left_at.categories == now.categories and it.left_at.income() == now.income()
+    )
+  )
+}
+
+// Claims use this in place of `run`, whose sums could overflow.
+spec fn run_of(editor: Editor) -> Slide? {
+  claim if result is some(run) { is_slid_from(editor.household.budget, run.origin, run.at) }
+
+  editor.run_given(
+    editor.paused.last_where(it => have_the_same_money(it.left_at, editor.household.budget))
+  )
+}
+
+// Another slider's paused run comes first only if the latest slider is back where it began.
+fn Editor.run_given(self, paused: read Paused?) -> Slide? {
+  now = @household.budget
+  earlier = paused?.slide else return @slide
+  if @slide is some(slide) and (slide.origin != now or slide.at == earlier.at) { return slide }
+  Slide { ..earlier, origin: Budget { ..now, categories: earlier.origin.categories }, undo_to: now }
+}
+
+// The budget as it was before this slider was first moved.
+fn Editor.origin_given(self, run: Slide?, at: Size) -> Budget {
+  if run is some(slide) and slide.at == at { slide.origin } else { @household.budget }
+}
+
+spec fn origin_of(editor: Editor, at: Size) -> Budget { editor.origin_given(run_of(editor), at) }
 
 // One run hands its track on to the next. In a plan that's over its pay, a new one could be
 // shorter, and the scale would change under the pointer.
-pub fn Editor.track(self) -> Track { @slide?.track else Track.of(@household.budget) }
+pub fn Editor.track(self) -> Track {
+  @slide?.track else @run()?.track else Track.of(@household.budget)
+}
 
 pub fn Editor.slide_to(edit self, at: Size, flexible: Cents) {
   require at < @household.budget.categories.size
@@ -39,31 +91,20 @@ pub fn Editor.slide_to(edit self, at: Size, flexible: Cents) {
   claim keeps_the_way_back(old self, self)
 
   track = @track()
-  if @slide?.at != at { @finish_slide() }
-  slide = @slide
-    else Slide { at, origin: copy @household.budget, undo_to: @household.budget, track }
+  began = @origin_given(@run(), at)
+  if @slide?.at != at { @pause_slide() }
+  slide = @slide else Slide { at, origin: began, undo_to: @household.budget, track }
   @household.budget = slide.origin.with_flexible(at, flexible)
   @slide = slide
-}
-
-// The budget as it was before this slider was first moved.
-spec fn origin_of(editor: Editor, at: Size) -> Budget {
-  if editor.slide is some(slide) and slide.at == at {
-    slide.origin
-  } else {
-    editor.household.budget
-  }
 }
 
 // A slider that's away remembers where it began, unless the categories or the month's pay change.
 spec fn keeps_the_way_back(before: Editor, after: Editor) -> Bool {
   (was, now) = (before.household.budget, after.household.budget)
-  now.categories != was.categories
-    or income_of(now.month, now.paychecks) != income_of(was.month, was.paychecks)
-    or every at: Size {
-      began_with = origin_of(before, at).categories
-      began_with == was.categories or origin_of(after, at).categories == began_with
-    }
+  not have_the_same_money(was, now) or every at: Size {
+    began_with = origin_of(before, at).categories
+    began_with == was.categories or origin_of(after, at).categories == began_with
+  }
 }
 
 // `amount` is for the whole category, including its bills.
@@ -86,12 +127,10 @@ pub fn Editor.scale(self, at: Size, grabbed: Int) -> Scale {
   claim identical(result.track, @track()) and result.grabbed == grabbed
   claim result.home == amount_of(origin_of(self, at).categories[at])
 
-  origin = if @slide is some(slide) and slide.at == at { slide.origin } else { @household.budget }
-  Scale { track: @track(), home: origin.categories[at].amount(), grabbed }
+  Scale { track: @track(), home: @origin_given(@run(), at).categories[at].amount(), grabbed }
 }
 
-// Makes any change other than a slider's, as one step for Undo. One that leaves the budget alone,
-// such as saving a version, doesn't end a slider's run.
+// Makes any change other than a slider's, as one step for Undo.
 pub fn Editor.change_to(edit self, take changed: Household) {
   claim @household == old changed
   claim keeps_the_way_back(old self, self)
@@ -100,10 +139,18 @@ pub fn Editor.change_to(edit self, take changed: Household) {
   }
 
   if changed == @household { return }
-  kept = if changed.budget == @household.budget { copy @slide } else { none }
-  @finish_slide()
-  @slide = kept.map(slide => Slide { ..slide, undo_to: changed.budget })
+  @pause_slide()
   @history.record(replace(edit @household, changed))
+}
+
+// Takes in what another tab has saved. The history is dropped, or Undo would erase that tab's work.
+pub fn Editor.follow(edit self, take saved: Household) {
+  claim @household == old saved and not @can_undo() and not @can_redo()
+  claim keeps_the_way_back(old self, self)
+
+  @pause_slide()
+  @household = saved
+  @history.clear()
 }
 
 fn Editor.has_slid(self) -> Bool { @slide is some(slide) and slide.undo_to != @household.budget }
@@ -115,7 +162,7 @@ pub fn Editor.can_redo(self) -> Bool { not @has_slid() and @history.can_redo() }
 pub fn Editor.undo(edit self) {
   claim keeps_the_way_back(old self, self)
 
-  @finish_slide()
+  @pause_slide()
   @history.undo(edit @household)
 }
 
@@ -123,14 +170,18 @@ pub fn Editor.redo(edit self) {
   claim keeps_the_way_back(old self, self)
 
   if not @can_redo() { return }
-  @finish_slide()
+  @pause_slide()
   @history.redo(edit @household)
 }
 
-// A whole run is one step for Undo, or none if the slider came back to where it began.
-fn Editor.finish_slide(edit self) {
+// The moves since the last pause are one step for Undo, or none if the slider came back.
+fn Editor.pause_slide(edit self) {
+  run = @run() else return
   slide = @slide.take() else return
   if slide.undo_to != @household.budget {
     @history.record(Household { ..@household, budget: slide.undo_to })
   }
+
+  if @paused.size == max_steps { _ = @paused.remove(0) }
+  @paused.push(Paused { slide: run, left_at: @household.budget })
 }

@@ -31,7 +31,8 @@ pub fn back_to_the_first_notch(
   last_grip: Grip,
   last_grabbed: Int,
 ) -> ProofOnly<Bool> {
-  require at < editor.household.budget.categories.size and editor.slide?.at != at
+  require at < editor.household.budget.categories.size
+  require editor.origin_given(editor.run(), at) == editor.household.budget
   claim result
 
   proof is_within_its_run(editor, at)
