@@ -1,5 +1,8 @@
+import json
 import test_tabs { css, open_tab }
 import ./driving { amounts, open_small, open_with, slide, slider }
+import ./rules/fixtures { small_budget }
+import ./rules/household { Household }
 import ./rules/money
 
 with test_tabs
@@ -51,3 +54,13 @@ test "random use never breaks the page, and the rows still add up to the pay" {
 }
 
 fn cents_in(shown: Str) -> Int { money.parse(shown) else panic("that isn't an amount") }
+
+test "a tab that missed another's save doesn't erase it" {
+  tab = open_small()
+  var elsewhere = Household { budget: small_budget() }
+  elsewhere.save_version("Elsewhere")
+  tab.store(:local, "household", json.encode(elsewhere), is_heard: false)
+  slide(tab, "Food", 400)
+  tab.reload()
+  expect tab.is_visible("Delete Elsewhere")
+}
