@@ -1,6 +1,8 @@
 import json
-import test_tabs { css, open_tab }
-import ./driving { amounts, open_small, open_with, slide, slider }
+import test_tabs { BrowserTab, css, open_tab }
+import ./driving { amounts, open_small, open_with, slide, slider, text_of }
+import ./rules/budget { Paycheck }
+import ./rules/category { Category }
 import ./rules/fixtures { small_budget }
 import ./rules/household { Household }
 import ./rules/money
@@ -30,6 +32,8 @@ test "the sliders still work when the browser can't save" {
   tab.set_storage_full(true)
   slide(tab, "Food", 520)
   expect amounts(tab) == "$80 $200 $520 $1,200"
+  slide(tab, "Home", 1210)
+  expect amounts(tab) == "$70 $200 $520 $1,210"
 }
 
 test "on a phone, the page fits, and the tightest day stays in sight of the sliders" {
@@ -63,4 +67,77 @@ test "a tab that missed another's save doesn't erase it" {
   slide(tab, "Food", 400)
   tab.reload()
   expect tab.is_visible("Delete Elsewhere")
+}
+
+// Another tab adds one of everything, under the ids that this one would use next.
+fn miss_a_save(tab: BrowserTab) -> Text {
+  var elsewhere = Household { budget: small_budget() }
+  elsewhere.budget.put_paycheck(Paycheck {
+    id: 2,
+    name: "Tips",
+    amount: 100,
+    schedule: :monthly(9),
+  })
+
+  elsewhere.budget.put_category(Category { id: 5, name: "Cat" })
+  elsewhere.save_version("Elsewhere")
+  text = json.encode(elsewhere)
+  tab.store(:local, "household", text, is_heard: false)
+  text
+}
+
+test "a tab that's behind catches up and says so, whichever control is used" {
+  set_time_limit(2m)
+  tab = open_small()
+  for presses in [
+    "Next month",
+    "Padlock Fun",
+    "Put back",
+    "Undo",
+    "Redo",
+    "Try it",
+    "Save version",
+    "Delete Mine",
+    "Open Mine > Replace it",
+    "Edit Fun > Save",
+    "Edit Fun > Delete",
+    "Job $1,000 · 5th, 20th > Delete",
+    "More > Start from nothing > Replace it",
+  ] {
+    var mine = Household { budget: small_budget() }
+    mine.save_version("Mine")
+    tab.store(:local, "household", json.encode(mine))
+    tab.reload()
+    slide(tab, "Food", 400)
+    for press in ["Next month", "Undo"] { tab.click(press) }
+    tab.type("Version name", "New")
+    theirs = miss_a_save(tab)
+    for press in presses.split_text(" > ") { tab.click(press) }
+    expect tab.stored(:local, "household") == theirs
+    expect text_of(tab, ".category h3") == "Fun | Savings | Food | Home | Cat"
+    expect tab.count(css(".toast")) == 1
+    expect tab.is_visible("Another tab had changed this budget. Check it, and try that again.")
+  }
+}
+
+test "a form in a tab that's behind keeps what was typed, and then saves it beside the rest" {
+  (button, field, rows, expected) = each(
+    ("Add category", "Each month", ".category h3", "Fun | Savings | Food | Home | Cat | Dog"),
+    (
+      "Add pay",
+      "Take-home each time",
+      ".paycheck",
+      "Job $1,000 · 5th, 20th | Tips $1 · 9th | Dog $5 · 1st",
+    ),
+  )
+  tab = open_small()
+  tab.click(button)
+  tab.type("Name", "Dog")
+  tab.type(field, "5")
+  if button == "Add pay" { tab.type("How often", "Once a month") }
+  _ = miss_a_save(tab)
+  tab.click("Save")
+  expect tab.value("Name") == "Dog"
+  tab.click("Save")
+  expect text_of(tab, rows) == expected
 }
