@@ -141,3 +141,12 @@ test "a form in a tab that's behind keeps what was typed, and then saves it besi
   tab.click("Save")
   expect text_of(tab, rows) == expected
 }
+
+test "a change is saved over text that can't be read, which is set aside" {
+  tab = open_small()
+  tab.store(:local, "household", "[1, 2", is_heard: each(true, false))
+  slide(tab, "Food", 520)
+  tab.reload()
+  expect amounts(tab) == "$80 $200 $520 $1,200"
+  expect tab.stored(:local, "household.unread") == "[1, 2"
+}

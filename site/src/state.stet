@@ -2,6 +2,7 @@
 import locale
 import storage
 import time
+import widgets/toasts
 import ./rules/budget { Budget }
 import ./rules/category { Category }
 import ./rules/editor { Editor }
@@ -53,30 +54,38 @@ pub fn scale_of(id: Int, grabbed: Int) -> Scale? {
 
 fn follow_other_tab() { @editor.follow(@saved.value) }
 
-fn save() { @saved.set(@editor.household) }
+// This is the only place that saves. A tab may not have heard of another's save, and then its step
+// was chosen from a budget that's out of date. It returns false if it refuses the step for that.
+fn take_step(step: fn(edit Editor)) -> ignorable Bool {
+  shown = copy @editor.household
+  @saved.read_again()
+  if @saved.value != shown {
+    follow_other_tab()
+    toasts.show("Another tab had changed this budget. Check it, and try that again.")
+    return false
+  }
+
+  step(edit @editor)
+  @saved.set(@editor.household)
+  true
+}
 
 // `amount` is for the whole category, including its bills.
-pub fn slide_to(id: Int, amount: Int) {
-  at = @budget.position_of(id) else return
-  @editor.slide_to_amount(at, amount)
-  save()
+pub fn slide_to(id: Int, amount: Int) -> ignorable Bool {
+  at = @budget.position_of(id) else return false
+  take_step(it => it.slide_to_amount(at, amount))
 }
 
-pub fn change(make_change: fn(edit Household)) {
+pub fn change(make_change: fn(edit Household)) -> ignorable Bool {
   var changed = @editor.household
   make_change(edit changed)
-  @editor.change_to(changed)
-  save()
+  take_step(it => it.change_to(changed))
 }
 
-pub fn change_budget(make_change: fn(edit Budget)) { change(it => make_change(edit it.budget)) }
-
-pub fn undo() {
-  @editor.undo()
-  save()
+pub fn change_budget(make_change: fn(edit Budget)) -> ignorable Bool {
+  change(it => make_change(edit it.budget))
 }
 
-pub fn redo() {
-  @editor.redo()
-  save()
-}
+pub fn undo() { take_step(it => it.undo()) }
+
+pub fn redo() { take_step(it => it.redo()) }

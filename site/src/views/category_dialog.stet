@@ -27,14 +27,12 @@ pub view CategoryDialog(category: Category?, on.close) {
 
   fn save(entered: CategoryForm) {
     saved = entered.category(@id, @is_locked)
-    state.change_budget(budget => budget.put_category(saved))
-    on.close()
+    if state.change_budget(budget => budget.put_category(saved)) { on.close() }
   }
 
   fn delete() {
     deleted = @id
-    state.change_budget(budget => budget.categories.retain(other => other.id != deleted))
-    on.close()
+    if state.change_budget(budget => budget.categories.retain(other => other.id != deleted)) { on.close() }
   }
 
   <dialog.AlertDialog

@@ -50,7 +50,7 @@ pub view CategoryRow(category: Category) {
 
 // A typed amount moves the slider. If that can't go all the way, the person is told why.
 fn enter_amount(id: Int, wanted: Int) {
-  state.slide_to(id, wanted)
+  if not state.slide_to(id, wanted) { return }
   category = state.budget.categories.first_where(it => it.id == id) else return
   stop = "{category.name} stops at {dollars(category.amount())}"
   if category.amount() > wanted { toasts.show("{stop}, which is its floor.") }

@@ -57,14 +57,12 @@ pub view PayDialog(paycheck: Paycheck?, on.close) {
     schedule = entered.schedule() else panic("the date's field is required")
     id = paycheck?.id else ids.fresh(state.budget.paychecks.map(it => it.id))
     saved = Paycheck { id, name: entered.name, amount: entered.amount.cents, schedule }
-    state.change_budget(budget => budget.put_paycheck(saved))
-    on.close()
+    if state.change_budget(budget => budget.put_paycheck(saved)) { on.close() }
   }
 
   fn delete() {
     id = paycheck?.id
-    state.change_budget(budget => budget.paychecks.retain(other => other.id != id))
-    on.close()
+    if state.change_budget(budget => budget.paychecks.retain(other => other.id != id)) { on.close() }
   }
 
   <dialog.AlertDialog aria-labelledby="pay-title" on.close={on.close()}>

@@ -104,8 +104,7 @@ view SaveForm() {
 
   fn save() {
     entered = @name else return
-    state.change(household => household.save_version(entered))
-    @typed = ""
+    if state.change(household => household.save_version(entered)) { @typed = "" }
   }
 
   <form on.submit={save()}>
@@ -132,11 +131,13 @@ action open(version: Version) {
     }
   }
 
-  state.change_budget(budget => budget = version.applied_to(budget))
-  toasts.show("Opened “{version.name}”.")
+  if state.change_budget(budget => budget = version.applied_to(budget)) {
+    toasts.show("Opened “{version.name}”.")
+  }
 }
 
 fn delete(name: Str) {
-  state.change(household => household.versions.retain(version => version.name != name))
-  toasts.show("Deleted “{name}”. Undo brings it back.")
+  if state.change(household => household.versions.retain(version => version.name != name)) {
+    toasts.show("Deleted “{name}”. Undo brings it back.")
+  }
 }
