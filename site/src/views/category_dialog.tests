@@ -103,3 +103,12 @@ test "a form that was left open doesn't undo another tab's slider" {
   first.click("Save")
   expect second.value("Meals amount") == "$400"
 }
+
+test "a reload asks first if a category's bills are half entered" {
+  tab = open_small()
+  tab.click("Add category")
+  tab.click("Add a bill")
+  tab.type("Bill 1 name", "Vet")
+  tab.reload()
+  expect tab.browser_messages() == ["Leave site?"]
+}
