@@ -150,3 +150,34 @@ test "a change is saved over text that can't be read, which is set aside" {
   expect amounts(tab) == "$80 $200 $520 $1,200"
   expect tab.stored(:local, "household.unread") == "[1, 2"
 }
+
+test "each form asks before the page is left, just while it holds something unsaved" {
+  set_time_limit(2m)
+  tab = open_small()
+  for button in ["Add category", "Edit Fun", "Add pay", "Job $1,000 · 5th, 20th"] {
+    for (is_typed, is_canceled) in [(false, false), (true, false), (true, true)] {
+      tab.click(button)
+      if is_typed { tab.type("Name", "Dog") }
+      if is_canceled { tab.click("Cancel") }
+      expect asks_at_reload(tab) == (is_typed and not is_canceled)
+    }
+  }
+}
+
+test "the page asks before it's left, just while its latest change couldn't be saved" {
+  (was_full, is_full) = each((false, true), (true, false))
+  tab = open_small()
+  tab.set_storage_full(was_full)
+  tab.click("Padlock Fun")
+  tab.set_storage_full(is_full)
+  tab.click("Edit Food")
+  tab.type("Name", "Meals")
+  tab.click("Save")
+  expect asks_at_reload(tab) == is_full
+}
+
+fn asks_at_reload(tab: BrowserTab) -> Bool {
+  earlier = tab.browser_messages().size
+  tab.reload()
+  tab.browser_messages()[earlier..] == ["Leave site?"]
+}
