@@ -17,7 +17,7 @@ The first visit shows an example household. Play with that, or press **Start my 
 4. Move a slider, or type an amount. The strip shows the balance at the end of each day, and the cards under it say whether the bills clear between paydays. Click a day to see what's in it.
 5. Save a version, change something, and compare. Versions are ranked by their tightest day, and one can be drawn over the strip.
 
-Undo takes back the last 200 changes, until the page is reloaded or is changed in another tab. A tab that finds it has missed another's change shows that change in place of making its own, and says so. The ⋯ menu downloads or restores a backup.
+Undo takes back the last 200 changes, until the page is reloaded or is changed in another tab. A tab that finds it has missed another's change shows that change in place of making its own, and says so. The browser asks before you leave a half-filled form, or changes that it couldn't save. The ⋯ menu downloads or restores a backup.
 
 ## The rules that it keeps
 

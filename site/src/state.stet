@@ -1,5 +1,6 @@
 // The page's household. Every change goes through the editor, and is saved at once.
 import locale
+import router
 import storage
 import time
 import widgets/toasts
@@ -50,6 +51,12 @@ pub fn amount_at_origin(category: Category) -> Int {
 
 pub fn scale_of(id: Int, grabbed: Int) -> Scale? {
   @editor.scale(try @budget.position_of(id), grabbed)
+}
+
+task guard_unsaved_changes {
+  run while @saved.has_failed
+
+  await router.ask_before_leaving("Leave, and lose the changes that couldn’t be saved?")
 }
 
 fn follow_other_tab() { @editor.follow(@saved.value) }

@@ -43,6 +43,7 @@ pub view CategoryDialog(category: Category?, on.close) {
     on.close={on.close()}
   >
     <form
+      id="category-form"
       edits={edit @draft}
       key="category"
       on.submit={if category is none { save(form) } else { save_edit(form) }}
@@ -70,7 +71,12 @@ pub view CategoryDialog(category: Category?, on.close) {
       if @draft.value() is some(entered) {
         <p class="preview">{preview(state.budget, entered.category(@id, @is_locked))}</p>
       }
-      <FormButtons can_delete={category is not none} on.delete={delete()} on.cancel={on.close()}/>
+      <FormButtons
+        form_id="category-form"
+        can_delete={category is not none}
+        on.delete={delete()}
+        on.cancel={on.close()}
+      />
     </form>
   </dialog.AlertDialog>
 }

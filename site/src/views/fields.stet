@@ -1,5 +1,7 @@
 // The parts that the forms share.
 import editing { Draft }
+import form_state
+import router
 import time { Day }
 import ../rules/money { Cents }
 import ./words
@@ -27,7 +29,13 @@ pub view DaySelect(edit day: Draft<Day>, ...select) {
   </select>
 }
 
-pub view FormButtons(can_delete: Bool, on.delete, on.cancel) {
+pub view FormButtons(form_id: Str, can_delete: Bool, on.delete, on.cancel) {
+  task guard_typing {
+    run while form_state.is_dirty(form_id)
+
+    await router.ask_before_leaving("Leave without saving?")
+  }
+
   <footer class="form-buttons">
     if can_delete {
       <button type="button" class="ghost danger" on.click={on.delete()}>"Delete"</button>

@@ -62,11 +62,14 @@ pub view PayDialog(paycheck: Paycheck?, on.close) {
 
   fn delete() {
     id = paycheck?.id
-    if state.change_budget(budget => budget.paychecks.retain(other => other.id != id)) { on.close() }
+    if state.change_budget(budget => budget.paychecks.retain(other => other.id != id)) {
+      on.close()
+    }
   }
 
   <dialog.AlertDialog aria-labelledby="pay-title" on.close={on.close()}>
     <form
+      id="pay-form"
       edits={edit @draft}
       key="pay"
       on.submit={if paycheck is none { save(form) } else { save_edit(form) }}
@@ -99,7 +102,12 @@ pub view PayDialog(paycheck: Paycheck?, on.close) {
           :monthly => <label>"Payday" <DaySelect day={edit @draft.day}/></label>
         }
       </div>
-      <FormButtons can_delete={paycheck is not none} on.delete={delete()} on.cancel={on.close()}/>
+      <FormButtons
+        form_id="pay-form"
+        can_delete={paycheck is not none}
+        on.delete={delete()}
+        on.cancel={on.close()}
+      />
     </form>
   </dialog.AlertDialog>
 }
