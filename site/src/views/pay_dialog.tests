@@ -48,3 +48,26 @@ test "deleting one paycheck leaves the other" with test_tabs {
   tab.click("Delete")
   expect text_of(tab, ".paycheck") == "Side job $280 · 24th"
 }
+
+test "a mistyped date doesn't hold up a schedule that has no date" with test_tabs {
+  (repeat, days) = each(("Once a month", "1st"), ("Twice a month", "1st, 15th"))
+  tab = open_small()
+  tab.click("Add pay")
+  tab.type("Take-home each time", "100")
+  tab.type("Any one payday", "0027-04-02")
+  tab.type("How often", repeat)
+  tab.click("Save")
+  expect text_of(tab, ".paycheck") == "Job $1,000 · 5th, 20th | Paycheck $100 · {days}"
+}
+
+test "a date is still asked for, and is kept, after a look at another schedule" with test_tabs {
+  tab = open_small()
+  tab.click(css(".paycheck"))
+  for repeat in ["Once a month", "Every week"] { tab.type("How often", repeat) }
+  tab.click("Save")
+  expect text_of(tab, ".field-error") == "This is required."
+  tab.type("Any one payday", "2027-04-02")
+  for repeat in ["Once a month", "Every two weeks"] { tab.type("How often", repeat) }
+  tab.click("Save")
+  expect text_of(tab, ".paycheck") == "Job $1,000 · 2nd, 16th, 30th"
+}
