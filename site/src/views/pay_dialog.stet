@@ -60,6 +60,11 @@ pub view PayDialog(paycheck: Paycheck?, on.close) {
     if state.change_budget(budget => budget.put_paycheck(saved)) { on.close() }
   }
 
+  // Its field may be going, and it would then stop the form with nowhere to mend it.
+  fn drop_mistyped_date() {
+    if @draft.date.value() is none { @draft.date.set(none) }
+  }
+
   fn delete() {
     id = paycheck?.id
     if state.change_budget(budget => budget.paychecks.retain(other => other.id != id)) {
@@ -87,7 +92,7 @@ pub view PayDialog(paycheck: Paycheck?, on.close) {
       <div class="field-row">
         <label>
           "How often"
-          <select value={edit @draft.repeat}>
+          <select value={edit @draft.repeat} on.change={drop_mistyped_date()}>
             for repeat in Repeat.all { <option value={repeat.name}>{repeat.label}</option> }
           </select>
         </label>
