@@ -107,3 +107,10 @@ test "opening a version brings back its pay, and keeps the month and balance on 
   expect text_of(tab, ".equation div:first-child > *") == "May pay | $2,000"
   expect tab.value("Starting balance") == "$7" and tab.is_disabled("Open Old job")
 }
+
+test "a version's month is drawn to its last day" {
+  tab = open_small()
+  cell = tab.bounding_box(css("td:has(.sparkline)"))
+  last_day = tab.bounding_box(css(".versions rect:last-child"))
+  expect last_day.x + last_day.width <= cell.x + cell.width
+}
