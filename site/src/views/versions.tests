@@ -1,5 +1,7 @@
 import test_tabs { BrowserTab, css }
-import ../driving { amounts, open_small, slide, text_of }
+import ../driving { amounts, open_small, open_with, slide, text_of }
+import ../rules/budget { Budget }
+import ../rules/fixtures { small_budget }
 
 with test_tabs
 
@@ -113,4 +115,13 @@ test "a version's month is drawn to its last day" {
   cell = tab.bounding_box(css("td:has(.sparkline)"))
   last_day = tab.bounding_box(css(".versions rect:last-child"))
   expect last_day.x + last_day.width <= cell.x + cell.width
+}
+
+test "no cell of the table cuts off what's in it, on any screen" {
+  tab = open_with(Budget { ..small_budget(), opening: -8_888_888 })
+  save_as(tab, "A cheaper car, and no eating out at all")
+  for width in 360..=1920 by 120 {
+    tab.resize(width, 800)
+    expect not tab.overflows_horizontally(css(".versions td, html"))
+  }
 }
