@@ -21,7 +21,7 @@ pub view Versions() {
   live columns = [
     data_table.column("name", "Version", sortable: false, cell_class: "wrap"),
     data_table.column("shape", "The month", has_data: false),
-    data_table.column("tightest", "Tightest day", numeric: true, has_data: false),
+    data_table.column("tightest", "Tightest day", width: 210, numeric: true, has_data: false),
     data_table.column("gain", "Against now", numeric: true, has_data: false),
     data_table.column("overdrawn", "Days overdrawn", numeric: true, has_data: false),
     data_table.column("closing", "Month ends with", numeric: true, has_data: false),
