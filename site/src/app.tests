@@ -181,3 +181,17 @@ fn asks_at_reload(tab: BrowserTab) -> Bool {
   tab.reload()
   tab.browser_messages()[earlier..] == ["Leave site?"]
 }
+
+test "on a narrow screen, Tab never lands on a control that's hidden by the tightest day" {
+  set_time_limit(2m)
+  (width, height) = each((900, 600), (360, 740))
+  tab = open_tab("/")
+  tab.resize(width, height)
+  tab.focus("Add category")
+  for _ in 0..31 {
+    tab.press("tab")
+    expect not tab.bounding_box(css(":focus")).overlaps(tab.bounding_box(css(".glance")))
+  }
+
+  expect tab.is_focused("Edit Home")
+}
