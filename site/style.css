@@ -16,6 +16,11 @@ html, body {
   font-variant-numeric: tabular-nums lining-nums;
 }
 
+/* A control that gets the focus is scrolled clear of the Glance view, which floats at the bottom. */
+@media (width < 64rem) {
+  html { scroll-padding-bottom: 6rem }
+}
+
 .panel {
   display: grid;
   grid-template-columns: minmax(0, 1fr);

@@ -193,5 +193,5 @@ test "on a narrow screen, Tab never lands on a control that's hidden by the tigh
     expect not tab.bounding_box(css(":focus")).overlaps(tab.bounding_box(css(".glance")))
   }
 
-  expect tab.is_focused("Edit Home")
+  expect tab.name_of(css(":focus")) == "Edit Home"
 }
