@@ -45,3 +45,16 @@ test "a file that isn't a backup changes nothing" {
   expect tab.is_visible("That file isn’t a backup from this page.")
   expect amounts(tab) == "$100 $200 $450 $1,200"
 }
+
+test "a category can be added to a backup that has the largest id" {
+  tab = open_tab("/")
+  upload(
+    tab,
+    `{"budget":{"month":"2027-04","categories":[{"id":9223372036854775807,"name":"Cat"}]}}`,
+  )
+  tab.click("Add category")
+  tab.type("Name", "Dog")
+  tab.click("Save")
+  tab.reload()
+  expect text_of(tab, ".category h3") == "Cat | Dog"
+}
