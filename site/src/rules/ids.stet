@@ -3,5 +3,13 @@ pub fn fresh(taken: [Int]) -> Int {
   claim not taken.has(result)
   claim never panics
 
-  (taken.max() else 0) + 1
+  ascending = taken.sorted()
+  var id = 1
+  for at, used in ascending {
+    invariant every earlier in 0..at { ascending[earlier] != id }
+
+    if used == id { id += 1 }
+  }
+
+  id
 }
