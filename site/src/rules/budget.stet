@@ -180,6 +180,13 @@ pub fn Budget.cover_overrun(edit self) {
 }
 
 pub fn Budget.toggle_lock(edit self, id: Int) {
+  spec before = old @categories
+  claim identical(self, Budget { ..old self, categories: @categories })
+  claim @categories.size == before.size and every at, was in before {
+    is_chosen = was.id == id and every earlier in 0..at { before[earlier].id != id }
+    identical(@categories[at], Category { ..was, is_locked: was.is_locked != is_chosen })
+  }
+
   at = @position_of(id) else return
   @categories[at].is_locked = not @categories[at].is_locked
 }
@@ -187,6 +194,16 @@ pub fn Budget.toggle_lock(edit self, id: Int) {
 // A change of pay drains nothing, so that correcting a paycheck doesn't wreck the plan.
 pub fn Budget.put_paycheck(edit self, paycheck: Paycheck) {
   claim identical(self, Budget { ..old self, paychecks: @paychecks })
+
+  // It takes the place of the one that has its id, or else goes last. No other pay changes.
+  spec before = old @paychecks
+  claim if every other in before { other.id != paycheck.id } {
+    identical(@paychecks, before + [paycheck])
+  } else {
+    any at, other in before {
+      other.id == paycheck.id and identical(@paychecks, before.with_item_at(at, paycheck))
+    }
+  }
 
   match @paychecks.find_where(other => other.id == paycheck.id) {
     some(at) => @paychecks[at] = paycheck

@@ -2,6 +2,7 @@
 import json { Json }
 import time { Day }
 import ./calendar { Weekday }
+import ./giving { amount_of }
 import ./money { Cents }
 
 pub type Name = Text where not it.is_blank(), "Enter a name."
@@ -29,9 +30,18 @@ pub Category is Json
 
 pub fn Category.billed(self) -> Int { @bills.sum(bill => bill.amount) }
 
-pub fn Category.amount(self) -> Int { @billed() + @flexible }
+pub fn Category.amount(self) -> Int {
+  claim result == amount_of(self)
 
-pub fn Category.floor(self) -> Int { @billed() + @flexible_floor }
+  @billed() + @flexible
+}
+
+pub fn Category.floor(self) -> Int {
+  // The floor that's shown is what the category comes to once it has given all that it can.
+  claim result == amount_of(Category { ..self, flexible: @flexible_floor })
+
+  @billed() + @flexible_floor
+}
 
 // What it could give up to another category.
 pub fn Category.spare(self) -> Cents {

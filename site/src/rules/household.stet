@@ -33,10 +33,19 @@ pub fn Household.save_version(edit self, name: Name) {
 
   claim every at, other in old @versions { other.name == name or @versions.get(at) == other }
 
+  // If a name came twice, `read` would refuse the whole household at the next visit.
+  claim if have_distinct_names(old @versions) { have_distinct_names(@versions) }
+
   version = Version.of(name, @budget)
   match @versions.find_where(other => other.name == name) {
     some(at) => @versions[at] = version
     none => @versions.push(version)
+  }
+}
+
+spec fn have_distinct_names(versions: [Version]) -> Bool {
+  every later in 0..versions.size {
+    every earlier in 0..later { versions[earlier].name != versions[later].name }
   }
 }
 
