@@ -156,3 +156,57 @@ test "a slider comes back after any detours that leave the amounts as they were"
   editor.slide_to(at, expected.categories[at].flexible)
   expect editor.household.budget == expected
 }
+
+type Step = slide(Position, Stop) | padlock(Position) | cut_pay(Stop) | save_version | undo | redo
+
+fn take_step(edit editor: Editor, step: Step) {
+  var changed = copy editor.household
+  match step {
+    :slide(at, stop) => return editor.slide_to(at, stop)
+    :undo => return editor.undo()
+    :redo => return editor.redo()
+    :padlock(at) => changed.budget.toggle_lock(at + 1)
+    :cut_pay(cut) => changed.budget.paychecks[0].amount = 100_000 - cut
+    :save_version => changed.save_version("Version {editor.household.versions.size}")
+  }
+
+  editor.change_to(changed)
+}
+
+type Steps = List<Step> where it.size <= max_steps
+
+test "after any steps, Undo goes back through what was seen, and Redo retraces it" (steps: Steps) {
+  var editor = small_editor()
+  var seen: List<Household> = [editor.household]
+  for step in steps {
+    take_step(edit editor, step)
+    seen.push(editor.household)
+  }
+
+  var undone = List<Household>()
+  while editor.can_undo() {
+    undone.push(editor.household)
+    editor.undo()
+    expect seen.has(editor.household) and undone.last() != editor.household
+  }
+
+  expect editor.household == seen[0]
+  for expected in reverse undone {
+    editor.redo()
+    expect editor.household == expected
+  }
+}
+
+test "after any steps, each slider's track reaches its most, and where it began" (steps: Steps) {
+  var editor = small_editor()
+  for step in steps {
+    take_step(edit editor, step)
+    for at in 0..4 {
+      scale = editor.scale(at, 0)
+      var raised = copy editor
+      raised.slide_to(at, max_cents)
+      most = raised.household.budget.categories[at].amount()
+      expect scale.home <= most <= scale.track.step * scale.track.notches
+    }
+  }
+}

@@ -1,4 +1,5 @@
 import ./fixtures { small_budget }
+import ./ids
 
 fn ranked(household: Household) -> List<Text> {
   household.ranking().map(it => "{it.version?.name else "now"} {it.tightest.balance / 100}")
@@ -44,4 +45,21 @@ test "saved text is refused if an id repeats, or a category is below its floor" 
   expect read(text)?.budget == small_budget()
   expect read(text.replace(`"id":2`, `"id":1`)) is none
   expect read(text.replace(`"flexible":45000`, `"flexible":1`)) is none
+}
+
+test "whatever can be entered is read back as it was saved" (
+  start: Budget,
+  additions: List<(Paycheck, Category, Name)>,
+) {
+  var made = Household { budget: Budget { ..start, paychecks: [], categories: [] } }
+  for (paycheck, category, name) in additions {
+    pay_id = ids.fresh(made.budget.paychecks.map(it => it.id))
+    made.budget.put_paycheck(Paycheck { ..paycheck, id: pay_id })
+    var added = Category { ..category, id: ids.fresh(made.budget.categories.map(it => it.id)) }
+    for at in 0..added.bills.size { added.bills[at].id = at }
+    made.budget.put_category(added)
+    made.save_version(name)
+  }
+
+  expect read(json.encode(made)) == made
 }
