@@ -7,6 +7,18 @@ A monthly household budget in which you decide which categories give way first, 
     stet prove          # proves the claims
     stet release        # writes the site to site/dist
 
+## Open questions
+
+The brief doesn't settle these, and in each the page's present answer can hurt someone.
+
+1. **Should the last stretch run on to the next payday?** It stops with the month, and the next month starts from the same balance. So a June that ends with $500 says "Every bill clears", though $1,200 of rent is due on July 1 and no pay comes until July 13.
+2. **Should a suggested due date have to suit later months?** It's only checked against this one. Someone paid on the last day is told in April to move a bill to the 30th, and is then short on May 30.
+3. **May unassigned money be negative?** It is when pay falls or a bill can't be afforded, and only so does the sum still hold. The page could instead drain at once, or refuse the change.
+4. **Should a dearer bill come out of its own category first?** Only the others give. So a dearer bill in the top category drains the second, while the top one still has money above its floor.
+5. **Should a slider's way back outlast a reload, or a lasting change to a category or the pay?** It doesn't, so lowering it then frees unassigned money and repays nobody.
+6. **Should a version follow today's pay, and respect today's padlocks?** It keeps its own. After a pay cut the old versions rank too well, and opening one brings back the old pay and the old padlocked amounts.
+7. **Should more be done to keep work?** Escape drops a form without asking, as does deleting its row in another tab. A killed browser can lose a minute of saves. Saved text that can't be read is set aside under the key `household.unread`, but the page offers no way to get it.
+
 ## Using it
 
 The first visit shows an example household. Play with that, or press **Start my own**.
@@ -41,14 +53,16 @@ These hold for every budget, whenever the calculation finishes. They're about th
 
 **The money**
 
-- The categories and the unassigned money add up to the pay, with every payday counted. The claim finds the paydays for itself, by asking of each day whether the schedule falls on it. Only the lengths of months and the numbering of days are shared, and those come from Stet's library.
+- The categories and the unassigned money add up to the pay, with every payday counted. Unassigned money is whatever is left, and may be negative. The claim finds the paydays for itself, by asking of each day whether the schedule falls on it. Only the lengths of months and the numbering of days are shared, and those come from Stet's library.
 - When a slider moves, a category is saved or an overrun is drained, the other categories give in order, never go below their floors, and don't change if they're padlocked. The pay, the month and the starting balance stay as they were.
 - A slider goes as far toward what was asked as its floor and the others allow. They give exactly what the unassigned money doesn't cover, and a slider's run never leaves the plan further over its pay than it began.
 - For a saved category, the others give exactly what the change costs beyond the unassigned money, or else all that they can. They give nothing toward an overrun that was already there.
+- Saving pay changes or adds that one paycheck, and a padlock changes nothing but itself.
 
 **Away and back**
 
-- Wherever a slider stops on its way, bringing it back to an amount that it had during that run restores the whole budget as it was then. No step that leaves the categories and the month's total pay alone ends the run. That it goes on after several steps that cancel out, such as a change and its Undo, is only tested.
+- Wherever a slider stops on its way, bringing it back to an amount that it had during that run restores every amount as it was then.
+- A slider that's away keeps its way back through any step that leaves the categories and the month's total pay alone. That it does so after several steps that cancel out, such as a change and its Undo, is only tested.
 - The same goes for notches, by pointer or by keys: the one on which the run began, and the one on which the slider was last taken hold of.
 - An arrow key that moves a slider is undone by the opposite one, even if it stopped short at a floor or a limit, so long as the slider isn't taken hold of afresh in between.
 - No slider's move changes the track's scale, and a newly measured track is long enough for every slider. That it's still long enough after other sliders have moved is only tested.
@@ -62,7 +76,7 @@ These proofs start from the notch that the browser reports. They follow a copy o
 - The stretches cover each day once, and are cut at every payday and nowhere else. Each has the right pay, bills and lowest balance, and names unpaid bills exactly when one of its days doesn't clear. Which names it gives is only tested.
 - The tightest day is the first of those with the lowest balance.
 - The ranking has every version and the plan on screen, in order of their lowest balances. Each is forecast from its own pay and categories, in the month and from the starting balance on screen. The order of a tie is only tested.
-- Saving a version keeps the pay and categories on screen, and changes no version that has another name.
+- Saving a version keeps the pay and categories on screen, changes no version that has another name, and never leaves two with the same name.
 - A suggested due date moves the one bill that it names to a later payday, and changes nothing else.
 
 ## What's checked as it runs
@@ -72,7 +86,7 @@ These proofs start from the notch that the browser reports. They follow a copy o
 
 ## What's only tested
 
-Besides the above: reading and writing amounts, the names in a day's list, the count of overdrawn days, Undo, saving, backups, two tabs at once, the forms, and the figures, verdicts and drawings on the page.
+Besides the above: reading and writing amounts, the names in a day's list, the count of overdrawn days, deleting and reordering, opening a version, Undo, saving, backups, two tabs at once, the forms, and the figures, verdicts and drawings on the page.
 
 Three things are also compared with plain models. A raise is compared with moving one cent at a time, and the unpaid bills with a walk through the month. The suggested due date is compared with trying every bill on every later payday, which is the only check that the best one is found.
 
