@@ -195,3 +195,35 @@ test "on a narrow screen, Tab never lands on a control that's hidden by the tigh
 
   expect tab.name_of(css(":focus")) == "Edit Home"
 }
+
+fn miss_a_cut_in_food(tab: BrowserTab) {
+  elsewhere = Household { budget: small_budget().with_flexible(2, 40_000) }
+  tab.store(:local, "household", json.encode(elsewhere), is_heard: false)
+}
+
+test "a form in a tab that's behind doesn't undo the other's slider" {
+  tab = open_small()
+  tab.click("Edit Food")
+  tab.type("Name", "Meals")
+  miss_a_cut_in_food(tab)
+
+  // The first press catches up, and the second shows what has changed in the form.
+  for _ in 0..3 { tab.click("Save") }
+  expect tab.value("Meals amount") == "$400"
+}
+
+test "a finger that scrolls in a tab that's behind doesn't undo the other's slider" {
+  tab = open_small()
+  miss_a_cut_in_food(tab)
+  tab.fire_event(slider("Food"), "pointerdown")
+  for dollars in [550, 555] { slide(tab, "Food", dollars) }
+  tab.fire_event(slider("Food"), "pointercancel")
+  expect tab.value("Food amount") == "$400"
+}
+
+test "changes add up in a browser that has never been able to save" {
+  tab = open_tab("/")
+  tab.set_storage_full(true)
+  for _ in 0..2 { tab.click("Next month") }
+  expect tab.is_visible("May pay")
+}
