@@ -17,7 +17,12 @@ pub view Slider(category: Category) {
   }
 
   fn move_to(notch: Int) {
-    if @scale is some(scale) { state.slide_to(category.id, @grip.move_to(scale, notch)) }
+    marked = @scale else return
+    if state.slide_to(category.id, @grip.move_to(marked, notch)) { return }
+
+    // The tab has just caught up with another, so what was taken hold of is out of date.
+    now = state.budget.categories.first_where(it => it.id == category.id) else return
+    @grabbed_at = now.amount()
   }
 
   drawn = @scale else return
