@@ -7,18 +7,6 @@ A monthly household budget in which you decide which categories give way first, 
     stet prove          # proves the claims
     stet release        # writes the site to site/dist
 
-## Open questions
-
-The brief doesn't settle these, and in each the page's present answer can hurt someone.
-
-1. **Should the last stretch run on to the next payday?** It stops with the month, and the next month starts from the same balance. So a June that ends with $500 says "Every bill clears", though $1,200 of rent is due on July 1 and no pay comes until July 13.
-2. **Should a suggested due date have to suit later months?** It's only checked against this one. Someone paid on the last day is told in April to move a bill to the 30th, and is then short on May 30.
-3. **May unassigned money be negative?** It is when pay falls or a bill can't be afforded, and only so does the sum still hold. The page could instead drain at once, or refuse the change.
-4. **Should a dearer bill come out of its own category first?** Only the others give. So a dearer bill in the top category drains the second, while the top one still has money above its floor.
-5. **Should a slider's way back outlast a reload, or a lasting change to a category or the pay?** It doesn't, so lowering it then frees unassigned money and repays nobody.
-6. **Should a version follow today's pay, and respect today's padlocks?** It keeps its own. After a pay cut the old versions rank too well, and opening one brings back the old pay and the old padlocked amounts.
-7. **Should more be done to keep work?** Escape drops a form without asking, as does deleting its row in another tab. A killed browser can lose a minute of saves. Saved text that can't be read is set aside under the key `household.unread`, but the page offers no way to get it.
-
 ## Using it
 
 The first visit shows an example household. Play with that, or press **Start my own**.
@@ -34,13 +22,26 @@ Undo takes back the last 200 changes, until the page is reloaded or is changed i
 ## The rules that it keeps
 
 - **The categories and the unassigned money add up to the month's pay, to the cent.**
-- **A category gives nothing until those above it are at their floors** or padlocked. Unassigned money goes before any of them.
+- **Whether a slider or a bill rose, a category gives nothing while an earlier one that's free to give is above its floor.** Unassigned money goes before any of them.
+- **"Every bill clears" appears only if no day ends overdrawn from the 1st until next month's first payday.** Nothing later is checked.
+- **Each of next month's days has the balance that next month shows when it's started from this month's last balance,** to the cent.
 - **Dragging a slider away and back restores every amount.** That still works after letting go and doing other things, whenever the categories and the month's total pay are as that slider left them. The page remembers the last 200 such runs until it's reloaded, and if two left the same amounts, the later one counts. Sliders move in round dollars, but snap to the exact amount that they left. That amount has a notch to itself, however near it is to its floor or to the most that it can reach, so a thumb may be drawn a notch or two off.
+
+The owner has also settled these:
+
+- **Added days.** The last stretch runs to the day before next month's first payday, with the same categories, undrained. No days are added if pay comes on the 1st, or there's no pay. They count in the verdict, the last card, the tightest day, the days overdrawn and the ranking, where each version runs to its own next payday. The month's pay, its unassigned money and "Month ends with" leave them out. A version that's drawn over the strip stops where either ends.
+- **Advice.** A due date is suggested only if, with the bill moved in both months, no day ends overdrawn, added days included. Nothing later is checked, so the date may not suit a later month. Any bill may move to any later payday of the month on screen: the smallest bill first, and then the shortest delay. A payday on the month's last day is suggested, and saved, as "the last day".
+- **A dearer bill.** A saved category's own flexible money takes its turn in the order. It's spared only if the category is new or padlocked, or that save changed its flexible amount.
+- **Versions** keep their own pay and padlocks. One whose pay differs from the plan's, in amounts or schedules, says so in its row, with its total for the month. Opening one asks first, and only once, if it would change the pay, change or remove a padlocked amount, or replace a plan that isn't saved.
+- **Saved text that can't be read** is set aside. While any is, the page offers to download it unchanged.
+- **A new category** starts with the first colored picture that's unused, or the bag if none is left. With no pay and no categories, there's no tightest day and no green card.
+- **Amounts are shown whole,** with their signs on the same line. Today's mark moves within a minute of midnight, or of coming back to the tab.
+- **What isn't kept.** A reload, or a lasting change to a category or the pay, ends a slider's way back. Escape drops a form without asking, as does deleting its row in another tab. A killed browser may lose its last saves.
 
 Where the brief is silent, these were chosen:
 
 - A category's floor is its bills plus the least of its flexible spending. What a lowered slider frees becomes unassigned, once those that it had just drained are repaid.
-- A bill is owed even if it can't be afforded. A dearer one drains the other categories in order, and whatever is still missing shows as negative unassigned money.
+- A bill is owed even if it can't be afforded. A dearer one drains the categories in order, and whatever is still missing shows as negative unassigned money.
 - Less pay, or a month with fewer paydays, drains nothing by itself. The page says how far over the plan is, and one button drains that in order.
 - A padlock stops sliders and draining. The category's own form can still change it.
 - Within a day, pay arrives first, then bills are taken, and then flexible money is spent. A day's bills clear only if there's enough for all of them. A date that a month lacks falls on its last day.
