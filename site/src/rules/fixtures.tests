@@ -1,4 +1,4 @@
-import time { YearMonth }
+import time { Date, YearMonth }
 import ./budget { Budget, Paycheck }
 import ./category { Bill, Category }
 
@@ -17,6 +17,23 @@ pub fn small_budget() -> Budget {
       Category { id: 2, name: "Savings", flexible: 20_000, pace: :on_paydays, is_locked: true },
       Category { id: 3, name: "Food", flexible: 45_000, flexible_floor: 30_000 },
       Category { id: 4, name: "Home", bills: [rent] },
+    ],
+  }
+}
+
+// June ends with $1,170, but July's rent is due twelve days before July's first pay.
+pub fn june_budget() -> Budget {
+  payday = Date { year: 2027, month: 6, day: 1 }
+  rent = Bill { id: 1, name: "Rent", amount: 120_000, day: 1 }
+  loan = Bill { id: 1, name: "Loan", amount: 40_000, day: 20 }
+  Budget {
+    month: payday.year_month(),
+    opening: 70_000,
+    paychecks: [Paycheck { id: 1, name: "Job", amount: 100_000, schedule: :every_two_weeks(payday) }],
+    categories: [
+      Category { id: 1, name: "Food", emblem: :groceries, flexible: 93_000 },
+      Category { id: 2, name: "Home", emblem: :home, bills: [rent] },
+      Category { id: 3, name: "Car", emblem: :car, bills: [loan] },
     ],
   }
 }

@@ -3,7 +3,7 @@ import time { Date }
 import ../driving { amounts, open_small, open_with, slide, text_of }
 import ../rules/budget { Budget }
 import ../rules/category { Bill }
-import ../rules/fixtures { small_budget }
+import ../rules/fixtures { june_budget, small_budget }
 
 with test_tabs
 
@@ -137,4 +137,21 @@ test "today is marked only in its own month" {
   expect text_of(tab, ".day.today .date") == "12"
   tab.click("Next month")
   expect tab.count(css(".day.today")) == 0
+}
+
+test "rent that's due before next month's first pay counts in the verdict, but not in the sum" {
+  tab = open_with(june_budget())
+  expect text_of(tab, ".verdict h2") == "You’re $390 short on Jul 12"
+  expect text_of(tab, ".verdict p")
+    == "There isn’t enough for Rent. The account is overdrawn for 12 days."
+  expect text_of(tab, ".span b") == "Jun 1–14 | Jun 15–28 | Jun 29–Jul 12"
+  expect text_of(tab, ".short :is(.outcome, .figures)")
+    == "Short for Rent | Bills $1,200 · Low −$390"
+  expect text_of(tab, ".flag") == "Tightest −$390"
+  expect text_of(tab, ".equation dd") == "$3,000 | $2,530 | $470"
+  expect text_of(tab, ".ends-with") == "$1,170"
+  expect tab.count(css(".day")) == 42
+  tab.click("Jul 1: −$60")
+  expect text_of(tab, ".day-detail .heading > *") == "Thursday, July 1, 2027 | From $1,170 to −$60"
+  expect text_of(tab, ".day-detail li") == "Rent −$1,200 | Food −$30"
 }
