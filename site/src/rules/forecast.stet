@@ -4,6 +4,7 @@ import time { Date, Day, YearMonth }
 import ./budget { Budget, unassigned_of }
 import ./calendar { last_day }
 import ./entries { Entry, billed_on, follow_ledger, paid_on, spent_on }
+import ./horizon
 import ./ledger
 
 // `balances` has what's left at the end of each day, beginning with the 1st.
@@ -96,6 +97,8 @@ pub fn Forecast.tightest(self) -> Low {
   claim result.day <= @balances.size and result.balance == @balances[result.day - 1]
   claim every balance in @balances { balance >= result.balance }
   claim every at in 0..result.day - 1 { @balances[at] > result.balance }
+
+  claim (result.balance >= 0) == horizon.is_never_overdrawn(@budget)
 
   // No bill bounces in a month that's said to clear.
   claim every day in 1..=last_day(@month) { result.balance < 0 or ledger.bills_clear(@budget, day) }

@@ -1,5 +1,6 @@
 import ./budget { Paycheck }
-import ./category { Bill, Category }
+import ./calendar { Schedule }
+import ./category { Bill, Category, Pace }
 import ./fixtures { april, small_budget }
 import ./money { Cents }
 
@@ -104,4 +105,30 @@ test "the bills that are named as unpaid are those that a walk through the month
 
   expect forecast.stretches().map(it => it.unpaid) == unpaid
   expect forecast.days_overdrawn() == overdrawn and forecast.closing() == balance
+}
+
+// The pay is small, so that what the month ends with can be typed as a starting balance.
+type Pay = List<(Schedule, u16)> where it.size <= 3
+type Costs = List<(Pace, u16, Day, u16)> where it.size <= 4
+
+test "the added days are next month's, up to its first payday, from this month's last balance" (
+  month: YearMonth,
+  pay: Pay,
+  costs: Costs,
+) {
+  var budget = Budget { month }
+  for id, (schedule, amount) in pay {
+    budget.paychecks.push(Paycheck { id, name: "Job", amount, schedule })
+  }
+
+  for id, (pace, flexible, day, amount) in costs {
+    bill = Bill { id, name: "Loan", amount, day }
+    budget.categories.push(Category { id, name: "Car", flexible, pace, bills: [bill] })
+  }
+
+  forecast = Forecast.of(budget)
+  later = month.plus_months(1) else return
+  next = Forecast.of(Budget { ..budget, month: later, opening: forecast.closing() })
+  unpaid_days = next.days().find_where(day => not next.pay_on(day).is_empty()) else 0
+  expect forecast.balances[calendar.length(month)..] == next.balances[..unpaid_days]
 }

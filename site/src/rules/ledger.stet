@@ -66,7 +66,7 @@ pub spec fn is_spending_day(pace: Pace, budget: Budget, day: Int) -> Bool {
   }
 }
 
-spec fn has_paydays(budget: Budget) -> Bool {
+pub spec fn has_paydays(budget: Budget) -> Bool {
   any day in 1..=last_day(budget.month) { is_payday(budget, day) }
 }
 
