@@ -3,11 +3,11 @@ import json
 import test_tabs { BrowserTab, css, open_blank_tab }
 import ./rules/budget { Budget }
 import ./rules/fixtures { small_budget }
-import ./rules/household { Household }
+import ./rules/household { Household, Version }
 
-pub fn open_with(budget: Budget) -> BrowserTab {
+pub fn open_with(budget: Budget, versions: List<Version> = []) -> BrowserTab {
   tab = open_blank_tab()
-  tab.store(:local, "household", json.encode(Household { budget }))
+  tab.store(:local, "household", json.encode(Household { budget, versions }))
   tab.visit("/")
   tab
 }

@@ -45,19 +45,24 @@ pub fn postponement(budget: Budget) -> Postponement? {
   none
 }
 
-// A move can only work if it takes at least the shortfall past the tightest day.
+// A move can only work if it takes at least the shortfall past the tightest day, in whichever
+// month that is.
 fn candidates(budget: Budget) -> List<Postponement> {
   claim every move in result { moves_one_bill(move, budget) }
 
   forecast = Forecast.of(budget)
   low = forecast.tightest()
   if low.balance >= 0 { return [] }
-  paydays = forecast.days().filter(day => day > low.day and not forecast.pay_on(day).is_empty())
+  date = forecast.date(low.day)
+  paydays = calendar.all_days(budget.month)
+    .filter(day => day > date.day and not forecast.pay_on(day).is_empty())
   var found = List<Postponement>()
   for category_at, category in budget.categories {
     for bill_at, bill in category.bills {
-      if bill.day > low.day or bill.amount < -low.balance { continue }
+      is_due_by_then = calendar.day_in(date.year_month(), bill.day) <= date.day
+      if not is_due_by_then or bill.amount < -low.balance { continue }
       for payday in paydays {
+        if payday <= bill.day { continue }
         var moved = budget
         moved.categories[category_at].bills[bill_at].day = payday
         found.push(Postponement { bill, to: payday, budget: moved })

@@ -32,7 +32,7 @@ pub spec fn weekday_on(month: YearMonth, day: Int) -> Int {
   (first - 1 + day - 1).floor_mod(7) + 1
 }
 
-pub spec fn are_ascending(days: [Day]) -> Bool {
+pub spec fn are_ascending(days: [Int]) -> Bool {
   every later in 0..days.size {
     every earlier in 0..later { days[earlier] < days[later] }
   }

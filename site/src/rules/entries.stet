@@ -86,6 +86,16 @@ pub fn of(budget: Budget) -> List<Entry> {
   entries
 }
 
+// How many days of the month go by before its first payday. With no pay to wait for, none do.
+pub fn days_before_pay(budget: Budget) -> Size {
+  claim result < last_day(budget.month)
+  claim every day in 1..=result { not ledger.is_payday(budget, day) }
+  claim if ledger.has_paydays(budget) { ledger.is_payday(budget, result + 1) } else { result == 0 }
+
+  pay = pay_entries(budget.month, budget.paychecks)
+  calendar.all_days(budget.month).find_where(day => pay.any(entry => entry.day == day)) else 0
+}
+
 fn pay_entries(month: YearMonth, paychecks: [Paycheck]) -> List<Entry> {
   claim result.sum(entry => entry.change) == income_of(month, paychecks)
   claim every entry in result { entry.kind is :pay }

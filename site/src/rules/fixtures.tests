@@ -29,7 +29,9 @@ pub fn june_budget() -> Budget {
   Budget {
     month: payday.year_month(),
     opening: 70_000,
-    paychecks: [Paycheck { id: 1, name: "Job", amount: 100_000, schedule: :every_two_weeks(payday) }],
+    paychecks: [
+      Paycheck { id: 1, name: "Job", amount: 100_000, schedule: :every_two_weeks(payday) },
+    ],
     categories: [
       Category { id: 1, name: "Food", emblem: :groceries, flexible: 93_000 },
       Category { id: 2, name: "Home", emblem: :home, bills: [rent] },

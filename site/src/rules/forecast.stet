@@ -1,51 +1,57 @@
-// The account's balance on each day of the month. Within a day, pay arrives first, then the bills
-// are taken, and then the flexible money is spent.
-import time { Date, Day, YearMonth }
+// The account's balance on each day, from the 1st of the month until next month's first payday.
+// Within a day, pay arrives first, then the bills are taken, and then the flexible money is spent.
+import time { Date, YearMonth }
 import ./budget { Budget, unassigned_of }
 import ./calendar { last_day }
-import ./entries { Entry, billed_on, follow_ledger, paid_on, spent_on }
+import ./entries { Entry, Kind, billed_on, follow_ledger, paid_on, spent_on }
 import ./horizon
 import ./ledger
 
-// `balances` has what's left at the end of each day, beginning with the 1st.
+// A day, counted from the 1st of the month and on into the next. In June, 31 is July 1.
+pub type Nth = Int where 1 <= it <= 61
+
+// `balances` has what's left at the end of each day, beginning with the 1st. `next_entries` is for
+// all of next month, though only the days before its first pay are added.
 pub type Forecast {
   pub readonly budget: ProofOnly<Budget>,
   pub readonly month: YearMonth,
   pub readonly opening: Int,
   pub readonly entries: List<Entry>,
+  next_entries: List<Entry>,
   pub readonly balances: List<Int>,
 }
-  claim 28 <= @balances.size <= 31
-  claim @month == @budget.month
-    and @opening == @budget.opening
-    and @balances.size == last_day(@month)
+  claim @month == @budget.month and @opening == @budget.opening
+  claim 0 <= @balances.size - last_day(@month) < last_day(horizon.next_month(@budget).month)
+  claim every day in 1..=last_day(@month) + 31 {
+    horizon.covers(@budget, day) == (day <= @balances.size)
+  }
   claim follow_ledger(@entries, @budget)
-  claim every at, balance in @balances { balance == ledger.balance_after(@budget, at + 1) }
+  claim if @balances.size > last_day(@month) {
+    follow_ledger(@next_entries, horizon.next_month(@budget))
+  }
+  claim every at, balance in @balances { balance == horizon.balance_after(@budget, at + 1) }
 
-pub data Low { day: Day, balance: Int }
+pub data Low { day: Nth, balance: Int }
 
 // The days from one payday up to the next. The month's first may begin without one.
-pub data Stretch { key first: Day, last: Day, pay: Int, bills: Int, low: Low, unpaid: List<Text> }
+pub data Stretch { key first: Nth, last: Nth, pay: Int, bills: Int, low: Low, unpaid: List<Text> }
 
 pub fn Forecast.of(budget: Budget) -> Forecast {
   claim identical(result.budget, budget)
-  claim result.balances.size == calendar.length(budget.month)
-  claim every at, balance in result.balances {
-    balance == budget.opening + change_through(result.entries, at + 1)
-  }
 
   // The strip and the sliders agree to the cent.
-  claim result.balances.last() == budget.opening + unassigned_of(budget)
+  claim result.balances[last_day(budget.month) - 1] == budget.opening + unassigned_of(budget)
 
   dated = entries.of(budget)
-  balances = List.filled_by(calendar.length(budget.month), at => {
-    budget.opening + dated.sum(entry => if entry.day <= at + 1 { entry.change } else { 0 })
-  })
-
-  prove every day in 1..=last_day(budget.month) {
-    budget.opening + change_through(dated, day) == ledger.balance_after(budget, day)
-  } by {
-    days_add_up(dated, budget, day)
+  var balances = balances_from(budget.opening, budget, dated, calendar.length(budget.month))
+  var next_entries = List<Entry>()
+  if budget.month.plus_months(1) is some(month) {
+    next = Budget { ..budget, month }
+    added = entries.days_before_pay(next)
+    if added > 0 {
+      next_entries = entries.of(next)
+      balances += balances_from(balances[balances.size - 1], next, next_entries, added)
+    }
   }
 
   Forecast {
@@ -53,8 +59,29 @@ pub fn Forecast.of(budget: Budget) -> Forecast {
     month: budget.month,
     opening: budget.opening,
     entries: dated,
+    next_entries,
     balances,
   }
+}
+
+// How a month's first days end, if it begins with `start`. That may be more than a Budget can hold.
+fn balances_from(start: Int, budget: Budget, dated: [Entry], days: Size) -> List<Int> {
+  proved require follow_ledger(dated, budget) and days <= last_day(budget.month)
+  claim result.size == days
+  claim every at, balance in result { balance == start + change_through(dated, at + 1) }
+  claim every at, balance in result {
+    balance - start == ledger.balance_after(budget, at + 1) - budget.opening
+  }
+
+  prove every day in 1..=last_day(budget.month) {
+    budget.opening + change_through(dated, day) == ledger.balance_after(budget, day)
+  } by {
+    days_add_up(dated, budget, day)
+  }
+
+  List.filled_by(days, at => {
+    start + dated.sum(entry => if entry.day <= at + 1 { entry.change } else { 0 })
+  })
 }
 
 spec fn change_through(dated: [Entry], day: Int) -> Int {
@@ -72,23 +99,37 @@ proof fn days_add_up(dated: [Entry], budget: Budget, day: Int) {
   }
 }
 
-pub fn Forecast.days(self) -> List<Day> { calendar.all_days(@month) }
+pub fn Forecast.days(self) -> List<Nth> {
+  claim result.size == @balances.size and every at, day in result { day == at + 1 }
 
-pub fn Forecast.date(self, day: Day) -> Date { calendar.date_in(@month, day) }
+  List<Nth>.filled_by(@balances.size, at => at + 1)
+}
 
-pub fn Forecast.balance_after(self, day: Day) -> Int {
-  claim result == ledger.balance_after(@budget, day)
+// Whether this day is one of next month's.
+pub fn Forecast.is_added(self, day: Nth) -> Bool { day > calendar.length(@month) }
+
+pub fn Forecast.date(self, day: Nth) -> Date {
+  @month.first_day().plus_days(day - 1) else panic("no days are added past the calendar's end")
+}
+
+pub fn Forecast.balance_after(self, day: Nth) -> Int {
+  claim result == horizon.balance_after(@budget, day)
 
   @balances[day - 1]
 }
 
-pub fn Forecast.balance_before(self, day: Day) -> Int {
-  claim result == ledger.balance_after(@budget, day - 1)
+pub fn Forecast.balance_before(self, day: Nth) -> Int {
+  claim result == horizon.balance_after(@budget, day - 1)
 
   if day == 1 { @opening } else { @balances[day - 2] }
 }
 
-pub fn Forecast.closing(self) -> Int { @balances[@balances.size - 1] }
+// What the month itself ends with, before any added days.
+pub fn Forecast.closing(self) -> Int {
+  claim result == ledger.balance_after(@budget, last_day(@month))
+
+  @balances[calendar.length(@month) - 1]
+}
 
 pub fn Forecast.days_overdrawn(self) -> Int { @balances.count(balance => balance < 0) }
 
@@ -101,18 +142,24 @@ pub fn Forecast.tightest(self) -> Low {
   claim (result.balance >= 0) == horizon.is_never_overdrawn(@budget)
 
   // No bill bounces in a month that's said to clear.
-  claim every day in 1..=last_day(@month) { result.balance < 0 or ledger.bills_clear(@budget, day) }
+  claim every day in 1..=@balances.size { result.balance < 0 or horizon.bills_clear(@budget, day) }
+
+  prove every day in 1..=@balances.size {
+    @balances[day - 1] < 0 or horizon.bills_clear(@budget, day)
+  } by {
+    horizon.bills_clear_unless_overdrawn(@budget, day)
+  }
 
   @lowest_between(1, @balances.size)
 }
 
-fn Forecast.lowest_between(self, first: Day, last: Day) -> Low {
+fn Forecast.lowest_between(self, first: Nth, last: Nth) -> Low {
   require first <= last <= @balances.size
   claim first <= result.day <= last and result.balance == @balances[result.day - 1]
   claim every at in first - 1..last { @balances[at] >= result.balance }
   claim every at in first - 1..result.day - 1 { @balances[at] > result.balance }
 
-  var lowest: Day = first
+  var lowest: Nth = first
   for day in first..=last {
     if @balance_after(day) < @balance_after(lowest) { lowest = day }
   }
@@ -120,58 +167,67 @@ fn Forecast.lowest_between(self, first: Day, last: Day) -> Low {
   Low { day: lowest, balance: @balance_after(lowest) }
 }
 
-pub fn Forecast.pay_on(self, day: Day) -> List<Entry> {
-  claim if day <= last_day(@month) {
-    net_of(result) == ledger.pay_due(@budget, day)
-      and result.is_empty() != ledger.is_payday(@budget, day)
+fn Forecast.entries_on(self, day: Nth, is_wanted: fn(Kind) -> Bool) -> List<Entry> {
+  length = calendar.length(@month)
+  if day <= length {
+    return @entries.filter(entry => entry.day == day and is_wanted(entry.kind))
   }
 
-  @entries.filter(entry => entry.day == day and entry.kind is :pay)
+  @next_entries.filter(entry => entry.day == day - length and is_wanted(entry.kind))
 }
 
-pub fn Forecast.bills_on(self, day: Day) -> List<Entry> {
-  claim if day <= last_day(@month) {
-    net_of(result) == -ledger.bills_due(@budget, day)
-      and result.is_empty() != ledger.has_bills_due(@budget, day)
+pub fn Forecast.pay_on(self, day: Nth) -> List<Entry> {
+  claim if day <= @balances.size {
+    net_of(result) == horizon.pay_due(@budget, day)
+      and result.is_empty() != horizon.is_payday(@budget, day)
   }
 
-  @entries.filter(entry => entry.day == day and entry.kind is :bill(_))
+  @entries_on(day, kind => kind is :pay)
 }
 
-pub fn Forecast.spending_on(self, day: Day) -> List<Entry> {
-  claim if day <= last_day(@month) { net_of(result) == -ledger.spending_due(@budget, day) }
+pub fn Forecast.bills_on(self, day: Nth) -> List<Entry> {
+  claim if day <= @balances.size {
+    net_of(result) == -horizon.bills_due(@budget, day)
+      and result.is_empty() != horizon.has_bills_due(@budget, day)
+  }
 
-  @entries.filter(entry => entry.day == day and entry.kind is :spending(_))
+  @entries_on(day, kind => kind is :bill(_))
+}
+
+pub fn Forecast.spending_on(self, day: Nth) -> List<Entry> {
+  claim if day <= @balances.size { net_of(result) == -horizon.spending_due(@budget, day) }
+
+  @entries_on(day, kind => kind is :spending(_))
 }
 
 // A bank may take a day's bills in any order, so they clear only if there's enough for them all.
-pub fn Forecast.bills_clear_on(self, day: Day) -> Bool {
-  claim if day <= last_day(@month) { result == ledger.bills_clear(@budget, day) }
+pub fn Forecast.bills_clear_on(self, day: Nth) -> Bool {
+  claim if day <= @balances.size { result == horizon.bills_clear(@budget, day) }
 
   bills = @bills_on(day)
   bills.is_empty() or @balance_before(day) + net(@pay_on(day)) + net(bills) >= 0
 }
 
 pub fn Forecast.stretches(self) -> List<Stretch> {
-  // Every day of the month is in exactly one.
-  claim result.first()?.first == 1 and result.last()?.last == last_day(@month)
+  // Every day is in exactly one, including those that are added.
+  claim result.first()?.first == 1 and result.last()?.last == @balances.size
   claim every at in 1..result.size { result[at].first == result[at - 1].last + 1 }
 
   // The month is cut at each payday, and nowhere else.
   claim every stretch in result {
-    stretch.first == 1 or ledger.is_payday(@budget, stretch.first)
+    stretch.first == 1 or horizon.is_payday(@budget, stretch.first)
   }
 
   claim every stretch in result {
-    every day in stretch.first + 1..=stretch.last { not ledger.is_payday(@budget, day) }
+    every day in stretch.first + 1..=stretch.last { not horizon.is_payday(@budget, day) }
   }
 
   claim every stretch in result { is_true_to(stretch, @budget) }
 
   starts = @days().filter(day => day == 1 or not @pay_on(day).is_empty())
   prove calendar.are_ascending(starts)
-  prove every day in 1..=last_day(@month) {
-    starts.has(day) == (day == 1 or ledger.is_payday(@budget, day))
+  prove every day in 1..=@balances.size {
+    starts.has(day) == (day == 1 or horizon.is_payday(@budget, day))
   }
 
   List.filled_by(starts.size, at => {
@@ -179,31 +235,37 @@ pub fn Forecast.stretches(self) -> List<Stretch> {
   })
 }
 
+// The bills that don't clear, in any stretch.
+pub fn Forecast.unpaid(self) -> List<Text> { @stretch(1, @balances.size).unpaid }
+
 // A stretch's figures are those of its own days, and it names a bill just if one doesn't clear.
 spec fn is_true_to(stretch: Stretch, budget: Budget) -> Bool {
   opaque
 
   (first, last, low) = (stretch.first, stretch.last, stretch.low)
   first <= low.day <= last
-    and stretch.pay == ledger.pay_due(budget, first)
-    and stretch.bills == range_list(first, last + 1).sum(day => ledger.bills_due(budget, day))
-    and low.balance == ledger.balance_after(budget, low.day)
-    and (every day in first..=last { low.balance <= ledger.balance_after(budget, day) })
-    and stretch.unpaid.is_empty() == every day in first..=last { ledger.bills_clear(budget, day) }
+    and stretch.pay == horizon.pay_due(budget, first)
+    and stretch.bills == range_list(first, last + 1).sum(day => horizon.bills_due(budget, day))
+    and low.balance == horizon.balance_after(budget, low.day)
+    and (every day in first..=last { low.balance <= horizon.balance_after(budget, day) })
+    and stretch.unpaid.is_empty() == every day in first..=last { horizon.bills_clear(budget, day) }
 }
 
-fn Forecast.stretch(self, first: Day, last: Day) -> Stretch {
+fn Forecast.stretch(self, first: Nth, last: Nth) -> Stretch {
   require first <= last <= @balances.size
   claim result.first == first and result.last == last and is_true_to(result, @budget)
 
   var bills = 0, unpaid = List<Text>()
   for day in Int(first)..last + 1 {
-    invariant bills == range_list(first, day).sum(it => ledger.bills_due(@budget, it))
-    invariant unpaid.is_empty() == every it in Int(first)..day { ledger.bills_clear(@budget, it) }
+    invariant bills == range_list(first, day).sum(it => horizon.bills_due(@budget, it))
+    invariant unpaid.is_empty() == every it in Int(first)..day { horizon.bills_clear(@budget, it) }
 
     due = @bills_on(day)
     bills -= net(due)
-    if not @bills_clear_on(day) { unpaid.extend(due.map(bill => bill.name)) }
+    if @bills_clear_on(day) { continue }
+
+    // A bill that bounces in both months is named once.
+    unpaid += due.map(bill => bill.name).filter(name => not (@is_added(day) and unpaid.has(name)))
   }
 
   Stretch {

@@ -1,3 +1,4 @@
+import time { Day }
 import ./budget { Paycheck }
 import ./calendar { Schedule }
 import ./category { Bill, Category, Pace }
@@ -14,10 +15,11 @@ test "the balance follows the pay, the bills and the spending" {
   expect forecast.days_overdrawn() == 10
 }
 
+// May's first four days each take $14.52 of Food from the $150 that April ends with.
 test "the month is cut at each payday" {
   stretches = Forecast.of(small_budget()).stretches()
   expect stretches.map(it => (Int(it.first), Int(it.last), it.pay, it.bills, it.low.balance))
-    == [(1, 4, 0, 0, 4000), (5, 19, 100_000, 120_000, -48_500), (20, 30, 100_000, 0, 15_000)]
+    == [(1, 4, 0, 0, 4000), (5, 19, 100_000, 120_000, -48_500), (20, 34, 100_000, 0, 9192)]
   expect stretches.map(it => it.unpaid.join(",")) == ["", "Rent", ""]
 }
 
@@ -61,7 +63,12 @@ test "no bill is unpaid in a month that's said to clear, and the stretches leave
   stretches = forecast.stretches()
   expect forecast.tightest().balance < 0 or stretches.all(it => it.unpaid.is_empty())
   expect stretches.sum(it => it.pay) == budget.income()
-  expect stretches.sum(it => it.bills) == budget.categories.sum(it => it.billed())
+  last = forecast.date(forecast.balances.size)
+  due_again = budget.categories
+    .flat_map(it => it.bills)
+    .filter(bill => last.year_month() != budget.month and bill.day <= last.day)
+  expect stretches.sum(it => it.bills)
+    == budget.categories.sum(it => it.billed()) + due_again.sum(it => it.amount)
   expect stretches.map(it => it.low.balance).min() == forecast.tightest().balance
 }
 
@@ -103,8 +110,23 @@ test "the bills that are named as unpaid are those that a walk through the month
     if balance < 0 { overdrawn += 1 }
   }
 
+  expect forecast.closing() == balance
+
+  // May also spends a cent a day, until its 31st.
+  for day in 1..(pay.map(it => Int(it.0)).min() else 1) {
+    owed = bills.filter(it => it.day == day)
+    balance -= owed.sum(it => it.amount)
+    edit named = unpaid[unpaid.size - 1]
+    for bill in owed {
+      if balance < 0 and not named.has(bill.name) { named.push(bill.name) }
+    }
+
+    balance -= 1
+    if balance < 0 { overdrawn += 1 }
+  }
+
   expect forecast.stretches().map(it => it.unpaid) == unpaid
-  expect forecast.days_overdrawn() == overdrawn and forecast.closing() == balance
+  expect forecast.days_overdrawn() == overdrawn
 }
 
 // The pay is small, so that what the month ends with can be typed as a starting balance.
@@ -131,4 +153,15 @@ test "the added days are next month's, up to its first payday, from this month's
   next = Forecast.of(Budget { ..budget, month: later, opening: forecast.closing() })
   unpaid_days = next.days().find_where(day => not next.pay_on(day).is_empty()) else 0
   expect forecast.balances[calendar.length(month)..] == next.balances[..unpaid_days]
+}
+
+test "next month starts from a balance that's too large to be typed" {
+  var budget = Budget { ..small_budget(), opening: money.max_cents }
+  budget.categories.clear()
+  expect Forecast.of(budget).balances[30..] == [money.max_cents + 200_000; 4]
+}
+
+test "the calendar's last month has no days added" {
+  forecast = Forecast.of(Budget { ..small_budget(), month: YearMonth { year: 9999, month: 12 } })
+  expect forecast.days().map(day => "{forecast.date(day)}").last() == "9999-12-31"
 }

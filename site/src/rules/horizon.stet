@@ -2,6 +2,7 @@
 // budget's month, so the 31st day of a June is July 1. Only the claims use this.
 import ./budget { Budget }
 import ./calendar { last_day }
+import ./category { Pace }
 import ./ledger
 
 // The calendar's very last month stands in for its own next. `covers` leaves those days out.
@@ -31,4 +32,82 @@ pub spec fn balance_after(budget: Budget, day: Int) -> Int {
   if day <= last { return ledger.balance_after(budget, day) }
   change = ledger.balance_after(next_month(budget), day - last) - budget.opening
   ledger.balance_after(budget, last) + change
+}
+
+pub spec fn is_payday(budget: Budget, day: Int) -> Bool {
+  last = last_day(budget.month)
+  if day <= last { return ledger.is_payday(budget, day) }
+  ledger.is_payday(next_month(budget), day - last)
+}
+
+pub spec fn pay_due(budget: Budget, day: Int) -> Int {
+  last = last_day(budget.month)
+  if day <= last { return ledger.pay_due(budget, day) }
+  ledger.pay_due(next_month(budget), day - last)
+}
+
+pub spec fn has_bills_due(budget: Budget, day: Int) -> Bool {
+  last = last_day(budget.month)
+  if day <= last { return ledger.has_bills_due(budget, day) }
+  ledger.has_bills_due(next_month(budget), day - last)
+}
+
+pub spec fn bills_due(budget: Budget, day: Int) -> Int {
+  last = last_day(budget.month)
+  if day <= last { return ledger.bills_due(budget, day) }
+  ledger.bills_due(next_month(budget), day - last)
+}
+
+pub spec fn spending_due(budget: Budget, day: Int) -> Int {
+  last = last_day(budget.month)
+  if day <= last { return ledger.spending_due(budget, day) }
+  ledger.spending_due(next_month(budget), day - last)
+}
+
+// A day's bills are paid from what the day before left and that day's pay, ahead of any spending.
+pub spec fn bills_clear(budget: Budget, day: Int) -> Bool {
+  not has_bills_due(budget, day)
+    or bills_due(budget, day) <= balance_after(budget, day - 1) + pay_due(budget, day)
+}
+
+pub proof fn bills_clear_unless_overdrawn(budget: Budget, day: Int) {
+  require day >= 1
+  claim balance_after(budget, day) < 0 or bills_clear(budget, day)
+
+  prove spending_due(budget, day) >= 0
+}
+
+// An added day has the balance that next month shows, when it's started from this month's last.
+pub proof fn added_days_are_next_months(budget: Budget, next: Budget, day: Int) {
+  spec last = last_day(budget.month)
+
+  require budget.month.plus_months(1) == next.month and day >= 0
+  require next.opening == ledger.balance_after(budget, last)
+  require identical(next, Budget { ..budget, month: next.month, opening: next.opening })
+
+  claim balance_after(budget, last + day) == ledger.balance_after(next, day)
+
+  if day > 0 {
+    added_days_are_next_months(budget, next, day - 1)
+    prove every category in next.categories {
+      ledger.spending_due_in(category, next_month(budget), day)
+        == ledger.spending_due_in(category, next, day)
+    } by {
+      spending_days_ignore_the_opening(category.pace, next_month(budget), next, day - 1)
+      spending_days_ignore_the_opening(
+        category.pace,
+        next_month(budget),
+        next,
+        last_day(next.month),
+      )
+    }
+  }
+}
+
+proof fn spending_days_ignore_the_opening(pace: Pace, one: Budget, other: Budget, last: Int) {
+  require one.month == other.month and identical(one.paychecks, other.paychecks) and last >= 0
+  claim ledger.spending_days_through(pace, one, last)
+    == ledger.spending_days_through(pace, other, last)
+
+  if last > 0 { spending_days_ignore_the_opening(pace, one, other, last - 1) }
 }

@@ -12,12 +12,6 @@ pub spec fn balance_after(budget: Budget, day: Int) -> Int {
   after_bills - spending_due(budget, day)
 }
 
-// A day's bills are paid from what the day before left and that day's pay, ahead of any spending.
-pub spec fn bills_clear(budget: Budget, day: Int) -> Bool {
-  not has_bills_due(budget, day)
-    or bills_due(budget, day) <= balance_after(budget, day - 1) + pay_due(budget, day)
-}
-
 pub spec fn is_payday(budget: Budget, day: Int) -> Bool {
   any paycheck in budget.paychecks { payments_on(paycheck.schedule, budget.month, day) > 0 }
 }

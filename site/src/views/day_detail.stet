@@ -1,10 +1,9 @@
 import locale
-import time { Day }
-import ../rules/forecast { Forecast }
+import ../rules/forecast { Forecast, Nth }
 import ../rules/money { dollars }
 
 // Lists all that goes in and out on one day, in the order that it's taken.
-pub view DayDetail(forecast: Forecast, day: Day) {
+pub view DayDetail(forecast: Forecast, day: Nth) {
   entries = forecast.pay_on(day) + forecast.bills_on(day) + forecast.spending_on(day)
 
   <div class="day-detail">

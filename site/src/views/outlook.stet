@@ -2,7 +2,7 @@ import icons { Icon }
 import time { Day }
 import ../rules/advice
 import ../rules/calendar
-import ../rules/forecast { Forecast }
+import ../rules/forecast { Forecast, Nth }
 import ../rules/money { dollars }
 import ../state
 import ./comparison { Comparison }
@@ -12,15 +12,27 @@ import ./stretches { Stretches }
 import ./strip { Strip }
 import ./words
 
+// A day that was clicked. It keeps its date when the month changes, as nearly as the strip allows.
+type Pick { day: Day, is_added: Bool }
+
+fn Pick.of(forecast: Forecast, day: Nth) -> Pick {
+  Pick { day: forecast.date(day).day, is_added: forecast.is_added(day) }
+}
+
+fn Pick.day_in(self, forecast: Forecast) -> Nth {
+  if not @is_added { return calendar.day_in(forecast.month, @day) }
+  min(calendar.length(forecast.month) + @day, forecast.balances.size)
+}
+
 pub view Outlook() {
-  var picked: Day? = none
+  var picked: Pick? = none
   var compared_name: Text? = none
 
   live forecast = state.forecast
   live compared = state.ranking.first_where(
     it => it.version is some(version) and version.name == @compared_name
   )?.forecast
-  live day = calendar.day_in(@forecast.month, @picked else @forecast.tightest().day)
+  live day = @picked?.day_in(@forecast) else @forecast.tightest().day
 
   <section class="panel" id="outlook" aria-label="The month, day by day">
     <header>
@@ -34,7 +46,12 @@ pub view Outlook() {
         />
       </label>
     </header>
-    <Strip forecast={@forecast} compared={@compared} picked={@day} on.pick={@picked = value}/>
+    <Strip
+      forecast={@forecast}
+      compared={@compared}
+      picked={@day}
+      on.pick={@picked = Pick.of(@forecast, value)}
+    />
     <Comparison chosen={edit @compared_name}/>
     <Stretches forecast={@forecast}/>
     <Advice/>
@@ -45,7 +62,7 @@ pub view Outlook() {
 view Verdict(forecast: Forecast) {
   low = forecast.tightest()
   date = words.date(forecast, low.day)
-  unpaid = forecast.stretches().flat_map(stretch => stretch.unpaid)
+  unpaid = forecast.unpaid()
 
   <hgroup class="verdict">
     if low.balance < 0 {

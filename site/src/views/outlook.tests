@@ -1,5 +1,5 @@
 import test_tabs { css, open_tab, wait }
-import time { Date }
+import time { Date, YearMonth }
 import ../driving { amounts, open_small, open_with, slide, text_of }
 import ../rules/budget { Budget }
 import ../rules/category { Bill }
@@ -32,11 +32,12 @@ test "a month is short if spending overdraws it, though no bill is blamed" {
   expect tab.count(css(".unpaid")) == 0
 }
 
+// Phone bounces on April 2, and again on May 2.
 test "the verdict names the unpaid bills of every stretch" {
   var budget = small_budget()
   budget.categories[3].bills.push(Bill { id: 2, name: "Phone", amount: 15_000, day: 2 })
   expect text_of(open_with(budget), ".verdict p")
-    == "There isn’t enough for Phone and Rent. The account is overdrawn for 13 days."
+    == "There isn’t enough for Phone and Rent. The account is overdrawn for 17 days."
 }
 
 // The balances run from $1,057.50 down to -$352.50, so zero is three quarters of the way down.
@@ -46,9 +47,9 @@ test "bars rise and fall from zero, over the days that have pay and bills" {
   expect tab.attribute(css(".day:nth-child(19) .bar"), "style") == "top: 75%; bottom: 0%;"
   expect tab.attribute(css(".tick.zero"), "style") == "top: 75%;"
   flag = tab.attribute(css(".flag"), "style") else ""
-  expect flag.starts_with("left: 61.66") and flag.ends_with("height: 75%;")
+  expect flag.starts_with("left: 54.41") and flag.ends_with("height: 75%;")
   expect text_of(tab, ".tick") == "$0 | $500 | $1,000"
-  expect tab.count(css(".day")) == 30 and tab.count(css(".bar.overdrawn")) == 10
+  expect tab.count(css(".day")) == 34 and tab.count(css(".bar.overdrawn")) == 10
   expect text_of(tab, ".day:has(.pay) .date") == "5 | 20"
   expect text_of(tab, ".day:has(.bill.unpaid) .date") == "10"
   expect tab.is_checked("Apr 19: −$352.50")
@@ -57,9 +58,9 @@ test "bars rise and fall from zero, over the days that have pay and bills" {
 test "each stretch between paydays has its pay, its bills and its low" {
   tab = open_small()
   expect text_of(tab, ".span > *")
-    == "Apr 1–4 | No pay yet | Apr 5–19 | $1,000 pay | Apr 20–30 | $1,000 pay"
+    == "Apr 1–4 | No pay yet | Apr 5–19 | $1,000 pay | Apr 20–May 4 | $1,000 pay"
   expect text_of(tab, ".figures")
-    == "Bills $0 · Low $40 | Bills $1,200 · Low −$485 | Bills $0 · Low $150"
+    == "Bills $0 · Low $40 | Bills $1,200 · Low −$485 | Bills $0 · Low $91.92"
   expect text_of(tab, ".outcome") == "No bills due | Short for Rent | No bills due"
 }
 
@@ -69,7 +70,7 @@ test "the starting balance decides whether the rent clears, and whether the mone
     ("585", "No bills due | Bills clear | No bills due"),
     ("435", "No bills due | Overdrawn | No bills due"),
     ("434.99", "No bills due | Short for Rent | No bills due"),
-    ("-20", "Overdrawn | Short for Rent | No bills due"),
+    ("-20", "Overdrawn | Short for Rent | Overdrawn"),
   ] {
     tab.type("Starting balance", opening)
     tab.press("enter")
@@ -95,7 +96,7 @@ test "another month has its own paydays, and a picked day that it lacks moves to
   tab.click("Previous month")
   tab.click("Previous month")
   expect text_of(tab, ".equation dd") == "$2,000 | $1,950 | $50"
-  expect text_of(tab, ".span b") == "Feb 1–4 | Feb 5–18 | Feb 19–28"
+  expect text_of(tab, ".span b") == "Feb 1–4 | Feb 5–18 | Feb 19–Mar 4"
   expect text_of(tab, ".day-detail h3") == "Sunday, February 28, 2027"
 }
 
@@ -154,4 +155,42 @@ test "rent that's due before next month's first pay counts in the verdict, but n
   tab.click("Jul 1: −$60")
   expect text_of(tab, ".day-detail .heading > *") == "Thursday, July 1, 2027 | From $1,170 to −$60"
   expect text_of(tab, ".day-detail li") == "Rent −$1,200 | Food −$30"
+}
+
+test "the last stretch runs into the new year, and nothing is drained for it" {
+  var budget = Budget {
+    ..june_budget(),
+    month: YearMonth { year: 2027, month: 12 },
+    opening: 170_000,
+  }
+
+  budget.paychecks[0].amount = 200_000
+  budget.paychecks[0].schedule = :monthly(15)
+  budget.categories.truncate(2)
+  tab = open_with(budget)
+  expect text_of(tab, ".span b") == "Dec 1–14 | Dec 15–Jan 14"
+  expect text_of(tab, ".outcome") == "Bills clear | Overdrawn"
+  expect text_of(tab, ".verdict > *")
+    == "You’re $50 short on Jan 14 | The account is overdrawn for 2 days."
+  expect text_of(tab, ".equation dd") == "$2,000 | $2,130 | −$130"
+  expect amounts(tab) == "$930 $1,200" and text_of(tab, ".ends-with") == "$1,570"
+}
+
+test "a picked day of next month keeps its date, or moves to the last that's shown" {
+  tab = open_with(june_budget())
+  tab.click("Jul 8: −$270")
+  for expected in ["Sunday, August 8, 2027", "Monday, September 6, 2027"] {
+    tab.click("Next month")
+    expect text_of(tab, ".day-detail h3") == expected
+  }
+}
+
+test "a shortfall next month can be mended by a move to one of this month's paydays" {
+  tab = open_with(june_budget())
+  expect text_of(tab, ".advice p")
+    == "Ask to move Rent from the 1st to the 15th, and this month clears."
+  tab.click("Try it")
+  expect text_of(tab, ".verdict > *")
+    == "Every bill clears | The tightest day is Jun 28, with $232 left."
+  expect tab.is_visible("Jul 12: $810")
 }

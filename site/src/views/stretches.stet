@@ -26,6 +26,7 @@ pub view Stretches(forecast: Forecast) {
 
 fn span(forecast: Forecast, stretch: Stretch) -> Text {
   first = words.date(forecast, stretch.first)
+  if forecast.is_added(stretch.last) { return "{first}–{words.date(forecast, stretch.last)}" }
   if stretch.first == stretch.last { first } else { "{first}–{stretch.last}" }
 }
 

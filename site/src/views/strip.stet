@@ -1,8 +1,7 @@
 // The strip of days, with a bar for the balance that each one ends on.
 import icons { Icon }
-import time { Day }
 import ../rules/axis { Axis }
-import ../rules/forecast { Forecast }
+import ../rules/forecast { Forecast, Nth }
 import ../rules/money { dollars }
 import ../state
 import ./emblem { EmblemIcon }
@@ -10,8 +9,11 @@ import ./words
 
 const max_bills_drawn = 3
 
-pub view Strip(forecast: Forecast, compared: Forecast?, picked: Day, on.pick: Day) {
-  live axis = Axis.around(forecast.balances + (compared?.balances else []))
+pub view Strip(forecast: Forecast, compared: Forecast?, picked: Nth, on.pick: Nth) {
+  // A version has its own next payday, so it's drawn only on the days that both have.
+  live traced =
+    compared.map(it => it.balances[..min(it.balances.size, forecast.balances.size)].list()) else []
+  live axis = Axis.around(forecast.balances + @traced)
 
   <div class="strip">
     <div class="backdrop" aria-hidden="true">
@@ -33,13 +35,15 @@ pub view Strip(forecast: Forecast, compared: Forecast?, picked: Day, on.pick: Da
       }
     </div>
     <div class="backdrop" aria-hidden="true">
-      if compared is some(other) { <Outline forecast={other} axis={@axis}/> }
+      if not @traced.is_empty() {
+        <Outline balances={@traced} days={forecast.balances.size} axis={@axis}/>
+      }
       <Flag forecast={forecast} axis={@axis}/>
     </div>
   </div>
 }
 
-view Column(forecast: Forecast, axis: Axis, day: Day, is_picked: Bool, on.pick) {
+view Column(forecast: Forecast, axis: Axis, day: Nth, is_picked: Bool, on.pick) {
   balance = forecast.balance_after(day)
   bills = forecast.bills_on(day)
   is_payday = not forecast.pay_on(day).is_empty()
@@ -92,14 +96,14 @@ view Flag(forecast: Forecast, axis: Axis) {
   </div>
 }
 
-// Traces where the tops of another forecast's bars would be.
-view Outline(forecast: Forecast, axis: Axis) {
-  steps = forecast.days().map(day => {
-    depth = axis.depth(forecast.balance_after(day)).to_fixed(1)
-    "{day - 1},{depth} {day},{depth}"
+// Traces where the tops of another forecast's bars would be, on a strip that has this many days.
+view Outline(balances: [Int], days: Int, axis: Axis) {
+  steps = List.filled_by(balances.size, at => {
+    depth = axis.depth(balances[at]).to_fixed(1)
+    "{at},{depth} {at + 1},{depth}"
   })
 
-  <svg class="outline" viewBox="0 0 {steps.size} 100" preserveAspectRatio="none">
+  <svg class="outline" viewBox="0 0 {days} 100" preserveAspectRatio="none">
     <polyline points={steps.join(" ")}/>
   </svg>
 }

@@ -40,7 +40,7 @@ pub view Versions() {
       <hgroup>
         <h2 id="versions-title">"Versions, by their tightest day"</h2>
         <p>
-          "Save the plan, change something, and compare. Each is run through the same month from the same starting balance."
+          "Save the plan, change something, and compare. Each is run through the same month from the same starting balance, and on to its own next payday."
         </p>
       </hgroup>
       <SaveForm/>

@@ -1,7 +1,7 @@
 import test_tabs { BrowserTab, css }
 import ../driving { amounts, open_small, open_with, slide, text_of }
 import ../rules/budget { Budget }
-import ../rules/fixtures { small_budget }
+import ../rules/fixtures { june_budget, small_budget }
 
 with test_tabs
 
@@ -124,4 +124,39 @@ test "no cell of the table cuts off what's in it, on any screen" {
     tab.resize(width, 800)
     expect not tab.overflows_horizontally(css(".versions td, html"))
   }
+}
+
+fn open_june_with_versions() -> BrowserTab {
+  var less_food = june_budget(), salary = june_budget()
+  less_food.categories[0].flexible = 62_000
+  salary.paychecks[0].amount = 260_000
+  salary.paychecks[0].schedule = :monthly(1)
+  open_with(june_budget(), versions: [
+    Version.of("Less food", less_food),
+    Version.of("Salary", salary),
+  ])
+}
+
+test "each version is ranked through to its own next payday" {
+  tab = open_june_with_versions()
+  expect text_of(tab, ".versions .name") == "Salary | Less food | Your plan now"
+  expect text_of(tab, ".tightest") == "$770 on Jun 30 | $40 on Jul 12 | −$390 on Jul 12"
+  expect text_of(tab, ".days-overdrawn") == "0 | 0 | 12"
+  expect text_of(tab, ".ends-with") == "$770 | $1,480 | $1,170"
+}
+
+// Each day of an outline has two points.
+fn days_traced(tab: BrowserTab) -> Int {
+  (tab.attribute(css("polyline"), "points") else "").words().list().size / 2
+}
+
+test "a version that's drawn over the strip stops where either ends" {
+  tab = open_june_with_versions()
+  tab.click("Salary low $770")
+  expect days_traced(tab) == 30 and tab.count(css(".day")) == 42
+  tab.click("Less food low $40")
+  expect days_traced(tab) == 42
+  tab.click("Open Salary")
+  tab.click("Replace it")
+  expect days_traced(tab) == 30 and tab.count(css(".day")) == 30
 }

@@ -1,9 +1,8 @@
 // The phrases that the views share.
 import locale
-import time { Day }
 import ../rules/budget { Budget }
 import ../rules/category { Category, Pace }
-import ../rules/forecast { Forecast }
+import ../rules/forecast { Forecast, Nth }
 import ../rules/money { dollars }
 
 pub fn ordinal(number: Int) -> Text { "{number}{suffix(number / 10 % 10, number % 10)}" }
@@ -57,7 +56,7 @@ pub fn sources(before: Budget, after: Budget, raised_id: Int) -> Text {
   locale.list(parts)
 }
 
-pub fn date(forecast: Forecast, day: Day) -> Text {
+pub fn date(forecast: Forecast, day: Nth) -> Text {
   locale.date(forecast.date(day), :month_and_day)
 }
 
