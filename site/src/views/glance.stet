@@ -13,6 +13,10 @@ pub view Glance() {
       <small>"Tightest day, {words.date(state.forecast, low.day)} "</small>
       <b class.short={low.balance < 0}>{dollars(low.balance)}</b>
     </span>
-    <Sparkline forecast={state.forecast} axis={Axis.around(state.forecast.balances)}/>
+    <Sparkline
+      forecast={state.forecast}
+      axis={Axis.around(state.forecast.balances)}
+      days={state.forecast.balances.size}
+    />
   </button>
 }

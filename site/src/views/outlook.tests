@@ -45,10 +45,11 @@ test "bars rise and fall from zero, over the days that have pay and bills" {
   tab = open_with(Budget { ..small_budget(), opening: 23_250 })
   expect tab.attribute(css(".day:nth-child(5) .bar"), "style") == "top: 0%; bottom: 25%;"
   expect tab.attribute(css(".day:nth-child(19) .bar"), "style") == "top: 75%; bottom: 0%;"
-  expect tab.attribute(css(".tick.zero"), "style") == "top: 75%;"
+  expect tab.attribute(css(".one-month:not(.added) .zero"), "style") == "top: 75%;"
+  expect tab.attribute(css(".added .zero"), "style") == "top: 75%;"
   flag = tab.attribute(css(".flag"), "style") else ""
-  expect flag.starts_with("left: 54.41") and flag.ends_with("height: 75%;")
-  expect text_of(tab, ".tick") == "$0 | $500 | $1,000"
+  expect flag.starts_with("left: 61.66") and flag.ends_with("height: 75%;")
+  expect text_of(tab, ".tick span") == "$0 | $500 | $1,000"
   expect tab.count(css(".day")) == 34 and tab.count(css(".bar.overdrawn")) == 10
   expect text_of(tab, ".day:has(.pay) .date") == "5 | 20"
   expect text_of(tab, ".day:has(.bill.unpaid) .date") == "10"
@@ -193,4 +194,28 @@ test "a shortfall next month can be mended by a move to one of this month's payd
   expect text_of(tab, ".verdict > *")
     == "Every bill clears | The tightest day is Jun 28, with $232 left."
   expect tab.is_visible("Jul 12: $810")
+}
+
+test "next month's days are named as such, only if there are some" {
+  tab = open_small()
+  expect text_of(tab, ".month-name") == "April | Next month: May"
+  expect text_of(tab, ".added .date") == "1 | 2 | 3 | 4"
+  expect open_with(Budget { ..small_budget(), paychecks: [] }).count(css(".month-name")) == 0
+}
+
+test "however many days are added, each is wide enough to tap, and no dates collide" {
+  set_time_limit(2m)
+  var budget = Budget { ..june_budget(), month: YearMonth { year: 2027, month: 7 } }
+  budget.paychecks[0].schedule = :monthly(each(2, 6, 13, 31))
+  tab = open_with(budget)
+  for width in [1400, 1024, 640, 390] {
+    tab.resize(width, 800)
+    expect tab.bounding_boxes(css(".day")).all(day => day.width >= 7.0)
+    dates = tab.bounding_boxes(css(".date"))
+    for at in 1..dates.size { expect not dates[at].overlaps(dates[at - 1]) }
+    expect not tab.overflows_horizontally(css("html"))
+  }
+
+  tab.tap(css(".added .day:first-child input"))
+  expect text_of(tab, ".day-detail h3") == "Sunday, August 1, 2027"
 }

@@ -1,18 +1,14 @@
 import ../rules/axis { Axis }
 import ../rules/forecast { Forecast }
 
-// The strip of days in miniature.
-pub view Sparkline(forecast: Forecast, axis: Axis) {
-  <svg
-    class="sparkline"
-    viewBox="0 0 {forecast.balances.size} 100"
-    preserveAspectRatio="none"
-    aria-hidden="true"
-  >
+// The strip of days in miniature. It has room for `days`, so that several can be lined up.
+pub view Sparkline(forecast: Forecast, axis: Axis, days: Int) {
+  <svg class="sparkline" viewBox="0 0 {days} 100" preserveAspectRatio="none" aria-hidden="true">
     for at, balance in forecast.balances key at {
       top = axis.depth(max(balance, 0))
       <rect
         class.below={balance < 0}
+        class.added={forecast.is_added(at + 1)}
         x={at}
         y={top}
         width="0.8"

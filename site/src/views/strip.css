@@ -2,14 +2,30 @@
   --plot-height: clamp(10rem, 100vh - 35rem, 22rem);
   --gutter: 2.9rem;
   --headroom: 1.75rem;
-  position: relative;
-  container-type: inline-size;
+  container: strip / inline-size;
   padding-left: var(--gutter);
 }
 
+.months { display: flex; flex-flow: row nowrap; align-items: stretch; gap: 0.75rem 0 }
+.one-month { display: flex; flex: var(--days) 0 0; flex-direction: column; min-width: 0 }
+.chart { position: relative; flex: 1 }
+
+.month-name { color: var(--muted-foreground); font-size: 0.75rem; font-weight: 600; white-space: nowrap }
+
+/* Over just a few days, the name spills to the left, where there's room. */
+.added .month-name { align-self: end; min-width: 100%; color: var(--foreground) }
+
+.added .chart {
+  border-radius: 0 5px 5px 0;
+  background: color-mix(in srgb, var(--foreground) 6%, transparent);
+  box-shadow: inset 1px 0 var(--muted-foreground);
+}
+
+.added .tick span { display: none }
+
 .backdrop {
   position: absolute;
-  inset: var(--headroom) 0 auto var(--gutter);
+  inset: var(--headroom) 0 auto;
   height: var(--plot-height);
   pointer-events: none;
 }
@@ -26,10 +42,11 @@
   white-space: nowrap;
 }
 
-.days { display: flex; gap: 0 }
+.days { display: flex; gap: 0; height: 100% }
 
 .day {
   position: relative;
+  container: day / inline-size;
   display: flex;
   flex: 1;
   flex-direction: column;
@@ -110,6 +127,7 @@ polyline {
 .flag span {
   position: absolute;
   bottom: 100%;
+  translate: calc(-1 * var(--along-strip));
   padding: 0.1rem 0.45rem;
   border-radius: 5px;
   background: var(--flag);
@@ -118,8 +136,17 @@ polyline {
   white-space: nowrap;
 }
 
-/* A phone has room to number only one day in three. */
-@container (max-width: 28rem) {
-  .days, .backdrop { --plot-height: 11rem }
-  .day:not(:nth-child(3n + 1)) .date { visibility: hidden }
+@container strip (max-width: 28rem) {
+  .months { --plot-height: 11rem }
+  .long .months { flex-direction: column }
+  .long .one-month { flex: none; width: min(100%, 100% * var(--days) / var(--days-in-a-row)) }
+  .long .added .month-name { align-self: start }
+  .long .added .tick span { display: block }
+  .long .flag span { translate: calc(-1 * var(--along-month)) }
+}
+
+/* Narrow days have room to number only one in three, and not the one before next month's 1st. */
+@container day (max-width: 0.95rem) {
+  .day:not(:nth-child(3n + 1)) .date,
+  .one-month:not(:last-child) .day:last-child .date { visibility: hidden }
 }

@@ -34,13 +34,14 @@ pub view Versions() {
 
   live table = data_table.table(@rows, row => row.name, @columns, is_paged: false)
   live axis = Axis.around(state.ranking.flat_map(standing => standing.forecast.balances))
+  live days = state.ranking.map(standing => standing.forecast.balances.size).max() else 0
 
   <section class="panel versions" aria-labelledby="versions-title" tabindex="-1">
     <header>
       <hgroup>
         <h2 id="versions-title">"Versions, by their tightest day"</h2>
         <p>
-          "Save the plan, change something, and compare. Each is run through the same month from the same starting balance, and on to its own next payday."
+          "Save the plan, change something, and compare. Each starts this month with the same balance, and runs to its own next payday."
         </p>
       </hgroup>
       <SaveForm/>
@@ -48,13 +49,13 @@ pub view Versions() {
     <data_table.Table table={@table} label="Versions, best first">
       view cell(row, field) {
         standing = state.ranking.get(row.rank) else return
-        <Cell standing={standing} field={field} axis={@axis}/>
+        <Cell standing={standing} field={field} axis={@axis} days={@days}/>
       }
     </data_table.Table>
   </section>
 }
 
-view Cell(standing: Standing, field: Str, axis: Axis) {
+view Cell(standing: Standing, field: Str, axis: Axis, days: Int) {
   low = standing.tightest
 
   match field {
@@ -64,7 +65,7 @@ view Cell(standing: Standing, field: Str, axis: Axis) {
         <span class="badge">"On screen"</span>
       }
     }
-    "shape" => <Sparkline forecast={standing.forecast} axis={axis}/>
+    "shape" => <Sparkline forecast={standing.forecast} axis={axis} days={days}/>
     "tightest" => <span class="tightest">
       <b class.short={low.balance < 0}>{dollars(low.balance)}</b>
       " on {words.date(standing.forecast, low.day)}"

@@ -69,7 +69,7 @@ test "a double click deletes one version, and Undo brings it back" {
 test "a version can be drawn over the strip, on the same scale" {
   tab = open_with_versions()
   tab.click("As it is low −$485")
-  points = tab.attribute(css("polyline"), "points") else ""
+  points = tab.attribute(css(".one-month:not(.added) polyline"), "points") else ""
   expect points.contains(" 4,0.0 5,0.0 ") and points.contains(" 18,100.0 19,100.0 ")
   tab.click("Delete As it is")
   expect tab.count(css(".outline")) == 0
@@ -147,7 +147,9 @@ test "each version is ranked through to its own next payday" {
 
 // Each day of an outline has two points.
 fn days_traced(tab: BrowserTab) -> Int {
-  (tab.attribute(css("polyline"), "points") else "").words().list().size / 2
+  outlines =
+    [css(".one-month:not(.added) polyline"), css(".added polyline")].filter(it => tab.count(it) > 0)
+  outlines.sum(it => (tab.attribute(it, "points") else "").words().list().size / 2)
 }
 
 test "a version that's drawn over the strip stops where either ends" {
