@@ -3,7 +3,7 @@ import time { Date, YearMonth }
 import ../driving { amounts, open_small, open_with, slide, text_of }
 import ../rules/budget { Budget }
 import ../rules/category { Bill }
-import ../rules/fixtures { june_budget, small_budget }
+import ../rules/fixtures { april, june_budget, small_budget }
 
 with test_tabs
 
@@ -218,4 +218,22 @@ test "however many days are added, each is wide enough to tap, and no dates coll
 
   tab.tap(css(".added .day:first-child input"))
   expect text_of(tab, ".day-detail h3") == "Sunday, August 1, 2027"
+}
+
+test "someone who's paid on the last day is told to move the rent to the last day" {
+  var budget = Budget { ..june_budget(), month: april, opening: 0 }
+  budget.paychecks[0].amount = 200_000
+  budget.paychecks[0].schedule = :monthly(31)
+  budget.categories.retain(category => category.name == "Home")
+  tab = open_with(budget)
+  expect text_of(tab, ".advice p")
+    == "Ask to move Rent from the 1st to the last day, and this month clears."
+  tab.click("Try it")
+  expect tab.count(css(".day")) == 60
+  expect tab.name_of(css(".added .day:last-child input")) == "May 30: $800"
+  expect text_of(tab, ".verdict h2") == "Every bill clears"
+  tab.click("Next month")
+  expect text_of(tab, ".verdict h2") == "Every bill clears"
+  tab.click("Edit Home")
+  expect tab.screen().contains(`<Bill 1 day: "Last">`)
 }
