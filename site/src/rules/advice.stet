@@ -4,17 +4,21 @@ import ./budget { Budget }
 import ./calendar { last_day }
 import ./category { Bill, Category }
 import ./forecast { Forecast }
+import ./horizon
 import ./ledger
 
 // `budget` is the plan with the bill moved.
 pub data Postponement { bill: Bill, to: Day, budget: Budget }
 
-// The bill that it names goes to the later payday that it names, and nothing else changes.
+// The bill that it names goes to the later payday that it names, and nothing else changes. A payday
+// on the last day is saved as the 31st, which is the last day of any month.
 spec fn moves_one_bill(move: Postponement, before: Budget) -> Bool {
   opaque
 
+  last = last_day(before.month)
+  payday = min(move.to, last)
   is_to_a_later_payday =
-    move.bill.day < move.to <= last_day(before.month) and ledger.is_payday(before, move.to)
+    move.bill.day < payday and ledger.is_payday(before, payday) and (payday < last or move.to == 31)
   is_to_a_later_payday and any category_at, category in before.categories {
     any bill_at in 0..category.bills.size { moves_bill_at(move, before, category_at, bill_at) }
   }
@@ -34,9 +38,7 @@ spec fn moves_bill_at(move: Postponement, before: Budget, category_at: Int, bill
 // Prefers the smallest bill, and then the shortest delay.
 pub fn postponement(budget: Budget) -> Postponement? {
   claim if result is some(found) { moves_one_bill(found, budget) }
-  claim if result is some(found) and Forecast.of(found.budget) returns forecast {
-    every balance in forecast.balances { balance >= 0 }
-  }
+  claim if result is some(found) { horizon.is_never_overdrawn(found.budget) }
 
   for candidate in candidates(budget).sorted_by(it => (it.bill.amount, it.to - it.bill.day)) {
     if Forecast.of(candidate.budget).tightest().balance >= 0 { return candidate }

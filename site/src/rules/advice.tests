@@ -1,3 +1,6 @@
+import time { YearMonth }
+import ./budget { Paycheck }
+import ./calendar { Schedule }
 import ./fixtures { small_budget }
 
 test "the smallest bill that would do is moved, to the next payday" {
@@ -44,6 +47,60 @@ test "the advice is the best that trying each bill on each later payday finds" (
 
   expect postponement(budget).map(it => (Int(it.bill.amount), it.to - it.bill.day))
     == working.min_by(it => it)
+}
+
+// These days make bills and paydays meet each other, and the ends of short and long months.
+const telling_days: List<Day> = [1, 10, 15, 28, 29, 30, 31]
+
+type Telling = Int where 0 <= it < 7
+type TellingBills = List<(Telling, Hundreds)> where 1 <= it.size <= 3
+
+test "so it is in any month, on any schedule, with the last day saved as the last day" (
+  month: time.Month,
+  first: Telling,
+  second: Telling,
+  due: TellingBills,
+  opening: Hundreds,
+) {
+  shown = YearMonth { year: 2027, month }
+  (day, last) = (telling_days[first], calendar.length(shown))
+  bills = List.filled_by(due.size, id => Bill {
+    id,
+    name: "Loan",
+    amount: due[id].1 * 100,
+    day: telling_days[due[id].0],
+  })
+
+  schedules: List<Schedule> = [
+    :monthly(day),
+    :twice_monthly(day, telling_days[second]),
+    :every_two_weeks(calendar.date_in(shown, day)),
+    :weekly(calendar.date_in(shown, day)),
+  ]
+  for schedule in schedules {
+    paydays = schedule.days_in(shown)
+    budget = Budget {
+      month: shown,
+      opening: opening * 50,
+      paychecks: [Paycheck { id: 1, name: "Job", amount: 1000 / paydays.size, schedule }],
+      categories: [Category { id: 1, name: "Home", bills }],
+    }
+
+    var working = List<(Int, Int, Int, Day)>()
+    for at, bill in bills {
+      for payday in paydays {
+        to: Day = if payday == last { 31 } else { payday }
+        var moved = copy budget
+        moved.categories[0].bills[at].day = to
+        if payday > bill.day and is_short(budget) and not is_short(moved) {
+          working.push((bill.amount, payday - bill.day, bill.id, to))
+        }
+      }
+    }
+
+    expect postponement(budget).map(it => (it.bill.id, it.to))
+      == working.min_by(it => it).map(it => (it.2, it.3))
+  }
 }
 
 fn is_short(budget: Budget) -> Bool { Forecast.of(budget).days_overdrawn() > 0 }
