@@ -1,4 +1,5 @@
-// Looks for one bill that would make the whole month clear if it were due on a later payday.
+// Looks for one bill that would keep the account from being overdrawn, until next month's first
+// payday, if it were due on a later payday.
 import time { Day }
 import ./budget { Budget }
 import ./calendar { last_day }
@@ -40,7 +41,9 @@ pub fn postponement(budget: Budget) -> Postponement? {
   claim if result is some(found) { moves_one_bill(found, budget) }
   claim if result is some(found) { horizon.is_never_overdrawn(found.budget) }
 
-  for candidate in candidates(budget).sorted_by(it => (it.bill.amount, it.to - it.bill.day)) {
+  moves = candidates(budget)
+    .sorted_by(it => (it.bill.amount, calendar.day_in(budget.month, it.to) - it.bill.day))
+  for candidate in moves {
     if Forecast.of(candidate.budget).tightest().balance >= 0 { return candidate }
   }
 
@@ -56,21 +59,28 @@ fn candidates(budget: Budget) -> List<Postponement> {
   low = forecast.tightest()
   if low.balance >= 0 { return [] }
   date = forecast.date(low.day)
-  paydays = calendar.all_days(budget.month)
-    .filter(day => day > date.day and not forecast.pay_on(day).is_empty())
+  paydays = calendar.all_days(budget.month).filter(day => not forecast.pay_on(day).is_empty())
   var found = List<Postponement>()
   for category_at, category in budget.categories {
     for bill_at, bill in category.bills {
       is_due_by_then = calendar.day_in(date.year_month(), bill.day) <= date.day
       if not is_due_by_then or bill.amount < -low.balance { continue }
       for payday in paydays {
-        if payday <= bill.day { continue }
+        to: Day = if payday == calendar.length(budget.month) {
+          calendar.the_last_day
+        } else {
+          payday
+        }
+
+        if payday <= bill.day or to <= date.day { continue }
         var moved = budget
-        moved.categories[category_at].bills[bill_at].day = payday
-        found.push(Postponement { bill, to: payday, budget: moved })
+        moved.categories[category_at].bills[bill_at].day = to
+        found.push(Postponement { bill, to, budget: moved })
 
         // These are the positions that `moves_one_bill` asks for.
         prove moves_bill_at(found[found.size - 1], budget, category_at, bill_at)
+        prove ledger.is_payday(budget, payday) and min(to, last_day(budget.month)) == payday
+        prove moves_one_bill(found[found.size - 1], budget)
       }
     }
   }

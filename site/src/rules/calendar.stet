@@ -59,6 +59,8 @@ pub fn length(month: YearMonth) -> Day {
 }
 
 // What's due on the 31st falls on the last day of a shorter month.
+pub const the_last_day: Day = 31
+
 pub fn day_in(month: YearMonth, day: Day) -> Day { min(day, length(month)) }
 
 pub fn date_in(month: YearMonth, day: Day) -> Date {

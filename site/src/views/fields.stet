@@ -3,6 +3,7 @@ import editing { Draft }
 import form_state
 import router
 import time { Day }
+import ../rules/calendar { the_last_day }
 import ../rules/money { Cents }
 import ./words
 
@@ -23,7 +24,7 @@ pub view DaySelect(edit day: Draft<Day>, ...select) {
   <select value={edit @day} ...>
     for choice in 1..=31 {
       <option value="{choice}">
-        if choice == 31 { "Last" } else { {words.ordinal(choice)} }
+        if choice == the_last_day { "Last" } else { {words.ordinal(choice)} }
       </option>
     }
   </select>

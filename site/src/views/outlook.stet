@@ -85,12 +85,13 @@ view Advice() {
   live postponement = advice.postponement(state.budget)
 
   found = @postponement else return
+  due = if found.to == calendar.the_last_day { "last day" } else { words.ordinal(found.to) }
 
   <div class="advice">
     <Icon name={icons.lightbulb}/>
     <p>
       "Ask to move {found.bill.name} from the {words.ordinal(found.bill.day)} "
-      "to the {words.ordinal(found.to)}, and this month clears."
+      "to the {due}, and this month clears."
     </p>
     <button class="small" on.click={state.change_budget(budget => budget = copy found.budget)}>
       "Try it"

@@ -235,5 +235,5 @@ test "someone who's paid on the last day is told to move the rent to the last da
   tab.click("Next month")
   expect text_of(tab, ".verdict h2") == "Every bill clears"
   tab.click("Edit Home")
-  expect tab.screen().contains(`<Bill 1 day: "Last">`)
+  expect tab.value("Bill 1 day") == "31"  // That's the option "Last".
 }
