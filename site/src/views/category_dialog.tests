@@ -112,3 +112,38 @@ test "a reload asks first if a category's bills are half entered" {
   tab.reload()
   expect tab.browser_messages() == ["Leave site?"]
 }
+
+test "a dearer bill's own category gives in its turn, unless that save set its spending" {
+  (streaming, flexible, expected, sentences) = each(
+    (
+      "115.49",
+      "120",
+      "$203.71 $180",
+      "It comes to $203.71, with a floor of $135.49. That takes $68.22 of unassigned money "
+        + "and $31.78 from Fun’s own flexible spending.",
+    ),
+    (
+      "215.49",
+      "120",
+      "$235.49 $148.22",
+      "It comes to $235.49, with a floor of $235.49. That takes $68.22 of unassigned money, "
+        + "$100 from Fun’s own flexible spending, and $31.78 from Eating out.",
+    ),
+    (
+      "115.49",
+      "130",
+      "$245.49 $138.22",
+      "It comes to $245.49, with a floor of $135.49. That takes $68.22 of unassigned money "
+        + "and $41.78 from Eating out.",
+    ),
+  )
+  tab = open_tab("/")
+  tab.click("Edit Fun")
+  tab.type("Bill 1 amount", streaming)
+  tab.type("Each month", flexible)
+  foretold = text_of(tab, ".preview")
+  tab.click("Save")
+  expect amounts(tab) == "{expected} $240 $520 $647.40 $211.25 $1,250"
+  expect text_of(tab, ".equation dd") == "$3,252.36 | $3,252.36 | $0"
+  expect foretold == sentences
+}
