@@ -121,30 +121,33 @@ pub fn Budget.position_of(self, id: Int) -> Size? {
 // can be afforded, so what they can't cover leaves the plan over its income.
 pub fn Budget.put_category(edit self, category: Category) -> ignorable Size {
   spec before = old @categories
-  spec padded = if result < before.size { before } else { before + [category] }
+  spec is_new = result == before.size
+  spec asked = if is_new { before + [category] } else { before.with_item_at(result, category) }
+  spec is_spared = is_new or category.is_locked or before[result].flexible != category.flexible
+  spec excused = if is_spared { some(Int(result)) } else { none }
   claim identical(self, Budget { ..old self, categories: @categories })
-  claim identical(@categories[result], category)
-  claim gave_in_order(padded, @categories, result)
+  claim if is_spared { identical(@categories[result], category) }
+  claim gave_in_order(asked, @categories, excused)
 
   // It never takes another category's place.
   claim result == before.size or before[result].id == category.id
   claim every at in 0..result { before[at].id != category.id }
 
-  // The others give what this change costs beyond the unassigned money, or else all that they can.
+  // They give what this change costs beyond the unassigned money, or else all that they can.
   // So they give nothing toward an overrun that was there already.
   spec cost =
     amount_of(category) - (if result < before.size { amount_of(before[result]) } else { 0 })
   spec uncovered = max(cost - max(unassigned_of(old self), 0), 0)
-  claim total_of(before) + cost - total_of(@categories) == min(uncovered, spare_of(before, result))
+  claim total_of(before) + cost - total_of(@categories) == min(uncovered, spare_of(asked, excused))
 
   // Nobody gives while there's unassigned money, and the plan only goes further over its income
-  // when the others have nothing left to give.
+  // when there's nothing left to give.
   claim if unassigned_of(self) > 0 {
-    every at in 0..before.size { at == result or identical(@categories[at], before[at]) }
+    every at in 0..asked.size { identical(@categories[at], asked[at]) }
   }
 
   claim if unassigned_of(self) < min(unassigned_of(old self), 0) {
-    spare_of(@categories, result) == 0
+    spare_of(@categories, excused) == 0
   }
 
   was_over = @overrun()
