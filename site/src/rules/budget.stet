@@ -117,8 +117,9 @@ pub fn Budget.position_of(self, id: Int) -> Size? {
 }
 
 // Replaces the category that has this one's id, or else adds it last, and returns its position. If
-// it now costs more, the others give way as they do to a slider. A bill is owed whether or not it
-// can be afforded, so what they can't cover leaves the plan over its income.
+// it now costs more, the categories give way in order. That includes this one, unless it's new or
+// padlocked, or its flexible money has just been set. A bill is owed whether or not it can be
+// afforded, so what they can't cover leaves the plan over its income.
 pub fn Budget.put_category(edit self, category: Category) -> ignorable Size {
   spec before = old @categories
   spec is_new = result == before.size
@@ -152,9 +153,10 @@ pub fn Budget.put_category(edit self, category: Category) -> ignorable Size {
 
   was_over = @overrun()
   at = @position_of(category.id) else @categories.size
+  takes_its_turn = @categories.get(at)?.flexible == category.flexible and not category.is_locked
   if at < @categories.size { @categories[at] = category } else { @categories.push(category) }
   need = max(@overrun() - was_over, 0)
-  giving.drain(edit @categories, need, at)
+  giving.drain(edit @categories, need, if takes_its_turn { none } else { at })
   at
 }
 

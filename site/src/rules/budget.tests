@@ -1,3 +1,4 @@
+import ./category { Bill }
 import ./fixtures { amounts, small_budget }
 
 test "income counts each payday" {
@@ -48,6 +49,14 @@ test "a dearer bill drains the others in order, and a cheaper one frees money" {
 test "a bill that can't be afforded is kept whole, and the plan is over its income" {
   expect amounts(with_rent(150_000)) == [2000, 20_000, 30_000, 150_000]
   expect with_rent(150_000).overrun() == 2000
+}
+
+test "a dearer bill's own category waits for those before it, and is spared by its padlock" {
+  (at, expected) = each((2, [2000, 20_000, 58_000, 120_000]), (1, [2000, 35_000, 43_000, 120_000]))
+  var budget = small_budget()
+  fee = Bill { id: 1, name: "Fee", amount: 15_000, day: 1 }
+  budget.put_category(Category { ..budget.categories[at], bills: [fee] })
+  expect amounts(budget) == expected
 }
 
 test "a new category goes last, and is paid for like any other raise" {

@@ -158,10 +158,10 @@ view SpendingFields(edit draft: Draft<CategoryForm?>) {
 // Says what saving this category would do to the rest of the budget.
 fn preview(before: Budget, category: Category) -> Text {
   var after = copy before
-  after.put_category(category)
-  var text =
-    "It comes to {dollars(category.amount())}, with a floor of {dollars(category.floor())}."
-  sources = words.sources(before, after, category.id)
+  at = after.put_category(category)
+  saved = after.categories[at]
+  var text = "It comes to {dollars(saved.amount())}, with a floor of {dollars(saved.floor())}."
+  sources = words.sources(before, after, category)
   if not sources.is_empty() { text += " That takes {sources}." }
   if after.overrun() > 0 {
     text += " The plan will be {dollars(after.overrun())} over your pay."

@@ -53,7 +53,7 @@ view Movement(budget: Budget) {
         if category.amount() < began_at {
           "{category.name} frees {dollars(began_at - category.amount())}."
         } else {
-          "{category.name} takes {words.sources(state.origin, budget, category.id)}."
+          "{category.name} takes {words.sources(state.origin, budget, category)}."
         }
       </p>
       <button class="small" on.click={state.slide_to(category.id, began_at)}>"Put back"</button>

@@ -43,14 +43,16 @@ fn pace(spent: Pace) -> Text {
   }
 }
 
-// Lists who paid for a raise of the category that has this id. It's empty if nobody did.
-pub fn sources(before: Budget, after: Budget, raised_id: Int) -> Text {
+// Lists who paid for a raise, given the category as it was asked for. It's empty if nobody did.
+pub fn sources(before: Budget, after: Budget, raised: Category) -> Text {
   var parts = List<Text>()
   unassigned = max(before.unassigned(), 0) - max(after.unassigned(), 0)
   if unassigned > 0 { parts.push("{dollars(unassigned)} of unassigned money") }
   for at, was in before.categories {
-    given = was.amount() - after.categories[at].amount()
-    if was.id != raised_id and given > 0 { parts.push("{dollars(given)} from {was.name}") }
+    is_raised = was.id == raised.id
+    given = (if is_raised { raised } else { was }).amount() - after.categories[at].amount()
+    giver = if is_raised { "{raised.name}’s own flexible spending" } else { was.name }
+    if given > 0 { parts.push("{dollars(given)} from {giver}") }
   }
 
   locale.list(parts)
