@@ -1,9 +1,9 @@
 import json
 import test_tabs { BrowserTab, css, open_tab }
 import ./driving { amounts, open_small, open_with, slide, slider, text_of }
-import ./rules/budget { Paycheck }
+import ./rules/budget { Budget, Paycheck }
 import ./rules/category { Category }
-import ./rules/fixtures { small_budget }
+import ./rules/fixtures { june_budget, small_budget }
 import ./rules/household { Household }
 import ./rules/money
 
@@ -226,4 +226,26 @@ test "changes add up in a browser that has never been able to save" {
   tab.set_storage_full(true)
   for _ in 0..2 { tab.click("Next month") }
   expect tab.is_visible("May pay")
+}
+
+// Each amount is in the millions, until it's divided.
+fn large_budget(divisor: Int) -> Budget {
+  var budget = Budget { ..june_budget(), opening: -999_999_999 / divisor }
+  budget.paychecks[0].amount = 999_999_999 / divisor
+  budget.paychecks[0].schedule = :monthly(15)
+  budget.categories.truncate(2)
+  budget.categories[0].flexible = 888_888_888 / divisor
+  budget.categories[1].bills[0].amount = 777_777_777 / divisor
+  budget
+}
+
+test "on a phone, amounts in the millions can be read whole" {
+  tab = open_with(large_budget(1))
+  tab.resize(390, 800)
+  expect not tab.overflows_horizontally(css("html, .money, .equation dd"))
+  expect text_of(tab, ".equation dd") == "$9,999,999.99 | $16,666,666.65 | −$6,666,666.66"
+  expect tab.bounding_boxes(css(".equation dd")).all(box => box.height < 30.0)
+  expect text_of(tab, ".added .tick span") == "−$20,000,000 | −$10,000,000 | $0"
+  expect tab.bounding_boxes(css(".tick span"))
+    .all(box => box.x >= tab.bounding_box(css("#outlook")).x)
 }
