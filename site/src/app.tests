@@ -2,9 +2,9 @@ import json
 import test_tabs { BrowserTab, css, open_tab }
 import ./driving { amounts, open_small, open_with, slide, slider, text_of }
 import ./rules/budget { Budget, Paycheck }
-import ./rules/category { Category }
+import ./rules/category { Bill, Category }
 import ./rules/fixtures { june_budget, small_budget }
-import ./rules/household { Household }
+import ./rules/household { Household, Version }
 import ./rules/money
 
 with test_tabs
@@ -248,4 +248,47 @@ test "on a phone, amounts in the millions can be read whole" {
   expect text_of(tab, ".added .tick span") == "−$20,000,000 | −$10,000,000 | $0"
   expect tab.bounding_boxes(css(".tick span"))
     .all(box => box.x >= tab.bounding_box(css("#outlook")).x)
+}
+
+test "amounts of any size are whole on any screen, each on one line with its sign" {
+  set_time_limit(3m)
+  var budget = large_budget(each(1, 719, 7919))
+  rent = budget.categories[1].bills[0]
+  for id in 2..=3 {
+    budget.categories[1].bills.push(Bill { ..rent, id, name: "Insurance" })
+  }
+
+  tab = open_with(budget, versions: [Version.of("No job", Budget { ..budget, paychecks: [] })])
+  tab.press_in(slider("Food"), "left")
+  for width in [1400, 1024, 768, 500, 390, 360] {
+    tab.resize(width, 800)
+    expect not tab.overflows_horizontally(
+      css("html, .panel, .glance, .money, .contents, .heading, dd, td, li, .stretches p")
+    )
+    expect tab.bounding_boxes(css(".amount")).all(box => box.height < 30.0 and box.x >= 16.0)
+    expect minus_signs(tab, "main") == minus_signs(tab, ".amount")
+    tab.click("Edit Home")
+    expect not tab.overflows_horizontally(css("dialog, dialog [inputmode=decimal]"))
+    tab.click("Cancel")
+  }
+}
+
+fn minus_signs(tab: BrowserTab, selector: Str) -> Int {
+  text_of(tab, selector).split_text("−").list().size - 1
+}
+
+test "no slider moves down the page as the amounts grow longer" {
+  set_time_limit(3m)
+  var budget = large_budget(each(1, 719, 7919))
+  budget.categories[0].flexible = 0
+  tab = open_with(budget)
+  for width in [1024, 500, 390] {
+    tab.resize(width, 1000)
+    before = tab.bounding_boxes(css(".slider"))
+    for name in ["Food", "Home"] {
+      tab.press_in(slider(name), "end")
+      expect tab.bounding_boxes(css(".slider")) == before
+      tab.click("Put back")
+    }
+  }
 }
