@@ -47,7 +47,7 @@ dialog h2 { font: 700 1.35rem var(--font-heading) }
 
 .field-row {
   display: grid;
-  grid-template-columns: repeat(auto-fit, minmax(8rem, 1fr));
+  grid-template-columns: repeat(auto-fit, minmax(8.5rem, 1fr));
   align-items: start;
   gap: 0.75rem;
 }

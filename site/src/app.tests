@@ -245,8 +245,8 @@ test "on a phone, amounts in the millions can be read whole" {
   expect not tab.overflows_horizontally(css("html, .money, .equation dd"))
   expect text_of(tab, ".equation dd") == "$9,999,999.99 | $16,666,666.65 | −$6,666,666.66"
   expect tab.bounding_boxes(css(".equation dd")).all(box => box.height < 30.0)
-  expect text_of(tab, ".added .tick span") == "−$20,000,000 | −$10,000,000 | $0"
-  expect tab.bounding_boxes(css(".tick span"))
+  expect text_of(tab, ".added .tick small") == "−$20,000,000 | −$10,000,000 | $0"
+  expect tab.bounding_boxes(css(".tick small"))
     .all(box => box.x >= tab.bounding_box(css("#outlook")).x)
 }
 

@@ -31,6 +31,9 @@ pub live versions = @editor.household.versions
 pub live ranking = @editor.household.ranking()
 pub live can_undo = @editor.can_undo()
 pub live can_redo = @editor.can_redo()
+
+// No slider goes past this, and no slider's move changes it.
+pub live track_length = @editor.track().step * @editor.track().notches
 pub live sliding_id = @editor.slide.map(slide => slide.origin.categories[slide.at].id)
 
 live run = @editor.run()

@@ -26,3 +26,9 @@ form .preview {
   background: var(--selected);
   font-size: 0.85rem;
 }
+
+/* A bill's name takes a line to itself, which leaves room for all of its amount. */
+@media (max-width: 34rem) {
+  .bill-fields { grid-template-columns: minmax(0, 1fr) 5.25rem auto }
+  .bill-fields > :first-child { grid-column: 1 / -1 }
+}

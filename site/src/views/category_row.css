@@ -6,7 +6,12 @@
   min-width: 0;
 }
 
-.heading { display: flex; align-items: center; gap: 0.125rem; padding-inline-start: 6px }
+.heading, .label, .controls { display: flex; align-items: center; gap: 0.125rem }
+
+/* A wide field goes on a line of its own. Nothing that a drag changes bears on that. */
+.heading { flex-wrap: wrap; padding-inline-start: 6px }
+.label { flex: 1 1 10rem; min-width: 0 }
+.controls { margin-inline-start: auto }
 
 .title {
   display: flex;
@@ -17,10 +22,9 @@
   padding-inline: 0.45rem 0.25rem;
 }
 
-/* Text that wrapped would change a row's height in the middle of a drag. */
-h3, .contents { overflow: hidden; text-overflow: ellipsis; white-space: nowrap }
-h3 { max-width: 100%; margin: 0; font: 600 0.95rem var(--font-sans) }
-.standing { color: var(--muted-foreground); font-size: 0.75rem; white-space: nowrap }
+h3, .standing { max-width: 100%; overflow: hidden; text-overflow: ellipsis; white-space: nowrap }
+h3 { margin: 0; font: 600 0.95rem var(--font-sans) }
+.standing { color: var(--muted-foreground); font-size: 0.75rem }
 
 .change {
   margin-inline-end: 0.25rem;
@@ -44,6 +48,7 @@ h3 { max-width: 100%; margin: 0; font: 600 0.95rem var(--font-sans) }
   font-size: 0.75rem;
 }
 
+.contents { overflow-wrap: anywhere }
 .floor { flex: none }
 
 /* This swatch is the key to the hatched part of the slider. */
@@ -64,5 +69,6 @@ h3 { max-width: 100%; margin: 0; font: 600 0.95rem var(--font-sans) }
 
 @media (max-width: 30rem) {
   .change { display: none }
-  .heading :global(.money) { width: 5.5rem; padding-inline: 0.3rem }
+  .label { flex-basis: 6.5rem }
+  .heading :global(.money-field) { --money-padding: 0.3rem; min-width: 5.5rem }
 }

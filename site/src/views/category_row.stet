@@ -3,6 +3,7 @@ import widgets/toasts
 import ../rules/category { Category }
 import ../rules/money { dollars }
 import ../state
+import ./amounts { Dollars, Room, longest_up_to }
 import ./category_dialog { CategoryDialog }
 import ./controls { IconButton, MoneyInput }
 import ./emblem { EmblemIcon }
@@ -13,33 +14,49 @@ pub view CategoryRow(category: Category) {
   var is_editing = false
 
   change = category.amount() - state.amount_at_origin(category)
+  most_flexible: Int = if category.is_locked {
+    category.flexible
+  } else {
+    longest_up_to(state.track_length - category.billed())
+  }
 
   <div class="category emblem-{category.emblem.name}">
     <div class="heading">
-      <EmblemIcon emblem={category.emblem}/>
-      <div class="title">
-        <h3 title={category.name}>{category.name}</h3>
-        <span class="standing">{words.standing(state.budget.categories, category)}</span>
+      <div class="label">
+        <EmblemIcon emblem={category.emblem}/>
+        <div class="title">
+          <h3 title={category.name}>{category.name}</h3>
+          <span class="standing">{words.standing(state.budget.categories, category)}</span>
+        </div>
+        if change != 0 {
+          <span class="change"><Dollars cents={change} is_change/></span>
+        }
       </div>
-      if change != 0 { <span class="change">{money.signed(change)}</span> }
-      <MoneyInput
-        aria-label="{category.name} amount"
-        inputmode="decimal"
-        cents={category.amount()}
-        disabled={category.is_locked}
-        on.enter={enter_amount(category.id, value)}
-      />
-      <IconButton
-        label="Padlock {category.name}"
-        icon={if category.is_locked { icons.lock } else { icons.lock_open }}
-        aria-pressed={category.is_locked}
-        on.click={state.change_budget(budget => budget.toggle_lock(category.id))}
-      />
-      <IconButton label="Edit {category.name}" icon={icons.pencil} on.click={@is_editing = true}/>
+      <div class="controls">
+        <MoneyInput
+          aria-label="{category.name} amount"
+          inputmode="decimal"
+          cents={category.amount()}
+          most={state.track_length}
+          disabled={category.is_locked}
+          on.enter={enter_amount(category.id, value)}
+        />
+        <IconButton
+          label="Padlock {category.name}"
+          icon={if category.is_locked { icons.lock } else { icons.lock_open }}
+          aria-pressed={category.is_locked}
+          on.click={state.change_budget(budget => budget.toggle_lock(category.id))}
+        />
+        <IconButton label="Edit {category.name}" icon={icons.pencil} on.click={@is_editing = true}/>
+      </div>
     </div>
     <Slider category={category}/>
     <p class="details">
-      <span class="contents" title={words.contents(category)}>{words.contents(category)}</span>
+      <span class="contents">
+        <Room longest={words.contents(category, most_flexible)}>
+          {words.contents(category, category.flexible)}
+        </Room>
+      </span>
       <span class="floor">"Floor {dollars(category.floor())}"</span>
     </p>
   </div>

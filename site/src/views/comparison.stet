@@ -1,5 +1,5 @@
-import ../rules/money { dollars }
 import ../state
+import ./amounts { Dollars }
 
 // Chooses the saved version, if any, that's drawn over the strip.
 pub view Comparison(edit chosen: Text?) {
@@ -15,7 +15,9 @@ pub view Comparison(edit chosen: Text?) {
         on.click={@chosen = if is_chosen { none } else { version.name }}
       >
         <i></i>
-        <span>"{version.name} " <small>"low {dollars(standing.tightest.balance)}"</small></span>
+        <span>
+          "{version.name} " <small>"low " <Dollars cents={standing.tightest.balance}/></small>
+        </span>
       </button>
     }
   </div>

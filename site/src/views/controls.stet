@@ -1,6 +1,7 @@
 import icons { Icon }
 import widgets/toasts
 import ../rules/money { Balance }
+import ./amounts { Room, longest_up_to }
 
 pub view IconButton(label: Str, icon: icons.Drawing, ...button) {
   <button type="button" class="ghost icon" aria-label={label} data-tip={label} ...>
@@ -8,8 +9,9 @@ pub view IconButton(label: Str, icon: icons.Drawing, ...button) {
   </button>
 }
 
-// An amount that takes effect as soon as it's entered, with no form to submit.
-pub view MoneyInput(cents: Int, on.enter: Balance, ...input) {
+// An amount that takes effect as soon as it's entered, with no form to submit. Its field is wide
+// enough for any amount up to `most`.
+pub view MoneyInput(cents: Int, most: Int, on.enter: Balance, ...input) {
   fn enter(typed: Str) {
     match money.parse(typed) {
       some(amount) => on.enter(amount)
@@ -17,11 +19,17 @@ pub view MoneyInput(cents: Int, on.enter: Balance, ...input) {
     }
   }
 
-  <input
-    class="money"
-    autocomplete="off"
-    value={money.dollars(cents)}
-    on.change={enter(value)}
-    ...
-  />
+  longest = longest_up_to(most)
+
+  <span class="money-field">
+    <Room longest={money.dollars(if cents < 0 { -longest } else { longest })}>
+      <input
+        class="money"
+        autocomplete="off"
+        value={money.dollars(cents)}
+        on.change={enter(value)}
+        ...
+      />
+    </Room>
+  </span>
 }

@@ -1,6 +1,6 @@
 import locale
 import ../rules/forecast { Forecast, Nth }
-import ../rules/money { dollars }
+import ./amounts { Dollars }
 
 // Lists all that goes in and out on one day, in the order that it's taken.
 pub view DayDetail(forecast: Forecast, day: Nth) {
@@ -10,8 +10,8 @@ pub view DayDetail(forecast: Forecast, day: Nth) {
     <div class="heading">
       <h3>{locale.date(forecast.date(day), :full)}</h3>
       <p>
-        "From {dollars(forecast.balance_before(day))} to "
-        <b>{dollars(forecast.balance_after(day))}</b>
+        "From " <Dollars cents={forecast.balance_before(day)}/> " to "
+        <b><Dollars cents={forecast.balance_after(day)}/></b>
       </p>
     </div>
     if entries.is_empty() { <p>"Nothing comes in or goes out."</p> }
@@ -24,7 +24,7 @@ pub view DayDetail(forecast: Forecast, day: Nth) {
             :spending(emblem) => <i class="spending emblem-{emblem.name}"></i>
           }
           "{entry.name} "
-          <b>{money.signed(entry.change)}</b>
+          <b><Dollars cents={entry.change} is_change/></b>
         </li>
       }
     </ul>

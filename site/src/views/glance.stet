@@ -1,6 +1,6 @@
 import ../rules/axis { Axis }
-import ../rules/money { dollars }
 import ../state
+import ./amounts { Dollars }
 import ./sparkline { Sparkline }
 import ./words
 
@@ -11,7 +11,7 @@ pub view Glance() {
   <button class="plain glance" on.click={Window.scroll_to("outlook")}>
     <span>
       <small>"Tightest day, {words.date(state.forecast, low.day)} "</small>
-      <b class.short={low.balance < 0}>{dollars(low.balance)}</b>
+      <b class.short={low.balance < 0}><Dollars cents={low.balance}/></b>
     </span>
     <Sparkline
       forecast={state.forecast}

@@ -1,5 +1,5 @@
-.equation { display: grid; grid-template-columns: repeat(3, auto); gap: 0.5rem; margin: 0 }
-.equation div { position: relative }
+.equation { display: flex; flex-wrap: wrap; gap: 0.5rem; margin: 0 }
+.equation div { position: relative; flex: auto }
 .equation [data-sign] { padding-inline-start: clamp(1.1rem, 3.5vw, 3.25rem) }
 
 .equation [data-sign]::before {
@@ -12,7 +12,7 @@
 }
 
 dt { color: var(--muted-foreground); font-size: 0.75rem; font-weight: 400 }
-dd { margin: 0; font-size: clamp(1rem, 4.5vw, 1.4rem); font-weight: 650; line-height: 1.3 }
+dd { margin: 0; font-size: clamp(1rem, 4.5vw, 1.4rem); font-weight: 650; line-height: 1.3; white-space: nowrap }
 .short { color: var(--short) }
 
 .shares {

@@ -2,11 +2,16 @@ import locale
 import ../rules/budget { Budget }
 import ../rules/money { dollars }
 import ../state
+import ./amounts { Dollars, Room, longest_up_to }
 import ./paychecks { Paychecks }
 import ./words
 
 pub view Income() {
   budget = state.budget
+
+  // No slider takes the categories past the pay, or past what they came to before it moved.
+  longest = longest_up_to(max(budget.income(), state.origin.assigned()))
+  longest_unassigned = if state.origin.overrun() > 0 { -longest } else { longest }
 
   <section class="panel" aria-label="Income">
     <Paychecks/>
@@ -14,10 +19,15 @@ pub view Income() {
       <div>
         <dt>"{locale.month_name(budget.month.month)} pay"</dt><dd>{dollars(budget.income())}</dd>
       </div>
-      <div data-sign="="><dt>"In categories"</dt><dd>{dollars(budget.assigned())}</dd></div>
+      <div data-sign="=">
+        <dt>"In categories"</dt>
+        <dd><Room longest={dollars(longest)}>{dollars(budget.assigned())}</Room></dd>
+      </div>
       <div data-sign="+" class.short={budget.overrun() > 0}>
         <dt>"Unassigned"</dt>
-        <dd>{dollars(budget.unassigned())}</dd>
+        <dd>
+          <Room longest={dollars(longest_unassigned)}><Dollars cents={budget.unassigned()}/></Room>
+        </dd>
       </div>
     </dl>
     <Shares budget={budget}/>

@@ -5,8 +5,10 @@
 .verdict { min-width: 0; overflow-wrap: anywhere }
 
 .opening {
+  display: flex;
   flex: none;
-  justify-items: end;
+  flex-direction: column;
+  align-items: end;
   gap: 0.15rem;
   color: var(--muted-foreground);
   font-size: 0.75rem;
@@ -29,5 +31,5 @@
 
 @media (max-width: 36rem) {
   .panel > header { flex-direction: column; gap: 0.5rem }
-  .opening { display: flex; align-items: center; gap: 0.5rem }
+  .opening { flex-direction: row; align-items: center; gap: 0.5rem }
 }

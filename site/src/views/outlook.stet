@@ -41,6 +41,7 @@ pub view Outlook() {
         "Starting balance"
         <MoneyInput
           cents={@forecast.opening}
+          most={@forecast.opening.abs()}
           data-tip="What’s in the account as the month begins"
           on.enter={state.change_budget(budget => budget.opening = value)}
         />

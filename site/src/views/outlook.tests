@@ -49,7 +49,7 @@ test "bars rise and fall from zero, over the days that have pay and bills" {
   expect tab.attribute(css(".added .zero"), "style") == "top: 75%;"
   flag = tab.attribute(css(".flag"), "style") else ""
   expect flag.starts_with("left: 61.66") and flag.ends_with("height: 75%;")
-  expect text_of(tab, ".tick span") == "$0 | $500 | $1,000"
+  expect text_of(tab, ".tick small") == "$0 | $500 | $1,000"
   expect tab.count(css(".day")) == 34 and tab.count(css(".bar.overdrawn")) == 10
   expect text_of(tab, ".day:has(.pay) .date") == "5 | 20"
   expect text_of(tab, ".day:has(.bill.unpaid) .date") == "10"

@@ -1,6 +1,7 @@
 import icons { Icon }
 import ../rules/forecast { Forecast, Stretch }
 import ../rules/money { dollars }
+import ./amounts { Dollars }
 import ./words
 
 pub view Stretches(forecast: Forecast) {
@@ -18,7 +19,9 @@ pub view Stretches(forecast: Forecast) {
           <Icon name={if is_short { icons.triangle_alert } else { icons.circle_check }}/>
           {outcome(stretch)}
         </p>
-        <p class="figures">"Bills {dollars(stretch.bills)} · Low {dollars(stretch.low.balance)}"</p>
+        <p class="figures">
+          "Bills {dollars(stretch.bills)} · Low " <Dollars cents={stretch.low.balance}/>
+        </p>
       </li>
     }
   </ol>

@@ -1,9 +1,19 @@
 .strip {
   --plot-height: clamp(10rem, 100vh - 35rem, 22rem);
-  --gutter: 2.9rem;
   --headroom: 1.75rem;
   container: strip / inline-size;
-  padding-left: var(--gutter);
+  display: grid;
+  grid-template-columns: auto minmax(0, 1fr);
+}
+
+/* An unseen copy of the scale makes room for its longest amount. */
+.strip::before {
+  content: attr(data-scale);
+  min-width: 2.9rem;
+  padding-right: 0.35rem;
+  visibility: hidden;
+  font-size: 0.7rem;
+  white-space: pre;
 }
 
 .months { display: flex; flex-flow: row nowrap; align-items: stretch; gap: 0.75rem 0 }
@@ -21,7 +31,7 @@
   box-shadow: inset 1px 0 var(--muted-foreground);
 }
 
-.added .tick span { display: none }
+.added .tick small { display: none }
 
 .backdrop {
   position: absolute;
@@ -33,7 +43,7 @@
 .tick { position: absolute; inset-inline: 0; border-top: 1px solid var(--border) }
 .tick.zero { border-color: var(--foreground) }
 
-.tick span {
+.tick small {
   position: absolute;
   right: calc(100% + 0.35rem);
   translate: 0 -50%;
@@ -141,7 +151,7 @@ polyline {
   .long .months { flex-direction: column }
   .long .one-month { flex: none; width: min(100%, 100% * var(--days) / var(--days-in-a-row)) }
   .long .added .month-name { align-self: start }
-  .long .added .tick span { display: block }
+  .long .added .tick small { display: block }
   .long .flag span { translate: calc(-1 * var(--along-month)) }
 }
 

@@ -6,6 +6,7 @@ import ../rules/calendar
 import ../rules/forecast { Forecast, Nth }
 import ../rules/money { dollars }
 import ../state
+import ./amounts { Dollars }
 import ./emblem { EmblemIcon }
 import ./words
 
@@ -20,7 +21,11 @@ pub view Strip(forecast: Forecast, compared: Forecast?, picked: Nth, on.pick: Nt
     compared.map(it => it.balances[..min(it.balances.size, forecast.balances.size)].list()) else []
   live axis = Axis.around(forecast.balances + @traced)
 
-  <div class="strip" class.long={forecast.balances.size > max_days_in_a_row}>
+  <div
+    class="strip"
+    data-scale={@axis.ticks().map(dollars).join("\n")}
+    class.long={forecast.balances.size > max_days_in_a_row}
+  >
     <div class="months" role="radiogroup" aria-label="Days of the month">
       for is_added in [false, true] {
         days = forecast.days().filter(day => forecast.is_added(day) == is_added)
@@ -69,7 +74,7 @@ view Ticks(axis: Axis) {
   <div class="backdrop" aria-hidden="true">
     for tick in axis.ticks() {
       <div class="tick" class.zero={tick == 0} style.top="{axis.depth(tick)}%">
-        <span>{dollars(tick)}</span>
+        <small><Dollars cents={tick}/></small>
       </div>
     }
   </div>
@@ -129,7 +134,7 @@ view Flag(forecast: Forecast, days: [Nth], axis: Axis) {
       style.--along-strip="{100.0 * (F64(low.day) - 0.5) / F64(forecast.balances.size)}%"
       style.--along-month="{100.0 * middle / F64(calendar.length(forecast.month))}%"
     >
-      "Tightest " <b>{dollars(low.balance)}</b>
+      "Tightest " <b><Dollars cents={low.balance}/></b>
     </span>
   </div>
 }

@@ -2,6 +2,9 @@
 .versions > header { flex-wrap: wrap }
 .versions :global(tr) { --row-background: var(--card) }
 
+/* Each column is as wide as its amounts need. */
+.versions :global(table) { table-layout: auto }
+
 form { display: flex; flex-flow: row nowrap; align-items: center; gap: 0.5rem; max-width: 100% }
 form input { width: 14rem; min-width: 0 }
 

@@ -6,8 +6,8 @@ import widgets/toasts
 import ../rules/axis { Axis }
 import ../rules/category { Name }
 import ../rules/household { Standing, Version }
-import ../rules/money { dollars }
 import ../state
+import ./amounts { Dollars }
 import ./controls { IconButton }
 import ./sparkline { Sparkline }
 import ./words
@@ -21,7 +21,13 @@ pub view Versions() {
   live columns = [
     data_table.column("name", "Version", sortable: false, cell_class: "wrap"),
     data_table.column("shape", "The month", has_data: false),
-    data_table.column("tightest", "Tightest day", width: 210, numeric: true, has_data: false),
+    data_table.column(
+      "tightest",
+      "Tightest day",
+      numeric: true,
+      cell_class: "wrap",
+      has_data: false,
+    ),
     data_table.column("gain", "Against now", numeric: true, has_data: false),
     data_table.column("overdrawn", "Days overdrawn", numeric: true, has_data: false),
     data_table.column("closing", "Month ends with", numeric: true, has_data: false),
@@ -67,14 +73,14 @@ view Cell(standing: Standing, field: Str, axis: Axis, days: Int) {
     }
     "shape" => <Sparkline forecast={standing.forecast} axis={axis} days={days}/>
     "tightest" => <span class="tightest">
-      <b class.short={low.balance < 0}>{dollars(low.balance)}</b>
+      <b class.short={low.balance < 0}><Dollars cents={low.balance}/></b>
       " on {words.date(standing.forecast, low.day)}"
     </span>
     "gain" => <span class="gain">
-      {money.signed(low.balance - state.forecast.tightest().balance)}
+      <Dollars cents={low.balance - state.forecast.tightest().balance} is_change/>
     </span>
     "overdrawn" => <span class="days-overdrawn">"{standing.forecast.days_overdrawn()}"</span>
-    "closing" => <span class="ends-with">{dollars(standing.forecast.closing())}</span>
+    "closing" => <span class="ends-with"><Dollars cents={standing.forecast.closing()}/></span>
     else => if standing.version is some(version) { <Actions version={version}/> }
   }
 }

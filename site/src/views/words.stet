@@ -25,11 +25,10 @@ pub fn standing(categories: [Category], category: Category) -> Text {
   "Gives {ordinal(place + 1)}"
 }
 
-pub fn contents(category: Category) -> Text {
+// What's in a category, when it has this much flexible money.
+pub fn contents(category: Category, flexible: Int) -> Text {
   var parts = category.bills.map(bill => "{bill.name} {dollars(bill.amount)}")
-  if category.flexible > 0 or parts.is_empty() {
-    parts.push("{dollars(category.flexible)} {pace(category.pace)}")
-  }
+  if flexible > 0 or parts.is_empty() { parts.push("{dollars(flexible)} {pace(category.pace)}") }
 
   parts.join(" · ")
 }
