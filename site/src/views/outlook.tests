@@ -237,3 +237,12 @@ test "someone who's paid on the last day is told to move the rent to the last da
   tab.click("Edit Home")
   expect tab.value("Bill 1 day") == "31"  // That's the option "Last".
 }
+
+// The clock starts just after 09:00.
+test "today's mark moves at midnight, with no reload" {
+  tab = open_tab("/")
+  wait(14h + 58m)
+  expect text_of(tab, ".day.today .date") == "1"
+  wait(3m)
+  expect text_of(tab, ".day.today .date") == "2"
+}
