@@ -1,4 +1,5 @@
-import test_tabs { css, open_tab, wait }
+import clock
+import test_tabs { becomes_true, css, open_blank_tab, open_tab, wait }
 import time { Date, YearMonth }
 import ../driving { amounts, open_small, open_with, slide, text_of }
 import ../rules/budget { Budget }
@@ -245,4 +246,33 @@ test "today's mark moves at midnight, with no reload" {
   expect text_of(tab, ".day.today .date") == "1"
   wait(3m)
   expect text_of(tab, ".day.today .date") == "2"
+}
+
+test "after any absence, today is marked within a minute, in any zone and on a phone" {
+  set_time_limit(2m)
+  (zone, until_midnight) = each(("Asia/Tokyo", 6h), ("America/Los_Angeles", 23h))
+  tab = open_blank_tab()
+  tab.set_time_zone(zone)
+  tab.visit("/")
+  tab.resize(390, 800)
+  for day in 2..=4 {
+    tab.hide()
+    wait(if day == 2 { until_midnight } else { 24h })
+    tab.show()
+    expect becomes_true(1m, () => text_of(tab, ".day.today .date") == "{day}")
+  }
+}
+
+// This is a minute before April.
+const end_of_march_ms = 1_806_537_540_000
+
+test "when the month turns, the budget stays, and today can be an added day"
+    with Clock = clock.FakeClock { ms: end_of_march_ms } {
+  tab = open_tab("/")
+  wait(2m)
+  tab.click(css(".paycheck:first-child"))
+  tab.click("Delete")
+  expect text_of(tab, ".month-name") == "March | Next month: April"
+  expect text_of(tab, ".added .today .date") == "1" and tab.count(css(".today")) == 1
+  expect tab.count(css(".toast")) == 0
 }
