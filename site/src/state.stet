@@ -2,6 +2,7 @@
 import locale
 import router
 import storage
+import tab
 import time
 import widgets/toasts
 import ./rules/budget { Budget }
@@ -12,11 +13,15 @@ import ./rules/forecast { Forecast }
 import ./rules/household { Household }
 import ./rules/track { Scale }
 
-pub var today = locale.local_date(Clock.now()) else time.date(Clock.now())
+pub var today = local_today()
+
+// This stands in while nothing is saved. If it followed `today` into a new month, that would look
+// like another tab's change.
+pub var first_example = example.household_in(local_today().year_month())
 
 live saved = storage.slot(
   "household",
-  example.household_in(@today.year_month()),
+  @first_example,
   from_text: household.read,
   on.outside_change: follow_other_tab(),
 )
@@ -54,6 +59,18 @@ pub fn amount_at_origin(category: Category) -> Int {
 
 pub fn scale_of(id: Int, grabbed: Int) -> Scale? {
   @editor.scale(try @budget.position_of(id), grabbed)
+}
+
+fn local_today() -> time.Date { locale.local_date(Clock.now()) else time.date(Clock.now()) }
+
+// One long sleep until midnight would end late, since timers stop while a device is asleep.
+task follow_the_date {
+  run while tab.visible
+
+  loop {
+    @today = local_today()
+    await sleep(30s)
+  }
 }
 
 task guard_unsaved_changes {

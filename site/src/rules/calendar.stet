@@ -107,6 +107,22 @@ pub fn Schedule.days_in(self, month: YearMonth) -> List<Day> {
   }
 }
 
+// One payment that repeats, on a date of each month or on a day of each fortnight.
+pub type Beat = of_month(Day) | of_fortnight(Int)
+
+// Schedules that always pay on the same days have the same beats, however they were entered.
+pub fn Schedule.beats(self) -> List<Beat> {
+  match self {
+    :monthly(day) => [:of_month(day)]
+    :twice_monthly(first, second) => [:of_month(first), :of_month(second)]
+    :every_two_weeks(date) => [:of_fortnight(Int(date.day_number()).floor_mod(14))]
+    :weekly(date) => {
+      first = Int(date.day_number()).floor_mod(7)
+      [:of_fortnight(first), :of_fortnight(first + 7)]
+    }
+  }
+}
+
 fn days_in_step(month: YearMonth, known: Date, gap: Day) -> List<Day> {
   offset = time.days_between(month.first_day(), known).floor_mod(gap)
   days_from(month, 1 + offset, gap)

@@ -99,7 +99,7 @@ action restore(file: File) {
 action replace_with(replacement: Household) {
   skip if running
 
-  if state.everything != fresh_example() and state.everything != blank() {
+  if not [state.first_example, fresh_example(), blank()].has(state.everything) {
     detail = "That includes your pay, your categories and your saved versions."
     is_sure = await dialog.confirm(
       "Replace this budget?",

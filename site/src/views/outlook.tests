@@ -135,7 +135,9 @@ test "a crowd of bills is counted, and is listed in full only for its day" {
 // A test's clock starts on March 1.
 test "today is marked only in its own month" {
   tab = open_tab("/")
+  tab.hide()
   wait(24h * 11)
+  tab.show()
   tab.reload()
   expect text_of(tab, ".day.today .date") == "12"
   tab.click("Next month")

@@ -155,8 +155,13 @@ polyline {
   .long .flag span { translate: calc(-1 * var(--along-month)) }
 }
 
-/* Narrow days have room to number only one in three, and not the one before next month's 1st. */
+/* Narrow days have room to number only one in three. Today and next month's 1st come first. */
 @container day (max-width: 0.95rem) {
-  .day:not(:nth-child(3n + 1)) .date,
-  .one-month:not(:last-child) .day:last-child .date { visibility: hidden }
+  .day:not(.today):is(
+    :not(:nth-child(3n + 1)),
+    :has(+ .today),
+    .today + *,
+    .one-month:not(:last-child) :last-child,
+    .one-month:has(.today:last-child) + .added :first-child
+  ) .date { visibility: hidden }
 }

@@ -9,6 +9,7 @@ form { display: flex; flex-flow: row nowrap; align-items: center; gap: 0.5rem; m
 form input { width: 14rem; min-width: 0 }
 
 .name { margin-inline-end: 0.5rem; overflow-wrap: anywhere }
+.other-pay { display: block; color: var(--warning); font-size: 0.8125rem; font-weight: 400 }
 .tightest b { color: var(--clear); font-size: 1.05rem }
 .tightest b.short { color: var(--short) }
 .actions { display: flex; align-items: center; justify-content: end; gap: 0.25rem }

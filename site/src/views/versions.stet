@@ -5,6 +5,7 @@ import widgets/dialog
 import widgets/toasts
 import ../rules/axis { Axis }
 import ../rules/category { Name }
+import ../rules/differences
 import ../rules/household { Standing, Version }
 import ../state
 import ./amounts { Dollars }
@@ -70,6 +71,11 @@ view Cell(standing: Standing, field: Str, axis: Axis, days: Int) {
       if standing.version?.matches(state.budget) else false {
         <span class="badge">"On screen"</span>
       }
+      if standing.version is some(version) and has_other_pay(version) {
+        <small class="other-pay">
+          "Pay differs: " <Dollars cents={version.applied_to(state.budget).income()}/> " this month"
+        </small>
+      }
     }
     "shape" => <Sparkline forecast={standing.forecast} axis={axis} days={days}/>
     "tightest" => <span class="tightest">
@@ -83,6 +89,10 @@ view Cell(standing: Standing, field: Str, axis: Axis, days: Int) {
     "closing" => <span class="ends-with"><Dollars cents={standing.forecast.closing()}/></span>
     else => if standing.version is some(version) { <Actions version={version}/> }
   }
+}
+
+fn has_other_pay(version: Version) -> Bool {
+  not differences.is_same_pay(version.paychecks, state.budget.paychecks)
 }
 
 view Actions(version: Version) {

@@ -162,3 +162,14 @@ test "a version that's drawn over the strip stops where either ends" {
   tab.click("Replace it")
   expect days_traced(tab) == 30 and tab.count(css(".day")) == 30
 }
+
+test "a version says when its pay differs from the plan's, with its total for the month" {
+  tab = open_june_with_versions()
+  expect text_of(tab, "tr:has(.other-pay) :is(.name, .other-pay)")
+    == "Salary | Pay differs: $2,600 this month"
+  tab.click("Open Salary")
+  tab.click("Replace it")
+  expect text_of(tab, ".other-pay") == "Pay differs: $3,000 this month"
+  tab.click("Next month")
+  expect text_of(tab, ".other-pay") == "Pay differs: $2,000 this month"
+}
