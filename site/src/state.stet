@@ -81,6 +81,10 @@ task guard_unsaved_changes {
 
 fn follow_other_tab() { @editor.follow(@saved.value) }
 
+pub fn report_other_tab() {
+  toasts.show("Another tab had changed this budget. Check it, and try that again.")
+}
+
 // This is the only place that saves. A tab may not have heard of another's save, and then its step
 // was chosen from a budget that's out of date. It returns false if it refuses the step for that.
 fn take_step(step: fn(edit Editor)) -> ignorable Bool {
@@ -88,7 +92,7 @@ fn take_step(step: fn(edit Editor)) -> ignorable Bool {
   @saved.read_again()
   if @saved.value != shown {
     follow_other_tab()
-    toasts.show("Another tab had changed this budget. Check it, and try that again.")
+    report_other_tab()
     return false
   }
 

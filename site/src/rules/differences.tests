@@ -1,6 +1,6 @@
 import time { Day, YearMonth }
 import ./calendar { Schedule }
-import ./fixtures { april }
+import ./fixtures { april, small_budget }
 
 fn job(amount: Cents, schedule: Schedule) -> Paycheck {
   Paycheck { id: 1, name: "Job", amount, schedule }
@@ -46,4 +46,22 @@ fn deposits(paychecks: [Paycheck]) -> List<Text> {
   }
 
   found.sorted()
+}
+
+test "a padlocked amount is followed through a new name or a new id, but not into another category" {
+  savings = small_budget().categories[1]
+  twin = Category { ..savings, id: 9, is_locked: false }
+  cases: List<(List<Category>, Category, List<Int?>)> = [
+    ([savings], Category { ..savings, is_locked: false, flexible_floor: 1 }, []),
+    ([savings], Category { ..savings, name: "Rainy day" }, []),
+    ([savings], twin, []),
+    ([savings], Category { ..savings, flexible: 20_001 }, [20_001]),
+    ([savings], Category { ..twin, flexible: 5 }, [5]),
+    ([savings], Category { ..savings, name: "Dog", emblem: :health }, [none]),
+    ([savings, twin], twin, [none]),
+    ([twin], Category { ..savings, flexible: 5 }, []),
+  ]
+  for (plan, saved, expected) in cases {
+    expect broken_padlocks(plan, [saved]).map(it => it.now?.amount()) == expected
+  }
 }

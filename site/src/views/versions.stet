@@ -7,6 +7,7 @@ import ../rules/axis { Axis }
 import ../rules/category { Name }
 import ../rules/differences
 import ../rules/household { Standing, Version }
+import ../rules/money { dollars }
 import ../state
 import ./amounts { Dollars }
 import ./controls { IconButton }
@@ -141,16 +142,46 @@ view SaveForm() {
 action open(version: Version) {
   skip if running
 
-  if not state.versions.any(it => it.matches(state.budget)) {
-    detail = "The plan on screen isn’t saved as a version, and will be replaced."
+  detail = warnings(version).join(" ")
+  if not detail.is_empty() {
     if not await dialog.confirm("Open “{version.name}”?", detail: detail, accept: "Replace it") {
       return
     }
+
+    // The answer only covers what was asked.
+    if warnings(version).join(" ") != detail { return state.report_other_tab() }
   }
 
   if state.change_budget(budget => budget = version.applied_to(budget)) {
     toasts.show("Opened “{version.name}”.")
   }
+}
+
+// Each is a sentence on something that opening this version would undo.
+fn warnings(version: Version) -> List<Text> {
+  plan = state.budget
+  var found = List<Text>()
+  if has_other_pay(version) {
+    (was, now) = (plan.income(), version.applied_to(plan).income())
+    found.push(
+      if now == was {
+        "Your pay will change in its dates or amounts, though it’s still {dollars(now)} this month."
+      } else {
+        "Your pay will change from {dollars(was)} to {dollars(now)} this month."
+      }
+    )
+  }
+
+  for broken in differences.broken_padlocks(plan.categories, version.categories) {
+    fate = broken.now.map(now => "change to {dollars(now.amount())}") else "be removed"
+    found.push("{broken.was.name} is padlocked at {dollars(broken.was.amount())}, and will {fate}.")
+  }
+
+  if not state.versions.any(it => it.matches(plan)) {
+    found.push("The plan on screen isn’t saved as a version, and will be replaced.")
+  }
+
+  found
 }
 
 fn delete(name: Str) {

@@ -1,4 +1,4 @@
-import test_tabs { BrowserTab, css }
+import test_tabs { BrowserTab, css, open_tab }
 import ../driving { amounts, open_small, open_with, slide, text_of }
 import ../rules/budget { Budget }
 import ../rules/fixtures { june_budget, small_budget }
@@ -34,7 +34,7 @@ test "versions are listed best first, with their figures, and outlast a reload" 
   expect tab.count(css(".versions rect.below")) == 11
 }
 
-test "opening a version asks first only if the plan on screen would be lost" {
+test "opening a version with the same pay and padlocks asks only if the plan would be lost" {
   tab = open_with_versions()
   tab.click("Open As it is")
   tab.click("Cancel")
@@ -172,4 +172,41 @@ test "a version says when its pay differs from the plan's, with its total for th
   expect text_of(tab, ".other-pay") == "Pay differs: $3,000 this month"
   tab.click("Next month")
   expect text_of(tab, ".other-pay") == "Pay differs: $2,000 this month"
+}
+
+test "opening a version with other pay asks once, and declining changes nothing" {
+  tab = open_june_with_versions()
+  before = tab.stored(:local, "household")
+  tab.click("Open Salary")
+  expect text_of(tab, "dialog p")
+    == "Your pay will change from $3,000 to $2,600 this month. "
+      + "The plan on screen isn’t saved as a version, and will be replaced."
+  tab.click("Cancel")
+  expect tab.stored(:local, "household") == before and tab.is_disabled("Undo")
+  tab.click("Open Salary")
+  tab.click("Replace it")
+  expect tab.count(css("dialog")) == 0 and text_of(tab, ".paycheck") == "Job $2,600 · 1st"
+}
+
+test "a saved plan is still asked about its paydays and its padlocked amounts" {
+  var plan = small_budget(), other = small_budget()
+  plan.toggle_lock(4)
+  other.paychecks[0].schedule = :twice_monthly(6, 20)
+  other.categories[1].flexible = 5000
+  other.categories.truncate(3)
+  tab = open_with(plan, versions: [Version.of("Mine", plan), Version.of("Other", other)])
+  tab.click("Open Other")
+  expect text_of(tab, "dialog p")
+    == "Your pay will change in its dates or amounts, though it’s still $2,000 this month. "
+      + "Savings is padlocked at $200, and will change to $50. "
+      + "Home is padlocked at $1,200, and will be removed."
+}
+
+test "a padlock that another tab closes while the question is up isn't overridden" {
+  (first, second) = (open_june_with_versions(), open_tab("/"))
+  first.click("Open Less food")
+  second.click("Padlock Food")
+  first.click("Replace it")
+  expect first.value("Food amount") == "$930"
+  expect first.is_visible("Another tab had changed this budget. Check it, and try that again.")
 }
