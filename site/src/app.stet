@@ -8,6 +8,7 @@ import ./views/glance { Glance }
 import ./views/income { Income }
 import ./views/masthead { Masthead }
 import ./views/outlook { Outlook }
+import ./views/unread { Unread }
 import ./views/versions { Versions }
 
 type Shortcut = undo | redo
@@ -28,11 +29,7 @@ view Page() {
     }}
   >
     <Masthead/>
-    if state.is_unreadable {
-      <p class="alert warning">
-        "What this browser had saved couldn’t be read, so here is the example."
-      </p>
-    }
+    <Unread/>
     <main>
       <div class="plan"><Income/><Categories/><Glance/></div>
       <div class="month"><Outlook/></div>

@@ -13,6 +13,8 @@ import ./rules/forecast { Forecast }
 import ./rules/household { Household }
 import ./rules/track { Scale }
 
+const storage_key = "household"
+
 pub var today = local_today()
 
 // This stands in while nothing is saved. If it followed `today` into a new month, that would look
@@ -20,13 +22,18 @@ pub var today = local_today()
 pub var first_example = example.household_in(local_today().year_month())
 
 live saved = storage.slot(
-  "household",
+  storage_key,
   @first_example,
   from_text: household.read,
   on.outside_change: follow_other_tab(),
 )
 
 var editor = Editor(@saved.value)
+
+// Saved text that couldn't be read, newest first.
+pub var unread_texts = List<Text>()
+
+live other_tabs = storage.watch(storage_key, on.outside_change: find_unread_texts())
 
 pub live is_unreadable = @saved.is_unreadable
 pub live everything = @editor.household
@@ -79,6 +86,19 @@ task guard_unsaved_changes {
   await router.ask_before_leaving("Leave, and lose the changes that couldn’t be saved?")
 }
 
+task follow_unread_texts {
+  restart on @is_unreadable
+
+  find_unread_texts()
+}
+
+// The slot leaves such text where it is until the next save, which moves it to a key of its own.
+fn find_unread_texts() {
+  var keys: List<Text> = ["{storage_key}.unread"]
+  if @is_unreadable { keys.insert(0, storage_key) }
+  @unread_texts = Set.of(keys.filter_map(key => Storage.get(:local, key))).keys()
+}
+
 fn follow_other_tab() { @editor.follow(@saved.value) }
 
 pub fn report_other_tab() {
@@ -98,6 +118,7 @@ fn take_step(step: fn(edit Editor)) -> ignorable Bool {
 
   step(edit @editor)
   @saved.set(@editor.household)
+  find_unread_texts()
   true
 }
 
