@@ -47,3 +47,14 @@ pub fn Category.floor(self) -> Int {
 pub fn Category.spare(self) -> Cents {
   if @is_locked { 0 } else { @flexible - @flexible_floor }
 }
+
+// The first colored picture that none of these has. The bag is grey, so it comes last.
+pub fn unused_emblem(categories: [Category]) -> Emblem {
+  claim result == :bag or every other in categories { other.emblem != result }
+  claim every emblem: Emblem {
+    is_passed_over = emblem != :bag and (result == :bag or Int(emblem) < Int(result))
+    not is_passed_over or any other in categories { other.emblem == emblem }
+  }
+
+  Emblem.all.first_where(emblem => emblem != :bag and categories.all(it => it.emblem != emblem)) else :bag
+}

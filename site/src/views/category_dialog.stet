@@ -5,7 +5,7 @@ import icons { Icon }
 import locale
 import widgets/dialog
 import ../rules/budget { Budget }
-import ../rules/category { Category, Emblem }
+import ../rules/category { Category, Emblem, unused_emblem }
 import ../rules/ids
 import ../rules/money { dollars }
 import ../state
@@ -17,7 +17,9 @@ import ./words
 
 // Edits a category, or adds one if it's given none.
 pub view CategoryDialog(category: Category?, on.close) {
-  var draft = Draft.of(category.map(it => CategoryForm.of(it)))
+  var draft = Draft.of(category.map(it => CategoryForm.of(it))).preset((edit fresh) => {
+    if category is none { fresh.emblem.set(unused_emblem(state.budget.categories)) }
+  })
 
   live id = category?.id else ids.fresh(state.budget.categories.map(it => it.id))
   live is_locked = category?.is_locked else false

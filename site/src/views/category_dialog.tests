@@ -147,3 +147,29 @@ test "a dearer bill's own category gives in its turn, unless that save set its s
   expect text_of(tab, ".equation dd") == "$3,252.36 | $3,252.36 | $0"
   expect foretold == sentences
 }
+
+test "each new category starts with the first colored picture that's unused" {
+  tab = open_tab("/")
+  tab.click("Start my own")
+  for name in ["A", "B", "C"] {
+    tab.click("Add category")
+    tab.type("Name", name)
+    tab.click("Save")
+  }
+
+  expect ["home", "car", "groceries"].map(it => text_of(tab, ".category.emblem-{it} h3"))
+    == ["A", "B", "C"]
+  tab.click("Edit B")
+  expect tab.is_checked("car")
+  tab.click("Delete")
+  tab.click("Add category")
+  expect tab.is_checked("car")
+}
+
+test "a new category is a bag once every color is taken" {
+  var budget = small_budget()
+  budget.categories = Emblem.all.map(emblem => Category { id: Int(emblem), name: "Pet", emblem })
+  tab = open_with(budget)
+  tab.click("Add category")
+  expect tab.is_checked("bag")
+}
