@@ -19,6 +19,7 @@ pub type Forecast {
   pub readonly entries: List<Entry>,
   next_entries: List<Entry>,
   pub readonly balances: List<Int>,
+  pub readonly is_blank: Bool,  // There's no pay and no category, so no day is tighter than another.
 }
   claim @month == @budget.month and @opening == @budget.opening
   claim 0 <= @balances.size - last_day(@month) < last_day(horizon.next_month(@budget).month)
@@ -61,6 +62,7 @@ pub fn Forecast.of(budget: Budget) -> Forecast {
     entries: dated,
     next_entries,
     balances,
+    is_blank: budget.paychecks.is_empty() and budget.categories.is_empty(),
   }
 }
 

@@ -16,7 +16,8 @@ pub view Comparison(edit chosen: Text?) {
       >
         <i></i>
         <span>
-          "{version.name} " <small>"low " <Dollars cents={standing.tightest.balance}/></small>
+          "{version.name} "
+          if not standing.forecast.is_blank { <small>"low " <Dollars cents={standing.tightest.balance}/></small> }
         </span>
       </button>
     }

@@ -278,3 +278,23 @@ test "when the month turns, the budget stays, and today can be an added day"
   expect text_of(tab, ".added .today .date") == "1" and tab.count(css(".today")) == 1
   expect tab.count(css(".toast")) == 0
 }
+
+test "there's no tightest day and no green card until there's pay or a category" {
+  tab = open_tab("/")
+  tab.resize(390, 800)
+  tab.click("Start my own")
+  tab.type("Version name", "Blank")
+  tab.press("enter")
+  expect tab.count(css(".flag, .glance, .stretches li, .tightest b, .comparison small")) == 0
+  tab.click("Add category")
+  tab.type("Name", "Dog")
+  tab.click("Save")
+  expect tab.count(css(".flag, .glance, .stretches li, .tightest b")) == 4
+  expect open_with(Budget { ..small_budget(), categories: [] }).count(css(".flag")) == 1
+}
+
+test "an account that starts overdrawn still says so, though nothing is planned" {
+  tab = open_with(Budget { month: april, opening: -5000 })
+  expect text_of(tab, ".verdict h2, .short .outcome") == "You’re $50 short on Apr 1 | Overdrawn"
+  expect tab.count(css(".flag")) == 0
+}

@@ -5,6 +5,7 @@ import ./amounts { Dollars }
 import ./words
 
 pub view Stretches(forecast: Forecast) {
+  if forecast.is_blank and forecast.opening >= 0 { return }
   <ol class="stretches" aria-label="Between paydays">
     for stretch in forecast.stretches() {
       is_short = stretch.low.balance < 0

@@ -121,6 +121,7 @@ view Column(forecast: Forecast, axis: Axis, day: Nth, is_picked: Bool, on.pick) 
 // Marks the tightest day, if it's one of these. The flag hangs further to the left as its row goes
 // on, which keeps it inside the strip.
 view Flag(forecast: Forecast, days: [Nth], axis: Axis) {
+  if forecast.is_blank { return }
   low = forecast.tightest()
   middle = F64(days.find(low.day) else return) + 0.5
 
