@@ -292,3 +292,13 @@ test "no slider moves down the page as the amounts grow longer" {
     }
   }
 }
+
+test "on a wide screen, the strip follows the sliders, but never covers the versions" {
+  tab = open_tab("/")
+  for (width, height) in [(1024, 700), (1280, 800), (1920, 1000)] {
+    tab.resize(width, height)
+    tab.focus("Delete Staying in")
+    expect not tab.bounding_box(css("#outlook")).overlaps(tab.bounding_box(css(".versions")))
+    expect tab.bounding_box(css("#outlook")).y > tab.bounding_box(css(".plan")).y
+  }
+}
