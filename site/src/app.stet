@@ -31,8 +31,10 @@ view Page() {
     <Masthead/>
     <Unread/>
     <main>
-      <div class="plan"><Income/><Categories/><Glance/></div>
-      <div class="month"><Outlook/></div>
+      <div class="budget">
+        <div class="plan"><Income/><Categories/><Glance/></div>
+        <div class="month"><Outlook/></div>
+      </div>
       <Versions/>
     </main>
     <dialog.ConfirmDialog/>

@@ -1,4 +1,4 @@
-.versions { grid-column: 1 / -1; outline: none }
+.versions { outline: none }
 .versions > header { flex-wrap: wrap }
 .versions :global(tr) { --row-background: var(--card) }
 
