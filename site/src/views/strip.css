@@ -127,6 +127,7 @@ polyline {
   --flag: var(--foreground);
   position: absolute;
   top: -0.4rem;
+  z-index: 1;
   box-sizing: content-box;
   padding-top: 0.4rem;
   border-left: 1px solid var(--flag);
