@@ -79,7 +79,6 @@ fn candidates(budget: Budget) -> List<Postponement> {
 
         // These are the positions that `moves_one_bill` asks for.
         prove moves_bill_at(found[found.size - 1], budget, category_at, bill_at)
-        prove ledger.is_payday(budget, payday) and min(to, last_day(budget.month)) == payday
         prove moves_one_bill(found[found.size - 1], budget)
       }
     }

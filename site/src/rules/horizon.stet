@@ -73,8 +73,6 @@ pub spec fn bills_clear(budget: Budget, day: Int) -> Bool {
 pub proof fn bills_clear_unless_overdrawn(budget: Budget, day: Int) {
   require day >= 1
   claim balance_after(budget, day) < 0 or bills_clear(budget, day)
-
-  prove spending_due(budget, day) >= 0
 }
 
 // An added day has the balance that next month shows, when it's started from this month's last.
