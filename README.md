@@ -14,7 +14,7 @@ The first visit shows an example household. Play with that, or press **Start my 
 1. Add your pay, and enter the balance that the month starts with.
 2. Add categories. Each can have dated bills, and flexible spending with a floor.
 3. Drag them by their handles into the order that they should give way. Padlock any that mustn't.
-4. Move a slider, or type an amount. The strip shows the balance at the end of each day, and the cards under it say whether the bills clear between paydays. Click a day to see what's in it.
+4. Move a slider, or type an amount. The strip shows the balance at the end of each day until next month's first payday, and the cards under it say whether the bills clear between paydays. Next month's days are shaded, and on a phone a long run of them has a row of its own. Click a day to see what's in it.
 5. Save a version, change something, and compare. Versions are ranked by their tightest day, and one can be drawn over the strip.
 
 Undo takes back the last 200 changes, until the page is reloaded or is changed in another tab. A tab that finds it has missed another's change shows that change in place of making its own, and says so. The browser asks before you leave a half-filled form, or changes that it couldn't save. The ⋯ menu downloads or restores a backup.
@@ -46,6 +46,12 @@ Where the brief is silent, these were chosen:
 - A padlock stops sliders and draining. The category's own form can still change it.
 - Within a day, pay arrives first, then bills are taken, and then flexible money is spent. A day's bills clear only if there's enough for all of them. A date that a month lacks falls on its last day.
 - Every version is run through the month and the starting balance that are on screen. Changing the month doesn't carry the balance over.
+- A payday is any day that a paycheck falls on, even one of $0. December 9999 has no next month, and so no added days.
+- A bill that bounces in both months is named once.
+- A later payday is one that falls after the bill in the month on screen. So a bill on the 30th is offered "the last day" in May, but not in April.
+- Pay is the same if it brings the same amounts on the same days in every month, whatever the paychecks' names and order, and whichever payday was entered.
+- A padlocked amount is one that's padlocked in the plan on screen. Its category is looked for in a version by name, or else as the same row with the same picture, which is how a renamed one is found.
+- Only one unreadable text is kept aside. If a second turns up, both are offered until the next save, which keeps the newer.
 - Amounts are in dollars, up to $9,999,999.99 each.
 
 ## What's proved
@@ -55,9 +61,9 @@ These hold for every budget, whenever the calculation finishes. They're about th
 **The money**
 
 - The categories and the unassigned money add up to the pay, with every payday counted. Unassigned money is whatever is left, and may be negative. The claim finds the paydays for itself, by asking of each day whether the schedule falls on it. Only the lengths of months and the numbering of days are shared, and those come from Stet's library.
-- When a slider moves, a category is saved or an overrun is drained, the other categories give in order, never go below their floors, and don't change if they're padlocked. The pay, the month and the starting balance stay as they were.
+- When a slider moves, a category is saved or an overrun is drained, the categories give in order, never go below their floors, and give nothing if they're padlocked. The only others to miss their turn are the slider's own, and a saved one that's new or had its flexible amount changed. The pay, the month and the starting balance stay as they were.
 - A slider goes as far toward what was asked as its floor and the others allow. They give exactly what the unassigned money doesn't cover, and a slider's run never leaves the plan further over its pay than it began.
-- For a saved category, the others give exactly what the change costs beyond the unassigned money, or else all that they can. They give nothing toward an overrun that was already there.
+- For a saved category, they give exactly what the change costs beyond the unassigned money, or else all that they can. They give nothing toward an overrun that was already there.
 - Saving pay changes or adds that one paycheck, and a padlock changes nothing but itself.
 
 **Away and back**
@@ -73,26 +79,29 @@ These proofs start from the notch that the browser reports. They follow a copy o
 **The month**
 
 - Each paycheck, bill and share of flexible money falls on its own day, and each day's balance is the last one's plus those sums. The month ends with its starting balance plus the unassigned money.
+- The forecast runs to the day before next month's first payday, and no further. Each added day has the balance that next month has, when it's started from this month's last. "Month ends with" leaves them out. The dates that they're labeled with are only tested.
+- The tightest day is at or above zero exactly when no day ends overdrawn before that payday. That the verdict's words follow from it is only tested.
 - A day's bills are said to clear exactly when the balance from the day before and that day's pay cover them all. If no day ends overdrawn, every bill clears.
-- The stretches cover each day once, and are cut at every payday and nowhere else. Each has the right pay, bills and lowest balance, and names unpaid bills exactly when one of its days doesn't clear. Which names it gives is only tested.
+- The stretches cover each day once, added days included, and are cut at every payday and nowhere else. Each has the right pay, bills and lowest balance, and names unpaid bills exactly when one of its days doesn't clear. Which names it gives is only tested.
 - The tightest day is the first of those with the lowest balance.
-- The ranking has every version and the plan on screen, in order of their lowest balances. Each is forecast from its own pay and categories, in the month and from the starting balance on screen. The order of a tie is only tested.
+- The ranking has every version and the plan on screen, in order of their lowest balances. Each is forecast from its own pay and categories, in the month and from the starting balance on screen, up to its own next payday. The order of a tie is only tested.
 - Saving a version keeps the pay and categories on screen, changes no version that has another name, and never leaves two with the same name.
-- A suggested due date moves the one bill that it names to a later payday, and changes nothing else.
+- A suggested due date moves the one bill that it names to a later payday, and changes nothing else. A payday on the month's last day is saved as the last day of every month.
+- Each padlocked amount is among those to be warned of, unless the version has that amount under the same name or id. That no others are warned of, and that the page asks, are only tested.
 
 ## What's checked as it runs
 
-- That a suggested due date clears the month is checked each time, by running the month with it, before it's offered.
+- That a suggested due date leaves no day overdrawn until next month's first payday is checked each time, by running the forecast with it, before it's offered.
 - What's read from storage or a backup is refused if an id repeats, an amount is out of range, or a category is below its floor.
 
 ## What's only tested
 
-Besides the above: reading and writing amounts, the names in a day's list, the count of overdrawn days, deleting and reordering, opening a version, Undo, saving, backups, two tabs at once, the forms, and the figures, verdicts and drawings on the page.
+Besides the above: reading and writing amounts, the names in a day's list, the count of overdrawn days, deleting and reordering, whether a version's pay differs, opening a version, Undo, saving, backups, unreadable text, today's mark, that amounts fit, two tabs at once, the forms, and the figures, verdicts and drawings on the page.
 
-Three things are also compared with plain models. A raise is compared with moving one cent at a time, and the unpaid bills with a walk through the month. The suggested due date is compared with trying every bill on every later payday, which is the only check that the best one is found.
+Four things are also compared with plain models. A raise is compared with moving one cent at a time, the unpaid bills with a walk through the days, and whether pay differs with a list of four months' deposits. The suggested due date is compared with trying every bill on every later payday, which is the only check that the best one is found.
 
 ## The code
 
-site/src/rules has the rules, with no vars or views. Start with giving.stet, budget.stet and editor.stet. ledger.stet says what each day should come to, for the claims alone, and proofs/ beside it has the longer proofs. site/src/state.stet holds and saves the household, and site/src/views draws it. Tests and styles sit beside their files.
+site/src/rules has the rules, with no vars or views. Start with giving.stet, budget.stet and editor.stet. ledger.stet says what each day of a month should come to, and horizon.stet carries that on to the next payday. Both are for the claims alone, and proofs/ beside them has the longer proofs. site/src/state.stet holds and saves the household, and site/src/views draws it. Tests and styles sit beside their files.
 
 The page uses Stet's look, icons, dialog, menus, toasts, tooltips, shortcuts, extra/sortable, extra/data_table and extra/undo. It leaves out tabs and extra/panes, since the sliders and the strip have to be seen together, and have to stack on a phone. The strip is drawn by hand, since there's no part for charts.
