@@ -56,5 +56,6 @@ pub fn unused_emblem(categories: [Category]) -> Emblem {
     not is_passed_over or any other in categories { other.emblem == emblem }
   }
 
-  Emblem.all.first_where(emblem => emblem != :bag and categories.all(it => it.emblem != emblem)) else :bag
+  Emblem.all.first_where(emblem => emblem != :bag and categories.all(it => it.emblem != emblem))
+    else :bag
 }

@@ -19,7 +19,8 @@ pub type Forecast {
   pub readonly entries: List<Entry>,
   next_entries: List<Entry>,
   pub readonly balances: List<Int>,
-  pub readonly is_blank: Bool,  // There's no pay and no category, so no day is tighter than another.
+  // There's no pay and no category, so no day is tighter than another.
+  pub readonly is_blank: Bool,
 }
   claim @month == @budget.month and @opening == @budget.opening
   claim 0 <= @balances.size - last_day(@month) < last_day(horizon.next_month(@budget).month)

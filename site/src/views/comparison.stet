@@ -17,7 +17,9 @@ pub view Comparison(edit chosen: Text?) {
         <i></i>
         <span>
           "{version.name} "
-          if not standing.forecast.is_blank { <small>"low " <Dollars cents={standing.tightest.balance}/></small> }
+          if not standing.forecast.is_blank {
+            <small>"low " <Dollars cents={standing.tightest.balance}/></small>
+          }
         </span>
       </button>
     }

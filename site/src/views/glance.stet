@@ -7,6 +7,7 @@ import ./words
 // A narrow screen can't show the strip beside the sliders, so this follows them down the page.
 pub view Glance() {
   if state.forecast.is_blank { return }
+
   low = state.forecast.tightest()
 
   <button class="plain glance" on.click={Window.scroll_to("outlook")}>

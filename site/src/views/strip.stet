@@ -122,6 +122,7 @@ view Column(forecast: Forecast, axis: Axis, day: Nth, is_picked: Bool, on.pick) 
 // on, which keeps it inside the strip.
 view Flag(forecast: Forecast, days: [Nth], axis: Axis) {
   if forecast.is_blank { return }
+
   low = forecast.tightest()
   middle = F64(days.find(low.day) else return) + 0.5
 

@@ -79,7 +79,9 @@ view Cell(standing: Standing, field: Str, axis: Axis, days: Int) {
       }
     }
     "shape" => <Sparkline forecast={standing.forecast} axis={axis} days={days}/>
-    "tightest" if standing.forecast.is_blank => <span class="tightest muted">"Nothing planned"</span>
+    "tightest" if standing.forecast.is_blank => <span class="tightest muted">
+      "Nothing planned"
+    </span>
     "tightest" => <span class="tightest">
       <b class.short={low.balance < 0}><Dollars cents={low.balance}/></b>
       " on {words.date(standing.forecast, low.day)}"
