@@ -11,9 +11,9 @@ A monthly household budget in which you decide which categories give way first, 
 
 The first visit shows an example household. Play with that, or press **Start my own**.
 
-1. Add your pay, and enter the balance that the month starts with.
-2. Add categories. Each can have dated bills, and flexible spending with a floor.
-3. Drag them by their handles into the order that they should give way. Padlock any that mustn't.
+1. Add your pay, and then categories. Each can have dated bills, and flexible spending with a floor.
+2. Enter the balance that your bank shows today, and tick what has already gone through.
+3. Drag the categories by their handles into the order that they should give way. Padlock any that mustn't.
 4. Move a slider, or type an amount. The strip shows the balance at the end of each day until next month's first payday, and the cards under it say whether the bills clear between paydays. Next month's days are shaded, and on a phone a long run of them has a row of its own. Click a day to see what's in it.
 5. Save a version, change something, and compare. Versions are ranked by their tightest day, and one can be drawn over the strip.
 
@@ -23,17 +23,27 @@ Undo takes back the last 200 changes, until the page is reloaded or is changed i
 
 - **The categories and the unassigned money add up to the month's pay, to the cent.**
 - **Whether a slider or a bill rose, a category gives nothing while an earlier one that's free to give is above its floor.** Unassigned money goes before any of them.
-- **"Every bill clears" appears only if no day ends overdrawn from the 1st until next month's first payday.** Nothing later is checked.
-- **Each of next month's days has the balance that next month shows when it's started from this month's last balance,** to the cent.
+- **"Every bill clears" appears only if no day ends overdrawn from the balance's date, or a later month's 1st, until next month's first payday.** Nothing later is checked.
+- **From the balance's date on, every paycheck and bill counts exactly once, unless it's already in the balance, and then never.**
+- **A day has the same balance in every month that shows it,** to the cent.
+- **No slider, category, pay, version or change of month alters the balance that you entered, or its date.**
 - **Dragging a slider away and back restores every amount.** That still works after letting go and doing other things, whenever the categories and the month's total pay are as that slider left them. The page remembers the last 200 such runs until it's reloaded, and if two left the same amounts, the later one counts. Sliders move in round dollars, but snap to the exact amount that they left. That amount has a notch to itself, however near it is to its floor or to the most that it can reach, so a thumb may be drawn a notch or two off.
 
 The owner has also settled these:
 
+- **The balance has a date,** which never moves by itself. One balance is kept. Entering it offers today's date, allows any other, and then shows that month. Its amount and date are always on screen, with its age once that date has passed. The example, and a budget or backup from before balances had dates, start on the 1st with nothing ticked. "Start my own" gives $0 today.
+- **Ticks.** Each bill of the balance's month has a tick, "already paid", which starts ticked if it's dated before the balance. A ticked bill isn't taken again. An unticked one is taken on its due date or the balance's date, whichever is later. Those that are paid early or overdue are named beside the balance. Earlier pay is in the balance, and pay on that very day has one tick, "already in", which starts unticked.
+- **Only the balance's month has ticks.** So next month's rent can't be marked as paid early, nor last month's as still owed.
+- **A tick stays with its bill** when its name, amount or due date changes, and a new bill starts by its date. A later balance in the same month ticks the bills that have fallen due since, starts the pay's tick afresh, and leaves the rest. A new amount for the same date changes no tick. Any other date starts them all afresh.
+- **Flexible money** keeps its shares through the whole month. Those before the balance's date count as spent, and that day's own is still to come. In that month, each category says how much is left to spend. The month's pay, categories and unassigned money cover the whole month.
+- **Only what's ahead counts** in the verdict, the cards, the tightest day, the days overdrawn, the advice and the ranking. Earlier days stay on the strip, with no balances.
+- **The balance carries.** Each of the next twelve months starts from what the month before ends with, with the same categories, undrained. So a change that's made there also changes the months leading up to it. Earlier and later months have no balances, verdict, advice or ranking, but their sliders and versions still work.
 - **Added days.** The last stretch runs to the day before next month's first payday, with the same categories, undrained. No days are added if pay comes on the 1st, or there's no pay. They count in the verdict, the last card, the tightest day, the days overdrawn and the ranking, where each version runs to its own next payday. The month's pay, its unassigned money and "Month ends with" leave them out. A version that's drawn over the strip stops where either ends.
 - **Advice.** A due date is suggested only if, with the bill moved in both months, no day ends overdrawn, added days included. Nothing later is checked, so the date may not suit a later month. Any bill may move to any later payday of the month on screen: the smallest bill first, and then the shortest delay. A payday on the month's last day is suggested, and saved, as "the last day".
 - **A dearer bill.** A saved category's own flexible money takes its turn in the order. It's spared only if the category is new or padlocked, or that save changed its flexible amount.
-- **Versions** keep their own pay and padlocks. One whose pay differs from the plan's, in amounts or schedules, says so in its row, with its total for the month. Opening one asks first, and only once, if it would change the pay, change or remove a padlocked amount, or replace a plan that isn't saved.
-- **Saved text that can't be read** is set aside. While any is, the page offers to download it unchanged.
+- **Versions** share the one balance, and each is carried forward by its own pay and categories. A version's bill takes the tick of the plan's bill with the same name, in a category of the same name, and otherwise goes by its date. Opening one gives the figures that its row showed, and loses no tick.
+- **A version keeps its own pay and padlocks.** One whose pay differs from the plan's, in amounts or schedules, says so in its row, with its total for the month. Opening one asks first, and only once, if it would change the pay, change or remove a padlocked amount, or replace a plan that isn't saved.
+- **Saved text that can't be read** is set aside. While any is, the page offers to download it unchanged, or to discard it, after asking.
 - **A new category** starts with the first colored picture that's unused, or the bag if none is left. With no pay and no categories, there's no tightest day and no green card.
 - **Amounts are shown whole,** with their signs on the same line. Today's mark moves within a minute of midnight, or of coming back to the tab.
 - **What isn't kept.** A reload, or a lasting change to a category or the pay, ends a slider's way back. Escape drops a form without asking, as does deleting its row in another tab. A killed browser may lose its last saves.
@@ -45,7 +55,10 @@ Where the brief is silent, these were chosen:
 - Less pay, or a month with fewer paydays, drains nothing by itself. The page says how far over the plan is, and one button drains that in order.
 - A padlock stops sliders and draining. The category's own form can still change it.
 - Within a day, pay arrives first, then bills are taken, and then flexible money is spent. A day's bills clear only if there's enough for all of them. A date that a month lacks falls on its last day.
-- Every version is run through the month and the starting balance that are on screen. Changing the month doesn't carry the balance over.
+- A version that lacks a bill keeps that bill's tick aside while it's open, for the next version that has the bill. Later balances treat that tick like any other. Deleting a bill drops its tick.
+- Where bills share a name, each tick goes to one of a version's bills: the same bill if it's there, or else one that's due on the same day, or else the first. Any that are left over go by their dates.
+- A ticked bill that's due on the balance's own date is named as paid early.
+- Advice may name a payday that's before the balance's date, since the new due date also holds next month.
 - A payday is any day that a paycheck falls on, even one of $0. December 9999 has no next month, and so no added days.
 - A bill that bounces in both months is named once.
 - A later payday is one that falls after the bill in the month on screen. So a bill on the 30th is offered "the last day" in May, but not in April.
