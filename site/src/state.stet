@@ -1,4 +1,5 @@
 // The page's household. Every change goes through the editor, and is saved at once.
+import json
 import locale
 import router
 import storage
@@ -14,6 +15,7 @@ import ./rules/household { Household }
 import ./rules/track { Scale }
 
 const storage_key = "household"
+const unread_key = "household.unread"
 
 pub var today = local_today()
 
@@ -94,9 +96,19 @@ task follow_unread_texts {
 
 // The slot leaves such text where it is until the next save, which moves it to a key of its own.
 fn find_unread_texts() {
-  var keys: List<Text> = ["{storage_key}.unread"]
+  var keys: List<Text> = [unread_key]
   if @is_unreadable { keys.insert(0, storage_key) }
   @unread_texts = Set.of(keys.filter_map(key => Storage.get(:local, key))).keys()
+}
+
+// Only this very text goes, whatever another tab has set aside since it was offered.
+pub fn discard_unread(text: Str) {
+  if Storage.get(:local, unread_key) == text { _ = Storage.set(:local, unread_key, none) }
+
+  // A save through the slot would set it aside again, in place of an older one.
+  _ = Storage.set_if_unchanged(:local, storage_key, text, json.encode(@everything))
+  find_unread_texts()
+  if @unread_texts.has(text) { toasts.show("This browser wouldn’t discard it.", kind: :error) }
 }
 
 fn follow_other_tab() { @editor.follow(@saved.value) }

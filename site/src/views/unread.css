@@ -1,2 +1,2 @@
 .unread { display: flex; flex-flow: row wrap; align-items: center; justify-content: space-between; gap: 0.5rem 1rem }
-p { margin: 0 }
+p { flex: auto; margin: 0 }

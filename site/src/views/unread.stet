@@ -1,5 +1,6 @@
 import browser
 import icons { Icon }
+import widgets/dialog
 import ../state
 
 // Offers saved text that couldn't be read, just as it was, so that someone can mend and restore it.
@@ -18,6 +19,21 @@ pub view Unread() {
         <Icon name={icons.download}/>
         if at == 0 { "Download the unreadable text" } else { "Download the older text" }
       </button>
+      <button class="small ghost" on.click={discard(text)}>
+        if at == 0 { "Discard it" } else { "Discard the older text" }
+      </button>
     </div>
   }
+}
+
+action discard(text: Text) {
+  skip if running
+
+  is_sure = await dialog.confirm(
+    "Discard the unreadable text?",
+    detail: "It may hold a budget that could be mended, and Undo won’t bring it back.",
+    accept: "Discard",
+    is_destructive: true,
+  )
+  if is_sure { state.discard_unread(text) }
 }
