@@ -3,7 +3,7 @@ import test_tabs { BrowserTab, css, open_tab }
 import ./driving { amounts, open_small, open_with, slide, slider, text_of }
 import ./rules/budget { Budget, Paycheck }
 import ./rules/category { Bill, Category }
-import ./rules/fixtures { june_budget, small_budget }
+import ./rules/fixtures { june_budget, small_budget, starting_with }
 import ./rules/household { Household, Version }
 import ./rules/money
 
@@ -230,7 +230,7 @@ test "changes add up in a browser that has never been able to save" {
 
 // Each amount is in the millions, until it's divided.
 fn large_budget(divisor: Int) -> Budget {
-  var budget = Budget { ..june_budget(), opening: -999_999_999 / divisor }
+  var budget = starting_with(-999_999_999 / divisor, june_budget())
   budget.paychecks[0].amount = 999_999_999 / divisor
   budget.paychecks[0].schedule = :monthly(15)
   budget.categories.truncate(2)

@@ -108,7 +108,9 @@ pub fn discard_unread(text: Str) {
   // A save through the slot would set it aside again, in place of an older one.
   _ = Storage.set_if_unchanged(:local, storage_key, text, json.encode(@everything))
   find_unread_texts()
-  if @unread_texts.has(text) { toasts.show("This browser wouldn’t discard it.", kind: :error) }
+  if @unread_texts.has(text) {
+    toasts.show("This browser wouldn’t discard it.", kind: :error)
+  }
 }
 
 fn follow_other_tab() { @editor.follow(@saved.value) }

@@ -1,7 +1,7 @@
 import time { YearMonth }
 import ./budget { Paycheck }
 import ./calendar { Schedule }
-import ./fixtures { small_budget }
+import ./fixtures { small_budget, starting_with }
 
 test "the smallest bill that would do is moved, to the next payday" {
   var budget = small_budget()
@@ -14,8 +14,8 @@ test "the smallest bill that would do is moved, to the next payday" {
 }
 
 test "there's no advice if the month clears, or if no one move would clear it" {
-  expect postponement(Budget { ..small_budget(), opening: 58_500 }) is none
-  expect postponement(Budget { ..small_budget(), opening: 0 }) is none
+  expect postponement(starting_with(58_500, small_budget())) is none
+  expect postponement(starting_with(0, small_budget())) is none
 }
 
 type Hundreds = Int where 0 <= it <= 7
@@ -25,7 +25,7 @@ test "the advice is the best that trying each bill on each later payday finds" (
   due: Bills,
   opening: Hundreds,
 ) {
-  var budget = Budget { ..small_budget(), opening: opening * 10_000 }
+  var budget = starting_with(opening * 10_000, small_budget())
   bills = List.filled_by(due.size, id => Bill {
     id,
     name: "Loan",
@@ -80,8 +80,7 @@ test "so it is in any month, on any schedule, with the last day saved as the las
   for schedule in schedules {
     paydays = schedule.days_in(shown)
     budget = Budget {
-      month: shown,
-      opening: opening * 50,
+      ..Budget(opening * 50, shown.first_day()),
       paychecks: [Paycheck { id: 1, name: "Job", amount: 1000 / paydays.size, schedule }],
       categories: [Category { id: 1, name: "Home", bills }],
     }

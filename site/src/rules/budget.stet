@@ -1,6 +1,7 @@
 // A month's budget, and the changes that move money between its categories.
 import json { Json }
-import time { YearMonth }
+import time { Date, YearMonth }
+import ./bank { BankBalance }
 import ./calendar { Schedule, last_day, payments_through }
 import ./category { Category, Name }
 import ./giving { amount_of, gave_in_order, gave_shares, spare_of, total_of }
@@ -8,15 +9,41 @@ import ./money { Balance, Cents, max_cents }
 
 pub data Paycheck { key id: Int, name: Name, amount: Cents, schedule: Schedule }
 
-// `opening` is what's in the account as the month begins. The first category gives way first.
+// `month` is the one on screen, which needn't be the balance's. The first category gives way first.
 pub data Budget {
+  month: YearMonth,
+  balance: BankBalance,
+  paychecks: List<Paycheck> = [],
+  categories: List<Category> = [],
+}
+
+pub Budget is Json {
+  version = 2
+
+  fn upgrade(take old: BudgetV1) -> Budget {
+    Budget {
+      month: old.month,
+      balance: BankBalance { amount: old.opening, date: old.month.first_day() },
+      paychecks: old.paychecks,
+      categories: old.categories,
+    }
+  }
+}
+
+// A budget as it was saved before the balance had a date.
+data BudgetV1 {
   month: YearMonth,
   opening: Balance = 0,
   paychecks: List<Paycheck> = [],
   categories: List<Category> = [],
 }
 
-pub Budget is Json
+pub BudgetV1 is Json
+
+// A budget with nothing planned, which shows the month of its balance.
+pub fn Budget.new(amount: Balance, date: Date) -> Budget {
+  Budget { month: date.year_month(), balance: BankBalance { amount, date } }
+}
 
 pub fn Paycheck.total_in(self, month: YearMonth) -> Int { @amount * @schedule.days_in(month).size }
 

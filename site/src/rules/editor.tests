@@ -132,7 +132,7 @@ fn take_detour(edit editor: Editor, detour: Detour) {
       editor.change_to(changed)
     }
     :start_from(opening) => {
-      changed.budget.opening = opening
+      changed.budget.balance.amount = opening
       editor.change_to(changed)
     }
     :next_month => {

@@ -67,7 +67,7 @@ const categories: List<Category> = [
 ]
 
 pub fn household_in(month: YearMonth) -> Household {
-  budget = Budget { month, opening: 68_000, paychecks, categories }
+  budget = Budget { ..Budget(68_000, month.first_day()), paychecks, categories }
   versions: List<Version> = [
     Version.of("Cheaper car", with_cheaper_car(budget)),
     Version.of("Staying in", staying_in(budget)),

@@ -1,6 +1,7 @@
 import time { Date, YearMonth }
 import ./budget { Budget, Paycheck }
 import ./category { Bill, Category }
+import ./money { Balance }
 
 // April 2027 has 30 days, and begins on a Thursday.
 pub const april = YearMonth { year: 2027, month: 4 }
@@ -9,8 +10,7 @@ pub const april = YearMonth { year: 2027, month: 4 }
 pub fn small_budget() -> Budget {
   rent = Bill { id: 1, name: "Rent", amount: 120_000, day: 10 }
   Budget {
-    month: april,
-    opening: 10_000,
+    ..Budget(10_000, april.first_day()),
     paychecks: [Paycheck { id: 1, name: "Job", amount: 100_000, schedule: :twice_monthly(5, 20) }],
     categories: [
       Category { id: 1, name: "Fun", flexible: 10_000, flexible_floor: 2000, pace: :once(25) },
@@ -27,8 +27,7 @@ pub fn june_budget() -> Budget {
   rent = Bill { id: 1, name: "Rent", amount: 120_000, day: 1 }
   loan = Bill { id: 1, name: "Loan", amount: 40_000, day: 20 }
   Budget {
-    month: payday.year_month(),
-    opening: 70_000,
+    ..Budget(70_000, payday),
     paychecks: [
       Paycheck { id: 1, name: "Job", amount: 100_000, schedule: :every_two_weeks(payday) },
     ],
@@ -38,6 +37,11 @@ pub fn june_budget() -> Budget {
       Category { id: 3, name: "Car", emblem: :car, bills: [loan] },
     ],
   }
+}
+
+// The same plan, with this much on the 1st of the month that it shows.
+pub fn starting_with(amount: Balance, budget: Budget) -> Budget {
+  Budget { ..budget, balance: Budget(amount, budget.month.first_day()).balance }
 }
 
 pub fn amounts(budget: Budget) -> List<Int> { budget.categories.map(category => category.amount()) }

@@ -22,7 +22,7 @@ pub type Forecast {
   // There's no pay and no category, so no day is tighter than another.
   pub readonly is_blank: Bool,
 }
-  claim @month == @budget.month and @opening == @budget.opening
+  claim @month == @budget.month and @opening == @budget.balance.amount
   claim 0 <= @balances.size - last_day(@month) < last_day(horizon.next_month(@budget).month)
   claim every day in 1..=last_day(@month) + 31 {
     horizon.covers(@budget, day) == (day <= @balances.size)
@@ -42,10 +42,10 @@ pub fn Forecast.of(budget: Budget) -> Forecast {
   claim identical(result.budget, budget)
 
   // The strip and the sliders agree to the cent.
-  claim result.balances[last_day(budget.month) - 1] == budget.opening + unassigned_of(budget)
+  claim result.balances[last_day(budget.month) - 1] == budget.balance.amount + unassigned_of(budget)
 
   dated = entries.of(budget)
-  var balances = balances_from(budget.opening, budget, dated, calendar.length(budget.month))
+  var balances = balances_from(budget.balance.amount, budget, dated, calendar.length(budget.month))
   var next_entries = List<Entry>()
   if budget.month.plus_months(1) is some(month) {
     next = Budget { ..budget, month }
@@ -59,7 +59,7 @@ pub fn Forecast.of(budget: Budget) -> Forecast {
   Forecast {
     budget: proof_only(budget),
     month: budget.month,
-    opening: budget.opening,
+    opening: budget.balance.amount,
     entries: dated,
     next_entries,
     balances,
@@ -73,11 +73,11 @@ fn balances_from(start: Int, budget: Budget, dated: [Entry], days: Size) -> List
   claim result.size == days
   claim every at, balance in result { balance == start + change_through(dated, at + 1) }
   claim every at, balance in result {
-    balance - start == ledger.balance_after(budget, at + 1) - budget.opening
+    balance - start == ledger.balance_after(budget, at + 1) - budget.balance.amount
   }
 
   prove every day in 1..=last_day(budget.month) {
-    budget.opening + change_through(dated, day) == ledger.balance_after(budget, day)
+    budget.balance.amount + change_through(dated, day) == ledger.balance_after(budget, day)
   } by {
     days_add_up(dated, budget, day)
   }
@@ -93,7 +93,7 @@ spec fn change_through(dated: [Entry], day: Int) -> Int {
 
 proof fn days_add_up(dated: [Entry], budget: Budget, day: Int) {
   require follow_ledger(dated, budget) and 0 <= day <= last_day(budget.month)
-  claim budget.opening + change_through(dated, day) == ledger.balance_after(budget, day)
+  claim budget.balance.amount + change_through(dated, day) == ledger.balance_after(budget, day)
 
   if day > 0 {
     days_add_up(dated, budget, day - 1)

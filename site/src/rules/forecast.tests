@@ -2,7 +2,7 @@ import time { Day }
 import ./budget { Paycheck }
 import ./calendar { Schedule }
 import ./category { Bill, Category, Pace }
-import ./fixtures { april, small_budget }
+import ./fixtures { april, small_budget, starting_with }
 import ./money { Cents }
 
 // Food takes $15 a day, and Savings $100 on each payday.
@@ -27,20 +27,20 @@ test "a bill clears with that day's pay, before that day's spending, but not a c
   var budget = small_budget()
   budget.categories[3].bills[0] = Bill { id: 1, name: "Rent", amount: 104_000, day: 5 }
   expect Forecast.of(budget).bills_clear_on(5) and Forecast.of(budget).balance_after(5) < 0
-  budget.opening -= 1
+  budget.balance.amount -= 1
   expect not Forecast.of(budget).bills_clear_on(5)
 }
 
 test "the earliest days take the odd cents" {
   food = Category { id: 1, name: "Food", flexible: 1003, pace: :weekly(5) }
-  forecast = Forecast.of(Budget { month: april, categories: [food] })
+  forecast = Forecast.of(Budget { ..Budget(0, april.first_day()), categories: [food] })
   expect forecast.entries.map(entry => (Int(entry.day), entry.change))
     == [(2, -201), (9, -201), (16, -201), (23, -200), (30, -200)]
 }
 
 test "daily spending is even to within a cent" (month: YearMonth, flexible: Cents) {
   food = Category { id: 1, name: "Food", flexible }
-  forecast = Forecast.of(Budget { month, categories: [food] })
+  forecast = Forecast.of(Budget { ..Budget(0, month.first_day()), categories: [food] })
   for day in forecast.days() {
     spent = forecast.balance_before(day) - forecast.balance_after(day)
     expect 0 <= spent - flexible / calendar.length(month) <= 1
@@ -48,7 +48,7 @@ test "daily spending is even to within a cent" (month: YearMonth, flexible: Cent
 }
 
 test "an empty budget is one flat stretch, which is tightest on the 1st" {
-  forecast = Forecast.of(Budget { month: april, opening: 700 })
+  forecast = Forecast.of(Budget(700, april.first_day()))
   expect forecast.tightest() == Low { day: 1, balance: 700 }
   expect forecast.stretches().map(it => Int(it.last)) == [30]
 }
@@ -57,9 +57,9 @@ test "no bill is unpaid in a month that's said to clear, and the stretches leave
   budget: Budget,
 ) {
   // Starting with exactly the shortfall puts the month on the edge of clearing.
-  shortfall = -Forecast.of(Budget { ..budget, opening: 0 }).tightest().balance
+  shortfall = -Forecast.of(starting_with(0, budget)).tightest().balance
   forecast =
-    Forecast.of(Budget { ..budget, opening: money.Balance.of(shortfall) else budget.opening })
+    Forecast.of(starting_with(money.Balance.of(shortfall) else budget.balance.amount, budget))
   stretches = forecast.stretches()
   expect forecast.tightest().balance < 0 or stretches.all(it => it.unpaid.is_empty())
   expect stretches.sum(it => it.pay) == budget.income()
@@ -95,7 +95,8 @@ test "the bills that are named as unpaid are those that a walk through the month
   })
 
   home = Category { id: 1, name: "Home", bills, flexible: 30 }
-  forecast = Forecast.of(Budget { month: april, opening, paychecks, categories: [home] })
+  forecast =
+    Forecast.of(Budget { ..Budget(opening, april.first_day()), paychecks, categories: [home] })
   var balance: Int = opening, overdrawn = 0, unpaid = List<List<Text>>()
   for day in 1..=30 {
     paid = pay.filter(it => min(it.0, 30) == day)
@@ -138,7 +139,7 @@ test "the added days are next month's, up to its first payday, from this month's
   pay: Pay,
   costs: Costs,
 ) {
-  var budget = Budget { month }
+  var budget = Budget(0, month.first_day())
   for id, (schedule, amount) in pay {
     budget.paychecks.push(Paycheck { id, name: "Job", amount, schedule })
   }
@@ -150,18 +151,19 @@ test "the added days are next month's, up to its first payday, from this month's
 
   forecast = Forecast.of(budget)
   later = month.plus_months(1) else return
-  next = Forecast.of(Budget { ..budget, month: later, opening: forecast.closing() })
+  next = Forecast.of(starting_with(forecast.closing(), Budget { ..budget, month: later }))
   unpaid_days = next.days().find_where(day => not next.pay_on(day).is_empty()) else 0
   expect forecast.balances[calendar.length(month)..] == next.balances[..unpaid_days]
 }
 
 test "next month starts from a balance that's too large to be typed" {
-  var budget = Budget { ..small_budget(), opening: money.max_cents }
+  var budget = starting_with(money.max_cents, small_budget())
   budget.categories.clear()
   expect Forecast.of(budget).balances[30..] == [money.max_cents + 200_000; 4]
 }
 
 test "the calendar's last month has no days added" {
-  forecast = Forecast.of(Budget { ..small_budget(), month: YearMonth { year: 9999, month: 12 } })
+  last = Budget { ..small_budget(), month: YearMonth { year: 9999, month: 12 } }
+  forecast = Forecast.of(starting_with(10_000, last))
   expect forecast.days().map(day => "{forecast.date(day)}").last() == "9999-12-31"
 }

@@ -30,7 +30,7 @@ pub spec fn is_never_overdrawn(budget: Budget) -> Bool {
 pub spec fn balance_after(budget: Budget, day: Int) -> Int {
   last = last_day(budget.month)
   if day <= last { return ledger.balance_after(budget, day) }
-  change = ledger.balance_after(next_month(budget), day - last) - budget.opening
+  change = ledger.balance_after(next_month(budget), day - last) - budget.balance.amount
   ledger.balance_after(budget, last) + change
 }
 
@@ -80,8 +80,8 @@ pub proof fn added_days_are_next_months(budget: Budget, next: Budget, day: Int) 
   spec last = last_day(budget.month)
 
   require budget.month.plus_months(1) == next.month and day >= 0
-  require next.opening == ledger.balance_after(budget, last)
-  require identical(next, Budget { ..budget, month: next.month, opening: next.opening })
+  require next.balance.amount == ledger.balance_after(budget, last)
+  require identical(next, Budget { ..budget, month: next.month, balance: next.balance })
 
   claim balance_after(budget, last + day) == ledger.balance_after(next, day)
 

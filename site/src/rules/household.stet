@@ -9,7 +9,7 @@ pub data Version { key name: Name, paychecks: List<Paycheck>, categories: List<C
 
 pub data Household { budget: Budget, versions: List<Version> = [], is_example: Bool = false }
 
-pub Household is Json
+pub Household is Json { is_saved = true }
 
 pub fn Version.of(name: Name, budget: Budget) -> Version {
   Version { name, paychecks: budget.paychecks, categories: budget.categories }
@@ -68,7 +68,7 @@ spec fn has_its_own_forecast(standing: Standing, on_screen: Budget) -> Bool {
   run = standing.forecast.budget
   version = standing.version else return identical(run, on_screen)
   run.month == on_screen.month
-    and run.opening == on_screen.opening
+    and run.balance == on_screen.balance
     and identical(run.paychecks, version.paychecks)
     and identical(run.categories, version.categories)
 }

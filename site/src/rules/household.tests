@@ -1,3 +1,4 @@
+import time { Date }
 import ./fixtures { small_budget }
 import ./ids
 
@@ -19,7 +20,7 @@ test "plans are ranked by their tightest day, and not by how the month ends" {
 test "every plan starts from the balance on screen" {
   var household = Household { budget: small_budget() }
   household.save_version("saved")
-  household.budget.opening = 0
+  household.budget.balance.amount = 0
   expect ranked(household) == ["now -585", "saved -585"]
 }
 
@@ -62,4 +63,9 @@ test "whatever can be entered is read back as it was saved" (
   }
 
   expect read(json.encode(made)) == made
+}
+
+test "a budget that was saved before balances had dates starts on the 1st of its month" {
+  found = read(`{"budget":{"month":"2027-06","opening":-70000}}`)
+  expect found?.budget == Budget(-70_000, Date { year: 2027, month: 6, day: 1 })
 }

@@ -7,7 +7,7 @@ import ./category { Category, Pace }
 
 // Day 0 ends as the month begins.
 pub spec fn balance_after(budget: Budget, day: Int) -> Int {
-  if day <= 0 { return budget.opening }
+  if day <= 0 { return budget.balance.amount }
   after_bills = balance_after(budget, day - 1) + pay_due(budget, day) - bills_due(budget, day)
   after_bills - spending_due(budget, day)
 }

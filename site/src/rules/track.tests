@@ -5,7 +5,7 @@ const scale = Scale { track, home: 13_549, grabbed: 13_549 }
 
 test "the track is just long enough for the most that any category can reach" {
   expect Track.of(small_budget()) == Track { step: 500, notches: 296 }
-  expect Track.of(Budget { month: small_budget().month }) == Track { step: 100, notches: 2 }
+  expect Track.of(Budget(0, small_budget().balance.date)) == Track { step: 100, notches: 2 }
   expect [40_000, 40_001, 200_001, 400_001].map(step_for) == [100, 500, 1000, 5000]
 }
 

@@ -1,6 +1,7 @@
 import browser
 import icons { Icon }
 import json
+import time { Date }
 import widgets/dialog
 import widgets/menus
 import widgets/toasts
@@ -76,11 +77,9 @@ view RestoreDialog(on.close) {
 
 fn fresh_example() -> Household { example.household_in(state.today.year_month()) }
 
-fn blank() -> Household {
-  Household { budget: Budget { month: state.today.year_month() } }
-}
+fn blank_on(date: Date) -> Household { Household { budget: Budget(0, date) } }
 
-fn start_afresh() { replace_with(blank()) }
+fn start_afresh() { replace_with(blank_on(state.today)) }
 
 fn download_backup() {
   Files.download(File([json.encode(state.everything)], "budget-{state.today}.json"))
@@ -99,7 +98,8 @@ action restore(file: File) {
 action replace_with(replacement: Household) {
   skip if running
 
-  if not [state.first_example, fresh_example(), blank()].has(state.everything) {
+  untouched = [state.first_example, fresh_example(), blank_on(state.budget.balance.date)]
+  if not untouched.has(state.everything) {
     detail = "That includes your pay, your categories and your saved versions."
     is_sure = await dialog.confirm(
       "Replace this budget?",

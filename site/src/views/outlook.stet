@@ -43,7 +43,7 @@ pub view Outlook() {
           cents={@forecast.opening}
           most={@forecast.opening.abs()}
           data-tip="What’s in the account as the month begins"
-          on.enter={state.change_budget(budget => budget.opening = value)}
+          on.enter={state.change_budget(budget => budget.balance.amount = value)}
         />
       </label>
     </header>

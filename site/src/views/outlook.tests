@@ -4,7 +4,7 @@ import time { Date, YearMonth }
 import ../driving { amounts, open_small, open_with, slide, text_of }
 import ../rules/budget { Budget }
 import ../rules/category { Bill }
-import ../rules/fixtures { april, june_budget, small_budget }
+import ../rules/fixtures { april, june_budget, small_budget, starting_with }
 
 with test_tabs
 
@@ -19,14 +19,14 @@ test "the verdict names the tightest day and the bill that won't clear, and foll
 }
 
 test "a month that only touches zero clears" {
-  tab = open_with(Budget { ..small_budget(), opening: 58_500 })
+  tab = open_with(starting_with(58_500, small_budget()))
   expect text_of(tab, ".verdict > *")
     == "Every bill clears | The tightest day is Apr 19, with $0 left."
   expect tab.count(css(".overdrawn, .unpaid, .short")) == 0
 }
 
 test "a month is short if spending overdraws it, though no bill is blamed" {
-  tab = open_with(Budget { ..small_budget(), opening: 43_500 })
+  tab = open_with(starting_with(43_500, small_budget()))
   expect text_of(tab, ".verdict > *")
     == "You’re $150 short on Apr 19 | The account is overdrawn for 10 days."
   expect text_of(tab, ".stretches .short b") == "Apr 5–19"
@@ -43,7 +43,7 @@ test "the verdict names the unpaid bills of every stretch" {
 
 // The balances run from $1,057.50 down to -$352.50, so zero is three quarters of the way down.
 test "bars rise and fall from zero, over the days that have pay and bills" {
-  tab = open_with(Budget { ..small_budget(), opening: 23_250 })
+  tab = open_with(starting_with(23_250, small_budget()))
   expect tab.attribute(css(".day:nth-child(5) .bar"), "style") == "top: 0%; bottom: 25%;"
   expect tab.attribute(css(".day:nth-child(19) .bar"), "style") == "top: 75%; bottom: 0%;"
   expect tab.attribute(css(".one-month:not(.added) .zero"), "style") == "top: 75%;"
@@ -162,12 +162,8 @@ test "rent that's due before next month's first pay counts in the verdict, but n
 }
 
 test "the last stretch runs into the new year, and nothing is drained for it" {
-  var budget = Budget {
-    ..june_budget(),
-    month: YearMonth { year: 2027, month: 12 },
-    opening: 170_000,
-  }
-
+  december = YearMonth { year: 2027, month: 12 }
+  var budget = starting_with(170_000, Budget { ..june_budget(), month: december })
   budget.paychecks[0].amount = 200_000
   budget.paychecks[0].schedule = :monthly(15)
   budget.categories.truncate(2)
@@ -224,7 +220,7 @@ test "however many days are added, each is wide enough to tap, and no dates coll
 }
 
 test "someone who's paid on the last day is told to move the rent to the last day" {
-  var budget = Budget { ..june_budget(), month: april, opening: 0 }
+  var budget = starting_with(0, Budget { ..june_budget(), month: april })
   budget.paychecks[0].amount = 200_000
   budget.paychecks[0].schedule = :monthly(31)
   budget.categories.retain(category => category.name == "Home")
@@ -294,7 +290,7 @@ test "there's no tightest day and no green card until there's pay or a category"
 }
 
 test "an account that starts overdrawn still says so, though nothing is planned" {
-  tab = open_with(Budget { month: april, opening: -5000 })
+  tab = open_with(Budget(-5000, april.first_day()))
   expect text_of(tab, ".verdict h2, .short .outcome") == "You’re $50 short on Apr 1 | Overdrawn"
   expect tab.count(css(".flag")) == 0
 }

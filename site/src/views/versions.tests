@@ -1,7 +1,6 @@
 import test_tabs { BrowserTab, css, open_tab }
 import ../driving { amounts, open_small, open_with, slide, text_of }
-import ../rules/budget { Budget }
-import ../rules/fixtures { june_budget, small_budget }
+import ../rules/fixtures { june_budget, small_budget, starting_with }
 
 with test_tabs
 
@@ -118,7 +117,7 @@ test "a version's month is drawn to its last day" {
 }
 
 test "no cell of the table cuts off what's in it, on any screen" {
-  tab = open_with(Budget { ..small_budget(), opening: -8_888_888 })
+  tab = open_with(starting_with(-8_888_888, small_budget()))
   save_as(tab, "A cheaper car, and no eating out at all")
   for width in 360..=1920 by 120 {
     tab.resize(width, 800)
