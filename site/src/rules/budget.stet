@@ -45,6 +45,15 @@ pub fn Budget.new(amount: Balance, date: Date) -> Budget {
   Budget { month: date.year_month(), balance: BankBalance { amount, date } }
 }
 
+// Replaces the balance, and shows its month.
+pub fn Budget.enter_balance(edit self, amount: Balance, date: Date) {
+  claim identical(self, Budget { ..old self, month: date.year_month(), balance: @balance })
+  claim @balance.amount == amount and @balance.date == date
+
+  @balance.enter(amount, date, @categories)
+  @month = date.year_month()
+}
+
 pub fn Paycheck.total_in(self, month: YearMonth) -> Int { @amount * @schedule.days_in(month).size }
 
 pub spec fn income_of(month: YearMonth, paychecks: [Paycheck]) -> Int {
@@ -153,7 +162,8 @@ pub fn Budget.put_category(edit self, category: Category) -> ignorable Size {
   spec asked = if is_new { before + [category] } else { before.with_item_at(result, category) }
   spec is_spared = is_new or category.is_locked or before[result].flexible != category.flexible
   spec excused = if is_spared { some(Int(result)) } else { none }
-  claim identical(self, Budget { ..old self, categories: @categories })
+  claim identical(self, Budget { ..old self, categories: @categories, balance: @balance })
+  claim identical(@balance, BankBalance { ..old @balance, paid: @balance.paid })
   claim if is_spared { identical(@categories[result], category) }
   claim gave_in_order(asked, @categories, excused)
 
@@ -181,6 +191,7 @@ pub fn Budget.put_category(edit self, category: Category) -> ignorable Size {
   was_over = @overrun()
   at = @position_of(category.id) else @categories.size
   takes_its_turn = @categories.get(at)?.flexible == category.flexible and not category.is_locked
+  @balance.start_new_bills(@categories.get(at)?.bills else [], category)
   if at < @categories.size { @categories[at] = category } else { @categories.push(category) }
   need = max(@overrun() - was_over, 0)
   giving.drain(edit @categories, need, if takes_its_turn { none } else { at })

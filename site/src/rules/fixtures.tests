@@ -1,4 +1,5 @@
-import time { Date, YearMonth }
+import time { Date, Day, YearMonth }
+import ./bank { BillId }
 import ./budget { Budget, Paycheck }
 import ./category { Bill, Category }
 import ./money { Balance }
@@ -37,6 +38,23 @@ pub fn june_budget() -> Budget {
       Category { id: 3, name: "Car", emblem: :car, bills: [loan] },
     ],
   }
+}
+
+pub fn june(day: Day) -> Date { Date { year: 2027, month: 6, day } }
+
+// $300 is entered on June 10, so Rent is ticked and Loan isn't.
+pub fn tenth_of_june() -> Budget {
+  var budget = june_budget()
+  budget.enter_balance(30_000, june(10))
+  budget
+}
+
+pub const rent_id = BillId { category: 2, bill: 1 }
+pub const loan_id = BillId { category: 3, bill: 1 }
+
+// The names of the bills that are ticked.
+pub fn ticked(budget: Budget) -> Text {
+  budget.balance.ticks(budget.categories).filter(it => it.is_paid).map(it => it.name).join(" ")
 }
 
 // The same plan, with this much on the 1st of the month that it shows.
