@@ -4,6 +4,7 @@
 
 :root {
   --radius: 10px;
+  --balance-height: 3rem;
   --font-heading: "Iowan Old Style", Charter, Georgia, serif;
   --paper: light-dark(#f6f2ea, #151413);
   --clear: light-dark(#0f766e, #4fd1bf);
@@ -16,7 +17,10 @@ html, body {
   font-variant-numeric: tabular-nums lining-nums;
 }
 
-/* A control that gets the focus is scrolled clear of the Glance view, which floats at the bottom. */
+/* A control that gets the focus is scrolled clear of the balance, which stays at the top. */
+html { scroll-padding-top: calc(var(--balance-height) + 1rem) }
+
+/* It's kept clear of the Glance view too, which floats at the bottom. */
 @media (width < 64rem) {
   html { scroll-padding-bottom: 6rem }
 }

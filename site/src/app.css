@@ -1,6 +1,6 @@
 .page {
-  display: grid;
-  grid-template-columns: minmax(0, 1fr);
+  display: flex;
+  flex-direction: column;
   gap: 0.875rem;
   max-width: 92rem;
   margin: 0 auto;
@@ -13,5 +13,5 @@ main, .budget, .plan { display: grid; grid-template-columns: minmax(0, 1fr); ali
   .budget { grid-template-columns: minmax(0, 5fr) minmax(0, 6fr) }
 
   /* The strip stays in sight, whichever slider is being dragged. */
-  .month { position: sticky; top: 0.75rem }
+  .month { position: sticky; top: calc(var(--balance-height) + 0.5rem) }
 }

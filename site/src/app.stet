@@ -3,6 +3,7 @@ import widgets/shortcuts { Command }
 import widgets/toasts
 import widgets/tooltips
 import ./state
+import ./views/balance { BalanceBar }
 import ./views/categories { Categories }
 import ./views/glance { Glance }
 import ./views/income { Income }
@@ -30,6 +31,7 @@ view Page() {
   >
     <Masthead/>
     <Unread/>
+    <BalanceBar/>
     <main>
       <div class="budget">
         <div class="plan"><Income/><Categories/><Glance/></div>

@@ -154,10 +154,13 @@ test "a change is saved over text that can't be read, which is set aside" {
 test "each form asks before the page is left, just while it holds something unsaved" {
   set_time_limit(2m)
   tab = open_small()
-  for button in ["Add category", "Edit Fun", "Add pay", "Job $1,000 · 5th, 20th"] {
+  for button in ["Add category", "Edit Fun", "Add pay", "Job $1,000 · 5th, 20th", "Enter balance"] {
     for (is_typed, is_canceled) in [(false, false), (true, false), (true, true)] {
       tab.click(button)
-      if is_typed { tab.type("Name", "Dog") }
+      if is_typed {
+        tab.type(if button == "Enter balance" { "Balance" } else { "Name" }, "5")
+      }
+
       if is_canceled { tab.click("Cancel") }
       expect asks_at_reload(tab) == (is_typed and not is_canceled)
     }
@@ -266,7 +269,7 @@ test "amounts of any size are whole on any screen, each on one line with its sig
       css("html, .panel, .glance, .money, .contents, .heading, dd, td, li, .stretches p")
     )
     expect tab.bounding_boxes(css(".amount")).all(box => box.height < 30.0 and box.x >= 16.0)
-    expect minus_signs(tab, "main") == minus_signs(tab, ".amount")
+    expect minus_signs(tab, ".page") == minus_signs(tab, ".amount")
     tab.click("Edit Home")
     expect not tab.overflows_horizontally(css("dialog, dialog [inputmode=decimal]"))
     tab.click("Cancel")

@@ -40,6 +40,7 @@ live other_tabs = storage.watch(storage_key, on.outside_change: find_unread_text
 pub live is_unreadable = @saved.is_unreadable
 pub live everything = @editor.household
 pub live budget = @editor.household.budget
+pub live balance = @editor.household.budget.balance
 pub live forecast = Forecast.of(@budget)
 pub live versions = @editor.household.versions
 pub live ranking = @editor.household.ranking()

@@ -1,6 +1,6 @@
 // A month's budget, and the changes that move money between its categories.
 import json { Json }
-import time { Date, YearMonth }
+import time { Date, Day, YearMonth }
 import ./bank { BankBalance }
 import ./calendar { Schedule, last_day, payments_through }
 import ./category { Category, Name }
@@ -43,6 +43,13 @@ pub BudgetV1 is Json
 // A budget with nothing planned, which shows the month of its balance.
 pub fn Budget.new(amount: Balance, date: Date) -> Budget {
   Budget { month: date.year_month(), balance: BankBalance { amount, date } }
+}
+
+pub fn Budget.is_in_balance_month(self) -> Bool { @month == @balance.date.year_month() }
+
+// The day of this month from which money is still to come and go.
+pub fn Budget.first_day(self) -> Day {
+  if @is_in_balance_month() { @balance.date.day } else { 1 }
 }
 
 // Replaces the balance, and shows its month.

@@ -1,5 +1,6 @@
 // Turns a budget into the dated sums that go into and out of the account.
-import time { Day, YearMonth }
+import time { Day }
+import ./bank { BillId }
 import ./budget { Budget, Paycheck, income_of, unassigned_of }
 import ./calendar { are_ascending, last_day, payments_on }
 import ./category { Category, Emblem, Pace }
@@ -9,20 +10,25 @@ part proofs/entries
 
 pub type Kind = pay | bill(Emblem) | spending(Emblem)
 
-// `change` is negative for money that goes out.
-pub data Entry { day: Day, kind: Kind, name: Text, change: Int }
+// `change` is negative for money that goes out. A settled one is already in the balance, so it's
+// only there to be shown.
+pub data Entry { day: Day, kind: Kind, name: Text, change: Int, is_settled: Bool }
+
+pub fn Entry.to_come(self) -> Int {
+  if @is_settled { 0 } else { @change }
+}
 
 pub spec fn paid_on(dated: [Entry], day: Int) -> Int {
-  dated.sum(entry => if entry.day == day and entry.kind is :pay { entry.change } else { 0 })
+  dated.sum(entry => if entry.day == day and entry.kind is :pay { entry.to_come() } else { 0 })
 }
 
 pub spec fn billed_on(dated: [Entry], day: Int) -> Int {
-  -dated.sum(entry => if entry.day == day and entry.kind is :bill(_) { entry.change } else { 0 })
+  -dated.sum(entry => if entry.day == day and entry.kind is :bill(_) { entry.to_come() } else { 0 })
 }
 
 pub spec fn spent_on(dated: [Entry], day: Int) -> Int {
   -dated.sum(entry => if entry.day == day and entry.kind is :spending(_) {
-    entry.change
+    entry.to_come()
   } else {
     0
   })
@@ -33,7 +39,9 @@ pub spec fn has_pay_on(dated: [Entry], day: Int) -> Bool {
 }
 
 pub spec fn has_bill_on(dated: [Entry], day: Int) -> Bool {
-  any entry in dated { entry.day == day and entry.kind is :bill(_) }
+  any entry in dated {
+    entry.day == day and entry.kind is :bill(_) and not entry.is_settled
+  }
 }
 
 // Each sum falls on the day that the budget gives it.
@@ -53,7 +61,7 @@ pub fn of(budget: Budget) -> List<Entry> {
   claim every entry in result { entry.day <= calendar.length(budget.month) }
   claim follow_ledger(result, budget)
 
-  var entries = pay_entries(budget.month, budget.paychecks)
+  var entries = pay_entries(budget)
   paydays = calendar.all_days(budget.month).filter(day => entries.any(entry => entry.day == day))
   for at, category in budget.categories {
     invariant every day in 1..=last_day(budget.month) {
@@ -66,12 +74,12 @@ pub fn of(budget: Budget) -> List<Entry> {
 
     invariant every day in 1..=last_day(budget.month) {
       billed_on(entries, day)
-        == budget.categories[..at].sum(it => ledger.bills_due_in(it, budget.month, day))
+        == budget.categories[..at].sum(it => ledger.bills_due_in(it, budget, day))
     }
 
     invariant every day in 1..=last_day(budget.month) {
       has_bill_on(entries, day)
-        == any it in budget.categories[..at] { ledger.has_bills_due_in(it, budget.month, day) }
+        == any it in budget.categories[..at] { ledger.has_bills_due_in(it, budget, day) }
     }
 
     invariant every day in 1..=last_day(budget.month) {
@@ -79,7 +87,7 @@ pub fn of(budget: Budget) -> List<Entry> {
         == budget.categories[..at].sum(it => ledger.spending_due_in(it, budget, day))
     }
 
-    entries.extend(bill_entries(budget.month, category))
+    entries.extend(bill_entries(budget, category))
     entries.extend(spending_entries(budget, category, paydays))
   }
 
@@ -92,67 +100,83 @@ pub fn days_before_pay(budget: Budget) -> Size {
   claim every day in 1..=result { not ledger.is_payday(budget, day) }
   claim if ledger.has_paydays(budget) { ledger.is_payday(budget, result + 1) } else { result == 0 }
 
-  pay = pay_entries(budget.month, budget.paychecks)
+  pay = pay_entries(budget)
   calendar.all_days(budget.month).find_where(day => pay.any(entry => entry.day == day)) else 0
 }
 
-fn pay_entries(month: YearMonth, paychecks: [Paycheck]) -> List<Entry> {
-  claim result.sum(entry => entry.change) == income_of(month, paychecks)
-  claim every entry in result { entry.kind is :pay }
-  claim every day in 1..=last_day(month) {
-    paid_on(result, day) == paychecks.sum(it => it.amount * payments_on(it.schedule, month, day))
-  }
+// One day's entries, in the order that they're taken.
+pub fn on_day(dated: [Entry], day: Int) -> List<Entry> {
+  dated.filter(entry => entry.day == day).sorted_by(entry => match entry.kind {
+    :pay => 0
+    :bill(_) => 1
+    :spending(_) => 2
+  })
+}
 
+fn pay_entries(budget: Budget) -> List<Entry> {
+  spec month = budget.month
+  claim result.sum(entry => entry.change) == income_of(month, budget.paychecks)
+  claim every entry in result { entry.kind is :pay }
+  claim every day in 1..=last_day(month) { paid_on(result, day) == ledger.pay_due(budget, day) }
   claim every day in 1..=last_day(month) {
-    has_pay_on(result, day) == any it in paychecks { payments_on(it.schedule, month, day) > 0 }
+    has_pay_on(result, day) == ledger.is_payday(budget, day)
   }
 
   claim every entry in result { entry.day <= calendar.length(month) }
 
   var entries = List<Entry>()
-  for at, paycheck in paychecks {
+  for at, paycheck in budget.paychecks {
     invariant every day in 1..=last_day(month) {
-      paid_on(entries, day)
-        == paychecks[..at].sum(it => it.amount * payments_on(it.schedule, month, day))
+      due = budget.paychecks[..at].sum(it => it.amount * payments_on(it.schedule, month, day))
+      paid_on(entries, day) == if ledger.is_pay_in(budget, day) { 0 } else { due }
     }
 
-    entries.extend(payments_of(month, paycheck))
+    entries.extend(payments_of(budget, paycheck))
   }
 
   entries
 }
 
-fn payments_of(month: YearMonth, paycheck: Paycheck) -> List<Entry> {
+fn payments_of(budget: Budget, paycheck: Paycheck) -> List<Entry> {
+  spec month = budget.month
   claim result.sum(entry => entry.change)
     == paycheck.amount * calendar.payments_through(paycheck.schedule, month, last_day(month))
   claim every entry in result { entry.kind is :pay and entry.day <= last_day(month) }
   claim every day in 1..=last_day(month) {
-    paid_on(result, day) == paycheck.amount * payments_on(paycheck.schedule, month, day)
+    due = paycheck.amount * payments_on(paycheck.schedule, month, day)
+    paid_on(result, day) == if ledger.is_pay_in(budget, day) { 0 } else { due }
   }
 
   claim every day in 1..=last_day(month) {
     has_pay_on(result, day) == (payments_on(paycheck.schedule, month, day) > 0)
   }
 
-  days = paycheck.schedule.days_in(month)
-  days.map(day => Entry { day, kind: :pay, name: paycheck.name, change: paycheck.amount })
+  first = budget.first_day() + Int(budget.is_in_balance_month() and budget.balance.is_pay_in)
+  paycheck.schedule.days_in(budget.month).map(day => Entry {
+    day,
+    kind: :pay,
+    name: paycheck.name,
+    change: paycheck.amount,
+    is_settled: day < first,
+  })
 }
 
-fn bill_entries(month: YearMonth, category: Category) -> List<Entry> {
+fn bill_entries(budget: Budget, category: Category) -> List<Entry> {
   claim result.sum(entry => entry.change) == -category.bills.sum(bill => bill.amount)
   claim every entry in result { entry.kind is :bill(_) }
-  claim every day in 1..=last_day(month) {
-    billed_on(result, day) == ledger.bills_due_in(category, month, day)
-      and has_bill_on(result, day) == ledger.has_bills_due_in(category, month, day)
+  claim every day in 1..=last_day(budget.month) {
+    billed_on(result, day) == ledger.bills_due_in(category, budget, day)
+      and has_bill_on(result, day) == ledger.has_bills_due_in(category, budget, day)
   }
 
-  claim every entry in result { entry.day <= calendar.length(month) }
+  claim every entry in result { entry.day <= calendar.length(budget.month) }
 
-  category.bills.map(bill => Entry {
-    day: calendar.day_in(month, bill.day),
-    kind: :bill(category.emblem),
-    name: bill.name,
-    change: -bill.amount,
+  category.bills.map(bill => {
+    id = BillId { category: category.id, bill: bill.id }
+    is_settled = budget.is_in_balance_month() and budget.balance.paid.has(id)
+    due = calendar.day_in(budget.month, bill.day)
+    day = if is_settled { due } else { max(due, budget.first_day()) }
+    Entry { day, kind: :bill(category.emblem), name: bill.name, change: -bill.amount, is_settled }
   })
 }
 
@@ -181,7 +205,7 @@ fn spending_entries(budget: Budget, category: Category, paydays: [Day]) -> List<
     counts_agree(days, category.pace, budget, last)
   }
 
-  spread(category, days)
+  spread(category, days, budget.first_day())
 }
 
 fn spending_days(budget: Budget, pace: Pace, paydays: [Day]) -> List<Day> {
@@ -203,14 +227,14 @@ fn spending_days(budget: Budget, pace: Pace, paydays: [Day]) -> List<Day> {
 }
 
 // Shares the flexible money between the days. The earliest days take the odd cents, so that the
-// forecast errs on the tight side.
-fn spread(category: Category, days: [Day]) -> List<Entry> {
+// forecast errs on the tight side. Those before `first` count as spent.
+fn spread(category: Category, days: [Day], first: Day) -> List<Entry> {
   proved require days.size > 0 and are_ascending(days)
   claim result.sum(entry => entry.change) == -category.flexible
   claim every entry in result { days.has(entry.day) and entry.kind is :spending(_) }
   claim every day in 1..=31 {
     due = ledger.share_of(category.flexible, days.size, days.count(it => it <= day - 1))
-    spent_on(result, day) == if days.has(day) { due } else { 0 }
+    spent_on(result, day) == if days.has(day) and day >= first { due } else { 0 }
   }
 
   var entries = List<Entry>(), left: Int = category.flexible
@@ -222,7 +246,7 @@ fn spread(category: Category, days: [Day]) -> List<Entry> {
         + max(category.flexible % days.size - at, 0)
     invariant every other in 1..=31 {
       due = ledger.share_of(category.flexible, days.size, days.count(it => it <= other - 1))
-      spent_on(entries, other) == if days[..at].has(other) { due } else { 0 }
+      spent_on(entries, other) == if days[..at].has(other) and other >= first { due } else { 0 }
     }
 
     share = left.ceil_div(days.size - at)
@@ -235,6 +259,7 @@ fn spread(category: Category, days: [Day]) -> List<Entry> {
         kind: :spending(category.emblem),
         name: category.name,
         change: -share,
+        is_settled: day < first,
       })
     }
   }

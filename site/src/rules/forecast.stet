@@ -1,7 +1,8 @@
-// The account's balance on each day, from the 1st of the month until next month's first payday.
-// Within a day, pay arrives first, then the bills are taken, and then the flexible money is spent.
+// The account's balance on each day, from the balance's date, or else from the 1st, until next
+// month's first payday. Within a day, pay arrives first, then the bills are taken, and then the
+// flexible money is spent.
 import time { Date, YearMonth }
-import ./budget { Budget, unassigned_of }
+import ./budget { Budget }
 import ./calendar { last_day }
 import ./entries { Entry, Kind, billed_on, follow_ledger, paid_on, spent_on }
 import ./horizon
@@ -10,11 +11,14 @@ import ./ledger
 // A day, counted from the 1st of the month and on into the next. In June, 31 is July 1.
 pub type Nth = Int where 1 <= it <= 61
 
-// `balances` has what's left at the end of each day, beginning with the 1st. `next_entries` is for
-// all of next month, though only the days before its first pay are added.
+// `opening` is what's there as day `first` begins, and `balances` has what's left at the end of
+// each day from then until `last`. `entries` is for all of the month, and `next_entries` for all of
+// the next, though only the days before its first pay are added.
 pub type Forecast {
   pub readonly budget: ProofOnly<Budget>,
   pub readonly month: YearMonth,
+  pub readonly first: Nth,
+  pub readonly last: Nth,
   pub readonly opening: Int,
   pub readonly entries: List<Entry>,
   next_entries: List<Entry>,
@@ -22,16 +26,15 @@ pub type Forecast {
   // There's no pay and no category, so no day is tighter than another.
   pub readonly is_blank: Bool,
 }
-  claim @month == @budget.month and @opening == @budget.balance.amount
-  claim 0 <= @balances.size - last_day(@month) < last_day(horizon.next_month(@budget).month)
-  claim every day in 1..=last_day(@month) + 31 {
-    horizon.covers(@budget, day) == (day <= @balances.size)
-  }
+  claim @month == @budget.month and @opening == ledger.opening(@budget)
+  // The strip and the sliders agree to the cent, so nothing is lost or counted twice.
+  claim ledger.change_through(@budget, last_day(@month)) == ledger.still_to_come(@budget)
+  claim @first == ledger.first_day(@budget) and @balances.size == @last - @first + 1
+  claim 0 <= @last - last_day(@month) < last_day(horizon.next_month(@budget).month)
+  claim every day in 1..=last_day(@month) + 31 { horizon.covers(@budget, day) == (day <= @last) }
   claim follow_ledger(@entries, @budget)
-  claim if @balances.size > last_day(@month) {
-    follow_ledger(@next_entries, horizon.next_month(@budget))
-  }
-  claim every at, balance in @balances { balance == horizon.balance_after(@budget, at + 1) }
+  claim if @last > last_day(@month) { follow_ledger(@next_entries, horizon.next_month(@budget)) }
+  claim every at, balance in @balances { balance == horizon.balance_after(@budget, @first + at) }
 
 pub data Low { day: Nth, balance: Int }
 
@@ -41,11 +44,10 @@ pub data Stretch { key first: Nth, last: Nth, pay: Int, bills: Int, low: Low, un
 pub fn Forecast.of(budget: Budget) -> Forecast {
   claim identical(result.budget, budget)
 
-  // The strip and the sliders agree to the cent.
-  claim result.balances[last_day(budget.month) - 1] == budget.balance.amount + unassigned_of(budget)
-
+  (first, length, opening) =
+    (budget.first_day(), calendar.length(budget.month), budget.balance.amount)
   dated = entries.of(budget)
-  var balances = balances_from(budget.balance.amount, budget, dated, calendar.length(budget.month))
+  var balances = balances_from(opening, budget, dated, length)
   var next_entries = List<Entry>()
   if budget.month.plus_months(1) is some(month) {
     next = Budget { ..budget, month }
@@ -59,7 +61,9 @@ pub fn Forecast.of(budget: Budget) -> Forecast {
   Forecast {
     budget: proof_only(budget),
     month: budget.month,
-    opening: budget.balance.amount,
+    first,
+    last: first + balances.size - 1,
+    opening,
     entries: dated,
     next_entries,
     balances,
@@ -67,33 +71,34 @@ pub fn Forecast.of(budget: Budget) -> Forecast {
   }
 }
 
-// How a month's first days end, if it begins with `start`. That may be more than a Budget can hold.
-fn balances_from(start: Int, budget: Budget, dated: [Entry], days: Size) -> List<Int> {
-  proved require follow_ledger(dated, budget) and days <= last_day(budget.month)
-  claim result.size == days
-  claim every at, balance in result { balance == start + change_through(dated, at + 1) }
+// How a month's days end, from the first that counts to `last`, if that one begins with `start`.
+fn balances_from(start: Int, budget: Budget, dated: [Entry], last: Size) -> List<Int> {
+  proved require follow_ledger(dated, budget)
+  proved require ledger.first_day(budget) <= last <= last_day(budget.month)
+  claim result.size == last - ledger.first_day(budget) + 1
   claim every at, balance in result {
-    balance - start == ledger.balance_after(budget, at + 1) - budget.balance.amount
+    balance == start + ledger.change_through(budget, ledger.first_day(budget) + at)
   }
 
   prove every day in 1..=last_day(budget.month) {
-    budget.balance.amount + change_through(dated, day) == ledger.balance_after(budget, day)
+    change_through(dated, day) == ledger.change_through(budget, day)
   } by {
     days_add_up(dated, budget, day)
   }
 
-  List.filled_by(days, at => {
-    start + dated.sum(entry => if entry.day <= at + 1 { entry.change } else { 0 })
+  first = budget.first_day()
+  List.filled_by(last - first + 1, at => {
+    start + dated.sum(entry => if entry.day <= first + at { entry.to_come() } else { 0 })
   })
 }
 
 spec fn change_through(dated: [Entry], day: Int) -> Int {
-  dated.sum(entry => if entry.day <= day { entry.change } else { 0 })
+  dated.sum(entry => if entry.day <= day { entry.to_come() } else { 0 })
 }
 
 proof fn days_add_up(dated: [Entry], budget: Budget, day: Int) {
   require follow_ledger(dated, budget) and 0 <= day <= last_day(budget.month)
-  claim budget.balance.amount + change_through(dated, day) == ledger.balance_after(budget, day)
+  claim change_through(dated, day) == ledger.change_through(budget, day)
 
   if day > 0 {
     days_add_up(dated, budget, day - 1)
@@ -102,10 +107,11 @@ proof fn days_add_up(dated: [Entry], budget: Budget, day: Int) {
   }
 }
 
+// Every day that's shown, including those before the first that has a balance.
 pub fn Forecast.days(self) -> List<Nth> {
-  claim result.size == @balances.size and every at, day in result { day == at + 1 }
+  claim result.size == @last and every at, day in result { day == at + 1 }
 
-  List<Nth>.filled_by(@balances.size, at => at + 1)
+  List<Nth>.filled_by(@last, at => at + 1)
 }
 
 // Whether this day is one of next month's.
@@ -115,52 +121,60 @@ pub fn Forecast.date(self, day: Nth) -> Date {
   @month.first_day().plus_days(day - 1) else panic("no days are added past the calendar's end")
 }
 
+// It's none for a day that's before the balance's date, or after the last.
+pub fn Forecast.balance_on(self, day: Nth) -> Int? {
+  claim result
+    == if @first <= day <= @last { some(horizon.balance_after(@budget, day)) } else { none }
+
+  @balances.get(day - @first)
+}
+
 pub fn Forecast.balance_after(self, day: Nth) -> Int {
   claim result == horizon.balance_after(@budget, day)
 
-  @balances[day - 1]
+  @balances[day - @first]
 }
 
 pub fn Forecast.balance_before(self, day: Nth) -> Int {
   claim result == horizon.balance_after(@budget, day - 1)
 
-  if day == 1 { @opening } else { @balances[day - 2] }
+  if day == @first { @opening } else { @balances[day - @first - 1] }
 }
 
 // What the month itself ends with, before any added days.
 pub fn Forecast.closing(self) -> Int {
   claim result == ledger.balance_after(@budget, last_day(@month))
 
-  @balances[calendar.length(@month) - 1]
+  @balance_after(calendar.length(@month))
 }
 
 pub fn Forecast.days_overdrawn(self) -> Int { @balances.count(balance => balance < 0) }
 
 // The day that ends with the least in the account, or the first of them if several tie.
 pub fn Forecast.tightest(self) -> Low {
-  claim result.day <= @balances.size and result.balance == @balances[result.day - 1]
+  claim @first <= result.day <= @last and result.balance == @balances[result.day - @first]
   claim every balance in @balances { balance >= result.balance }
-  claim every at in 0..result.day - 1 { @balances[at] > result.balance }
+  claim every at in 0..result.day - @first { @balances[at] > result.balance }
 
   claim (result.balance >= 0) == horizon.is_never_overdrawn(@budget)
 
   // No bill bounces in a month that's said to clear.
-  claim every day in 1..=@balances.size { result.balance < 0 or horizon.bills_clear(@budget, day) }
+  claim every day in @first..=@last { result.balance < 0 or horizon.bills_clear(@budget, day) }
 
-  prove every day in 1..=@balances.size {
-    @balances[day - 1] < 0 or horizon.bills_clear(@budget, day)
+  prove every day in @first..=@last {
+    @balances[day - @first] < 0 or horizon.bills_clear(@budget, day)
   } by {
     horizon.bills_clear_unless_overdrawn(@budget, day)
   }
 
-  @lowest_between(1, @balances.size)
+  @lowest_between(@first, @last)
 }
 
 fn Forecast.lowest_between(self, first: Nth, last: Nth) -> Low {
-  require first <= last <= @balances.size
-  claim first <= result.day <= last and result.balance == @balances[result.day - 1]
-  claim every at in first - 1..last { @balances[at] >= result.balance }
-  claim every at in first - 1..result.day - 1 { @balances[at] > result.balance }
+  require @first <= first <= last <= @last
+  claim first <= result.day <= last and result.balance == @balances[result.day - @first]
+  claim every at in first - @first..=last - @first { @balances[at] >= result.balance }
+  claim every at in first - @first..result.day - @first { @balances[at] > result.balance }
 
   var lowest: Nth = first
   for day in first..=last {
@@ -170,55 +184,67 @@ fn Forecast.lowest_between(self, first: Nth, last: Nth) -> Low {
   Low { day: lowest, balance: @balance_after(lowest) }
 }
 
-fn Forecast.entries_on(self, day: Nth, is_wanted: fn(Kind) -> Bool) -> List<Entry> {
+// All that's dated this day, including what's already in the balance.
+pub fn Forecast.agenda(self, day: Nth) -> List<Entry> {
   length = calendar.length(@month)
   if day <= length {
-    return @entries.filter(entry => entry.day == day and is_wanted(entry.kind))
+    entries.on_day(@entries, day)
+  } else {
+    entries.on_day(@next_entries, day - length)
   }
-
-  @next_entries.filter(entry => entry.day == day - length and is_wanted(entry.kind))
 }
 
+fn Forecast.entries_on(self, day: Nth, is_wanted: fn(Entry) -> Bool) -> List<Entry> {
+  length = calendar.length(@month)
+  if day <= length {
+    return @entries.filter(entry => entry.day == day and is_wanted(entry))
+  }
+
+  @next_entries.filter(entry => entry.day == day - length and is_wanted(entry))
+}
+
+// This includes pay that's already in the balance, which `net` leaves out.
 pub fn Forecast.pay_on(self, day: Nth) -> List<Entry> {
-  claim if day <= @balances.size {
+  claim if day <= @last {
     net_of(result) == horizon.pay_due(@budget, day)
       and result.is_empty() != horizon.is_payday(@budget, day)
   }
 
-  @entries_on(day, kind => kind is :pay)
+  @entries_on(day, entry => entry.kind is :pay)
 }
 
+// The bills that are still to be taken.
 pub fn Forecast.bills_on(self, day: Nth) -> List<Entry> {
-  claim if day <= @balances.size {
+  claim if day <= @last {
     net_of(result) == -horizon.bills_due(@budget, day)
       and result.is_empty() != horizon.has_bills_due(@budget, day)
   }
 
-  @entries_on(day, kind => kind is :bill(_))
+  @entries_on(day, entry => entry.kind is :bill(_) and not entry.is_settled)
 }
 
 pub fn Forecast.spending_on(self, day: Nth) -> List<Entry> {
-  claim if day <= @balances.size { net_of(result) == -horizon.spending_due(@budget, day) }
+  claim if day <= @last { net_of(result) == -horizon.spending_due(@budget, day) }
 
-  @entries_on(day, kind => kind is :spending(_))
+  @entries_on(day, entry => entry.kind is :spending(_))
 }
 
 // A bank may take a day's bills in any order, so they clear only if there's enough for them all.
 pub fn Forecast.bills_clear_on(self, day: Nth) -> Bool {
-  claim if day <= @balances.size { result == horizon.bills_clear(@budget, day) }
+  claim if day <= @last { result == horizon.bills_clear(@budget, day) }
 
   bills = @bills_on(day)
   bills.is_empty() or @balance_before(day) + net(@pay_on(day)) + net(bills) >= 0
 }
 
 pub fn Forecast.stretches(self) -> List<Stretch> {
-  // Every day is in exactly one, including those that are added.
-  claim result.first()?.first == 1 and result.last()?.last == @balances.size
+  // Every day that has a balance is in exactly one, including those that are added.
+  claim result.first()?.first == @first and result.last()?.last == @last
   claim every at in 1..result.size { result[at].first == result[at - 1].last + 1 }
 
   // The month is cut at each payday, and nowhere else.
   claim every stretch in result {
-    stretch.first == 1 or horizon.is_payday(@budget, stretch.first)
+    stretch.first == @first or horizon.is_payday(@budget, stretch.first)
   }
 
   claim every stretch in result {
@@ -227,19 +253,19 @@ pub fn Forecast.stretches(self) -> List<Stretch> {
 
   claim every stretch in result { is_true_to(stretch, @budget) }
 
-  starts = @days().filter(day => day == 1 or not @pay_on(day).is_empty())
+  starts = @days().filter(day => day == @first or (day > @first and not @pay_on(day).is_empty()))
   prove calendar.are_ascending(starts)
-  prove every day in 1..=@balances.size {
-    starts.has(day) == (day == 1 or horizon.is_payday(@budget, day))
+  prove every day in 1..=@last {
+    starts.has(day) == (day == @first or (day > @first and horizon.is_payday(@budget, day)))
   }
 
   List.filled_by(starts.size, at => {
-    @stretch(starts[at], if at + 1 < starts.size { starts[at + 1] - 1 } else { @balances.size })
+    @stretch(starts[at], if at + 1 < starts.size { starts[at + 1] - 1 } else { @last })
   })
 }
 
 // The bills that don't clear, in any stretch.
-pub fn Forecast.unpaid(self) -> List<Text> { @stretch(1, @balances.size).unpaid }
+pub fn Forecast.unpaid(self) -> List<Text> { @stretch(@first, @last).unpaid }
 
 // A stretch's figures are those of its own days, and it names a bill just if one doesn't clear.
 spec fn is_true_to(stretch: Stretch, budget: Budget) -> Bool {
@@ -255,7 +281,7 @@ spec fn is_true_to(stretch: Stretch, budget: Budget) -> Bool {
 }
 
 fn Forecast.stretch(self, first: Nth, last: Nth) -> Stretch {
-  require first <= last <= @balances.size
+  require @first <= first <= last <= @last
   claim result.first == first and result.last == last and is_true_to(result, @budget)
 
   var bills = 0, unpaid = List<Text>()
@@ -281,6 +307,7 @@ fn Forecast.stretch(self, first: Nth, last: Nth) -> Stretch {
   }
 }
 
-pub fn net(dated: [Entry]) -> Int { dated.sum(entry => entry.change) }
+// What these still add to the balance.
+pub fn net(dated: [Entry]) -> Int { dated.sum(entry => entry.to_come()) }
 
-spec fn net_of(dated: [Entry]) -> Int { dated.sum(entry => entry.change) }
+spec fn net_of(dated: [Entry]) -> Int { dated.sum(entry => entry.to_come()) }

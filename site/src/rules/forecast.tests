@@ -2,7 +2,9 @@ import time { Day }
 import ./budget { Paycheck }
 import ./calendar { Schedule }
 import ./category { Bill, Category, Pace }
-import ./fixtures { april, small_budget, starting_with }
+import ./fixtures {
+  april, june, june_budget, loan_id, rent_id, small_budget, starting_with, tenth_of_june,
+}
 import ./money { Cents }
 
 // Food takes $15 a day, and Savings $100 on each payday.
@@ -63,7 +65,7 @@ test "no bill is unpaid in a month that's said to clear, and the stretches leave
   stretches = forecast.stretches()
   expect forecast.tightest().balance < 0 or stretches.all(it => it.unpaid.is_empty())
   expect stretches.sum(it => it.pay) == budget.income()
-  last = forecast.date(forecast.balances.size)
+  last = forecast.date(forecast.last)
   due_again = budget.categories
     .flat_map(it => it.bills)
     .filter(bill => last.year_month() != budget.month and bill.day <= last.day)
@@ -166,4 +168,30 @@ test "the calendar's last month has no days added" {
   last = Budget { ..small_budget(), month: YearMonth { year: 9999, month: 12 } }
   forecast = Forecast.of(starting_with(10_000, last))
   expect forecast.days().map(day => "{forecast.date(day)}").last() == "9999-12-31"
+}
+
+test "the forecast begins on the balance's date, with that day's spending still to come" {
+  forecast = Forecast.of(tenth_of_june())
+  expect forecast.balance_on(9) is none and forecast.balance_on(10) == 26_900
+  expect forecast.stretches().map(it => (Int(it.first), Int(it.last), it.pay, it.bills))
+    == [(10, 14, 0, 0), (15, 28, 100_000, 40_000), (29, 42, 100_000, 120_000)]
+  expect forecast.tightest() == Low { day: 42, balance: -31_100 }
+  expect forecast.days_overdrawn() == 11 and forecast.closing() == 124_900
+}
+
+test "an overdue bill is taken on the balance's date, and one that was paid early never is" {
+  var budget = tenth_of_june()
+  budget.balance.set_tick(rent_id, false)
+  budget.balance.set_tick(loan_id, true)
+  forecast = Forecast.of(budget)
+  expect forecast.days().filter(day => not forecast.bills_on(day).is_empty()) == [10, 31]
+  expect forecast.balance_after(10) == -93_100 and forecast.closing() == 44_900
+}
+
+test "pay on the balance's date counts unless it's already in" {
+  (is_pay_in, expected) = each((false, 206_900), (true, 106_900))
+  var budget = june_budget()
+  budget.enter_balance(110_000, june(15))
+  budget.balance.is_pay_in = is_pay_in
+  expect Forecast.of(budget).balance_after(15) == expected
 }

@@ -21,17 +21,16 @@ pub spec fn covers(budget: Budget, day: Int) -> Bool {
 
 // This is what "Every bill clears" promises.
 pub spec fn is_never_overdrawn(budget: Budget) -> Bool {
-  every day in 1..=last_day(budget.month) + 31 {
+  every day in ledger.first_day(budget)..=last_day(budget.month) + 31 {
     not covers(budget, day) or balance_after(budget, day) >= 0
   }
 }
 
-// Next month starts from what this one ends with, in place of the starting balance.
+// Next month starts from what this one ends with.
 pub spec fn balance_after(budget: Budget, day: Int) -> Int {
   last = last_day(budget.month)
   if day <= last { return ledger.balance_after(budget, day) }
-  change = ledger.balance_after(next_month(budget), day - last) - budget.balance.amount
-  ledger.balance_after(budget, last) + change
+  ledger.balance_after(budget, last) + ledger.change_through(next_month(budget), day - last)
 }
 
 pub spec fn is_payday(budget: Budget, day: Int) -> Bool {
@@ -71,7 +70,7 @@ pub spec fn bills_clear(budget: Budget, day: Int) -> Bool {
 }
 
 pub proof fn bills_clear_unless_overdrawn(budget: Budget, day: Int) {
-  require day >= 1
+  require day >= ledger.first_day(budget) and ledger.months_on(budget) >= 0
   claim balance_after(budget, day) < 0 or bills_clear(budget, day)
 }
 

@@ -55,7 +55,7 @@ pub type Standing {
   pub readonly forecast: Forecast,
   pub readonly tightest: Low,
 }
-  claim @forecast.balances.get(@tightest.day - 1) == @tightest.balance
+  claim @forecast.balances.get(@tightest.day - @forecast.first) == @tightest.balance
   claim every balance in @forecast.balances { balance >= @tightest.balance }
 
 fn Standing.new(take version: Version?, budget: Budget) -> Standing {

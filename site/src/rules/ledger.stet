@@ -1,39 +1,98 @@
 // What a budget means for each day of its month. The claims on the forecast are stated in these
 // terms, so nothing here may call the code that works a forecast out.
-import time { YearMonth }
-import ./budget { Budget }
-import ./calendar { falls_on, last_day, payments_on, weekday_on }
-import ./category { Category, Pace }
+import ./bank { BillId }
+import ./budget { Budget, Paycheck, unassigned_of }
+import ./calendar { falls_on, last_day, payments_on, payments_through, weekday_on }
+import ./category { Bill, Category, Pace }
 
-// Day 0 ends as the month begins.
+// How many months the budget's own comes after its balance's.
+pub spec fn months_on(budget: Budget) -> Int {
+  date = budget.balance.date
+  (budget.month.year - date.year) * 12 + budget.month.month - date.month
+}
+
+// Nothing is counted before this day.
+pub spec fn first_day(budget: Budget) -> Int {
+  if months_on(budget) == 0 { budget.balance.date.day } else { 1 }
+}
+
+pub spec fn opening(budget: Budget) -> Int { budget.balance.amount }
+
 pub spec fn balance_after(budget: Budget, day: Int) -> Int {
-  if day <= 0 { return budget.balance.amount }
-  after_bills = balance_after(budget, day - 1) + pay_due(budget, day) - bills_due(budget, day)
+  opening(budget) + change_through(budget, day)
+}
+
+pub spec fn change_through(budget: Budget, day: Int) -> Int {
+  if day < first_day(budget) { return 0 }
+  after_bills = change_through(budget, day - 1) + pay_due(budget, day) - bills_due(budget, day)
   after_bills - spending_due(budget, day)
 }
 
+// All that the month has yet to bring, reckoned without putting anything on a day. It's each of the
+// month's sums once, less those that are already in the balance.
+pub spec fn still_to_come(budget: Budget) -> Int {
+  if months_on(budget) != 0 { return unassigned_of(budget) }
+  received = budget.paychecks.sum(it => received_of(it, budget))
+  gone = budget.categories.sum(it => ticked_in(it, budget) + spent_in(it, budget))
+  unassigned_of(budget) - received + gone
+}
+
+pub spec fn received_of(paycheck: Paycheck, budget: Budget) -> Int {
+  last = first_day(budget) - Int(not is_pay_in(budget, first_day(budget)))
+  paycheck.amount * payments_through(paycheck.schedule, budget.month, last)
+}
+
+pub spec fn ticked_in(category: Category, budget: Budget) -> Int {
+  category.bills.sum(bill => if is_ticked(budget, category, bill) { bill.amount } else { 0 })
+}
+
+pub spec fn spent_in(category: Category, budget: Budget) -> Int {
+  shares = spending_days_through(category.pace, budget, last_day(budget.month))
+  past = spending_days_through(category.pace, budget, first_day(budget) - 1)
+  first_shares(category.flexible, shares, past)
+}
+
+// It's a payday even if its pay is already in the balance.
 pub spec fn is_payday(budget: Budget, day: Int) -> Bool {
   any paycheck in budget.paychecks { payments_on(paycheck.schedule, budget.month, day) > 0 }
 }
 
+pub spec fn is_pay_in(budget: Budget, day: Int) -> Bool {
+  read_on = budget.balance.date.day
+  months_on(budget) == 0 and (day < read_on or (day == read_on and budget.balance.is_pay_in))
+}
+
 pub spec fn pay_due(budget: Budget, day: Int) -> Int {
+  if is_pay_in(budget, day) { return 0 }
   budget.paychecks.sum(it => it.amount * payments_on(it.schedule, budget.month, day))
 }
 
-pub spec fn has_bills_due(budget: Budget, day: Int) -> Bool {
-  any category in budget.categories { has_bills_due_in(category, budget.month, day) }
+pub spec fn is_ticked(budget: Budget, category: Category, bill: Bill) -> Bool {
+  months_on(budget) == 0
+    and budget.balance.paid.has(BillId { category: category.id, bill: bill.id })
 }
 
-pub spec fn has_bills_due_in(category: Category, month: YearMonth, day: Int) -> Bool {
-  any bill in category.bills { falls_on(month, bill.day, day) }
+// An overdue bill is taken on the balance's date.
+pub spec fn is_taken_on(budget: Budget, category: Category, bill: Bill, day: Int) -> Bool {
+  first = first_day(budget)
+  not is_ticked(budget, category, bill)
+    and if bill.day < first { day == first } else { falls_on(budget.month, bill.day, day) }
+}
+
+pub spec fn has_bills_due(budget: Budget, day: Int) -> Bool {
+  any category in budget.categories { has_bills_due_in(category, budget, day) }
+}
+
+pub spec fn has_bills_due_in(category: Category, budget: Budget, day: Int) -> Bool {
+  any bill in category.bills { is_taken_on(budget, category, bill, day) }
 }
 
 pub spec fn bills_due(budget: Budget, day: Int) -> Int {
-  budget.categories.sum(category => bills_due_in(category, budget.month, day))
+  budget.categories.sum(category => bills_due_in(category, budget, day))
 }
 
-pub spec fn bills_due_in(category: Category, month: YearMonth, day: Int) -> Int {
-  category.bills.sum(bill => if falls_on(month, bill.day, day) { bill.amount } else { 0 })
+pub spec fn bills_due_in(category: Category, budget: Budget, day: Int) -> Int {
+  category.bills.sum(bill => if is_taken_on(budget, category, bill, day) { bill.amount } else { 0 })
 }
 
 pub spec fn spending_due(budget: Budget, day: Int) -> Int {
@@ -41,7 +100,7 @@ pub spec fn spending_due(budget: Budget, day: Int) -> Int {
 }
 
 pub spec fn spending_due_in(category: Category, budget: Budget, day: Int) -> Int {
-  if not is_spending_day(category.pace, budget, day) { return 0 }
+  if day < first_day(budget) or not is_spending_day(category.pace, budget, day) { return 0 }
   shares = spending_days_through(category.pace, budget, last_day(budget.month))
   share_of(category.flexible, shares, spending_days_through(category.pace, budget, day - 1))
 }
@@ -49,6 +108,10 @@ pub spec fn spending_due_in(category: Category, budget: Budget, day: Int) -> Int
 // The shares are equal, but for the odd cents, of which the earliest take one each.
 pub spec fn share_of(cents: Int, shares: Int, earlier: Int) -> Int {
   if shares <= 0 { 0 } else { cents / shares + Int(earlier < cents % shares) }
+}
+
+pub spec fn first_shares(cents: Int, shares: Int, count: Int) -> Int {
+  if shares <= 0 { 0 } else { count * (cents / shares) + min(count, cents % shares) }
 }
 
 pub spec fn is_spending_day(pace: Pace, budget: Budget, day: Int) -> Bool {

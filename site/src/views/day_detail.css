@@ -17,3 +17,4 @@ i {
 
 i.pay { --tone: var(--clear) }
 i.spending { border-radius: 50% }
+.settled b { color: inherit; font-weight: 400 }

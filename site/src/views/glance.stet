@@ -18,7 +18,7 @@ pub view Glance() {
     <Sparkline
       forecast={state.forecast}
       axis={Axis.around(state.forecast.balances)}
-      days={state.forecast.balances.size}
+      days={state.forecast.last}
     />
   </button>
 }

@@ -4,17 +4,6 @@
 .clear { color: var(--clear) }
 .verdict { min-width: 0; overflow-wrap: anywhere }
 
-.opening {
-  display: flex;
-  flex: none;
-  flex-direction: column;
-  align-items: end;
-  gap: 0.15rem;
-  color: var(--muted-foreground);
-  font-size: 0.75rem;
-  font-weight: 400;
-}
-
 .advice {
   display: flex;
   align-items: center;
@@ -28,8 +17,3 @@
 .advice p { flex: 1; overflow-wrap: anywhere }
 .advice :global(svg) { flex: none; color: var(--warning) }
 .advice button { background: var(--card) }
-
-@media (max-width: 36rem) {
-  .panel > header { flex-direction: column; gap: 0.5rem }
-  .opening { flex-direction: row; align-items: center; gap: 0.5rem }
-}

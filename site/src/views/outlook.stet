@@ -6,7 +6,6 @@ import ../rules/forecast { Forecast, Nth }
 import ../rules/money { dollars }
 import ../state
 import ./comparison { Comparison }
-import ./controls { MoneyInput }
 import ./day_detail { DayDetail }
 import ./stretches { Stretches }
 import ./strip { Strip }
@@ -21,7 +20,7 @@ fn Pick.of(forecast: Forecast, day: Nth) -> Pick {
 
 fn Pick.day_in(self, forecast: Forecast) -> Nth {
   if not @is_added { return calendar.day_in(forecast.month, @day) }
-  min(calendar.length(forecast.month) + @day, forecast.balances.size)
+  min(calendar.length(forecast.month) + @day, forecast.last)
 }
 
 pub view Outlook() {
@@ -35,18 +34,7 @@ pub view Outlook() {
   live day = @picked?.day_in(@forecast) else @forecast.tightest().day
 
   <section class="panel" id="outlook" aria-label="The month, day by day">
-    <header>
-      <Verdict forecast={@forecast}/>
-      <label class="opening">
-        "Starting balance"
-        <MoneyInput
-          cents={@forecast.opening}
-          most={@forecast.opening.abs()}
-          data-tip="What’s in the account as the month begins"
-          on.enter={state.change_budget(budget => budget.balance.amount = value)}
-        />
-      </label>
-    </header>
+    <Verdict forecast={@forecast}/>
     <Strip
       forecast={@forecast}
       compared={@compared}
@@ -56,7 +44,11 @@ pub view Outlook() {
     <Comparison chosen={edit @compared_name}/>
     <Stretches forecast={@forecast}/>
     <Advice/>
-    <DayDetail forecast={@forecast} day={@day}/>
+    <DayDetail
+      date={@forecast.date(@day)}
+      entries={@forecast.agenda(@day)}
+      balances={@forecast.balance_on(@day).map(after => (@forecast.balance_before(@day), after))}
+    />
   </section>
 }
 

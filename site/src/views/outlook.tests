@@ -1,10 +1,11 @@
 import clock
 import test_tabs { becomes_true, css, open_blank_tab, open_tab, wait }
 import time { Date, YearMonth }
-import ../driving { amounts, open_small, open_with, slide, text_of }
+import ../driving { amounts, balance_shown, enter_balance, open_small, open_with, slide, text_of }
 import ../rules/budget { Budget }
 import ../rules/category { Bill }
-import ../rules/fixtures { april, june_budget, small_budget, starting_with }
+import ../rules/fixtures { april, june_budget, loan_id, small_budget, starting_with, tenth_of_june }
+import ../rules/household { Version }
 
 with test_tabs
 
@@ -74,8 +75,7 @@ test "the starting balance decides whether the rent clears, and whether the mone
     ("434.99", "No bills due | Short for Rent | No bills due"),
     ("-20", "Overdrawn | Short for Rent | Overdrawn"),
   ] {
-    tab.type("Starting balance", opening)
-    tab.press("enter")
+    enter_balance(tab, opening, "2027-04-01")
     expect text_of(tab, ".outcome") == outcomes
   }
 }
@@ -109,7 +109,7 @@ test "a month with fewer paydays drains nothing by itself" {
   tab = open_with(budget)
   tab.click("Next month")
   expect text_of(tab, ".equation dd") == "$1,400 | $1,950 | −$550"
-  expect amounts(tab) == "$100 $200 $450 $1,200" and tab.value("Starting balance") == "$100"
+  expect amounts(tab) == "$100 $200 $450 $1,200" and balance_shown(tab) == "$100 on Apr 1, 2027"
 }
 
 test "taking the advice does what it says" {
@@ -293,4 +293,38 @@ test "an account that starts overdrawn still says so, though nothing is planned"
   tab = open_with(Budget(-5000, april.first_day()))
   expect text_of(tab, ".verdict h2, .short .outcome") == "You’re $50 short on Apr 1 | Overdrawn"
   expect tab.count(css(".flag")) == 0
+}
+
+test "days before the balance stay on the strip with no balances, and the cards begin after them" {
+  tab = open_with(tenth_of_june())
+  expect tab.count(css(".past")) == 9 and tab.is_visible("Jun 9: past")
+  expect tab.count(css(".past .bar")) == 0 and tab.count(css(".bar")) == 33
+  expect text_of(tab, ".stretches li:first-child :is(.span > *, .outcome, .figures)")
+    == "Jun 10–14 | No pay | No bills due | Bills $0 · Low $145"
+  expect text_of(tab, ".verdict h2") == "You’re $311 short on Jul 12"
+  expect text_of(tab, ".verdict p") == "The account is overdrawn for 11 days."
+  expect text_of(tab, ".ends-with, .equation dd") == "$3,000 | $2,530 | $470 | $1,249"
+  expect tab.attribute(css(".versions rect:first-child"), "x") == "9"
+  tab.click("Jun 10: $269")
+  expect text_of(tab, ".day-detail .heading p") == "From $300 to $269"
+  tab.click("Jun 1: past")
+  expect text_of(tab, ".day-detail :is(p, li)")
+    == "Job +$1,000 already in | Rent −$1,200 already paid | Food −$31 already spent"
+}
+
+test "a bill that was paid early is marked on its day, and is left out of its card" {
+  var budget = tenth_of_june()
+  budget.balance.set_tick(loan_id, true)
+  tab = open_with(budget)
+  expect tab.name_of(css(".day:has(.paid) input")) == "Jun 20: $959"
+  expect text_of(tab, ".stretches li:nth-child(2) .figures") == "Bills $0 · Low $711"
+  tab.click("Jun 20: $959")
+  expect text_of(tab, ".day-detail li") == "Loan −$400 already paid | Food −$31"
+}
+
+test "a version that's drawn over the strip begins on the balance's date" {
+  tab = open_with(tenth_of_june(), versions: [Version.of("Same", june_budget())])
+  tab.click("Same low −$311")
+  points = tab.attribute(css(".one-month:not(.added) polyline"), "points") else ""
+  expect points.starts_with("9,") and points.words().list().size == 42
 }

@@ -1,5 +1,5 @@
 import test_tabs { BrowserTab, css, open_blank_tab, open_tab }
-import ../driving { amounts, open_small, open_with, slide, slider }
+import ../driving { amounts, balance_shown, enter_balance, open_small, open_with, slide, slider }
 import ../rules/fixtures { small_budget }
 import ../rules/money { Cents }
 
@@ -202,11 +202,10 @@ test "a slider comes back after a look at next month, from another starting bala
   tab = open_small()
   slide(tab, "Food", 580)
   tab.click("Next month")
-  tab.type("Starting balance", "7")
-  tab.press("enter")
+  enter_balance(tab, "7", "2027-05-15")
   tab.click("Put back")
   expect amounts(tab) == "$100 $200 $450 $1,200"
-  expect tab.is_visible("May pay") and tab.value("Starting balance") == "$7"
+  expect tab.is_visible("May pay") and balance_shown(tab) == "$7 on May 15, 2027"
 }
 
 test "a slider comes back after another tab has saved a version" {

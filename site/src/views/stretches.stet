@@ -12,9 +12,7 @@ pub view Stretches(forecast: Forecast) {
       <li class.short={is_short}>
         <p class="span">
           <b>{span(forecast, stretch)}</b>
-          <span>
-            if stretch.pay > 0 { "{dollars(stretch.pay)} pay" } else { "No pay yet" }
-          </span>
+          <span>{pay(forecast, stretch)}</span>
         </p>
         <p class="outcome">
           <Icon name={if is_short { icons.triangle_alert } else { icons.circle_check }}/>
@@ -32,6 +30,12 @@ fn span(forecast: Forecast, stretch: Stretch) -> Text {
   first = words.date(forecast, stretch.first)
   if forecast.is_added(stretch.last) { return "{first}–{words.date(forecast, stretch.last)}" }
   if stretch.first == stretch.last { first } else { "{first}–{stretch.last}" }
+}
+
+fn pay(forecast: Forecast, stretch: Stretch) -> Text {
+  if stretch.pay > 0 { return "{dollars(stretch.pay)} pay" }
+  if forecast.pay_on(stretch.first).any(it => it.is_settled) { return "Pay already in" }
+  if forecast.first > 1 { "No pay" } else { "No pay yet" }
 }
 
 fn outcome(stretch: Stretch) -> Text {

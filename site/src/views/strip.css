@@ -1,5 +1,5 @@
 .strip {
-  --plot-height: clamp(10rem, 100vh - 35rem, 22rem);
+  --plot-height: clamp(10rem, 100vh - 38rem, 22rem);
   --headroom: 1.75rem;
   container: strip / inline-size;
   display: grid;
@@ -84,6 +84,10 @@
 
 .plot { position: relative; width: 100%; height: var(--plot-height) }
 
+.past .plot { background: color-mix(in srgb, var(--foreground) 5%, transparent) }
+.past .date { text-decoration: line-through }
+.settled { opacity: 0.45; filter: grayscale(1) }
+
 .bar {
   position: absolute;
   inset-inline: 9%;
@@ -102,7 +106,7 @@
 .more { min-width: 0; font-size: 0.65rem; text-align: center; white-space: nowrap }
 .bill.unpaid { outline: 2px solid var(--short) }
 
-.pay {
+.pay, .paid {
   align-items: center;
   justify-content: center;
   aspect-ratio: 1;
@@ -111,7 +115,8 @@
   color: var(--card);
 }
 
-.pay :global(svg) { width: 65%; height: auto }
+.paid { background: var(--tone) }
+:is(.pay, .paid) :global(svg) { width: 65%; height: auto }
 
 .outline { display: block; width: 100%; height: 100%; overflow: visible }
 

@@ -1,14 +1,15 @@
 // The strip of days, with a bar for the balance that each one ends on.
 import icons { Icon }
 import locale
+import time { Date }
 import ../rules/axis { Axis }
 import ../rules/calendar
+import ../rules/entries { Entry }
 import ../rules/forecast { Forecast, Nth }
 import ../rules/money { dollars }
 import ../state
 import ./amounts { Dollars }
 import ./emblem { EmblemIcon }
-import ./words
 
 const max_bills_drawn = 3
 
@@ -16,7 +17,7 @@ const max_bills_drawn = 3
 const max_days_in_a_row = 36
 
 pub view Strip(forecast: Forecast, compared: Forecast?, picked: Nth, on.pick: Nth) {
-  // A version has its own next payday, so it's drawn only on the days that both have.
+  // A version begins on the same day, but has its own next payday. It's drawn where both have days.
   live traced =
     compared.map(it => it.balances[..min(it.balances.size, forecast.balances.size)].list()) else []
   live axis = Axis.around(forecast.balances + @traced)
@@ -24,7 +25,7 @@ pub view Strip(forecast: Forecast, compared: Forecast?, picked: Nth, on.pick: Nt
   <div
     class="strip"
     data-scale={@axis.ticks().map(dollars).join("\n")}
-    class.long={forecast.balances.size > max_days_in_a_row}
+    class.long={forecast.last > max_days_in_a_row}
   >
     <div class="months" role="radiogroup" aria-label="Days of the month">
       for is_added in [false, true] {
@@ -36,7 +37,7 @@ pub view Strip(forecast: Forecast, compared: Forecast?, picked: Nth, on.pick: Nt
           style.--days={days.size}
           style.--days-in-a-row={calendar.length(forecast.month)}
         >
-          if forecast.is_added(forecast.balances.size) {
+          if forecast.is_added(forecast.last) {
             name = locale.date(forecast.date(first), :month)
             <p class="month-name">
               if is_added { "Next month: {name}" } else { {name} }
@@ -47,9 +48,11 @@ pub view Strip(forecast: Forecast, compared: Forecast?, picked: Nth, on.pick: Nt
             <div class="days">
               for day in days {
                 <Column
-                  forecast={forecast}
+                  date={forecast.date(day)}
+                  entries={forecast.agenda(day)}
+                  balance={forecast.balance_on(day)}
                   axis={@axis}
-                  day={day}
+                  bills_clear={forecast.bills_clear_on(day)}
                   is_picked={day == picked}
                   on.pick={on.pick(day)}
                 />
@@ -57,7 +60,8 @@ pub view Strip(forecast: Forecast, compared: Forecast?, picked: Nth, on.pick: Nt
             </div>
             <div class="backdrop" aria-hidden="true">
               <Outline
-                balances={days.filter_map(day => @traced.get(day - 1))}
+                balances={days.filter_map(day => @traced.get(day - forecast.first))}
+                skipped={days.count(day => day < forecast.first)}
                 days={days.size}
                 axis={@axis}
               />
@@ -80,36 +84,63 @@ view Ticks(axis: Axis) {
   </div>
 }
 
-view Column(forecast: Forecast, axis: Axis, day: Nth, is_picked: Bool, on.pick) {
-  balance = forecast.balance_after(day)
-  bills = forecast.bills_on(day)
-  is_payday = not forecast.pay_on(day).is_empty()
+view Column(
+  date: Date,
+  entries: [Entry],
+  balance: Int?,
+  axis: Axis,
+  bills_clear: Bool,
+  is_picked: Bool,
+  on.pick,
+) {
+  is_past = date < state.balance.date
+  pay = entries.first_where(it => it.kind is :pay)
 
-  <label class="day" class.payday={is_payday} class.today={forecast.date(day) == state.today}>
+  // If there's no room for them all, those that are still owed come first.
+  bills = entries.filter(it => it.kind is :bill(_)).sorted_by(it => it.is_settled)
+  figure = balance.map(dollars) else if is_past { "past" } else { "no balance" }
+  label = "{locale.date(date, :month_and_day)}: {figure}"
+
+  <label
+    class="day"
+    class.past={is_past}
+    class.payday={pay is not none}
+    class.today={date == state.today}
+  >
     <input
       type="radio"
       name="day"
-      aria-label="{words.date(forecast, day)}: {dollars(balance)}"
-      data-tip="{words.date(forecast, day)}: {dollars(balance)}"
+      aria-label={label}
+      data-tip={label}
       checked={is_picked}
       on.change={on.pick()}
     />
     <span class="plot">
-      <span
-        class="bar"
-        class.overdrawn={balance < 0}
-        style.top="{axis.depth(max(balance, 0))}%"
-        style.bottom="{100.0 - axis.depth(min(balance, 0))}%"
-      ></span>
+      if balance is some(cents) {
+        <span
+          class="bar"
+          class.overdrawn={cents < 0}
+          style.top="{axis.depth(max(cents, 0))}%"
+          style.bottom="{100.0 - axis.depth(min(cents, 0))}%"
+        ></span>
+      }
     </span>
-    <span class="date">"{forecast.date(day).day}"</span>
+    <span class="date">"{date.day}"</span>
     <span class="events">
-      if is_payday { <span class="pay"><Icon name={icons.dollar_sign}/></span> }
+      if pay is some(entry) {
+        <span class="pay" class.settled={entry.is_settled}><Icon name={icons.dollar_sign}/></span>
+      }
       for at, bill in bills[..min(bills.size, max_bills_drawn)] key at {
         :bill(emblem) = bill.kind else continue
-        <span class="bill" class.unpaid={not forecast.bills_clear_on(day)}>
-          <EmblemIcon emblem={emblem}/>
-        </span>
+        if bill.is_settled and not is_past {
+          <span class="bill paid emblem-{emblem.name}" role="img" aria-label="{bill.name} is paid">
+            <Icon name={icons.check}/>
+          </span>
+        } else {
+          <span class="bill" class.settled={bill.is_settled} class.unpaid={not bills_clear}>
+            <EmblemIcon emblem={emblem}/>
+          </span>
+        }
       }
       if bills.size > max_bills_drawn {
         <span class="more">"+{bills.size - max_bills_drawn}"</span>
@@ -133,7 +164,7 @@ view Flag(forecast: Forecast, days: [Nth], axis: Axis) {
     style.height="{axis.depth(max(low.balance, 0))}%"
   >
     <span
-      style.--along-strip="{100.0 * (F64(low.day) - 0.5) / F64(forecast.balances.size)}%"
+      style.--along-strip="{100.0 * (F64(low.day) - 0.5) / F64(forecast.last)}%"
       style.--along-month="{100.0 * middle / F64(calendar.length(forecast.month))}%"
     >
       "Tightest " <b><Dollars cents={low.balance}/></b>
@@ -142,12 +173,13 @@ view Flag(forecast: Forecast, days: [Nth], axis: Axis) {
 }
 
 // Traces where the tops of another forecast's bars would be, in a month that shows this many days.
-view Outline(balances: [Int], days: Int, axis: Axis) {
+// The first few may be past, and are skipped.
+view Outline(balances: [Int], skipped: Int, days: Int, axis: Axis) {
   if balances.is_empty() { return }
 
   steps = List.filled_by(balances.size, at => {
     depth = axis.depth(balances[at]).to_fixed(1)
-    "{at},{depth} {at + 1},{depth}"
+    "{skipped + at},{depth} {skipped + at + 1},{depth}"
   })
 
   <svg class="outline" viewBox="0 0 {days} 100" preserveAspectRatio="none">

@@ -42,7 +42,7 @@ pub view Versions() {
 
   live table = data_table.table(@rows, row => row.name, @columns, is_paged: false)
   live axis = Axis.around(state.ranking.flat_map(standing => standing.forecast.balances))
-  live days = state.ranking.map(standing => standing.forecast.balances.size).max() else 0
+  live days = state.ranking.map(standing => standing.forecast.last).max() else 0
 
   <section class="panel versions" aria-labelledby="versions-title" tabindex="-1">
     <header>

@@ -1,5 +1,5 @@
 import test_tabs { BrowserTab, css, open_tab }
-import ../driving { amounts, open_small, open_with, slide, text_of }
+import ../driving { amounts, balance_shown, enter_balance, open_small, open_with, slide, text_of }
 import ../rules/fixtures { june_budget, small_budget, starting_with }
 
 with test_tabs
@@ -100,13 +100,12 @@ test "each version has its own tightest day, and all are drawn on one scale" {
 
 test "opening a version brings back its pay, and keeps the month and balance on screen" {
   tab = open_after_a_raise()
+  enter_balance(tab, "7", "2027-04-15")
   tab.click("Next month")
-  tab.type("Starting balance", "7")
-  tab.press("enter")
   tab.click("Open Old job")
   tab.click("Replace it")
   expect text_of(tab, ".equation div:first-child > *") == "May pay | $2,000"
-  expect tab.value("Starting balance") == "$7" and tab.is_disabled("Open Old job")
+  expect balance_shown(tab) == "$7 on Apr 15, 2027" and tab.is_disabled("Open Old job")
 }
 
 test "a version's month is drawn to its last day" {
