@@ -6,6 +6,7 @@ import ./state
 import ./views/balance { BalanceBar }
 import ./views/categories { Categories }
 import ./views/glance { Glance }
+import ./views/gone_through { GoneThrough }
 import ./views/income { Income }
 import ./views/masthead { Masthead }
 import ./views/outlook { Outlook }
@@ -32,6 +33,7 @@ view Page() {
     <Masthead/>
     <Unread/>
     <BalanceBar/>
+    <GoneThrough/>
     <main>
       <div class="budget">
         <div class="plan"><Income/><Categories/><Glance/></div>

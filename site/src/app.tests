@@ -93,6 +93,7 @@ test "a tab that's behind catches up and says so, whichever control is used" {
     "Next month",
     "Padlock Fun",
     "Put back",
+    "What has gone through > Rent already paid",
     "Undo",
     "Redo",
     "Try it",

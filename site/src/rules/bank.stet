@@ -1,6 +1,6 @@
 // The balance that was read from the bank, and what had gone through by then. Only the bills of its
 // own month have ticks.
-import time { Date, Day }
+import time { Date }
 import ./category { Bill, Category, Name }
 import ./money { Balance }
 
@@ -17,13 +17,21 @@ pub data BankBalance {
 }
 
 // A bill, and whether it's ticked.
-pub data Tick { key id: BillId, category: Name, name: Name, day: Day, is_paid: Bool }
+pub data Tick { key id: BillId, category: Name, bill: Bill, is_paid: Bool }
 
 pub fn BankBalance.ticks(self, categories: [Category]) -> List<Tick> {
   categories.flat_map(category => category.bills.map(bill => {
     id = BillId { category: category.id, bill: bill.id }
-    Tick { id, category: category.name, name: bill.name, day: bill.day, is_paid: @paid.has(id) }
+    Tick { id, category: category.name, bill, is_paid: @paid.has(id) }
   }))
+}
+
+pub fn BankBalance.is_overdue(self, tick: Tick) -> Bool {
+  not tick.is_paid and tick.bill.day < @date.day
+}
+
+pub fn BankBalance.is_paid_early(self, tick: Tick) -> Bool {
+  tick.is_paid and tick.bill.day >= @date.day
 }
 
 pub fn BankBalance.set_tick(edit self, id: BillId, is_paid: Bool) {
@@ -69,7 +77,7 @@ pub fn BankBalance.enter(edit self, amount: Balance, date: Date, categories: [Ca
   }
 
   for tick in @ticks(categories) {
-    if @date.day <= tick.day < date.day { @set_tick(tick.id, true) }
+    if @date.day <= tick.bill.day < date.day { @set_tick(tick.id, true) }
   }
 
   @is_pay_in = false

@@ -52,13 +52,15 @@ pub fn Budget.first_day(self) -> Day {
   if @is_in_balance_month() { @balance.date.day } else { 1 }
 }
 
+pub fn Budget.show_balance_month(edit self) { @month = @balance.date.year_month() }
+
 // Replaces the balance, and shows its month.
 pub fn Budget.enter_balance(edit self, amount: Balance, date: Date) {
   claim identical(self, Budget { ..old self, month: date.year_month(), balance: @balance })
   claim @balance.amount == amount and @balance.date == date
 
   @balance.enter(amount, date, @categories)
-  @month = date.year_month()
+  @show_balance_month()
 }
 
 pub fn Paycheck.total_in(self, month: YearMonth) -> Int { @amount * @schedule.days_in(month).size }

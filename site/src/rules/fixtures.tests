@@ -54,7 +54,7 @@ pub const loan_id = BillId { category: 3, bill: 1 }
 
 // The names of the bills that are ticked.
 pub fn ticked(budget: Budget) -> Text {
-  budget.balance.ticks(budget.categories).filter(it => it.is_paid).map(it => it.name).join(" ")
+  budget.balance.ticks(budget.categories).filter(it => it.is_paid).map(it => it.bill.name).join(" ")
 }
 
 // The same plan, with this much on the 1st of the month that it shows.

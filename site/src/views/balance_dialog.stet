@@ -5,6 +5,7 @@ import widgets/dialog
 import ../rules/money { Balance }
 import ../state
 import ./fields { FormButtons }
+import ./gone_through
 
 // Unlike the other forms' amounts, this one may be negative.
 data SignedAmount { cents: Balance }
@@ -34,6 +35,7 @@ view BalanceDialog(on.close) {
 
   fn save(entered: BalanceForm) {
     if state.change_budget(it => it.enter_balance(entered.amount.cents, entered.date)) {
+      gone_through.show_ticks()
       on.close()
     }
   }
