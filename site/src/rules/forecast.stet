@@ -44,10 +44,9 @@ pub data Stretch { key first: Nth, last: Nth, pay: Int, bills: Int, low: Low, un
 pub fn Forecast.of(budget: Budget) -> Forecast {
   claim identical(result.budget, budget)
 
-  (first, length, opening) =
-    (budget.first_day(), calendar.length(budget.month), budget.balance.amount)
+  (first, opening) = (budget.first_day(), opening_of(budget))
   dated = entries.of(budget)
-  var balances = balances_from(opening, budget, dated, length)
+  var balances = balances_from(opening, budget, dated, calendar.length(budget.month))
   var next_entries = List<Entry>()
   if budget.month.plus_months(1) is some(month) {
     next = Budget { ..budget, month }
@@ -69,6 +68,34 @@ pub fn Forecast.of(budget: Budget) -> Forecast {
     balances,
     is_blank: budget.paychecks.is_empty() and budget.categories.is_empty(),
   }
+}
+
+// Carries the balance to this month. Only its own month has to be worked out day by day.
+fn opening_of(budget: Budget) -> Int {
+  claim result == ledger.opening(budget)
+
+  from = budget.balance.date.year_month()
+  if budget.month <= from { return budget.balance.amount }
+  var passed = Budget { ..budget, month: from }
+  var carried = budget.balance.amount + net(entries.of(passed))
+  for months in 1..from.months_until(budget.month) {
+    passed.month = from.plus_months(months) else panic("it's before the budget's own month")
+    carried += passed.unassigned()
+  }
+
+  carried
+}
+
+// A day has the same balance in both of the months that show it.
+pub proof fn months_agree(this: Forecast, next: Forecast, day: Nth) {
+  spec added = last_day(this.month) + day
+
+  require this.month.plus_months(1) == next.month and ledger.months_on(this.budget) >= 0
+  require identical(next.budget, Budget { ..this.budget, month: next.month })
+  require added <= this.last
+
+  claim next.opening == this.closing()
+  claim next.balances[day - next.first] == this.balances[added - this.first]
 }
 
 // How a month's days end, from the first that counts to `last`, if that one begins with `start`.

@@ -1,4 +1,5 @@
 import time { Day }
+import ./bank { BillId }
 import ./budget { Paycheck }
 import ./calendar { Schedule }
 import ./category { Bill, Category, Pace }
@@ -154,6 +155,7 @@ test "the added days are next month's, up to its first payday, from this month's
   forecast = Forecast.of(budget)
   later = month.plus_months(1) else return
   next = Forecast.of(starting_with(forecast.closing(), Budget { ..budget, month: later }))
+  expect Forecast.of(Budget { ..budget, month: later }).balances == next.balances
   unpaid_days = next.days().find_where(day => not next.pay_on(day).is_empty()) else 0
   expect forecast.balances[calendar.length(month)..] == next.balances[..unpaid_days]
 }
@@ -194,4 +196,75 @@ test "pay on the balance's date counts unless it's already in" {
   budget.enter_balance(110_000, june(15))
   budget.balance.is_pay_in = is_pay_in
   expect Forecast.of(budget).balance_after(15) == expected
+}
+
+type DueDates = List<(Pace, u16, Day, u16, Bool)> where it.size <= 4
+type Decade = Int where 0 <= it <= 3652
+
+test "every month shows the balances that one walk from the balance's date finds" (
+  days_on: Decade,
+  amount: i16,
+  is_pay_in: Bool,
+  pay: Pay,
+  costs: DueDates,
+) {
+  start = june(1).plus_days(days_on) else panic("that's within the calendar")
+  var budget = Budget(amount, start)
+  budget.balance.is_pay_in = is_pay_in
+  for id, (schedule, cents) in pay {
+    budget.paychecks.push(Paycheck { id, name: "Job", amount: cents, schedule })
+  }
+
+  for id, (pace, flexible, day, cents, is_paid) in costs {
+    bill = Bill { id: 1, name: "Loan", amount: cents, day }
+    budget.categories.push(Category { id, name: "Car", flexible, pace, bills: [bill] })
+    budget.balance.set_tick(BillId { category: id, bill: 1 }, is_paid)
+  }
+
+  walked = walk(budget)
+  for months in 0..=12 {
+    budget.month = start.year_month().plus_months(months) else panic("so is that")
+    forecast = Forecast.of(budget)
+    for day in forecast.days() {
+      expect forecast.balance_on(day) == walked.get(forecast.date(day))
+    }
+  }
+}
+
+// A plain model: what each day ends with, for over a year, with no starting afresh between months.
+fn walk(budget: Budget) -> Map<Date, Int> {
+  start = budget.balance.date
+  var ends = Map<Date, Int>(), cents: Int = budget.balance.amount
+  for date in start.through(start.plus_days(430) else start) {
+    month = date.year_month()
+    paydays = budget.paychecks.flat_map(it => it.schedule.days_in(month))
+    if not (date == start and budget.balance.is_pay_in) {
+      cents += budget.paychecks.sum(
+        it => it.amount * it.schedule.days_in(month).count(day => day == date.day)
+      )
+    }
+
+    for category in budget.categories {
+      for bill in category.bills {
+        is_ticked = budget.balance.paid.has(BillId { category: category.id, bill: bill.id })
+        is_paid = is_ticked and month == start.year_month()
+        if not is_paid and date == max(date.with_day(bill.day), start) { cents -= bill.amount }
+      }
+
+      days = calendar.all_days(month).filter(day => match category.pace {
+        :daily => true
+        :weekly(weekday) => date.with_day(day).weekday() == weekday
+        :on_paydays => paydays.has(day) or (paydays.is_empty() and day == 1)
+        :once(due) => date.with_day(due).day == day
+      })
+
+      if days.find(date.day) is some(at) {
+        cents -= category.flexible / days.size + Int(at < category.flexible % days.size)
+      }
+    }
+
+    ends[date] = cents
+  }
+
+  ends
 }

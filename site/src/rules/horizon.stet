@@ -2,7 +2,6 @@
 // budget's month, so the 31st day of a June is July 1. Only the claims use this.
 import ./budget { Budget }
 import ./calendar { last_day }
-import ./category { Pace }
 import ./ledger
 
 // The calendar's very last month stands in for its own next. `covers` leaves those days out.
@@ -72,39 +71,4 @@ pub spec fn bills_clear(budget: Budget, day: Int) -> Bool {
 pub proof fn bills_clear_unless_overdrawn(budget: Budget, day: Int) {
   require day >= ledger.first_day(budget) and ledger.months_on(budget) >= 0
   claim balance_after(budget, day) < 0 or bills_clear(budget, day)
-}
-
-// An added day has the balance that next month shows, when it's started from this month's last.
-pub proof fn added_days_are_next_months(budget: Budget, next: Budget, day: Int) {
-  spec last = last_day(budget.month)
-
-  require budget.month.plus_months(1) == next.month and day >= 0
-  require next.balance.amount == ledger.balance_after(budget, last)
-  require identical(next, Budget { ..budget, month: next.month, balance: next.balance })
-
-  claim balance_after(budget, last + day) == ledger.balance_after(next, day)
-
-  if day > 0 {
-    added_days_are_next_months(budget, next, day - 1)
-    prove every category in next.categories {
-      ledger.spending_due_in(category, next_month(budget), day)
-        == ledger.spending_due_in(category, next, day)
-    } by {
-      spending_days_ignore_the_opening(category.pace, next_month(budget), next, day - 1)
-      spending_days_ignore_the_opening(
-        category.pace,
-        next_month(budget),
-        next,
-        last_day(next.month),
-      )
-    }
-  }
-}
-
-proof fn spending_days_ignore_the_opening(pace: Pace, one: Budget, other: Budget, last: Int) {
-  require one.month == other.month and identical(one.paychecks, other.paychecks) and last >= 0
-  claim ledger.spending_days_through(pace, one, last)
-    == ledger.spending_days_through(pace, other, last)
-
-  if last > 0 { spending_days_ignore_the_opening(pace, one, other, last - 1) }
 }

@@ -4,7 +4,7 @@ import ./budget { Budget, Paycheck }
 import ./category { Category, Name }
 import ./forecast { Forecast, Low }
 
-// A version has no month or starting balance of its own, so that comparisons are fair.
+// A version has no month or balance of its own, so that comparisons are fair.
 pub data Version { key name: Name, paychecks: List<Paycheck>, categories: List<Category> }
 
 pub data Household { budget: Budget, versions: List<Version> = [], is_example: Bool = false }
@@ -15,7 +15,7 @@ pub fn Version.of(name: Name, budget: Budget) -> Version {
   Version { name, paychecks: budget.paychecks, categories: budget.categories }
 }
 
-// This version's plan, in the month and with the starting balance of `budget`.
+// This version's plan, in the month and with the balance of `budget`.
 pub fn Version.applied_to(self, budget: Budget) -> Budget {
   Budget { ..budget, paychecks: @paychecks, categories: @categories }
 }

@@ -1,5 +1,6 @@
 // What a budget means for each day of its month. The claims on the forecast are stated in these
 // terms, so nothing here may call the code that works a forecast out.
+import time { YearMonth }
 import ./bank { BillId }
 import ./budget { Budget, Paycheck, unassigned_of }
 import ./calendar { falls_on, last_day, payments_on, payments_through, weekday_on }
@@ -16,7 +17,16 @@ pub spec fn first_day(budget: Budget) -> Int {
   if months_on(budget) == 0 { budget.balance.date.day } else { 1 }
 }
 
-pub spec fn opening(budget: Budget) -> Int { budget.balance.amount }
+// Each month after the balance's starts from what the month before ends with.
+pub spec fn opening(budget: Budget) -> Int {
+  decreases max(months_on(budget), 0)
+
+  if months_on(budget) <= 0 { return budget.balance.amount }
+  before = Budget { ..budget, month: month_before(budget.month) }
+  opening(before) + still_to_come(before)
+}
+
+spec fn month_before(month: YearMonth) -> YearMonth { month.plus_months(-1) else month }
 
 pub spec fn balance_after(budget: Budget, day: Int) -> Int {
   opening(budget) + change_through(budget, day)

@@ -35,6 +35,8 @@ test "a bill that the advice moves stays paid, through a later balance too" {
   expect ticked(tab) == "Rent" and tab.is_visible("Jun 15: $1,114")
   expect text_of(tab, ".verdict > *")
     == "Every bill clears | The tightest day is Jun 14, with $145 left."
+  tab.click("Next month")
+  expect tab.name_of(css(".day:has(.emblem-home) input")) == "Jul 15: $599"
   enter_balance(tab, "250", "2027-06-12")
   expect ticked(tab) == "Rent" and tab.is_visible("Jun 15: $1,126")
 }

@@ -4,6 +4,9 @@
 .clear { color: var(--clear) }
 .verdict { min-width: 0; overflow-wrap: anywhere }
 
+.carried { color: var(--muted-foreground); font-size: 0.85rem }
+.carried b { color: var(--foreground); font-weight: 600 }
+
 .advice {
   display: flex;
   align-items: center;

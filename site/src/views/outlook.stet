@@ -1,10 +1,12 @@
 import icons { Icon }
+import locale
 import time { Day }
 import ../rules/advice
 import ../rules/calendar
 import ../rules/forecast { Forecast, Nth }
 import ../rules/money { dollars }
 import ../state
+import ./amounts { Dollars }
 import ./comparison { Comparison }
 import ./day_detail { DayDetail }
 import ./stretches { Stretches }
@@ -35,6 +37,7 @@ pub view Outlook() {
 
   <section class="panel" id="outlook" aria-label="The month, day by day">
     <Verdict forecast={@forecast}/>
+    if not state.budget.is_in_balance_month() { <Carried forecast={@forecast}/> }
     <Strip
       forecast={@forecast}
       compared={@compared}
@@ -72,6 +75,15 @@ view Verdict(forecast: Forecast) {
       <p>"The tightest day is {date}, with {dollars(low.balance)} left."</p>
     }
   </hgroup>
+}
+
+view Carried(forecast: Forecast) {
+  <p class="carried">
+    <b>
+      "{locale.month_name(forecast.month.month)} starts with " <Dollars cents={forecast.opening}/>
+    </b>
+    ", carried from your balance. A change here also changes the months leading up to it."
+  </p>
 }
 
 view Advice() {

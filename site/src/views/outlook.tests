@@ -328,3 +328,35 @@ test "a version that's drawn over the strip begins on the balance's date" {
   points = tab.attribute(css(".one-month:not(.added) polyline"), "points") else ""
   expect points.starts_with("9,") and points.words().list().size == 42
 }
+
+test "next month starts from what this one ends with, and a change there changes both" {
+  tab = open_with(tenth_of_june())
+  expect tab.is_visible("Jul 12: −$311") and tab.count(css(".carried")) == 0
+  tab.click("Next month")
+  for (food, start, twelfth) in [("600", "$1,480", "$47.68"), ("930", "$1,249", "−$311")] {
+    tab.type("Food amount", food)
+    tab.press("enter")
+    expect text_of(tab, ".carried b") == "July starts with {start}"
+    expect tab.is_visible("Jul 12: {twelfth}")
+  }
+
+  expect text_of(tab, ".verdict h2") == "You’re $751 short on Aug 9"
+  for _ in 0..11 { tab.click("Next month") }
+  expect text_of(tab, ".carried b") == "June starts with −$2,581"
+  tab.click("Go to June 2027")
+  expect balance_shown(tab) == "$300 on Jun 10, 2027"
+}
+
+// This is as the page saved it before balances had dates.
+const old_june = `{"budget":{"month":"2027-06","opening":70000,"paychecks":[{"id":1,"name":"Job","amount":100000,"schedule":{"every_two_weeks":"2027-06-01"}}],"categories":[{"id":1,"name":"Food","emblem":"groceries","bills":[],"flexible":93000,"flexible_floor":0,"pace":"daily","is_locked":false},{"id":2,"name":"Home","emblem":"home","bills":[{"id":1,"name":"Rent","amount":120000,"day":1}],"flexible":0,"flexible_floor":0,"pace":"daily","is_locked":false},{"id":3,"name":"Car","emblem":"car","bills":[{"id":1,"name":"Loan","amount":40000,"day":20}],"flexible":0,"flexible_floor":0,"pace":"daily","is_locked":false}]},"versions":[],"is_example":false}`
+
+test "an old budget opens on the 1st of its month, and that date stays when the month changes" {
+  tab = open_blank_tab()
+  tab.store(:local, "household", old_june)
+  tab.visit("/")
+  expect text_of(tab, ".verdict h2") == "You’re $390 short on Jul 12"
+  tab.click("Next month")
+  tab.reload()
+  expect balance_shown(tab) == "$700 on Jun 1, 2027"
+  expect text_of(tab, ".carried b") == "July starts with $1,170" and tab.is_visible("Jul 12: −$390")
+}

@@ -49,7 +49,7 @@ pub view Versions() {
       <hgroup>
         <h2 id="versions-title">"Versions, by their tightest day"</h2>
         <p>
-          "Save the plan, change something, and compare. Each starts this month with the same balance, and runs to its own next payday."
+          "Save the plan, change something, and compare. Each is carried forward from the same balance, and runs to its own next payday."
         </p>
       </hgroup>
       <SaveForm/>
