@@ -41,7 +41,7 @@ pub live is_unreadable = @saved.is_unreadable
 pub live everything = @editor.household
 pub live budget = @editor.household.budget
 pub live balance = @editor.household.budget.balance
-pub live forecast = Forecast.of(@budget)
+pub live forecast = if @budget.has_balances() { some(Forecast.of(@budget)) } else { none }
 pub live versions = @editor.household.versions
 pub live ranking = @editor.household.ranking()
 pub live can_undo = @editor.can_undo()

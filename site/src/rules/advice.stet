@@ -41,6 +41,7 @@ pub fn postponement(budget: Budget) -> Postponement? {
   claim if result is some(found) { moves_one_bill(found, budget) }
   claim if result is some(found) { horizon.is_never_overdrawn(found.budget) }
 
+  if not budget.has_balances() { return none }
   moves = candidates(budget)
     .sorted_by(it => (it.bill.amount, calendar.day_in(budget.month, it.to) - it.bill.day))
   for candidate in moves {

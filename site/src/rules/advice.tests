@@ -18,6 +18,11 @@ test "there's no advice if the month clears, or if no one move would clear it" {
   expect postponement(starting_with(0, small_budget())) is none
 }
 
+test "there's no advice in a month that has no balances" {
+  expect postponement(Budget { ..small_budget(), month: YearMonth { year: 2027, month: 3 } })
+    is none
+}
+
 type Hundreds = Int where 0 <= it <= 7
 type Bills = List<(Day, Hundreds)> where it.size <= 4
 

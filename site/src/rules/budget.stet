@@ -5,7 +5,10 @@ import ./bank { BankBalance }
 import ./calendar { Schedule, last_day, payments_through }
 import ./category { Category, Name }
 import ./giving { amount_of, gave_in_order, gave_shares, spare_of, total_of }
+import ./ledger
 import ./money { Balance, Cents, max_cents }
+
+const months_carried = 12
 
 pub data Paycheck { key id: Int, name: Name, amount: Cents, schedule: Schedule }
 
@@ -46,6 +49,13 @@ pub fn Budget.new(amount: Balance, date: Date) -> Budget {
 }
 
 pub fn Budget.is_in_balance_month(self) -> Bool { @month == @balance.date.year_month() }
+
+// Whether this is the balance's month, or one of the twelve that it's carried into.
+pub fn Budget.has_balances(self) -> Bool {
+  claim result == (0 <= ledger.months_on(self) <= 12)
+
+  0 <= @balance.date.year_month().months_until(@month) <= months_carried
+}
 
 // The day of this month from which money is still to come and go.
 pub fn Budget.first_day(self) -> Day {

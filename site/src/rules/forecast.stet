@@ -26,6 +26,7 @@ pub type Forecast {
   // There's no pay and no category, so no day is tighter than another.
   pub readonly is_blank: Bool,
 }
+  claim 0 <= ledger.months_on(@budget) <= 12
   claim @month == @budget.month and @opening == ledger.opening(@budget)
   // The strip and the sliders agree to the cent, so nothing is lost or counted twice.
   claim ledger.change_through(@budget, last_day(@month)) == ledger.still_to_come(@budget)
@@ -42,6 +43,7 @@ pub data Low { day: Nth, balance: Int }
 pub data Stretch { key first: Nth, last: Nth, pay: Int, bills: Int, low: Low, unpaid: List<Text> }
 
 pub fn Forecast.of(budget: Budget) -> Forecast {
+  require budget.has_balances()
   claim identical(result.budget, budget)
 
   (first, opening) = (budget.first_day(), opening_of(budget))
@@ -72,10 +74,11 @@ pub fn Forecast.of(budget: Budget) -> Forecast {
 
 // Carries the balance to this month. Only its own month has to be worked out day by day.
 fn opening_of(budget: Budget) -> Int {
+  proved require ledger.months_on(budget) >= 0
   claim result == ledger.opening(budget)
 
   from = budget.balance.date.year_month()
-  if budget.month <= from { return budget.balance.amount }
+  if budget.month == from { return budget.balance.amount }
   var passed = Budget { ..budget, month: from }
   var carried = budget.balance.amount + net(entries.of(passed))
   for months in 1..from.months_until(budget.month) {
@@ -90,7 +93,7 @@ fn opening_of(budget: Budget) -> Int {
 pub proof fn months_agree(this: Forecast, next: Forecast, day: Nth) {
   spec added = last_day(this.month) + day
 
-  require this.month.plus_months(1) == next.month and ledger.months_on(this.budget) >= 0
+  require this.month.plus_months(1) == next.month
   require identical(next.budget, Budget { ..this.budget, month: next.month })
   require added <= this.last
 

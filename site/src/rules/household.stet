@@ -74,11 +74,13 @@ spec fn has_its_own_forecast(standing: Standing, on_screen: Budget) -> Bool {
 }
 
 // Ranks the plans by what's left on their tightest day, best first. The one on screen wins a tie.
+// A month with no balances has no ranking.
 pub fn Household.ranking(self) -> List<Standing> {
-  claim result.size == @versions.size + 1
-  claim any standing in result { standing.version is none }
+  spec is_ranked = @budget.has_balances()
+  claim result.size == if is_ranked { @versions.size + 1 } else { 0 }
+  claim not is_ranked or any standing in result { standing.version is none }
   claim every version in @versions {
-    any standing in result { standing.version == version }
+    not is_ranked or any standing in result { standing.version == version }
   }
 
   claim every standing in result { has_its_own_forecast(standing, @budget) }
@@ -86,6 +88,7 @@ pub fn Household.ranking(self) -> List<Standing> {
     result[at - 1].tightest.balance >= result[at].tightest.balance
   }
 
+  if not @budget.has_balances() { return [] }
   var standings: List<Standing> = [Standing(none, @budget)]
   for version in @versions { standings.push(Standing(version, @budget)) }
   standings.sort_with((a, b) => a.tightest.balance > b.tightest.balance)

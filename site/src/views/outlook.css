@@ -20,3 +20,7 @@
 .advice p { flex: 1; overflow-wrap: anywhere }
 .advice :global(svg) { flex: none; color: var(--warning) }
 .advice button { background: var(--card) }
+
+@media (max-width: 36rem) {
+  .panel > header { flex-direction: column; gap: 0.5rem }
+}

@@ -3,14 +3,16 @@ import locale
 import time { Day }
 import ../rules/advice
 import ../rules/calendar
+import ../rules/entries
 import ../rules/forecast { Forecast, Nth }
 import ../rules/money { dollars }
 import ../state
 import ./amounts { Dollars }
+import ./balance_dialog { EnterBalance }
 import ./comparison { Comparison }
 import ./day_detail { DayDetail }
 import ./stretches { Stretches }
-import ./strip { Strip }
+import ./strip { BareStrip, Strip }
 import ./words
 
 // A day that was clicked. It keeps its date when the month changes, as nearly as the strip allows.
@@ -29,30 +31,69 @@ pub view Outlook() {
   var picked: Pick? = none
   var compared_name: Text? = none
 
-  live forecast = state.forecast
+  <section class="panel" id="outlook" aria-label="The month, day by day">
+    match state.forecast {
+      some(forecast) => <WithBalances
+        forecast={forecast}
+        picked={edit @picked}
+        compared_name={edit @compared_name}
+      />
+      none => <WithoutBalances picked={edit @picked}/>
+    }
+  </section>
+}
+
+view WithBalances(forecast: Forecast, edit picked: Pick?, edit compared_name: Text?) {
   live compared = state.ranking.first_where(
     it => it.version is some(version) and version.name == @compared_name
   )?.forecast
-  live day = @picked?.day_in(@forecast) else @forecast.tightest().day
+  live day = @picked?.day_in(forecast) else forecast.tightest().day
 
-  <section class="panel" id="outlook" aria-label="The month, day by day">
-    <Verdict forecast={@forecast}/>
-    if not state.budget.is_in_balance_month() { <Carried forecast={@forecast}/> }
-    <Strip
-      forecast={@forecast}
-      compared={@compared}
-      picked={@day}
-      on.pick={@picked = Pick.of(@forecast, value)}
-    />
-    <Comparison chosen={edit @compared_name}/>
-    <Stretches forecast={@forecast}/>
-    <Advice/>
-    <DayDetail
-      date={@forecast.date(@day)}
-      entries={@forecast.agenda(@day)}
-      balances={@forecast.balance_on(@day).map(after => (@forecast.balance_before(@day), after))}
-    />
-  </section>
+  <Verdict forecast={forecast}/>
+  if not state.budget.is_in_balance_month() { <Carried forecast={forecast}/> }
+  <Strip
+    forecast={forecast}
+    compared={@compared}
+    picked={@day}
+    on.pick={@picked = Pick.of(forecast, value)}
+  />
+  <Comparison chosen={edit @compared_name}/>
+  <Stretches forecast={forecast}/>
+  <Advice/>
+  <DayDetail
+    date={forecast.date(@day)}
+    entries={forecast.agenda(@day)}
+    balances={forecast.balance_on(@day).map(after => (forecast.balance_before(@day), after))}
+  />
+}
+
+view WithoutBalances(edit picked: Pick?) {
+  live dated = entries.of(state.budget)
+
+  month = state.budget.month
+  date = calendar.date_in(month, @picked?.day else 1)
+  read_on = locale.date(state.balance.date)
+
+  <header>
+    <hgroup class="no-balances">
+      <h2>"No balances for {locale.date(date, :month_and_year)}"</h2>
+      <p>
+        if date < state.balance.date {
+          "Your balance is from {read_on}, and says nothing about earlier months."
+        } else {
+          "Your balance is from {read_on}, and is only carried for twelve months."
+        }
+      </p>
+    </hgroup>
+    <EnterBalance label="Enter a balance"/>
+  </header>
+  <BareStrip
+    month={month}
+    dated={@dated}
+    picked={date.day}
+    on.pick={@picked = Pick { day: value, is_added: false }}
+  />
+  <DayDetail date={date} entries={entries.on_day(@dated, date.day)} balances={none}/>
 }
 
 view Verdict(forecast: Forecast) {

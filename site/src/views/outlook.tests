@@ -92,9 +92,10 @@ test "picking a day lists what goes in and out" {
 test "another month has its own paydays, and a picked day that it lacks moves to its last" {
   var budget = small_budget()
   budget.paychecks[0].schedule = :every_two_weeks(Date { year: 2027, month: 4, day: 2 })
+  budget.balance.date = Date { year: 2027, month: 2, day: 1 }
   tab = open_with(budget)
   expect text_of(tab, ".equation dd") == "$3,000 | $1,950 | $1,050"
-  tab.click("Apr 30: $1,150")
+  tab.click("Apr 30: $1,250")  // February and March each leave $50.
   tab.click("Previous month")
   tab.click("Previous month")
   expect text_of(tab, ".equation dd") == "$2,000 | $1,950 | $50"
@@ -359,4 +360,31 @@ test "an old budget opens on the 1st of its month, and that date stays when the 
   tab.reload()
   expect balance_shown(tab) == "$700 on Jun 1, 2027"
   expect text_of(tab, ".carried b") == "July starts with $1,170" and tab.is_visible("Jul 12: −$390")
+}
+
+test "a month that's before the balance, or over twelve after it, says so and has no figures" {
+  (months, press, name, reason) = each(
+    (0, "Previous month", "May 2027", "says nothing about earlier months"),
+    (12, "Next month", "July 2028", "is only carried for twelve months"),
+  )
+  var budget = tenth_of_june()
+  budget.month = budget.month.plus_months(months) else panic("it's 2027")
+  tab = open_with(budget, versions: [Version.of("Same", budget)])
+  tab.resize(390, 800)
+  figures = [
+    ".verdict", ".bar", ".flag", ".stretches", ".glance", ".comparison", ".tightest",
+    ".day-detail p",
+  ]
+  expect figures.all(it => tab.count(css(it)) > 0)
+  tab.click(press)
+  expect figures.all(it => tab.count(css(it)) == 0) and tab.count(css(".advice, .carried")) == 0
+  expect text_of(tab, ".no-balances > *")
+    == "No balances for {name} | Your balance is from Jun 10, 2027, and {reason}."
+  expect not tab.overflows_horizontally(css("html"))
+  tab.click(css(".day:nth-child(20) input"))
+  expect text_of(tab, ".day-detail li") == "Loan −$400 | Food −$30"
+  tab.click("Enter a balance")
+  tab.type("Balance", "5")
+  tab.click("Save")
+  expect balance_shown(tab) == "$5 on Mar 1, 2027" and tab.count(css(".verdict")) == 1
 }

@@ -53,6 +53,7 @@
 }
 
 .days { display: flex; gap: 0; height: 100% }
+.bare { --plot-height: 0px; --headroom: 0px }
 
 .day {
   position: relative;

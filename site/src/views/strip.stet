@@ -1,7 +1,7 @@
 // The strip of days, with a bar for the balance that each one ends on.
 import icons { Icon }
 import locale
-import time { Date }
+import time { Date, Day, YearMonth }
 import ../rules/axis { Axis }
 import ../rules/calendar
 import ../rules/entries { Entry }
@@ -74,6 +74,20 @@ pub view Strip(forecast: Forecast, compared: Forecast?, picked: Nth, on.pick: Nt
   </div>
 }
 
+// The days of a month that has no balances, with their pay and bills.
+pub view BareStrip(month: YearMonth, dated: [Entry], picked: Day, on.pick: Day) {
+  <div class="days bare" role="radiogroup" aria-label="Days of the month">
+    for day in calendar.all_days(month) {
+      <Column
+        date={calendar.date_in(month, day)}
+        entries={entries.on_day(dated, day)}
+        is_picked={day == picked}
+        on.pick={on.pick(day)}
+      />
+    }
+  </div>
+}
+
 view Ticks(axis: Axis) {
   <div class="backdrop" aria-hidden="true">
     for tick in axis.ticks() {
@@ -87,10 +101,10 @@ view Ticks(axis: Axis) {
 view Column(
   date: Date,
   entries: [Entry],
-  balance: Int?,
-  axis: Axis,
-  bills_clear: Bool,
   is_picked: Bool,
+  balance: Int? = none,
+  axis: Axis? = none,
+  bills_clear: Bool = true,
   on.pick,
 ) {
   is_past = date < state.balance.date
@@ -116,12 +130,12 @@ view Column(
       on.change={on.pick()}
     />
     <span class="plot">
-      if balance is some(cents) {
+      if balance is some(cents) and axis is some(scale) {
         <span
           class="bar"
           class.overdrawn={cents < 0}
-          style.top="{axis.depth(max(cents, 0))}%"
-          style.bottom="{100.0 - axis.depth(min(cents, 0))}%"
+          style.top="{scale.depth(max(cents, 0))}%"
+          style.bottom="{100.0 - scale.depth(min(cents, 0))}%"
         ></span>
       }
     </span>

@@ -14,12 +14,14 @@ import ./controls { IconButton }
 import ./sparkline { Sparkline }
 import ./words
 
-// The table's rows only point into the ranking, which has already put them in order.
+// The table's rows only point into the ranking, which has already put them in order. A month with
+// no balances has none, so there the plan comes first, and then the versions as they were saved.
 data Row { name: Text, rank: Int }
 
 pub Row is fields.Fields
 
 pub view Versions() {
+  live is_ranked = state.budget.has_balances()
   live columns = [
     data_table.column("name", "Version", sortable: false, cell_class: "wrap"),
     data_table.column("shape", "The month", has_data: false),
@@ -35,49 +37,71 @@ pub view Versions() {
     data_table.column("closing", "Month ends with", numeric: true, has_data: false),
     data_table.actions_column("Actions", width: 130),
   ]
-  live rows = List.filled_by(state.ranking.size, rank => Row {
-    name: state.ranking[rank].version?.name else "",
-    rank,
-  })
+  live shown = if @is_ranked { @columns.list() } else { [@columns[0], @columns[@columns.size - 1]] }
+  live names: List<Text> = if @is_ranked {
+    state.ranking.map(it => it.version?.name else "")
+  } else {
+    [""] + state.versions.map(it => Text(it.name))
+  }
 
-  live table = data_table.table(@rows, row => row.name, @columns, is_paged: false)
+  live rows = List.filled_by(@names.size, rank => Row { name: @names[rank], rank })
+  live table = data_table.table(@rows, row => row.name, @shown, is_paged: false)
   live axis = Axis.around(state.ranking.flat_map(standing => standing.forecast.balances))
   live days = state.ranking.map(standing => standing.forecast.last).max() else 0
 
   <section class="panel versions" aria-labelledby="versions-title" tabindex="-1">
     <header>
       <hgroup>
-        <h2 id="versions-title">"Versions, by their tightest day"</h2>
+        <h2 id="versions-title">
+          if @is_ranked { "Versions, by their tightest day" } else { "Versions" }
+        </h2>
         <p>
-          "Save the plan, change something, and compare. Each is carried forward from the same balance, and runs to its own next payday."
+          if @is_ranked {
+            "Save the plan, change something, and compare. Each is carried forward from the same balance, and runs to its own next payday."
+          } else {
+            "They can be saved and opened here, but not ranked, since this month has no balances."
+          }
         </p>
       </hgroup>
       <SaveForm/>
     </header>
-    <data_table.Table table={@table} label="Versions, best first">
+    <data_table.Table
+      table={@table}
+      label={if @is_ranked { "Versions, best first" } else { "Versions" }}
+    >
       view cell(row, field) {
-        standing = state.ranking.get(row.rank) else return
-        <Cell standing={standing} field={field} axis={@axis} days={@days}/>
+        match field {
+          "name" => <Title version={state.versions.first_where(it => it.name == row.name)}/>
+          "shape" | "tightest" | "gain" | "overdrawn" | "closing" => {
+            standing = state.ranking.get(row.rank) else return
+            <Figure standing={standing} field={field} axis={@axis} days={@days}/>
+          }
+          else => if state.versions.first_where(it => it.name == row.name) is some(version) {
+            <Actions version={version}/>
+          }
+        }
       }
     </data_table.Table>
   </section>
 }
 
-view Cell(standing: Standing, field: Str, axis: Axis, days: Int) {
+view Title(version: Version?) {
+  <b class="name">{version?.name else "Your plan now"}</b>
+
+  saved = version else return
+
+  if saved.matches(state.budget) { <span class="badge">"On screen"</span> }
+  if has_other_pay(saved) {
+    <small class="other-pay">
+      "Pay differs: " <Dollars cents={saved.applied_to(state.budget).income()}/> " this month"
+    </small>
+  }
+}
+
+view Figure(standing: Standing, field: Str, axis: Axis, days: Int) {
   low = standing.tightest
 
   match field {
-    "name" => {
-      <b class="name">{standing.version?.name else "Your plan now"}</b>
-      if standing.version?.matches(state.budget) else false {
-        <span class="badge">"On screen"</span>
-      }
-      if standing.version is some(version) and has_other_pay(version) {
-        <small class="other-pay">
-          "Pay differs: " <Dollars cents={version.applied_to(state.budget).income()}/> " this month"
-        </small>
-      }
-    }
     "shape" => <Sparkline forecast={standing.forecast} axis={axis} days={days}/>
     "tightest" if standing.forecast.is_blank => <span class="tightest muted">
       "Nothing planned"
@@ -86,12 +110,11 @@ view Cell(standing: Standing, field: Str, axis: Axis, days: Int) {
       <b class.short={low.balance < 0}><Dollars cents={low.balance}/></b>
       " on {words.date(standing.forecast, low.day)}"
     </span>
-    "gain" => <span class="gain">
-      <Dollars cents={low.balance - state.forecast.tightest().balance} is_change/>
-    </span>
+    "gain" => if state.forecast is some(plan) {
+      <span class="gain"><Dollars cents={low.balance - plan.tightest().balance} is_change/></span>
+    }
     "overdrawn" => <span class="days-overdrawn">"{standing.forecast.days_overdrawn()}"</span>
-    "closing" => <span class="ends-with"><Dollars cents={standing.forecast.closing()}/></span>
-    else => if standing.version is some(version) { <Actions version={version}/> }
+    else => <span class="ends-with"><Dollars cents={standing.forecast.closing()}/></span>
   }
 }
 

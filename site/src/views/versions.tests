@@ -208,3 +208,16 @@ test "a padlock that another tab closes while the question is up isn't overridde
   expect first.value("Food amount") == "$930"
   expect first.is_visible("Another tab had changed this budget. Check it, and try that again.")
 }
+
+test "in a month with no balances, sliders and versions still work, but nothing is ranked" {
+  tab = open_june_with_versions()
+  tab.click("Previous month")
+  expect text_of(tab, ".versions :is(h2, .name)") == "Versions | Your plan now | Less food | Salary"
+  slide(tab, "Food", 300)
+  save_as(tab, "Lean")
+  tab.click("Delete Salary")
+  tab.click("Open Less food")
+  expect amounts(tab) == "$620 $1,200 $400" and text_of(tab, "tr:has(.badge) .name") == "Less food"
+  tab.click("Next month")
+  expect text_of(tab, ".versions .name") == "Lean | Your plan now | Less food"
+}
