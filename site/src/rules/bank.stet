@@ -8,16 +8,23 @@ import ./money { Balance }
 pub data BillId { category: Int, bill: Int }
 
 // `paid` has the bills that are ticked. A deleted bill may linger there, where nothing looks for
-// it. `is_pay_in` is the tick for any pay that's dated the balance's own day.
+// it. `is_pay_in` is the tick for any pay that's dated the balance's own day. `set_aside` has
+// the ticks of bills that went when a version was opened, for the next version that has them.
 pub data BankBalance {
   amount: Balance,
   date: Date,
   paid: List<BillId> = [],
   is_pay_in: Bool = false,
+  set_aside: List<Tick> = [],
 }
 
 // A bill, and whether it's ticked.
 pub data Tick { key id: BillId, category: Name, bill: Bill, is_paid: Bool }
+
+// They differ in their bills' ticks at most.
+pub spec fn is_same_reading(one: BankBalance, other: BankBalance) -> Bool {
+  one.amount == other.amount and one.date == other.date and one.is_pay_in == other.is_pay_in
+}
 
 pub fn BankBalance.ticks(self, categories: [Category]) -> List<Tick> {
   categories.flat_map(category => category.bills.map(bill => {
@@ -80,20 +87,74 @@ pub fn BankBalance.enter(edit self, amount: Balance, date: Date, categories: [Ca
     if @date.day <= tick.bill.day < date.day { @set_tick(tick.id, true) }
   }
 
+  for edit tick in @set_aside {
+    if @date.day <= tick.bill.day < date.day { tick.is_paid = true }
+  }
+
   @is_pay_in = false
   @date = date
 }
 
-// Starts a saved category's new bills by their dates. Those in `earlier` keep their ticks.
-pub fn BankBalance.start_new_bills(edit self, earlier: [Bill], saved: Category) {
-  claim identical(self, BankBalance { ..old self, paid: @paid })
+// Keeps up with a category that's saved in place of `earlier`. Its new bills start by their dates,
+// and the others keep their ticks.
+pub fn BankBalance.follow(edit self, earlier: Category?, saved: Category) {
+  claim is_same_reading(self, old self)
   claim every id: BillId {
-    is_new = id.category == saved.id and every bill in earlier { bill.id != id.bill }
-    is_new or @paid.has(id) == (old @paid).has(id)
+    (id.category == saved.id and not has_bill(earlier, id.bill))
+      or @paid.has(id) == (old @paid).has(id)
   }
 
   for bill in saved.bills {
-    if earlier.any(it => it.id == bill.id) { continue }
+    if has_bill(earlier, bill.id) { continue }
     @set_tick(BillId { category: saved.id, bill: bill.id }, bill.day < @date.day)
   }
+
+  // A name that has just come into the plan now has its tick there.
+  @set_aside.retain(
+    tick => not tick.is_named_in(saved) or (earlier is some(was) and tick.is_named_in(was))
+  )
+}
+
+fn has_bill(category: Category?, id: Int) -> Bool {
+  category is some(found) and found.bills.any(bill => bill.id == id)
+}
+
+fn Tick.is_named_in(self, category: Category) -> Bool {
+  category.name == @category and category.bills.any(bill => bill.name == @bill.name)
+}
+
+// Where several bills have the same names, the likest are paired first.
+type Likeness = same_bill | same_day | same_names
+
+fn Tick.is_like(self, other: Tick, likeness: Likeness) -> Bool {
+  is_near = match likeness {
+    :same_bill => @id == other.id
+    :same_day => @bill.day == other.bill.day
+    :same_names => true
+  }
+
+  is_near and @bill.name == other.bill.name and @category == other.category
+}
+
+// The same balance, with the plan's ticks handed to a version's bills. Each tick goes to one bill
+// at most, or else one payment would excuse two.
+pub fn BankBalance.for_version(self, plan: [Category], version: [Category]) -> BankBalance {
+  claim is_same_reading(result, self)
+
+  var spare = @ticks(plan) + copy @set_aside
+  var waiting = @ticks(version), paid = List<BillId>()
+  for likeness in Likeness.all {
+    var unpaired = List<Tick>()
+    for wanted in take waiting {
+      match spare.find_where(tick => tick.is_like(wanted, likeness)) {
+        some(at) => if spare.remove(at).is_paid { paid.push(wanted.id) }
+        none => unpaired.push(wanted)
+      }
+    }
+
+    waiting = unpaired
+  }
+
+  paid += waiting.filter(it => it.bill.day < @date.day).map(it => it.id)
+  BankBalance { ..self, paid, set_aside: spare }
 }

@@ -1,5 +1,7 @@
+import time { Day }
 import ./budget { Budget }
 import ./fixtures { june, loan_id, rent_id, tenth_of_june, ticked }
+import ./household { Version }
 
 // Rent is overdue, Loan was paid early, and the day's pay is in.
 fn against_the_dates() -> Budget {
@@ -59,4 +61,84 @@ test "a new bill starts by its date, even under the ids of one that was deleted"
   vet = Bill { id: rent_id.bill, name: "Vet", amount: 5, day }
   budget.put_category(Category { id: rent_id.category, name: "Dog", bills: [vet] })
   expect ticked(budget) == expected
+}
+
+// A plan whose one category has these bills, as (id, name, day).
+fn car(name: Name, bills: [(Int, Name, Day)]) -> Version {
+  listed = bills.map(it => Bill { id: it.0, name: it.1, amount: 100, day: it.2 })
+  Version { name, paychecks: [], categories: [Category { id: 3, name, bills: listed }] }
+}
+
+fn open(edit budget: Budget, version: Version) -> Text {
+  budget = version.applied_to(budget)
+  ticked(budget)
+}
+
+test "a version's bill takes the tick that has both of its names, or else goes by its date" {
+  for (version, expected) in [
+    (car("Car", [(7, "Loan", 25)]), "Loan"),
+    (car("Car", [(1, "Lease", 25), (2, "Toll", 9)]), "Toll"),
+    (car("Van", [(1, "Loan", 25)]), ""),
+    (car("Home", [(7, "Rent", 2)]), ""),
+  ] {
+    expect ticked(version.applied_to(against_the_dates())) == expected
+  }
+}
+
+test "a tick that's set aside is treated by later balances like any other" {
+  (day, expected) = each((10, ""), (20, ""), (21, "Loan"), (9, "Rent"))
+  var budget = tenth_of_june()
+  budget.balance.set_tick(rent_id, false)
+  _ = open(edit budget, car("Bus", []))
+  budget.enter_balance(0, june(day))
+  expect open(edit budget, Version.of("Back", tenth_of_june())) == expected
+}
+
+test "a bill that's deleted, or is added again, leaves no old tick for a version to find" {
+  var deleted = against_the_dates(), added = against_the_dates()
+  deleted.put_category(car("Car", []).categories[0])
+  _ = open(edit added, car("Car", []))
+  added.put_category(car("Car", [(7, "Loan", 20)]).categories[0])
+  for budget in [deleted, added] {
+    expect ticked(car("Car", [(1, "Loan", 20)]).applied_to(budget)) == ""
+  }
+}
+
+test "of bills that share a name, only the likest takes a tick" {
+  for (bills, expected) in [
+    ([(7, 20), (1, 25)], 1),
+    ([(7, 25), (8, 20)], 8),
+    ([(7, 25), (8, 26)], 7),
+  ] {
+    opened = car("Car", bills.map(it => (it.0, "Loan", it.1))).applied_to(against_the_dates())
+    expect opened.balance.paid == [BillId { category: 3, bill: expected }]
+  }
+}
+
+// So few names and ids are sure to clash.
+type Few = Int where 0 <= it <= 2
+type Drawn = List<(Few, Day)> where it.size <= 4
+
+fn drawn(bills: Drawn, first_id: Few) -> Version {
+  car("Car", List.filled_by(bills.size, at => (first_id + at, "Bill {bills[at].0}", bills[at].1)))
+}
+
+test "a plan has the same ticks after any version has been opened, and it's opened again" (
+  bills: Drawn,
+  ticks: [Bool; 4],
+  other: Drawn,
+  first_id: Few,
+) {
+  mine = drawn(bills, 0)
+  var budget = Budget { ..Budget(0, june(15)), categories: mine.categories }
+  for bill, is_paid in ticks[..bills.size] {
+    budget.balance.set_tick(BillId { category: 3, bill }, is_paid)
+  }
+
+  before = budget.balance.ticks(budget.categories)
+  for version in [mine, drawn(other, first_id)] {
+    _ = open(edit budget, version)
+    _ = open(edit budget, mine)
+    expect budget.balance.ticks(budget.categories) == before
+  }
 }

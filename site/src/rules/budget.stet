@@ -182,7 +182,7 @@ pub fn Budget.put_category(edit self, category: Category) -> ignorable Size {
   spec is_spared = is_new or category.is_locked or before[result].flexible != category.flexible
   spec excused = if is_spared { some(Int(result)) } else { none }
   claim identical(self, Budget { ..old self, categories: @categories, balance: @balance })
-  claim identical(@balance, BankBalance { ..old @balance, paid: @balance.paid })
+  claim bank.is_same_reading(@balance, old @balance)
   claim if is_spared { identical(@categories[result], category) }
   claim gave_in_order(asked, @categories, excused)
 
@@ -210,7 +210,7 @@ pub fn Budget.put_category(edit self, category: Category) -> ignorable Size {
   was_over = @overrun()
   at = @position_of(category.id) else @categories.size
   takes_its_turn = @categories.get(at)?.flexible == category.flexible and not category.is_locked
-  @balance.start_new_bills(@categories.get(at)?.bills else [], category)
+  @balance.follow(@categories.get(at), category)
   if at < @categories.size { @categories[at] = category } else { @categories.push(category) }
   need = max(@overrun() - was_over, 0)
   giving.drain(edit @categories, need, if takes_its_turn { none } else { at })

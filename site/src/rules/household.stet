@@ -1,5 +1,7 @@
 // All that's saved in the browser: the budget on screen, and the versions to compare it with.
 import json { Json }
+import time { YearMonth }
+import ./bank
 import ./budget { Budget, Paycheck }
 import ./category { Category, Name }
 import ./forecast { Forecast, Low }
@@ -15,12 +17,21 @@ pub fn Version.of(name: Name, budget: Budget) -> Version {
   Version { name, paychecks: budget.paychecks, categories: budget.categories }
 }
 
-// This version's plan, in the month and with the balance of `budget`.
+// This version's plan, in the month and with the balance and ticks of `budget`. Its row is forecast
+// from this, and opening it puts this on screen.
 pub fn Version.applied_to(self, budget: Budget) -> Budget {
-  Budget { ..budget, paychecks: @paychecks, categories: @categories }
+  claim result.month == budget.month and bank.is_same_reading(result.balance, budget.balance)
+  claim identical(result.paychecks, @paychecks) and identical(result.categories, @categories)
+
+  balance = budget.balance.for_version(budget.categories, @categories)
+  Budget { month: budget.month, balance, paychecks: @paychecks, categories: @categories }
 }
 
-pub fn Version.matches(self, budget: Budget) -> Bool { @applied_to(budget) == budget }
+pub fn Version.matches(self, budget: Budget) -> Bool {
+  @paychecks == budget.paychecks and @categories == budget.categories
+}
+
+pub fn Version.income(self, month: YearMonth) -> Int { @paychecks.sum(it => it.total_in(month)) }
 
 // Saves the budget on screen, in place of any version that has this name.
 pub fn Household.save_version(edit self, name: Name) {
@@ -68,7 +79,7 @@ spec fn has_its_own_forecast(standing: Standing, on_screen: Budget) -> Bool {
   run = standing.forecast.budget
   version = standing.version else return identical(run, on_screen)
   run.month == on_screen.month
-    and run.balance == on_screen.balance
+    and bank.is_same_reading(run.balance, on_screen.balance)
     and identical(run.paychecks, version.paychecks)
     and identical(run.categories, version.categories)
 }

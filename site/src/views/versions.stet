@@ -93,7 +93,7 @@ view Title(version: Version?) {
   if saved.matches(state.budget) { <span class="badge">"On screen"</span> }
   if has_other_pay(saved) {
     <small class="other-pay">
-      "Pay differs: " <Dollars cents={saved.applied_to(state.budget).income()}/> " this month"
+      "Pay differs: " <Dollars cents={saved.income(state.budget.month)}/> " this month"
     </small>
   }
 }
@@ -188,7 +188,7 @@ fn warnings(version: Version) -> List<Text> {
   plan = state.budget
   var found = List<Text>()
   if has_other_pay(version) {
-    (was, now) = (plan.income(), version.applied_to(plan).income())
+    (was, now) = (plan.income(), version.income(plan.month))
     found.push(
       if now == was {
         "Your pay will change in its dates or amounts, though it’s still {dollars(now)} this month."

@@ -1,6 +1,7 @@
 import test_tabs { BrowserTab, css, open_tab }
 import ../driving { amounts, balance_shown, enter_balance, open_small, open_with, slide, text_of }
-import ../rules/fixtures { june_budget, small_budget, starting_with }
+import ../rules/category { Bill }
+import ../rules/fixtures { june_budget, loan_id, small_budget, starting_with, tenth_of_june }
 
 with test_tabs
 
@@ -220,4 +221,34 @@ test "in a month with no balances, sliders and versions still work, but nothing 
   expect amounts(tab) == "$620 $1,200 $400" and text_of(tab, "tr:has(.badge) .name") == "Less food"
   tab.click("Next month")
   expect text_of(tab, ".versions .name") == "Lean | Your plan now | Less food"
+}
+
+test "versions share the balance and its ticks, and opening one gives the figures of its row" {
+  var plan = tenth_of_june()
+  var less_food = june_budget()
+  var cheaper = june_budget()
+  var bus = june_budget()
+  plan.balance.set_tick(loan_id, true)
+  less_food.categories[0].flexible = 60_000
+  cheaper.categories[2].bills[0].amount = 25_000
+  bus.categories[2].bills = [Bill { id: 1, name: "Pass", amount: 8000, day: 5 }]
+  tab = open_with(plan, versions: [
+    Version.of("Less food", less_food),
+    Version.of("Cheaper car", cheaper),
+    Version.of("Bus", bus),
+  ])
+  expect text_of(tab, ".versions .name") == "Less food | Your plan now | Cheaper car | Bus"
+  expect text_of(tab, ".tightest")
+    == "$200 on Jun 14 | $89 on Jul 12 | $89 on Jul 12 | $9 on Jul 12"
+  tab.click("Next month")
+  expect text_of(tab, ".versions .name") == "Less food | Bus | Cheaper car | Your plan now"
+  expect text_of(tab, ".tightest")
+    == "$305.76 on Aug 9 | −$111 on Aug 9 | −$201 on Aug 9 | −$351 on Aug 9"
+  for press in ["Previous month", "Open Bus", "Replace it"] { tab.click(press) }
+  expect text_of(tab, ".verdict p") == "The tightest day is Jul 12, with $9 left."
+  tab.reload()
+  expect text_of(tab, ".tightest") == "$200 on Jun 14 | $89 on Jul 12 | $9 on Jul 12 | $9 on Jul 12"
+  for press in ["Open Cheaper car", "What has gone through"] { tab.click(press) }
+  expect tab.is_checked("Loan already paid") and balance_shown(tab) == "$300 on Jun 10, 2027"
+  expect text_of(tab, ".verdict p") == "The tightest day is Jul 12, with $89 left."
 }
