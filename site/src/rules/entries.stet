@@ -62,7 +62,7 @@ pub fn of(budget: Budget) -> List<Entry> {
   claim follow_ledger(result, budget)
 
   var entries = pay_entries(budget)
-  paydays = calendar.all_days(budget.month).filter(day => entries.any(entry => entry.day == day))
+  paydays = paydays_in(budget)
   for at, category in budget.categories {
     invariant every day in 1..=last_day(budget.month) {
       paid_on(entries, day) == ledger.pay_due(budget, day)
@@ -92,6 +92,20 @@ pub fn of(budget: Budget) -> List<Entry> {
   }
 
   entries
+}
+
+// What's left of a category's flexible money as the month's first day that counts begins.
+pub fn left_to_spend(budget: Budget, category: Category) -> Int {
+  claim result == category.flexible - ledger.spent_in(category, budget)
+
+  -spending_entries(budget, category, paydays_in(budget)).sum(entry => entry.to_come())
+}
+
+fn paydays_in(budget: Budget) -> List<Day> {
+  claim are_paydays(result, budget)
+
+  pay = pay_entries(budget)
+  calendar.all_days(budget.month).filter(day => pay.any(entry => entry.day == day))
 }
 
 // How many days of the month go by before its first payday. With no pay to wait for, none do.

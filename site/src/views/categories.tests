@@ -1,12 +1,14 @@
 import test_tabs { css, open_tab }
-import ../driving { amounts, open_small, slide, slider, text_of }
+import ../driving { amounts, enter_balance, open_small, open_with, slide, slider, text_of }
+import ../rules/fixtures { tenth_of_june }
 
 with test_tabs
 
 test "each row says what's in it, its floor, and where it stands" {
   tab = open_small()
   expect text_of(tab, ".contents")
-    == "$100 on the 25th | $200 over the paydays | $450 day by day | Rent $1,200"
+    == "$100 on the 25th · $100 left to spend | $200 over the paydays · $200 left to spend | "
+      + "$450 day by day · $450 left to spend | Rent $1,200"
   expect text_of(tab, ".details .floor") == "Floor $20 | Floor $0 | Floor $300 | Floor $1,200"
   expect text_of(tab, ".standing") == "Gives 1st | Padlocked | Gives 2nd | At its floor"
   slide(tab, "Home", 1400)
@@ -70,4 +72,26 @@ test "another tab's change isn't lost to a slider that was on the move, or to Un
   expect first.is_disabled("Undo")
   slide(first, "Home", 1280)
   expect amounts(second) == "$80 $200 $440 $1,280"
+}
+
+test "in the balance's month alone, a row says what's left of its flexible money" {
+  tab = open_with(tenth_of_june())
+  expect text_of(tab, ".contents")
+    == "$930 day by day · $651 left to spend | Rent $1,200 | Loan $400"
+  tab.type("Food amount", "600")
+  tab.press("enter")
+  expect tab.texts(css(".contents"))[0] == "$600 day by day · $420 left to spend"
+  tab.click("Next month")
+  expect tab.texts(css(".contents"))[0] == "$600 day by day"
+}
+
+test "a share on the balance's own day is left to spend, and an earlier one isn't" {
+  tab = open_small()
+  for (day, fun, savings) in [(20, "$100", "$100"), (25, "$100", "$0"), (26, "$0", "$0")] {
+    enter_balance(tab, "0", "2027-04-{day}")
+    expect tab.texts(css(".contents"))[..2] == [
+      "$100 on the 25th · {fun} left to spend",
+      "$200 over the paydays · {savings} left to spend",
+    ]
+  }
 }

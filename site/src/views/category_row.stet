@@ -1,6 +1,7 @@
 import icons
 import widgets/toasts
 import ../rules/category { Category }
+import ../rules/entries
 import ../rules/money { dollars }
 import ../state
 import ./amounts { Dollars, Room, longest_up_to }
@@ -19,6 +20,8 @@ pub view CategoryRow(category: Category) {
   } else {
     longest_up_to(state.track_length - category.billed())
   }
+
+  left = if state.budget.is_in_balance_month() { some(entries.left_to_spend(state.budget, category)) } else { none }
 
   <div class="category emblem-{category.emblem.name}">
     <div class="heading">
@@ -53,8 +56,8 @@ pub view CategoryRow(category: Category) {
     <Slider category={category}/>
     <p class="details">
       <span class="contents">
-        <Room longest={words.contents(category, most_flexible)}>
-          {words.contents(category, category.flexible)}
+        <Room longest={words.contents(category, most_flexible, left.map(_ => most_flexible))}>
+          {words.contents(category, category.flexible, left)}
         </Room>
       </span>
       <span class="floor">"Floor {dollars(category.floor())}"</span>
