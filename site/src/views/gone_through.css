@@ -6,6 +6,7 @@
   margin-block: -0.625rem;
   padding-inline: clamp(0rem, 1vw, 0.6rem);
   font-size: 0.85rem;
+  outline: none;
   overflow-wrap: anywhere;
 }
 

@@ -8,7 +8,11 @@ import ../state
 
 var is_open = false
 
-pub fn show_ticks() { @is_open = true }
+// The focus brings them into sight, since a balance can be entered from anywhere on the page.
+pub fn show_ticks() {
+  @is_open = true
+  Window.focus("gone-through")
+}
 
 pub view GoneThrough() {
   live month = state.balance.date.year_month()
@@ -19,15 +23,15 @@ pub view GoneThrough() {
 
   is_showing = state.budget.is_in_balance_month()
 
-  if is_showing and @ticks.is_empty() and @pay.is_empty() { return }
+  has_ticks = not (@ticks.is_empty() and @pay.is_empty())
 
-  <section class="gone-through" aria-label="What has gone through">
-    if is_showing {
+  <section id="gone-through" class="gone-through" aria-label="What has gone through" tabindex="-1">
+    if is_showing and has_ticks {
       <button class="small ghost" aria-expanded={@is_open} on.click={@is_open = not @is_open}>
         <Icon name={if @is_open { icons.chevron_down } else { icons.chevron_right }}/>
         "What has gone through"
       </button>
-    } else {
+    } else if not is_showing {
       <button class="small ghost" on.click={state.change_budget(it => it.show_balance_month())}>
         <Icon name={icons.calendar}/>"Go to {locale.date(state.balance.date, :month_and_year)}"
       </button>

@@ -99,3 +99,14 @@ test "another month has no ticks, but still names what's overdue, and leads back
   tab.click("Go to June 2027")
   expect tab.count(css(".ticks input")) == 2
 }
+
+test "on a phone, a new balance brings its ticks into sight, and they stay under the finger" {
+  tab = open_with(june_budget())
+  tab.resize(360, 640)
+  tab.focus("Version name")
+  enter_balance(tab, "300", "2027-06-10")
+  rows = tab.bounding_boxes(css(".ticks label"))
+  expect rows.size == 2 and rows.all(row => 48.0 < row.y < 500.0 and row.height >= 44.0)
+  for name in ["Rent", "Loan"] { tab.click("{name} already paid") }
+  expect tab.bounding_boxes(css(".ticks label")) == rows
+}

@@ -85,9 +85,9 @@
 
 .plot { position: relative; width: 100%; height: var(--plot-height) }
 
-.past .plot { background: color-mix(in srgb, var(--foreground) 5%, transparent) }
+.past .plot { background: radial-gradient(var(--input) 0.5px, transparent 1px) center / 50% 6px; opacity: 0.6 }
 .past .date { text-decoration: line-through }
-.settled { opacity: 0.45; filter: grayscale(1) }
+.settled { opacity: 0.6; filter: grayscale(1) }
 
 .bar {
   position: absolute;

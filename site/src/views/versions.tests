@@ -1,5 +1,5 @@
 import test_tabs { BrowserTab, css, open_tab }
-import ../driving { amounts, balance_shown, enter_balance, open_small, open_with, slide, text_of }
+import ../driving { amounts, balance_shown, enter_balance, open_small, open_with, slider, text_of }
 import ../rules/category { Bill }
 import ../rules/fixtures { june_budget, loan_id, small_budget, starting_with, tenth_of_june }
 
@@ -214,7 +214,7 @@ test "in a month with no balances, sliders and versions still work, but nothing 
   tab = open_june_with_versions()
   tab.click("Previous month")
   expect text_of(tab, ".versions :is(h2, .name)") == "Versions | Your plan now | Less food | Salary"
-  slide(tab, "Food", 300)
+  tab.press_in(slider("Food"), "home")
   save_as(tab, "Lean")
   tab.click("Delete Salary")
   tab.click("Open Less food")
