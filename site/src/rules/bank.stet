@@ -59,6 +59,19 @@ spec fn falls_due(id: BillId, categories: [Category], first: Int, until: Int) ->
   }
 }
 
+fn due_between(categories: [Category], first: Int, until: Int) -> List<BillId> {
+  claim every id: BillId { result.has(id) == falls_due(id, categories, first, until) }
+
+  var found = List<BillId>()
+  for category in categories {
+    for bill in category.bills {
+      if first <= bill.day < until { found.push(BillId { category: category.id, bill: bill.id }) }
+    }
+  }
+
+  found
+}
+
 // Takes a new reading in place of this one.
 pub fn BankBalance.enter(edit self, amount: Balance, date: Date, categories: [Category]) {
   spec was = old self
@@ -83,9 +96,7 @@ pub fn BankBalance.enter(edit self, amount: Balance, date: Date, categories: [Ca
     self = BankBalance { amount, date: date.year_month().first_day() }
   }
 
-  for tick in @ticks(categories) {
-    if @date.day <= tick.bill.day < date.day { @set_tick(tick.id, true) }
-  }
+  @paid += due_between(categories, @date.day, date.day).filter(id => not @paid.has(id))
 
   for edit tick in @set_aside {
     if @date.day <= tick.bill.day < date.day { tick.is_paid = true }
@@ -102,6 +113,12 @@ pub fn BankBalance.follow(edit self, earlier: Category?, saved: Category) {
   claim every id: BillId {
     (id.category == saved.id and not has_bill(earlier, id.bill))
       or @paid.has(id) == (old @paid).has(id)
+  }
+
+  claim every bill in saved.bills {
+    is_ticked = @paid.has(BillId { category: saved.id, bill: bill.id })
+    has_bill(earlier, bill.id)
+      or any same in saved.bills { same.id == bill.id and is_ticked == (same.day < @date.day) }
   }
 
   for bill in saved.bills {

@@ -183,6 +183,12 @@ pub fn Budget.put_category(edit self, category: Category) -> ignorable Size {
   spec excused = if is_spared { some(Int(result)) } else { none }
   claim identical(self, Budget { ..old self, categories: @categories, balance: @balance })
   claim bank.is_same_reading(@balance, old @balance)
+  claim every id: bank.BillId {
+    was_there = not is_new and any bill in before[result].bills { bill.id == id.bill }
+    is_new_bill = id.category == category.id and not was_there
+    is_new_bill or @balance.paid.has(id) == (old @balance.paid).has(id)
+  }
+
   claim if is_spared { identical(@categories[result], category) }
   claim gave_in_order(asked, @categories, excused)
 

@@ -84,6 +84,12 @@ pub fn Schedule.days_in(self, month: YearMonth) -> List<Day> {
     result.count(it => it == day) == payments_on(self, month, day)
   }
 
+  claim every last in 0..=last_day(month) {
+    result.count(it => it <= last) == payments_through(self, month, last)
+  } by {
+    counts_add_up(result, self, month, last)
+  }
+
   claim result.size == payments_through(self, month, last_day(month)) by {
     counts_add_up(result, self, month, last_day(month))
   }

@@ -86,6 +86,7 @@ pub fn Editor.slide_to(edit self, at: Size, flexible: Cents) {
   require at < @household.budget.categories.size
   spec origin = origin_of(old self, at)
   claim identical(@household.budget, origin.with_flexible(at, flexible))
+  claim identical(@household.budget.balance, old @household.budget.balance)
   claim identical(origin_of(self, at), origin)
   claim identical(@track(), old @track())
   claim keeps_the_way_back(old self, self)
@@ -112,6 +113,7 @@ pub fn Editor.slide_to_amount(edit self, at: Size, amount: Int) {
   require at < @household.budget.categories.size
   spec origin = origin_of(old self, at)
   claim is_slid_from(@household.budget, origin, at)
+  claim identical(@household.budget.balance, old @household.budget.balance)
   claim amount_of(@household.budget.categories[at]) == within_reach(origin, at, amount)
   claim identical(origin_of(self, at), origin) and identical(@track(), old @track())
 

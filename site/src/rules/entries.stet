@@ -4,6 +4,7 @@ import ./bank { BillId }
 import ./budget { Budget, Paycheck, income_of, unassigned_of }
 import ./calendar { are_ascending, last_day, payments_on }
 import ./category { Category, Emblem, Pace }
+import ./giving { total_of }
 import ./ledger
 
 part proofs/entries
@@ -17,6 +18,8 @@ pub data Entry { day: Day, kind: Kind, name: Text, change: Int, is_settled: Bool
 pub fn Entry.to_come(self) -> Int {
   if @is_settled { 0 } else { @change }
 }
+
+pub spec fn net_of(dated: [Entry]) -> Int { dated.sum(entry => entry.to_come()) }
 
 pub spec fn paid_on(dated: [Entry], day: Int) -> Int {
   dated.sum(entry => if entry.day == day and entry.kind is :pay { entry.to_come() } else { 0 })
@@ -60,10 +63,18 @@ pub fn of(budget: Budget) -> List<Entry> {
   claim result.sum(entry => entry.change) == unassigned_of(budget)
   claim every entry in result { entry.day <= calendar.length(budget.month) }
   claim follow_ledger(result, budget)
+  claim net_of(result) == ledger.still_to_come(budget)
 
   var entries = pay_entries(budget)
   paydays = paydays_in(budget)
+  spec pay = net_of(entries)
   for at, category in budget.categories {
+    invariant net_of(entries)
+      == pay
+        - total_of(budget.categories[..at])
+        + budget.categories[..at].sum(
+          it => ledger.ticked_in(it, budget) + ledger.spent_in(it, budget)
+        )
     invariant every day in 1..=last_day(budget.month) {
       paid_on(entries, day) == ledger.pay_due(budget, day)
     }
@@ -91,6 +102,7 @@ pub fn of(budget: Budget) -> List<Entry> {
     entries.extend(spending_entries(budget, category, paydays))
   }
 
+  proof ledger.only_one_month_is_settled(budget)
   entries
 }
 
@@ -130,6 +142,9 @@ pub fn on_day(dated: [Entry], day: Int) -> List<Entry> {
 fn pay_entries(budget: Budget) -> List<Entry> {
   spec month = budget.month
   claim result.sum(entry => entry.change) == income_of(month, budget.paychecks)
+  claim net_of(result)
+    == income_of(month, budget.paychecks)
+      - budget.paychecks.sum(it => ledger.received_of(it, budget))
   claim every entry in result { entry.kind is :pay }
   claim every day in 1..=last_day(month) { paid_on(result, day) == ledger.pay_due(budget, day) }
   claim every day in 1..=last_day(month) {
@@ -140,6 +155,9 @@ fn pay_entries(budget: Budget) -> List<Entry> {
 
   var entries = List<Entry>()
   for at, paycheck in budget.paychecks {
+    invariant net_of(entries)
+      == income_of(month, budget.paychecks[..at])
+        - budget.paychecks[..at].sum(it => ledger.received_of(it, budget))
     invariant every day in 1..=last_day(month) {
       due = budget.paychecks[..at].sum(it => it.amount * payments_on(it.schedule, month, day))
       paid_on(entries, day) == if ledger.is_pay_in(budget, day) { 0 } else { due }
@@ -155,6 +173,7 @@ fn payments_of(budget: Budget, paycheck: Paycheck) -> List<Entry> {
   spec month = budget.month
   claim result.sum(entry => entry.change)
     == paycheck.amount * calendar.payments_through(paycheck.schedule, month, last_day(month))
+  claim net_of(result) == result.sum(entry => entry.change) - ledger.received_of(paycheck, budget)
   claim every entry in result { entry.kind is :pay and entry.day <= last_day(month) }
   claim every day in 1..=last_day(month) {
     due = paycheck.amount * payments_on(paycheck.schedule, month, day)
@@ -166,17 +185,32 @@ fn payments_of(budget: Budget, paycheck: Paycheck) -> List<Entry> {
   }
 
   first = budget.first_day() + Int(budget.is_in_balance_month() and budget.balance.is_pay_in)
-  paycheck.schedule.days_in(budget.month).map(day => Entry {
-    day,
-    kind: :pay,
-    name: paycheck.name,
-    change: paycheck.amount,
-    is_settled: day < first,
-  })
+  days = paycheck.schedule.days_in(budget.month)
+  prove ledger.received_of(paycheck, budget) == paycheck.amount * days.count(it => it <= first - 1)
+  var entries = List<Entry>()
+  for at, day in days {
+    invariant entries.sum(entry => entry.change) == paycheck.amount * at
+    invariant net_of(entries) == paycheck.amount * (at - days[..at].count(it => it <= first - 1))
+    invariant every other in 1..=31 {
+      paid_on(entries, other)
+        == if other < first { 0 } else { paycheck.amount * days[..at].count(it => it == other) }
+    }
+
+    invariant every other in 1..=31 {
+      has_pay_on(entries, other) == (days[..at].count(it => it == other) > 0)
+    }
+
+    (name, change) = (paycheck.name, paycheck.amount)
+    entries.push(Entry { day, kind: :pay, name, change, is_settled: day < first })
+  }
+
+  entries
 }
 
 fn bill_entries(budget: Budget, category: Category) -> List<Entry> {
   claim result.sum(entry => entry.change) == -category.bills.sum(bill => bill.amount)
+  claim net_of(result)
+    == ledger.ticked_in(category, budget) - category.bills.sum(bill => bill.amount)
   claim every entry in result { entry.kind is :bill(_) }
   claim every day in 1..=last_day(budget.month) {
     billed_on(result, day) == ledger.bills_due_in(category, budget, day)
@@ -204,6 +238,7 @@ spec fn are_paydays(days: [Day], budget: Budget) -> Bool {
 fn spending_entries(budget: Budget, category: Category, paydays: [Day]) -> List<Entry> {
   proved require are_paydays(paydays, budget)
   claim result.sum(entry => entry.change) == -category.flexible
+  claim net_of(result) == ledger.spent_in(category, budget) - category.flexible
   claim every entry in result {
     entry.kind is :spending(_) and entry.day <= last_day(budget.month)
   }
@@ -245,6 +280,9 @@ fn spending_days(budget: Budget, pace: Pace, paydays: [Day]) -> List<Day> {
 fn spread(category: Category, days: [Day], first: Day) -> List<Entry> {
   proved require days.size > 0 and are_ascending(days)
   claim result.sum(entry => entry.change) == -category.flexible
+  spec past = days.count(it => it <= first - 1)
+  claim net_of(result)
+    == ledger.first_shares(category.flexible, days.size, past) - category.flexible
   claim every entry in result { days.has(entry.day) and entry.kind is :spending(_) }
   claim every day in 1..=31 {
     due = ledger.share_of(category.flexible, days.size, days.count(it => it <= day - 1))
@@ -254,6 +292,10 @@ fn spread(category: Category, days: [Day], first: Day) -> List<Entry> {
   var entries = List<Entry>(), left: Int = category.flexible
   for at, day in days {
     invariant entries.sum(entry => entry.change) == left - category.flexible
+    invariant category.flexible - left == ledger.first_shares(category.flexible, days.size, at)
+    invariant net_of(entries)
+      == ledger.first_shares(category.flexible, days.size, min(at, past))
+        - (category.flexible - left)
     invariant left >= 0 and (at < days.size or left == 0)
     invariant left
       == (days.size - at) * (category.flexible / days.size)
@@ -266,6 +308,7 @@ fn spread(category: Category, days: [Day], first: Day) -> List<Entry> {
     share = left.ceil_div(days.size - at)
     prove share == ledger.share_of(category.flexible, days.size, at)
     proof position_counts_earlier_days(days, at)
+    proof past_days_come_first(days, at, first - 1)
     left -= share
     if share > 0 {
       entries.push(Entry {

@@ -4,7 +4,7 @@
 import time { Date, YearMonth }
 import ./budget { Budget }
 import ./calendar { last_day }
-import ./entries { Entry, Kind, billed_on, follow_ledger, paid_on, spent_on }
+import ./entries { Entry, Kind, billed_on, follow_ledger, net_of, paid_on, spent_on }
 import ./horizon
 import ./ledger
 
@@ -48,6 +48,8 @@ pub fn Forecast.of(budget: Budget) -> Forecast {
 
   (first, opening) = (budget.first_day(), opening_of(budget))
   dated = entries.of(budget)
+  proof days_add_up(dated, budget, last_day(budget.month))
+  prove change_through(dated, last_day(budget.month)) == net_of(dated)
   var balances = balances_from(opening, budget, dated, calendar.length(budget.month))
   var next_entries = List<Entry>()
   if budget.month.plus_months(1) is some(month) {
@@ -82,10 +84,17 @@ fn opening_of(budget: Budget) -> Int {
   var passed = Budget { ..budget, month: from }
   var carried = budget.balance.amount + net(entries.of(passed))
   for months in 1..from.months_until(budget.month) {
+    invariant identical(passed, Budget { ..budget, month: passed.month })
+    invariant ledger.months_on(passed) == months - 1
+    invariant carried == ledger.opening(passed) + ledger.still_to_come(passed)
+
+    spec before = passed
     passed.month = from.plus_months(months) else panic("it's before the budget's own month")
+    proof ledger.carries_over(before, passed)
     carried += passed.unassigned()
   }
 
+  proof ledger.carries_over(passed, budget)
   carried
 }
 
@@ -285,9 +294,15 @@ pub fn Forecast.stretches(self) -> List<Stretch> {
 
   starts = @days().filter(day => day == @first or (day > @first and not @pay_on(day).is_empty()))
   prove calendar.are_ascending(starts)
-  prove every day in 1..=@last {
-    starts.has(day) == (day == @first or (day > @first and horizon.is_payday(@budget, day)))
+  prove every day in starts { @first <= day <= @last }
+  prove every day in @first..=@last {
+    starts.has(day) == (day == @first or horizon.is_payday(@budget, day))
+  } by {
+    prove @days()[day - 1] == day
   }
+
+  prove starts.has(@first)
+  prove starts[0] == @first
 
   List.filled_by(starts.size, at => {
     @stretch(starts[at], if at + 1 < starts.size { starts[at + 1] - 1 } else { @last })
@@ -339,5 +354,3 @@ fn Forecast.stretch(self, first: Nth, last: Nth) -> Stretch {
 
 // What these still add to the balance.
 pub fn net(dated: [Entry]) -> Int { dated.sum(entry => entry.to_come()) }
-
-spec fn net_of(dated: [Entry]) -> Int { dated.sum(entry => entry.to_come()) }

@@ -75,6 +75,7 @@ fn Standing.new(take version: Version?, budget: Budget) -> Standing {
 }
 
 // The forecast is of that plan's pay and categories, in the month and from the balance on screen.
+// It's just what opening that version would put there.
 spec fn has_its_own_forecast(standing: Standing, on_screen: Budget) -> Bool {
   run = standing.forecast.budget
   version = standing.version else return identical(run, on_screen)
@@ -82,6 +83,7 @@ spec fn has_its_own_forecast(standing: Standing, on_screen: Budget) -> Bool {
     and bank.is_same_reading(run.balance, on_screen.balance)
     and identical(run.paychecks, version.paychecks)
     and identical(run.categories, version.categories)
+    and identical(run, version.applied_to(on_screen))
 }
 
 // Ranks the plans by what's left on their tightest day, best first. The one on screen wins a tie.

@@ -28,6 +28,14 @@ pub spec fn opening(budget: Budget) -> Int {
 
 spec fn month_before(month: YearMonth) -> YearMonth { month.plus_months(-1) else month }
 
+pub proof fn carries_over(before: Budget, next: Budget) {
+  require identical(next, Budget { ..before, month: next.month })
+  require months_on(before) >= 0 and months_on(next) == months_on(before) + 1
+  claim opening(next) == opening(before) + still_to_come(before)
+
+  prove month_before(next.month) == before.month
+}
+
 pub spec fn balance_after(budget: Budget, day: Int) -> Int {
   opening(budget) + change_through(budget, day)
 }
@@ -62,6 +70,12 @@ pub spec fn spent_in(category: Category, budget: Budget) -> Int {
   first_shares(category.flexible, shares, past)
 }
 
+pub proof fn only_one_month_is_settled(budget: Budget) {
+  claim months_on(budget) == 0 or budget.paychecks.sum(it => received_of(it, budget)) == 0
+  claim months_on(budget) == 0
+    or budget.categories.sum(it => ticked_in(it, budget) + spent_in(it, budget)) == 0
+}
+
 // It's a payday even if its pay is already in the balance.
 pub spec fn is_payday(budget: Budget, day: Int) -> Bool {
   any paycheck in budget.paychecks { payments_on(paycheck.schedule, budget.month, day) > 0 }
@@ -87,6 +101,18 @@ pub spec fn is_taken_on(budget: Budget, category: Category, bill: Bill, day: Int
   first = first_day(budget)
   not is_ticked(budget, category, bill)
     and if bill.day < first { day == first } else { falls_on(budget.month, bill.day, day) }
+}
+
+// However its date falls, a bill is taken on just one of the days that count, or none if it's
+// ticked.
+pub proof fn each_bill_counts_once(budget: Budget, category: Category, bill: Bill) {
+  spec (first, last) = (first_day(budget), last_day(budget.month))
+  spec taken_on = max(min(bill.day, last), first)
+  claim first <= taken_on <= last
+  claim every day in 1..=last {
+    is_taken_on(budget, category, bill, day)
+      == (day == taken_on and not is_ticked(budget, category, bill))
+  }
 }
 
 pub spec fn has_bills_due(budget: Budget, day: Int) -> Bool {

@@ -21,7 +21,11 @@ pub view CategoryRow(category: Category) {
     longest_up_to(state.track_length - category.billed())
   }
 
-  left = if state.budget.is_in_balance_month() { some(entries.left_to_spend(state.budget, category)) } else { none }
+  left = if state.budget.is_in_balance_month() {
+    some(entries.left_to_spend(state.budget, category))
+  } else {
+    none
+  }
 
   <div class="category emblem-{category.emblem.name}">
     <div class="heading">

@@ -7,6 +7,7 @@ import ./words
 // A narrow screen can't show the strip beside the sliders, so this follows them down the page.
 pub view Glance() {
   forecast = state.forecast else return
+
   if forecast.is_blank { return }
 
   low = forecast.tightest()
@@ -16,10 +17,6 @@ pub view Glance() {
       <small>"Tightest day, {words.date(forecast, low.day)} "</small>
       <b class.short={low.balance < 0}><Dollars cents={low.balance}/></b>
     </span>
-    <Sparkline
-      forecast={forecast}
-      axis={Axis.around(forecast.balances)}
-      days={forecast.last}
-    />
+    <Sparkline forecast={forecast} axis={Axis.around(forecast.balances)} days={forecast.last}/>
   </button>
 }

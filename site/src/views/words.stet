@@ -25,7 +25,8 @@ pub fn standing(categories: [Category], category: Category) -> Text {
   "Gives {ordinal(place + 1)}"
 }
 
-// What's in a category, when it has this much flexible money. Only the balance's month has a `left`.
+// What's in a category, when it has this much flexible money. Only the balance's month has a
+// `left`.
 pub fn contents(category: Category, flexible: Int, left: Int?) -> Text {
   var parts = category.bills.map(bill => "{bill.name} {dollars(bill.amount)}")
   if flexible > 0 or parts.is_empty() { parts.push("{dollars(flexible)} {pace(category.pace)}") }
