@@ -1,4 +1,5 @@
 import time { YearMonth }
+import ./bank { BillId }
 import ./budget { Paycheck }
 import ./calendar { Schedule }
 import ./fixtures { small_budget, starting_with }
@@ -60,14 +61,18 @@ const telling_days: List<Day> = [1, 10, 15, 28, 29, 30, 31]
 type Telling = Int where 0 <= it < 7
 type TellingBills = List<(Telling, Hundreds)> where 1 <= it.size <= 3
 
-test "so it is in any month, on any schedule, with the last day saved as the last day" (
+test "so it is in any month, on any schedule, from any balance, with the last day saved as the last day" (
   month: time.Month,
   first: Telling,
   second: Telling,
   due: TellingBills,
   opening: Hundreds,
+  read_on: Telling,
+  is_carried: Bool,
+  ticks: [Bool; 3],
 ) {
   shown = YearMonth { year: 2027, month }
+  earlier = shown.plus_months(-Int(is_carried)) else panic("it's 2027")
   (day, last) = (telling_days[first], calendar.length(shown))
   bills = List.filled_by(due.size, id => Bill {
     id,
@@ -84,26 +89,34 @@ test "so it is in any month, on any schedule, with the last day saved as the las
   ]
   for schedule in schedules {
     paydays = schedule.days_in(shown)
-    budget = Budget {
+    from_the_first = Budget {
       ..Budget(opening * 50, shown.first_day()),
       paychecks: [Paycheck { id: 1, name: "Job", amount: 1000 / paydays.size, schedule }],
       categories: [Category { id: 1, name: "Home", bills }],
     }
 
-    var working = List<(Int, Int, Int, Day)>()
-    for at, bill in bills {
-      for payday in paydays {
-        to: Day = if payday == last { 31 } else { payday }
-        var moved = copy budget
-        moved.categories[0].bills[at].day = to
-        if payday > bill.day and is_short(budget) and not is_short(moved) {
-          working.push((bill.amount, payday - bill.day, bill.id, to))
-        }
-      }
+    var dated = copy from_the_first
+    dated.balance.date = calendar.date_in(earlier, telling_days[read_on])
+    for bill, is_paid in ticks {
+      dated.balance.set_tick(BillId { category: 1, bill }, is_paid)
     }
 
-    expect postponement(budget).map(it => (it.bill.id, it.to))
-      == working.min_by(it => it).map(it => (it.2, it.3))
+    for budget in [from_the_first, dated] {
+      var working = List<(Int, Int, Int, Day)>()
+      for at, bill in bills {
+        for payday in paydays {
+          to: Day = if payday == last { 31 } else { payday }
+          var moved = copy budget
+          moved.categories[0].bills[at].day = to
+          if payday > bill.day and is_short(budget) and not is_short(moved) {
+            working.push((bill.amount, payday - bill.day, bill.id, to))
+          }
+        }
+      }
+
+      expect postponement(budget).map(it => (it.bill.id, it.to))
+        == working.min_by(it => it).map(it => (it.2, it.3))
+    }
   }
 }
 

@@ -1,7 +1,8 @@
+import json
 import time { Day }
 import ./budget { Budget }
 import ./fixtures { june, loan_id, rent_id, tenth_of_june, ticked }
-import ./household { Version }
+import ./household { Household, Version }
 
 // Rent is overdue, Loan was paid early, and the day's pay is in.
 fn against_the_dates() -> Budget {
@@ -140,5 +141,46 @@ test "a plan has the same ticks after any version has been opened, and it's open
     _ = open(edit budget, version)
     _ = open(edit budget, mine)
     expect budget.balance.ticks(budget.categories) == before
+  }
+}
+
+type Step = open(Drawn, Few) | toggle(Few) | enter(Day)
+
+// A plain model: each name has one tick, and the due date that it last had in the plan.
+test "after any steps, bills with distinct names have the ticks that a list by name gives" (
+  steps: List<Step>,
+) {
+  var budget = Budget(0, june(15)), by_name = Map<Text, (Day, Bool)>()
+  for step in steps {
+    read_on = budget.balance.date.day
+    match step {
+      :open(bills, first_id) => {
+        version = drawn(Map.of(bills, it => it).map((name, day) => (name, day)), first_id)
+        budget = version.applied_to(budget)
+        for bill in version.categories[0].bills {
+          by_name[bill.name] = (bill.day, by_name.get(bill.name)?.1 else (bill.day < read_on))
+        }
+      }
+      :toggle(at) => if budget.balance.ticks(budget.categories).get(at) is some(tick) {
+        budget.balance.set_tick(tick.id, not tick.is_paid)
+        by_name[tick.bill.name] = (tick.bill.day, not tick.is_paid)
+      }
+      :enter(day) => {
+        date = june(min(day, 30))
+        budget.enter_balance(0, date)
+        if date.day < read_on {
+          bills = budget.categories.flat_map(it => it.bills)
+          by_name = Map.of(bills, it => (Text(it.name), (it.day, it.day < date.day)))
+        } else {
+          for _, edit noted in by_name { noted.1 = noted.1 or read_on <= noted.0 < date.day }
+        }
+      }
+    }
+
+    for tick in budget.balance.ticks(budget.categories) {
+      expect by_name.get(tick.bill.name)?.1 == tick.is_paid
+    }
+
+    expect household.read(json.encode(Household { budget }))?.budget == budget
   }
 }

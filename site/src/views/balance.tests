@@ -66,3 +66,14 @@ test "the balance stays on screen, whole, however far the page is scrolled" {
     expect not tab.overflows_horizontally(css("html, .balance"))
   }
 }
+
+test "two tabs that tick and enter balances lose nothing of each other's" {
+  (first, second) = (open_with(tenth_of_june()), open_tab("/"))
+  first.click("Enter balance")
+  first.type("Balance", "250")
+  for press in ["What has gone through", "Loan already paid"] { second.click(press) }
+  first.click("Save")
+  for tab in [first, second] {
+    expect balance_shown(tab) == "$250 on Jun 10, 2027" and tab.is_checked("Loan already paid")
+  }
+}
