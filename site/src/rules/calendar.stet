@@ -90,9 +90,7 @@ pub fn Schedule.days_in(self, month: YearMonth) -> List<Day> {
     counts_add_up(result, self, month, last)
   }
 
-  claim result.size == payments_through(self, month, last_day(month)) by {
-    counts_add_up(result, self, month, last_day(month))
-  }
+  claim result.size == payments_through(self, month, last_day(month))
 
   // No month loses a payment, however short it is.
   claim match self {

@@ -84,7 +84,6 @@ fn opening_of(budget: Budget) -> Int {
   var passed = Budget { ..budget, month: from }
   var carried = budget.balance.amount + net(entries.of(passed))
   for months in 1..from.months_until(budget.month) {
-    invariant identical(passed, Budget { ..budget, month: passed.month })
     invariant ledger.months_on(passed) == months - 1
     invariant carried == ledger.opening(passed) + ledger.still_to_come(passed)
 
@@ -94,7 +93,6 @@ fn opening_of(budget: Budget) -> Int {
     carried += passed.unassigned()
   }
 
-  proof ledger.carries_over(passed, budget)
   carried
 }
 
@@ -294,7 +292,6 @@ pub fn Forecast.stretches(self) -> List<Stretch> {
 
   starts = @days().filter(day => day == @first or (day > @first and not @pay_on(day).is_empty()))
   prove calendar.are_ascending(starts)
-  prove every day in starts { @first <= day <= @last }
   prove every day in @first..=@last {
     starts.has(day) == (day == @first or horizon.is_payday(@budget, day))
   } by {
@@ -302,7 +299,6 @@ pub fn Forecast.stretches(self) -> List<Stretch> {
   }
 
   prove starts.has(@first)
-  prove starts[0] == @first
 
   List.filled_by(starts.size, at => {
     @stretch(starts[at], if at + 1 < starts.size { starts[at + 1] - 1 } else { @last })

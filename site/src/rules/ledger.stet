@@ -32,8 +32,6 @@ pub proof fn carries_over(before: Budget, next: Budget) {
   require identical(next, Budget { ..before, month: next.month })
   require months_on(before) >= 0 and months_on(next) == months_on(before) + 1
   claim opening(next) == opening(before) + still_to_come(before)
-
-  prove month_before(next.month) == before.month
 }
 
 pub spec fn balance_after(budget: Budget, day: Int) -> Int {

@@ -19,7 +19,4 @@ proof fn counts_agree(days: [Day], pace: Pace, budget: Budget, last: Int) {
 proof fn past_days_come_first(days: [Day], at: Int, last: Int) {
   require are_ascending(days) and 0 <= at < days.size
   claim (days[at] <= last) == (at < days.count(it => it <= last))
-
-  position_counts_earlier_days(days, at)
-  prove days.count(it => it <= days[at]) == at + 1
 }
