@@ -57,6 +57,8 @@ Where the brief is silent, these were chosen:
 - Within a day, pay arrives first, then bills are taken, and then flexible money is spent. A day's bills clear only if there's enough for all of them. A date that a month lacks falls on its last day.
 - A version that lacks a bill keeps that bill's tick aside while it's open, for the next version that has the bill. Later balances treat that tick like any other. Deleting a bill drops its tick.
 - Where bills share a name, each tick goes to one of a version's bills: the same bill if it's there, or else one that's due on the same day, or else the first. Any that are left over go by their dates.
+- The ticks are shown in the balance's month alone, and open when a balance is entered. The pay's tick is shown only while the plan has pay on that day, and versions share it.
+- A month with no balances still shows its days, with their pay and bills. Its versions are listed as they were saved. The twelfth month keeps its added days.
 - A ticked bill that's due on the balance's own date is named as paid early.
 - Advice may name a payday that's before the balance's date, since the new due date also holds next month.
 - A payday is any day that a paycheck falls on, even one of $0. December 9999 has no next month, and so no added days.
@@ -74,7 +76,7 @@ These hold for every budget, whenever the calculation finishes. They're about th
 **The money**
 
 - The categories and the unassigned money add up to the pay, with every payday counted. Unassigned money is whatever is left, and may be negative. The claim finds the paydays for itself, by asking of each day whether the schedule falls on it. Only the lengths of months and the numbering of days are shared, and those come from Stet's library.
-- When a slider moves, a category is saved or an overrun is drained, the categories give in order, never go below their floors, and give nothing if they're padlocked. The only others to miss their turn are the slider's own, and a saved one that's new or had its flexible amount changed. The pay, the month and the starting balance stay as they were.
+- When a slider moves, a category is saved or an overrun is drained, the categories give in order, never go below their floors, and give nothing if they're padlocked. The only others to miss their turn are the slider's own, and a saved one that's new or had its flexible amount changed. The pay, the month, and the balance's amount and date stay as they were.
 - A slider goes as far toward what was asked as its floor and the others allow. They give exactly what the unassigned money doesn't cover, and a slider's run never leaves the plan further over its pay than it began.
 - For a saved category, they give exactly what the change costs beyond the unassigned money, or else all that they can. They give nothing toward an overrun that was already there.
 - Saving pay changes or adds that one paycheck, and a padlock changes nothing but itself.
@@ -89,15 +91,23 @@ These hold for every budget, whenever the calculation finishes. They're about th
 
 These proofs start from the notch that the browser reports. They follow a copy of the Slider view's few steps, so the view itself, and turning a pointer's position into a notch, are only tested.
 
+**The balance**
+
+- Entering a balance keeps just that amount and date, shows that month, and leaves the plan alone. The plan's ticks then follow the rules above for the same date, a later one in the month, and any other.
+- A slider, a padlock, saving pay, draining an overrun and a suggested due date change nothing of the balance or its ticks. Saving a category keeps the ticks of the bills that were there. Opening a version keeps the amount, the date and the pay's tick. That changing the month, deleting and reordering leave the balance alone is only tested, as is a new bill's first tick.
+- A month has a ranking just when it's the balance's, or one of the next twelve. Only those have a forecast, which is checked on every call.
+- What's left to spend is a category's flexible money, less its shares before the balance's date.
+
 **The month**
 
-- Each paycheck, bill and share of flexible money falls on its own day, and each day's balance is the last one's plus those sums. The month ends with its starting balance plus the unassigned money.
-- The forecast runs to the day before next month's first payday, and no further. Each added day has the balance that next month has, when it's started from this month's last. "Month ends with" leaves them out. The dates that they're labeled with are only tested.
-- The tightest day is at or above zero exactly when no day ends overdrawn before that payday. That the verdict's words follow from it is only tested.
+- From the balance's date on, each paycheck and share of flexible money falls on its own day, unless it's pay that's already in. A ticked bill is never taken, and any other is taken on just one day, which is its due date or the balance's, whichever is later. Each day's balance is the last one's plus those sums, and earlier days have none.
+- A month ends with what it starts with, plus the unassigned money, leaving out the pay, ticked bills and spending that are already in the balance. In the months after the balance's, nothing is left out.
+- The forecast runs to the day before next month's first payday, and no further. Next month starts with what this one ends with, and gives each added day the same balance. "Month ends with" leaves those days out. The dates that they're labeled with are only tested.
+- The tightest day is at or above zero exactly when no day that has a balance ends overdrawn before that payday. That the verdict's words follow from it is only tested.
 - A day's bills are said to clear exactly when the balance from the day before and that day's pay cover them all. If no day ends overdrawn, every bill clears.
-- The stretches cover each day once, added days included, and are cut at every payday and nowhere else. Each has the right pay, bills and lowest balance, and names unpaid bills exactly when one of its days doesn't clear. Which names it gives is only tested.
+- The stretches cover each day that has a balance once, added days included, and are cut at every payday and nowhere else. Each has the right pay, bills and lowest balance, and names unpaid bills exactly when one of its days doesn't clear. Which names it gives is only tested.
 - The tightest day is the first of those with the lowest balance.
-- The ranking has every version and the plan on screen, in order of their lowest balances. Each is forecast from its own pay and categories, in the month and from the starting balance on screen, up to its own next payday. The order of a tie is only tested.
+- The ranking has every version and the plan on screen, in order of their lowest balances. Each is forecast from its own pay and categories, in the month and from the balance on screen, up to its own next payday, and is the very budget that opening it gives. Which ticks a version's bills take, that none is lost, and the order of a tie are only tested.
 - Saving a version keeps the pay and categories on screen, changes no version that has another name, and never leaves two with the same name.
 - A suggested due date moves the one bill that it names to a later payday, and changes nothing else. A payday on the month's last day is saved as the last day of every month.
 - Each padlocked amount is among those to be warned of, unless the version has that amount under the same name or id. That no others are warned of, and that the page asks, are only tested.
@@ -109,12 +119,12 @@ These proofs start from the notch that the browser reports. They follow a copy o
 
 ## What's only tested
 
-Besides the above: reading and writing amounts, the names in a day's list, the count of overdrawn days, deleting and reordering, whether a version's pay differs, opening a version, Undo, saving, backups, unreadable text, today's mark, that amounts fit, two tabs at once, the forms, and the figures, verdicts and drawings on the page.
+Besides the above: reading and writing amounts, the names in a day's list, the count of overdrawn days, deleting and reordering, whether a version's pay differs, opening a version, which bills are named as overdue or paid early, the balance's age, Undo, saving, backups, old budgets, unreadable text, today's mark, that amounts fit, two tabs at once, the forms, and the figures, verdicts and drawings on the page.
 
-Four things are also compared with plain models. A raise is compared with moving one cent at a time, the unpaid bills with a walk through the days, and whether pay differs with a list of four months' deposits. The suggested due date is compared with trying every bill on every later payday, which is the only check that the best one is found.
+Six things are also compared with plain models. A raise is compared with moving one cent at a time, the unpaid bills with a walk through the days, thirteen months' balances with one unbroken walk, the versions' ticks with a list by name, and whether pay differs with a list of four months' deposits. The suggested due date is compared with trying every bill on every later payday, which is the only check that the best one is found.
 
 ## The code
 
-site/src/rules has the rules, with no vars or views. Start with giving.stet, budget.stet and editor.stet. ledger.stet says what each day of a month should come to, and horizon.stet carries that on to the next payday. Both are for the claims alone, and proofs/ beside them has the longer proofs. site/src/state.stet holds and saves the household, and site/src/views draws it. Tests and styles sit beside their files.
+site/src/rules has the rules, with no vars or views. Start with giving.stet, budget.stet, bank.stet and editor.stet. ledger.stet says what each day of a month should come to, and horizon.stet carries that on to the next payday. Both are for the claims alone, and proofs/ beside them has the longer proofs. site/src/state.stet holds and saves the household, and site/src/views draws it. Tests and styles sit beside their files.
 
 The page uses Stet's look, icons, dialog, menus, toasts, tooltips, shortcuts, extra/sortable, extra/data_table and extra/undo. It leaves out tabs and extra/panes, since the sliders and the strip have to be seen together, and have to stack on a phone. The strip is drawn by hand, since there's no part for charts.

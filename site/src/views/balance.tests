@@ -1,6 +1,6 @@
 import clock
 import test_tabs { css, open_blank_tab, open_tab, wait }
-import ../driving { balance_shown, enter_balance, open_with, text_of }
+import ../driving { balance_shown, enter_balance, open_with, slider, text_of }
 import ../rules/fixtures { june_budget, tenth_of_june }
 
 with test_tabs, Clock = clock.FakeClock { ms: noon_on_june_10_ms }
@@ -75,5 +75,23 @@ test "two tabs that tick and enter balances lose nothing of each other's" {
   first.click("Save")
   for tab in [first, second] {
     expect balance_shown(tab) == "$250 on Jun 10, 2027" and tab.is_checked("Loan already paid")
+  }
+}
+
+test "no slider, category, pay, version or change of month alters the balance or its date" {
+  set_time_limit(2m)
+  tab = open_tab("/")
+  enter_balance(tab, "300", "2027-06-08")
+  tab.press_in(slider("Fun"), "end")
+  tab.press_in("Move Car", "space")
+  for key in ["up", "space"] { tab.press(key) }
+  for presses in [
+    "Next month > Edit Car > Delete",
+    "Side job $280 · 24th > Delete",
+    "Open Staying in > Replace it",
+    "Previous month > Try it > Previous month > Open Cheaper car > Replace it",
+  ] {
+    for press in presses.split_text(" > ") { tab.click(press) }
+    expect balance_shown(tab) == "$300 on Jun 8, 2027 · 2 days old"
   }
 }
