@@ -7,6 +7,10 @@ A monthly household budget in which you decide which categories give way first, 
     stet prove          # proves the claims
     stet release        # writes the site to site/dist
 
+## A question for the owner
+
+Which month's pay should include a paycheck that a weekend moves into the month before? For now it's the month that it arrives in, so the month's pay always agrees with the pay's button and the strip. The cost is that someone who's paid on the 1st sees extra unassigned money in July 2027, and a plan that's over its pay in August. The daily balances would be the same either way.
+
 ## Using it
 
 The first visit shows an example household. Play with that, or press **Start my own**.
@@ -27,6 +31,7 @@ Undo takes back the last 200 changes, until the page is reloaded or is changed i
 - **From the balance's date on, every paycheck and bill counts exactly once, unless it's already in the balance, and then never.**
 - **A day has the same balance in every month that shows it,** to the cent.
 - **No slider, category, pay, version or change of month alters the balance that you entered, or its date.**
+- **Pay that's set to come the Friday before never arrives on a weekend, never late, and never more than two days early.** With that checkbox off, pay arrives on its usual dates.
 - **Dragging a slider away and back restores every amount.** That still works after letting go and doing other things, whenever the categories and the month's total pay are as that slider left them. The page remembers the last 200 such runs until it's reloaded, and if two left the same amounts, the later one counts. Sliders move in round dollars, but snap to the exact amount that they left. That amount has a notch to itself, however near it is to its floor or to the most that it can reach, so a thumb may be drawn a notch or two off.
 
 The owner has also settled these:
@@ -38,11 +43,13 @@ The owner has also settled these:
 - **Flexible money** keeps its shares through the whole month. Those before the balance's date count as spent, and that day's own is still to come. In that month, each category says how much is left to spend. The month's pay, categories and unassigned money cover the whole month.
 - **Only what's ahead counts** in the verdict, the cards, the tightest day, the days overdrawn, the advice and the ranking. Earlier days stay on the strip, with no balances.
 - **The balance carries.** Each of the next twelve months starts from what the month before ends with, with the same categories, undrained. So a change that's made there also changes the months leading up to it. Earlier and later months have no balances, verdict, advice or ranking, but their sliders and versions still work.
+- **Weekend pay.** Each paycheck that comes once or twice a month has a checkbox, "Comes the Friday before, if it's a weekend". It starts off, as it is in the example and in old budgets, versions and backups, and saving the pay as weekly or every two weeks clears it. With it on, pay that's due on a Saturday or Sunday arrives on the Friday just before. A date that the month lacks becomes its last day first. **Holidays are ignored,** and bills don't move.
+- **That Friday is then the payday:** on the pay's button, the strip and the cards, for the added days, for spending over the paydays, and for "already in". The day's list says which date the pay was due. The form keeps the usual dates.
 - **Added days.** The last stretch runs to the day before next month's first payday, with the same categories, undrained. No days are added if pay comes on the 1st, or there's no pay. They count in the verdict, the last card, the tightest day, the days overdrawn and the ranking, where each version runs to its own next payday. The month's pay, its unassigned money and "Month ends with" leave them out. A version that's drawn over the strip stops where either ends.
-- **Advice.** A due date is suggested only if, with the bill moved in both months, no day ends overdrawn, added days included. Nothing later is checked, so the date may not suit a later month. Any bill may move to any later payday of the month on screen: the smallest bill first, and then the shortest delay. A payday on the month's last day is suggested, and saved, as "the last day".
+- **Advice.** A due date is suggested only if, with the bill moved in both months, no day ends overdrawn, added days included. Nothing later is checked, so the date may not suit a later month. Any bill may move to any later payday of the month on screen: the smallest bill first, and then the shortest delay. Only the pay's usual dates are offered, and never the Friday that a weekend moves one to. A payday on the month's last day is suggested, and saved, as "the last day".
 - **A dearer bill.** A saved category's own flexible money takes its turn in the order. It's spared only if the category is new or padlocked, or that save changed its flexible amount.
 - **Versions** share the one balance, and each is carried forward by its own pay and categories. A version's bill takes the tick of the plan's bill with the same name, in a category of the same name, and otherwise goes by its date. Opening one gives the figures that its row showed, and loses no tick.
-- **A version keeps its own pay and padlocks.** One whose pay differs from the plan's, in amounts or schedules, says so in its row, with its total for the month. Opening one asks first, and only once, if it would change the pay, change or remove a padlocked amount, or replace a plan that isn't saved.
+- **A version keeps its own pay and padlocks.** One whose pay differs from the plan's, in amounts, schedules or the Friday checkbox, says so in its row, with its total for the month. Opening one asks first, and only once, if it would change the pay, change or remove a padlocked amount, or replace a plan that isn't saved.
 - **Saved text that can't be read** is set aside. While any is, the page offers to download it unchanged, or to discard it, after asking.
 - **A new category** starts with the first colored picture that's unused, or the bag if none is left. With no pay and no categories, there's no tightest day and no green card.
 - **Amounts are shown whole,** with their signs on the same line. Today's mark moves within a minute of midnight, or of coming back to the tab.
@@ -62,6 +69,9 @@ Where the brief is silent, these were chosen:
 - A ticked bill that's due on the balance's own date is named as paid early.
 - Advice may name a payday that's before the balance's date, since the new due date also holds next month.
 - A payday is any day that a paycheck falls on, even one of $0. December 9999 has no next month, and so no added days.
+- Pay that's due on the 1st or 2nd can arrive on the last Friday of the month before. It then counts in that month's pay, and not in the month that it was due. So one month has a payday more and the next has one fewer, or none, and the page treats that like any month with fewer paydays.
+- If there's pay, but next month has no payday, all of next month's days are added, and nothing after them is checked. In a month with no payday, spending over the paydays is taken on the 1st.
+- The Friday checkbox keeps its tick while another schedule is tried in the form, until that's saved.
 - A bill that bounces in both months is named once.
 - A later payday is one that falls after the bill in the month on screen. So a bill on the 30th is offered "the last day" in May, but not in April.
 - Pay is the same if it brings the same amounts on the same days in every month, whatever the paychecks' names and order, and whichever payday was entered.
