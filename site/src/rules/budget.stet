@@ -10,7 +10,14 @@ import ./money { Balance, Cents, max_cents }
 
 const months_carried = 12
 
-pub data Paycheck { key id: Int, name: Name, amount: Cents, schedule: Schedule }
+// `is_friday_before` says that pay which is due on a weekend comes on the Friday before.
+pub data Paycheck {
+  key id: Int,
+  name: Name,
+  amount: Cents,
+  schedule: Schedule,
+  is_friday_before: Bool = false,
+} where not is_friday_before or schedule.goes_by_dates()
 
 // `month` is the one on screen, which needn't be the balance's. The first category gives way first.
 pub data Budget {

@@ -77,7 +77,9 @@ pub fn weekdays_in(month: YearMonth, weekday: Weekday) -> List<Day> {
   days_from(month, 1 + (weekday - month.first_day().weekday()).floor_mod(7), 7)
 }
 
-// A day is listed twice if both of a month's payments fall on it.
+pub fn Schedule.goes_by_dates(self) -> Bool { self is :monthly(_) | :twice_monthly(_, _) }
+
+// The days that pay is due. A day is listed twice if both of a month's payments fall on it.
 pub fn Schedule.days_in(self, month: YearMonth) -> List<Day> {
   claim every day in result { day <= length(month) }
   claim every day in 1..=last_day(month) {

@@ -62,4 +62,21 @@ pub fn starting_with(amount: Balance, budget: Budget) -> Budget {
   Budget { ..budget, balance: Budget(amount, budget.month.first_day()).balance }
 }
 
+// A plain model of the days that a paycheck comes, which steps back from each date that it's due.
+pub fn walked_paydays(paycheck: Paycheck, month: YearMonth) -> List<Day> {
+  var days = List<Day>()
+  for due_in in month.through(month.plus_months(1) else month) {
+    for usual in paycheck.schedule.days_in(due_in) {
+      var date: Date? = due_in.first_day().with_day(usual)
+      while paycheck.is_friday_before and date?.weekday() is some(6 | 7) {
+        date = date?.plus_days(-1)
+      }
+
+      if date is some(arrives) and arrives.year_month() == month { days.push(arrives.day) }
+    }
+  }
+
+  days
+}
+
 pub fn amounts(budget: Budget) -> List<Int> { budget.categories.map(category => category.amount()) }

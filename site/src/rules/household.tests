@@ -48,6 +48,17 @@ test "saved text is refused if an id repeats, or a category is below its floor" 
   expect read(text.replace(`"flexible":45000`, `"flexible":1`)) is none
 }
 
+test "old pay has its Friday checkbox off, and pay that goes by weeks can't have it on" {
+  pay = `{"id":1,"name":"Job","amount":5,"schedule":{"monthly":15}}`
+  text = `{"budget":{"month":"2027-06","paychecks":[PAY]},"versions":[{"name":"Old","paychecks":[PAY],"categories":[]}]}`
+  found = read(text.replace("PAY", pay)) else panic("it's readable")
+  expect not found.budget.paychecks[0].is_friday_before
+  expect not found.versions[0].paychecks[0].is_friday_before
+  ticked = text.replace("PAY", pay.replace(`"id"`, `"is_friday_before":true,"id"`))
+  expect read(ticked) is not none
+  expect read(ticked.replace(`"monthly":15`, `"weekly":"2027-06-05"`)) is none
+}
+
 test "whatever can be entered is read back as it was saved" (
   start: Budget,
   additions: List<(Paycheck, Category, Name)>,
