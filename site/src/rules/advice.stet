@@ -1,12 +1,12 @@
 // Looks for one bill that would keep the account from being overdrawn, until next month's first
-// payday, if it were due on a later payday.
+// payday, if it were due on a later payday. That's one of the pay's usual dates, wherever a weekend
+// puts the pay itself, since a due date has to suit other months too.
 import time { Day }
 import ./budget { Budget }
-import ./calendar { last_day }
+import ./calendar { last_day, payments_on }
 import ./category { Bill, Category }
 import ./forecast { Forecast }
 import ./horizon
-import ./ledger
 
 // `budget` is the plan with the bill moved.
 pub data Postponement { bill: Bill, to: Day, budget: Budget }
@@ -18,8 +18,11 @@ spec fn moves_one_bill(move: Postponement, before: Budget) -> Bool {
 
   last = last_day(before.month)
   payday = min(move.to, last)
-  is_to_a_later_payday =
-    move.bill.day < payday and ledger.is_payday(before, payday) and (payday < last or move.to == 31)
+  is_usual = any paycheck in before.paychecks {
+    payments_on(paycheck.schedule, before.month, payday) > 0
+  }
+
+  is_to_a_later_payday = move.bill.day < payday and is_usual and (payday < last or move.to == 31)
   is_to_a_later_payday and any category_at, category in before.categories {
     any bill_at in 0..category.bills.size { moves_bill_at(move, before, category_at, bill_at) }
   }
@@ -60,7 +63,7 @@ fn candidates(budget: Budget) -> List<Postponement> {
   low = forecast.tightest()
   if low.balance >= 0 { return [] }
   date = forecast.date(low.day)
-  paydays = calendar.all_days(budget.month).filter(day => not forecast.pay_on(day).is_empty())
+  paydays = usual_paydays(budget)
   var found = List<Postponement>()
   for category_at, category in budget.categories {
     for bill_at, bill in category.bills {
@@ -86,4 +89,9 @@ fn candidates(budget: Budget) -> List<Postponement> {
   }
 
   found
+}
+
+fn usual_paydays(budget: Budget) -> List<Day> {
+  due = budget.paychecks.flat_map(paycheck => paycheck.schedule.days_in(budget.month))
+  calendar.all_days(budget.month).filter(day => due.has(day))
 }

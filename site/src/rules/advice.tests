@@ -2,7 +2,7 @@ import time { YearMonth }
 import ./bank { BillId }
 import ./budget { Paycheck }
 import ./calendar { Schedule }
-import ./fixtures { small_budget, starting_with }
+import ./fixtures { august_budget, small_budget, starting_with }
 
 test "the smallest bill that would do is moved, to the next payday" {
   var budget = small_budget()
@@ -22,6 +22,12 @@ test "there's no advice if the month clears, or if no one move would clear it" {
 test "there's no advice in a month that has no balances" {
   expect postponement(Budget { ..small_budget(), month: YearMonth { year: 2027, month: 3 } })
     is none
+}
+
+test "a bill is moved to the pay's usual date, and not to the Friday that it comes" {
+  var budget = august_budget(true)
+  budget.categories[2].bills[0].day = 10
+  expect postponement(budget) is some(found) and found.bill.name == "Loan" and found.to == 15
 }
 
 type Hundreds = Int where 0 <= it <= 7
@@ -69,6 +75,7 @@ test "so it is in any month, on any schedule, from any balance, with the last da
   opening: Hundreds,
   read_on: Telling,
   is_carried: Bool,
+  is_ticked: Bool,
   ticks: [Bool; 3],
 ) {
   shown = YearMonth { year: 2027, month }
@@ -89,9 +96,12 @@ test "so it is in any month, on any schedule, from any balance, with the last da
   ]
   for schedule in schedules {
     paydays = schedule.days_in(shown)
+    is_friday_before = is_ticked and schedule.goes_by_dates()
     from_the_first = Budget {
       ..Budget(opening * 50, shown.first_day()),
-      paychecks: [Paycheck { id: 1, name: "Job", amount: 1000 / paydays.size, schedule }],
+      paychecks: [
+        Paycheck { id: 1, name: "Job", amount: 1000 / paydays.size, schedule, is_friday_before },
+      ],
       categories: [Category { id: 1, name: "Home", bills }],
     }
 

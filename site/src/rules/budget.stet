@@ -2,11 +2,12 @@
 import json { Json }
 import time { Date, Day, YearMonth }
 import ./bank { BankBalance }
-import ./calendar { Schedule, last_day, payments_through }
+import ./calendar { Schedule, last_day }
 import ./category { Category, Name }
 import ./giving { amount_of, gave_in_order, gave_shares, spare_of, total_of }
 import ./ledger
 import ./money { Balance, Cents, max_cents }
+import ./paydays { arrivals_through }
 
 const months_carried = 12
 
@@ -80,12 +81,10 @@ pub fn Budget.enter_balance(edit self, amount: Balance, date: Date) {
   @show_balance_month()
 }
 
-pub fn Paycheck.total_in(self, month: YearMonth) -> Int { @amount * @schedule.days_in(month).size }
+pub fn Paycheck.total_in(self, month: YearMonth) -> Int { @amount * paydays.of(self, month).size }
 
 pub spec fn income_of(month: YearMonth, paychecks: [Paycheck]) -> Int {
-  paychecks.sum(
-    paycheck => paycheck.amount * payments_through(paycheck.schedule, month, last_day(month))
-  )
+  paychecks.sum(paycheck => paycheck.amount * arrivals_through(paycheck, month, last_day(month)))
 }
 
 pub spec fn unassigned_of(budget: Budget) -> Int {

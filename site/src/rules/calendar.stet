@@ -48,10 +48,6 @@ pub spec fn payments_on(schedule: Schedule, month: YearMonth, day: Int) -> Int {
   }
 }
 
-pub spec fn payments_through(schedule: Schedule, month: YearMonth, last: Int) -> Int {
-  range_list(1, last + 1).sum(day => payments_on(schedule, month, day))
-}
-
 pub fn length(month: YearMonth) -> Day {
   claim result >= 28 and result == last_day(month)
 
@@ -85,14 +81,6 @@ pub fn Schedule.days_in(self, month: YearMonth) -> List<Day> {
   claim every day in 1..=last_day(month) {
     result.count(it => it == day) == payments_on(self, month, day)
   }
-
-  claim every last in 0..=last_day(month) {
-    result.count(it => it <= last) == payments_through(self, month, last)
-  } by {
-    counts_add_up(result, self, month, last)
-  }
-
-  claim result.size == payments_through(self, month, last_day(month))
 
   // No month loses a payment, however short it is.
   claim match self {
@@ -157,19 +145,4 @@ fn days_from(month: YearMonth, first: Day, gap: Day) -> List<Day> {
   }
 
   days
-}
-
-proof fn counts_add_up(days: [Day], schedule: Schedule, month: YearMonth, last: Int) {
-  require last >= 0
-  require every day in 1..=last {
-    days.count(it => it == day) == payments_on(schedule, month, day)
-  }
-
-  claim days.count(it => it <= last) == payments_through(schedule, month, last)
-
-  if last > 0 {
-    counts_add_up(days, schedule, month, last - 1)
-    prove days.count(it => it <= last)
-      == days.count(it => it <= last - 1) + days.count(it => it == last)
-  }
 }

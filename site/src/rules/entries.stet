@@ -2,10 +2,11 @@
 import time { Day }
 import ./bank { BillId }
 import ./budget { Budget, Paycheck, income_of, unassigned_of }
-import ./calendar { are_ascending, last_day, payments_on }
+import ./calendar { are_ascending, last_day }
 import ./category { Category, Emblem, Pace }
 import ./giving { total_of }
 import ./ledger
+import ./paydays { arrivals_on, arrivals_through }
 
 part proofs/entries
 
@@ -159,7 +160,7 @@ fn pay_entries(budget: Budget) -> List<Entry> {
       == income_of(month, budget.paychecks[..at])
         - budget.paychecks[..at].sum(it => ledger.received_of(it, budget))
     invariant every day in 1..=last_day(month) {
-      due = budget.paychecks[..at].sum(it => it.amount * payments_on(it.schedule, month, day))
+      due = budget.paychecks[..at].sum(it => it.amount * arrivals_on(it, month, day))
       paid_on(entries, day) == if ledger.is_pay_in(budget, day) { 0 } else { due }
     }
 
@@ -172,35 +173,37 @@ fn pay_entries(budget: Budget) -> List<Entry> {
 fn payments_of(budget: Budget, paycheck: Paycheck) -> List<Entry> {
   spec month = budget.month
   claim result.sum(entry => entry.change)
-    == paycheck.amount * calendar.payments_through(paycheck.schedule, month, last_day(month))
+    == paycheck.amount * arrivals_through(paycheck, month, last_day(month))
   claim net_of(result) == result.sum(entry => entry.change) - ledger.received_of(paycheck, budget)
   claim every entry in result { entry.kind is :pay and entry.day <= last_day(month) }
   claim every day in 1..=last_day(month) {
-    due = paycheck.amount * payments_on(paycheck.schedule, month, day)
+    due = paycheck.amount * arrivals_on(paycheck, month, day)
     paid_on(result, day) == if ledger.is_pay_in(budget, day) { 0 } else { due }
   }
 
   claim every day in 1..=last_day(month) {
-    has_pay_on(result, day) == (payments_on(paycheck.schedule, month, day) > 0)
+    has_pay_on(result, day) == (arrivals_on(paycheck, month, day) > 0)
   }
 
   first = budget.first_day() + Int(budget.is_in_balance_month() and budget.balance.is_pay_in)
-  days = paycheck.schedule.days_in(budget.month)
-  prove ledger.received_of(paycheck, budget) == paycheck.amount * days.count(it => it <= first - 1)
+  days = paydays.of(paycheck, budget.month)
+  prove ledger.received_of(paycheck, budget)
+    == paycheck.amount * days.count(it => it.day <= first - 1)
   var entries = List<Entry>()
-  for at, day in days {
+  for at, payday in days {
     invariant entries.sum(entry => entry.change) == paycheck.amount * at
-    invariant net_of(entries) == paycheck.amount * (at - days[..at].count(it => it <= first - 1))
+    invariant net_of(entries)
+      == paycheck.amount * (at - days[..at].count(it => it.day <= first - 1))
     invariant every other in 1..=31 {
       paid_on(entries, other)
-        == if other < first { 0 } else { paycheck.amount * days[..at].count(it => it == other) }
+        == if other < first { 0 } else { paycheck.amount * days[..at].count(it => it.day == other) }
     }
 
     invariant every other in 1..=31 {
-      has_pay_on(entries, other) == (days[..at].count(it => it == other) > 0)
+      has_pay_on(entries, other) == (days[..at].count(it => it.day == other) > 0)
     }
 
-    (name, change) = (paycheck.name, paycheck.amount)
+    (day, name, change) = (payday.day, paycheck.name, paycheck.amount)
     entries.push(Entry { day, kind: :pay, name, change, is_settled: day < first })
   }
 

@@ -1,6 +1,7 @@
 import time { Date, Day, YearMonth }
 import ./bank { BillId }
 import ./budget { Budget, Paycheck }
+import ./calendar { Schedule }
 import ./category { Bill, Category }
 import ./money { Balance }
 
@@ -47,6 +48,22 @@ pub fn tenth_of_june() -> Budget {
   var budget = june_budget()
   budget.enter_balance(30_000, june(10))
   budget
+}
+
+// August 15 is a Sunday, so Loan only clears if the pay comes on the Friday before.
+pub fn august_budget(is_friday_before: Bool) -> Budget {
+  rent = Bill { id: 1, name: "Rent", amount: 120_000, day: 1 }
+  loan = Bill { id: 1, name: "Loan", amount: 40_000, day: 14 }
+  schedule = Schedule.twice_monthly(15, 31)
+  Budget {
+    ..Budget(170_000, Date { year: 2027, month: 8, day: 1 }),
+    paychecks: [Paycheck { id: 1, name: "Job", amount: 140_000, schedule, is_friday_before }],
+    categories: [
+      Category { id: 1, name: "Food", emblem: :groceries, flexible: 62_000 },
+      Category { id: 2, name: "Home", emblem: :home, bills: [rent] },
+      Category { id: 3, name: "Car", emblem: :car, bills: [loan] },
+    ],
+  }
 }
 
 pub const rent_id = BillId { category: 2, bill: 1 }

@@ -4,7 +4,8 @@ import ./budget { Paycheck }
 import ./calendar { Schedule }
 import ./category { Bill, Category, Pace }
 import ./fixtures {
-  april, june, june_budget, loan_id, rent_id, small_budget, starting_with, tenth_of_june,
+  april, august_budget, june, june_budget, loan_id, rent_id, small_budget, starting_with,
+  tenth_of_june, walked_paydays,
 }
 import ./money { Cents }
 
@@ -134,7 +135,7 @@ test "the bills that are named as unpaid are those that a walk through the month
 }
 
 // The pay is small, so that what the month ends with can be typed as a starting balance.
-type Pay = List<(Schedule, u16)> where it.size <= 3
+type Pay = List<(Schedule, u16, Bool)> where it.size <= 3
 type Costs = List<(Pace, u16, Day, u16)> where it.size <= 4
 
 test "the added days are next month's, up to its first payday, from this month's last balance" (
@@ -143,8 +144,9 @@ test "the added days are next month's, up to its first payday, from this month's
   costs: Costs,
 ) {
   var budget = Budget(0, month.first_day())
-  for id, (schedule, amount) in pay {
-    budget.paychecks.push(Paycheck { id, name: "Job", amount, schedule })
+  for id, (schedule, amount, is_ticked) in pay {
+    is_friday_before = is_ticked and schedule.goes_by_dates()
+    budget.paychecks.push(Paycheck { id, name: "Job", amount, schedule, is_friday_before })
   }
 
   for id, (pace, flexible, day, amount) in costs {
@@ -198,6 +200,19 @@ test "pay on the balance's date counts unless it's already in" {
   expect Forecast.of(budget).balance_after(15) == expected
 }
 
+test "pay that comes in the month before counts there, and only there" {
+  var budget = august_budget(true)
+  budget.paychecks[0].schedule = :twice_monthly(1, 16)
+  budget.enter_balance(170_000, Date { year: 2027, month: 7, day: 1 })
+  july = Forecast.of(budget)
+  expect budget.income() == 420_000
+  expect july.stretches().map(it => (Int(it.first), Int(it.last))) == [(1, 15), (16, 29), (30, 46)]
+  budget.month.month = 8
+  august = Forecast.of(budget)
+  expect budget.income() == 140_000 and august.opening == 368_000
+  expect july.balance_after(32) == 246_000 and august.balance_after(1) == 246_000
+}
+
 type DueDates = List<(Pace, u16, Day, u16, Bool)> where it.size <= 4
 type Decade = Int where 0 <= it <= 3652
 
@@ -211,8 +226,9 @@ test "every month shows the balances that one walk from the balance's date finds
   start = june(1).plus_days(days_on) else panic("that's within the calendar")
   var budget = Budget(amount, start)
   budget.balance.is_pay_in = is_pay_in
-  for id, (schedule, cents) in pay {
-    budget.paychecks.push(Paycheck { id, name: "Job", amount: cents, schedule })
+  for id, (schedule, cents, is_ticked) in pay {
+    is_friday_before = is_ticked and schedule.goes_by_dates()
+    budget.paychecks.push(Paycheck { id, name: "Job", amount: cents, schedule, is_friday_before })
   }
 
   for id, (pace, flexible, day, cents, is_paid) in costs {
@@ -237,10 +253,10 @@ fn walk(budget: Budget) -> Map<Date, Int> {
   var ends = Map<Date, Int>(), cents: Int = budget.balance.amount
   for date in start.through(start.plus_days(430) else start) {
     month = date.year_month()
-    paydays = budget.paychecks.flat_map(it => it.schedule.days_in(month))
+    paydays = budget.paychecks.flat_map(it => walked_paydays(it, month))
     if not (date == start and budget.balance.is_pay_in) {
       cents += budget.paychecks.sum(
-        it => it.amount * it.schedule.days_in(month).count(day => day == date.day)
+        it => it.amount * walked_paydays(it, month).count(day => day == date.day)
       )
     }
 

@@ -3,8 +3,9 @@
 import time { YearMonth }
 import ./bank { BillId }
 import ./budget { Budget, Paycheck, unassigned_of }
-import ./calendar { falls_on, last_day, payments_on, payments_through, weekday_on }
+import ./calendar { falls_on, last_day, weekday_on }
 import ./category { Bill, Category, Pace }
+import ./paydays { arrivals_on, arrivals_through }
 
 // How many months the budget's own comes after its balance's.
 pub spec fn months_on(budget: Budget) -> Int {
@@ -55,7 +56,7 @@ pub spec fn still_to_come(budget: Budget) -> Int {
 
 pub spec fn received_of(paycheck: Paycheck, budget: Budget) -> Int {
   last = first_day(budget) - Int(not is_pay_in(budget, first_day(budget)))
-  paycheck.amount * payments_through(paycheck.schedule, budget.month, last)
+  paycheck.amount * arrivals_through(paycheck, budget.month, last)
 }
 
 pub spec fn ticked_in(category: Category, budget: Budget) -> Int {
@@ -76,7 +77,7 @@ pub proof fn only_one_month_is_settled(budget: Budget) {
 
 // It's a payday even if its pay is already in the balance.
 pub spec fn is_payday(budget: Budget, day: Int) -> Bool {
-  any paycheck in budget.paychecks { payments_on(paycheck.schedule, budget.month, day) > 0 }
+  any paycheck in budget.paychecks { arrivals_on(paycheck, budget.month, day) > 0 }
 }
 
 pub spec fn is_pay_in(budget: Budget, day: Int) -> Bool {
@@ -86,7 +87,7 @@ pub spec fn is_pay_in(budget: Budget, day: Int) -> Bool {
 
 pub spec fn pay_due(budget: Budget, day: Int) -> Int {
   if is_pay_in(budget, day) { return 0 }
-  budget.paychecks.sum(it => it.amount * payments_on(it.schedule, budget.month, day))
+  budget.paychecks.sum(it => it.amount * arrivals_on(it, budget.month, day))
 }
 
 pub spec fn is_ticked(budget: Budget, category: Category, bill: Bill) -> Bool {
