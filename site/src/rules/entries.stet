@@ -121,14 +121,16 @@ fn paydays_in(budget: Budget) -> List<Day> {
   calendar.all_days(budget.month).filter(day => pay.any(entry => entry.day == day))
 }
 
-// How many days of the month go by before its first payday. With no pay to wait for, none do.
+// How many days of the month go by before its first payday. With no pay to wait for, none do,
+// and if its only pay came in the month before, they all do.
 pub fn days_before_pay(budget: Budget) -> Size {
-  claim result < last_day(budget.month)
+  claim result <= last_day(budget.month)
   claim every day in 1..=result { not ledger.is_payday(budget, day) }
-  claim if ledger.has_paydays(budget) { ledger.is_payday(budget, result + 1) } else { result == 0 }
+  claim if ledger.has_paydays(budget) { result < last_day(budget.month) and ledger.is_payday(budget, result + 1) } else { result == if budget.paychecks.is_empty() { 0 } else { last_day(budget.month) } }
 
-  pay = pay_entries(budget)
-  calendar.all_days(budget.month).find_where(day => pay.any(entry => entry.day == day)) else 0
+  if budget.paychecks.is_empty() { return 0 }
+  (pay, days) = (pay_entries(budget), calendar.all_days(budget.month))
+  days.find_where(day => pay.any(entry => entry.day == day)) else days.size
 }
 
 // One day's entries, in the order that they're taken.

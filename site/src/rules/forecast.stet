@@ -9,7 +9,7 @@ import ./horizon
 import ./ledger
 
 // A day, counted from the 1st of the month and on into the next. In June, 31 is July 1.
-pub type Nth = Int where 1 <= it <= 61
+pub type Nth = Int where 1 <= it <= 62
 
 // `opening` is what's there as day `first` begins, and `balances` has what's left at the end of
 // each day from then until `last`. `entries` is for all of the month, and `next_entries` for all of
@@ -31,7 +31,7 @@ pub type Forecast {
   // The strip and the sliders agree to the cent, so nothing is lost or counted twice.
   claim ledger.change_through(@budget, last_day(@month)) == ledger.still_to_come(@budget)
   claim @first == ledger.first_day(@budget) and @balances.size == @last - @first + 1
-  claim 0 <= @last - last_day(@month) < last_day(horizon.next_month(@budget).month)
+  claim 0 <= @last - last_day(@month) <= last_day(horizon.next_month(@budget).month)
   claim every day in 1..=last_day(@month) + 31 { horizon.covers(@budget, day) == (day <= @last) }
   claim follow_ledger(@entries, @budget)
   claim if @last > last_day(@month) { follow_ledger(@next_entries, horizon.next_month(@budget)) }

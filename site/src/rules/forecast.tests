@@ -70,7 +70,7 @@ test "no bill is unpaid in a month that's said to clear, and the stretches leave
   last = forecast.date(forecast.last)
   due_again = budget.categories
     .flat_map(it => it.bills)
-    .filter(bill => last.year_month() != budget.month and bill.day <= last.day)
+    .filter(bill => last.year_month() != budget.month and last.with_day(bill.day) <= last)
   expect stretches.sum(it => it.bills)
     == budget.categories.sum(it => it.billed()) + due_again.sum(it => it.amount)
   expect stretches.map(it => it.low.balance).min() == forecast.tightest().balance
@@ -158,7 +158,8 @@ test "the added days are next month's, up to its first payday, from this month's
   later = month.plus_months(1) else return
   next = Forecast.of(starting_with(forecast.closing(), Budget { ..budget, month: later }))
   expect Forecast.of(Budget { ..budget, month: later }).balances == next.balances
-  unpaid_days = next.days().find_where(day => not next.pay_on(day).is_empty()) else 0
+  unpaid_days = next.days().find_where(day => not next.pay_on(day).is_empty())
+    else if pay.is_empty() { 0 } else { calendar.length(later) }
   expect forecast.balances[calendar.length(month)..] == next.balances[..unpaid_days]
 }
 
@@ -211,6 +212,20 @@ test "pay that comes in the month before counts there, and only there" {
   august = Forecast.of(budget)
   expect budget.income() == 140_000 and august.opening == 368_000
   expect july.balance_after(32) == 246_000 and august.balance_after(1) == 246_000
+}
+
+// July's second pay has to last until September 1, and runs out on August 20.
+test "if next month's only pay comes in this one, all of next month is added" {
+  var budget = august_budget(true)
+  budget.paychecks[0].schedule = :monthly(1)
+  budget.enter_balance(140_000, Date { year: 2027, month: 7, day: 1 })
+  july = Forecast.of(budget)
+  expect july.stretches().map(it => (Int(it.first), Int(it.last), it.bills))
+    == [(1, 29, 160_000), (30, 62, 160_000)]
+  expect july.tightest() == Low { day: 62, balance: -24_000 } and july.days_overdrawn() == 12
+  budget.month.month = 8
+  august = Forecast.of(budget)
+  expect budget.income() == 0 and august.balances == july.balances[31..]
 }
 
 type DueDates = List<(Pace, u16, Day, u16, Bool)> where it.size <= 4

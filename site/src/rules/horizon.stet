@@ -10,11 +10,13 @@ pub spec fn next_month(budget: Budget) -> Budget {
 }
 
 // Whether this is a day of the month, or one of those that are added before the next payday.
+// That's all of next month, if its only pay came at the end of this one.
 pub spec fn covers(budget: Budget, day: Int) -> Bool {
   (next, added) = (next_month(budget), day - last_day(budget.month))
   added <= 0
     or (budget.month.plus_months(1) is not none
-      and ledger.has_paydays(next)
+      and not budget.paychecks.is_empty()
+      and added <= last_day(next.month)
       and every earlier in 1..=added { not ledger.is_payday(next, earlier) })
 }
 
