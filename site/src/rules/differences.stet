@@ -5,15 +5,18 @@ import ./category { Category }
 import ./giving { amount_of }
 import ./money { Cents }
 
-// Only amounts and schedules count, and not the paychecks' names or order.
+// Only amounts, schedules and the Friday checkbox count, and not the paychecks' names or order.
 pub fn is_same_pay(one: [Paycheck], other: [Paycheck]) -> Bool {
   (these, those) = (payments(one), payments(other))
   these.size == those.size
     and these.all(payment => these.count(it => it == payment) == those.count(it => it == payment))
 }
 
-fn payments(paychecks: [Paycheck]) -> List<(Cents, Beat)> {
-  paychecks.flat_map(paycheck => paycheck.schedule.beats().map(beat => (paycheck.amount, beat)))
+fn payments(paychecks: [Paycheck]) -> List<(Cents, Beat, Bool)> {
+  paychecks.flat_map(
+    paycheck => paycheck.schedule.beats()
+      .map(beat => (paycheck.amount, beat, paycheck.is_friday_before))
+  )
 }
 
 // A padlocked category, and the one with another amount that would replace it, if any would.

@@ -1,6 +1,6 @@
 import time { Day, YearMonth }
 import ./calendar { Schedule }
-import ./fixtures { april, small_budget }
+import ./fixtures { april, small_budget, walked_paydays }
 
 fn job(amount: Cents, schedule: Schedule) -> Paycheck {
   Paycheck { id: 1, name: "Job", amount, schedule }
@@ -26,6 +26,11 @@ test "pay is the same just when it brings the same amounts on the same days, mon
       plans.push([job(1, schedule)])
       plans.push([job(2, schedule)])
       plans.push([job(1, schedule), job(1, :monthly(8))])
+      if schedule.goes_by_dates() {
+        early = Paycheck { ..job(1, schedule), is_friday_before: true }
+        plans.push([early])
+        plans.push([early, job(1, :monthly(8))])
+      }
     }
   }
 
@@ -39,9 +44,9 @@ test "pay is the same just when it brings the same amounts on the same days, mon
 
 fn deposits(paychecks: [Paycheck]) -> List<Text> {
   var found = List<Text>()
-  for month in april.through(YearMonth { year: 2027, month: 7 }) {
+  for month in april.through(YearMonth { year: 2028, month: 3 }) {
     for paycheck in paychecks {
-      for day in paycheck.schedule.days_in(month) { found.push("{month} {day} {paycheck.amount}") }
+      for day in walked_paydays(paycheck, month) { found.push("{month} {day} {paycheck.amount}") }
     }
   }
 
