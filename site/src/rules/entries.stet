@@ -1,5 +1,5 @@
 // Turns a budget into the dated sums that go into and out of the account.
-import time { Day }
+import time { Date, Day }
 import ./bank { BillId }
 import ./budget { Budget, Paycheck, income_of, unassigned_of }
 import ./calendar { are_ascending, last_day }
@@ -13,8 +13,8 @@ part proofs/entries
 pub type Kind = pay | bill(Emblem) | spending(Emblem)
 
 // `change` is negative for money that goes out. A settled one is already in the balance, so it's
-// only there to be shown.
-pub data Entry { day: Day, kind: Kind, name: Text, change: Int, is_settled: Bool }
+// only there to be shown. Pay that comes early has the date that it `was_due`.
+pub data Entry { day: Day, kind: Kind, name: Text, change: Int, is_settled: Bool, was_due: Date? = none }
 
 pub fn Entry.to_come(self) -> Int {
   if @is_settled { 0 } else { @change }
@@ -206,7 +206,8 @@ fn payments_of(budget: Budget, paycheck: Paycheck) -> List<Entry> {
     }
 
     (day, name, change) = (payday.day, paycheck.name, paycheck.amount)
-    entries.push(Entry { day, kind: :pay, name, change, is_settled: day < first })
+    was_due = if payday.due == calendar.date_in(budget.month, day) { none } else { payday.due }
+    entries.push(Entry { day, kind: :pay, name, change, is_settled: day < first, was_due })
   }
 
   entries

@@ -25,6 +25,7 @@ pub view DayDetail(date: Date, entries: [Entry], balances: (Int, Int)?) {
           "{entry.name} "
           <b><Dollars cents={entry.change} is_change/></b>
           if entry.is_settled { " already {done(entry.kind)}" }
+          if entry.was_due is some(due) { " (was due {locale.date(due, :month_and_day)})" }
         </li>
       }
     </ul>

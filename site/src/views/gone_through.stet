@@ -4,6 +4,7 @@ import locale
 import ../rules/bank { Tick }
 import ../rules/calendar
 import ../rules/money { dollars }
+import ../rules/paydays
 import ../state
 
 var is_open = false
@@ -18,7 +19,7 @@ pub view GoneThrough() {
   live month = state.balance.date.year_month()
   live ticks = state.balance.ticks(state.budget.categories).sorted_by(it => it.bill.day)
   live pay = state.budget.paychecks
-    .flat_map(it => it.schedule.days_in(@month).map(day => (day, Int(it.amount))))
+    .flat_map(it => paydays.of(it, @month).map(payday => (payday.day, Int(it.amount))))
     .filter_map(((day, amount)) => if day == state.balance.date.day { amount } else { none })
 
   is_showing = state.budget.is_in_balance_month()

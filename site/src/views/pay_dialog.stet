@@ -25,10 +25,16 @@ data PayForm {
   date: Date? = none,
   day: Day = 1,
   second_day: Day = 15,
+  is_friday_before: Bool = false,
 }
 
 fn PayForm.of(paycheck: Paycheck) -> PayForm {
-  base = PayForm { name: paycheck.name, amount: Amount { cents: paycheck.amount } }
+  base = PayForm {
+    name: paycheck.name,
+    amount: Amount { cents: paycheck.amount },
+    is_friday_before: paycheck.is_friday_before,
+  }
+
   match paycheck.schedule {
     :every_two_weeks(date) => PayForm { ..base, repeat: :every_two_weeks, date }
     :weekly(date) => PayForm { ..base, repeat: :weekly, date }
@@ -56,7 +62,15 @@ pub view PayDialog(paycheck: Paycheck?, on.close) {
   fn save(entered: PayForm) {
     schedule = entered.schedule() else panic("the date's field is required")
     id = paycheck?.id else ids.fresh(state.budget.paychecks.map(it => it.id))
-    saved = Paycheck { id, name: entered.name, amount: entered.amount.cents, schedule }
+    is_friday_before = entered.is_friday_before and schedule.goes_by_dates()
+    saved = Paycheck {
+      id,
+      name: entered.name,
+      amount: entered.amount.cents,
+      schedule,
+      is_friday_before,
+    }
+
     if state.change_budget(budget => budget.put_paycheck(saved)) { on.close() }
   }
 
@@ -107,6 +121,12 @@ pub view PayDialog(paycheck: Paycheck?, on.close) {
           :monthly => <label>"Payday" <DaySelect day={edit @draft.day}/></label>
         }
       </div>
+      if @draft.repeat.value() is some(:twice_monthly | :monthly) {
+        <label>
+          <input type="checkbox" checked={edit @draft.is_friday_before}/>
+          "Comes the Friday before, if it's a weekend"
+        </label>
+      }
       <FormButtons
         form_id="pay-form"
         can_delete={paycheck is not none}

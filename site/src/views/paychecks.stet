@@ -1,6 +1,7 @@
 import icons { Icon }
 import ../rules/budget { Paycheck }
 import ../rules/money { dollars }
+import ../rules/paydays
 import ../state
 import ./pay_dialog { PayDialog }
 import ./words
@@ -35,6 +36,7 @@ view PayButton(paycheck: Paycheck) {
 }
 
 fn summary(paycheck: Paycheck) -> Text {
-  days = paycheck.schedule.days_in(state.budget.month).map(day => words.ordinal(day))
-  "{dollars(paycheck.amount)} · {days.join(", ")}"
+  days = paydays.of(paycheck, state.budget.month).map(it => words.ordinal(it.day))
+  listed = if days.is_empty() { "came last month" } else { days.join(", ") }
+  "{dollars(paycheck.amount)} · {listed}"
 }

@@ -1,0 +1,192 @@
+// Follows the pay's Friday checkbox through the whole page.
+import test_tabs { BrowserTab, css, open_tab }
+import time { YearMonth }
+import ../driving { enter_balance, open_with, text_of }
+import ../rules/budget { Budget }
+import ../rules/category { Category }
+import ../rules/fixtures { august_budget }
+
+with test_tabs
+
+const checkbox = "Comes the Friday before, if it's a weekend"
+
+fn toggle(tab: BrowserTab) {
+  tab.click(css(".paycheck"))
+  tab.click(checkbox)
+  tab.click("Save")
+}
+
+fn is_on(tab: BrowserTab) -> Bool {
+  tab.click(css(".paycheck:first-child"))
+  is_checked = tab.is_checked(checkbox)
+  tab.click("Cancel")
+  is_checked
+}
+
+fn expect_pay_on_the_13th(tab: BrowserTab) {
+  expect text_of(tab, ".paycheck") == "Job $1,400 · 13th, 31st"
+  expect tab.count(css(".day .pay")) == 2
+  expect tab.count(css(".day:is(:nth-child(13), :nth-child(31)) .pay")) == 2
+  tab.click("Aug 13: $1,640")
+  expect text_of(tab, ".day-detail li") == "Job +$1,400 (was due Aug 15) | Food −$20"
+  expect tab.is_visible("Aug 14: $1,220") and tab.is_visible("Aug 15: $1,200")
+  tab.click("Aug 31: $2,280")
+  expect text_of(tab, ".day-detail li") == "Job +$1,400 | Food −$20"
+  expect text_of(tab, ".verdict > *")
+    == "Every bill clears | The tightest day is Aug 12, with $260 left."
+  expect text_of(tab, ".span b") == "Aug 1–12 | Aug 13–30 | Aug 31–Sep 14"
+  tab.click(css(".paycheck"))
+  expect tab.value("First payday") == "15" and tab.is_checked(checkbox)
+  tab.click("Cancel")
+}
+
+test "Sunday's pay comes on Friday and the loan clears, after a reload or a restored backup too" {
+  set_time_limit(2m)
+  tab = open_with(august_budget(false))
+  expect text_of(tab, ".verdict h2, .short .outcome")
+    == "You’re $180 short on Aug 14 | Short for Loan"
+  toggle(tab)
+  expect_pay_on_the_13th(tab)
+  tab.reload()
+  expect_pay_on_the_13th(tab)
+  for press in ["More", "Download a backup"] { tab.click(press) }
+  other = open_tab("/", browser: "other")
+  other.add_file("backup.json", "application/json", tab.downloads()[0].text().bytes)
+  for press in ["More", "Restore a backup…"] { other.click(press) }
+  other.type("Backup file", "backup.json")
+  expect_pay_on_the_13th(other)
+}
+
+test "the checkbox starts off, in the example and for new pay" {
+  tab = open_tab("/")
+  expect not is_on(tab)
+  tab.click("Add pay")
+  tab.type("How often", "Once a month")
+  expect not tab.is_checked(checkbox)
+}
+
+test "each paycheck has its own checkbox" {
+  tab = open_with(august_budget(false))
+  tab.click("Add pay")
+  tab.type("Take-home each time", "100")
+  tab.type("How often", "Once a month")
+  tab.type("Payday", "15th")
+  tab.click(checkbox)
+  tab.click("Save")
+  expect text_of(tab, ".paycheck") == "Job $1,400 · 15th, 31st | Paycheck $100 · 13th"
+}
+
+test "only the months that have a weekend payday change" {
+  set_time_limit(2m)
+  tab = open_with(august_budget(true))
+  tab.click("Next month")
+  expect text_of(tab, ".paycheck") == "Job $1,400 · 15th, 30th"
+  september = tab.screen()
+  toggle(tab)
+  expect tab.screen() == september
+  tab.click("Next month")
+  expect tab.is_visible("Oct 29: $2,080")
+  toggle(tab)
+  expect text_of(tab, ".paycheck") == "Job $1,400 · 15th, 29th" and tab.is_visible("Oct 29: $3,480")
+  february = open_with(Budget { ..august_budget(true), month: YearMonth { year: 2027, month: 2 } })
+  expect text_of(february, ".paycheck") == "Job $1,400 · 15th, 26th"
+  february.click("Feb 26: past")
+  expect text_of(february, ".day-detail li:first-child") == "Job +$1,400 (was due Feb 28)"
+}
+
+test "the last card runs from one Friday until the next" {
+  tab = open_with(august_budget(true))
+  enter_balance(tab, "1700", "2027-07-01")
+  last_card = ".stretches li:last-child :is(.span b, .figures)"
+  expect tab.is_visible("Jul 30: $2,300")
+  expect text_of(tab, last_card) == "Jul 30–Aug 12 | Bills $1,200 · Low $840"
+  toggle(tab)
+  expect text_of(tab, last_card) == "Jul 31–Aug 14 | Bills $1,600 · Low $400"
+}
+
+test "spending over the paydays follows the pay to Friday" {
+  var budget = august_budget(true)
+  budget.put_category(Category { id: 4, name: "Savings", flexible: 20_000, pace: :on_paydays })
+  tab = open_with(budget)
+  for day in ["Aug 13: $1,540", "Aug 31: $2,080"] {
+    tab.click(day)
+    expect text_of(tab, ".day-detail li:last-child") == "Savings −$100"
+  }
+
+  expect text_of(tab, ".verdict p") == "The tightest day is Sep 14, with $190.62 left."
+}
+
+test "the pay's tick is on the Friday, and not on the date that it was due" {
+  tab = open_with(august_budget(true))
+  enter_balance(tab, "1500", "2027-08-13")
+  expect tab.is_visible("Aug 13: $2,880")
+  tab.click("Pay already in")
+  tab.click("Aug 13: $1,480")
+  expect text_of(tab, ".day-detail li") == "Job +$1,400 already in (was due Aug 15) | Food −$20"
+  enter_balance(tab, "1500", "2027-08-15")
+  expect not tab.is_visible("Pay already in") and tab.is_visible("Aug 15: $1,480")
+}
+
+test "advice names the usual date" {
+  var budget = august_budget(true)
+  budget.categories[2].bills[0].day = 10
+  tab = open_with(budget)
+  expect text_of(tab, ".verdict h2") == "You’re $140 short on Aug 12"
+  expect text_of(tab, ".advice p")
+    == "Ask to move Loan from the 10th to the 15th, and this month clears."
+  tab.click("Try it")
+  expect text_of(tab, ".verdict > *")
+    == "Every bill clears | The tightest day is Aug 12, with $260 left."
+}
+
+test "a version keeps its own checkbox, and opening it asks first and can be undone" {
+  tab = open_with(august_budget(false))
+  tab.type("Version name", "Before")
+  tab.press("enter")
+  toggle(tab)
+  expect text_of(tab, ".versions :is(.name, .other-pay, .tightest)")
+    == "Your plan now | $260 on Aug 12 | Before | Pay differs: $2,800 this month | −$180 on Aug 14"
+  tab.click("Open Before")
+  expect tab.has_text(css("dialog"), "Your pay will change in its dates or amounts")
+  tab.click("Replace it")
+  expect not is_on(tab)
+  tab.click("Undo")
+  expect is_on(tab)
+  tab.click("Undo")
+  expect not is_on(tab)
+}
+
+test "pay that goes by weeks has no checkbox, and saving it clears the tick" {
+  (repeat, days) = each(("Every two weeks", "7th, 21st"), ("Every week", "7th, 14th, 21st, 28th"))
+  tab = open_with(august_budget(true))
+  tab.click(css(".paycheck"))
+  for tried in [repeat, "Twice a month"] { tab.type("How often", tried) }
+  expect tab.is_checked(checkbox)
+  tab.type("How often", repeat)
+  tab.type("Any one payday", "2027-08-07")
+  expect not tab.is_visible(checkbox)
+  tab.click("Save")
+  expect text_of(tab, ".paycheck") == "Job $1,400 · {days}"
+  tab.click(css(".paycheck"))
+  tab.type("How often", "Twice a month")
+  expect not tab.is_checked(checkbox)
+}
+
+test "pay that's due on Sunday the 1st is July's, and July's last card covers all of August" {
+  var budget = august_budget(true)
+  budget.paychecks[0].amount = 240_000
+  budget.paychecks[0].schedule = :monthly(1)
+  tab = open_with(budget)
+  enter_balance(tab, "100", "2027-07-30")
+  expect text_of(tab, ".paycheck") == "Job $2,400 · 1st, 30th"
+  expect text_of(tab, ".equation dd") == "$4,800 | $2,220 | $2,580"
+  expect text_of(tab, ".span > *") == "Jul 30–Aug 31 | $2,400 pay"
+  expect tab.is_visible("Pay already in") and tab.is_visible("Aug 31: $240")
+  tab.click("Jul 30: $2,480")
+  expect text_of(tab, ".day-detail li") == "Job +$2,400 (was due Aug 1) | Food −$20"
+  tab.click("Next month")
+  expect text_of(tab, ".paycheck") == "Job $2,400 · came last month"
+  expect text_of(tab, ".equation dd") == "$0 | $2,220 | −$2,220"
+  expect text_of(tab, ".verdict > *")
+    == "Every bill clears | The tightest day is Aug 31, with $240 left."
+}
