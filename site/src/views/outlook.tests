@@ -1,5 +1,5 @@
 import clock
-import test_tabs { becomes_true, css, open_blank_tab, open_tab, wait }
+import test_tabs { BrowserTab, becomes_true, css, open_blank_tab, open_tab, wait }
 import time { Date, YearMonth }
 import ../driving { amounts, balance_shown, enter_balance, open_small, open_with, slide, text_of }
 import ../rules/budget { Budget }
@@ -45,6 +45,7 @@ test "the verdict names the unpaid bills of every stretch" {
 // The balances run from $1,057.50 down to -$352.50, so zero is three quarters of the way down.
 test "bars rise and fall from zero, over the days that have pay and bills" {
   tab = open_with(starting_with(23_250, small_budget()))
+  tab.resize(1440, 800)  // There's room here to number every day.
   expect tab.attribute(css(".day:nth-child(5) .bar"), "style") == "top: 0%; bottom: 25%;"
   expect tab.attribute(css(".day:nth-child(19) .bar"), "style") == "top: 75%; bottom: 0%;"
   expect tab.attribute(css(".one-month:not(.added) .zero"), "style") == "top: 75%;"
@@ -198,6 +199,7 @@ test "a shortfall next month can be mended by a move to one of this month's payd
 
 test "next month's days are named as such, only if there are some" {
   tab = open_small()
+  tab.resize(1440, 800)
   expect text_of(tab, ".month-name") == "April | Next month: May"
   expect text_of(tab, ".added .date") == "1 | 2 | 3 | 4"
   expect open_with(Budget { ..small_budget(), paychecks: [] }).count(css(".month-name")) == 0
@@ -218,6 +220,51 @@ test "however many days are added, each is wide enough to tap, and no dates coll
 
   tab.tap(css(".added .day:first-child input"))
   expect text_of(tab, ".day-detail h3") == "Sunday, August 1, 2027"
+}
+
+// Checks that the numbers on each row have a clear space between them, and that some are shown.
+fn expect_numbers_apart(tab: BrowserTab) {
+  dates = tab.bounding_boxes(css(".date"))
+  expect dates.size >= 9
+  for at in 1..dates.size {
+    (left, right) = (dates[at - 1], dates[at])
+    expect right.y > left.y + left.height or right.x - (left.x + left.width) >= 4.5
+  }
+}
+
+test "the day numbers stay apart at any width, on strips of 30, 36, 40 and 60 days" {
+  set_time_limit(2m)
+
+  // A large balance widens the scale, which leaves the days less room.
+  (payday, opening) = each((1, 0), (7, 999_999_999), (11, 0), (31, 999_999_999))
+  var budget = starting_with(opening, june_budget())
+  budget.paychecks[0].schedule = :monthly(payday)
+  tab = open_with(budget)
+  for width in [280, 320, 390, 510, 560, 640, 700, 760, 820, 1024, 1200, 1280, 1360, 1440, 1920] {
+    tab.resize(width, 800)
+    expect_numbers_apart(tab)
+  }
+}
+
+// A test's clock starts on March 1, so the last two are added days.
+test "today's number is always shown, and its neighbors make room" {
+  set_time_limit(2m)
+  var budget =
+    starting_with(0, Budget { ..june_budget(), month: YearMonth { year: 2027, month: 3 } })
+  budget.paychecks[0].schedule = :monthly(31)
+  tab = open_with(budget)
+  var today = 1
+  for (day, number) in [(20, 20), (21, 21), (30, 30), (31, 31), (32, 1), (33, 2)] {
+    tab.hide()
+    wait(24h * (day - today))
+    tab.show()
+    today = day
+    for width in [320, 510, 1360] {
+      tab.resize(width, 800)
+      expect text_of(tab, ".today .date") == "{number}"
+      expect_numbers_apart(tab)
+    }
+  }
 }
 
 test "someone who's paid on the last day is told to move the rent to the last day" {

@@ -67,6 +67,7 @@
   margin: 0;
   padding: var(--headroom) 0 0.2rem;
   border-radius: 5px;
+  font-size: 0.7rem;
 }
 
 .day:hover, .day:has(:checked) { background: color-mix(in srgb, var(--foreground) 8%, transparent) }
@@ -99,7 +100,8 @@
 .payday .bar { background: var(--clear) }
 .bar.overdrawn { border-radius: 0 0 3px 3px; background: var(--short); min-height: 2px }
 
-.date { margin-block: 0.35rem 0.2rem; color: var(--muted-foreground); font-size: 0.7rem; white-space: nowrap }
+/* It only shrinks where even three days are too narrow for a number and a space. */
+.date { margin-block: 0.35rem 0.2rem; color: var(--muted-foreground); font-size: min(1em, 175cqi); white-space: nowrap }
 .today .date { color: var(--foreground); font-weight: 700; box-shadow: 0 2px var(--foreground) }
 
 .events { --emblem-size: 100%; display: grid; gap: 2px; width: min(92%, 1.5rem) }
@@ -162,13 +164,15 @@ polyline {
   .long .flag span { translate: calc(-1 * var(--along-month)) }
 }
 
-/* Narrow days have room to number only one in three. Today and next month's 1st come first. */
-@container day (max-width: 0.95rem) {
+/* If a day hasn't room for two digits and a space, the numbers are at least three days apart. Today
+   and next month's 1st come first. */
+@container day (max-width: 2.8ch) {
   .day:not(.today):is(
     :not(:nth-child(3n + 1)),
-    :has(+ .today),
+    :has(+ .today, + * + .today),
     .today + *,
-    .one-month:not(:last-child) :last-child,
-    .one-month:has(.today:last-child) + .added :first-child
+    .today + * + *,
+    .one-month:not(:last-child) :nth-last-child(-n + 2),
+    .one-month:has(.today:nth-last-child(-n + 2)) + .added :first-child
   ) .date { visibility: hidden }
 }
