@@ -18,14 +18,15 @@ spec fn moves_one_bill(move: Postponement, before: Budget) -> Bool {
 
   last = last_day(before.month)
   payday = min(move.to, last)
-  is_usual = any paycheck in before.paychecks {
-    payments_on(paycheck.schedule, before.month, payday) > 0
-  }
-
-  is_to_a_later_payday = move.bill.day < payday and is_usual and (payday < last or move.to == 31)
+  is_to_a_later_payday =
+    move.bill.day < payday and is_usual_payday(before, payday) and (payday < last or move.to == 31)
   is_to_a_later_payday and any category_at, category in before.categories {
     any bill_at in 0..category.bills.size { moves_bill_at(move, before, category_at, bill_at) }
   }
+}
+
+spec fn is_usual_payday(budget: Budget, day: Int) -> Bool {
+  any paycheck in budget.paychecks { payments_on(paycheck.schedule, budget.month, day) > 0 }
 }
 
 spec fn moves_bill_at(move: Postponement, before: Budget, category_at: Int, bill_at: Int) -> Bool {
@@ -92,6 +93,10 @@ fn candidates(budget: Budget) -> List<Postponement> {
 }
 
 fn usual_paydays(budget: Budget) -> List<Day> {
+  claim every day in result {
+    day <= last_day(budget.month) and is_usual_payday(budget, day)
+  }
+
   due = budget.paychecks.flat_map(paycheck => paycheck.schedule.days_in(budget.month))
   calendar.all_days(budget.month).filter(day => due.has(day))
 }

@@ -14,7 +14,14 @@ pub type Kind = pay | bill(Emblem) | spending(Emblem)
 
 // `change` is negative for money that goes out. A settled one is already in the balance, so it's
 // only there to be shown. Pay that comes early has the date that it `was_due`.
-pub data Entry { day: Day, kind: Kind, name: Text, change: Int, is_settled: Bool, was_due: Date? = none }
+pub data Entry {
+  day: Day,
+  kind: Kind,
+  name: Text,
+  change: Int,
+  is_settled: Bool,
+  was_due: Date? = none,
+}
 
 pub fn Entry.to_come(self) -> Int {
   if @is_settled { 0 } else { @change }
@@ -126,7 +133,11 @@ fn paydays_in(budget: Budget) -> List<Day> {
 pub fn days_before_pay(budget: Budget) -> Size {
   claim result <= last_day(budget.month)
   claim every day in 1..=result { not ledger.is_payday(budget, day) }
-  claim if ledger.has_paydays(budget) { result < last_day(budget.month) and ledger.is_payday(budget, result + 1) } else { result == if budget.paychecks.is_empty() { 0 } else { last_day(budget.month) } }
+  claim if ledger.has_paydays(budget) {
+    result < last_day(budget.month) and ledger.is_payday(budget, result + 1)
+  } else {
+    result == if budget.paychecks.is_empty() { 0 } else { last_day(budget.month) }
+  }
 
   if budget.paychecks.is_empty() { return 0 }
   (pay, days) = (pay_entries(budget), calendar.all_days(budget.month))

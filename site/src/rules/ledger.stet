@@ -162,6 +162,16 @@ pub spec fn has_paydays(budget: Budget) -> Bool {
   any day in 1..=last_day(budget.month) { is_payday(budget, day) }
 }
 
+// Only the Friday checkbox can leave a month that has pay without a payday.
+pub proof fn other_pay_comes_every_month(budget: Budget, at: Size) {
+  require at < budget.paychecks.size and not budget.paychecks[at].is_friday_before
+  claim has_paydays(budget)
+
+  days = budget.paychecks[at].schedule.days_in(budget.month)
+  prove days.count(it => it == days[0]) > 0
+  prove is_payday(budget, days[0])
+}
+
 pub spec fn spending_days_through(pace: Pace, budget: Budget, last: Int) -> Int {
   range_list(1, last + 1).count(day => is_spending_day(pace, budget, day))
 }

@@ -4,6 +4,8 @@ import time { Date, Day, YearMonth }
 import ./budget { Paycheck }
 import ./calendar { last_day, payments_on, weekday_on }
 
+part proofs/paydays
+
 const friday = 5
 
 // One payment, which arrives on this day of a month.
@@ -46,6 +48,20 @@ pub fn of(paycheck: Paycheck, month: YearMonth) -> List<Payday> {
 
   claim result.size == arrivals_through(paycheck, month, last_day(month))
 
+  // It's never on a weekend, never late, and never more than two days early.
+  claim every payday in result {
+    arrives = Date { year: month.year, month: month.month, day: payday.day }
+    not paycheck.is_friday_before
+      or (time.weekday_of(arrives) <= 5 and 0 <= time.days_between(arrives, payday.due) <= 2)
+  }
+
+  // Other pay comes just when it's due.
+  claim if not paycheck.is_friday_before {
+    result.map(it => it.day) == paycheck.schedule.days_in(month) and every payday in result {
+      payday.due == Date { year: month.year, month: month.month, day: payday.day }
+    }
+  }
+
   var found = arriving(paycheck, month, due_in: month)
   if paycheck.is_friday_before and month.plus_months(1) is some(next) {
     found += arriving(paycheck, month, due_in: next)
@@ -54,30 +70,73 @@ pub fn of(paycheck: Paycheck, month: YearMonth) -> List<Payday> {
   found
 }
 
+// Those of them that are due in `due_in`, which is this month or the next.
 fn arriving(paycheck: Paycheck, month: YearMonth, due_in: YearMonth) -> List<Payday> {
+  proved require due_in == month or month.plus_months(1) == due_in
+  claim every payday in result {
+    payday.due.year_month() == due_in
+      and payday.day <= last_day(month)
+      and payday.day == lands_on(paycheck, month, due_in, payday.due.day)
+  }
+
+  claim every day in 1..=last_day(month) {
+    result.count(it => it.day == day)
+      == landing(paycheck.schedule.days_in(due_in), paycheck, month, due_in, day)
+  }
+
+  claim every due: Date {
+    is_here = due.year_month() == due_in
+      and 1 <= lands_on(paycheck, month, due_in, due.day) <= last_day(month)
+    result.count(it => it.due == due)
+      == if is_here { payments_on(paycheck.schedule, due_in, due.day) } else { 0 }
+  }
+
+  claim if due_in == month and not paycheck.is_friday_before {
+    result.map(it => it.day) == paycheck.schedule.days_in(month)
+  }
+
   length = calendar.length(month)
+  days = paycheck.schedule.days_in(due_in)
   var found = List<Payday>()
-  for usual in paycheck.schedule.days_in(due_in) {
+  for at, usual in days {
+    invariant every day in 1..=last_day(month) {
+      found.count(it => it.day == day) == landing(days[..at], paycheck, month, due_in, day)
+    }
+
+    invariant every due: Date {
+      is_here = due.year_month() == due_in
+        and 1 <= lands_on(paycheck, month, due_in, due.day) <= last_day(month)
+      found.count(it => it.due == due)
+        == if is_here { days[..at].count(it => it == due.day) } else { 0 }
+    }
+
     due = calendar.date_in(due_in, usual)
+    proof days_run_on(month, due)
     days_early = if paycheck.is_friday_before { max(due.weekday() - friday, 0) } else { 0 }
     day = (if due_in == month { 0 } else { length }) + usual - days_early
+    prove day == lands_on(paycheck, month, due_in, usual)
     if 1 <= day <= length { found.push(Payday { day, due }) }
   }
 
   found
 }
 
-proof fn counts_add_up(found: [Payday], paycheck: Paycheck, month: YearMonth, last: Int) {
-  require last >= 0
-  require every day in 1..=last {
-    found.count(it => it.day == day) == arrivals_on(paycheck, month, day)
-  }
+// No payment is lost or doubled on its way into the month before.
+pub proof fn each_payment_arrives_once(
+  paycheck: Paycheck,
+  before: YearMonth,
+  other: YearMonth,
+  due: Date,
+) {
+  spec month = due.year_month()
 
-  claim found.count(it => it.day <= last) == arrivals_through(paycheck, month, last)
+  require before.plus_months(1) == month
 
-  if last > 0 {
-    counts_add_up(found, paycheck, month, last - 1)
-    prove found.count(it => it.day <= last)
-      == found.count(it => it.day <= last - 1) + found.count(it => it.day == last)
-  }
+  claim of(paycheck, before).count(it => it.due == due)
+      + of(paycheck, month).count(it => it.due == due)
+    == payments_on(paycheck.schedule, month, due.day)
+  claim other == before or other == month or of(paycheck, other).count(it => it.due == due) == 0
+
+  days_run_on(before, due)
+  days_run_on(month, due)
 }
