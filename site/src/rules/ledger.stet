@@ -168,7 +168,6 @@ pub proof fn other_pay_comes_every_month(budget: Budget, at: Size) {
   claim has_paydays(budget)
 
   days = budget.paychecks[at].schedule.days_in(budget.month)
-  prove days.count(it => it == days[0]) > 0
   prove is_payday(budget, days[0])
 }
 
