@@ -9,13 +9,13 @@ A monthly household budget in which you decide which categories give way first, 
 
 ## A question for the owner
 
-Which month's pay should include a paycheck that a weekend moves into the month before? For now it's the month that it arrives in, so the month's pay always agrees with the pay's button and the strip. The cost is that someone who's paid on the 1st sees extra unassigned money in July 2027, and a plan that's over its pay in August. The daily balances would be the same either way.
+Which month's pay should include a paycheck that a weekend moves into the month before? For now it's the month that it arrives in, so the month's pay always agrees with the pay's button and the strip. The cost is that someone who's paid on the 1st sees extra unassigned money in July 2027, and a plan that's over its pay in August. The daily balances don't depend on the answer.
 
 ## Using it
 
 The first visit shows an example household. Play with that, or press **Start my own**.
 
-1. Add your pay, and then categories. Each can have dated bills, and flexible spending with a floor.
+1. Add your pay, and say if it comes on the Friday before a weekend. Then add categories. Each can have dated bills, and flexible spending with a floor.
 2. Enter the balance that your bank shows today, and tick what has already gone through.
 3. Drag the categories by their handles into the order that they should give way. Padlock any that mustn't.
 4. Move a slider, or type an amount. The strip shows the balance at the end of each day until next month's first payday, and the cards under it say whether the bills clear between paydays. Next month's days are shaded, and on a phone a long run of them has a row of its own. Click a day to see what's in it.
@@ -27,7 +27,7 @@ Undo takes back the last 200 changes, until the page is reloaded or is changed i
 
 - **The categories and the unassigned money add up to the month's pay, to the cent.**
 - **Whether a slider or a bill rose, a category gives nothing while an earlier one that's free to give is above its floor.** Unassigned money goes before any of them.
-- **"Every bill clears" appears only if no day ends overdrawn from the balance's date, or a later month's 1st, until next month's first payday.** Nothing later is checked.
+- **"Every bill clears" appears only if no day ends overdrawn from the balance's date, or a later month's 1st, until next month's first payday,** or to the end of next month if weekend pay leaves it without one. Nothing later is checked.
 - **From the balance's date on, every paycheck and bill counts exactly once, unless it's already in the balance, and then never.**
 - **A day has the same balance in every month that shows it,** to the cent.
 - **No slider, category, pay, version or change of month alters the balance that you entered, or its date.**
@@ -68,10 +68,11 @@ Where the brief is silent, these were chosen:
 - A month with no balances still shows its days, with their pay and bills. Its versions are listed as they were saved. The twelfth month keeps its added days.
 - A ticked bill that's due on the balance's own date is named as paid early.
 - Advice may name a payday that's before the balance's date, since the new due date also holds next month.
-- A payday is any day that a paycheck falls on, even one of $0. December 9999 has no next month, and so no added days.
+- A payday is any day that a paycheck arrives on, even one of $0. December 9999 has no next month, and so no added days.
 - Pay that's due on the 1st or 2nd can arrive on the last Friday of the month before. It then counts in that month's pay, and not in the month that it was due. So one month has a payday more and the next has one fewer, or none, and the page treats that like any month with fewer paydays.
-- If there's pay, but next month has no payday, all of next month's days are added, and nothing after them is checked. In a month with no payday, spending over the paydays is taken on the 1st.
+- If there's pay, but next month has no payday, all of next month's days are added, and nothing after them is checked. In a month with no payday, the pay's button says "came last month", and spending over the paydays is taken on the 1st.
 - The Friday checkbox keeps its tick while another schedule is tried in the form, until that's saved.
+- Where the strip's days are too narrow for a number and a space, about one in three is numbered. Today always is.
 - A bill that bounces in both months is named once.
 - A later payday is one that falls after the bill in the month on screen. So a bill on the 30th is offered "the last day" in May, but not in April.
 - Pay is the same if it brings the same amounts on the same days in every month, whatever the paychecks' names and order, and whichever payday was entered.
@@ -85,11 +86,18 @@ These hold for every budget, whenever the calculation finishes. They're about th
 
 **The money**
 
-- The categories and the unassigned money add up to the pay, with every payday counted. Unassigned money is whatever is left, and may be negative. The claim finds the paydays for itself, by asking of each day whether the schedule falls on it. Only the lengths of months and the numbering of days are shared, and those come from Stet's library.
+- The categories and the unassigned money add up to the pay, with every payday counted. Unassigned money is whatever is left, and may be negative. The claim finds the paydays for itself, by asking of each day whether the schedule falls on it, or on the weekend after it if it's a Friday and the checkbox is on. Only the lengths of months, their order and the numbering of days are shared, and those come from Stet's library.
 - When a slider moves, a category is saved or an overrun is drained, the categories give in order, never go below their floors, and give nothing if they're padlocked. The only others to miss their turn are the slider's own, and a saved one that's new or had its flexible amount changed. The pay, the month, and the balance's amount and date stay as they were.
 - A slider goes as far toward what was asked as its floor and the others allow. They give exactly what the unassigned money doesn't cover, and a slider's run never leaves the plan further over its pay than it began.
 - For a saved category, they give exactly what the change costs beyond the unassigned money, or else all that they can. They give nothing toward an overrun that was already there.
 - Saving pay changes or adds that one paycheck, and a padlock changes nothing but itself.
+
+**Weekend pay**
+
+- With the checkbox on, each payment arrives on a weekday, from zero to two days before it's due. A Friday brings its own pay and its weekend's, and any other weekday brings just its own.
+- Each payment that's due arrives exactly once, in that month or the one before. That leaves out January of the year 0, which has no month before it.
+- With the checkbox off, pay arrives just on its usual dates, and every month has a payday. That the page's figures are then as they were before there was a checkbox is only tested.
+- The month's pay, the forecast, the stretches and spending over the paydays all go by the day that pay arrives. The pay's button, whether its tick is shown, and the due date in a day's list are only tested.
 
 **Away and back**
 
@@ -112,29 +120,29 @@ These proofs start from the notch that the browser reports. They follow a copy o
 
 - From the balance's date on, each paycheck and share of flexible money falls on its own day, unless it's pay that's already in. A ticked bill is never taken, and any other is taken on just one day, which is its due date or the balance's, whichever is later. Each day's balance is the last one's plus those sums, and earlier days have none.
 - A month ends with what it starts with, plus the unassigned money, leaving out the pay, ticked bills and spending that are already in the balance. In the months after the balance's, nothing is left out.
-- The forecast runs to the day before next month's first payday, and no further. Next month starts with what this one ends with, and gives each added day the same balance. "Month ends with" leaves those days out. The dates that they're labeled with are only tested.
+- The forecast runs to the day before next month's first payday, and no further. If there's pay but no such payday, it runs to next month's end. Next month starts with what this one ends with, and gives each added day the same balance. "Month ends with" leaves those days out. The dates that they're labeled with are only tested.
 - The tightest day is at or above zero exactly when no day that has a balance ends overdrawn before that payday. That the verdict's words follow from it is only tested.
 - A day's bills are said to clear exactly when the balance from the day before and that day's pay cover them all. If no day ends overdrawn, every bill clears.
 - The stretches cover each day that has a balance once, added days included, and are cut at every payday and nowhere else. Each has the right pay, bills and lowest balance, and names unpaid bills exactly when one of its days doesn't clear. Which names it gives is only tested.
 - The tightest day is the first of those with the lowest balance.
 - The ranking has every version and the plan on screen, in order of their lowest balances. Each is forecast from its own pay and categories, in the month and from the balance on screen, up to its own next payday, and is the very budget that opening it gives. Which ticks a version's bills take, that none is lost, and the order of a tie are only tested.
 - Saving a version keeps the pay and categories on screen, changes no version that has another name, and never leaves two with the same name.
-- A suggested due date moves the one bill that it names to a later payday, and changes nothing else. A payday on the month's last day is saved as the last day of every month.
+- A suggested due date moves the one bill that it names to a later one of the pay's usual dates, and changes nothing else. A payday on the month's last day is saved as the last day of every month.
 - Each padlocked amount is among those to be warned of, unless the version has that amount under the same name or id. That no others are warned of, and that the page asks, are only tested.
 
 ## What's checked as it runs
 
 - That a suggested due date leaves no day overdrawn until next month's first payday is checked each time, by running the forecast with it, before it's offered.
-- What's read from storage or a backup is refused if an id repeats, an amount is out of range, or a category is below its floor.
+- What's read from storage or a backup is refused if an id repeats, an amount is out of range, a category is below its floor, or pay that goes by weeks has the Friday checkbox on.
 
 ## What's only tested
 
-Besides the above: reading and writing amounts, the names in a day's list, the count of overdrawn days, deleting and reordering, whether a version's pay differs, opening a version, which bills are named as overdue or paid early, the balance's age, Undo, saving, backups, old budgets, unreadable text, today's mark, that amounts fit, two tabs at once, the forms, and the figures, verdicts and drawings on the page.
+Besides the above: reading and writing amounts, the names in a day's list, the count of overdrawn days, deleting and reordering, whether a version's pay differs, opening a version, which bills are named as overdue or paid early, the balance's age, Undo, saving, backups, old budgets, unreadable text, today's mark, that amounts fit, that day numbers stay apart, two tabs at once, the forms, and the figures, verdicts and drawings on the page.
 
-Six things are also compared with plain models. A raise is compared with moving one cent at a time, the unpaid bills with a walk through the days, thirteen months' balances with one unbroken walk, the versions' ticks with a list by name, and whether pay differs with a list of four months' deposits. The suggested due date is compared with trying every bill on every later payday, which is the only check that the best one is found.
+Seven things are also compared with plain models. A raise is compared with moving one cent at a time, the paydays with stepping back from each due date, the unpaid bills with a walk through the days, thirteen months' balances with one unbroken walk, the versions' ticks with a list by name, and whether pay differs with a list of a year's deposits. The suggested due date is compared with trying every bill on every later usual payday, which is the only check that the best one is found.
 
 ## The code
 
-site/src/rules has the rules, with no vars or views. Start with giving.stet, budget.stet, bank.stet and editor.stet. ledger.stet says what each day of a month should come to, and horizon.stet carries that on to the next payday. Both are for the claims alone, and proofs/ beside them has the longer proofs. site/src/state.stet holds and saves the household, and site/src/views draws it. Tests and styles sit beside their files.
+site/src/rules has the rules, with no vars or views. Start with giving.stet, budget.stet, bank.stet and editor.stet. calendar.stet says when pay is due, and paydays.stet when it arrives. ledger.stet says what each day of a month should come to, and horizon.stet carries that on to the next payday. Both are for the claims alone, and proofs/ beside them has the longer proofs. site/src/state.stet holds and saves the household, and site/src/views draws it. Tests and styles sit beside their files.
 
 The page uses Stet's look, icons, dialog, menus, toasts, tooltips, shortcuts, extra/sortable, extra/data_table and extra/undo. It leaves out tabs and extra/panes, since the sliders and the strip have to be seen together, and have to stack on a phone. The strip is drawn by hand, since there's no part for charts.
