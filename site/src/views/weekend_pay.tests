@@ -190,3 +190,14 @@ test "pay that's due on Sunday the 1st is July's, and July's last card covers al
   expect text_of(tab, ".verdict > *")
     == "Every bill clears | The tightest day is Aug 31, with $240 left."
 }
+
+test "a form that was open while another tab ticked the checkbox doesn't clear it" {
+  tab = open_with(august_budget(false))
+  tab.click(css(".paycheck"))
+  tab.type("Take-home each time", "1500")
+  toggle(open_tab("/"))
+
+  // The first press shows what has changed in the form.
+  for _ in 0..2 { tab.click("Save") }
+  expect text_of(tab, ".paycheck") == "Job $1,500 · 13th, 31st"
+}
