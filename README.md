@@ -82,14 +82,18 @@ Where the brief is silent, these were chosen:
 
 ## What's proved
 
-These hold for every budget, whenever the calculation finishes. They're about the code in site/src/rules. What the views pass to that code, and what they draw from it, is only tested.
+These hold for every budget, whenever the calculation finishes. They're about the calculations, in site/src/rules. How a click, a key or a form reaches those, and what the page draws from their answers, is only tested.
+
+The proofs take the ticks and the pay's dates as given, so they don't show that those match what your bank has done. A version with other paydays can count pay that's already in your balance, and a version's bill can be ticked though you never paid it. REVIEWS.md has examples.
 
 **The money**
 
-- The categories and the unassigned money add up to the pay, with every payday counted. Unassigned money is whatever is left, and may be negative. The claim finds the paydays for itself, by asking of each day whether the schedule falls on it, or on the weekend after it if it's a Friday and the checkbox is on. Only the lengths of months, their order and the numbering of days are shared, and those come from Stet's library.
-- When a slider moves, a category is saved or an overrun is drained, the categories give in order, never go below their floors, and give nothing if they're padlocked. The only others to miss their turn are the slider's own, and a saved one that's new or had its flexible amount changed. The pay, the month, and the balance's amount and date stay as they were.
-- A slider goes as far toward what was asked as its floor and the others allow. They give exactly what the unassigned money doesn't cover, and a slider's run never leaves the plan further over its pay than it began.
-- For a saved category, they give exactly what the change costs beyond the unassigned money, or else all that they can. They give nothing toward an overrun that was already there.
+A *run* is a series of moves on one slider, and letting go doesn't end it. What's said of a slider here is measured from where its run began, and not from its last stop.
+
+- The categories and the unassigned money add up to the pay, with every payday counted. Unassigned money is whatever is left, and may be negative. The calendar itself comes from Stet's library.
+- When you move a slider, save a category or press Drain, the categories give in order, never go below their floors, and give nothing if they're padlocked. The only others to miss their turn are the slider's own, and a saved one that's new or had its flexible amount changed. The pay, the month, and the balance's amount and date stay as they were.
+- A slider goes as far toward what was asked as its floor and the others allow. They give exactly what the unassigned money doesn't cover. The plan never ends up further over its pay than it was.
+- When you save a category, the categories give exactly what the change costs beyond the unassigned money, or else all that they can. They give nothing toward what the plan was already over by.
 - Saving pay changes or adds that one paycheck, and a padlock changes nothing but itself.
 
 **Weekend pay**
@@ -97,38 +101,38 @@ These hold for every budget, whenever the calculation finishes. They're about th
 - With the checkbox on, each payment arrives on a weekday, from zero to two days before it's due. A Friday brings its own pay and its weekend's, and any other weekday brings just its own.
 - Each payment that's due arrives exactly once, in that month or the one before. That leaves out January of the year 0, which has no month before it.
 - With the checkbox off, pay arrives just on its usual dates, and every month has a payday. That the page's figures are then as they were before there was a checkbox is only tested.
-- The month's pay, the forecast, the stretches and spending over the paydays all go by the day that pay arrives. The pay's button, whether its tick is shown, and the due date in a day's list are only tested.
+- The month's pay, the forecast, the cards and spending over the paydays all go by the day that pay arrives. The pay's button, whether its tick is shown, and the due date in a day's list are only tested.
 
 **Away and back**
 
 - Wherever a slider stops on its way, bringing it back to an amount that it had during that run restores every amount as it was then.
-- A slider that's away keeps its way back through any step that leaves the categories and the month's total pay alone. That it does so after several steps that cancel out, such as a change and its Undo, is only tested.
-- The same goes for notches, by pointer or by keys: the one on which the run began, and the one on which the slider was last taken hold of.
+- So does bringing it back, by pointer or by keys, to the notch where its run began or where you last took hold of it.
+- You can do other things before you bring it back, if they leave the categories and the month's total pay alone. That it also comes back after steps that cancel out, such as a change and its Undo, is only tested.
 - An arrow key that moves a slider is undone by the opposite one, even if it stopped short at a floor or a limit, so long as the slider isn't taken hold of afresh in between.
-- No slider's move changes the track's scale, and a newly measured track is long enough for every slider. That it's still long enough after other sliders have moved is only tested.
+- Moving a slider never changes the sliders' scale. When that scale is set, it has room for all that each slider could take. That it still has after other sliders have moved is only tested.
 
-These proofs start from the notch that the browser reports. They follow a copy of the Slider view's few steps, so the view itself, and turning a pointer's position into a notch, are only tested.
+These proofs start from the notch that the browser reports, and use a copy of the few steps that the page takes with it. The slider on screen is only tested.
 
 **The balance**
 
 - Entering a balance keeps just that amount and date, shows that month, and leaves the plan alone. The plan's ticks then follow the rules above for the same date, a later one in the month, and any other.
 - A slider, a padlock, saving pay, draining an overrun and a suggested due date change nothing of the balance or its ticks. Saving a category keeps the ticks of the bills that were there. Opening a version keeps the amount, the date and the pay's tick. That changing the month, deleting and reordering leave the balance alone is only tested, as is a new bill's first tick.
-- A month has a ranking just when it's the balance's, or one of the next twelve. Only those have a forecast, which is checked on every call.
+- Versions are ranked in the balance's month and the next twelve, and in no others. That only those months get daily balances is checked each time they're worked out.
 - What's left to spend is a category's flexible money, less its shares before the balance's date.
 
 **The month**
 
-- From the balance's date on, each paycheck and share of flexible money falls on its own day, unless it's pay that's already in. A ticked bill is never taken, and any other is taken on just one day, which is its due date or the balance's, whichever is later. Each day's balance is the last one's plus those sums, and earlier days have none.
+- From the balance's date on, each paycheck and share of flexible money falls on its own day, unless it's pay that's already in. A ticked bill isn't taken in the balance's month. Any other is taken once a month, on its due date or the balance's date, whichever is later. Each day's balance is the day before's plus those sums, and earlier days have none.
 - A month ends with what it starts with, plus the unassigned money, leaving out the pay, ticked bills and spending that are already in the balance. In the months after the balance's, nothing is left out.
-- The forecast runs to the day before next month's first payday, and no further. If there's pay but no such payday, it runs to next month's end. Next month starts with what this one ends with, and gives each added day the same balance. "Month ends with" leaves those days out. The dates that they're labeled with are only tested.
-- The tightest day is at or above zero exactly when no day that has a balance ends overdrawn before that payday. That the verdict's words follow from it is only tested.
+- The forecast runs to the day before next month's first payday, however small that pay is, and says nothing of later days. If weekend pay leaves next month with no payday, it stops at that month's end, even if the next pay is later still.
+- Next month starts with what this one ends with, and gives each added day the same balance. "Month ends with" leaves those days out. The dates that they're labeled with are only tested.
+- The tightest day is the first of those with the lowest balance. It's at or above zero exactly when no day of the forecast ends overdrawn. That the verdict's words follow from it is only tested.
 - A day's bills are said to clear exactly when the balance from the day before and that day's pay cover them all. If no day ends overdrawn, every bill clears.
-- The stretches cover each day that has a balance once, added days included, and are cut at every payday and nowhere else. Each has the right pay, bills and lowest balance, and names unpaid bills exactly when one of its days doesn't clear. Which names it gives is only tested.
-- The tightest day is the first of those with the lowest balance.
+- The cards cover each day that has a balance once, added days included, and are cut at every payday and nowhere else. Each has the right pay, bills and lowest balance, and names unpaid bills exactly when one of its days doesn't clear. Which names it gives is only tested.
 - The ranking has every version and the plan on screen, in order of their lowest balances. Each is forecast from its own pay and categories, in the month and from the balance on screen, up to its own next payday, and is the very budget that opening it gives. Which ticks a version's bills take, that none is lost, and the order of a tie are only tested.
 - Saving a version keeps the pay and categories on screen, changes no version that has another name, and never leaves two with the same name.
-- A suggested due date moves the one bill that it names to a later one of the pay's usual dates, and changes nothing else. A payday on the month's last day is saved as the last day of every month.
-- Each padlocked amount is among those to be warned of, unless the version has that amount under the same name or id. That no others are warned of, and that the page asks, are only tested.
+- A suggested due date moves the one bill that it names to a later one of the pay's usual dates, and changes nothing else. A payday on the month's last day is saved as the last day of every month. That a date is suggested whenever one would work is only tested.
+- Opening a version has a warning for each padlocked amount, unless the version has that amount in a category of the same name, or in one that may be the same category renamed. Telling a renamed category from a new one is only tested. So are that the page asks, and that it warns of no others.
 
 ## What's checked as it runs
 
