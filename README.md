@@ -92,7 +92,7 @@ A *run* is a series of moves on one slider, and letting go doesn't end it. What'
 
 - The categories and the unassigned money add up to the pay, with every payday counted. Unassigned money is whatever is left, and may be negative. The calendar itself comes from Stet's library.
 - When you move a slider, save a category or press Drain, the categories give in order, never go below their floors, and give nothing if they're padlocked. The only others to miss their turn are the slider's own, and a saved one that's new or had its flexible amount changed. The pay, the month, and the balance's amount and date stay as they were.
-- A slider goes as far toward what was asked as its floor and the others allow. They give exactly what the unassigned money doesn't cover. The plan never ends up further over its pay than it was.
+- A slider goes as far toward what was asked as its floor and the others allow. They give exactly what the unassigned money doesn't cover. A slider never leaves the plan further over its pay than it was when the run began.
 - When you save a category, the categories give exactly what the change costs beyond the unassigned money, or else all that they can. They give nothing toward what the plan was already over by.
 - Saving pay changes or adds that one paycheck, and a padlock changes nothing but itself.
 
