@@ -27,3 +27,31 @@ Each follows from a rule or a gap that README.md gives, and each could hurt some
 4. **"Every bill clears" can stop one day short of the next payday.** Make the pay $2,400 on the 2nd, and enter $100 on Apr 30, the Friday that May's pay comes. April says "Every bill clears", and its card ends on May 31. But the next pay is on Jun 2, and Rent bounces on Jun 1, $961.33 short, which only May's page shows. Should the added days run all the way to the next payday?
 5. **Any small pay on the 1st hides next month's rent.** Make the pay $2,400 on the 15th, and enter $500 on Sep 16. You're $1,689.95 short on Oct 14. Add pay of $20 a month on the 1st, and September says "Every bill clears", though Rent still bounces on Oct 1. Should a payday end the check, however little it brings?
 6. **Pay that came last month prompts a needless cut.** This is README.md's open question. Make the pay $2,400 on the 1st, and enter $100 on Jul 30. July offers $2,580 as unassigned, of which $2,400 is August's pay. August says both "Every bill clears" and "The plan costs $2,220 more than your pay". Its Drain button sets Food to $0 in every month.
+
+## 2027-01-08, of 37b4fbb
+
+A second review of the same code, which looked where the first didn't. One small bug was found, and five more cases are left for the owner to decide.
+
+**What was tried,** all on the built page in Chromium, with touch emulated:
+
+- 500 random budgets, each saved from another tab. The cards, the versions' rows and order, a day's list and what's left to spend all agreed with a separately written model. In 100 of them, ten random steps were then undone and redone, and both ends matched.
+- Swipes at several angles, pinches and flicks on a phone, and leaving a half-typed amount by a click, a drag or a scroll.
+- Reordering by mouse, keys and finger, and with Escape, Undo or another tab's deletion in mid-drag. Ctrl+Z in fields and forms, and the browser's Back button, with and without its page cache.
+- Invisible and broken characters in names, backups that an editor had saved again, and 250 versions, where every row could be reached and a slider step took about 0.1 s.
+
+### Bug: on a phone, scrolling can throw away an amount that was just typed
+
+- **Input.** On a first visit, at 390 by 800 with a touch screen, tap Groceries' amount and type 600 in its place. Before pressing Enter, scroll the page with a finger that lands on the Groceries slider, just under that field. Then press Enter. In a page test, that's `tab.add_touch_screen()`, `tab.resize(390, 1000)`, `tab.visit("/")` and `tab.type("Groceries amount", "600")`, and then `finger_down` on that slider at (200, 12), `finger_move` to (200, −150) and `finger_up`.
+- **Right answer.** Groceries is $600 and Fun is $123.71, as they are when the same scroll starts in the page's margin. A touch that turns into a scroll should change nothing, as slider.tests says.
+- **What it did.** The field went back to $520 during the scroll, with no message, and Enter saved nothing. So someone who types an amount and scrolls down to the verdict reads it for the old amount.
+- **Also seen** when the finger landed on Fun's or Eating out's slider, 60% of the way along. The same spot on Car's slider, or on padlocked Savings', kept what was typed.
+
+### For the owner to decide
+
+Cases 1 to 3 use the first review's budget, and all but case 5 follow from a rule or a gap that README.md gives.
+
+1. **A new balance can forget an overdue bill, without a word.** Enter $2,000 on Aug 31, tick the pay, and untick Loan. The page says "Overdue: Loan", and you're $309.38 short on Sep 14. Enter $1,980 on Sep 1, which is the same money less a day's food. "Overdue" has gone and "Every bill clears", and no tick can bring that debt back. Correcting a date does it too: $900 on Aug 21 with Loan unticked is $209.38 short, and $900 on Aug 20 then ticks Loan and clears. Should entering a balance name the overdue bills that it drops?
+2. **Pay that comes early for a holiday counts twice, and no tick can stop that.** Make the pay due on the 1st and 15th. January 1, 2027 is a Friday, so suppose that it's paid on Dec 31, and enter $1,500 for that day, which includes it. January adds it again, and says "Every bill clears", with $1,000 left on Jan 14. Really you're $400 short then, for Loan. Holidays are ignored, as the ticket asks, but only README.md says so. Should the next paycheck have an "already in" tick too?
+3. **Opening a version can remove a padlocked category without asking.** Add Gym, $50, and save "With gym". Delete Gym, add Savings, $50, padlock it, and save "Saving". Keep the pictures that the form offers. Open "With gym": nothing is asked, and Savings has gone, since it's taken for Gym renamed. With Savings at $200, the question says that it "will change to $50", but it's removed. Should the page ask whenever a padlocked name will go?
+4. **Looking at another month in a second tab makes a deletion final.** With the example open in two tabs, delete "Staying in", which asks nothing and says "Undo brings it back". Press "Next month" in the other tab. Undo is now disabled in the first, and the version is lost. Should a change of month alone clear another tab's Undo?
+5. **A pinch, or a finger that stops a flick, changes the budget if it lands on a slider.** In the example at 390 by 800, pinch to zoom with the first finger 60% of the way along Groceries' slider. The page doesn't zoom. Groceries rises from $520 to $760, Fun and Eating out are drained, and that's saved. Stopping a flick with a finger on that slider raised it to $810. Both act like a tap there, and "Put back" or Undo works until a reload. Should a finger have to take the thumb, or move sideways, before a slider moves?
