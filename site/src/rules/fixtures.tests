@@ -3,7 +3,7 @@ import ./bank { BillId }
 import ./budget { Budget, Paycheck }
 import ./calendar { Schedule }
 import ./category { Bill, Category }
-import ./money { Balance }
+import ./money { Balance, Cents }
 
 // April 2027 has 30 days, and begins on a Thursday.
 pub const april = YearMonth { year: 2027, month: 4 }
@@ -64,6 +64,14 @@ pub fn august_budget(is_friday_before: Bool) -> Budget {
       Category { id: 3, name: "Car", emblem: :car, bills: [loan] },
     ],
   }
+}
+
+// The same bills and food, with other pay that comes the Friday before, and this balance.
+pub fn friday_budget(pay: Cents, schedule: Schedule, amount: Balance, date: Str) -> Budget {
+  var budget = august_budget(true)
+  budget.put_paycheck(Paycheck { ..budget.paychecks[0], amount: pay, schedule })
+  budget.enter_balance(amount, Date.parse(date) else panic("that isn't a date"))
+  budget
 }
 
 pub const rent_id = BillId { category: 2, bill: 1 }

@@ -4,7 +4,7 @@ import time { YearMonth }
 import ../driving { enter_balance, open_with, text_of }
 import ../rules/budget { Budget }
 import ../rules/category { Category }
-import ../rules/fixtures { august_budget }
+import ../rules/fixtures { august_budget, friday_budget }
 
 with test_tabs
 
@@ -189,6 +189,43 @@ test "pay that's due on Sunday the 1st is July's, and July's last card covers al
   expect text_of(tab, ".equation dd") == "$0 | $2,220 | −$2,220"
   expect text_of(tab, ".verdict > *")
     == "Every bill clears | The tightest day is Aug 31, with $240 left."
+}
+
+test "August's pay counts in August, though it reaches the balance on July 30" {
+  tab = open_with(friday_budget(240_000, :monthly(1), 30_000, "2027-07-01"))
+  expect text_of(tab, ".equation dd") == "$2,400 | $2,220 | $180"
+  expect text_of(tab, ".paycheck") == "Job $2,400 · 1st" and tab.count(css(".movement button")) == 0
+  expect tab.is_visible("Jul 30: $2,900") and text_of(tab, ".ends-with") == "$2,880"
+  expect text_of(tab, ".span > *") == "Jul 1–29 | $2,400 pay | Jul 30–Aug 31 | $2,400 pay"
+  tab.click("Next month")
+  expect text_of(tab, ".equation dd") == "$2,400 | $2,220 | $180"
+  expect text_of(tab, ".paycheck") == "Job $2,400 · Jul 30"
+  expect tab.count(css(".movement button")) == 0 and text_of(tab, ".ends-with") == "$660"
+  expect text_of(tab, ".span > *") == "Aug 1–31 | Paid Jul 30"
+  tab.click("Previous month")
+  tab.type("Food amount", "1000")
+  tab.press("enter")
+  expect tab.value("Food amount") == "$800"
+}
+
+test "a version has the same pay for each month as a plan that differs only in its checkbox" {
+  tab = open_with(friday_budget(140_000, :twice_monthly(1, 15), 30_000, "2027-07-01"))
+  tab.type("Version name", "Friday")
+  tab.press("enter")
+  toggle(tab)
+  for press in ["Next month", "Previous month"] {
+    expect text_of(tab, ".equation dd") == "$2,800 | $2,220 | $580"
+    expect text_of(tab, ".other-pay") == "Pay differs: $2,800 this month"
+    tab.click(press)
+  }
+
+  expect text_of(tab, "tr:has(.other-pay) .ends-with") == "$2,280"
+  expect text_of(tab, "tr:not(:has(.other-pay)) .ends-with") == "$880"
+  for press in ["Open Friday", "Replace it"] { tab.click(press) }
+  expect text_of(tab, ".paycheck") == "Job $1,400 · 1st, 15th"
+  tab.click("Next month")
+  expect text_of(tab, ".paycheck") == "Job $1,400 · Jul 30, 13th"
+  expect text_of(tab, ".span span") == "Paid Jul 30 | $1,400 pay"
 }
 
 test "a form that was open while another tab ticked the checkbox doesn't clear it" {
