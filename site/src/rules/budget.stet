@@ -2,12 +2,12 @@
 import json { Json }
 import time { Date, Day, YearMonth }
 import ./bank { BankBalance }
-import ./calendar { Schedule, last_day }
+import ./calendar { Schedule, last_day, payments_through }
 import ./category { Category, Name }
 import ./giving { amount_of, gave_in_order, gave_shares, spare_of, total_of }
 import ./ledger
 import ./money { Balance, Cents, max_cents }
-import ./paydays { arrivals_through }
+import ./paydays
 
 const months_carried = 12
 
@@ -83,8 +83,9 @@ pub fn Budget.enter_balance(edit self, amount: Balance, date: Date) {
 
 pub fn Paycheck.total_in(self, month: YearMonth) -> Int { @amount * paydays.of(self, month).size }
 
+// Each payment counts in the month that it's due, whenever it arrives.
 pub spec fn income_of(month: YearMonth, paychecks: [Paycheck]) -> Int {
-  paychecks.sum(paycheck => paycheck.amount * arrivals_through(paycheck, month, last_day(month)))
+  paychecks.sum(it => it.amount * payments_through(it.schedule, month, last_day(month)))
 }
 
 pub spec fn unassigned_of(budget: Budget) -> Int {

@@ -6,6 +6,29 @@ test "income counts each payday" {
   expect small_budget().unassigned() == 5000
 }
 
+test "pay that goes by dates is the same in every month, whatever its Friday checkbox says" (
+  month: time.Month,
+  second: time.Day,
+  is_friday_before: Bool,
+) {
+  for year in 2027..=2033 {
+    for first in 1..=31 {
+      paychecks: List<Paycheck> = [
+        Paycheck { id: 1, name: "Job", amount: 100, schedule: :monthly(first), is_friday_before },
+        Paycheck {
+          id: 2,
+          name: "Tips",
+          amount: 1,
+          schedule: :twice_monthly(first, second),
+          is_friday_before,
+        },
+      ]
+      expect Budget { ..small_budget(), month: YearMonth { year, month }, paychecks }.income()
+        == 102
+    }
+  }
+}
+
 test "a raise uses the unassigned money before any category gives" {
   raised = small_budget().with_flexible(3, 4999)
   expect amounts(raised) == [10_000, 20_000, 45_000, 124_999]

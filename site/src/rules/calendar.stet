@@ -48,6 +48,10 @@ pub spec fn payments_on(schedule: Schedule, month: YearMonth, day: Int) -> Int {
   }
 }
 
+pub spec fn payments_through(schedule: Schedule, month: YearMonth, last: Int) -> Int {
+  range_list(1, last + 1).sum(day => payments_on(schedule, month, day))
+}
+
 pub fn length(month: YearMonth) -> Day {
   claim result >= 28 and result == last_day(month)
 

@@ -2,7 +2,7 @@
 import json { Json }
 import time { YearMonth }
 import ./bank
-import ./budget { Budget, Paycheck }
+import ./budget { Budget, Paycheck, income_of }
 import ./category { Category, Name }
 import ./forecast { Forecast, Low }
 
@@ -31,7 +31,11 @@ pub fn Version.matches(self, budget: Budget) -> Bool {
   @paychecks == budget.paychecks and @categories == budget.categories
 }
 
-pub fn Version.income(self, month: YearMonth) -> Int { @paychecks.sum(it => it.total_in(month)) }
+pub fn Version.income(self, month: YearMonth) -> Int {
+  claim result == income_of(month, @paychecks)
+
+  @paychecks.sum(it => it.total_in(month))
+}
 
 // Saves the budget on screen, in place of any version that has this name.
 pub fn Household.save_version(edit self, name: Name) {
