@@ -7,10 +7,6 @@ A monthly household budget in which you decide which categories give way first, 
     stet prove          # proves the claims
     stet release        # writes the site to site/dist
 
-## A question for the owner
-
-Which month's pay should include a paycheck that a weekend moves into the month before? For now it's the month that it arrives in, so the month's pay always agrees with the pay's button and the strip. The cost is that someone who's paid on the 1st sees extra unassigned money in July 2027, and a plan that's over its pay in August. The daily balances don't depend on the answer.
-
 ## Using it
 
 The first visit shows an example household. Play with that, or press **Start my own**.
@@ -26,6 +22,7 @@ Undo takes back the last 200 changes, until the page is reloaded or is changed i
 ## The rules that it keeps
 
 - **The categories and the unassigned money add up to the month's pay, to the cent.**
+- **Each paycheck counts in exactly one month's pay, the one that it's due in,** whatever its Friday checkbox says.
 - **Whether a slider or a bill rose, a category gives nothing while an earlier one that's free to give is above its floor.** Unassigned money goes before any of them.
 - **"Every bill clears" appears only if no day ends overdrawn from the balance's date, or a later month's 1st, until next month's first payday,** or to the end of next month if weekend pay leaves it without one. Nothing later is checked.
 - **From the balance's date on, every paycheck and bill counts exactly once, unless it's already in the balance, and then never.**
@@ -45,6 +42,7 @@ The owner has also settled these:
 - **The balance carries.** Each of the next twelve months starts from what the month before ends with, with the same categories, undrained. So a change that's made there also changes the months leading up to it. Earlier and later months have no balances, verdict, advice or ranking, but their sliders and versions still work.
 - **Weekend pay.** Each paycheck that comes once or twice a month has a checkbox, "Comes the Friday before, if it's a weekend". It starts off, as it is in the example and in old budgets, versions and backups, and saving the pay as weekly or every two weeks clears it. With it on, pay that's due on a Saturday or Sunday arrives on the Friday just before. A date that the month lacks becomes its last day first. **Holidays are ignored,** and bills don't move.
 - **That Friday is then the payday:** on the pay's button, the strip and the cards, for the added days, for spending over the paydays, and for "already in". The day's list says which date the pay was due. The form keeps the usual dates.
+- **Pay that's due on the 1st or 2nd can arrive in the month before.** It reaches the balance then, but counts in its own month's pay, unassigned money and versions' totals. The pay's button lists the month's own paychecks by the days that they arrive, as in "Jul 30, 13th", and a card that would say "No pay yet" says "Paid Jul 30".
 - **Added days.** The last stretch runs to the day before next month's first payday, with the same categories, undrained. No days are added if pay comes on the 1st, or there's no pay. They count in the verdict, the last card, the tightest day, the days overdrawn and the ranking, where each version runs to its own next payday. The month's pay, its unassigned money and "Month ends with" leave them out. A version that's drawn over the strip stops where either ends.
 - **Advice.** A due date is suggested only if, with the bill moved in both months, no day ends overdrawn, added days included. Nothing later is checked, so the date may not suit a later month. Any bill may move to any later payday of the month on screen: the smallest bill first, and then the shortest delay. Only the pay's usual dates are offered, and never the Friday that a weekend moves one to. A payday on the month's last day is suggested, and saved, as "the last day".
 - **A dearer bill.** A saved category's own flexible money takes its turn in the order. It's spared only if the category is new or padlocked, or that save changed its flexible amount.
@@ -69,8 +67,7 @@ Where the brief is silent, these were chosen:
 - A ticked bill that's due on the balance's own date is named as paid early.
 - Advice may name a payday that's before the balance's date, since the new due date also holds next month.
 - A payday is any day that a paycheck arrives on, even one of $0. December 9999 has no next month, and so no added days.
-- Pay that's due on the 1st or 2nd can arrive on the last Friday of the month before. It then counts in that month's pay, and not in the month that it was due. So one month has a payday more and the next has one fewer, or none, and the page treats that like any month with fewer paydays.
-- If there's pay, but next month has no payday, all of next month's days are added, and nothing after them is checked. In a month with no payday, the pay's button says "came last month", and spending over the paydays is taken on the 1st.
+- If there's pay, but next month has no payday, all of next month's days are added, and nothing after them is checked. In a month with no payday, spending over the paydays is taken on the 1st.
 - The Friday checkbox keeps its tick while another schedule is tried in the form, until that's saved.
 - Where the strip's days are too narrow for a number and a space, about one in three is numbered. Today always is.
 - A bill that bounces in both months is named once.
@@ -90,7 +87,7 @@ The proofs take the ticks and the pay's dates as given, so they don't show that 
 
 A *run* is a series of moves on one slider, and letting go doesn't end it. What's said of a slider here is measured from where its run began, and not from its last stop.
 
-- The categories and the unassigned money add up to the pay, with every payday counted. Unassigned money is whatever is left, and may be negative. The calendar itself comes from Stet's library.
+- The categories and the unassigned money add up to the pay, which counts each payment that's due in the month, whenever it arrives. A version's total is counted in the same way. Unassigned money is whatever is left, and may be negative. The calendar itself comes from Stet's library.
 - When you move a slider, save a category or press Drain, the categories give in order, never go below their floors, and give nothing if they're padlocked. The only others to miss their turn are the slider's own, and a saved one that's new or had its flexible amount changed. The pay, the month, and the balance's amount and date stay as they were.
 - A slider goes as far toward what was asked as its floor and the others allow. They give exactly what the unassigned money doesn't cover. A slider never leaves the plan further over its pay than it was when the run began.
 - When you save a category, the categories give exactly what the change costs beyond the unassigned money, or else all that they can. They give nothing toward what the plan was already over by.
@@ -101,7 +98,7 @@ A *run* is a series of moves on one slider, and letting go doesn't end it. What'
 - With the checkbox on, each payment arrives on a weekday, from zero to two days before it's due. A Friday brings its own pay and its weekend's, and any other weekday brings just its own.
 - Each payment that's due arrives exactly once, in that month or the one before. That leaves out January of the year 0, which has no month before it.
 - With the checkbox off, pay arrives just on its usual dates, and every month has a payday. That the page's figures are then as they were before there was a checkbox is only tested.
-- The month's pay, the forecast, the cards and spending over the paydays all go by the day that pay arrives. The pay's button, whether its tick is shown, and the due date in a day's list are only tested.
+- The forecast, the cards and spending over the paydays all go by the day that pay arrives. The pay's button, a card's "Paid Jul 30", whether the pay's tick is shown, and the due date in a day's list are only tested.
 
 **Away and back**
 
@@ -123,7 +120,7 @@ These proofs start from the notch that the browser reports, and use a copy of th
 **The month**
 
 - From the balance's date on, each paycheck and share of flexible money falls on its own day, unless it's pay that's already in. A ticked bill isn't taken in the balance's month. Any other is taken once a month, on its due date or the balance's date, whichever is later. Each day's balance is the day before's plus those sums, and earlier days have none.
-- A month ends with what it starts with, plus the unassigned money, leaving out the pay, ticked bills and spending that are already in the balance. In the months after the balance's, nothing is left out.
+- A month ends with what it starts with, plus the pay that arrives in it, less the categories, leaving out the pay, ticked bills and spending that are already in the balance. In the months after the balance's, nothing is left out.
 - The forecast runs to the day before next month's first payday, however small that pay is, and says nothing of later days. If weekend pay leaves next month with no payday, it stops at that month's end, even if the next pay is later still.
 - Next month starts with what this one ends with, and gives each added day the same balance. "Month ends with" leaves those days out. The dates that they're labeled with are only tested.
 - The tightest day is the first of those with the lowest balance. It's at or above zero exactly when no day of the forecast ends overdrawn. That the verdict's words follow from it is only tested.

@@ -7,7 +7,6 @@ import ./category { Category, Name }
 import ./giving { amount_of, gave_in_order, gave_shares, spare_of, total_of }
 import ./ledger
 import ./money { Balance, Cents, max_cents }
-import ./paydays
 
 const months_carried = 12
 
@@ -81,7 +80,7 @@ pub fn Budget.enter_balance(edit self, amount: Balance, date: Date) {
   @show_balance_month()
 }
 
-pub fn Paycheck.total_in(self, month: YearMonth) -> Int { @amount * paydays.of(self, month).size }
+pub fn Paycheck.total_in(self, month: YearMonth) -> Int { @amount * @schedule.days_in(month).size }
 
 // Each payment counts in the month that it's due, whenever it arrives.
 pub spec fn income_of(month: YearMonth, paychecks: [Paycheck]) -> Int {

@@ -86,6 +86,10 @@ pub fn Schedule.days_in(self, month: YearMonth) -> List<Day> {
     result.count(it => it == day) == payments_on(self, month, day)
   }
 
+  claim result.size == payments_through(self, month, last_day(month)) by {
+    counts_add_up(result, self, month, last_day(month))
+  }
+
   // No month loses a payment, however short it is.
   claim match self {
     :monthly(_) => result.size == 1
@@ -102,6 +106,21 @@ pub fn Schedule.days_in(self, month: YearMonth) -> List<Day> {
     ]
     :every_two_weeks(date) => days_in_step(month, date, 14)
     :weekly(date) => days_in_step(month, date, 7)
+  }
+}
+
+proof fn counts_add_up(days: [Day], schedule: Schedule, month: YearMonth, last: Int) {
+  require last >= 0
+  require every day in 1..=last {
+    days.count(it => it == day) == payments_on(schedule, month, day)
+  }
+
+  claim days.count(it => it <= last) == payments_through(schedule, month, last)
+
+  if last > 0 {
+    counts_add_up(days, schedule, month, last - 1)
+    prove days.count(it => it <= last)
+      == days.count(it => it <= last - 1) + days.count(it => it == last)
   }
 }
 

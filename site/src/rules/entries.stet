@@ -1,7 +1,7 @@
 // Turns a budget into the dated sums that go into and out of the account.
 import time { Date, Day }
 import ./bank { BillId }
-import ./budget { Budget, Paycheck, income_of, unassigned_of }
+import ./budget { Budget, Paycheck }
 import ./calendar { are_ascending, last_day }
 import ./category { Category, Emblem, Pace }
 import ./giving { total_of }
@@ -67,8 +67,8 @@ pub spec fn follow_ledger(dated: [Entry], budget: Budget) -> Bool {
 }
 
 pub fn of(budget: Budget) -> List<Entry> {
-  // Every cent of the budget lands on a day of its month.
-  claim result.sum(entry => entry.change) == unassigned_of(budget)
+  // Every cent of the categories, and of the pay that arrives, lands on a day of the month.
+  claim result.sum(entry => entry.change) == ledger.whole_change(budget)
   claim every entry in result { entry.day <= calendar.length(budget.month) }
   claim follow_ledger(result, budget)
   claim net_of(result) == ledger.still_to_come(budget)
@@ -155,9 +155,9 @@ pub fn on_day(dated: [Entry], day: Int) -> List<Entry> {
 
 fn pay_entries(budget: Budget) -> List<Entry> {
   spec month = budget.month
-  claim result.sum(entry => entry.change) == income_of(month, budget.paychecks)
+  claim result.sum(entry => entry.change) == ledger.pay_arriving(month, budget.paychecks)
   claim net_of(result)
-    == income_of(month, budget.paychecks)
+    == ledger.pay_arriving(month, budget.paychecks)
       - budget.paychecks.sum(it => ledger.received_of(it, budget))
   claim every entry in result { entry.kind is :pay }
   claim every day in 1..=last_day(month) { paid_on(result, day) == ledger.pay_due(budget, day) }
@@ -170,7 +170,7 @@ fn pay_entries(budget: Budget) -> List<Entry> {
   var entries = List<Entry>()
   for at, paycheck in budget.paychecks {
     invariant net_of(entries)
-      == income_of(month, budget.paychecks[..at])
+      == ledger.pay_arriving(month, budget.paychecks[..at])
         - budget.paychecks[..at].sum(it => ledger.received_of(it, budget))
     invariant every day in 1..=last_day(month) {
       due = budget.paychecks[..at].sum(it => it.amount * arrivals_on(it, month, day))

@@ -7,6 +7,7 @@ import ./calendar { last_day }
 import ./entries { Entry, Kind, billed_on, follow_ledger, net_of, paid_on, spent_on }
 import ./horizon
 import ./ledger
+import ./paydays
 
 // A day, counted from the 1st of the month and on into the next. In June, 31 is July 1.
 pub type Nth = Int where 1 <= it <= 62
@@ -90,10 +91,16 @@ fn opening_of(budget: Budget) -> Int {
     spec before = passed
     passed.month = from.plus_months(months) else panic("it's before the budget's own month")
     proof ledger.carries_over(before, passed)
-    carried += passed.unassigned()
+    carried += pay_arriving(passed) - passed.assigned()
   }
 
   carried
+}
+
+fn pay_arriving(budget: Budget) -> Int {
+  claim result == ledger.pay_arriving(budget.month, budget.paychecks)
+
+  budget.paychecks.sum(paycheck => paycheck.amount * paydays.of(paycheck, budget.month).size)
 }
 
 // A day has the same balance in both of the months that show it.

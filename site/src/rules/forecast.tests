@@ -66,7 +66,8 @@ test "no bill is unpaid in a month that's said to clear, and the stretches leave
     Forecast.of(starting_with(money.Balance.of(shortfall) else budget.balance.amount, budget))
   stretches = forecast.stretches()
   expect forecast.tightest().balance < 0 or stretches.all(it => it.unpaid.is_empty())
-  expect stretches.sum(it => it.pay) == budget.income()
+  expect stretches.sum(it => it.pay)
+    == budget.paychecks.sum(it => it.amount * walked_paydays(it, budget.month).size)
   last = forecast.date(forecast.last)
   due_again = budget.categories
     .flat_map(it => it.bills)
@@ -201,16 +202,16 @@ test "pay on the balance's date counts unless it's already in" {
   expect Forecast.of(budget).balance_after(15) == expected
 }
 
-test "pay that comes in the month before counts there, and only there" {
+test "pay that comes in the month before reaches the balance there, but is its own month's pay" {
   var budget = august_budget(true)
   budget.paychecks[0].schedule = :twice_monthly(1, 16)
   budget.enter_balance(170_000, Date { year: 2027, month: 7, day: 1 })
   july = Forecast.of(budget)
-  expect budget.income() == 420_000
+  expect budget.income() == 280_000
   expect july.stretches().map(it => (Int(it.first), Int(it.last))) == [(1, 15), (16, 29), (30, 46)]
   budget.month.month = 8
   august = Forecast.of(budget)
-  expect budget.income() == 140_000 and august.opening == 368_000
+  expect budget.income() == 280_000 and august.opening == 368_000
   expect july.balance_after(32) == 246_000 and august.balance_after(1) == 246_000
 }
 
@@ -225,7 +226,7 @@ test "if next month's only pay comes in this one, all of next month is added" {
   expect july.tightest() == Low { day: 62, balance: -24_000 } and july.days_overdrawn() == 12
   budget.month.month = 8
   august = Forecast.of(budget)
-  expect budget.income() == 0 and august.balances == july.balances[31..]
+  expect budget.income() == 140_000 and august.balances == july.balances[31..]
 }
 
 type DueDates = List<(Pace, u16, Day, u16, Bool)> where it.size <= 4

@@ -2,9 +2,10 @@
 // terms, so nothing here may call the code that works a forecast out.
 import time { YearMonth }
 import ./bank { BillId }
-import ./budget { Budget, Paycheck, unassigned_of }
+import ./budget { Budget, Paycheck }
 import ./calendar { falls_on, last_day, weekday_on }
 import ./category { Bill, Category, Pace }
+import ./giving { total_of }
 import ./paydays { arrivals_on, arrivals_through }
 
 // How many months the budget's own comes after its balance's.
@@ -45,13 +46,22 @@ pub spec fn change_through(budget: Budget, day: Int) -> Int {
   after_bills - spending_due(budget, day)
 }
 
+// This differs from the month's own pay if a weekend moves a payment into the month before.
+pub spec fn pay_arriving(month: YearMonth, paychecks: [Paycheck]) -> Int {
+  paychecks.sum(paycheck => paycheck.amount * arrivals_through(paycheck, month, last_day(month)))
+}
+
+pub spec fn whole_change(budget: Budget) -> Int {
+  pay_arriving(budget.month, budget.paychecks) - total_of(budget.categories)
+}
+
 // All that the month has yet to bring, reckoned without putting anything on a day. It's each of the
 // month's sums once, less those that are already in the balance.
 pub spec fn still_to_come(budget: Budget) -> Int {
-  if months_on(budget) != 0 { return unassigned_of(budget) }
+  if months_on(budget) != 0 { return whole_change(budget) }
   received = budget.paychecks.sum(it => received_of(it, budget))
   gone = budget.categories.sum(it => ticked_in(it, budget) + spent_in(it, budget))
-  unassigned_of(budget) - received + gone
+  whole_change(budget) - received + gone
 }
 
 pub spec fn received_of(paycheck: Paycheck, budget: Budget) -> Int {

@@ -70,7 +70,16 @@ pub fn of(paycheck: Paycheck, month: YearMonth) -> List<Payday> {
   found
 }
 
-// Those of them that are due in `due_in`, which is this month or the next.
+// The dates on which this month's own payments arrive, some of which may be in the month before.
+pub fn dates_for(paycheck: Paycheck, month: YearMonth) -> List<Date> {
+  (month.plus_months(-1) else month).through(month).flat_map(
+    arrives_in => of(paycheck, arrives_in)
+      .filter(it => it.due.year_month() == month)
+      .map(it => calendar.date_in(arrives_in, it.day))
+  )
+}
+
+// The payments that arrive in this month and are due in `due_in`, which is this month or the next.
 fn arriving(paycheck: Paycheck, month: YearMonth, due_in: YearMonth) -> List<Payday> {
   proved require due_in == month or month.plus_months(1) == due_in
   claim every payday in result {

@@ -42,19 +42,34 @@ test "any paycheck comes when a walk back from each due date says" (
   expect of(paycheck, month).map(it => it.day) == walked_paydays(paycheck, month)
 }
 
+test "a month's own payments are listed by when they arrive, in whichever month or year" {
+  for (schedule, month, expected) in [
+    (Schedule.monthly(1), "2027-07", "2027-07-01"),
+    (Schedule.twice_monthly(15, 1), "2027-08", "2027-07-30 2027-08-13"),
+    (Schedule.twice_monthly(1, 2), "2028-01", "2027-12-31 2027-12-31"),
+    (Schedule.monthly(31), "2027-08", "2027-08-31"),
+  ] {
+    dates = dates_for(job(schedule), YearMonth.parse(month) else panic("that's a month"))
+    expect dates.map(it => "{it}").join(" ") == expected
+  }
+}
+
 // These years have a month of each length that begins on each weekday.
 test "over 28 years, each payment comes once, on a weekday, and at most two days early" {
   months = YearMonth { year: 2027, month: 1 }.through(YearMonth { year: 2054, month: 12 })
   for usual in 1..=31 {
-    var due = List<Date>()
+    var due = List<Date>(), arrived = List<Date>()
     for month in months {
       for payday in of(job(:monthly(usual)), month) {
         arrives = calendar.date_in(month, payday.day)
         expect arrives.weekday() <= 5 and 0 <= time.days_between(arrives, payday.due) <= 2
         due.push(payday.due)
+        arrived.push(arrives)
       }
     }
 
     expect due == months.map(month => calendar.date_in(month, usual))
+    expect months.map(month => dates_for(job(:monthly(usual)), month))
+      == arrived.chunks(1).map(it => it.list())
   }
 }

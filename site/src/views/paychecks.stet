@@ -1,4 +1,5 @@
 import icons { Icon }
+import locale
 import ../rules/budget { Paycheck }
 import ../rules/money { dollars }
 import ../rules/paydays
@@ -36,7 +37,10 @@ view PayButton(paycheck: Paycheck) {
 }
 
 fn summary(paycheck: Paycheck) -> Text {
-  days = paydays.of(paycheck, state.budget.month).map(it => words.ordinal(it.day))
-  listed = if days.is_empty() { "came last month" } else { days.join(", ") }
-  "{dollars(paycheck.amount)} · {listed}"
+  month = state.budget.month
+  days = paydays.dates_for(paycheck, month).map(date => {
+    if date.year_month() == month { words.ordinal(date.day) } else { locale.date(date, :month_and_day) }
+  })
+
+  "{dollars(paycheck.amount)} · {days.join(", ")}"
 }

@@ -1,6 +1,9 @@
 import icons { Icon }
+import locale
 import ../rules/forecast { Forecast, Stretch }
 import ../rules/money { dollars }
+import ../rules/paydays
+import ../state
 import ./amounts { Dollars }
 import ./words
 
@@ -35,7 +38,11 @@ fn span(forecast: Forecast, stretch: Stretch) -> Text {
 fn pay(forecast: Forecast, stretch: Stretch) -> Text {
   if stretch.pay > 0 { return "{dollars(stretch.pay)} pay" }
   if forecast.pay_on(stretch.first).any(it => it.is_settled) { return "Pay already in" }
-  if forecast.first > 1 { "No pay" } else { "No pay yet" }
+  if forecast.first > 1 { return "No pay" }
+  came = state.budget.paychecks
+    .flat_map(it => paydays.dates_for(it, forecast.month))
+    .first_where(date => date.year_month() != forecast.month) else return "No pay yet"
+  "Paid {locale.date(came, :month_and_day)}"
 }
 
 fn outcome(stretch: Stretch) -> Text {

@@ -3,6 +3,7 @@ import test_tabs { BrowserTab, css, open_tab }
 import time { YearMonth }
 import ../driving { enter_balance, open_with, text_of }
 import ../rules/budget { Budget }
+import ../rules/calendar { Schedule }
 import ../rules/category { Category }
 import ../rules/fixtures { august_budget, friday_budget }
 
@@ -172,21 +173,21 @@ test "pay that goes by weeks has no checkbox, and saving it clears the tick" {
   expect not tab.is_checked(checkbox)
 }
 
-test "pay that's due on Sunday the 1st is July's, and July's last card covers all of August" {
+test "pay that's due on Sunday the 1st comes in July, whose last card covers all of August" {
   var budget = august_budget(true)
   budget.paychecks[0].amount = 240_000
   budget.paychecks[0].schedule = :monthly(1)
   tab = open_with(budget)
   enter_balance(tab, "100", "2027-07-30")
-  expect text_of(tab, ".paycheck") == "Job $2,400 · 1st, 30th"
-  expect text_of(tab, ".equation dd") == "$4,800 | $2,220 | $2,580"
+  expect text_of(tab, ".paycheck") == "Job $2,400 · 1st"
+  expect text_of(tab, ".equation dd") == "$2,400 | $2,220 | $180"
   expect text_of(tab, ".span > *") == "Jul 30–Aug 31 | $2,400 pay"
   expect tab.is_visible("Pay already in") and tab.is_visible("Aug 31: $240")
   tab.click("Jul 30: $2,480")
   expect text_of(tab, ".day-detail li") == "Job +$2,400 (was due Aug 1) | Food −$20"
   tab.click("Next month")
-  expect text_of(tab, ".paycheck") == "Job $2,400 · came last month"
-  expect text_of(tab, ".equation dd") == "$0 | $2,220 | −$2,220"
+  expect text_of(tab, ".paycheck") == "Job $2,400 · Jul 30"
+  expect text_of(tab, ".equation dd") == "$2,400 | $2,220 | $180"
   expect text_of(tab, ".verdict > *")
     == "Every bill clears | The tightest day is Aug 31, with $240 left."
 }
@@ -206,6 +207,16 @@ test "August's pay counts in August, though it reaches the balance on July 30" {
   tab.type("Food amount", "1000")
   tab.press("enter")
   expect tab.value("Food amount") == "$800"
+}
+
+test "a card says when pay came only if that's the month's own, and the card starts the month" {
+  (schedule, date, expected) = each(
+    (Schedule.monthly(1), "2028-01-01", "Paid Dec 31"),
+    (Schedule.monthly(1), "2028-01-02", "No pay"),
+    (Schedule.twice_monthly(15, 31), "2027-08-01", "No pay yet"),
+  )
+  tab = open_with(friday_budget(240_000, schedule, 0, date))
+  expect text_of(tab, ".stretches li:first-child .span span") == expected
 }
 
 test "a version has the same pay for each month as a plan that differs only in its checkbox" {
