@@ -1,7 +1,9 @@
 import test_tabs { BrowserTab, css, open_tab }
 import ../driving { amounts, balance_shown, enter_balance, open_small, open_with, slider, text_of }
 import ../rules/category { Bill }
-import ../rules/fixtures { june_budget, loan_id, small_budget, starting_with, tenth_of_june }
+import ../rules/fixtures {
+  august_budget, june_budget, loan_id, small_budget, starting_with, tenth_of_june,
+}
 
 with test_tabs
 
@@ -251,4 +253,47 @@ test "versions share the balance and its ticks, and opening one gives the figure
   for press in ["Open Cheaper car", "What has gone through"] { tab.click(press) }
   expect tab.is_checked("Loan already paid") and balance_shown(tab) == "$300 on Jun 10, 2027"
   expect text_of(tab, ".verdict p") == "The tightest day is Jul 12, with $89 left."
+}
+
+// Enters $900 on this date, toggles Loan's tick, and saves the plan as "Now".
+fn open_with_loan_toggled(date: Str) -> BrowserTab {
+  tab = open_with(august_budget(true))
+  enter_balance(tab, "900", date)
+  tab.click("Loan already paid")
+  save_as(tab, "Now")
+  tab.click("Edit Car")
+  tab
+}
+
+fn expect_loan_overdue_in_now(tab: BrowserTab) {
+  for press in ["Open Now", "Replace it"] { tab.click(press) }
+  expect not tab.is_checked("Loan already paid")
+  expect text_of(tab, ".gone-through p, .verdict h2")
+    == "Overdue: Loan | You’re $229.38 short on Sep 14"
+}
+
+test "deleting a category leaves its bill overdue in a version, through a later balance too" {
+  tab = open_with_loan_toggled("2027-08-20")
+  tab.click("Delete")
+  figures = "Your plan now | $570.62 on Sep 14 | $2,060 | Now | −$229.38 on Sep 14 | $1,660"
+  expect text_of(tab, ".versions :is(.name, .tightest, .ends-with)") == figures
+  tab.reload()
+  enter_balance(tab, "800", "2027-08-25")
+  expect text_of(tab, ".versions :is(.name, .tightest, .ends-with)") == figures
+  expect_loan_overdue_in_now(tab)
+}
+
+test "renaming a category leaves its bill overdue in a version" {
+  tab = open_with_loan_toggled("2027-08-20")
+  tab.type("Name", "Auto")
+  tab.click("Save")
+  expect text_of(tab, ".tightest") == "−$229.38 on Sep 14 | −$229.38 on Sep 14"
+  expect_loan_overdue_in_now(tab)
+}
+
+test "renaming a bill that was paid early leaves it paid in a version" {
+  tab = open_with_loan_toggled("2027-08-10")
+  tab.type("Bill 1 name", "Lease")
+  tab.click("Save")
+  expect text_of(tab, ".ends-with") == "$3,260 | $3,260"
 }
