@@ -26,6 +26,35 @@ pub spec fn is_same_reading(one: BankBalance, other: BankBalance) -> Bool {
   one.amount == other.amount and one.date == other.date and one.is_pay_in == other.is_pay_in
 }
 
+// A version knows a bill by its names. So each bill of `plan` either still has those in `changed`,
+// or has its tick set aside under them.
+pub spec fn keeps_ticks(
+  was: BankBalance,
+  plan: [Category],
+  aside: [Tick],
+  changed: [Category],
+) -> Bool {
+  every category in plan {
+    every bill in category.bills {
+      id = BillId { category: category.id, bill: bill.id }
+      is_in(changed, id, category.name, bill.name) or any tick in aside {
+        tick.id == id
+          and tick.category == category.name
+          and tick.bill == bill
+          and tick.is_paid == was.paid.has(id)
+      }
+    }
+  }
+}
+
+spec fn is_in(plan: [Category], id: BillId, category_name: Str, bill_name: Str) -> Bool {
+  any category in plan {
+    category.id == id.category
+      and category.name == category_name
+      and any bill in category.bills { bill.id == id.bill and bill.name == bill_name }
+  }
+}
+
 pub fn BankBalance.ticks(self, categories: [Category]) -> List<Tick> {
   categories.flat_map(category => category.bills.map(bill => {
     id = BillId { category: category.id, bill: bill.id }

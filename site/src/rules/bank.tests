@@ -184,3 +184,66 @@ test "after any steps, bills with distinct names have the ticks that a list by n
     expect household.read(json.encode(Household { budget }))?.budget == budget
   }
 }
+
+// Both bills and categories may share names, and a version's bills needn't be the plan's own.
+type Two = Int where 0 <= it <= 1
+type Plan = List<(Two, Few, List<(Two, Two)>)> where it.size <= 2
+
+fn planned(plan: Plan) -> Version {
+  categories = List.filled_by(plan.size, id => {
+    (name, first_id, due) = plan[id]
+    bills = List.filled_by(due.size, at => Bill {
+      id: first_id * 3 - at,
+      name: "Bill {due[at].0}",
+      amount: 100,
+      day: 10 + 10 * due[at].1,
+    })
+
+    Category { id, name: "Category {name}", bills }
+  })
+
+  Version { name: "Drawn", paychecks: [], categories }
+}
+
+type Change = rename_bill(Few, Few) | delete_bill(Few) | rename_category(Few) | delete_category
+
+fn make(edit budget: Budget, at: Two, change: Change) {
+  var category = copy (budget.categories.get(at) else return)
+  match change {
+    :rename_bill(which, name) => if which < category.bills.size {
+      category.bills[which].name = "Bill {name}"
+    }
+    :delete_bill(which) => if which < category.bills.size { _ = category.bills.remove(which) }
+    :rename_category(name) => category.name = "Category {name}"
+    :delete_category => return budget.delete_category(category.id)
+  }
+
+  budget.put_category(category)
+}
+
+test "renaming or deleting changes no tick in any version, other than under the new names" (
+  plan: Plan,
+  others: [Plan; 3],
+  ticks: List<Bool>,
+  changes: List<(Two, Change)>,
+) {
+  var budget = planned(plan).applied_to(planned(others[0]).applied_to(Budget(0, june(15))))
+  for at, tick in budget.balance.ticks(budget.categories) {
+    budget.balance.set_tick(tick.id, ticks.get(at) else (at % 2 == 0))
+  }
+
+  for (at, change) in changes {
+    before = copy budget
+    make(edit budget, at, change)
+    had = before.balance.ticks(before.categories)
+    renamed = budget.balance.ticks(budget.categories)
+      .filter(now => not had.any(it => it.is_like(now, :same_bill)))
+    for version in [planned(plan)] + others.map(planned) {
+      (was, now) = (version.applied_to(before).balance, version.applied_to(budget).balance)
+      for tick in was.ticks(version.categories) {
+        has_new_names = renamed.any(it => it.is_like(tick, :same_names))
+        expect has_new_names or now.paid.has(tick.id) == tick.is_paid
+      }
+    }
+  }
+}

@@ -195,6 +195,7 @@ pub fn Budget.put_category(edit self, category: Category) -> ignorable Size {
     is_new_bill or @balance.paid.has(id) == (old @balance.paid).has(id)
   }
 
+  claim bank.keeps_ticks(old @balance, before, @balance.set_aside, @categories)
   claim if is_spared { identical(@categories[result], category) }
   claim gave_in_order(asked, @categories, excused)
 
@@ -227,6 +228,15 @@ pub fn Budget.put_category(edit self, category: Category) -> ignorable Size {
   need = max(@overrun() - was_over, 0)
   giving.drain(edit @categories, need, if takes_its_turn { none } else { at })
   at
+}
+
+pub fn Budget.delete_category(edit self, id: Int) {
+  claim identical(self, Budget { ..old self, categories: @categories, balance: @balance })
+  claim @categories == (old @categories).filter(other => other.id != id)
+  claim bank.is_same_reading(@balance, old @balance) and @balance.paid == old @balance.paid
+  claim bank.keeps_ticks(old @balance, old @categories, @balance.set_aside, @categories)
+
+  @categories.retain(other => other.id != id)
 }
 
 // How much more the plan costs than the month's pay.

@@ -34,9 +34,7 @@ pub view CategoryDialog(category: Category?, on.close) {
 
   fn delete() {
     deleted = @id
-    if state.change_budget(budget => budget.categories.retain(other => other.id != deleted)) {
-      on.close()
-    }
+    if state.change_budget(budget => budget.delete_category(deleted)) { on.close() }
   }
 
   <dialog.AlertDialog
