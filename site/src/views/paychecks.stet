@@ -39,7 +39,11 @@ view PayButton(paycheck: Paycheck) {
 fn summary(paycheck: Paycheck) -> Text {
   month = state.budget.month
   days = paydays.dates_for(paycheck, month).map(date => {
-    if date.year_month() == month { words.ordinal(date.day) } else { locale.date(date, :month_and_day) }
+    if date.year_month() == month {
+      words.ordinal(date.day)
+    } else {
+      locale.date(date, :month_and_day)
+    }
   })
 
   "{dollars(paycheck.amount)} · {days.join(", ")}"

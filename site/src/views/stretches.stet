@@ -40,8 +40,9 @@ fn pay(forecast: Forecast, stretch: Stretch) -> Text {
   if forecast.pay_on(stretch.first).any(it => it.is_settled) { return "Pay already in" }
   if forecast.first > 1 { return "No pay" }
   came = state.budget.paychecks
-    .flat_map(it => paydays.dates_for(it, forecast.month))
-    .first_where(date => date.year_month() != forecast.month) else return "No pay yet"
+      .flat_map(it => paydays.dates_for(it, forecast.month))
+      .first_where(date => date.year_month() != forecast.month)
+    else return "No pay yet"
   "Paid {locale.date(came, :month_and_day)}"
 }
 
