@@ -26,6 +26,7 @@ Undo takes back the last 200 changes, until the page is reloaded or is changed i
 - **Whether a slider or a bill rose, a category gives nothing while an earlier one that's free to give is above its floor.** Unassigned money goes before any of them.
 - **"Every bill clears" appears only if no day ends overdrawn from the balance's date, or a later month's 1st, until next month's first payday,** or to the end of next month if weekend pay leaves it without one. Nothing later is checked.
 - **From the balance's date on, every paycheck and bill counts exactly once, unless it's already in the balance, and then never.**
+- **Renaming or deleting a bill, or its category, never changes that bill's tick in a version that has it under its old names.**
 - **A day has the same balance in every month that shows it,** to the cent.
 - **No slider, category, pay, version or change of month alters the balance that you entered, or its date.**
 - **Pay that's set to come the Friday before never arrives on a weekend, never late, and never more than two days early.** With that checkbox off, pay arrives on its usual dates.
@@ -47,6 +48,7 @@ The owner has also settled these:
 - **Advice.** A due date is suggested only if, with the bill moved in both months, no day ends overdrawn, added days included. Nothing later is checked, so the date may not suit a later month. Any bill may move to any later payday of the month on screen: the smallest bill first, and then the shortest delay. Only the pay's usual dates are offered, and never the Friday that a weekend moves one to. A payday on the month's last day is suggested, and saved, as "the last day".
 - **A dearer bill.** A saved category's own flexible money takes its turn in the order. It's spared only if the category is new or padlocked, or that save changed its flexible amount.
 - **Versions** share the one balance, and each is carried forward by its own pay and categories. A version's bill takes the tick of the plan's bill with the same name, in a category of the same name, and otherwise goes by its date. Opening one gives the figures that its row showed, and loses no tick.
+- **When a bill or its category is renamed or deleted,** versions that have the bill under its old names keep the tick that it had then. Later balances treat that tick like any other. **It doesn't follow later ticks on the renamed bill.** A newly added bill still starts by its date.
 - **A version keeps its own pay and padlocks.** One whose pay differs from the plan's, in amounts, schedules or the Friday checkbox, says so in its row, with its total for the month. Opening one asks first, and only once, if it would change the pay, change or remove a padlocked amount, or replace a plan that isn't saved.
 - **Saved text that can't be read** is set aside. While any is, the page offers to download it unchanged, or to discard it, after asking.
 - **A new category** starts with the first colored picture that's unused, or the bag if none is left. With no pay and no categories, there's no tightest day and no green card.
@@ -60,7 +62,8 @@ Where the brief is silent, these were chosen:
 - Less pay, or a month with fewer paydays, drains nothing by itself. The page says how far over the plan is, and one button drains that in order.
 - A padlock stops sliders and draining. The category's own form can still change it.
 - Within a day, pay arrives first, then bills are taken, and then flexible money is spent. A day's bills clear only if there's enough for all of them. A date that a month lacks falls on its last day.
-- A version that lacks a bill keeps that bill's tick aside while it's open, for the next version that has the bill. Later balances treat that tick like any other. Deleting a bill drops its tick.
+- A version that lacks a bill keeps that bill's tick aside while it's open, for the next version that has the bill. Later balances treat that tick like any other.
+- A version keeps a renamed or deleted bill's tick even if another bill is then given those names. It shares the plan's tick again once it's opened, or the renamed bill gets its old names back.
 - Where bills share a name, each tick goes to one of a version's bills: the same bill if it's there, or else one that's due on the same day, or else the first. Any that are left over go by their dates.
 - The ticks are shown in the balance's month alone, and open when a balance is entered. The pay's tick is shown only while the plan has pay on that day, and versions share it.
 - A month with no balances still shows its days, with their pay and bills. Its versions are listed as they were saved. The twelfth month keeps its added days.
@@ -113,7 +116,8 @@ These proofs start from the notch that the browser reports, and use a copy of th
 **The balance**
 
 - Entering a balance keeps just that amount and date, shows that month, and leaves the plan alone. The plan's ticks then follow the rules above for the same date, a later one in the month, and any other.
-- A slider, a padlock, saving pay, draining an overrun and a suggested due date change nothing of the balance or its ticks. Saving a category keeps the ticks of the bills that were there. Opening a version keeps the amount, the date and the pay's tick. That changing the month, deleting and reordering leave the balance alone is only tested, as is a new bill's first tick.
+- A slider, a padlock, saving pay, draining an overrun and a suggested due date change nothing of the balance or its ticks. Saving or deleting a category keeps the ticks of the bills that were there. Opening a version keeps the amount, the date and the pay's tick. That changing the month, deleting pay and reordering leave the balance alone is only tested, as is a new bill's first tick.
+- When a category is saved or deleted, each bill either still has its names, or has its tick set aside under the old ones. That a version then takes that tick, and keeps it through later changes, is only tested.
 - Versions are ranked in the balance's month and the next twelve, and in no others. That only those months get daily balances is checked each time they're worked out.
 - What's left to spend is a category's flexible money, less its shares before the balance's date.
 
@@ -138,7 +142,7 @@ These proofs start from the notch that the browser reports, and use a copy of th
 
 ## What's only tested
 
-Besides the above: reading and writing amounts, the names in a day's list, the count of overdrawn days, deleting and reordering, whether a version's pay differs, opening a version, which bills are named as overdue or paid early, the balance's age, Undo, saving, backups, old budgets, unreadable text, today's mark, that amounts fit, that day numbers stay apart, two tabs at once, the forms, and the figures, verdicts and drawings on the page.
+Besides the above: reading and writing amounts, the names in a day's list, the count of overdrawn days, deleting pay, reordering, whether a version's pay differs, opening a version, which bills are named as overdue or paid early, the balance's age, Undo, saving, backups, old budgets, unreadable text, today's mark, that amounts fit, that day numbers stay apart, two tabs at once, the forms, and the figures, verdicts and drawings on the page.
 
 Seven things are also compared with plain models. A raise is compared with moving one cent at a time, the paydays with stepping back from each due date, the unpaid bills with a walk through the days, thirteen months' balances with one unbroken walk, the versions' ticks with a list by name, and whether pay differs with a list of a year's deposits. The suggested due date is compared with trying every bill on every later usual payday, which is the only check that the best one is found.
 

@@ -9,7 +9,8 @@ pub data BillId { category: Int, bill: Int }
 
 // `paid` has the bills that are ticked. A deleted bill may linger there, where nothing looks for
 // it. `is_pay_in` is the tick for any pay that's dated the balance's own day. `set_aside` has
-// the ticks of bills that went when a version was opened, for the next version that has them.
+// the ticks of bills that were renamed or deleted, or went when a version was opened, for the
+// versions that have them.
 pub data BankBalance {
   amount: Balance,
   date: Date,
@@ -18,8 +19,9 @@ pub data BankBalance {
   set_aside: List<Tick> = [],
 }
 
-// A bill, and whether it's ticked.
-pub data Tick { key id: BillId, category: Name, bill: Bill, is_paid: Bool }
+// A bill, and whether it's ticked. One that was renamed or deleted has a `place`, which is how many
+// of the plan's bills with the same names came before it.
+pub data Tick { key id: BillId, category: Name, bill: Bill, is_paid: Bool, place: Size? = none }
 
 // They differ in their bills' ticks at most.
 pub spec fn is_same_reading(one: BankBalance, other: BankBalance) -> Bool {
@@ -34,17 +36,19 @@ pub spec fn keeps_ticks(
   aside: [Tick],
   changed: [Category],
 ) -> Bool {
+  opaque
+
   every category in plan {
     every bill in category.bills {
       id = BillId { category: category.id, bill: bill.id }
-      is_in(changed, id, category.name, bill.name) or any tick in aside {
-        tick.id == id
-          and tick.category == category.name
-          and tick.bill == bill
-          and tick.is_paid == was.paid.has(id)
-      }
+      is_in(changed, id, category.name, bill.name)
+        or is_among(Tick { id, category: category.name, bill, is_paid: was.paid.has(id) }, aside)
     }
   }
+}
+
+spec fn is_among(tick: Tick, aside: [Tick]) -> Bool {
+  any other in aside { Tick { ..other, place: tick.place } == tick }
 }
 
 spec fn is_in(plan: [Category], id: BillId, category_name: Str, bill_name: Str) -> Bool {
@@ -56,6 +60,13 @@ spec fn is_in(plan: [Category], id: BillId, category_name: Str, bill_name: Str) 
 }
 
 pub fn BankBalance.ticks(self, categories: [Category]) -> List<Tick> {
+  claim every category in categories {
+    every bill in category.bills {
+      id = BillId { category: category.id, bill: bill.id }
+      result.has(Tick { id, category: category.name, bill, is_paid: @paid.has(id) })
+    }
+  }
+
   categories.flat_map(category => category.bills.map(bill => {
     id = BillId { category: category.id, bill: bill.id }
     Tick { id, category: category.name, bill, is_paid: @paid.has(id) }
@@ -155,9 +166,43 @@ pub fn BankBalance.follow(edit self, earlier: Category?, saved: Category) {
     @set_tick(BillId { category: saved.id, bill: bill.id }, bill.day < @date.day)
   }
 
-  // A name that has just come into the plan now has its tick there.
+  // A name that has just come into the plan now has its tick there. That leaves out the tick of a
+  // bill that was renamed or deleted, or a new bill's date could make an old debt paid.
   @set_aside.retain(
-    tick => not tick.is_named_in(saved) or (earlier is some(was) and tick.is_named_in(was))
+    tick => tick.place is not none
+      or not tick.is_named_in(saved)
+      or (earlier is some(was) and tick.is_named_in(was))
+  )
+}
+
+// Sets aside the ticks, as they were, of the plan's bills that have been renamed or deleted in
+// `changed`. A bill that's back under its old names has just its own tick again.
+pub fn BankBalance.set_aside_missing(
+  edit self,
+  was: BankBalance,
+  plan: [Category],
+  changed: [Category],
+) {
+  claim identical(self, BankBalance { ..old self, set_aside: @set_aside })
+  claim keeps_ticks(was, plan, @set_aside, changed)
+
+  had = was.ticks(plan)
+  var missing = List<Tick>()
+  for at, tick in had {
+    invariant every done in had[..at] { done.is_in(changed) or is_among(done, missing) }
+
+    if tick.is_in(changed) { continue }
+    missing.push(Tick { ..tick, place: had[..at].count(it => it.is_like(tick, :same_names)) })
+  }
+
+  @set_aside = missing + @set_aside.filter(tick => not tick.is_in(changed))
+}
+
+fn Tick.is_in(self, plan: [Category]) -> Bool {
+  plan.any(
+    category => category.id == @id.category
+      and category.name == @category
+      and category.bills.any(bill => bill.id == @id.bill and bill.name == @bill.name)
   )
 }
 
@@ -182,12 +227,28 @@ fn Tick.is_like(self, other: Tick, likeness: Likeness) -> Bool {
   is_near and @bill.name == other.bill.name and @category == other.category
 }
 
+// The plan's ticks and those that are set aside. Namesakes are handed out in order, so one that was
+// renamed or deleted goes back in its place.
+fn BankBalance.all_ticks(self, plan: [Category]) -> List<Tick> {
+  var found = @ticks(plan)
+  for tick in @set_aside {
+    namesake_at = tick.place.map(place => {
+      positions = List.filled_by(found.size, at => at)
+      positions.filter(at => found[at].is_like(tick, :same_names)).get(place) else found.size
+    })
+
+    found.insert(namesake_at else found.size, tick)
+  }
+
+  found
+}
+
 // The same balance, with the plan's ticks handed to a version's bills. Each tick goes to one bill
 // at most, or else one payment would excuse two.
 pub fn BankBalance.for_version(self, plan: [Category], version: [Category]) -> BankBalance {
   claim is_same_reading(result, self)
 
-  var spare = @ticks(plan) + copy @set_aside
+  var spare = @all_ticks(plan)
   var waiting = @ticks(version), paid = List<BillId>()
   for likeness in Likeness.all {
     var unpaired = List<Tick>()

@@ -95,14 +95,45 @@ test "a tick that's set aside is treated by later balances like any other" {
   expect open(edit budget, Version.of("Back", tenth_of_june())) == expected
 }
 
-test "a bill that's deleted, or is added again, leaves no old tick for a version to find" {
-  var deleted = against_the_dates(), added = against_the_dates()
-  deleted.put_category(car("Car", []).categories[0])
-  _ = open(edit added, car("Car", []))
-  added.put_category(car("Car", [(7, "Loan", 20)]).categories[0])
-  for budget in [deleted, added] {
-    expect ticked(car("Car", [(1, "Loan", 20)]).applied_to(budget)) == ""
-  }
+test "a bill that's added while a version without it is open leaves no old tick to find" {
+  var budget = against_the_dates()
+  _ = open(edit budget, car("Car", []))
+  budget.put_category(car("Car", [(7, "Loan", 20)]).categories[0])
+  expect ticked(car("Car", [(1, "Loan", 20)]).applied_to(budget)) == ""
+}
+
+test "a deleted bill's tick is kept for a version, and a new namesake starts by its date" {
+  saved = car("Car", [(each(1, 8), "Loan", 20)])
+  var budget = against_the_dates()
+  budget.delete_category(loan_id.category)
+  budget.put_category(car("Car", [(7, "Loan", 20)]).categories[0])
+  expect ticked(budget) == "" and ticked(saved.applied_to(budget)) == "Loan"
+}
+
+test "a renamed bill's old tick is treated by later balances like any other" {
+  (day, expected) = each((10, ""), (20, ""), (21, "Loan"), (9, "Rent"))
+  var budget = tenth_of_june()
+  budget.balance.set_tick(rent_id, false)
+  budget.put_category(car("Van", [(1, "Lease", 25)]).categories[0])
+  budget.enter_balance(0, june(day))
+  expect open(edit budget, Version.of("Back", tenth_of_june())) == expected
+}
+
+test "two bills that swap names each keep their ticks in a version" {
+  saved = car("Car", [(1, "Loan", 20), (2, "Toll", 20)])
+  var budget = saved.applied_to(against_the_dates())
+  budget.put_category(car("Car", [(1, "Toll", 20), (2, "Loan", 20)]).categories[0])
+  expect ticked(budget) == "Toll" and ticked(saved.applied_to(budget)) == "Loan"
+}
+
+test "a version follows a renamed bill's later ticks only once it has its old name again" {
+  saved = car("Car", [(1, "Loan", 20)])
+  var budget = against_the_dates()
+  budget.put_category(car("Car", [(1, "Lease", 20)]).categories[0])
+  budget.balance.set_tick(loan_id, false)
+  expect ticked(saved.applied_to(budget)) == "Loan"
+  budget.put_category(saved.categories[0])
+  expect ticked(saved.applied_to(budget)) == ""
 }
 
 test "of bills that share a name, only the likest takes a tick" {
@@ -235,6 +266,7 @@ test "renaming or deleting changes no tick in any version, other than under the 
   for (at, change) in changes {
     before = copy budget
     make(edit budget, at, change)
+    expect household.read(json.encode(Household { budget }))?.budget == budget
     had = before.balance.ticks(before.categories)
     renamed = budget.balance.ticks(budget.categories)
       .filter(now => not had.any(it => it.is_like(now, :same_bill)))
