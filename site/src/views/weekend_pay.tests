@@ -239,6 +239,42 @@ test "a version has the same pay for each month as a plan that differs only in i
   expect text_of(tab, ".span span") == "Paid Jul 30 | $1,400 pay"
 }
 
+test "April's check runs to June 1, when May's pay comes on April 30 and the next on June 2" {
+  tab = open_with(friday_budget(240_000, :monthly(2), 10_000, "2027-04-30"))
+  expect text_of(tab, ".verdict > *")
+    == "You’re $961.33 short on Jun 1 | There isn’t enough for Rent. The account is overdrawn for 1 day."
+  expect text_of(tab, ".span b, .figures") == "Apr 30–Jun 1 | Bills $2,800 · Low −$961.33"
+  expect text_of(tab, ".tightest, .ends-with") == "−$961.33 on Jun 1 | $2,479.34"
+  expect text_of(tab, ".month-name") == "April | Next month: May | June"
+  for (label, date, listed) in [
+    ("May 31: $259.34", "Monday, May 31, 2027", "Food −$20"),
+    ("Jun 1: −$961.33", "Tuesday, June 1, 2027", "Rent −$1,200 | Food −$20.67"),
+  ] {
+    tab.click(label)
+    expect text_of(tab, ".day-detail :is(h3, li)") == "{date} | {listed}"
+  }
+
+  for _ in 0..2 {
+    tab.click("Next month")
+    expect tab.is_visible("Jun 1: −$961.33")
+  }
+
+  tab.click("Go to April 2027")
+  expect text_of(tab, ".advice p")
+    == "Ask to move Rent from the 1st to the 2nd, and this month clears."
+  tab.click("Try it")
+  expect text_of(tab, ".verdict > *")
+    == "Every bill clears | The tightest day is Jun 1, with $238.67 left."
+}
+
+test "December's strip runs to February 1 of the next year" {
+  tab = open_with(friday_budget(210_000, :monthly(2), 125_000, "2027-12-01"))
+  expect tab.count(css(".day")) == 63 and tab.is_visible("Jan 31: $1,010")
+  expect text_of(tab, ".verdict h2") == "You’re $211.38 short on Feb 1"
+  expect text_of(tab, ".day-detail h3") == "Tuesday, February 1, 2028"
+  expect text_of(tab, ".stretches li:last-child .span b") == "Dec 31–Feb 1"
+}
+
 test "a form that was open while another tab ticked the checkbox doesn't clear it" {
   tab = open_with(august_budget(false))
   tab.click(css(".paycheck"))
