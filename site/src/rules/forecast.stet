@@ -33,7 +33,13 @@ pub type Forecast {
   claim ledger.change_through(@budget, last_day(@month)) == ledger.still_to_come(@budget)
   claim @first == ledger.first_day(@budget) and @balances.size == @last - @first + 1
   claim 0 <= @last - last_day(@month) <= last_day(horizon.next_month(@budget).month)
-  claim every day in 1..=last_day(@month) + 31 { horizon.covers(@budget, day) == (day <= @last) }
+  claim every day in 1..=horizon.end_of_next(@budget) + 31 {
+    horizon.covers(@budget, day) == (day <= @last)
+  }
+  // It never stops short of the next pay, unless there's none or the calendar is ending.
+  claim @budget.paychecks.is_empty()
+    or @month.plus_months(2) is none
+    or horizon.is_payday(@budget, @last + 1)
   claim follow_ledger(@entries, @budget)
   claim if @last > last_day(@month) { follow_ledger(@next_entries, horizon.next_month(@budget)) }
   claim every at, balance in @balances { balance == horizon.balance_after(@budget, @first + at) }

@@ -300,3 +300,26 @@ fn walk(budget: Budget) -> Map<Date, Int> {
 
   ends
 }
+
+// These years have a month of each length that begins on each weekday.
+test "over 28 years, a forecast ends on the day before the first pay after its month" {
+  usual = each(1, 2, 3, 28, 31)
+  job = Paycheck {
+    id: 1,
+    name: "Job",
+    amount: 1,
+    schedule: :monthly(usual),
+    is_friday_before: true,
+  }
+
+  for month in YearMonth { year: 2027, month: 1 }.through(YearMonth { year: 2054, month: 12 }) {
+    forecast = Forecast.of(Budget { ..Budget(0, month.first_day()), paychecks: [job] })
+    var last = month.last_day()
+    while last.plus_days(1) is some(next)
+        and not walked_paydays(job, next.year_month()).has(next.day) {
+      last = next
+    }
+
+    expect forecast.date(forecast.last) == last
+  }
+}

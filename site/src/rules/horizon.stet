@@ -1,5 +1,5 @@
-// The ledger, carried on to next month's first payday. Days are counted from the 1st of the
-// budget's month, so the 31st day of a June is July 1. Only the claims use this.
+// The ledger, carried on until pay next arrives. Days are counted from the 1st of the budget's
+// month, so the 31st day of a June is July 1. Only the claims use this.
 import ./budget { Budget }
 import ./calendar { last_day }
 import ./ledger
@@ -9,59 +9,66 @@ pub spec fn next_month(budget: Budget) -> Budget {
   Budget { ..budget, month: budget.month.plus_months(1) else budget.month }
 }
 
-// Whether this is a day of the month, or one of those that are added before the next payday.
-// That's all of next month, if its only pay came at the end of this one.
+pub spec fn end_of_next(budget: Budget) -> Int {
+  last_day(budget.month) + last_day(next_month(budget).month)
+}
+
+// The month that a day falls in, which is this one, the next or the one after that.
+spec fn month_of(budget: Budget, day: Int) -> Budget {
+  if day <= last_day(budget.month) { return budget }
+  if day <= end_of_next(budget) { next_month(budget) } else { next_month(next_month(budget)) }
+}
+
+spec fn day_of_month(budget: Budget, day: Int) -> Int {
+  if day <= last_day(budget.month) { return day }
+  day - if day <= end_of_next(budget) { last_day(budget.month) } else { end_of_next(budget) }
+}
+
+// Whether this is a day of the month, or one of those that go by before pay next arrives.
 pub spec fn covers(budget: Budget, day: Int) -> Bool {
-  (next, added) = (next_month(budget), day - last_day(budget.month))
-  added <= 0
-    or (budget.month.plus_months(1) is not none
+  last = last_day(budget.month)
+  day <= last
+    or (budget.month.plus_months(if day <= end_of_next(budget) { 1 } else { 2 }) is not none
       and not budget.paychecks.is_empty()
-      and added <= last_day(next.month)
-      and every earlier in 1..=added { not ledger.is_payday(next, earlier) })
+      and every earlier in last + 1..=day { not is_payday(budget, earlier) })
 }
 
 // This is what "Every bill clears" promises.
 pub spec fn is_never_overdrawn(budget: Budget) -> Bool {
-  every day in ledger.first_day(budget)..=last_day(budget.month) + 31 {
+  every day in ledger.first_day(budget)..=end_of_next(budget) + 31 {
     not covers(budget, day) or balance_after(budget, day) >= 0
   }
 }
 
-// Next month starts from what this one ends with.
+// Each month starts from what the one before ends with.
 pub spec fn balance_after(budget: Budget, day: Int) -> Int {
-  last = last_day(budget.month)
+  (last, next) = (last_day(budget.month), next_month(budget))
   if day <= last { return ledger.balance_after(budget, day) }
-  ledger.balance_after(budget, last) + ledger.change_through(next_month(budget), day - last)
+  closing = ledger.balance_after(budget, last)
+  if day <= end_of_next(budget) { return closing + ledger.change_through(next, day - last) }
+  closing
+    + ledger.change_through(next, last_day(next.month))
+    + ledger.change_through(next_month(next), day - end_of_next(budget))
 }
 
 pub spec fn is_payday(budget: Budget, day: Int) -> Bool {
-  last = last_day(budget.month)
-  if day <= last { return ledger.is_payday(budget, day) }
-  ledger.is_payday(next_month(budget), day - last)
+  ledger.is_payday(month_of(budget, day), day_of_month(budget, day))
 }
 
 pub spec fn pay_due(budget: Budget, day: Int) -> Int {
-  last = last_day(budget.month)
-  if day <= last { return ledger.pay_due(budget, day) }
-  ledger.pay_due(next_month(budget), day - last)
+  ledger.pay_due(month_of(budget, day), day_of_month(budget, day))
 }
 
 pub spec fn has_bills_due(budget: Budget, day: Int) -> Bool {
-  last = last_day(budget.month)
-  if day <= last { return ledger.has_bills_due(budget, day) }
-  ledger.has_bills_due(next_month(budget), day - last)
+  ledger.has_bills_due(month_of(budget, day), day_of_month(budget, day))
 }
 
 pub spec fn bills_due(budget: Budget, day: Int) -> Int {
-  last = last_day(budget.month)
-  if day <= last { return ledger.bills_due(budget, day) }
-  ledger.bills_due(next_month(budget), day - last)
+  ledger.bills_due(month_of(budget, day), day_of_month(budget, day))
 }
 
 pub spec fn spending_due(budget: Budget, day: Int) -> Int {
-  last = last_day(budget.month)
-  if day <= last { return ledger.spending_due(budget, day) }
-  ledger.spending_due(next_month(budget), day - last)
+  ledger.spending_due(month_of(budget, day), day_of_month(budget, day))
 }
 
 // A day's bills are paid from what the day before left and that day's pay, ahead of any spending.
