@@ -14,7 +14,7 @@ The first visit shows an example household. Play with that, or press **Start my 
 1. Add your pay, and say if it comes on the Friday before a weekend. Then add categories. Each can have dated bills, and flexible spending with a floor.
 2. Enter the balance that your bank shows today, and tick what has already gone through.
 3. Drag the categories by their handles into the order that they should give way. Padlock any that mustn't.
-4. Move a slider, or type an amount. The strip shows the balance at the end of each day until next month's first payday, and the cards under it say whether the bills clear between paydays. Next month's days are shaded, and on a phone a long run of them has a row of its own. Click a day to see what's in it.
+4. Move a slider, or type an amount. The strip shows the balance at the end of each day until the first pay after the month, and the cards under it say whether the bills clear between paydays. The added days are shaded, and on a phone a long strip has a row for each month. Click a day to see what's in it.
 5. Save a version, change something, and compare. Versions are ranked by their tightest day, and one can be drawn over the strip.
 
 Undo takes back the last 200 changes, until the page is reloaded or is changed in another tab. A tab that finds it has missed another's change shows that change in place of making its own, and says so. The browser asks before you leave a half-filled form, or changes that it couldn't save. The ⋯ menu downloads or restores a backup.
@@ -24,7 +24,7 @@ Undo takes back the last 200 changes, until the page is reloaded or is changed i
 - **The categories and the unassigned money add up to the month's pay, to the cent.**
 - **Each paycheck counts in exactly one month's pay, the one that it's due in,** whatever its Friday checkbox says.
 - **Whether a slider or a bill rose, a category gives nothing while an earlier one that's free to give is above its floor.** Unassigned money goes before any of them.
-- **"Every bill clears" appears only if no day ends overdrawn from the balance's date, or a later month's 1st, until next month's first payday,** or to the end of next month if weekend pay leaves it without one. Nothing later is checked.
+- **"Every bill clears" appears only if no day ends overdrawn from the balance's date, or a later month's 1st, until the first pay that arrives after the month on screen.** Nothing later is checked. With no pay at all, the check ends with the month.
 - **From the balance's date on, every paycheck and bill counts exactly once, unless it's already in the balance, and then never.**
 - **Renaming or deleting a bill, or its category, never changes that bill's tick in a version that has it under its old names.**
 - **A day has the same balance in every month that shows it,** to the cent.
@@ -44,8 +44,8 @@ The owner has also settled these:
 - **Weekend pay.** Each paycheck that comes once or twice a month has a checkbox, "Comes the Friday before, if it's a weekend". It starts off, as it is in the example and in old budgets, versions and backups, and saving the pay as weekly or every two weeks clears it. With it on, pay that's due on a Saturday or Sunday arrives on the Friday just before. A date that the month lacks becomes its last day first. **Holidays are ignored,** and bills don't move.
 - **That Friday is then the payday:** on the pay's button, the strip and the cards, for the added days, for spending over the paydays, and for "already in". The day's list says which date the pay was due. The form keeps the usual dates.
 - **Pay that's due on the 1st or 2nd can arrive in the month before.** It reaches the balance then, but counts in its own month's pay, unassigned money and versions' totals. The pay's button lists the month's own paychecks by the days that they arrive, as in "Jul 30, 13th", and a card that would say "No pay yet" says "Paid Jul 30".
-- **Added days.** The last stretch runs to the day before next month's first payday, with the same categories, undrained. No days are added if pay comes on the 1st, or there's no pay. They count in the verdict, the last card, the tightest day, the days overdrawn and the ranking, where each version runs to its own next payday. The month's pay, its unassigned money and "Month ends with" leave them out. A version that's drawn over the strip stops where either ends.
-- **Advice.** A due date is suggested only if, with the bill moved in both months, no day ends overdrawn, added days included. Nothing later is checked, so the date may not suit a later month. Any bill may move to any later payday of the month on screen: the smallest bill first, and then the shortest delay. Only the pay's usual dates are offered, and never the Friday that a weekend moves one to. A payday on the month's last day is suggested, and saved, as "the last day".
+- **Added days.** The last stretch runs to the day before pay next arrives, even in the month after next, with the same categories, undrained. Each is labeled with its own month. No days are added if pay comes on the 1st, or there's no pay. They count in the verdict, the last card, the tightest day, the days overdrawn, the advice and the ranking, where each version runs to its own next payday. The month's pay, its unassigned money and "Month ends with" leave them out. A version that's drawn over the strip stops where either ends.
+- **Advice.** A due date is suggested only if, with the bill moved in every month, no day ends overdrawn, added days included. Nothing later is checked, so the date may not suit a later month. Any bill may move to any later payday of the month on screen: the smallest bill first, and then the shortest delay. Only the pay's usual dates are offered, and never the Friday that a weekend moves one to. A payday on the month's last day is suggested, and saved, as "the last day".
 - **A dearer bill.** A saved category's own flexible money takes its turn in the order. It's spared only if the category is new or padlocked, or that save changed its flexible amount.
 - **Versions** share the one balance, and each is carried forward by its own pay and categories. A version's bill takes the tick of the plan's bill with the same name, in a category of the same name, and otherwise goes by its date. Opening one gives the figures that its row showed, and loses no tick.
 - **When a bill or its category is renamed or deleted,** versions that have the bill under its old names keep the tick that it had then. Later balances treat that tick like any other. **It doesn't follow later ticks on the renamed bill.** A newly added bill still starts by its date.
@@ -70,10 +70,10 @@ Where the brief is silent, these were chosen:
 - A ticked bill that's due on the balance's own date is named as paid early.
 - Advice may name a payday that's before the balance's date, since the new due date also holds next month.
 - A payday is any day that a paycheck arrives on, even one of $0. December 9999 has no next month, and so no added days.
-- If there's pay, but next month has no payday, all of next month's days are added, and nothing after them is checked. In a month with no payday, spending over the paydays is taken on the 1st.
+- In a month with no payday, spending over the paydays is taken on the 1st.
 - The Friday checkbox keeps its tick while another schedule is tried in the form, until that's saved.
 - Where the strip's days are too narrow for a number and a space, about one in three is numbered. Today always is.
-- A bill that bounces in both months is named once.
+- A bill that bounces in more than one month is named once.
 - A later payday is one that falls after the bill in the month on screen. So a bill on the 30th is offered "the last day" in May, but not in April.
 - Pay is the same if it brings the same amounts on the same days in every month, whatever the paychecks' names and order, and whichever payday was entered.
 - A padlocked amount is one that's padlocked in the plan on screen. Its category is looked for in a version by name, or else as the same row with the same picture, which is how a renamed one is found.
@@ -125,8 +125,8 @@ These proofs start from the notch that the browser reports, and use a copy of th
 
 - From the balance's date on, each paycheck and share of flexible money falls on its own day, unless it's pay that's already in. A ticked bill isn't taken in the balance's month. Any other is taken once a month, on its due date or the balance's date, whichever is later. Each day's balance is the day before's plus those sums, and earlier days have none.
 - A month ends with what it starts with, plus the pay that arrives in it, less the categories, leaving out the pay, ticked bills and spending that are already in the balance. In the months after the balance's, nothing is left out.
-- The forecast runs to the day before next month's first payday, however small that pay is, and says nothing of later days. If weekend pay leaves next month with no payday, it stops at that month's end, even if the next pay is later still.
-- Next month starts with what this one ends with, and gives each added day the same balance. "Month ends with" leaves those days out. The dates that they're labeled with are only tested.
+- The forecast runs to the day before the first pay that arrives after the month, however small that pay is, and says nothing of later days. That pay always comes within two months. With no pay, or at the end of the year 9999, the forecast stops at the month's end.
+- Next month starts with what this one ends with, and shows each added day with the same balance. "Month ends with" leaves those days out. The dates that they're labeled with are only tested.
 - The tightest day is the first of those with the lowest balance. It's at or above zero exactly when no day of the forecast ends overdrawn. That the verdict's words follow from it is only tested.
 - A day's bills are said to clear exactly when the balance from the day before and that day's pay cover them all. If no day ends overdrawn, every bill clears.
 - The cards cover each day that has a balance once, added days included, and are cut at every payday and nowhere else. Each has the right pay, bills and lowest balance, and names unpaid bills exactly when one of its days doesn't clear. Which names it gives is only tested.
@@ -137,12 +137,12 @@ These proofs start from the notch that the browser reports, and use a copy of th
 
 ## What's checked as it runs
 
-- That a suggested due date leaves no day overdrawn until next month's first payday is checked each time, by running the forecast with it, before it's offered.
+- That a suggested due date leaves no day overdrawn until the first pay after the month is checked each time, by running the forecast with it, before it's offered.
 - What's read from storage or a backup is refused if an id repeats, an amount is out of range, a category is below its floor, or pay that goes by weeks has the Friday checkbox on.
 
 ## What's only tested
 
-Besides the above: reading and writing amounts, the names in a day's list, the count of overdrawn days, deleting pay, reordering, whether a version's pay differs, opening a version, which bills are named as overdue or paid early, the balance's age, Undo, saving, backups, old budgets, unreadable text, today's mark, that amounts fit, that day numbers stay apart, two tabs at once, the forms, and the figures, verdicts and drawings on the page.
+Besides the above: reading and writing amounts, the names in a day's list, the count of overdrawn days, deleting pay, reordering, whether a version's pay differs, opening a version, which bills are named as overdue or paid early, the balance's age, Undo, saving, backups, old budgets, unreadable text, today's mark, that amounts fit, that day numbers and months' names stay apart, two tabs at once, the forms, and the figures, verdicts and drawings on the page.
 
 Seven things are also compared with plain models. A raise is compared with moving one cent at a time, the paydays with stepping back from each due date, the unpaid bills with a walk through the days, thirteen months' balances with one unbroken walk, the versions' ticks with a list by name, and whether pay differs with a list of a year's deposits. The suggested due date is compared with trying every bill on every later usual payday, which is the only check that the best one is found.
 

@@ -1,6 +1,6 @@
-// Looks for one bill that would keep the account from being overdrawn, until next month's first
-// payday, if it were due on a later payday. That's one of the pay's usual dates, wherever a weekend
-// puts the pay itself, since a due date has to suit other months too.
+// Looks for one bill that would keep the account from being overdrawn, until the first pay after
+// the month, if it were due on a later payday. That's one of the pay's usual dates, wherever a
+// weekend puts the pay itself, since a due date has to suit other months too.
 import time { Day }
 import ./budget { Budget }
 import ./calendar { last_day, payments_on }

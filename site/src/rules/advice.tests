@@ -62,9 +62,9 @@ test "the advice is the best that trying each bill on each later payday finds" (
 }
 
 // These days make bills and paydays meet each other, and the ends of short and long months.
-const telling_days: List<Day> = [1, 10, 15, 28, 29, 30, 31]
+const telling_days: List<Day> = [1, 2, 10, 15, 28, 29, 30, 31]
 
-type Telling = Int where 0 <= it < 7
+type Telling = Int where 0 <= it < 8
 type TellingBills = List<(Telling, Hundreds)> where 1 <= it.size <= 3
 
 test "so it is in any month, on any schedule, from any balance, with the last day saved as the last day" (

@@ -1,6 +1,6 @@
-// The account's balance on each day, from the balance's date, or else from the 1st, until next
-// month's first payday. Within a day, pay arrives first, then the bills are taken, and then the
-// flexible money is spent.
+// The account's balance on each day, from the balance's date, or else from the 1st, until the first
+// pay that arrives after the month. Within a day, pay arrives first, then the bills are taken, and
+// then the flexible money is spent.
 import time { Date, YearMonth }
 import ./budget { Budget }
 import ./calendar { last_day }
@@ -9,12 +9,12 @@ import ./horizon
 import ./ledger
 import ./paydays
 
-// A day, counted from the 1st of the month and on into the next. In June, 31 is July 1.
-pub type Nth = Int where 1 <= it <= 62
+// A day, counted from the 1st of the month and on into the next two. In June, 31 is July 1.
+pub type Nth = Int where 1 <= it <= 93
 
 // `opening` is what's there as day `first` begins, and `balances` has what's left at the end of
-// each day from then until `last`. `entries` is for all of the month, and `next_entries` for all of
-// the next, though only the days before its first pay are added.
+// each day from then until `last`. `entries` is for all of the month, `next_entries` for all of the
+// next and `later_entries` for the one after, though only the days before pay arrives are added.
 pub type Forecast {
   pub readonly budget: ProofOnly<Budget>,
   pub readonly month: YearMonth,
@@ -23,6 +23,7 @@ pub type Forecast {
   pub readonly opening: Int,
   pub readonly entries: List<Entry>,
   next_entries: List<Entry>,
+  later_entries: List<Entry>,
   pub readonly balances: List<Int>,
   // There's no pay and no category, so no day is tighter than another.
   pub readonly is_blank: Bool,
@@ -32,7 +33,9 @@ pub type Forecast {
   // The strip and the sliders agree to the cent, so nothing is lost or counted twice.
   claim ledger.change_through(@budget, last_day(@month)) == ledger.still_to_come(@budget)
   claim @first == ledger.first_day(@budget) and @balances.size == @last - @first + 1
-  claim 0 <= @last - last_day(@month) <= last_day(horizon.next_month(@budget).month)
+  claim last_day(@month)
+    <= @last
+    < horizon.end_of_next(@budget) + last_day(horizon.month_after_next(@budget).month)
   claim every day in 1..=horizon.end_of_next(@budget) + 31 {
     horizon.covers(@budget, day) == (day <= @last)
   }
@@ -42,6 +45,9 @@ pub type Forecast {
     or horizon.is_payday(@budget, @last + 1)
   claim follow_ledger(@entries, @budget)
   claim if @last > last_day(@month) { follow_ledger(@next_entries, horizon.next_month(@budget)) }
+  claim if @last > horizon.end_of_next(@budget) {
+    follow_ledger(@later_entries, horizon.month_after_next(@budget))
+  }
   claim every at, balance in @balances { balance == horizon.balance_after(@budget, @first + at) }
 
 pub data Low { day: Nth, balance: Int }
@@ -58,16 +64,9 @@ pub fn Forecast.of(budget: Budget) -> Forecast {
   proof days_add_up(dated, budget, last_day(budget.month))
   prove change_through(dated, last_day(budget.month)) == net_of(dated)
   var balances = balances_from(opening, budget, dated, calendar.length(budget.month))
-  var next_entries = List<Entry>()
-  if budget.month.plus_months(1) is some(month) {
-    next = Budget { ..budget, month }
-    added = entries.days_before_pay(next)
-    if added > 0 {
-      next_entries = entries.of(next)
-      balances += balances_from(balances[balances.size - 1], next, next_entries, added)
-    }
-  }
-
+  (next_days, later_days) = days_to_add(budget)
+  next_entries = add_days(edit balances, month_after(budget), next_days)
+  later_entries = add_days(edit balances, month_after(month_after(budget)), later_days)
   Forecast {
     budget: proof_only(budget),
     month: budget.month,
@@ -76,9 +75,60 @@ pub fn Forecast.of(budget: Budget) -> Forecast {
     opening,
     entries: dated,
     next_entries,
+    later_entries,
     balances,
     is_blank: budget.paychecks.is_empty() and budget.categories.is_empty(),
   }
+}
+
+// The calendar's very last month stands in for its own next, and no days are added from it.
+fn month_after(budget: Budget) -> Budget {
+  Budget { ..budget, month: budget.month.plus_months(1) else budget.month }
+}
+
+// How many days of next month, and of the one after, go by before pay arrives.
+fn days_to_add(budget: Budget) -> (Size, Size) {
+  spec next = horizon.next_month(budget)
+  spec later = horizon.month_after_next(budget)
+  spec last = last_day(budget.month) + result.0 + result.1
+  claim result.0 <= last_day(next.month) and result.1 < last_day(later.month)
+  claim result.1 == 0 or result.0 == last_day(next.month)
+  claim horizon.covers(budget, last)
+  claim budget.paychecks.is_empty()
+    or budget.month.plus_months(if last < horizon.end_of_next(budget) { 1 } else { 2 }) is none
+    or horizon.is_payday(budget, last + 1)
+
+  month = budget.month.plus_months(1) else return (0, 0)
+  next_days = entries.days_before_pay(Budget { ..budget, month })
+
+  // Next month has no payday if its only pay came at the end of this one.
+  if next_days < calendar.length(month) { return (next_days, 0) }
+  after = Budget { ..budget, month: month.plus_months(1) else return (next_days, 0) }
+  proof ledger.pay_comes_within_two_months(Budget { ..budget, month }, after)
+  (next_days, entries.days_before_pay(after))
+}
+
+// Runs the balances on through this many days of a later month, whose entries it returns.
+fn add_days(edit balances: List<Int>, budget: Budget, days: Size) -> List<Entry> {
+  proved require balances.size > 0
+    and (days == 0 or ledger.months_on(budget) > 0)
+    and days <= last_day(budget.month)
+  spec was = old balances
+  claim days == 0 or follow_ledger(result, budget)
+  claim balances.size == was.size + days
+  claim every at, balance in balances {
+    balance
+      == if at < was.size {
+        was[at]
+      } else {
+        was[was.size - 1] + ledger.change_through(budget, at - was.size + 1)
+      }
+  }
+
+  if days == 0 { return [] }
+  dated = entries.of(budget)
+  balances += balances_from(balances[balances.size - 1], budget, dated, days)
+  dated
 }
 
 // Carries the balance to this month. Only its own month has to be worked out day by day.
@@ -109,7 +159,7 @@ fn pay_arriving(budget: Budget) -> Int {
   budget.paychecks.sum(paycheck => paycheck.amount * paydays.of(paycheck, budget.month).size)
 }
 
-// A day has the same balance in both of the months that show it.
+// A day that's added to one month is in the next month's forecast too, with the same balance.
 pub proof fn months_agree(this: Forecast, next: Forecast, day: Nth) {
   spec added = last_day(this.month) + day
 
@@ -118,7 +168,16 @@ pub proof fn months_agree(this: Forecast, next: Forecast, day: Nth) {
   require added <= this.last
 
   claim next.opening == this.closing()
-  claim next.balances[day - next.first] == this.balances[added - this.first]
+  claim day <= next.last and next.balances[day - next.first] == this.balances[added - this.first]
+
+  prove horizon.covers(this.budget, added)
+  prove every earlier in last_day(next.month) + 1..=day {
+    not horizon.is_payday(next.budget, earlier)
+  } by {
+    prove not horizon.is_payday(this.budget, last_day(this.month) + earlier)
+  }
+
+  prove horizon.covers(next.budget, day)
 }
 
 // How a month's days end, from the first that counts to `last`, if that one begins with `start`.
@@ -164,8 +223,16 @@ pub fn Forecast.days(self) -> List<Nth> {
   List<Nth>.filled_by(@last, at => at + 1)
 }
 
-// Whether this day is one of next month's.
+// Whether this day is one of a later month's.
 pub fn Forecast.is_added(self, day: Nth) -> Bool { day > calendar.length(@month) }
+
+pub fn Forecast.months_ahead(self, day: Nth) -> Int {
+  Int(@is_added(day)) + Int(day > @end_of_next())
+}
+
+fn Forecast.end_of_next(self) -> Int {
+  calendar.length(@month) + calendar.length(@month.plus_months(1) else @month)
+}
 
 pub fn Forecast.date(self, day: Nth) -> Date {
   @month.first_day().plus_days(day - 1) else panic("no days are added past the calendar's end")
@@ -236,21 +303,28 @@ fn Forecast.lowest_between(self, first: Nth, last: Nth) -> Low {
 
 // All that's dated this day, including what's already in the balance.
 pub fn Forecast.agenda(self, day: Nth) -> List<Entry> {
-  length = calendar.length(@month)
-  if day <= length {
-    entries.on_day(@entries, day)
-  } else {
-    entries.on_day(@next_entries, day - length)
-  }
+  (dated, day_of_month) = @locate(day)
+  entries.on_day(dated, day_of_month)
 }
 
 fn Forecast.entries_on(self, day: Nth, is_wanted: fn(Entry) -> Bool) -> List<Entry> {
-  length = calendar.length(@month)
-  if day <= length {
-    return @entries.filter(entry => entry.day == day and is_wanted(entry))
+  (dated, day_of_month) = @locate(day)
+  dated.filter(entry => entry.day == day_of_month and is_wanted(entry))
+}
+
+// The entries of the month that this day falls in, and which day of that month it is.
+fn Forecast.locate(self, day: Nth) -> ([Entry], Int) {
+  spec within = horizon.month_of(@budget, day)
+  claim result.1 == horizon.day_of_month(@budget, day)
+  claim if day <= @last {
+    follow_ledger(result.0, within) and 1 <= result.1 <= last_day(within.month)
   }
 
-  @next_entries.filter(entry => entry.day == day - length and is_wanted(entry))
+  match @months_ahead(day) {
+    0 => (@entries, day)
+    1 => (@next_entries, day - calendar.length(@month))
+    else => (@later_entries, day - @end_of_next())
+  }
 }
 
 // This includes pay that's already in the balance, which `net` leaves out.
@@ -347,7 +421,7 @@ fn Forecast.stretch(self, first: Nth, last: Nth) -> Stretch {
     bills -= net(due)
     if @bills_clear_on(day) { continue }
 
-    // A bill that bounces in both months is named once.
+    // A bill that bounces in more than one month is named once.
     unpaid += due.map(bill => bill.name).filter(name => not (@is_added(day) and unpaid.has(name)))
   }
 

@@ -69,9 +69,9 @@ test "no bill is unpaid in a month that's said to clear, and the stretches leave
   expect stretches.sum(it => it.pay)
     == budget.paychecks.sum(it => it.amount * walked_paydays(it, budget.month).size)
   last = forecast.date(forecast.last)
-  due_again = budget.categories
-    .flat_map(it => it.bills)
-    .filter(bill => last.year_month() != budget.month and last.with_day(bill.day) <= last)
+  bills = budget.categories.flat_map(it => it.bills)
+  due_again = budget.month.through(last.year_month())[1..]
+    .flat_map(month => bills.filter(bill => month.first_day().with_day(bill.day) <= last))
   expect stretches.sum(it => it.bills)
     == budget.categories.sum(it => it.billed()) + due_again.sum(it => it.amount)
   expect stretches.map(it => it.low.balance).min() == forecast.tightest().balance
@@ -139,7 +139,7 @@ test "the bills that are named as unpaid are those that a walk through the month
 type Pay = List<(Schedule, u16, Bool)> where it.size <= 3
 type Costs = List<(Pace, u16, Day, u16)> where it.size <= 4
 
-test "the added days are next month's, up to its first payday, from this month's last balance" (
+test "the added days are those of next month's forecast, up to its first payday, from this month's last balance" (
   month: YearMonth,
   pay: Pay,
   costs: Costs,
@@ -160,7 +160,7 @@ test "the added days are next month's, up to its first payday, from this month's
   next = Forecast.of(starting_with(forecast.closing(), Budget { ..budget, month: later }))
   expect Forecast.of(Budget { ..budget, month: later }).balances == next.balances
   unpaid_days = next.days().find_where(day => not next.pay_on(day).is_empty())
-    else if pay.is_empty() { 0 } else { calendar.length(later) }
+    else if pay.is_empty() { 0 } else { next.last }
   expect forecast.balances[calendar.length(month)..] == next.balances[..unpaid_days]
 }
 

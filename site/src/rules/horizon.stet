@@ -9,17 +9,19 @@ pub spec fn next_month(budget: Budget) -> Budget {
   Budget { ..budget, month: budget.month.plus_months(1) else budget.month }
 }
 
+pub spec fn month_after_next(budget: Budget) -> Budget { next_month(next_month(budget)) }
+
 pub spec fn end_of_next(budget: Budget) -> Int {
   last_day(budget.month) + last_day(next_month(budget).month)
 }
 
 // The month that a day falls in, which is this one, the next or the one after that.
-spec fn month_of(budget: Budget, day: Int) -> Budget {
+pub spec fn month_of(budget: Budget, day: Int) -> Budget {
   if day <= last_day(budget.month) { return budget }
-  if day <= end_of_next(budget) { next_month(budget) } else { next_month(next_month(budget)) }
+  if day <= end_of_next(budget) { next_month(budget) } else { month_after_next(budget) }
 }
 
-spec fn day_of_month(budget: Budget, day: Int) -> Int {
+pub spec fn day_of_month(budget: Budget, day: Int) -> Int {
   if day <= last_day(budget.month) { return day }
   day - if day <= end_of_next(budget) { last_day(budget.month) } else { end_of_next(budget) }
 }
@@ -48,7 +50,7 @@ pub spec fn balance_after(budget: Budget, day: Int) -> Int {
   if day <= end_of_next(budget) { return closing + ledger.change_through(next, day - last) }
   closing
     + ledger.change_through(next, last_day(next.month))
-    + ledger.change_through(next_month(next), day - end_of_next(budget))
+    + ledger.change_through(month_after_next(budget), day - end_of_next(budget))
 }
 
 pub spec fn is_payday(budget: Budget, day: Int) -> Bool {

@@ -181,6 +181,22 @@ pub proof fn other_pay_comes_every_month(budget: Budget, at: Size) {
   prove is_payday(budget, days[0])
 }
 
+// Even then, the next month's pay arrives in one or the other.
+pub proof fn pay_comes_within_two_months(budget: Budget, next: Budget) {
+  require not budget.paychecks.is_empty() and budget.month.plus_months(1) == next.month
+  require identical(next.paychecks, budget.paychecks)
+  claim has_paydays(budget) or has_paydays(next)
+
+  paycheck = budget.paychecks[0]
+  due = calendar.date_in(next.month, paycheck.schedule.days_in(next.month)[0])
+  paydays.each_payment_arrives_once(paycheck, budget.month, budget.month, due)
+  if paydays.of(paycheck, budget.month).first() is some(payday) {
+    prove is_payday(budget, payday.day)
+  } else {
+    prove is_payday(next, paydays.of(paycheck, next.month)[0].day)
+  }
+}
+
 pub spec fn spending_days_through(pace: Pace, budget: Budget, last: Int) -> Int {
   range_list(1, last + 1).count(day => is_spending_day(pace, budget, day))
 }

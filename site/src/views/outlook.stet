@@ -16,15 +16,16 @@ import ./strip { BareStrip, Strip }
 import ./words
 
 // A day that was clicked. It keeps its date when the month changes, as nearly as the strip allows.
-type Pick { day: Day, is_added: Bool }
+type Pick { day: Day, months_ahead: Int }
 
 fn Pick.of(forecast: Forecast, day: Nth) -> Pick {
-  Pick { day: forecast.date(day).day, is_added: forecast.is_added(day) }
+  Pick { day: forecast.date(day).day, months_ahead: forecast.months_ahead(day) }
 }
 
 fn Pick.day_in(self, forecast: Forecast) -> Nth {
-  if not @is_added { return calendar.day_in(forecast.month, @day) }
-  min(calendar.length(forecast.month) + @day, forecast.last)
+  forecast.days().last_where(
+    day => (forecast.months_ahead(day), forecast.date(day).day) <= (@months_ahead, @day)
+  ) else panic("the 1st is always shown")
 }
 
 pub view Outlook() {
@@ -91,7 +92,7 @@ view WithoutBalances(edit picked: Pick?) {
     month={month}
     dated={@dated}
     picked={date.day}
-    on.pick={@picked = Pick { day: value, is_added: false }}
+    on.pick={@picked = Pick { day: value, months_ahead: 0 }}
   />
   <DayDetail date={date} entries={entries.on_day(@dated, date.day)} balances={none}/>
 }

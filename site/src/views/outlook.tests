@@ -4,7 +4,9 @@ import time { Date, YearMonth }
 import ../driving { amounts, balance_shown, enter_balance, open_small, open_with, slide, text_of }
 import ../rules/budget { Budget }
 import ../rules/category { Bill }
-import ../rules/fixtures { april, june_budget, loan_id, small_budget, starting_with, tenth_of_june }
+import ../rules/fixtures {
+  april, friday_budget, june_budget, loan_id, small_budget, starting_with, tenth_of_june,
+}
 import ../rules/household { Version }
 
 with test_tabs
@@ -244,6 +246,33 @@ test "the day numbers stay apart at any width, on strips of 30, 36, 40 and 60 da
     tab.resize(width, 800)
     expect_numbers_apart(tab)
   }
+}
+
+test "on a strip of three months, their names and the day numbers stay apart at any width" {
+  set_time_limit(2m)
+  (opening, date) = each((125_000, "2027-12-01"), (999_999_999, "2025-10-01"))
+  tab = open_with(friday_budget(210_000, :monthly(2), opening, date))
+  for width in [280, 320, 390, 500, 510, 520, 560, 640, 760, 1024, 1280, 1440, 1920] {
+    tab.resize(width, 800)
+    expect_numbers_apart(tab)
+    names = tab.bounding_boxes(css(".month-name span"))
+    expect names.size == 3 and not tab.overflows_horizontally(css("#outlook"))
+    for at in 1..names.size {
+      (left, right) = (names[at - 1], names[at])
+      expect right.y > left.y + left.height or right.x - (left.x + left.width) >= 4.5
+    }
+  }
+}
+
+test "a picked day of the month after next moves to the last that's shown, and stays in its month" {
+  tab = open_with(friday_budget(240_000, :monthly(2), 10_000, "2027-04-30"))
+  tab.click("Jun 1: −$961.33")
+  tab.click("Next month")
+  expect text_of(tab, ".day-detail h3") == "Tuesday, June 1, 2027"
+  tab.click("Previous month")
+  tab.click("May 31: $259.34")
+  enter_balance(tab, "100", "2029-08-01")
+  expect text_of(tab, ".day-detail h3") == "Sunday, September 30, 2029"
 }
 
 // A test's clock starts on March 1, so the last two are added days.

@@ -165,7 +165,7 @@ polyline {
 }
 
 /* If a day hasn't room for two digits and a space, the numbers are at least three days apart. Today
-   and next month's 1st come first. */
+   and a later month's 1st come first. */
 @container day (max-width: 2.8ch) {
   .day:not(.today):is(
     :not(:nth-child(3n + 1)),

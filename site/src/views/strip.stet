@@ -28,19 +28,21 @@ pub view Strip(forecast: Forecast, compared: Forecast?, picked: Nth, on.pick: Nt
     class.long={forecast.last > max_days_in_a_row}
   >
     <div class="months" role="radiogroup" aria-label="Days of the month">
-      for is_added in [false, true] {
-        days = forecast.days().filter(day => forecast.is_added(day) == is_added)
+      for ahead in 0..=2 {
+        days = forecast.days().filter(day => forecast.months_ahead(day) == ahead)
         first = days.first() else continue
         <div
           class="one-month"
-          class.added={is_added}
+          class.added={ahead > 0}
           style.--days={days.size}
           style.--days-in-a-row={calendar.length(forecast.month)}
         >
           if forecast.is_added(forecast.last) {
             name = locale.date(forecast.date(first), :month)
             <p class="month-name">
-              if is_added { "Next month: {name}" } else { {name} }
+              <span>
+                if ahead == 1 { "Next month: {name}" } else { {name} }
+              </span>
             </p>
           }
           <div class="chart">
