@@ -216,3 +216,49 @@ test "a slider comes back after another tab has saved a version" {
   slide(first, "Food", 450)
   expect amounts(first) == "$100 $200 $450 $1,200" and first.is_visible("Open Feast")
 }
+
+const example_amounts = "$135.49 $180 $240 $520 $647.40 $211.25 $1,250"
+
+fn open_on_a_phone() -> BrowserTab {
+  tab = open_blank_tab()
+  tab.add_touch_screen()
+  tab.resize(390, 1000)
+  tab.visit("/")
+  tab
+}
+
+// How many pixels that share of a slider's width is.
+fn along(tab: BrowserTab, name: Str, share: F64) -> F64 {
+  share * tab.bounding_box(slider(name)).width
+}
+
+test "an amount that's being typed outlasts a scroll that starts on its slider" {
+  tab = open_on_a_phone()
+  tab.type("Groceries amount", "600")
+  tab.finger_down(slider("Groceries"), 200.0, 12.0)
+  tab.finger_move(slider("Groceries"), 200.0, -150.0)
+  tab.finger_up()
+  tab.press("enter")
+  expect amounts(tab) == "$123.71 $180 $240 $600 $647.40 $211.25 $1,250"
+}
+
+test "a tap and a pinch on a slider change nothing, and a drag still goes away and back" {
+  tab = open_on_a_phone()
+  (groceries, x) = (slider("Groceries"), along(tab, "Groceries", 0.6))
+  tab.finger_down(groceries, x, 12.0)
+  tab.finger_up()
+  expect amounts(tab) == example_amounts and tab.is_disabled("Undo")
+  tab.finger_down(groceries, x, 12.0)
+  tab.finger_down(groceries, x - 40.0, 12.0, finger: 2)
+  tab.finger_move(groceries, x + 60.0, 12.0)
+  tab.finger_move(groceries, x - 100.0, 12.0, finger: 2)
+  for finger in [2, 1] { tab.finger_up(finger: finger) }
+  expect amounts(tab) == example_amounts and tab.is_disabled("Undo")
+  thumb = 10.0 + (along(tab, "Groceries", 1.0) - 20.0) * 520.0 / 1250.0
+  tab.finger_down(groceries, thumb, 12.0)
+  tab.finger_move(groceries, x, 12.0)
+  expect amounts(tab) == "$35.49 $108.22 $240 $760 $647.40 $211.25 $1,250"
+  tab.finger_move(groceries, thumb, 12.0)
+  tab.finger_up()
+  expect amounts(tab) == example_amounts
+}
