@@ -1,4 +1,4 @@
-import test_tabs { BrowserTab, css, open_blank_tab, open_tab }
+import test_tabs { BrowserTab, css, open_blank_tab, open_tab, wait }
 import ../driving { amounts, balance_shown, enter_balance, open_small, open_with, slide, slider }
 import ../rules/fixtures { small_budget }
 import ../rules/money { Cents }
@@ -261,4 +261,94 @@ test "a tap and a pinch on a slider change nothing, and a drag still goes away a
   tab.finger_move(groceries, thumb, 12.0)
   tab.finger_up()
   expect amounts(tab) == example_amounts
+}
+
+// All that a finger may do on a slider, other than dragging along it alone.
+type Gesture =
+  | tap
+  | shaky_tap
+  | long_press
+  | interrupted
+  | scroll
+  | slanted_scroll
+  | scroll_and_swerve
+  | pinch
+  | pinch_with_a_finger_elsewhere
+  | join_a_finger_elsewhere
+  | go_on_after_a_pinch
+
+// The last finger is left down.
+fn begin(tab: BrowserTab, gesture: Gesture, target: Str, x: F64) {
+  elsewhere = css("#categories-title")
+  if gesture == :join_a_finger_elsewhere { tab.finger_down(elsewhere, 20.0, 10.0, finger: 2) }
+  tab.finger_down(target, x, 12.0)
+  match gesture {
+    :tap | :interrupted => {}
+    :shaky_tap => tab.finger_move(target, x + 6.0, 14.0)
+    :long_press => wait(1s)
+    :scroll => tab.finger_move(target, x, -60.0)
+    :slanted_scroll => tab.finger_move(target, x + 40.0, -50.0)
+    :scroll_and_swerve => for across in [0.0, 70.0] { tab.finger_move(target, x + across, -30.0) }
+    :pinch | :go_on_after_a_pinch => tab.finger_down(target, x - 30.0, 12.0, finger: 2)
+    :pinch_with_a_finger_elsewhere => tab.finger_down(elsewhere, 20.0, 10.0, finger: 2)
+    :join_a_finger_elsewhere => {}
+  }
+
+  if gesture is :pinch | :pinch_with_a_finger_elsewhere | :join_a_finger_elsewhere {
+    tab.finger_move(target, x + 50.0, 12.0)
+    tab.finger_up(finger: 2)
+  } else if gesture == :go_on_after_a_pinch {
+    tab.finger_up(finger: 2)
+    tab.finger_move(target, x + 50.0, 12.0)
+  }
+}
+
+test "no touch but a sideways drag moves a thumb or an amount, or disturbs what's being typed" {
+  set_time_limit(4m)
+  gesture = each(Gesture.all)
+  tab = open_on_a_phone()
+  tab.type("Groceries amount", "600")
+
+  // The last is on the thumb itself.
+  for (name, share) in [("Fun", 0.6), ("Groceries", 0.15), ("Groceries", 0.42)] {
+    notch = tab.value(slider(name))
+    begin(tab, gesture, slider(name), along(tab, name, share))
+    expect amounts(tab) == example_amounts and tab.value(slider(name)) == notch
+    if gesture == :interrupted { tab.cancel_touch() } else { tab.finger_up() }
+    expect tab.stored(:local, "household") is none and tab.is_disabled("Undo")
+    expect tab.value("Groceries amount") == "600" and tab.value(slider(name)) == notch
+  }
+
+  tab.press("enter")
+  expect amounts(tab) == "$123.71 $180 $240 $600 $647.40 $211.25 $1,250"
+  tab.press_in(slider("Groceries"), "right")
+  expect tab.value("Groceries amount") == "$605"
+}
+
+test "a drag that a second finger joins, or that's interrupted, is put back" {
+  second = each(slider("Groceries"), slider("Fun"), css("#categories-title"), "")
+  tab = open_on_a_phone()
+  tab.finger_down(slider("Groceries"), 130.0, 12.0)
+  tab.finger_move(slider("Groceries"), 180.0, 12.0)
+  expect amounts(tab) != example_amounts
+  if second.is_empty() {
+    tab.cancel_touch()
+  } else {
+    tab.finger_down(second, 40.0, 10.0, finger: 2)
+    tab.finger_move(slider("Groceries"), 230.0, 12.0)
+    for finger in [1, 2] { tab.finger_up(finger: finger) }
+  }
+
+  expect amounts(tab) == example_amounts and tab.is_disabled("Undo")
+}
+
+test "a finger's drag enters what was being typed first, as a mouse's does" {
+  name = each("Fun", "Groceries")
+  tab = open_on_a_phone()
+  tab.type("Groceries amount", "600")
+  tab.finger_down(slider(name), 130.0, 12.0)
+  tab.finger_move(slider(name), 230.0, 12.0)
+  expect tab.value("Groceries amount") != "$600"
+  tab.cancel_touch()
+  expect amounts(tab) == "$123.71 $180 $240 $600 $647.40 $211.25 $1,250"
 }
