@@ -1,5 +1,5 @@
 // A double click or tap on a form's or a question's button does just what one does.
-import test_tabs { BrowserTab, css, open_tab }
+import test_tabs { BrowserTab, css, open_blank_tab, open_tab }
 import ../driving { amounts, text_of }
 
 with test_tabs
@@ -27,4 +27,60 @@ test "a double click on Delete is one step, and leaves the slider behind it alon
   expect text_of(tab, ".equation div:last-child dd") == "$248.22"
   tab.click("Undo")
   expect amounts(tab) == example_amounts and tab.is_disabled("Undo")
+}
+
+// Takes these steps, the last of which is pressed once or twice, and says all that came of it.
+fn outcome(steps: Str, is_finger: Bool, times: Int) -> List<Text> {
+  tab = open_blank_tab(browser: "pressed {times}")
+  if is_finger { tab.add_touch_screen() }
+  tab.resize(if is_finger { 390 } else { 768 }, 1024)
+  tab.store(:local, "household.unread", "[1, 2")
+  tab.visit("/")
+  presses = steps.split_text(" > ").list()
+  for step in presses[..presses.size - 1] {
+    match step.cut('=') {
+      (field, some(typed)) => tab.type(field, typed)
+      (name, none) => tab.click(name)
+    }
+  }
+
+  button = presses[presses.size - 1]
+  if is_finger {
+    tab.hover(button)
+    (box, page) = (tab.bounding_box(button), tab.bounding_box(css("html")))
+    for _ in 0..times {
+      tab.finger_down(css("html"), box.x + box.width / 2.0, box.y + box.height / 2.0 - page.y)
+      tab.finger_up()
+    }
+  } else if times == 1 {
+    tab.click(button)
+  } else {
+    tab.double_click(button)
+  }
+
+  focused = if tab.count(css(":focus")) == 0 { "" } else { tab.name_of(css(":focus")) }
+  found: List<Text> = [tab.screen(), focused, tab.stored(:local, "household") else ""]
+  tab.close()
+  found
+}
+
+test "a double click or tap on any form's or question's button does just what one does" {
+  set_time_limit(6m)
+  is_finger = each(false, true)
+  steps = each(
+    "Edit Fun > Name=Games > Save",
+    "Edit Fun > Delete",
+    "Edit Utilities > Add a bill",
+    "Edit Utilities > Remove bill 1",
+    "Add category > Cancel",
+    "Side job $280 · 24th > Save",
+    "Side job $280 · 24th > Delete",
+    "Enter balance > Balance=5 > Save",
+    "Version name=Mine > Save version",
+    "Open Staying in > Replace it",
+    "Open Staying in > Cancel",
+    "Discard it > Discard",
+    "More > Restore a backup… > Cancel",
+  )
+  expect outcome(steps, is_finger, 2) == outcome(steps, is_finger, 1)
 }
