@@ -53,6 +53,7 @@ The owner has also settled these:
 - **Saved text that can't be read** is set aside. While any is, the page offers to download it unchanged, or to discard it, after asking.
 - **A new category** starts with the first colored picture that's unused, or the bag if none is left. With no pay and no categories, there's no tightest day and no green card.
 - **A finger moves a slider only by dragging sideways along it,** with no second finger down. A tap, scroll or pinch changes no amount, keeps what's being typed, and leaves nothing to undo.
+- **A double click or double tap on any form's or question's button does just what one does.**
 - **Amounts are shown whole,** with their signs on the same line. Today's mark moves within a minute of midnight, or of coming back to the tab.
 - **What isn't kept.** A reload, or a lasting change to a category or the pay, ends a slider's way back. Escape drops a form without asking, as does deleting its row in another tab. A killed browser may lose its last saves.
 
@@ -62,6 +63,7 @@ Where the brief is silent, these were chosen:
 - A bill is owed even if it can't be afforded. A dearer one drains the categories in order, and whatever is still missing shows as negative unassigned money.
 - Less pay, or a month with fewer paydays, drains nothing by itself. The page says how far over the plan is, and one button drains that in order.
 - A finger's drag enters any amount that was being typed, as a mouse's does. If a second finger joins it, or the browser interrupts it, the slider goes back to where that drag began.
+- A double tap is two taps within half a second and 30 pixels. Other buttons, such as Next month, still count every press.
 - A padlock stops sliders and draining. The category's own form can still change it.
 - Within a day, pay arrives first, then bills are taken, and then flexible money is spent. A day's bills clear only if there's enough for all of them. A date that a month lacks falls on its last day.
 - A version that lacks a bill keeps that bill's tick aside while it's open, for the next version that has the bill. Later balances treat that tick like any other.
@@ -144,7 +146,9 @@ These proofs start from the notch that the browser reports, and use a copy of th
 
 ## What's only tested
 
-Besides the above: reading and writing amounts, the names in a day's list, the count of overdrawn days, deleting pay, reordering, whether a version's pay differs, opening a version, which bills are named as overdue or paid early, the balance's age, Undo, saving, backups, old budgets, unreadable text, today's mark, that amounts fit, that day numbers and months' names stay apart, two tabs at once, fingers on sliders (with touch emulated, and never on a real phone), the forms, and the figures, verdicts and drawings on the page.
+Besides the above: reading and writing amounts, the names in a day's list, the count of overdrawn days, deleting pay, reordering, whether a version's pay differs, opening a version, which bills are named as overdue or paid early, the balance's age, Undo, saving, backups, old budgets, unreadable text, today's mark, that amounts fit, that day numbers and months' names stay apart, two tabs at once, fingers on sliders (with touch emulated, and never on a real phone), double clicks, the forms, and the figures, verdicts and drawings on the page.
+
+A test can't time its taps, so only the rule for what counts as a double tap is tested. Real ones were tried by hand, with touch emulated.
 
 Seven things are also compared with plain models. A raise is compared with moving one cent at a time, the paydays with stepping back from each due date, the unpaid bills with a walk through the days, thirteen months' balances with one unbroken walk, the versions' ticks with a list by name, and whether pay differs with a list of a year's deposits. The suggested due date is compared with trying every bill on every later usual payday, which is the only check that the best one is found.
 

@@ -5,6 +5,7 @@ import widgets/tooltips
 import ./state
 import ./views/balance { BalanceBar }
 import ./views/categories { Categories }
+import ./views/double_press { guard_double_presses }
 import ./views/glance { Glance }
 import ./views/gone_through { GoneThrough }
 import ./views/income { Income }
@@ -25,6 +26,7 @@ view Page() {
 
   <div
     class="page"
+    on.mount={guard_double_presses()}
     on.keydown={match @listener.press(event, commands) else return {
       :undo => state.undo()
       :redo => state.redo()

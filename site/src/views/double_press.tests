@@ -29,11 +29,23 @@ test "a double click on Delete is one step, and leaves the slider behind it alon
   expect amounts(tab) == example_amounts and tab.is_disabled("Undo")
 }
 
+// A test's taps are as far apart as its steps happen to take, so their timing is tested here.
+test "a tap repeats another only if it's both soon after it and near it" {
+  earlier = Press { target: :form_button, ms: 1000.0, x: 100.0, y: 100.0 }
+  for (ms, x, y, expected) in [
+    (1499.0, 71.0, 129.0, true),
+    (1500.0, 100.0, 100.0, false),
+    (1100.0, 70.0, 100.0, false),
+    (1100.0, 100.0, 130.0, false),
+  ] {
+    expect Press { target: :no_button, ms, x, y }.follows(earlier) == expected
+  }
+}
+
 // Takes these steps, the last of which is pressed once or twice, and says all that came of it.
-fn outcome(steps: Str, is_finger: Bool, times: Int) -> List<Text> {
+fn outcome(steps: Str, times: Int) -> List<Text> {
   tab = open_blank_tab(browser: "pressed {times}")
-  if is_finger { tab.add_touch_screen() }
-  tab.resize(if is_finger { 390 } else { 768 }, 1024)
+  tab.resize(768, 1024)
   tab.store(:local, "household.unread", "[1, 2")
   tab.visit("/")
   presses = steps.split_text(" > ").list()
@@ -45,28 +57,24 @@ fn outcome(steps: Str, is_finger: Bool, times: Int) -> List<Text> {
   }
 
   button = presses[presses.size - 1]
-  if is_finger {
-    tab.hover(button)
-    (box, page) = (tab.bounding_box(button), tab.bounding_box(css("html")))
-    for _ in 0..times {
-      tab.finger_down(css("html"), box.x + box.width / 2.0, box.y + box.height / 2.0 - page.y)
-      tab.finger_up()
-    }
-  } else if times == 1 {
-    tab.click(button)
-  } else {
-    tab.double_click(button)
-  }
+  if times == 1 { tab.click(button) } else { tab.double_click(button) }
 
-  focused = if tab.count(css(":focus")) == 0 { "" } else { tab.name_of(css(":focus")) }
+  // A press on a button that has just been disabled focuses its panel, which nobody can see.
+  control = css(":focus:not(.versions)")
+  focused = if tab.count(control) == 0 { "" } else { tab.name_of(control) }
   found: List<Text> = [tab.screen(), focused, tab.stored(:local, "household") else ""]
   tab.close()
   found
 }
 
-test "a double click or tap on any form's or question's button does just what one does" {
+test "a double click still counts twice on a button that's not in a form" {
+  tab = open_tab("/")
+  tab.double_click("Next month")
+  expect tab.is_visible("May pay")
+}
+
+test "a double click on any form's or question's button does just what one does" {
   set_time_limit(6m)
-  is_finger = each(false, true)
   steps = each(
     "Edit Fun > Name=Games > Save",
     "Edit Fun > Delete",
@@ -82,5 +90,5 @@ test "a double click or tap on any form's or question's button does just what on
     "Discard it > Discard",
     "More > Restore a backup… > Cancel",
   )
-  expect outcome(steps, is_finger, 2) == outcome(steps, is_finger, 1)
+  expect outcome(steps, 2) == outcome(steps, 1)
 }
