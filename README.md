@@ -67,7 +67,7 @@ Where the brief is silent, these were chosen:
 - A padlock stops sliders and draining. The category's own form can still change it.
 - Within a day, pay arrives first, then bills are taken, and then flexible money is spent. A day's bills clear only if there's enough for all of them. A date that a month lacks falls on its last day.
 - A version that lacks a bill keeps that bill's tick aside while it's open, for the next version that has the bill. Later balances treat that tick like any other.
-- A version keeps a renamed or deleted bill's tick even if another bill is then given those names. It shares the plan's tick again once it's opened, or the renamed bill gets its old names back.
+- A renamed or deleted bill's tick is still kept if another bill is then given those names, and the next rule picks between the two. A version shares the plan's tick again once it's opened, or the renamed bill gets its old names back.
 - Where bills share a name, each tick goes to one of a version's bills: the same bill if it's there, or else one that's due on the same day, or else the first. Any that are left over go by their dates.
 - The ticks are shown in the balance's month alone, and open when a balance is entered. The pay's tick is shown only while the plan has pay on that day, and versions share it.
 - A month with no balances still shows its days, with their pay and bills. Its versions are listed as they were saved. The twelfth month keeps its added days.
@@ -84,11 +84,24 @@ Where the brief is silent, these were chosen:
 - Only one unreadable text is kept aside. If a second turns up, both are offered until the next save, which keeps the newer.
 - Amounts are in dollars, up to $9,999,999.99 each.
 
+## Known limits
+
+The owner has chosen to leave these as they are. REVIEWS.md has examples of all but the first.
+
+- **A version doesn't follow later ticks on a renamed bill.** If you rename Loan and then tick it, a version that still calls it Loan has it as it was.
+- **A version with other paydays can count pay that's already in your balance,** as one with the Friday checkbox off does after pay has come early.
+- **A tick that came only from another version's date is handed on.** So opening one version can mark another's bill as paid.
+- **Any paycheck ends the check, however small it is.** $20 on the 1st hides next month's rent from this month's verdict.
+- **A balance in another month, or on an earlier day, starts the ticks afresh,** so an overdue bill is dropped without a word.
+- **Pay that comes early for a holiday counts twice** if it's in the balance, and no tick can stop that.
+- **A padlocked category can be taken for a renamed one.** Opening a version can then remove it without asking.
+- **Any change in another tab clears Undo,** even a change of month, so a deletion becomes final.
+
 ## What's proved
 
 These hold for every budget, whenever the calculation finishes. They're about the calculations, in site/src/rules. How a click, a key or a form reaches those, and what the page draws from their answers, is only tested.
 
-The proofs take the ticks and the pay's dates as given, so they don't show that those match what your bank has done. A version with other paydays can count pay that's already in your balance, and a version's bill can be ticked though you never paid it. REVIEWS.md has examples.
+The proofs take the ticks and the pay's dates as given, so they don't show that those match what your bank has done. A version with other paydays can count pay that's already in your balance, and a version's bill can be ticked though you never paid it, as the limits above say.
 
 **The money**
 
@@ -150,7 +163,7 @@ Besides the above: reading and writing amounts, the names in a day's list, the c
 
 A test can't time its taps, so only the rule for what counts as a double tap is tested. Real ones were tried by hand, with touch emulated.
 
-Seven things are also compared with plain models. A raise is compared with moving one cent at a time, the paydays with stepping back from each due date, the unpaid bills with a walk through the days, thirteen months' balances with one unbroken walk, the versions' ticks with a list by name, and whether pay differs with a list of a year's deposits. The suggested due date is compared with trying every bill on every later usual payday, which is the only check that the best one is found.
+Seven things are also compared with plain models. A raise is compared with moving one cent at a time, the paydays with stepping back from each due date, the unpaid bills with a walk through the days, thirteen months' balances with one unbroken walk, the versions' ticks with a list by name, and whether pay differs with a list of a year's deposits. The forecast's last day is compared with a walk to the next pay. The suggested due date is compared with trying every bill on every later usual payday, which is the only check that the best one is found.
 
 ## The code
 
