@@ -97,6 +97,12 @@ fn usual_paydays(budget: Budget) -> List<Day> {
     day <= last_day(budget.month) and is_usual_payday(budget, day)
   }
 
+  prove every paycheck in budget.paychecks {
+    every day in paycheck.schedule.days_in(budget.month) {
+      payments_on(paycheck.schedule, budget.month, day) > 0
+    }
+  }
+
   due = budget.paychecks.flat_map(paycheck => paycheck.schedule.days_in(budget.month))
   calendar.all_days(budget.month).filter(day => due.has(day))
 }
