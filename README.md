@@ -86,16 +86,17 @@ Where the brief is silent, these were chosen:
 
 ## Known limits
 
-The owner has chosen to leave these as they are. REVIEWS.md has examples of all but the first.
+The owner has chosen to leave these as they are.
 
-- **A version doesn't follow later ticks on a renamed bill.** If you rename Loan and then tick it, a version that still calls it Loan has it as it was.
-- **A version with other paydays can count pay that's already in your balance,** as one with the Friday checkbox off does after pay has come early.
-- **A tick that came only from another version's date is handed on.** So opening one version can mark another's bill as paid.
-- **Any paycheck ends the check, however small it is.** $20 on the 1st hides next month's rent from this month's verdict.
-- **A balance in another month, or on an earlier day, starts the ticks afresh,** so an overdue bill is dropped without a word.
-- **Pay that comes early for a holiday counts twice** if it's in the balance, and no tick can stop that.
-- **A padlocked category can be taken for a renamed one.** Opening a version can then remove it without asking.
+- **Any paycheck ends the check, however small it is.** Add pay of $20, or even $0, on the 1st, and this month can say "Every bill clears" though next month's rent will bounce. Only next month shows the shortfall.
+- **Pay that comes early for a holiday counts twice.** If January 1's pay comes on December 31 and is in the balance that you enter that day, January adds it again. No tick can stop that.
+- **A balance in another month, or on an earlier day, starts the ticks afresh.** So a bill that's overdue on August 31 is dropped without a word when you enter a balance for September 1.
+- **A version doesn't follow later ticks on a renamed bill.** If you rename Loan and then tick it, a version that still calls it Loan has it unticked.
+- **A version with other paydays can count pay that's already in your balance.** If Sunday's pay came on Friday and you ticked it, a version with the Friday checkbox off gets it again on Sunday.
+- **Opening one version can mark another's bill as paid.** Say that it's the 20th, and two versions add Gym, due on the 5th and on the 25th. Opening the first ticks Gym by its date, and the second then has it as paid early.
+- **Opening a version can remove a padlocked category without asking.** Say that you delete Gym, and add a padlocked Savings with the same picture and amount. A version that has Gym can be taken to have Savings under another name.
 - **Any change in another tab clears Undo,** even a change of month, so a deletion becomes final.
+- **A pinch that starts on a slider doesn't zoom the page.**
 
 ## What's proved
 
