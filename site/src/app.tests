@@ -1,6 +1,8 @@
 import json
 import test_tabs { BrowserTab, css, open_tab }
-import ./driving { amounts, open_small, open_with, slide, slider, text_of }
+import ./driving {
+  amounts, example_amounts, open_small, open_with, slide, slider, take_steps, text_of,
+}
 import ./rules/budget { Budget, Paycheck }
 import ./rules/category { Bill, Category }
 import ./rules/fixtures { june_budget, small_budget, starting_with }
@@ -9,9 +11,7 @@ import ./rules/money
 
 with test_tabs
 
-test "a first visit shows the example" {
-  expect amounts(open_tab("/")) == "$135.49 $180 $240 $520 $647.40 $211.25 $1,250"
-}
+test "a first visit shows the example" { expect amounts(open_tab("/")) == example_amounts }
 
 test "changes outlast a reload" {
   tab = open_small()
@@ -89,7 +89,7 @@ fn miss_a_save(tab: BrowserTab) -> Text {
 test "a tab that's behind catches up and says so, whichever control is used" {
   set_time_limit(2m)
   tab = open_small()
-  for presses in [
+  for steps in [
     "Next month",
     "Padlock Fun",
     "Put back",
@@ -113,7 +113,7 @@ test "a tab that's behind catches up and says so, whichever control is used" {
     for press in ["Next month", "Undo"] { tab.click(press) }
     tab.type("Version name", "New")
     theirs = miss_a_save(tab)
-    for press in presses.split_text(" > ") { tab.click(press) }
+    take_steps(tab, steps)
     expect tab.stored(:local, "household") == theirs
     expect text_of(tab, ".category h3") == "Fun | Savings | Food | Home | Cat"
     expect tab.count(css(".toast")) == 1

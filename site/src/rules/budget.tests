@@ -1,5 +1,5 @@
 import ./category { Bill }
-import ./fixtures { amounts, small_budget }
+import ./fixtures { category_cents, small_budget }
 
 test "income counts each payday" {
   expect small_budget().income() == 200_000
@@ -31,23 +31,24 @@ test "pay that goes by dates is the same in every month, whatever its Friday che
 
 test "a raise uses the unassigned money before any category gives" {
   raised = small_budget().with_flexible(3, 4999)
-  expect amounts(raised) == [10_000, 20_000, 45_000, 124_999]
+  expect category_cents(raised) == [10_000, 20_000, 45_000, 124_999]
   expect raised.unassigned() == 1
 }
 
 test "the first category gives down to its floor, and then the next that isn't padlocked" {
-  expect amounts(small_budget().with_flexible(3, 13_000)) == [2000, 20_000, 45_000, 133_000]
-  expect amounts(small_budget().with_flexible(3, 13_001)) == [2000, 20_000, 44_999, 133_001]
+  expect category_cents(small_budget().with_flexible(3, 13_000)) == [2000, 20_000, 45_000, 133_000]
+  expect category_cents(small_budget().with_flexible(3, 13_001)) == [2000, 20_000, 44_999, 133_001]
 }
 
 test "the first to give can be raised too, at the cost of later ones" {
-  expect amounts(small_budget().with_flexible(0, 20_000)) == [20_000, 20_000, 40_000, 120_000]
+  expect category_cents(small_budget().with_flexible(0, 20_000))
+    == [20_000, 20_000, 40_000, 120_000]
 }
 
 test "a slider stops at its own floor, and when the others are at theirs" {
-  expect amounts(small_budget().with_flexible(3, 999_999)) == [2000, 20_000, 30_000, 148_000]
+  expect category_cents(small_budget().with_flexible(3, 999_999)) == [2000, 20_000, 30_000, 148_000]
   lowered = small_budget().with_flexible(2, 0)
-  expect amounts(lowered) == [10_000, 20_000, 30_000, 120_000]
+  expect category_cents(lowered) == [10_000, 20_000, 30_000, 120_000]
   expect lowered.unassigned() == 20_000
 }
 
@@ -64,13 +65,13 @@ fn with_rent(amount: Cents) -> Budget {
 }
 
 test "a dearer bill drains the others in order, and a cheaper one frees money" {
-  expect amounts(with_rent(135_000)) == [2000, 20_000, 43_000, 135_000]
-  expect amounts(with_rent(100_000)) == [10_000, 20_000, 45_000, 100_000]
+  expect category_cents(with_rent(135_000)) == [2000, 20_000, 43_000, 135_000]
+  expect category_cents(with_rent(100_000)) == [10_000, 20_000, 45_000, 100_000]
   expect with_rent(100_000).unassigned() == 25_000
 }
 
 test "a bill that can't be afforded is kept whole, and the plan is over its income" {
-  expect amounts(with_rent(150_000)) == [2000, 20_000, 30_000, 150_000]
+  expect category_cents(with_rent(150_000)) == [2000, 20_000, 30_000, 150_000]
   expect with_rent(150_000).overrun() == 2000
 }
 
@@ -79,27 +80,27 @@ test "a dearer bill's own category waits for those before it, and is spared by i
   var budget = small_budget()
   fee = Bill { id: 1, name: "Fee", amount: 15_000, day: 1 }
   budget.put_category(Category { ..budget.categories[at], bills: [fee] })
-  expect amounts(budget) == expected
+  expect category_cents(budget) == expected
 }
 
 test "a new category goes last, and is paid for like any other raise" {
   var budget = small_budget()
   budget.put_category(Category { id: 9, name: "Pets", flexible: 6000 })
-  expect amounts(budget) == [9000, 20_000, 45_000, 120_000, 6000]
+  expect category_cents(budget) == [9000, 20_000, 45_000, 120_000, 6000]
 }
 
 test "a pay cut drains nothing until it's covered" {
   var budget = small_budget()
   budget.put_paycheck(Paycheck { ..budget.paychecks[0], amount: 90_000 })
-  expect amounts(budget) == amounts(small_budget()) and budget.overrun() == 15_000
+  expect category_cents(budget) == category_cents(small_budget()) and budget.overrun() == 15_000
   budget.cover_overrun()
-  expect amounts(budget) == [2000, 20_000, 38_000, 120_000] and budget.unassigned() == 0
+  expect category_cents(budget) == [2000, 20_000, 38_000, 120_000] and budget.unassigned() == 0
 }
 
 test "renaming a category drains nothing, even in a plan that's over its income" {
   var budget = Budget { ..small_budget(), paychecks: [] }
   budget.put_category(Category { ..budget.categories[3], name: "House" })
-  expect amounts(budget) == amounts(small_budget())
+  expect category_cents(budget) == category_cents(small_budget())
 }
 
 test "in a plan that's over its income, the others give only what a dearer bill adds" {
@@ -107,13 +108,13 @@ test "in a plan that's over its income, the others give only what a dearer bill 
   var home = copy budget.categories[3]
   home.bills[0].amount += 1001
   budget.put_category(home)
-  expect amounts(budget) == [8999, 20_000, 45_000, 121_001]
+  expect category_cents(budget) == [8999, 20_000, 45_000, 121_001]
 }
 
 test "an unlocked category takes its turn again" {
   var budget = small_budget()
   budget.toggle_lock(2)
-  expect amounts(budget.with_flexible(3, 14_000)) == [2000, 19_000, 45_000, 134_000]
+  expect category_cents(budget.with_flexible(3, 14_000)) == [2000, 19_000, 45_000, 134_000]
 }
 
 type Few = Int where 0 <= it <= 40

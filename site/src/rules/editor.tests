@@ -1,4 +1,4 @@
-import ./fixtures { amounts, small_budget }
+import ./fixtures { category_cents, small_budget }
 
 type Position = Int where 0 <= it <= 3
 type Stop = Int where 0 <= it <= 80_000
@@ -9,7 +9,7 @@ test "a slider that comes part of the way back refills the last to give first" {
   var editor = small_editor()
   editor.slide_to(3, 28_000)
   editor.slide_to(3, 12_000)
-  expect amounts(editor.household.budget) == [3000, 20_000, 45_000, 132_000]
+  expect category_cents(editor.household.budget) == [3000, 20_000, 45_000, 132_000]
 }
 
 test "after any moves, a slider can go away and come back to where it is now" (
@@ -46,7 +46,7 @@ test "a change between two moves of a slider isn't lost" {
   changed.budget.toggle_lock(1)
   editor.change_to(changed)
   editor.slide_to(3, 7000)
-  expect amounts(editor.household.budget) == [9000, 20_000, 44_000, 127_000]
+  expect category_cents(editor.household.budget) == [9000, 20_000, 44_000, 127_000]
 }
 
 test "each slider's run is one step for Undo and Redo" {
@@ -55,11 +55,11 @@ test "each slider's run is one step for Undo and Redo" {
   editor.slide_to(3, 2000)
   editor.slide_to(0, 5000)
   editor.undo()
-  expect amounts(editor.household.budget) == [10_000, 20_000, 45_000, 122_000]
+  expect category_cents(editor.household.budget) == [10_000, 20_000, 45_000, 122_000]
   editor.undo()
   expect editor.household.budget == small_budget() and not editor.can_undo()
   editor.redo()
-  expect amounts(editor.household.budget) == [10_000, 20_000, 45_000, 122_000]
+  expect category_cents(editor.household.budget) == [10_000, 20_000, 45_000, 122_000]
   editor.slide_to(2, 40_000)
   expect not editor.can_redo()
 }

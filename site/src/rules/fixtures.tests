@@ -104,4 +104,6 @@ pub fn walked_paydays(paycheck: Paycheck, month: YearMonth) -> List<Day> {
   days
 }
 
-pub fn amounts(budget: Budget) -> List<Int> { budget.categories.map(category => category.amount()) }
+pub fn category_cents(budget: Budget) -> List<Int> {
+  budget.categories.map(category => category.amount())
+}

@@ -1,6 +1,6 @@
 import clock
 import test_tabs { css, open_blank_tab, open_tab, wait }
-import ../driving { balance_shown, enter_balance, open_with, slider, text_of }
+import ../driving { balance_shown, enter_balance, open_with, slider, take_steps, text_of }
 import ../rules/fixtures { june_budget, tenth_of_june }
 
 with test_tabs, Clock = clock.FakeClock { ms: noon_on_june_10_ms }
@@ -85,13 +85,13 @@ test "no slider, category, pay, version or change of month alters the balance or
   tab.press_in(slider("Fun"), "end")
   tab.press_in("Move Car", "space")
   for key in ["up", "space"] { tab.press(key) }
-  for presses in [
+  for steps in [
     "Next month > Edit Car > Delete",
     "Side job $280 · 24th > Delete",
     "Open Staying in > Replace it",
     "Previous month > Try it > Previous month > Open Cheaper car > Replace it",
   ] {
-    for press in presses.split_text(" > ") { tab.click(press) }
+    take_steps(tab, steps)
     expect balance_shown(tab) == "$300 on Jun 8, 2027 · 2 days old"
   }
 }

@@ -1,10 +1,8 @@
 // A double click or tap on a form's or a question's button does just what one does.
 import test_tabs { BrowserTab, css, open_blank_tab, open_tab }
-import ../driving { amounts, text_of }
+import ../driving { amounts, example_amounts, take_steps, text_of }
 
 with test_tabs
-
-const example_amounts = "$135.49 $180 $240 $520 $647.40 $211.25 $1,250"
 
 fn edit_eating_out(width: Int, height: Int) -> BrowserTab {
   tab = open_tab("/")
@@ -42,21 +40,13 @@ test "a tap repeats another only if it's both soon after it and near it" {
   }
 }
 
-// Takes these steps, the last of which is pressed once or twice, and says all that came of it.
-fn outcome(steps: Str, times: Int) -> List<Text> {
+// Takes these steps, presses the button once or twice, and says all that came of it.
+fn outcome(steps: Str, button: Str, times: Int) -> List<Text> {
   tab = open_blank_tab(browser: "pressed {times}")
   tab.resize(768, 1024)
   tab.store(:local, "household.unread", "[1, 2")
   tab.visit("/")
-  presses = steps.split_text(" > ").list()
-  for step in presses[..presses.size - 1] {
-    match step.cut('=') {
-      (field, some(typed)) => tab.type(field, typed)
-      (name, none) => tab.click(name)
-    }
-  }
-
-  button = presses[presses.size - 1]
+  take_steps(tab, steps)
   if times == 1 { tab.click(button) } else { tab.double_click(button) }
 
   // A press on a button that has just been disabled focuses its panel, which nobody can see.
@@ -75,20 +65,20 @@ test "a double click still counts twice on a button that's not in a form" {
 
 test "a double click on any form's or question's button does just what one does" {
   set_time_limit(6m)
-  steps = each(
-    "Edit Fun > Name=Games > Save",
-    "Edit Fun > Delete",
-    "Edit Utilities > Add a bill",
-    "Edit Utilities > Remove bill 1",
-    "Add category > Cancel",
-    "Side job $280 · 24th > Save",
-    "Side job $280 · 24th > Delete",
-    "Enter balance > Balance=5 > Save",
-    "Version name=Mine > Save version",
-    "Open Staying in > Replace it",
-    "Open Staying in > Cancel",
-    "Discard it > Discard",
-    "More > Restore a backup… > Cancel",
+  (steps, button) = each(
+    ("Edit Fun > Name=Games", "Save"),
+    ("Edit Fun", "Delete"),
+    ("Edit Utilities", "Add a bill"),
+    ("Edit Utilities", "Remove bill 1"),
+    ("Add category", "Cancel"),
+    ("Side job $280 · 24th", "Save"),
+    ("Side job $280 · 24th", "Delete"),
+    ("Enter balance > Balance=5", "Save"),
+    ("Version name=Mine", "Save version"),
+    ("Open Staying in", "Replace it"),
+    ("Open Staying in", "Cancel"),
+    ("Discard it", "Discard"),
+    ("More > Restore a backup…", "Cancel"),
   )
-  expect outcome(steps, 2) == outcome(steps, 1)
+  expect outcome(steps, button, 2) == outcome(steps, button, 1)
 }

@@ -1,5 +1,7 @@
 import test_tabs { BrowserTab, css }
-import ../driving { balance_shown, enter_balance, open_with, text_of }
+import ../driving {
+  balance_shown, downloaded_backup, enter_balance, open_with, restore_backup, take_steps, text_of,
+}
 import ../rules/fixtures { june_budget }
 
 with test_tabs
@@ -10,12 +12,12 @@ fn open_on_the_tenth() -> BrowserTab {
   tab
 }
 
-fn ticked(tab: BrowserTab) -> Text { text_of(tab, ".ticks label:has(:checked) b") }
+fn ticks_shown(tab: BrowserTab) -> Text { text_of(tab, ".ticks label:has(:checked) b") }
 
 test "an unticked bill is named as overdue, and a ticked one that isn't due as paid early" {
   tab = open_on_the_tenth()
   expect text_of(tab, ".ticks small") == "$1,200 due Jun 1 · Home | $400 due Jun 20 · Car"
-  expect ticked(tab) == "Rent" and text_of(tab, ".gone-through p") == ""
+  expect ticks_shown(tab) == "Rent" and text_of(tab, ".gone-through p") == ""
   tab.click("Rent already paid")
   expect text_of(tab, ".gone-through p") == "Overdue: Rent" and tab.is_visible("Jun 10: −$931")
   expect text_of(tab, ".stretches li:first-child .outcome") == "Short for Rent"
@@ -32,13 +34,13 @@ test "a bill that the advice moves stays paid, through a later balance too" {
   expect text_of(tab, ".advice p")
     == "Ask to move Rent from the 1st to the 15th, and this month clears."
   tab.click("Try it")
-  expect ticked(tab) == "Rent" and tab.is_visible("Jun 15: $1,114")
+  expect ticks_shown(tab) == "Rent" and tab.is_visible("Jun 15: $1,114")
   expect text_of(tab, ".verdict > *")
     == "Every bill clears | The tightest day is Jun 14, with $145 left."
   tab.click("Next month")
   expect tab.name_of(css(".day:has(.emblem-home) input")) == "Jul 15: $599"
   enter_balance(tab, "250", "2027-06-12")
-  expect ticked(tab) == "Rent" and tab.is_visible("Jun 15: $1,126")
+  expect ticks_shown(tab) == "Rent" and tab.is_visible("Jun 15: $1,126")
 }
 
 test "a later balance ticks what has fallen due, and the ticks outlast a reload and a backup" {
@@ -49,19 +51,15 @@ test "a later balance ticks what has fallen due, and the ticks outlast a reload 
   tab.reload()
   tab.click("What has gone through")
   expect_rent_overdue_on_the_22nd(tab)
-  for press in ["More", "Download a backup", "More", "Start from nothing", "Replace it"] {
-    tab.click(press)
-  }
-
-  tab.add_file("backup.json", "application/json", tab.downloads()[0].text().bytes)
-  for press in ["More", "Restore a backup…"] { tab.click(press) }
-  tab.type("Backup file", "backup.json")
+  backup = downloaded_backup(tab)
+  take_steps(tab, "More > Start from nothing > Replace it")
+  restore_backup(tab, backup)
   expect_rent_overdue_on_the_22nd(tab)
 }
 
 fn expect_rent_overdue_on_the_22nd(tab: BrowserTab) {
   expect balance_shown(tab) == "$1,500 on Jun 22, 2027" and tab.is_visible("Jun 22: $269")
-  expect ticked(tab) == "Loan" and text_of(tab, ".gone-through p") == "Overdue: Rent"
+  expect ticks_shown(tab) == "Loan" and text_of(tab, ".gone-through p") == "Overdue: Rent"
   expect text_of(tab, ".verdict h2") == "You’re $539 short on Jul 12"
 }
 
@@ -89,7 +87,7 @@ test "a bill's form keeps its tick, and starts a new one by its date" {
   tab.type("Bill 2 name", "Toll")
   tab.type("Bill 2 amount", "9")
   tab.click("Save")
-  expect ticked(tab) == "Rent | Toll" and text_of(tab, ".gone-through p") == "Overdue: Lease"
+  expect ticks_shown(tab) == "Rent | Toll" and text_of(tab, ".gone-through p") == "Overdue: Lease"
 }
 
 test "another month has no ticks, but still names what's overdue, and leads back" {

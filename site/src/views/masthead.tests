@@ -1,18 +1,9 @@
-import test_tabs { BrowserTab, open_tab }
-import ../driving { amounts, open_small, text_of }
+import test_tabs { open_tab }
+import ../driving {
+  amounts, downloaded_backup, open_small, restore_backup, save_as, take_steps, text_of,
+}
 
 with test_tabs
-
-fn choose(tab: BrowserTab, item: Str) {
-  tab.click("More")
-  tab.click(item)
-}
-
-fn upload(tab: BrowserTab, text: Str) {
-  tab.add_file("backup.json", "application/json", text.bytes)
-  choose(tab, "Restore a backup…")
-  tab.type("Backup file", "backup.json")
-}
 
 test "the example can be swapped for an empty budget, which says what to do first" {
   tab = open_tab("/")
@@ -25,30 +16,27 @@ test "the example can be swapped for an empty budget, which says what to do firs
 
 test "someone's own budget is only replaced if they agree, and a backup brings it back" {
   tab = open_small()
-  tab.type("Version name", "Spring")
-  tab.press("enter")
-  choose(tab, "Download a backup")
-  choose(tab, "Show the example")
-  tab.click("Cancel")
+  save_as(tab, "Spring")
+  backup = downloaded_backup(tab)
+  take_steps(tab, "More > Show the example > Cancel")
   expect amounts(tab) == "$100 $200 $450 $1,200"
-  choose(tab, "Start from nothing")
-  tab.click("Replace it")
+  take_steps(tab, "More > Start from nothing > Replace it")
   expect amounts(tab) == ""
-  upload(tab, tab.downloads()[0].text())
+  restore_backup(tab, backup)
   expect text_of(tab, ".versions .name") == "Your plan now | Spring"
   expect amounts(tab) == "$100 $200 $450 $1,200"
 }
 
 test "a file that isn't a backup changes nothing" {
   tab = open_small()
-  upload(tab, "Dear diary")
+  restore_backup(tab, "Dear diary")
   expect tab.is_visible("That file isn’t a backup from this page.")
   expect amounts(tab) == "$100 $200 $450 $1,200"
 }
 
 test "a category can be added to a backup that has the largest id" {
   tab = open_tab("/")
-  upload(
+  restore_backup(
     tab,
     `{"budget":{"month":"2027-04","categories":[{"id":9223372036854775807,"name":"Cat"}]}}`,
   )

@@ -1,7 +1,9 @@
 import clock
 import test_tabs { BrowserTab, becomes_true, css, open_blank_tab, open_tab, wait }
 import time { Date, YearMonth }
-import ../driving { amounts, balance_shown, enter_balance, open_small, open_with, slide, text_of }
+import ../driving {
+  amounts, balance_shown, enter_balance, open_small, open_with, save_as, slide, text_of,
+}
 import ../rules/budget { Budget }
 import ../rules/category { Bill }
 import ../rules/fixtures {
@@ -356,8 +358,7 @@ test "there's no tightest day and no green card until there's pay or a category"
   tab = open_tab("/")
   tab.resize(390, 800)
   tab.click("Start my own")
-  tab.type("Version name", "Blank")
-  tab.press("enter")
+  save_as(tab, "Blank")
   expect tab.count(css(".flag, .glance, .stretches li, .tightest b, .comparison small")) == 0
   tab.click("Add category")
   tab.type("Name", "Dog")

@@ -1,5 +1,8 @@
-import test_tabs { BrowserTab, css, open_blank_tab, open_tab, wait }
-import ../driving { amounts, balance_shown, enter_balance, open_small, open_with, slide, slider }
+import test_tabs { BrowserTab, css, open_tab, wait }
+import ../driving {
+  amounts, balance_shown, enter_balance, example_amounts, open_on_a_phone, open_small, open_with,
+  save_as, slide, slider,
+}
 import ../rules/fixtures { small_budget }
 import ../rules/money { Cents }
 
@@ -61,10 +64,7 @@ test "a touch that turns into a scroll changes nothing" {
 }
 
 test "a finger on a phone can drag away and back" {
-  tab = open_blank_tab()
-  tab.add_touch_screen()
-  tab.resize(390, 1000)
-  tab.visit("/")
+  tab = open_on_a_phone()
   before = amounts(tab)
   tab.finger_down(slider("Eating out"), 50.0, 12.0)
   for x in [100.0, 200.0] { tab.finger_move(slider("Eating out"), x, 12.0) }
@@ -184,10 +184,7 @@ test "a slider that another has drained comes back to what it was left with" {
 }
 
 test "a finger that scrolls over another slider doesn't stop the first from coming back" {
-  tab = open_blank_tab()
-  tab.add_touch_screen()
-  tab.resize(390, 1000)
-  tab.visit("/")
+  tab = open_on_a_phone()
   before = amounts(tab)
   slide(tab, "Eating out", 400)
   tab.finger_down(slider("Groceries"), 200.0, 12.0)
@@ -211,21 +208,13 @@ test "a slider comes back after a look at next month, from another starting bala
 test "a slider comes back after another tab has saved a version" {
   (first, second) = (open_small(), open_tab("/"))
   slide(first, "Food", 580)
-  second.type("Version name", "Feast")
-  second.press("enter")
+  save_as(second, "Feast")
   slide(first, "Food", 450)
   expect amounts(first) == "$100 $200 $450 $1,200" and first.is_visible("Open Feast")
 }
 
-const example_amounts = "$135.49 $180 $240 $520 $647.40 $211.25 $1,250"
-
-fn open_on_a_phone() -> BrowserTab {
-  tab = open_blank_tab()
-  tab.add_touch_screen()
-  tab.resize(390, 1000)
-  tab.visit("/")
-  tab
-}
+// The example, once Groceries has been raised to $600.
+const raised_amounts = "$123.71 $180 $240 $600 $647.40 $211.25 $1,250"
 
 // How many pixels that share of a slider's width is.
 fn along(tab: BrowserTab, name: Str, share: F64) -> F64 {
@@ -239,7 +228,7 @@ test "an amount that's being typed outlasts a scroll that starts on its slider" 
   tab.finger_move(slider("Groceries"), 200.0, -150.0)
   tab.finger_up()
   tab.press("enter")
-  expect amounts(tab) == "$123.71 $180 $240 $600 $647.40 $211.25 $1,250"
+  expect amounts(tab) == raised_amounts
 }
 
 test "a tap and a pinch on a slider change nothing, and a drag still goes away and back" {
@@ -320,7 +309,7 @@ test "no touch but a sideways drag moves a thumb or an amount, or disturbs what'
   }
 
   tab.press("enter")
-  expect amounts(tab) == "$123.71 $180 $240 $600 $647.40 $211.25 $1,250"
+  expect amounts(tab) == raised_amounts
   tab.press_in(slider("Groceries"), "right")
   expect tab.value("Groceries amount") == "$605"
 }
@@ -350,5 +339,5 @@ test "a finger's drag enters what was being typed first, as a mouse's does" {
   tab.finger_move(slider(name), 230.0, 12.0)
   expect tab.value("Groceries amount") != "$600"
   tab.cancel_touch()
-  expect amounts(tab) == "$123.71 $180 $240 $600 $647.40 $211.25 $1,250"
+  expect amounts(tab) == raised_amounts
 }

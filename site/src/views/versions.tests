@@ -1,16 +1,13 @@
 import test_tabs { BrowserTab, css, open_tab }
-import ../driving { amounts, balance_shown, enter_balance, open_small, open_with, slider, text_of }
+import ../driving {
+  amounts, balance_shown, enter_balance, open_small, open_with, save_as, slider, text_of,
+}
 import ../rules/category { Bill }
 import ../rules/fixtures {
   august_budget, june_budget, loan_id, small_budget, starting_with, tenth_of_june,
 }
 
 with test_tabs
-
-fn save_as(tab: BrowserTab, name: Str) {
-  tab.type("Version name", name)
-  tab.press("enter")
-}
 
 // Saves the plan as it is and with a cheaper rent, and then raises Food by $30.
 fn open_with_versions() -> BrowserTab {

@@ -1,7 +1,7 @@
 // Follows the pay's Friday checkbox through the whole page.
 import test_tabs { BrowserTab, css, open_tab }
 import time { YearMonth }
-import ../driving { enter_balance, open_with, text_of }
+import ../driving { downloaded_backup, enter_balance, open_with, restore_backup, save_as, text_of }
 import ../rules/budget { Budget }
 import ../rules/calendar { Schedule }
 import ../rules/category { Category }
@@ -50,11 +50,9 @@ test "Sunday's pay comes on Friday and the loan clears, after a reload or a rest
   expect_pay_on_the_13th(tab)
   tab.reload()
   expect_pay_on_the_13th(tab)
-  for press in ["More", "Download a backup"] { tab.click(press) }
+  backup = downloaded_backup(tab)
   other = open_tab("/", browser: "other")
-  other.add_file("backup.json", "application/json", tab.downloads()[0].text().bytes)
-  for press in ["More", "Restore a backup…"] { other.click(press) }
-  other.type("Backup file", "backup.json")
+  restore_backup(other, backup)
   expect_pay_on_the_13th(other)
 }
 
@@ -142,8 +140,7 @@ test "advice names the usual date" {
 
 test "a version keeps its own checkbox, and opening it asks first and can be undone" {
   tab = open_with(august_budget(false))
-  tab.type("Version name", "Before")
-  tab.press("enter")
+  save_as(tab, "Before")
   toggle(tab)
   expect text_of(tab, ".versions :is(.name, .other-pay, .tightest)")
     == "Your plan now | $260 on Aug 12 | Before | Pay differs: $2,800 this month | −$180 on Aug 14"
@@ -221,8 +218,7 @@ test "a card says when pay came only if that's the month's own, and the card sta
 
 test "a version has the same pay for each month as a plan that differs only in its checkbox" {
   tab = open_with(friday_budget(140_000, :twice_monthly(1, 15), 30_000, "2027-07-01"))
-  tab.type("Version name", "Friday")
-  tab.press("enter")
+  save_as(tab, "Friday")
   toggle(tab)
   for press in ["Next month", "Previous month"] {
     expect text_of(tab, ".equation dd") == "$2,800 | $2,220 | $580"
