@@ -71,3 +71,13 @@ pub fn restore_backup(tab: BrowserTab, text: Str) {
 }
 
 pub fn text_of(tab: BrowserTab, selector: Str) -> Text { tab.texts(css(selector)).join(" | ") }
+
+// Checks that the day numbers on each row of the strip have a clear space between them, and that some are shown.
+pub fn expect_numbers_apart(tab: BrowserTab) {
+  dates = tab.bounding_boxes(css(".date"))
+  expect dates.size >= 9
+  for at in 1..dates.size {
+    (left, right) = (dates[at - 1], dates[at])
+    expect right.y > left.y + left.height or right.x - (left.x + left.width) >= 4.5
+  }
+}

@@ -67,7 +67,8 @@ const telling_days: List<Day> = [1, 2, 10, 15, 28, 29, 30, 31]
 type Telling = Int where 0 <= it < 8
 type TellingBills = List<(Telling, Hundreds)> where 1 <= it.size <= 3
 
-test "so it is in any month, on any schedule, from any balance, with the last day saved as the last day" (
+// A payday on the month's last day has to be saved as the last day of any month.
+test "the advice is the best move in any month, on any schedule and from any balance" (
   month: time.Month,
   first: Telling,
   second: Telling,
