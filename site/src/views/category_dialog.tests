@@ -1,6 +1,6 @@
 import test_tabs { css, open_tab, role }
-import ../driving { amounts, open_small, open_with, slide, text_of }
-import ../rules/fixtures { small_budget }
+import ../driving { amounts, enter_balance, open_small, open_with, slide, take_steps, text_of }
+import ../rules/fixtures { august_budget, small_budget }
 
 with test_tabs
 
@@ -172,4 +172,22 @@ test "a new category is a bag once every color is taken" {
   tab = open_with(budget)
   tab.click("Add category")
   expect tab.is_checked("bag")
+}
+
+test "spending falls on the weekday, or the one day, that its form gives" {
+  var budget = august_budget(true)
+  budget.categories.retain(category => category.name != "Food")
+  tab = open_with(budget)
+  enter_balance(tab, "2,000", "2027-09-01")
+  take_steps(tab, "Add category > Name=Fuel > Each month=100.03")
+  take_steps(tab, "Spent=Once a week > Weekday=Monday > Save")
+  for (day, share) in [(6, "$25.01"), (13, "$25.01"), (20, "$25.01"), (27, "$25")] {
+    tab.click(css("[aria-label^='Sep {day}:']"))
+    expect text_of(tab, ".day-detail li") == "Fuel −{share}"
+  }
+
+  take_steps(tab, "Edit Fuel > Spent=All on one day > Day=Last > Save > Sep 6: $800")
+  expect text_of(tab, ".day-detail li, .day-detail > p") == "Nothing comes in or goes out."
+  tab.click("Sep 30: $3,099.97")
+  expect text_of(tab, ".day-detail li") == "Job +$1,400 | Fuel −$100.03"
 }

@@ -1,6 +1,7 @@
 import test_tabs { open_tab }
 import ../driving {
-  amounts, downloaded_backup, open_small, restore_backup, save_as, take_steps, text_of,
+  amounts, downloaded_backup, example_amounts, open_small, restore_backup, save_as, take_steps,
+  text_of,
 }
 
 with test_tabs
@@ -45,4 +46,22 @@ test "a category can be added to a backup that has the largest id" {
   tab.click("Save")
   tab.reload()
   expect text_of(tab, ".category h3") == "Cat | Dog"
+}
+
+// README.md walks through the first steps of this.
+test "the example can be played with and then kept, with its amounts and versions" {
+  tab = open_tab("/")
+  tab.type("Groceries amount", "750")
+  tab.press("enter")
+  expect amounts(tab) == "$35.49 $118.22 $240 $750 $647.40 $211.25 $1,250"
+  expect text_of(tab, ".movement p")
+    == "Groceries takes $68.22 of unassigned money, $100 from Fun, and $61.78 from Eating out."
+  tab.click("Put back")
+  expect amounts(tab) == example_amounts and tab.is_visible("This is an example household.")
+  tab.click("Keep it")
+  for _ in 0..2 {
+    expect not tab.is_visible("This is an example household.") and amounts(tab) == example_amounts
+    expect text_of(tab, ".versions .name") == "Cheaper car | Staying in | Your plan now"
+    tab.reload()
+  }
 }

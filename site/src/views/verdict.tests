@@ -1,9 +1,12 @@
 // What the page says of the month as a whole.
-import test_tabs { css, open_tab }
-import ../driving { open_small, open_with, save_as, slide, text_of }
+import test_tabs { becomes_true, css, open_tab }
+import ../driving {
+  amounts, example_amounts, open_on_a_phone, open_small, open_with, save_as, slide, slider,
+  take_steps, text_of,
+}
 import ../rules/budget { Budget }
 import ../rules/category { Bill }
-import ../rules/fixtures { april, june_budget, small_budget, starting_with }
+import ../rules/fixtures { april, friday_budget, june_budget, small_budget, starting_with }
 
 with test_tabs
 
@@ -74,4 +77,28 @@ test "an account that starts overdrawn still says so, though nothing is planned"
   tab = open_with(Budget(-5000, april.first_day()))
   expect text_of(tab, ".verdict h2, .short .outcome") == "You’re $50 short on Apr 1 | Overdrawn"
   expect tab.count(css(".flag")) == 0
+}
+
+// This is a known limit.
+test "even pay of $0 on the 1st ends the check, so only next month shows its shortfall" {
+  tab = open_with(friday_budget(240_000, :monthly(15), 50_000, "2027-09-16"))
+  expect text_of(tab, ".verdict h2") == "You’re $1,689.95 short on Oct 14"
+  take_steps(tab, "Add pay > Take-home each time=0 > How often=Once a month > Payday=1st > Save")
+  expect text_of(tab, ".verdict h2") == "Every bill clears"
+  expect text_of(tab, ".span b, .figures") == "Sep 16–30 | Bills $0 · Low $190.05"
+  tab.click("Next month")
+  expect text_of(tab, ".verdict h2") == "You’re $1,689.95 short on Oct 14"
+}
+
+test "on a phone, a tap on the tightest day brings the verdict into sight, and changes nothing" {
+  tab = open_on_a_phone(height: 800)
+  tab.hover(slider("Fun"))
+  expect tab.bounding_box(css(".verdict")).y > 800.0
+  tab.tap(css(".glance"))
+  expect becomes_true(5s, () => {
+    (verdict, balance) = (tab.bounding_box(css(".verdict")), tab.bounding_box(css(".balance")))
+    balance.y + balance.height <= verdict.y and verdict.y + verdict.height <= 800.0
+  })
+
+  expect amounts(tab) == example_amounts and tab.is_disabled("Undo")
 }

@@ -1,10 +1,11 @@
 import test_tabs { BrowserTab, css, open_tab }
 import ../driving {
-  amounts, balance_shown, enter_balance, open_small, open_with, save_as, slider, text_of,
+  amounts, balance_shown, enter_balance, open_small, open_with, save_as, slider, take_steps,
+  text_of,
 }
 import ../rules/category { Bill }
 import ../rules/fixtures {
-  august_budget, june_budget, loan_id, small_budget, starting_with, tenth_of_june,
+  august_budget, friday_budget, june_budget, loan_id, small_budget, starting_with, tenth_of_june,
 }
 
 with test_tabs
@@ -143,22 +144,36 @@ test "each version is ranked through to its own next payday" {
   expect text_of(tab, ".ends-with") == "$770 | $1,480 | $1,170"
 }
 
-// Each day of an outline has two points.
-fn days_traced(tab: BrowserTab) -> Int {
-  outlines =
-    [css(".one-month:not(.added) polyline"), css(".added polyline")].filter(it => tab.count(it) > 0)
-  outlines.sum(it => (tab.attribute(it, "points") else "").words().list().size / 2)
+// How many days of each month a version is drawn over. Each day of an outline has two points.
+fn days_traced(tab: BrowserTab) -> List<Int> {
+  List.filled_by(tab.count(css(".one-month")), at => {
+    outline = css(".one-month:nth-child({at + 1}) polyline")
+    points = if tab.count(outline) == 0 { "" } else { tab.attribute(outline, "points") else "" }
+    points.words().list().size / 2
+  })
 }
 
 test "a version that's drawn over the strip stops where either ends" {
   tab = open_june_with_versions()
   tab.click("Salary low $770")
-  expect days_traced(tab) == 30 and tab.count(css(".day")) == 42
+  expect days_traced(tab) == [30, 0] and tab.count(css(".day")) == 42
   tab.click("Less food low $40")
-  expect days_traced(tab) == 42
+  expect days_traced(tab) == [30, 12]
   tab.click("Open Salary")
   tab.click("Replace it")
-  expect days_traced(tab) == 30 and tab.count(css(".day")) == 30
+  expect days_traced(tab) == [30] and tab.count(css(".day")) == 30
+}
+
+test "a version is ranked and drawn through to the month after next" {
+  tab = open_with(friday_budget(210_000, :monthly(2), 125_000, "2027-12-01"))
+  tab.type("Food amount", "310")
+  tab.press("enter")
+  save_as(tab, "Lean")
+  tab.click("Put back")
+  expect text_of(tab, ".versions :is(.name, .tightest, .ends-with)")
+    == "Lean | $40 on Dec 1 | $3,540 | Your plan now | −$211.38 on Feb 1 | $3,230"
+  tab.click("Lean low $40")
+  expect days_traced(tab) == [31, 31, 1]
 }
 
 test "a version says when its pay differs from the plan's, with its total for the month" {
@@ -278,6 +293,22 @@ test "deleting a category leaves its bill overdue in a version, through a later 
   enter_balance(tab, "800", "2027-08-25")
   expect text_of(tab, ".versions :is(.name, .tightest, .ends-with)") == figures
   expect_loan_overdue_in_now(tab)
+}
+
+// That a new month's balance drops the debt is a known limit.
+test "removing a bill leaves it overdue in a version, through Undo and Redo, until a new month" {
+  tab = open_with_loan_toggled("2027-08-20")
+  take_steps(tab, "Remove bill 1 > Save")
+  figures = ".versions :is(.name, .tightest)"
+  expect text_of(tab, figures) == "Your plan now | $570.62 on Sep 14 | Now | −$229.38 on Sep 14"
+  tab.click("Undo")
+  expect text_of(tab, ".gone-through p") == "Overdue: Loan"
+  expect text_of(tab, figures) == "Your plan now | −$229.38 on Sep 14 | Now | −$229.38 on Sep 14"
+  tab.click("Redo")
+  enter_balance(tab, "1,980", "2027-09-01")
+  expect text_of(tab, figures) == "Your plan now | $490.62 on Sep 14 | Now | $90.62 on Sep 14"
+  take_steps(tab, "Open Now > Replace it")
+  expect tab.is_disabled("Open Now") and text_of(tab, ".gone-through p") == ""
 }
 
 test "renaming a category leaves its bill overdue in a version" {

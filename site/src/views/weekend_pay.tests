@@ -1,7 +1,9 @@
 // Follows the pay's Friday checkbox through the whole page.
 import test_tabs { BrowserTab, css, open_tab }
 import time { YearMonth }
-import ../driving { downloaded_backup, enter_balance, open_with, restore_backup, save_as, text_of }
+import ../driving {
+  downloaded_backup, enter_balance, open_with, restore_backup, save_as, take_steps, text_of,
+}
 import ../rules/budget { Budget }
 import ../rules/calendar { Schedule }
 import ../rules/category { Category }
@@ -280,4 +282,22 @@ test "a form that was open while another tab ticked the checkbox doesn't clear i
   // The first press shows what has changed in the form.
   for _ in 0..2 { tab.click("Save") }
   expect text_of(tab, ".paycheck") == "Job $1,500 · 13th, 31st"
+}
+
+test "two paychecks that come on one Friday share a tick, and leave their own month no payday" {
+  var budget = friday_budget(140_000, :twice_monthly(1, 2), 0, "2027-04-01")
+  budget.put_category(Category { id: 4, name: "Savings", flexible: 20_000, pace: :on_paydays })
+  tab = open_with(budget)
+  enter_balance(tab, "100", "2027-04-30")
+  expect text_of(tab, "label:has([aria-label='Pay already in']) small") == "$2,800 on Apr 30"
+  tab.click("Apr 30: $2,812.68")
+  expect tab.texts(css(".day-detail li"))[..2]
+    == ["Job +$1,400 (was due May 1)", "Job +$1,400 (was due May 2)"]
+  tab.click("Pay already in")
+  expect tab.is_visible("Apr 30: $12.68")
+  take_steps(tab, "Pay already in > Next month > May 1: $1,392.68")
+  expect text_of(tab, ".paycheck") == "Job $1,400 · Apr 30, Apr 30"
+  expect text_of(tab, ".equation dd") == "$2,800 | $2,420 | $380"
+  expect text_of(tab, ".span > *") == "May 1–31 | Paid Apr 30"
+  expect text_of(tab, ".day-detail li") == "Rent −$1,200 | Food −$20 | Savings −$200"
 }
