@@ -80,21 +80,26 @@ pub fn Budget.enter_balance(edit self, amount: Balance, date: Date) {
   @show_balance_month()
 }
 
-pub fn Paycheck.total_in(self, month: YearMonth) -> Int { @amount * @schedule.days_in(month).size }
-
-// Each payment counts in the month that it's due, whenever it arrives.
-pub spec fn income_of(month: YearMonth, paychecks: [Paycheck]) -> Int {
+// Pay is *due* on its usual date, and *arrives* then or on the Friday before. The categories share
+// out the pay that's due in a month, and the balance follows the pay that arrives.
+pub spec fn pay_due_of(month: YearMonth, paychecks: [Paycheck]) -> Int {
   paychecks.sum(it => it.amount * payments_through(it.schedule, month, last_day(month)))
 }
 
 pub spec fn unassigned_of(budget: Budget) -> Int {
-  income_of(budget.month, budget.paychecks) - total_of(budget.categories)
+  pay_due_of(budget.month, budget.paychecks) - total_of(budget.categories)
 }
 
-pub fn Budget.income(self) -> Int {
-  claim result == income_of(@month, @paychecks)
+pub fn pay_due_in(month: YearMonth, paychecks: [Paycheck]) -> Int {
+  claim result == pay_due_of(month, paychecks)
 
-  @paychecks.sum(paycheck => paycheck.total_in(@month))
+  paychecks.sum(paycheck => paycheck.amount * paycheck.schedule.days_in(month).size)
+}
+
+pub fn Budget.pay_due(self) -> Int {
+  claim result == pay_due_of(@month, @paychecks)
+
+  pay_due_in(@month, @paychecks)
 }
 
 pub fn Budget.assigned(self) -> Int {
@@ -105,9 +110,9 @@ pub fn Budget.assigned(self) -> Int {
 
 // This is never stored, so it can't drift. It's negative when the plan costs more than the pay.
 pub fn Budget.unassigned(self) -> Int {
-  claim total_of(@categories) + result == income_of(@month, @paychecks)
+  claim total_of(@categories) + result == pay_due_of(@month, @paychecks)
 
-  @income() - @assigned()
+  @pay_due() - @assigned()
 }
 
 // Says that `now` is `origin` with one slider moved. Where that slider is decides all the rest.
@@ -180,7 +185,7 @@ pub fn Budget.position_of(self, id: Int) -> Size? {
 // Replaces the category that has this one's id, or else adds it last, and returns its position. If
 // it now costs more, the categories give way in order. That includes this one, unless it's new or
 // padlocked, or its flexible money has just been set. A bill is owed whether or not it can be
-// afforded, so what they can't cover leaves the plan over its income.
+// afforded, so what they can't cover leaves the plan over its pay.
 pub fn Budget.put_category(edit self, category: Category) -> ignorable Size {
   spec before = old @categories
   spec is_new = result == before.size
@@ -210,7 +215,7 @@ pub fn Budget.put_category(edit self, category: Category) -> ignorable Size {
   spec uncovered = max(cost - max(unassigned_of(old self), 0), 0)
   claim total_of(before) + cost - total_of(@categories) == min(uncovered, spare_of(asked, excused))
 
-  // Nobody gives while there's unassigned money, and the plan only goes further over its income
+  // Nobody gives while there's unassigned money, and the plan only goes further over its pay
   // when there's nothing left to give.
   claim if unassigned_of(self) > 0 {
     every at in 0..asked.size { identical(@categories[at], asked[at]) }
@@ -255,7 +260,7 @@ pub fn Budget.spare(self) -> Int {
   @categories.sum(category => category.spare())
 }
 
-// Brings a plan that's over its income back within it, or as near as the floors and padlocks allow.
+// Brings a plan that's over its pay back within it, or as near as the floors and padlocks allow.
 pub fn Budget.cover_overrun(edit self) {
   spec over = max(-unassigned_of(old self), 0)
   claim identical(self, Budget { ..old self, categories: @categories })

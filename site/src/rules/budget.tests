@@ -1,8 +1,8 @@
 import ./category { Bill }
 import ./fixtures { category_cents, small_budget }
 
-test "income counts each payday" {
-  expect small_budget().income() == 200_000
+test "the pay that's due counts each payment" {
+  expect small_budget().pay_due() == 200_000
   expect small_budget().unassigned() == 5000
 }
 
@@ -23,7 +23,7 @@ test "pay that goes by dates is the same in every month, whatever its Friday che
           is_friday_before,
         },
       ]
-      expect Budget { ..small_budget(), month: YearMonth { year, month }, paychecks }.income()
+      expect Budget { ..small_budget(), month: YearMonth { year, month }, paychecks }.pay_due()
         == 102
     }
   }
@@ -70,7 +70,7 @@ test "a dearer bill drains the others in order, and a cheaper one frees money" {
   expect with_rent(100_000).unassigned() == 25_000
 }
 
-test "a bill that can't be afforded is kept whole, and the plan is over its income" {
+test "a bill that can't be afforded is kept whole, and the plan is over its pay" {
   expect category_cents(with_rent(150_000)) == [2000, 20_000, 30_000, 150_000]
   expect with_rent(150_000).overrun() == 2000
 }
@@ -97,13 +97,13 @@ test "a pay cut drains nothing until it's covered" {
   expect category_cents(budget) == [2000, 20_000, 38_000, 120_000] and budget.unassigned() == 0
 }
 
-test "renaming a category drains nothing, even in a plan that's over its income" {
+test "renaming a category drains nothing, even in a plan that's over its pay" {
   var budget = Budget { ..small_budget(), paychecks: [] }
   budget.put_category(Category { ..budget.categories[3], name: "House" })
   expect category_cents(budget) == category_cents(small_budget())
 }
 
-test "in a plan that's over its income, the others give only what a dearer bill adds" {
+test "in a plan that's over its pay, the others give only what a dearer bill adds" {
   var budget = Budget { ..small_budget(), paychecks: [] }
   var home = copy budget.categories[3]
   home.bills[0].amount += 1001

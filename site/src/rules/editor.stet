@@ -1,6 +1,6 @@
 // The household as it's being edited, with the memory that lets changes be taken back.
 import extra/undo
-import ./budget { Budget, income_of, is_slid_from, within_reach }
+import ./budget { Budget, pay_due_of, is_slid_from, within_reach }
 import ./giving { amount_of }
 import ./household { Household }
 import ./money { Cents, max_cents }
@@ -23,7 +23,7 @@ type Paused { slide: Slide, left_at: Budget }
 // Nothing else in a budget bears on where a slider's money comes from.
 spec fn have_the_same_money(one: Budget, other: Budget) -> Bool {
   one.categories == other.categories
-    and income_of(one.month, one.paychecks) == income_of(other.month, other.paychecks)
+    and pay_due_of(one.month, one.paychecks) == pay_due_of(other.month, other.paychecks)
 }
 
 pub type Editor {
@@ -47,7 +47,7 @@ pub fn Editor.run(self) -> Slide? {
   now = @household.budget
   @run_given(
     @paused.last_where(
-      it => it.left_at.categories == now.categories and it.left_at.income() == now.income()
+      it => it.left_at.categories == now.categories and it.left_at.pay_due() == now.pay_due()
     )
   )
 }

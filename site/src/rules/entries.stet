@@ -58,7 +58,7 @@ pub spec fn has_bill_on(dated: [Entry], day: Int) -> Bool {
 // Each sum falls on the day that the budget gives it.
 pub spec fn follow_ledger(dated: [Entry], budget: Budget) -> Bool {
   every day in 1..=last_day(budget.month) {
-    paid_on(dated, day) == ledger.pay_due(budget, day)
+    paid_on(dated, day) == ledger.pay_arriving_on(budget, day)
       and billed_on(dated, day) == ledger.bills_due(budget, day)
       and spent_on(dated, day) == ledger.spending_due(budget, day)
       and has_pay_on(dated, day) == ledger.is_payday(budget, day)
@@ -84,7 +84,7 @@ pub fn of(budget: Budget) -> List<Entry> {
           it => ledger.ticked_in(it, budget) + ledger.spent_in(it, budget)
         )
     invariant every day in 1..=last_day(budget.month) {
-      paid_on(entries, day) == ledger.pay_due(budget, day)
+      paid_on(entries, day) == ledger.pay_arriving_on(budget, day)
     }
 
     invariant every day in 1..=last_day(budget.month) {
@@ -160,7 +160,7 @@ fn pay_entries(budget: Budget) -> List<Entry> {
     == ledger.pay_arriving(month, budget.paychecks)
       - budget.paychecks.sum(it => ledger.received_of(it, budget))
   claim every entry in result { entry.kind is :pay }
-  claim every day in 1..=last_day(month) { paid_on(result, day) == ledger.pay_due(budget, day) }
+  claim every day in 1..=last_day(month) { paid_on(result, day) == ledger.pay_arriving_on(budget, day) }
   claim every day in 1..=last_day(month) {
     has_pay_on(result, day) == ledger.is_payday(budget, day)
   }
@@ -173,8 +173,8 @@ fn pay_entries(budget: Budget) -> List<Entry> {
       == ledger.pay_arriving(month, budget.paychecks[..at])
         - budget.paychecks[..at].sum(it => ledger.received_of(it, budget))
     invariant every day in 1..=last_day(month) {
-      due = budget.paychecks[..at].sum(it => it.amount * arrivals_on(it, month, day))
-      paid_on(entries, day) == if ledger.is_pay_in(budget, day) { 0 } else { due }
+      arriving = budget.paychecks[..at].sum(it => it.amount * arrivals_on(it, month, day))
+      paid_on(entries, day) == if ledger.is_pay_in(budget, day) { 0 } else { arriving }
     }
 
     entries.extend(payments_of(budget, paycheck))
@@ -190,8 +190,8 @@ fn payments_of(budget: Budget, paycheck: Paycheck) -> List<Entry> {
   claim net_of(result) == result.sum(entry => entry.change) - ledger.received_of(paycheck, budget)
   claim every entry in result { entry.kind is :pay and entry.day <= last_day(month) }
   claim every day in 1..=last_day(month) {
-    due = paycheck.amount * arrivals_on(paycheck, month, day)
-    paid_on(result, day) == if ledger.is_pay_in(budget, day) { 0 } else { due }
+    arriving = paycheck.amount * arrivals_on(paycheck, month, day)
+    paid_on(result, day) == if ledger.is_pay_in(budget, day) { 0 } else { arriving }
   }
 
   claim every day in 1..=last_day(month) {

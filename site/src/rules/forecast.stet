@@ -330,7 +330,7 @@ fn Forecast.locate(self, day: Nth) -> ([Entry], Int) {
 // This includes pay that's already in the balance, which `net` leaves out.
 pub fn Forecast.pay_on(self, day: Nth) -> List<Entry> {
   claim if day <= @last {
-    net_of(result) == horizon.pay_due(@budget, day)
+    net_of(result) == horizon.pay_arriving_on(@budget, day)
       and result.is_empty() != horizon.is_payday(@budget, day)
   }
 
@@ -401,7 +401,7 @@ spec fn is_true_to(stretch: Stretch, budget: Budget) -> Bool {
 
   (first, last, low) = (stretch.first, stretch.last, stretch.low)
   first <= low.day <= last
-    and stretch.pay == horizon.pay_due(budget, first)
+    and stretch.pay == horizon.pay_arriving_on(budget, first)
     and stretch.bills == range_list(first, last + 1).sum(day => horizon.bills_due(budget, day))
     and low.balance == horizon.balance_after(budget, low.day)
     and (every day in first..=last { low.balance <= horizon.balance_after(budget, day) })

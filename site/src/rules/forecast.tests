@@ -207,11 +207,11 @@ test "pay that comes in the month before reaches the balance there, but is its o
   budget.paychecks[0].schedule = :twice_monthly(1, 16)
   budget.enter_balance(170_000, Date { year: 2027, month: 7, day: 1 })
   july = Forecast.of(budget)
-  expect budget.income() == 280_000
+  expect budget.pay_due() == 280_000
   expect july.stretches().map(it => (Int(it.first), Int(it.last))) == [(1, 15), (16, 29), (30, 46)]
   budget.month.month = 8
   august = Forecast.of(budget)
-  expect budget.income() == 280_000 and august.opening == 368_000
+  expect budget.pay_due() == 280_000 and august.opening == 368_000
   expect july.balance_after(32) == 246_000 and august.balance_after(1) == 246_000
 }
 
@@ -226,7 +226,7 @@ test "if next month's only pay comes in this one, all of next month is added" {
   expect july.tightest() == Low { day: 62, balance: -24_000 } and july.days_overdrawn() == 12
   budget.month.month = 8
   august = Forecast.of(budget)
-  expect budget.income() == 140_000 and august.balances == july.balances[31..]
+  expect budget.pay_due() == 140_000 and august.balances == july.balances[31..]
 }
 
 type DueDates = List<(Pace, u16, Day, u16, Bool)> where it.size <= 4

@@ -57,8 +57,8 @@ pub spec fn is_payday(budget: Budget, day: Int) -> Bool {
   ledger.is_payday(month_of(budget, day), day_of_month(budget, day))
 }
 
-pub spec fn pay_due(budget: Budget, day: Int) -> Int {
-  ledger.pay_due(month_of(budget, day), day_of_month(budget, day))
+pub spec fn pay_arriving_on(budget: Budget, day: Int) -> Int {
+  ledger.pay_arriving_on(month_of(budget, day), day_of_month(budget, day))
 }
 
 pub spec fn has_bills_due(budget: Budget, day: Int) -> Bool {
@@ -76,7 +76,7 @@ pub spec fn spending_due(budget: Budget, day: Int) -> Int {
 // A day's bills are paid from what the day before left and that day's pay, ahead of any spending.
 pub spec fn bills_clear(budget: Budget, day: Int) -> Bool {
   not has_bills_due(budget, day)
-    or bills_due(budget, day) <= balance_after(budget, day - 1) + pay_due(budget, day)
+    or bills_due(budget, day) <= balance_after(budget, day - 1) + pay_arriving_on(budget, day)
 }
 
 pub proof fn bills_clear_unless_overdrawn(budget: Budget, day: Int) {

@@ -1,8 +1,7 @@
 // All that's saved in the browser: the budget on screen, and the versions to compare it with.
 import json { Json }
-import time { YearMonth }
 import ./bank
-import ./budget { Budget, Paycheck, income_of }
+import ./budget { Budget, Paycheck }
 import ./category { Category, Name }
 import ./forecast { Forecast, Low }
 
@@ -29,12 +28,6 @@ pub fn Version.applied_to(self, budget: Budget) -> Budget {
 
 pub fn Version.matches(self, budget: Budget) -> Bool {
   @paychecks == budget.paychecks and @categories == budget.categories
-}
-
-pub fn Version.income(self, month: YearMonth) -> Int {
-  claim result == income_of(month, @paychecks)
-
-  @paychecks.sum(it => it.total_in(month))
 }
 
 // Saves the budget on screen, in place of any version that has this name.

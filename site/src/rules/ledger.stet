@@ -42,11 +42,10 @@ pub spec fn balance_after(budget: Budget, day: Int) -> Int {
 
 pub spec fn change_through(budget: Budget, day: Int) -> Int {
   if day < first_day(budget) { return 0 }
-  after_bills = change_through(budget, day - 1) + pay_due(budget, day) - bills_due(budget, day)
+  after_bills = change_through(budget, day - 1) + pay_arriving_on(budget, day) - bills_due(budget, day)
   after_bills - spending_due(budget, day)
 }
 
-// This differs from the month's own pay if a weekend moves a payment into the month before.
 pub spec fn pay_arriving(month: YearMonth, paychecks: [Paycheck]) -> Int {
   paychecks.sum(paycheck => paycheck.amount * arrivals_through(paycheck, month, last_day(month)))
 }
@@ -95,7 +94,8 @@ pub spec fn is_pay_in(budget: Budget, day: Int) -> Bool {
   months_on(budget) == 0 and (day < read_on or (day == read_on and budget.balance.is_pay_in))
 }
 
-pub spec fn pay_due(budget: Budget, day: Int) -> Int {
+// It leaves out pay that's already in the balance.
+pub spec fn pay_arriving_on(budget: Budget, day: Int) -> Int {
   if is_pay_in(budget, day) { return 0 }
   budget.paychecks.sum(it => it.amount * arrivals_on(it, budget.month, day))
 }

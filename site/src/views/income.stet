@@ -10,14 +10,14 @@ pub view Income() {
   budget = state.budget
 
   // No slider takes the categories past the pay, or past what they came to before it moved.
-  longest = longest_up_to(max(budget.income(), state.origin.assigned()))
+  longest = longest_up_to(max(budget.pay_due(), state.origin.assigned()))
   longest_unassigned = if state.origin.overrun() > 0 { -longest } else { longest }
 
   <section class="panel" aria-label="Income">
     <Paychecks/>
     <dl class="equation">
       <div>
-        <dt>"{locale.month_name(budget.month.month)} pay"</dt><dd>{dollars(budget.income())}</dd>
+        <dt>"{locale.month_name(budget.month.month)} pay"</dt><dd>{dollars(budget.pay_due())}</dd>
       </div>
       <div data-sign="=">
         <dt>"In categories"</dt>
@@ -36,7 +36,7 @@ pub view Income() {
 }
 
 view Shares(budget: Budget) {
-  whole = F64(max(budget.income() + budget.overrun(), 1))
+  whole = F64(max(budget.pay_due() + budget.overrun(), 1))
 
   <div class="shares" aria-hidden="true">
     for category in budget.categories {

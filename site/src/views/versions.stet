@@ -4,6 +4,7 @@ import extra/data_table
 import widgets/dialog
 import widgets/toasts
 import ../rules/axis { Axis }
+import ../rules/budget { pay_due_in }
 import ../rules/category { Name }
 import ../rules/differences
 import ../rules/household { Standing, Version }
@@ -92,9 +93,8 @@ view Title(version: Version?) {
 
   if saved.matches(state.budget) { <span class="badge">"On screen"</span> }
   if has_other_pay(saved) {
-    <small class="other-pay">
-      "Pay differs: " <Dollars cents={saved.income(state.budget.month)}/> " this month"
-    </small>
+    pay = pay_due_in(state.budget.month, saved.paychecks)
+    <small class="other-pay">"Pay differs: " <Dollars cents={pay}/> " this month"</small>
   }
 }
 
@@ -188,7 +188,7 @@ fn warnings(version: Version) -> List<Text> {
   plan = state.budget
   var found = List<Text>()
   if has_other_pay(version) {
-    (was, now) = (plan.income(), version.income(plan.month))
+    (was, now) = (plan.pay_due(), pay_due_in(plan.month, version.paychecks))
     found.push(
       if now == was {
         "Your pay will change in its dates or amounts, though it’s still {dollars(now)} this month."
