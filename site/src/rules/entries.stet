@@ -27,6 +27,9 @@ pub fn Entry.to_come(self) -> Int {
   if @is_settled { 0 } else { @change }
 }
 
+// What these still add to the balance.
+pub fn net(dated: [Entry]) -> Int { dated.sum(entry => entry.to_come()) }
+
 pub spec fn net_of(dated: [Entry]) -> Int { dated.sum(entry => entry.to_come()) }
 
 pub spec fn paid_on(dated: [Entry], day: Int) -> Int {

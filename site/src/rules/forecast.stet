@@ -4,10 +4,12 @@
 import time { Date, YearMonth }
 import ./budget { Budget }
 import ./calendar { last_day }
-import ./entries { Entry, Kind, billed_on, follow_ledger, net_of, paid_on, spent_on }
+import ./carry
+import ./entries { Entry, Kind, billed_on, follow_ledger, net, net_of, paid_on, spent_on }
 import ./horizon
 import ./ledger
-import ./paydays
+
+part proofs/forecast
 
 // A day, counted from the 1st of the month and on into the next two. In June, 31 is July 1.
 pub type Nth = Int where 1 <= it <= 93
@@ -52,14 +54,11 @@ pub type Forecast {
 
 pub data Low { day: Nth, balance: Int }
 
-// The days from one payday up to the next. The month's first may begin without one.
-pub data Stretch { key first: Nth, last: Nth, pay: Int, bills: Int, low: Low, unpaid: List<Text> }
-
 pub fn Forecast.of(budget: Budget) -> Forecast {
   require budget.has_balances()
   claim identical(result.budget, budget)
 
-  (first, opening) = (budget.first_day(), opening_of(budget))
+  (first, opening) = (budget.first_day(), carry.opening_of(budget))
   dated = entries.of(budget)
   proof days_add_up(dated, budget, last_day(budget.month))
   prove change_through(dated, last_day(budget.month)) == net_of(dated)
@@ -129,55 +128,6 @@ fn add_days(edit balances: List<Int>, budget: Budget, days: Size) -> List<Entry>
   dated = entries.of(budget)
   balances += balances_from(balances[balances.size - 1], budget, dated, days)
   dated
-}
-
-// Carries the balance to this month. Only its own month has to be worked out day by day.
-fn opening_of(budget: Budget) -> Int {
-  proved require ledger.months_on(budget) >= 0
-  claim result == ledger.opening(budget)
-
-  from = budget.balance.date.year_month()
-  if budget.month == from { return budget.balance.amount }
-  var passed = Budget { ..budget, month: from }
-  var carried = budget.balance.amount + net(entries.of(passed))
-  for months in 1..from.months_until(budget.month) {
-    invariant ledger.months_on(passed) == months - 1
-    invariant carried == ledger.opening(passed) + ledger.still_to_come(passed)
-
-    spec before = passed
-    passed.month = from.plus_months(months) else panic("it's before the budget's own month")
-    proof ledger.carries_over(before, passed)
-    carried += pay_arriving(passed) - passed.assigned()
-  }
-
-  carried
-}
-
-fn pay_arriving(budget: Budget) -> Int {
-  claim result == ledger.pay_arriving(budget.month, budget.paychecks)
-
-  budget.paychecks.sum(paycheck => paycheck.amount * paydays.of(paycheck, budget.month).size)
-}
-
-// A day that's added to one month is in the next month's forecast too, with the same balance.
-pub proof fn months_agree(this: Forecast, next: Forecast, day: Nth) {
-  spec added = last_day(this.month) + day
-
-  require this.month.plus_months(1) == next.month
-  require identical(next.budget, Budget { ..this.budget, month: next.month })
-  require added <= this.last
-
-  claim next.opening == this.closing()
-  claim day <= next.last and next.balances[day - next.first] == this.balances[added - this.first]
-
-  prove horizon.covers(this.budget, added)
-  prove every earlier in last_day(next.month) + 1..=day {
-    not horizon.is_payday(next.budget, earlier)
-  } by {
-    prove not horizon.is_payday(this.budget, last_day(this.month) + earlier)
-  }
-
-  prove horizon.covers(next.budget, day)
 }
 
 // How a month's days end, from the first that counts to `last`, if that one begins with `start`.
@@ -287,7 +237,7 @@ pub fn Forecast.tightest(self) -> Low {
   @lowest_between(@first, @last)
 }
 
-fn Forecast.lowest_between(self, first: Nth, last: Nth) -> Low {
+pub fn Forecast.lowest_between(self, first: Nth, last: Nth) -> Low {
   require @first <= first <= last <= @last
   claim first <= result.day <= last and result.balance == @balances[result.day - @first]
   claim every at in first - @first..=last - @first { @balances[at] >= result.balance }
@@ -360,80 +310,3 @@ pub fn Forecast.bills_clear_on(self, day: Nth) -> Bool {
   bills = @bills_on(day)
   bills.is_empty() or @balance_before(day) + net(@pay_on(day)) + net(bills) >= 0
 }
-
-pub fn Forecast.stretches(self) -> List<Stretch> {
-  // Every day that has a balance is in exactly one, including those that are added.
-  claim result.first()?.first == @first and result.last()?.last == @last
-  claim every at in 1..result.size { result[at].first == result[at - 1].last + 1 }
-
-  // The month is cut at each payday, and nowhere else.
-  claim every stretch in result {
-    stretch.first == @first or horizon.is_payday(@budget, stretch.first)
-  }
-
-  claim every stretch in result {
-    every day in stretch.first + 1..=stretch.last { not horizon.is_payday(@budget, day) }
-  }
-
-  claim every stretch in result { is_true_to(stretch, @budget) }
-
-  starts = @days().filter(day => day == @first or (day > @first and not @pay_on(day).is_empty()))
-  prove calendar.are_ascending(starts)
-  prove every day in @first..=@last {
-    starts.has(day) == (day == @first or horizon.is_payday(@budget, day))
-  } by {
-    prove @days()[day - 1] == day
-  }
-
-  prove starts.has(@first)
-
-  List.filled_by(starts.size, at => {
-    @stretch(starts[at], if at + 1 < starts.size { starts[at + 1] - 1 } else { @last })
-  })
-}
-
-// The bills that don't clear, in any stretch.
-pub fn Forecast.unpaid(self) -> List<Text> { @stretch(@first, @last).unpaid }
-
-// A stretch's figures are those of its own days, and it names a bill just if one doesn't clear.
-spec fn is_true_to(stretch: Stretch, budget: Budget) -> Bool {
-  opaque
-
-  (first, last, low) = (stretch.first, stretch.last, stretch.low)
-  first <= low.day <= last
-    and stretch.pay == horizon.pay_arriving_on(budget, first)
-    and stretch.bills == range_list(first, last + 1).sum(day => horizon.bills_due(budget, day))
-    and low.balance == horizon.balance_after(budget, low.day)
-    and (every day in first..=last { low.balance <= horizon.balance_after(budget, day) })
-    and stretch.unpaid.is_empty() == every day in first..=last { horizon.bills_clear(budget, day) }
-}
-
-fn Forecast.stretch(self, first: Nth, last: Nth) -> Stretch {
-  require @first <= first <= last <= @last
-  claim result.first == first and result.last == last and is_true_to(result, @budget)
-
-  var bills = 0, unpaid = List<Text>()
-  for day in Int(first)..last + 1 {
-    invariant bills == range_list(first, day).sum(it => horizon.bills_due(@budget, it))
-    invariant unpaid.is_empty() == every it in Int(first)..day { horizon.bills_clear(@budget, it) }
-
-    due = @bills_on(day)
-    bills -= net(due)
-    if @bills_clear_on(day) { continue }
-
-    // A bill that bounces in more than one month is named once.
-    unpaid += due.map(bill => bill.name).filter(name => not (@is_added(day) and unpaid.has(name)))
-  }
-
-  Stretch {
-    first,
-    last,
-    pay: net(@pay_on(first)),
-    bills,
-    low: @lowest_between(first, last),
-    unpaid,
-  }
-}
-
-// What these still add to the balance.
-pub fn net(dated: [Entry]) -> Int { dated.sum(entry => entry.to_come()) }

@@ -8,6 +8,7 @@ import ./fixtures {
   tenth_of_june, walked_paydays,
 }
 import ./money { Cents }
+import ./stretch { stretches_of }
 
 // Food takes $15 a day, and Savings $100 on each payday.
 test "the balance follows the pay, the bills and the spending" {
@@ -17,14 +18,6 @@ test "the balance follows the pay, the bills and the spending" {
     == [85, 40, 925, 865, -350, -485, 400, 340, 225, 150]
   expect forecast.tightest() == Low { day: 19, balance: -48_500 }
   expect forecast.days_overdrawn() == 10
-}
-
-// May's first four days each take $14.52 of Food from the $150 that April ends with.
-test "the month is cut at each payday" {
-  stretches = Forecast.of(small_budget()).stretches()
-  expect stretches.map(it => (Int(it.first), Int(it.last), it.pay, it.bills, it.low.balance))
-    == [(1, 4, 0, 0, 4000), (5, 19, 100_000, 120_000, -48_500), (20, 34, 100_000, 0, 9192)]
-  expect stretches.map(it => it.unpaid.join(",")) == ["", "Rent", ""]
 }
 
 test "a bill clears with that day's pay, before that day's spending, but not a cent short" {
@@ -54,85 +47,7 @@ test "daily spending is even to within a cent" (month: YearMonth, flexible: Cent
 test "an empty budget is one flat stretch, which is tightest on the 1st" {
   forecast = Forecast.of(Budget(700, april.first_day()))
   expect forecast.tightest() == Low { day: 1, balance: 700 }
-  expect forecast.stretches().map(it => Int(it.last)) == [30]
-}
-
-test "no bill is unpaid in a month that's said to clear, and the stretches leave nothing out" (
-  budget: Budget,
-) {
-  // Starting with exactly the shortfall puts the month on the edge of clearing.
-  shortfall = -Forecast.of(starting_with(0, budget)).tightest().balance
-  forecast =
-    Forecast.of(starting_with(money.Balance.of(shortfall) else budget.balance.amount, budget))
-  stretches = forecast.stretches()
-  expect forecast.tightest().balance < 0 or stretches.all(it => it.unpaid.is_empty())
-  expect stretches.sum(it => it.pay)
-    == budget.paychecks.sum(it => it.amount * walked_paydays(it, budget.month).size)
-  last = forecast.date(forecast.last)
-  bills = budget.categories.flat_map(it => it.bills)
-  due_again = budget.month.through(last.year_month())[1..]
-    .flat_map(month => bills.filter(bill => month.first_day().with_day(bill.day) <= last))
-  expect stretches.sum(it => it.bills)
-    == budget.categories.sum(it => it.billed()) + due_again.sum(it => it.amount)
-  expect stretches.map(it => it.low.balance).min() == forecast.tightest().balance
-}
-
-// Amounts this small often leave a day exactly at zero, or a cent below it.
-type Few = Int where 0 <= it <= 6
-
-test "the bills that are named as unpaid are those that a walk through the month finds" (
-  opening: Few,
-  pay: List<(Day, Few)>,
-  due: List<(Day, Few)>,
-) {
-  paychecks = List.filled_by(pay.size, id => Paycheck {
-    id,
-    name: "Job",
-    amount: pay[id].1 * 10,
-    schedule: :monthly(pay[id].0),
-  })
-
-  bills = List.filled_by(due.size, id => Bill {
-    id,
-    name: "Bill {id}",
-    amount: due[id].1,
-    day: due[id].0,
-  })
-
-  home = Category { id: 1, name: "Home", bills, flexible: 30 }
-  forecast =
-    Forecast.of(Budget { ..Budget(opening, april.first_day()), paychecks, categories: [home] })
-  var balance: Int = opening, overdrawn = 0, unpaid = List<List<Text>>()
-  for day in 1..=30 {
-    paid = pay.filter(it => min(it.0, 30) == day)
-    if day == 1 or not paid.is_empty() { unpaid.push([]) }
-    owed = bills.filter(it => min(it.day, 30) == day)
-    balance += paid.sum(it => it.1 * 10) - owed.sum(it => it.amount)
-    for bill in owed {
-      if balance < 0 { unpaid[unpaid.size - 1].push(bill.name) }
-    }
-
-    balance -= 1
-    if balance < 0 { overdrawn += 1 }
-  }
-
-  expect forecast.closing() == balance
-
-  // May also spends a cent a day, until its 31st.
-  for day in 1..(pay.map(it => Int(it.0)).min() else 1) {
-    owed = bills.filter(it => it.day == day)
-    balance -= owed.sum(it => it.amount)
-    edit named = unpaid[unpaid.size - 1]
-    for bill in owed {
-      if balance < 0 and not named.has(bill.name) { named.push(bill.name) }
-    }
-
-    balance -= 1
-    if balance < 0 { overdrawn += 1 }
-  }
-
-  expect forecast.stretches().map(it => it.unpaid) == unpaid
-  expect forecast.days_overdrawn() == overdrawn
+  expect stretches_of(forecast).map(it => Int(it.last)) == [30]
 }
 
 // The pay is small, so that what the month ends with can be typed as a starting balance.
@@ -179,7 +94,7 @@ test "the calendar's last month has no days added" {
 test "the forecast begins on the balance's date, with that day's spending still to come" {
   forecast = Forecast.of(tenth_of_june())
   expect forecast.balance_on(9) is none and forecast.balance_on(10) == 26_900
-  expect forecast.stretches().map(it => (Int(it.first), Int(it.last), it.pay, it.bills))
+  expect stretches_of(forecast).map(it => (Int(it.first), Int(it.last), it.pay, it.bills))
     == [(10, 14, 0, 0), (15, 28, 100_000, 40_000), (29, 42, 100_000, 120_000)]
   expect forecast.tightest() == Low { day: 42, balance: -31_100 }
   expect forecast.days_overdrawn() == 11 and forecast.closing() == 124_900
@@ -208,7 +123,8 @@ test "pay that comes in the month before reaches the balance there, but is its o
   budget.enter_balance(170_000, Date { year: 2027, month: 7, day: 1 })
   july = Forecast.of(budget)
   expect budget.pay_due() == 280_000
-  expect july.stretches().map(it => (Int(it.first), Int(it.last))) == [(1, 15), (16, 29), (30, 46)]
+  expect stretches_of(july).map(it => (Int(it.first), Int(it.last)))
+    == [(1, 15), (16, 29), (30, 46)]
   budget.month.month = 8
   august = Forecast.of(budget)
   expect budget.pay_due() == 280_000 and august.opening == 368_000
@@ -221,7 +137,7 @@ test "if next month's only pay comes in this one, all of next month is added" {
   budget.paychecks[0].schedule = :monthly(1)
   budget.enter_balance(140_000, Date { year: 2027, month: 7, day: 1 })
   july = Forecast.of(budget)
-  expect july.stretches().map(it => (Int(it.first), Int(it.last), it.bills))
+  expect stretches_of(july).map(it => (Int(it.first), Int(it.last), it.bills))
     == [(1, 29, 160_000), (30, 62, 160_000)]
   expect july.tightest() == Low { day: 62, balance: -24_000 } and july.days_overdrawn() == 12
   budget.month.month = 8

@@ -6,6 +6,7 @@ import ../rules/calendar
 import ../rules/entries
 import ../rules/forecast { Forecast, Nth }
 import ../rules/money { dollars }
+import ../rules/stretch { unpaid_bills }
 import ../state
 import ./amounts { Dollars }
 import ./balance_dialog { EnterBalance }
@@ -100,7 +101,7 @@ view WithoutBalances(edit picked: Pick?) {
 view Verdict(forecast: Forecast) {
   low = forecast.tightest()
   date = words.date(forecast, low.day)
-  unpaid = forecast.unpaid()
+  unpaid = unpaid_bills(forecast)
 
   <hgroup class="verdict">
     if low.balance < 0 {

@@ -1,8 +1,9 @@
 import icons { Icon }
 import locale
-import ../rules/forecast { Forecast, Stretch }
+import ../rules/forecast { Forecast }
 import ../rules/money { dollars }
 import ../rules/paydays
+import ../rules/stretch { Stretch, stretches_of }
 import ../state
 import ./amounts { Dollars }
 import ./words
@@ -10,7 +11,7 @@ import ./words
 pub view Stretches(forecast: Forecast) {
   if forecast.is_blank and forecast.opening >= 0 { return }
   <ol class="stretches" aria-label="Between paydays">
-    for stretch in forecast.stretches() {
+    for stretch in stretches_of(forecast) {
       is_short = stretch.low.balance < 0
       <li class.short={is_short}>
         <p class="span">
