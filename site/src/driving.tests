@@ -72,7 +72,8 @@ pub fn restore_backup(tab: BrowserTab, text: Str) {
 
 pub fn text_of(tab: BrowserTab, selector: Str) -> Text { tab.texts(css(selector)).join(" | ") }
 
-// Checks that the day numbers on each row of the strip have a clear space between them, and that some are shown.
+// Checks that the day numbers on each row of the strip have a clear space between them, and that
+// some are shown.
 pub fn expect_numbers_apart(tab: BrowserTab) {
   dates = tab.bounding_boxes(css(".date"))
   expect dates.size >= 9

@@ -6,7 +6,7 @@ import ./paydays
 
 // What the budget's month starts with. Only the balance's own has to be worked out day by day.
 pub fn opening_of(budget: Budget) -> Int {
-  proved require ledger.months_on(budget) >= 0
+  require budget.has_balances()
   claim result == ledger.opening(budget)
 
   from = budget.balance.date.year_month()

@@ -163,7 +163,10 @@ fn pay_entries(budget: Budget) -> List<Entry> {
     == ledger.pay_arriving(month, budget.paychecks)
       - budget.paychecks.sum(it => ledger.received_of(it, budget))
   claim every entry in result { entry.kind is :pay }
-  claim every day in 1..=last_day(month) { paid_on(result, day) == ledger.pay_arriving_on(budget, day) }
+  claim every day in 1..=last_day(month) {
+    paid_on(result, day) == ledger.pay_arriving_on(budget, day)
+  }
+
   claim every day in 1..=last_day(month) {
     has_pay_on(result, day) == ledger.is_payday(budget, day)
   }

@@ -5,27 +5,25 @@ import time { Date, YearMonth }
 import ./budget { Budget }
 import ./calendar { last_day }
 import ./carry
-import ./entries { Entry, Kind, billed_on, follow_ledger, net, net_of, paid_on, spent_on }
+import ./entries { Entry, billed_on, follow_ledger, net, net_of, paid_on, spent_on }
 import ./horizon
 import ./ledger
+import ./shown_month { ShownMonth }
 
 part proofs/forecast
 
-// A day, counted from the 1st of the month and on into the next two. In June, 31 is July 1.
+// A day, counted from the 1st of the month and on into later ones. In June, 31 is July 1.
 pub type Nth = Int where 1 <= it <= 93
 
 // `opening` is what's there as day `first` begins, and `balances` has what's left at the end of
-// each day from then until `last`. `entries` is for all of the month, `next_entries` for all of the
-// next and `later_entries` for the one after, though only the days before pay arrives are added.
+// each day from then until `last`. `months` begins with its own.
 pub type Forecast {
   pub readonly budget: ProofOnly<Budget>,
   pub readonly month: YearMonth,
   pub readonly first: Nth,
   pub readonly last: Nth,
   pub readonly opening: Int,
-  pub readonly entries: List<Entry>,
-  next_entries: List<Entry>,
-  later_entries: List<Entry>,
+  pub readonly months: List<ShownMonth>,
   pub readonly balances: List<Int>,
   // There's no pay and no category, so no day is tighter than another.
   pub readonly is_blank: Bool,
@@ -45,11 +43,7 @@ pub type Forecast {
   claim @budget.paychecks.is_empty()
     or @month.plus_months(2) is none
     or horizon.is_payday(@budget, @last + 1)
-  claim follow_ledger(@entries, @budget)
-  claim if @last > last_day(@month) { follow_ledger(@next_entries, horizon.next_month(@budget)) }
-  claim if @last > horizon.end_of_next(@budget) {
-    follow_ledger(@later_entries, horizon.month_after_next(@budget))
-  }
+  claim shown_month.run_through(@months, @budget, @last)
   claim every at, balance in @balances { balance == horizon.balance_after(@budget, @first + at) }
 
 pub data Low { day: Nth, balance: Int }
@@ -59,111 +53,51 @@ pub fn Forecast.of(budget: Budget) -> Forecast {
   claim identical(result.budget, budget)
 
   (first, opening) = (budget.first_day(), carry.opening_of(budget))
-  dated = entries.of(budget)
-  proof days_add_up(dated, budget, last_day(budget.month))
-  prove change_through(dated, last_day(budget.month)) == net_of(dated)
-  var balances = balances_from(opening, budget, dated, calendar.length(budget.month))
-  (next_days, later_days) = days_to_add(budget)
-  next_entries = add_days(edit balances, month_after(budget), next_days)
-  later_entries = add_days(edit balances, month_after(month_after(budget)), later_days)
+  months = shown_month.until_next_pay(budget)
+  var balances = List<Int>()
+  for at, shown in months {
+    invariant balances.size == if at == 0 { 0 } else { months[at - 1].last - first + 1 }
+    invariant every done, balance in balances {
+      balance == horizon.balance_after(budget, first + done)
+    }
+
+    balances += balances_in(shown, budget, start: balances.last() else opening)
+  }
+
+  proof days_add_up(months[0].entries, budget, last_day(budget.month))
+  prove change_through(months[0].entries, last_day(budget.month)) == net_of(months[0].entries)
   Forecast {
     budget: proof_only(budget),
     month: budget.month,
     first,
     last: first + balances.size - 1,
     opening,
-    entries: dated,
-    next_entries,
-    later_entries,
+    months,
     balances,
     is_blank: budget.paychecks.is_empty() and budget.categories.is_empty(),
   }
 }
 
-// The calendar's very last month stands in for its own next, and no days are added from it.
-fn month_after(budget: Budget) -> Budget {
-  Budget { ..budget, month: budget.month.plus_months(1) else budget.month }
-}
+// How a month's days end, from the first that counts, if that one begins with `start`.
+fn balances_in(shown: ShownMonth, budget: Budget, start: Int) -> List<Int> {
+  spec from = max(shown.first, ledger.first_day(budget))
+  proved require shown_month.is_true_to(shown, budget) and ledger.months_on(budget) >= 0
+  proved require from <= shown.last and start == horizon.balance_after(budget, from - 1)
+  claim result.size == shown.last - from + 1
+  claim every at, balance in result { balance == horizon.balance_after(budget, from + at) }
 
-// How many days of next month, and of the one after, go by before pay arrives.
-fn days_to_add(budget: Budget) -> (Size, Size) {
-  spec next = horizon.next_month(budget)
-  spec later = horizon.month_after_next(budget)
-  spec last = last_day(budget.month) + result.0 + result.1
-  claim result.0 <= last_day(next.month) and result.1 < last_day(later.month)
-  claim result.1 == 0 or result.0 == last_day(next.month)
-  claim horizon.covers(budget, last)
-  claim budget.paychecks.is_empty()
-    or budget.month.plus_months(if last < horizon.end_of_next(budget) { 1 } else { 2 }) is none
-    or horizon.is_payday(budget, last + 1)
-
-  month = budget.month.plus_months(1) else return (0, 0)
-  next_days = entries.days_before_pay(Budget { ..budget, month })
-
-  // Next month has no payday if its only pay came at the end of this one.
-  if next_days < calendar.length(month) { return (next_days, 0) }
-  after = Budget { ..budget, month: month.plus_months(1) else return (next_days, 0) }
-  proof ledger.pay_comes_within_two_months(Budget { ..budget, month }, after)
-  (next_days, entries.days_before_pay(after))
-}
-
-// Runs the balances on through this many days of a later month, whose entries it returns.
-fn add_days(edit balances: List<Int>, budget: Budget, days: Size) -> List<Entry> {
-  proved require balances.size > 0
-    and (days == 0 or ledger.months_on(budget) > 0)
-    and days <= last_day(budget.month)
-  spec was = old balances
-  claim days == 0 or follow_ledger(result, budget)
-  claim balances.size == was.size + days
-  claim every at, balance in balances {
-    balance
-      == if at < was.size {
-        was[at]
-      } else {
-        was[was.size - 1] + ledger.change_through(budget, at - was.size + 1)
-      }
-  }
-
-  if days == 0 { return [] }
-  dated = entries.of(budget)
-  balances += balances_from(balances[balances.size - 1], budget, dated, days)
-  dated
-}
-
-// How a month's days end, from the first that counts to `last`, if that one begins with `start`.
-fn balances_from(start: Int, budget: Budget, dated: [Entry], last: Size) -> List<Int> {
-  proved require follow_ledger(dated, budget)
-  proved require ledger.first_day(budget) <= last <= last_day(budget.month)
-  claim result.size == last - ledger.first_day(budget) + 1
-  claim every at, balance in result {
-    balance == start + ledger.change_through(budget, ledger.first_day(budget) + at)
-  }
-
-  prove every day in 1..=last_day(budget.month) {
-    change_through(dated, day) == ledger.change_through(budget, day)
+  prove every day in from..=shown.last {
+    horizon.balance_after(budget, day)
+      == start + change_through(shown.entries, day - shown.first + 1)
   } by {
-    days_add_up(dated, budget, day)
+    a_month_goes_on(shown, budget, day)
   }
 
-  first = budget.first_day()
-  List.filled_by(last - first + 1, at => {
-    start + dated.sum(entry => if entry.day <= first + at { entry.to_come() } else { 0 })
+  first = max(shown.first, budget.first_day())
+  List.filled_by(shown.last - first + 1, at => {
+    day = shown.day_of_month(first + at)
+    start + shown.entries.sum(entry => if entry.day <= day { entry.to_come() } else { 0 })
   })
-}
-
-spec fn change_through(dated: [Entry], day: Int) -> Int {
-  dated.sum(entry => if entry.day <= day { entry.to_come() } else { 0 })
-}
-
-proof fn days_add_up(dated: [Entry], budget: Budget, day: Int) {
-  require follow_ledger(dated, budget) and 0 <= day <= last_day(budget.month)
-  claim change_through(dated, day) == ledger.change_through(budget, day)
-
-  if day > 0 {
-    days_add_up(dated, budget, day - 1)
-    prove change_through(dated, day) - change_through(dated, day - 1)
-      == paid_on(dated, day) - billed_on(dated, day) - spent_on(dated, day)
-  }
 }
 
 // Every day that's shown, including those before the first that has a balance.
@@ -176,12 +110,9 @@ pub fn Forecast.days(self) -> List<Nth> {
 // Whether this day is one of a later month's.
 pub fn Forecast.is_added(self, day: Nth) -> Bool { day > calendar.length(@month) }
 
-pub fn Forecast.months_ahead(self, day: Nth) -> Int {
-  Int(@is_added(day)) + Int(day > @end_of_next())
-}
-
-fn Forecast.end_of_next(self) -> Int {
-  calendar.length(@month) + calendar.length(@month.plus_months(1) else @month)
+// Which of `months` has this day.
+pub fn Forecast.months_ahead(self, day: Nth) -> Size {
+  @months.find_last_where(shown => shown.first <= day) else panic("the first begins on day 1")
 }
 
 pub fn Forecast.date(self, day: Nth) -> Date {
@@ -253,28 +184,25 @@ pub fn Forecast.lowest_between(self, first: Nth, last: Nth) -> Low {
 
 // All that's dated this day, including what's already in the balance.
 pub fn Forecast.agenda(self, day: Nth) -> List<Entry> {
-  (dated, day_of_month) = @locate(day)
-  entries.on_day(dated, day_of_month)
+  shown = @month_with(day)
+  entries.on_day(shown.entries, shown.day_of_month(day))
 }
 
 fn Forecast.entries_on(self, day: Nth, is_wanted: fn(Entry) -> Bool) -> List<Entry> {
-  (dated, day_of_month) = @locate(day)
-  dated.filter(entry => entry.day == day_of_month and is_wanted(entry))
+  shown = @month_with(day)
+  day_of_month = shown.day_of_month(day)
+  shown.entries.filter(entry => entry.day == day_of_month and is_wanted(entry))
 }
 
-// The entries of the month that this day falls in, and which day of that month it is.
-fn Forecast.locate(self, day: Nth) -> ([Entry], Int) {
+fn Forecast.month_with(self, day: Nth) -> read ShownMonth {
   spec within = horizon.month_of(@budget, day)
-  claim result.1 == horizon.day_of_month(@budget, day)
   claim if day <= @last {
-    follow_ledger(result.0, within) and 1 <= result.1 <= last_day(within.month)
+    follow_ledger(result.entries, within)
+      and result.day_of_month(day) == horizon.day_of_month(@budget, day)
+      and 1 <= result.day_of_month(day) <= last_day(within.month)
   }
 
-  match @months_ahead(day) {
-    0 => (@entries, day)
-    1 => (@next_entries, day - calendar.length(@month))
-    else => (@later_entries, day - @end_of_next())
-  }
+  @months[@months_ahead(day)]
 }
 
 // This includes pay that's already in the balance, which `net` leaves out.

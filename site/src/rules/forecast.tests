@@ -31,7 +31,7 @@ test "a bill clears with that day's pay, before that day's spending, but not a c
 test "the earliest days take the odd cents" {
   food = Category { id: 1, name: "Food", flexible: 1003, pace: :weekly(5) }
   forecast = Forecast.of(Budget { ..Budget(0, april.first_day()), categories: [food] })
-  expect forecast.entries.map(entry => (Int(entry.day), entry.change))
+  expect forecast.months[0].entries.map(entry => (Int(entry.day), entry.change))
     == [(2, -201), (9, -201), (16, -201), (23, -200), (30, -200)]
 }
 

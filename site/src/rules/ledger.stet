@@ -42,7 +42,8 @@ pub spec fn balance_after(budget: Budget, day: Int) -> Int {
 
 pub spec fn change_through(budget: Budget, day: Int) -> Int {
   if day < first_day(budget) { return 0 }
-  after_bills = change_through(budget, day - 1) + pay_arriving_on(budget, day) - bills_due(budget, day)
+  after_bills =
+    change_through(budget, day - 1) + pay_arriving_on(budget, day) - bills_due(budget, day)
   after_bills - spending_due(budget, day)
 }
 

@@ -110,7 +110,7 @@ view Verdict(forecast: Forecast) {
         if not unpaid.is_empty() { "There isn’t enough for {words.bill_names(unpaid)}. " }
         "The account is overdrawn for {forecast.days_overdrawn().with_noun("day", "days")}."
       </p>
-    } else if forecast.entries.all(entry => entry.kind is :pay) {
+    } else if forecast.months[0].entries.all(entry => entry.kind is :pay) {
       <h2>"Nothing is planned yet"</h2>
       <p>"Your pay, bills and spending will show here, day by day."</p>
     } else {

@@ -28,17 +28,16 @@ pub view Strip(forecast: Forecast, compared: Forecast?, picked: Nth, on.pick: Nt
     class.long={forecast.last > max_days_in_a_row}
   >
     <div class="months" role="radiogroup" aria-label="Days of the month">
-      for ahead in 0..=2 {
-        days = forecast.days().filter(day => forecast.months_ahead(day) == ahead)
-        first = days.first() else continue
+      for ahead, shown in forecast.months key ahead {
+        days = shown.days()
         <div
           class="one-month"
           class.added={ahead > 0}
           style.--days={days.size}
           style.--days-in-a-row={calendar.length(forecast.month)}
         >
-          if forecast.is_added(forecast.last) {
-            name = locale.date(forecast.date(first), :month)
+          if forecast.months.size > 1 {
+            name = locale.date(shown.month.first_day(), :month)
             <p class="month-name">
               <span>
                 if ahead == 1 { "Next month: {name}" } else { {name} }

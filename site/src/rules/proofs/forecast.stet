@@ -20,3 +20,32 @@ pub proof fn months_agree(this: Forecast, next: Forecast, day: Nth) {
 
   prove horizon.covers(next.budget, day)
 }
+
+spec fn change_through(dated: [Entry], day: Int) -> Int {
+  dated.sum(entry => if entry.day <= day { entry.to_come() } else { 0 })
+}
+
+proof fn days_add_up(dated: [Entry], budget: Budget, day: Int) {
+  require follow_ledger(dated, budget) and 0 <= day <= last_day(budget.month)
+  claim change_through(dated, day) == ledger.change_through(budget, day)
+
+  if day > 0 {
+    days_add_up(dated, budget, day - 1)
+    prove change_through(dated, day) - change_through(dated, day - 1)
+      == paid_on(dated, day) - billed_on(dated, day) - spent_on(dated, day)
+  }
+}
+
+// A day ends with what its month began with, and that month's entries so far.
+proof fn a_month_goes_on(shown: ShownMonth, budget: Budget, day: Int) {
+  spec from = max(shown.first, ledger.first_day(budget))
+
+  require shown_month.is_true_to(shown, budget) and ledger.months_on(budget) >= 0
+  require from <= day <= shown.last
+
+  claim horizon.balance_after(budget, day)
+    == horizon.balance_after(budget, from - 1)
+      + change_through(shown.entries, day - shown.first + 1)
+
+  days_add_up(shown.entries, Budget { ..budget, month: shown.month }, day - shown.first + 1)
+}
