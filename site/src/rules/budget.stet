@@ -225,14 +225,13 @@ pub fn Budget.put_category(edit self, category: Category) -> ignorable Size {
     spare_of(@categories, excused) == 0
   }
 
-  was = copy self
+  (plan, was_over) = (copy @categories, @overrun())
   at = @position_of(category.id) else @categories.size
   takes_its_turn = @categories.get(at)?.flexible == category.flexible and not category.is_locked
-  @balance.follow(@categories.get(at), category)
   if at < @categories.size { @categories[at] = category } else { @categories.push(category) }
-  need = max(@overrun() - was.overrun(), 0)
+  need = max(@overrun() - was_over, 0)
   giving.drain(edit @categories, need, if takes_its_turn { none } else { at })
-  @balance.set_aside_missing(was.balance, was.categories, @categories)
+  @balance.update_ticks(plan, @categories)
   at
 }
 
@@ -242,9 +241,9 @@ pub fn Budget.delete_category(edit self, id: Int) {
   claim bank.is_same_reading(@balance, old @balance) and @balance.paid == old @balance.paid
   claim bank.keeps_ticks(old @balance, old @categories, @balance.set_aside, @categories)
 
-  was = copy self
+  plan = copy @categories
   @categories.retain(other => other.id != id)
-  @balance.set_aside_missing(was.balance, was.categories, @categories)
+  @balance.update_ticks(plan, @categories)
 }
 
 // How much more the plan costs than the month's pay.

@@ -77,6 +77,15 @@ pub fn friday_budget(pay: Cents, schedule: Schedule, amount: Balance, date: Str)
 pub const rent_id = BillId { category: 2, bill: 1 }
 pub const loan_id = BillId { category: 3, bill: 1 }
 
+// Rent is overdue, Loan was paid early, and the day's pay is in.
+pub fn against_the_dates() -> Budget {
+  var budget = tenth_of_june()
+  budget.balance.set_tick(rent_id, false)
+  budget.balance.set_tick(loan_id, true)
+  budget.balance.is_pay_in = true
+  budget
+}
+
 // The names of the bills that are ticked.
 pub fn ticked(budget: Budget) -> Text {
   budget.balance.ticks(budget.categories).filter(it => it.is_paid).map(it => it.bill.name).join(" ")
