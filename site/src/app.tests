@@ -216,7 +216,7 @@ test "a form in a tab that's behind doesn't undo the other's slider" {
   expect tab.value("Meals amount") == "$400"
 }
 
-test "a finger that scrolls in a tab that's behind doesn't undo the other's slider" {
+test "a mouse's drag that's canceled in a tab that's behind doesn't undo the other's slider" {
   tab = open_small()
   miss_a_cut_in_food(tab)
   tab.fire_event(slider("Food"), "pointerdown")

@@ -139,26 +139,29 @@ pub proof fn a_slider_stays_where_it_is_put(scale: Scale, notch: Int) {
   further_along_is_more_money(scale, notch, scale.grabbed_mark().notch)
 }
 
+// What a slider is being moved with. A pointer is a mouse or a finger.
+pub type Means = pointer | keys
+
 // A hold on a slider. A mark only pulls a pointer that has left it behind, so that a small nudge is
 // still possible. The keys move by whole notches, and so need no pull.
 pub type Grip {
-  pub readonly is_pointer: Bool,
+  pub readonly means: Means,
   has_left_home: Bool = false,
   has_left_grabbed: Bool = false,
 }
 
-pub fn Grip.new(is_pointer: Bool = false) -> Grip { Grip { is_pointer } }
+pub fn Grip.new(means: Means) -> Grip { Grip { means } }
 
-pub fn Grip.switch_to_keys(edit self) { @is_pointer = false }
+pub fn Grip.switch_to_keys(edit self) { @means = :keys }
 
 // Returns the amount that the slider stands for, now that it has moved to this notch.
 pub fn Grip.move_to(edit self, scale: Scale, notch: Int) -> Int {
   claim if notch == scale.notch_of(scale.home) { result == scale.home }
   claim if notch == scale.notch_of(scale.grabbed) { result == scale.grabbed }
-  claim (@is_pointer and (result == scale.home or result == scale.grabbed))
+  claim (@means == :pointer and (result == scale.home or result == scale.grabbed))
     or result == scale.amount_at(notch)
 
-  reach = if @is_pointer { scale.track.notches / reach_divisor } else { 0 }
+  reach = if @means == :pointer { scale.track.notches / reach_divisor } else { 0 }
   to_home = (scale.notch_of(scale.home) - notch).abs()
   to_grabbed = (scale.notch_of(scale.grabbed) - notch).abs()
   if to_home > reach { @has_left_home = true }

@@ -10,14 +10,14 @@ test "the track is just long enough for the most that any category can reach" {
 }
 
 test "the keys step off an odd amount, and back onto it" {
-  var grip = Grip()
+  var grip = Grip(:keys)
   expect grip.move_to(scale, 29) == 14_500
   expect grip.move_to(scale, 28) == 14_000
   expect grip.move_to(scale, 27) == 13_549
 }
 
 test "a pointer can nudge an amount, and is pulled back to it after going away" {
-  var grip = Grip(is_pointer: true)
+  var grip = Grip(:pointer)
   expect grip.move_to(scale, 29) == 14_500
   expect grip.move_to(scale, 33) == 16_500
   expect grip.move_to(scale, 29) == 13_549
@@ -27,7 +27,7 @@ test "a pointer can nudge an amount, and is pulled back to it after going away" 
 test "the nearer of two marks wins" {
   (home, grabbed) = each((13_549, 15_001), (15_001, 13_549))
   marked = Scale { track, home, grabbed }
-  var grip = Grip(is_pointer: true)
+  var grip = Grip(:pointer)
   _ = grip.move_to(marked, 100)
   expect grip.move_to(marked, 29) == 15_001
   expect grip.move_to(marked, 28) == 13_549

@@ -54,7 +54,7 @@ test "the arrow keys go away and back too" {
   expect amounts(tab) == odd_amounts
 }
 
-test "a touch that turns into a scroll changes nothing" {
+test "a mouse's drag that the browser cancels is put back" {
   tab = open_odd()
   tab.fire_event(slider("Food"), "pointerdown")
   slide(tab, "Food", 550)
