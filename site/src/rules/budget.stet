@@ -301,3 +301,10 @@ pub fn Budget.put_paycheck(edit self, paycheck: Paycheck) {
     none => @paychecks.push(paycheck)
   }
 }
+
+pub fn Budget.delete_paycheck(edit self, id: Int) {
+  claim identical(self, Budget { ..old self, paychecks: @paychecks })
+  claim @paychecks == (old @paychecks).filter(other => other.id != id)
+
+  @paychecks.retain(other => other.id != id)
+}

@@ -2,7 +2,7 @@
 // pay that arrives after the month. Within a day, pay arrives first, then the bills are taken, and
 // then the flexible money is spent.
 import time { Date, YearMonth }
-import ./budget { Budget }
+import ./budget { Budget, Paycheck }
 import ./calendar { last_day }
 import ./carry
 import ./entries { Entry, billed_on, follow_ledger, net, net_of, paid_on, spent_on }
@@ -20,6 +20,7 @@ pub type Nth = Int where 1 <= it <= 93
 pub type Forecast {
   pub readonly budget: ProofOnly<Budget>,
   pub readonly month: YearMonth,
+  pub readonly paychecks: List<Paycheck>,
   pub readonly first: Nth,
   pub readonly last: Nth,
   pub readonly opening: Int,
@@ -29,6 +30,7 @@ pub type Forecast {
   pub readonly is_blank: Bool,
 }
   claim 0 <= ledger.months_on(@budget) <= 12
+  claim identical(@paychecks, @budget.paychecks)
   claim @month == @budget.month and @opening == ledger.opening(@budget)
   // The strip and the sliders agree to the cent, so nothing is lost or counted twice.
   claim ledger.change_through(@budget, last_day(@month)) == ledger.still_to_come(@budget)
@@ -69,6 +71,7 @@ pub fn Forecast.of(budget: Budget) -> Forecast {
   Forecast {
     budget: proof_only(budget),
     month: budget.month,
+    paychecks: budget.paychecks,
     first,
     last: first + balances.size - 1,
     opening,

@@ -51,6 +51,13 @@ pub fn Household.save_version(edit self, name: Name) {
   }
 }
 
+pub fn Household.delete_version(edit self, name: Str) {
+  claim identical(self, Household { ..old self, versions: @versions })
+  claim @versions == (old @versions).filter(other => other.name != name)
+
+  @versions.retain(other => other.name != name)
+}
+
 spec fn have_distinct_names(versions: [Version]) -> Bool {
   every later in 0..versions.size {
     every earlier in 0..later { versions[earlier].name != versions[later].name }

@@ -70,6 +70,21 @@ pub fn of(paycheck: Paycheck, month: YearMonth) -> List<Payday> {
   found
 }
 
+// All the pay that arrives on this date. It's none if that isn't a payday.
+pub fn pay_arriving_on(date: Date, paychecks: [Paycheck]) -> Int? {
+  spec month = date.year_month()
+  claim (result is not none) == any it in paychecks { arrivals_on(it, month, date.day) > 0 }
+  claim (result else 0) == paychecks.sum(it => it.amount * arrivals_on(it, month, date.day))
+
+  var cents: Int? = none
+  for paycheck in paychecks {
+    payments = of(paycheck, date.year_month()).count(it => it.day == date.day)
+    if payments > 0 { cents = (cents else 0) + paycheck.amount * payments }
+  }
+
+  cents
+}
+
 // The dates on which this month's own payments arrive, some of which may be in the month before.
 pub fn dates_for(paycheck: Paycheck, month: YearMonth) -> List<Date> {
   (month.plus_months(-1) else month).through(month).flat_map(

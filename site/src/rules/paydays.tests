@@ -73,3 +73,10 @@ test "over 28 years, each payment comes once, on a weekday, and at most two days
       == arrived.chunks(1).map(it => it.list())
   }
 }
+
+test "a day's pay is every payment that arrives then, and even $0 makes it a payday" {
+  paychecks = [job(:twice_monthly(1, 2)), Paycheck { ..job(:monthly(9)), amount: 0 }]
+  for (day, expected) in [(30, some(2)), (9, some(0)), (29, none)] {
+    expect pay_arriving_on(Date { year: 2027, month: 4, day }, paychecks) == expected
+  }
+}

@@ -1,9 +1,11 @@
 // Cuts a forecast at its paydays. The page draws each stretch as a card.
+import time { Date }
 import ./budget { Budget }
 import ./calendar
 import ./entries { net }
 import ./forecast { Forecast, Low, Nth }
 import ./horizon
+import ./paydays
 
 // The days from one payday up to the next. The month's first may begin without one.
 pub data Stretch { key first: Nth, last: Nth, pay: Int, bills: Int, low: Low, unpaid: List<Text> }
@@ -43,6 +45,17 @@ pub fn stretches_of(forecast: Forecast) -> List<Stretch> {
       if at + 1 < starts.size { starts[at + 1] - 1 } else { forecast.last },
     )
   })
+}
+
+// The pay that a stretch has to live on. `came_early` is its month's own, in the month before.
+pub type Funding = arrives(cents: Int) | already_in | came_early(Date) | none_yet | no_pay
+
+pub fn Stretch.funding(self, forecast: Forecast) -> Funding {
+  if @pay > 0 { return :arrives(@pay) }
+  if forecast.pay_on(@first).any(it => it.is_settled) { return :already_in }
+  if forecast.first > 1 { return :no_pay }
+  dates = forecast.paychecks.flat_map(it => paydays.dates_for(it, forecast.month))
+  :came_early(dates.first_where(date => date.year_month() != forecast.month) else return :none_yet)
 }
 
 // The bills that don't clear, in any stretch.

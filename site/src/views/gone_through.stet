@@ -16,15 +16,12 @@ pub fn show_ticks() {
 }
 
 pub view GoneThrough() {
-  live month = state.balance.date.year_month()
   live ticks = state.balance.ticks(state.budget.categories).sorted_by(it => it.bill.day)
-  live pay = state.budget.paychecks
-    .flat_map(it => paydays.of(it, @month).map(payday => (payday.day, Int(it.amount))))
-    .filter_map(((day, amount)) => if day == state.balance.date.day { amount } else { none })
+  live pay = paydays.pay_arriving_on(state.balance.date, state.budget.paychecks)
 
   is_showing = state.budget.is_in_balance_month()
 
-  has_ticks = not (@ticks.is_empty() and @pay.is_empty())
+  has_ticks = not @ticks.is_empty() or @pay is not none
 
   <section id="gone-through" class="gone-through" aria-label="What has gone through" tabindex="-1">
     if is_showing and has_ticks {
@@ -49,7 +46,7 @@ pub view GoneThrough() {
     />
     if is_showing and @is_open {
       <div class="ticks">
-        if not @pay.is_empty() { <PayTick cents={@pay.sum()}/> }
+        if @pay is some(cents) { <PayTick cents={cents}/> }
         for tick in @ticks { <BillTick tick={tick}/> }
       </div>
     }

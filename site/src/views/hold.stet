@@ -1,4 +1,5 @@
-// Remembers how and where a category's slider was taken hold of, and turns its notches into amounts.
+// Remembers how and where a category's slider was taken hold of, and turns its notches into
+// amounts.
 import ../rules/category { Category }
 import ../rules/track { Grip, Means }
 import ../state

@@ -80,10 +80,8 @@ pub view PayDialog(paycheck: Paycheck?, on.close) {
   }
 
   fn delete() {
-    id = paycheck?.id
-    if state.change_budget(budget => budget.paychecks.retain(other => other.id != id)) {
-      on.close()
-    }
+    id = paycheck?.id else panic("only saved pay has a Delete button")
+    if state.change_budget(budget => budget.delete_paycheck(id)) { on.close() }
   }
 
   <dialog.AlertDialog aria-labelledby="pay-title" on.close={on.close()}>

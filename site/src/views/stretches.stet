@@ -2,9 +2,7 @@ import icons { Icon }
 import locale
 import ../rules/forecast { Forecast }
 import ../rules/money { dollars }
-import ../rules/paydays
-import ../rules/stretch { Stretch, stretches_of }
-import ../state
+import ../rules/stretch { Funding, Stretch, stretches_of }
 import ./amounts { Dollars }
 import ./words
 
@@ -16,7 +14,7 @@ pub view Stretches(forecast: Forecast) {
       <li class.short={is_short}>
         <p class="span">
           <b>{span(forecast, stretch)}</b>
-          <span>{pay(forecast, stretch)}</span>
+          <span>{pay(stretch.funding(forecast))}</span>
         </p>
         <p class="outcome">
           <Icon name={if is_short { icons.triangle_alert } else { icons.circle_check }}/>
@@ -36,15 +34,14 @@ fn span(forecast: Forecast, stretch: Stretch) -> Text {
   if stretch.first == stretch.last { first } else { "{first}–{stretch.last}" }
 }
 
-fn pay(forecast: Forecast, stretch: Stretch) -> Text {
-  if stretch.pay > 0 { return "{dollars(stretch.pay)} pay" }
-  if forecast.pay_on(stretch.first).any(it => it.is_settled) { return "Pay already in" }
-  if forecast.first > 1 { return "No pay" }
-  came = state.budget.paychecks
-      .flat_map(it => paydays.dates_for(it, forecast.month))
-      .first_where(date => date.year_month() != forecast.month)
-    else return "No pay yet"
-  "Paid {locale.date(came, :month_and_day)}"
+fn pay(funding: Funding) -> Text {
+  match funding {
+    :arrives(cents) => "{dollars(cents)} pay"
+    :already_in => "Pay already in"
+    :came_early(date) => "Paid {locale.date(date, :month_and_day)}"
+    :none_yet => "No pay yet"
+    :no_pay => "No pay"
+  }
 }
 
 fn outcome(stretch: Stretch) -> Text {

@@ -211,7 +211,7 @@ fn warnings(version: Version) -> List<Text> {
 }
 
 fn delete(name: Str) {
-  if state.change(household => household.versions.retain(version => version.name != name)) {
+  if state.change(household => household.delete_version(name)) {
     toasts.show("Deleted “{name}”. Undo brings it back.")
   }
 }
