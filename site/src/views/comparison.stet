@@ -6,7 +6,8 @@ pub view Comparison(edit chosen: Text?) {
   if state.versions.is_empty() { return }
   <div class="comparison" role="group" aria-label="Compare with">
     <span>"Compare with"</span>
-    for standing in state.ranking key standing.version?.name else "" {
+    for standing in state.ranking key standing.version?.name {
+      // The plan on screen is the strip itself.
       version = standing.version else continue
       is_chosen = @chosen == version.name
       <button

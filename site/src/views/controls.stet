@@ -10,7 +10,7 @@ pub view IconButton(label: Str, icon: icons.Drawing, ...button) {
 }
 
 // An amount that takes effect as soon as it's entered, with no form to submit. Its field is wide
-// enough for any amount up to `most`.
+// enough for any amount from zero up to `most`.
 pub view MoneyInput(cents: Int, most: Int, on.enter: Balance, ...input) {
   fn enter(typed: Str) {
     match money.parse(typed) {
@@ -19,10 +19,8 @@ pub view MoneyInput(cents: Int, most: Int, on.enter: Balance, ...input) {
     }
   }
 
-  longest = longest_up_to(most)
-
   <span class="money-field">
-    <Room longest={money.dollars(if cents < 0 { -longest } else { longest })}>
+    <Room longest={money.dollars(longest_up_to(most))}>
       <input
         class="money"
         autocomplete="off"

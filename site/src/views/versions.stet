@@ -17,36 +17,46 @@ import ./words
 
 // The table's rows only point into the ranking, which has already put them in order. A month with
 // no balances has none, so there the plan comes first, and then the versions as they were saved.
-data Row { name: Text, rank: Int }
+// `name` is none for the plan on screen.
+data Row { name: Text?, rank: Int }
 
 pub Row is fields.Fields
 
+// The table needs text for an id, and a version may be called anything.
+fn Row.id(self) -> Text { @name.map(name => "version {name}") else "plan" }
+
+// The columns that only a ranked month has.
+table Figure | label: Str {
+  shape      | "The month"
+  tightest   | "Tightest day"
+  gain       | "Against now"
+  overdrawn  | "Days overdrawn"
+  closing    | "Month ends with"
+}
+
+fn Figure.column(self) -> data_table.Column {
+  data_table.column(
+    @name,
+    @label,
+    numeric: self != :shape,
+    cell_class: if self == :tightest { "wrap" } else { none },
+    has_data: false,
+  )
+}
+
 pub view Versions() {
   live is_ranked = state.budget.has_balances()
-  live columns = [
-    data_table.column("name", "Version", sortable: false, cell_class: "wrap"),
-    data_table.column("shape", "The month", has_data: false),
-    data_table.column(
-      "tightest",
-      "Tightest day",
-      numeric: true,
-      cell_class: "wrap",
-      has_data: false,
-    ),
-    data_table.column("gain", "Against now", numeric: true, has_data: false),
-    data_table.column("overdrawn", "Days overdrawn", numeric: true, has_data: false),
-    data_table.column("closing", "Month ends with", numeric: true, has_data: false),
-    data_table.actions_column("Actions", width: 130),
-  ]
-  live shown = if @is_ranked { @columns.list() } else { [@columns[0], @columns[@columns.size - 1]] }
-  live names: List<Text> = if @is_ranked {
-    state.ranking.map(it => it.version?.name else "")
+  live columns = [data_table.column("name", "Version", sortable: false, cell_class: "wrap")]
+    + (if @is_ranked { Figure.all.map(it => it.column()) } else { [] })
+    + [data_table.actions_column("Actions", width: 130)]
+  live names: List<Text?> = if @is_ranked {
+    state.ranking.map(it => it.version?.name)
   } else {
-    [""] + state.versions.map(it => Text(it.name))
+    [none] + state.versions.map(it => some(Text(it.name)))
   }
 
   live rows = List.filled_by(@names.size, rank => Row { name: @names[rank], rank })
-  live table = data_table.table(@rows, row => row.name, @shown, is_paged: false)
+  live table = data_table.table(@rows, row => row.id(), @columns, is_paged: false)
   live axis = Axis.around(state.ranking.flat_map(standing => standing.forecast.balances))
   live days = state.ranking.map(standing => standing.forecast.last).max() else 0
 
@@ -73,12 +83,13 @@ pub view Versions() {
       view cell(row, field) {
         match field {
           "name" => <Title version={state.versions.first_where(it => it.name == row.name)}/>
-          "shape" | "tightest" | "gain" | "overdrawn" | "closing" => {
-            standing = state.ranking.get(row.rank) else return
-            <Figure standing={standing} field={field} axis={@axis} days={@days}/>
-          }
-          else => if state.versions.first_where(it => it.name == row.name) is some(version) {
+          "actions" => if state.versions.first_where(it => it.name == row.name) is some(version) {
             <Actions version={version}/>
+          }
+          else => {
+            figure = Figure.from_name(field) else panic("every other column is a figure")
+            standing = state.ranking.get(row.rank) else return
+            <FigureCell standing={standing} figure={figure} axis={@axis} days={@days}/>
           }
         }
       }
@@ -98,23 +109,21 @@ view Title(version: Version?) {
   }
 }
 
-view Figure(standing: Standing, field: Str, axis: Axis, days: Int) {
+view FigureCell(standing: Standing, figure: Figure, axis: Axis, days: Int) {
   low = standing.tightest
 
-  match field {
-    "shape" => <Sparkline forecast={standing.forecast} axis={axis} days={days}/>
-    "tightest" if standing.forecast.is_blank => <span class="tightest muted">
-      "Nothing planned"
-    </span>
-    "tightest" => <span class="tightest">
+  match figure {
+    :shape => <Sparkline forecast={standing.forecast} axis={axis} days={days}/>
+    :tightest if standing.forecast.is_blank => <span class="tightest muted">"Nothing planned"</span>
+    :tightest => <span class="tightest">
       <b class.short={low.balance < 0}><Dollars cents={low.balance}/></b>
       " on {words.date(standing.forecast, low.day)}"
     </span>
-    "gain" => if state.forecast is some(plan) {
+    :gain => if state.forecast is some(plan) {
       <span class="gain"><Dollars cents={low.balance - plan.tightest().balance} is_change/></span>
     }
-    "overdrawn" => <span class="days-overdrawn">"{standing.forecast.days_overdrawn()}"</span>
-    else => <span class="ends-with"><Dollars cents={standing.forecast.closing()}/></span>
+    :overdrawn => <span class="days-overdrawn">"{standing.forecast.days_overdrawn()}"</span>
+    :closing => <span class="ends-with"><Dollars cents={standing.forecast.closing()}/></span>
   }
 }
 

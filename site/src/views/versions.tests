@@ -56,6 +56,14 @@ test "a blank name can't be saved, and a name that's taken says that it replaces
   expect text_of(tab, ".ends-with") == "$620 | $620 | $150"
 }
 
+test "a version may have the name of the plan's own row, or of that row's id" {
+  tab = open_small()
+  for name in ["Your plan now", "plan"] { save_as(tab, name) }
+  expect text_of(tab, ".versions .name") == "Your plan now | Your plan now | plan"
+  tab.click("Delete Your plan now")
+  expect text_of(tab, ".versions .name") == "Your plan now | plan"
+}
+
 test "a double click deletes one version, and Undo brings it back" {
   tab = open_small()
   for name in ["A", "B"] { save_as(tab, name) }
