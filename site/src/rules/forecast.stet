@@ -84,7 +84,7 @@ pub fn Forecast.of(budget: Budget) -> Forecast {
 // How a month's days end, from the first that counts, if that one begins with `start`.
 fn balances_in(shown: ShownMonth, budget: Budget, start: Int) -> List<Int> {
   spec from = max(shown.first, ledger.first_day(budget))
-  proved require shown_month.is_true_to(shown, budget) and ledger.months_on(budget) >= 0
+  proved require shown_month.follows_horizon(shown, budget) and ledger.months_on(budget) >= 0
   proved require from <= shown.last and start == horizon.balance_after(budget, from - 1)
   claim result.size == shown.last - from + 1
   claim every at, balance in result { balance == horizon.balance_after(budget, from + at) }

@@ -22,7 +22,7 @@ pub fn ShownMonth.days(self) -> List<Nth> {
 pub fn ShownMonth.day_of_month(self, day: Nth) -> Int { day - @first + 1 }
 
 // Its days are where the calendar puts them, and its entries are that month's.
-pub spec fn is_true_to(shown: ShownMonth, budget: Budget) -> Bool {
+pub spec fn follows_horizon(shown: ShownMonth, budget: Budget) -> Bool {
   within = Budget { ..budget, month: shown.month }
   identical(horizon.month_of(budget, shown.first), within)
     and horizon.day_of_month(budget, shown.first) == 1
@@ -39,7 +39,7 @@ pub spec fn run_through(months: [ShownMonth], budget: Budget, last: Int) -> Bool
     and months[0].last == last_day(budget.month)
     and last_of(months) == last
     and (every at in 1..months.size { months[at].first == months[at - 1].last + 1 })
-    and every shown in months { is_true_to(shown, budget) }
+    and every shown in months { follows_horizon(shown, budget) }
 }
 
 pub fn until_next_pay(budget: Budget) -> List<ShownMonth> {

@@ -40,7 +40,7 @@ proof fn days_add_up(dated: [Entry], budget: Budget, day: Int) {
 proof fn a_month_goes_on(shown: ShownMonth, budget: Budget, day: Int) {
   spec from = max(shown.first, ledger.first_day(budget))
 
-  require shown_month.is_true_to(shown, budget) and ledger.months_on(budget) >= 0
+  require shown_month.follows_horizon(shown, budget) and ledger.months_on(budget) >= 0
   require from <= day <= shown.last
 
   claim horizon.balance_after(budget, day)
