@@ -59,6 +59,8 @@ pub fn Forecast.of(budget: Budget) -> Forecast {
   var balances = List<Int>()
   for at, shown in months {
     invariant balances.size == if at == 0 { 0 } else { months[at - 1].last - first + 1 }
+
+    // Each month goes on from the last balance so far, which the horizon agrees with.
     invariant every done, balance in balances {
       balance == horizon.balance_after(budget, first + done)
     }
@@ -66,6 +68,7 @@ pub fn Forecast.of(budget: Budget) -> Forecast {
     balances += balances_in(shown, budget, start: balances.last() else opening)
   }
 
+  // Day by day, its own month comes to the sum of that month's entries.
   proof days_add_up(months[0].entries, budget, last_day(budget.month))
   prove change_through(months[0].entries, last_day(budget.month)) == net_of(months[0].entries)
   Forecast {

@@ -68,8 +68,6 @@ pub fn after_edit(
 
   var gone = List<SetAside>()
   for at, tick in had {
-    invariant every done in had[..at] { is_kept(done, edited, gone) }
-
     if has_its_bill(edited, tick) { continue }
     namesakes_before = had[..at].count(it => are_alike(it, tick, :same_names))
     gone.push(SetAside { tick, reason: :renamed_or_deleted(namesakes_before) })

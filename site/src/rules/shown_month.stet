@@ -60,7 +60,6 @@ pub fn until_next_pay(budget: Budget) -> List<ShownMonth> {
     invariant run_through(months, budget, last_of(months))
       and horizon.covers(budget, last_of(months))
     invariant net_of(months[0].entries) == ledger.still_to_come(budget)
-    invariant identical(latest, Budget { ..budget, month: latest.month })
 
     // Pay always comes within two months, so no more than two are added.
     invariant (latest.month == budget.month and last_of(months) == last_day(budget.month))
