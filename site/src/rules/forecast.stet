@@ -208,6 +208,11 @@ fn Forecast.month_with(self, day: Nth) -> read ShownMonth {
       and 1 <= result.day_of_month(day) <= last_day(within.month)
   }
 
+  // This follows from that, and spares `pay_on` a long search.
+  claim if day <= @last {
+    paid_on(result.entries, result.day_of_month(day)) == horizon.pay_arriving_on(@budget, day)
+  }
+
   @months[@months_ahead(day)]
 }
 
